@@ -1,0 +1,178 @@
+import random
+
+const ratio_tolerance = 1e-6
+const uncertainty_tolerance = 1e-5
+
+data PlainPixel { verdict: Verdict, ratio: F64, uncertainty: F64, reference: F64 }
+
+// The plain version: one pixel, in double precision, by the textbook's formulas.
+fn plain_pixel(raw: RawRow, optics: Optics, unfading: F32, x: Int) -> PlainPixel {
+  a = F64(optics.signal.leakage)
+  b = F64(optics.reference.leakage)
+  green = F64(raw.signal[x]) - F64(raw.signal_offsets[x])
+  red = F64(raw.reference[x]) - F64(raw.reference_offsets[x])
+  signal = (green - a * red) / (1.0 - a * b)
+  reference = (red - b * green) / (1.0 - a * b)
+  correction = F64(raw.lighting[x]) * F64(unfading)
+
+  by_green = (reference + b * signal) / ((1.0 - a * b) * reference * reference)
+  by_red = -(a * reference + signal) / ((1.0 - a * b) * reference * reference)
+  variance = by_green * by_green * plain_variance(optics.signal, green)
+    + by_red * by_red * plain_variance(optics.reference, red)
+
+  var verdict = Verdict.usable
+  if reference < F64(optics.min_reference) { verdict = :too_dim }
+  if raw.lighting[x] == 0.0 { verdict = :uncalibrated }
+  if raw.signal[x] >= optics.signal.saturation { verdict = :saturated }
+  if raw.reference[x] >= optics.reference.saturation { verdict = :saturated }
+  PlainPixel {
+    verdict,
+    ratio: signal / reference * correction,
+    uncertainty: variance.sqrt() * correction,
+    reference,
+  }
+}
+
+fn plain_variance(channel: Channel, light: F64) -> F64 {
+  max(light, 0.0) * F64(channel.counts_per_electron) + F64(channel.dark_variance)
+}
+
+fn expect_agreement(raw: RawRow, optics: Optics, unfading: F32) {
+  var row = RatioRow.new(raw.signal.size)
+  measure(raw, optics, unfading, edit row)
+  for x, verdict in row.verdicts {
+    plain = plain_pixel(raw, optics, unfading, x)
+    if verdict != plain.verdict {
+      // Only rounding at the very edge of dimness may split them.
+      expect (verdict, plain.verdict) is (:usable, :too_dim) | (:too_dim, :usable)
+      expect is_within(ratio_tolerance, optics.min_reference, plain.reference)
+    }
+
+    if verdict is :usable {
+      expect is_within(ratio_tolerance, row.ratios[x], plain.ratio)
+      expect is_within(ratio_tolerance, row.references[x], plain.reference)
+      expect is_within(uncertainty_tolerance, row.uncertainties[x], plain.uncertainty)
+    }
+  }
+}
+
+fn is_within(fraction: F64, fast: F32, plain: F64) -> Bool {
+  (F64(fast) - plain).abs() <= fraction * plain.abs()
+}
+
+fn channel(leakage: F32) -> Channel {
+  Channel { saturation: 4095, leakage, counts_per_electron: 1.0, dark_variance: 4.0 }
+}
+
+fn optics_with(into_signal: F32, into_reference: F32) -> Optics {
+  Optics { signal: channel(into_signal), reference: channel(into_reference), min_reference: 50.0 }
+}
+
+// Measures counts from a camera whose offset is 100.
+fn measured(
+  signal: [u16],
+  reference: [u16],
+  optics: Optics,
+  lighting: F32 = 1.0,
+  unfading: F32 = 1.0,
+) -> RatioRow {
+  offsets = List.filled(signal.size, F32(100))
+  corrections = List.filled(signal.size, lighting)
+  raw = RawRow {
+    signal,
+    reference,
+    signal_offsets: offsets,
+    reference_offsets: offsets,
+    lighting: corrections,
+  }
+
+  var row = RatioRow.new(signal.size)
+  measure(raw, optics, unfading, edit row)
+  row
+}
+
+test "a pixel worked by hand" {
+  // The markers give 400 and 800 counts, and leak 50 and 200 into each other's channels.
+  row = measured([700], [950], optics_with(0.25, 0.125), lighting: 1.5, unfading: 2.0)
+  expect row.verdicts == [:usable]
+  expect is_within(ratio_tolerance, row.references[0], 800.0)
+  expect is_within(ratio_tolerance, row.ratios[0], 1.5)
+}
+
+test "the edges of saturation and dimness" {
+  row = measured(
+    [4094, 4095, 200, 200, 200, 200, 4095],
+    [4094, 200, 4095, 150, 149, 0, 100],
+    optics_with(0.0, 0.0),
+  )
+  expect row.verdicts == [:usable, :saturated, :saturated, :usable, :too_dim, :too_dim, :saturated]
+  expect measured([200], [200], optics_with(0.0, 0.0), lighting: 0.0).verdicts == [:uncalibrated]
+}
+
+test "neither leakage nor a correction makes a dim reference usable" {
+  expect measured([3100], [420], optics_with(0.0, 0.1)).verdicts == [:too_dim]
+  expect measured([200], [140], optics_with(0.0, 0.0), each(0.1, 9.0), each(0.1, 9.0)).verdicts
+    == [:too_dim]
+}
+
+test "the uncertainty is the scatter of a noisy pixel's ratios" {
+  var rng = random.new(1)
+  signal =
+    List.filled_by(4000, _ => u16((1600.0 + 1504.0.sqrt() * rng.normal()).round().to_int_clamped()))
+  reference =
+    List.filled_by(4000, _ => u16((2100.0 + 2004.0.sqrt() * rng.normal()).round().to_int_clamped()))
+  optics = optics_with(0.4, 0.3)
+  exact = measured([1600], [2100], optics, 1.5)
+  var squares = F32(0)
+  for ratio in measured(signal, reference, optics, 1.5).ratios {
+    squares += (ratio - exact.ratios[0]).powi(2)
+  }
+
+  expect is_within(0.04, (squares / 4000.0).sqrt(), F64(exact.uncertainties[0]))
+}
+
+fn any_channel(edit rng: random.Rng, max_leakage: F64) -> Channel {
+  Channel {
+    saturation: u16(rng.between(60_000, 65_535)),
+    leakage: if rng.chance(0.2) { 0.0 } else { F32(max_leakage * rng.float()) },
+    counts_per_electron: any_scale(edit rng),
+    dark_variance: any_scale(edit rng),
+  }
+}
+
+fn any_scale(edit rng: random.Rng) -> F32 { F32(10.0.pow(6.0 * rng.float() - 3.0)) }
+fn any_count(edit rng: random.Rng) -> u16 { u16(rng.below(1 << rng.between(6, 16))) }
+fn any_offset(edit rng: random.Rng) -> F32 { round_offset(F64(any_count(edit rng)) * rng.float()) }
+
+// A count that's all leakage but for a few, which is where single precision is most at risk.
+fn mostly_leakage(edit rng: random.Rng, offset: F32, leaked: F32) -> u16 {
+  u16((offset + leaked + F32(rng.below(4))).to_int_clamped(0, 65_535))
+}
+
+test "vector ratios agree with the plain version" (seed: u32, width: u8) {
+  var rng = random.new(seed)
+  max_leakage = if rng.chance(0.5) { 1.0 } else { 10.0 }
+  optics = Optics {
+    signal: any_channel(edit rng, max_leakage),
+    reference: any_channel(edit rng, 0.9 / max_leakage),
+    min_reference: F32(1 << rng.below(6)),
+  }
+
+  signal_offsets = List.filled_by(width, _ => any_offset(edit rng))
+  reference_offsets = List.filled_by(width, _ => any_offset(edit rng))
+  lighting = List.filled_by(width, _ => if rng.chance(0.1) { F32(0) } else { any_scale(edit rng) })
+  var signal = List.filled_by(width, _ => any_count(edit rng))
+  var reference = List.filled_by(width, _ => any_count(edit rng))
+  for x in 0..signal.size {
+    if rng.chance(0.25) {
+      leaked = optics.signal.leakage * (F32(reference[x]) - reference_offsets[x])
+      signal[x] = mostly_leakage(edit rng, signal_offsets[x], leaked)
+    } else if rng.chance(0.25) {
+      leaked = optics.reference.leakage * (F32(signal[x]) - signal_offsets[x])
+      reference[x] = mostly_leakage(edit rng, reference_offsets[x], leaked)
+    }
+  }
+
+  raw = RawRow { signal, reference, signal_offsets, reference_offsets, lighting }
+  expect_agreement(raw, optics, any_scale(edit rng))
+}
