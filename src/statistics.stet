@@ -1,0 +1,23 @@
+// Statistics that a minority of active frames can't drag far.
+import sorted
+
+// Normal noise has this many standard deviations to each median absolute deviation.
+const sigmas_per_median_deviation = 1.4826
+
+// Returns none if there are no values.
+pub fn quantile(values: [F64], fraction: F64) -> F64? {
+  if values.is_empty() { return none }
+  found = sorted.quantiles(values, [fraction]) else panic("a measurement is never NaN")
+  found[0]
+}
+
+pub fn median(values: [F64]) -> F64? { quantile(values, 0.5) }
+
+// Estimates the standard deviation of the values around `center`.
+pub fn scatter(values: [F64], center: F64) -> F64? {
+  sigmas_per_median_deviation * (try median(values.map(value => (value - center).abs())))
+}
+
+expect median([]) is none
+expect median([9.0, 1.0, 2.0, 3.0]) == 2.5
+expect scatter([1.0, 2.0, 3.0, 4.0, 500.0], 3.0) == 1.4826
