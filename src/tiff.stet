@@ -1,0 +1,207 @@
+// Reads uncompressed grayscale TIFF stacks: classic or BigTIFF, in either byte order, and the
+// stacks of over 4 GB that ImageJ writes. Pixels stay on the disk until they're asked for.
+import io
+import ./problem { Problem }
+import ./tiff_tags { Directory, TagReader }
+
+pub table Format | bytes: Size | max_count: u16? {
+  unsigned8      | 1           | 255
+  unsigned16     | 2           | 65_535
+  float32        | 4           | none
+}
+
+pub type Side = Int where 1 <= it < 1 << 32  // TIFF's own limit.
+pub data Shape { width: Side, height: Side }
+
+pub fn Shape.area(self) -> Size { @width * @height }
+
+pub Shape is Shown {
+  fn text(self) -> Text { "{@width} x {@height}" }
+}
+
+data Extent { offset: Size, size: Size }
+data Page { shape: Shape, format: Format, extents: List<Extent> }
+
+pub type Stack {
+  file: io.File,
+  is_big_endian: Bool,
+  pages: List<Page>,
+  pub readonly shape: Shape,
+  pub readonly format: Format,
+}
+
+// Checks the whole file's layout, so that damage is found before any work is done.
+pub fn open(path: Path) -> Stack {
+  file = io.open(path)
+  tags = TagReader.new(file)
+  pages = read_pages(tags)
+  first = pages.first() else fail tags.problem("it has no images")
+  (shape, format, is_big_endian) = (first.shape, first.format, tags.is_big_endian)
+  if pages.any(page => page.shape != shape or page.format != format) {
+    fail tags.problem("its images differ in size or depth")
+  }
+
+  Stack { file, is_big_endian, pages, shape, format }
+}
+
+fn read_pages(tags: TagReader) -> List<Page> {
+  var pages = List<Page>(), seen = Set<Int>(), offset = tags.first_offset()
+  var description = List<u8>()
+  while offset != 0 {
+    if seen.has(offset) { fail tags.problem("its images form a loop") }
+    seen.add(offset)
+    directory = tags.directory_at(offset)
+    if pages.is_empty() { description = tags.bytes(directory, :description) }
+    pages.push(read_page(tags, directory))
+    offset = directory.next_offset
+  }
+
+  is_volume_series =
+    imagej_count(description, "slices=") > 1 and imagej_count(description, "frames=") > 1
+  if imagej_count(description, "channels=") > 1 or is_volume_series {
+    fail tags.problem("it's a hyperstack, and has to be split into single colors and planes")
+  }
+
+  images = imagej_count(description, "images=")
+  if pages.size == 1 and images > 1 { consecutive_pages(tags, pages[0], images) } else { pages }
+}
+
+// ImageJ leaves a count of 1 out of its description.
+fn imagej_count(description: [u8], key: Str) -> Int {
+  if not description.starts_with("ImageJ=") { return 1 }
+  for line in description.split('\n') {
+    if line.strip_prefix(key)?.to_int() is some(count) { return count }
+  }
+
+  1
+}
+
+// Past 4 GB, ImageJ describes just the first image, and the others follow it directly.
+fn consecutive_pages(tags: TagReader, first: Page, count: Int) -> List<Page> {
+  [extent] = first.extents else fail tags.problem("its images aren't where ImageJ puts them")
+  if count > (tags.file_size - extent.offset) / extent.size { fail tags.cut_short() }
+  List.filled_by(count, at => {
+    Page { ..first, extents: [Extent { ..extent, offset: extent.offset + at * extent.size }] }
+  })
+}
+
+fn read_page(tags: TagReader, directory: Directory) -> Page {
+  format = read_format(tags, directory)
+  width = Side.of(tags.number(directory, :width)) else fail tags.bad_tag(:width)
+  height = Side.of(tags.number(directory, :height)) else fail tags.bad_tag(:height)
+  if width > tags.file_size / format.bytes / height { fail tags.cut_short() }
+  shape = Shape { width, height }
+  Page { shape, format, extents: read_extents(tags, directory, shape, format) }
+}
+
+const uncompressed = 1
+const black_is_zero = 1
+const palette = 3  // Label images often have one. The pixels are still plain numbers.
+const unsigned_samples = 1
+const float_samples = 3
+
+fn read_format(tags: TagReader, directory: Directory) -> Format {
+  if tags.number(directory, :compression) != uncompressed {
+    fail tags.problem("it's compressed, and has to be saved without compression")
+  }
+
+  if directory.has(:tile_width) {
+    fail tags.problem("it's tiled, and has to be saved in strips")
+  }
+
+  photometric = tags.number(directory, :photometric)
+  if tags.number(directory, :samples_per_pixel) != 1
+      or (photometric != black_is_zero and photometric != palette) {
+    fail tags.problem("it isn't grayscale with black at zero")
+  }
+
+  kind = tags.number(directory, :sample_format)
+  match tags.number(directory, :bits_per_sample) {
+    8 if kind == unsigned_samples => :unsigned8
+    16 if kind == unsigned_samples => :unsigned16
+    32 if kind == float_samples => :float32
+    else => fail tags.problem("its pixels aren't unsigned 8-bit or 16-bit, or 32-bit floats")
+  }
+}
+
+// Strips that touch are joined, so most pages have a single extent.
+fn read_extents(
+  tags: TagReader,
+  directory: Directory,
+  shape: Shape,
+  format: Format,
+) -> List<Extent> {
+  strip_rows = min(tags.number(directory, :rows_per_strip), shape.height)
+  if strip_rows == 0 { fail tags.bad_tag(:rows_per_strip) }
+  offsets = tags.numbers(directory, :strip_offsets)
+  sizes = tags.numbers(directory, :strip_byte_counts)
+  if offsets.size != shape.height.ceil_div(strip_rows) { fail tags.bad_tag(:strip_offsets) }
+  if sizes.size != offsets.size { fail tags.bad_tag(:strip_byte_counts) }
+
+  var extents = List<Extent>()
+  for strip, offset in offsets {
+    size = min(strip_rows, shape.height - strip * strip_rows) * shape.width * format.bytes
+    if sizes[strip] < size { fail tags.bad_tag(:strip_byte_counts) }
+    if offset > tags.file_size - size { fail tags.cut_short() }
+    if edit extents.last() is some(last) and last.offset + last.size == offset {
+      last.size += size
+    } else {
+      extents.push(Extent { offset, size })
+    }
+  }
+
+  extents
+}
+
+pub fn Stack.page_count(self) -> Size { @pages.size }
+pub fn Stack.problem(self, reason: Str) -> Problem { Problem { file: @file.name, reason } }
+
+// Returns the bytes of pixels start..end of a page, counting along its rows.
+fn Stack.read_bytes(self, page: Size, start: Size, end: Size) -> List<u8> {
+  require start <= end <= @shape.area()
+
+  var bytes = List<u8>(), skipped = 0
+  for extent in @pages[page].extents {
+    from = max(start * @format.bytes - skipped, 0)
+    to = min(end * @format.bytes - skipped, extent.size)
+    skipped += extent.size
+    if from >= to { continue }
+    piece = @file.read_exact(extent.offset + from, to - from)
+      else fail @problem("it shrank while it was being read")
+    if bytes.is_empty() { bytes = piece } else { bytes.append(piece) }
+  }
+
+  bytes
+}
+
+// Returns pixels start..end of a page of whole numbers.
+pub fn Stack.read_counts(self, page: Size, start: Size, end: Size) -> List<u16> {
+  bytes = @read_bytes(page, start, end)
+  match @format {
+    :unsigned8 => bytes.map(byte => u16(byte))
+    :unsigned16 => decode_words(bytes, @is_big_endian)
+    :float32 => fail @problem("its pixels have to be 8-bit or 16-bit")
+  }
+}
+
+simd fn decode_words(bytes: [u8], is_big_endian: Bool) -> List<u16> {
+  var words = List.filled(bytes.size / 2, u16(0))
+  for at in 0..words.size {
+    word = bytes.load_le16(2 * at)
+    words[at] = if is_big_endian { word.swap_bytes() } else { word }
+  }
+
+  words
+}
+
+// Returns a whole page of any format.
+pub fn Stack.read_values(self, page: Size) -> List<F32> {
+  if @format is not :float32 {
+    return @read_counts(page, 0, @shape.area()).map(count => F32(count))
+  }
+
+  bytes = @read_bytes(page, 0, @shape.area())
+  List.filled_by(@shape.area(), at => {
+    F32.from_bits(if @is_big_endian { bytes.load_be32(4 * at) } else { bytes.load_le32(4 * at) })
+  })
+}

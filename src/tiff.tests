@@ -1,0 +1,153 @@
+import system { FakeDisk }
+
+with Fs, Disk, FileInfo, FileControl = FakeDisk.new()
+
+type Small = Int where 1 <= it <= 4
+
+data Layout {
+  is_big_endian: Bool = false,
+  is_bigtiff: Bool = false,
+  format: Format = :unsigned16,
+  width: Small = 3,
+  height: Small = 3,
+  pages: Small = 2,
+  strip_rows: Small = 2,
+  has_gaps: Bool = false,
+}
+
+fn Layout.pixel(self, page: Int, at: Int) -> Int {
+  20 * page + at + if @format is :unsigned8 { 100 } else { 50_000 }
+}
+
+fn Layout.encode(self, number: Int, size: Int) -> List<u8> {
+  bytes = copy u64(number).le_bytes()[..size]
+  if @is_big_endian { bytes.reversed() } else { bytes }
+}
+
+// Builds a file from the TIFF and BigTIFF specifications' own numbers. `changes` replace or add
+// tags.
+fn Layout.file(self, changes: [(Int, Int)] = [], description: Str = "") -> List<u8> {
+  word = if @is_bigtiff { 8 } else { 4 }
+  var file = concat([if @is_big_endian { "MM" } else { "II" }, @encode(42 + Int(@is_bigtiff), 2)])
+  if @is_bigtiff { file += @encode(8, 2) + [0, 0] }
+  var link = file.size
+  file += @encode(0, word)
+  for page in 0..@pages {
+    var offsets = List<Int>(), sizes = List<Int>()
+    for top in 0..@height by @strip_rows {
+      start = file.size
+      for at in top * @width..min(top + @strip_rows, @height) * @width {
+        value = @pixel(page, at)
+        file += @encode(
+          if @format is :float32 { Int(F32(value).bits()) } else { value },
+          @format.bytes,
+        )
+      }
+
+      offsets.push(start)
+      sizes.push(file.size - start)
+      if @has_gaps { file += [0xee, 0xee] }
+    }
+
+    // Each tag has a type, the size of an item, and its items.
+    var fields = Map<Int, (Int, Int, List<Int>)>()
+    fields[270] = (2, 1, description.bytes.map(byte => Int(byte)))
+    fields[273] = (if @is_bigtiff { 16 } else { 4 }, word, offsets)
+    fields[279] = (4, 4, sizes)
+    var shorts: List<(Int, Int)> = [
+      (256, @width),
+      (257, @height),
+      (258, 8 * @format.bytes),
+      (262, 1),
+      (278, @strip_rows),
+    ]
+    if @format is :float32 { shorts.push((339, 3)) }
+    for (code, value) in shorts + changes { fields[code] = (3, 2, [value]) }
+
+    var directory = @encode(fields.size, if @is_bigtiff { 8 } else { 2 })
+    for code, (kind, size, items) in fields {
+      bytes = items.flat_map(item => @encode(item, size))
+      directory += @encode(code, 2) + @encode(kind, 2) + @encode(items.size, word)
+      if bytes.size <= word {
+        directory += bytes + @encode(0, word - bytes.size)
+      } else {
+        directory += @encode(file.size, word)
+        file += bytes
+      }
+    }
+
+    start = @encode(file.size, word)
+    file[link..link + word].copy_from(start)
+    link = file.size + directory.size
+    file += directory + @encode(0, word)
+  }
+
+  file
+}
+
+fn opened(bytes: [u8]) -> Stack {
+  io.save("stack.tif", bytes)
+  open("stack.tif")
+}
+
+fn refusal(bytes: [u8]) -> Text {
+  _ = opened(bytes) catch Problem(found) { return found.reason }
+  "accepted"
+}
+
+test "any part of any page reads back, in every layout" (layout: Layout, cuts: (u8, u8)) {
+  stack = opened(layout.file())
+  expect stack.shape == Shape { width: layout.width, height: layout.height }
+  expect stack.page_count() == layout.pages
+  area = layout.width * layout.height
+  end = Int(cuts.0) % (area + 1)
+  start = Int(cuts.1) % (end + 1)
+  for page in 0..layout.pages {
+    pixels = List.filled_by(area, at => u16(layout.pixel(page, at)))
+    expect stack.read_values(page) == pixels.map(pixel => F32(pixel))
+    if layout.format is not :float32 {
+      expect stack.read_counts(page, start, end) == pixels[start..end]
+    }
+  }
+}
+
+test "an ImageJ stack with one directory has all of its images" {
+  layout = Layout { width: 1, height: 1, pages: 1, has_gaps: true }
+  stack = opened(layout.file(description: "ImageJ=1.54\nimages=2\nframes=2\n"))
+  expect stack.page_count() == 2 and stack.read_counts(1, 0, 1) == [0xeeee]
+  expect refusal(layout.file(description: "ImageJ=1.54\nimages=999\n")) == "it's cut short"
+}
+
+test "what would be misread is refused" {
+  layout = Layout {}
+  expect refusal("not an image") == "it isn't a TIFF file"
+  expect refusal(layout.file([(259, 5)])).contains("compressed")
+  expect refusal(layout.file([(322, 16)])).contains("tiled")
+  expect refusal(layout.file([(277, 3)])).contains("grayscale")
+  expect refusal(layout.file([(262, 0)])).contains("grayscale")
+  expect refusal(layout.file([(339, 2)])).contains("unsigned")
+  expect refusal(layout.file([(258, 12)])).contains("unsigned")
+  expect refusal(layout.file([(256, 0)])).contains("width")
+  expect refusal(layout.file([(256, 4)])).contains("strip_byte_counts")
+  expect refusal(layout.file([(278, 0)])).contains("rows_per_strip")
+  expect refusal(layout.file(description: "ImageJ=1\nchannels=2\n")).contains("hyperstack")
+  expect refusal(layout.file(description: "ImageJ=1\nslices=2\nframes=2\n")).contains("hyperstack")
+}
+
+test "directories that form a loop are refused" {
+  var file = Layout {}.file()
+  file.store_le32(file.size - 4, file.load_le32(4))
+  expect refusal(file) == "its images form a loop"
+}
+
+test "a file that's cut short anywhere is refused" {
+  file = Layout { is_bigtiff: each(false, true) }.file()
+  for size in 0..file.size { expect refusal(file[..size]) != "accepted" }
+}
+
+test "a damaged file is refused, or can be read in full" (layout: Layout, at: u16, byte: u8) {
+  var file = layout.file()
+  file[Int(at) % file.size] = byte
+  stack = opened(file) catch Problem(_) { return }
+  for page in 0..stack.page_count() { expect stack.read_values(page).size == stack.shape.area() }
+}
