@@ -2,6 +2,7 @@
 //
 // It sees only the frames in which the region was measured. So a cell that saturates at its peak
 // has one rise and not two, and a frame with no measurement is never evidence of one.
+import json { Json }
 import ./statistics
 
 pub data Sample { frame: Size, ratio: F64, uncertainty: F64 }
@@ -12,7 +13,7 @@ pub type FrameCount = Int where it >= 1
 type Factor = F64 where it >= 0.0, "can't be negative"
 
 // What counts as clearly above rest.
-pub data Rule {
+pub data Rule is Json {
   sigmas: Factor = 4.0,             // A point has to clear rest by this many standard deviations,
   fraction: Factor = 0.05,          // and by this fraction of rest,
   frames: FrameCount = 3,           // for this many measured frames in a row.

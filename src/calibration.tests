@@ -1,0 +1,67 @@
+import random
+
+const camera = ChannelSettings { saturation: 4095, electrons_per_count: 2.0 }
+
+const settings = Settings {
+  frame_seconds: 1.0,
+  min_reference: 10.0,
+  signal: camera,
+  reference: camera,
+}
+
+fn average_of(frames: [List<F32>]) -> Average {
+  var average = Average.new("stack.tif", frames[0].size)
+  for frame in frames { average.add(frame) }
+  average
+}
+
+fn steady_dark(area: Size) -> Average { average_of(List.filled(2, List.filled(area, F32(100)))) }
+
+fn lit_by(flat: List<F32>, is_raw: Bool = true) -> ChannelCalibration {
+  ChannelCalibration.new(steady_dark(flat.size), average_of([flat]), camera, is_raw)
+}
+
+test "an offset is its pixel's mean, to a 256th of a count" {
+  dark = average_of([[100.0, 90.0], [100.0, 92.0], [101.0, 94.0]])
+  found = ChannelCalibration.new(dark, average_of([[900.0, 900.0]]), camera, true)
+  expect found.offsets == [100.0 + 85.0 / 256.0, 92.0]
+  expect found.channel.counts_per_electron == 0.5
+}
+
+test "lighting is relative to the average, and unknown where the flat is dark or saturated" {
+  expect lit_by([600.0, 2590.0, 110.0, 4095.0]).lighting == [0.5, 2.49, 0.0, 0.0]
+  expect lit_by([0.25, 0.75], is_raw: false).lighting == [0.5, 1.5]
+}
+
+test "a pixel that saturates in any dark or flat frame is uncalibrated" {
+  dark = average_of([[100.0, 100.0, 100.0], [4095.0, 100.0, 100.0]])
+  flat = average_of([[3000.0, 4095.0, 3000.0], [3000.0, 3000.0, 3000.0]])
+  expect ChannelCalibration.new(dark, flat, camera, true).lighting == [0.0, 0.0, 1.0]
+}
+
+test "a ratio is scaled up where the signal is lit less than the reference" {
+  signal = lit_by([600.0, 1600.0, 4095.0, 1100.0])
+  reference = lit_by([1350.0, 850.0, 1100.0, 4095.0])
+  expect Calibration.new(signal, reference, settings).lighting == [2.5, 0.5, 0.0, 0.0]
+}
+
+test "read noise is measured from few frames or many, despite a cosmic ray" {
+  count = each(2, 20)
+  var rng = random.new(1)
+  var frames =
+    List.filled_by(count, _ => List.filled_by(4000, _ => F32(100.0 + 3.0 * rng.normal())))
+  frames[1][7] = 60_000.0
+  expected = 9.0 * (1.0 + 1.0 / F64(count))
+  expect dark_variance(average_of(frames), camera).is_near(expected, 0.1 * expected)
+}
+
+test "a single dark frame needs read_noise" {
+  dark = average_of([[100.0]])
+  expect dark_variance(dark, camera) fails Problem { .. }
+  expect dark_variance(dark, ChannelSettings { ..camera, read_noise: 3.0 }) == 9.0
+}
+
+test "a flat that says nothing about the lighting is refused" {
+  expect lit_by([each(100.0, 1.0, 4095.0, -1.0, F32.nan())]) fails Problem { .. }
+  expect lit_by([0.0], is_raw: false) fails Problem { .. }
+}

@@ -1,0 +1,41 @@
+// What a recording's settings.json says about the microscope and the analysis.
+//
+// The ranges are far wider than any real instrument's. They keep every usable pixel's numbers
+// finite in single precision.
+import json { Json }
+import ./problem { Problem }
+import ./rises
+
+pub type Positive = F64 where 1e-6 <= it <= 1e6, "must be from 0.000001 to 1000000"
+pub type Leakage = F32 where it == 0.0 or 1e-6 <= it <= 10.0, "must be 0, or from 0.000001 to 10"
+pub type Brightness = F32 where 1.0 <= it <= 65_535.0, "must be from 1 to 65535"
+pub type Saturation = u16 where it >= 1
+
+// The first two have no defaults, since a wrong guess would quietly spoil the results. A 12-bit
+// camera's files are 16-bit, for instance, and would seem never to saturate.
+pub data ChannelSettings is Json {
+  saturation: Saturation,
+  electrons_per_count: Positive,
+  leakage: Leakage = 0.0,
+  read_noise: Positive? = none,
+}
+
+pub data Settings is Json {
+  frame_seconds: Positive,
+  min_reference: Brightness,
+  signal: ChannelSettings,
+  reference: ChannelSettings,
+  flats_are_raw: Bool = true,
+  rise: rises.Rule = rises.Rule {},
+} where signal.leakage * reference.leakage <= 0.9, "the colors leak too much to be told apart"
+
+pub const file_name = "settings.json"
+
+pub fn parse(text: [u8]) -> Settings {
+  json.decode_strict<Settings>(text, accepts_non_finite: false) catch e {
+    fail Problem { file: file_name, reason: "{e}" }
+  }
+}
+
+// When a frame was taken, counting from the first, which is frame 0.
+pub fn Settings.seconds_at(self, frame: Int) -> F64 { F64(frame) * @frame_seconds }
