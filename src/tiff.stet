@@ -94,8 +94,8 @@ fn read_page(tags: TagReader, directory: Directory) -> Page {
   Page { shape, format, extents: read_extents(tags, directory, shape, format) }
 }
 
-const uncompressed = 1
-const black_is_zero = 1
+pub const uncompressed = 1
+pub const black_is_zero = 1
 const palette = 3  // Label images often have one. The pixels are still plain numbers.
 const unsigned_samples = 1
 const float_samples = 3
@@ -154,7 +154,9 @@ fn read_extents(
 }
 
 pub fn Stack.page_count(self) -> Size { @pages.size }
-pub fn Stack.problem(self, reason: Str) -> Problem { Problem { file: @file.name, reason } }
+pub fn Stack.name(self) -> Str { @file.name }
+pub fn Stack.problem(self, reason: Str) -> Problem { Problem { file: @name(), reason } }
+pub fn Stack.not_counts(self) -> Problem { @problem("its pixels have to be 8-bit or 16-bit") }
 
 // Returns the bytes of pixels start..end of a page, counting along its rows.
 fn Stack.read_bytes(self, page: Size, start: Size, end: Size) -> List<u8> {
@@ -180,7 +182,7 @@ pub fn Stack.read_counts(self, page: Size, start: Size, end: Size) -> List<u16> 
   match @format {
     :unsigned8 => bytes.map(byte => u16(byte))
     :unsigned16 => decode_words(bytes, @is_big_endian)
-    :float32 => fail @problem("its pixels have to be 8-bit or 16-bit")
+    :float32 => fail @not_counts()
   }
 }
 

@@ -1,0 +1,91 @@
+import random
+import system { FakeDisk }
+import ./fixtures { Scene }
+import ./problem { Problem }
+
+with Fs, Disk, FileInfo, FileControl = FakeDisk.new()
+
+fn save(scene: Scene) {
+  io.make_folders("fish")
+  for (name, bytes) in scene.files() { io.save("fish/{name}", bytes) }
+}
+
+// Returns why a good recording is refused once one of its files is replaced.
+fn refusal(name: Str, bytes: [u8]) -> Text {
+  save(Scene { width: 2, labels: [1, 0], signal: [[300, 300]], reference: [[500, 500]] })
+  io.save("fish/{name}", bytes)
+  _ = open("fish") catch Problem(found) { return "{found}" }
+  "accepted"
+}
+
+test "files that don't belong together are refused by name" {
+  expect refusal("reference.tif", fixtures.stack(2, [[1, 1], [1, 1]]))
+    == "fish/reference.tif: it has 2 frames, but the signal has 1"
+  expect refusal("regions.tif", fixtures.stack(2, [[0, 0]]))
+    == "fish/regions.tif: it marks no regions"
+  expect refusal("regions.tif", fixtures.stack(2, [[1, 1], [1, 1]])).contains("single image")
+  for name in [
+    "reference", "regions", "signal_dark", "reference_dark", "signal_flat", "reference_flat",
+  ] {
+    expect refusal("{name}.tif", fixtures.stack(1, [[1, 1]]))
+      == "fish/{name}.tif: it's 1 x 2, but the signal is 2 x 1"
+  }
+}
+
+// Counts that crowd the edges of dimness and saturation.
+fn any_frame(edit rng: random.Rng, area: Size) -> List<u16> {
+  List.filled_by(area, _ => u16(match rng.below(4) {
+    0 => rng.between(148, 154)
+    1 => rng.between(4093, 4096)
+    else => rng.below(4096)
+  }))
+}
+
+// Works out every point straight from the files' pixels.
+fn expect_plain_points(seed: Int, width: Size, height: Size, frames: Size) {
+  var rng = random.new(seed)
+  area = width * height
+  labels = List.filled_by(area, at => u16(if at == 0 { 5 } else { 5 * rng.below(4) }))
+  signal = List.filled_by(frames, _ => any_frame(edit rng, area))
+  reference = List.filled_by(frames, _ => any_frame(edit rng, area))
+  dark = List.filled_by(area, _ => u16(fixtures.offset + rng.below(3)))
+  save(Scene { width, labels, signal, reference })
+  io.save("fish/reference_dark.tif", fixtures.stack(width, [dark]))
+  io.save("fish/reference_flat.tif", fixtures.stack(width, [dark.map(offset => offset + 1900)]))
+
+  fish = open("fish")
+  for frame in 0..frames {
+    for region, point in fish.measure(frame, 1.0, _ => {}) {
+      var used = 0, saturated = 0, too_dim = 0, green = 0, red = 0
+      for at, label in labels {
+        if label != fish.regions.all[region].label { continue }
+        if signal[frame][at] >= 4095 or reference[frame][at] >= 4095 {
+          saturated += 1
+        } else if reference[frame][at] < dark[at] + 50 {
+          too_dim += 1
+        } else {
+          used += 1
+          green += Int(signal[frame][at]) - fixtures.offset
+          red += reference[frame][at] - dark[at]
+        }
+      }
+
+      expect (point.used, point.saturated, point.too_dim) == (used, saturated, too_dim)
+      if point.estimate() is some(found) { expect found.ratio.is_near(F64(green) / F64(red), 1e-5) }
+    }
+  }
+}
+
+type Small = Int where 1 <= it <= 12
+
+test "points use exactly the pixels that are neither saturated nor dim" (
+  seed: u32,
+  width: Small,
+  height: Small,
+) {
+  expect_plain_points(seed, width, height, 2)
+}
+
+test "a frame of several bands is measured whole" {
+  expect_plain_points(1, 1001, band_pixels / 1001 + 3, 1)
+}
