@@ -7,14 +7,25 @@ import ./traces { Point }
 pub data Trace { region: Region, points: List<Point>, rest: Rest?, rises: List<Rise> }
 
 pub fn Trace.new(region: Region, take points: List<Point>, rule: rises.Rule) -> Trace {
-  var samples = List<Sample>()
-  for frame, point in points {
-    if point.estimate() is some(found) {
-      samples.push(Sample { frame, ratio: found.ratio, uncertainty: found.uncertainty })
-    }
-  }
-
+  samples = samples_of(points, frame => frame)
   rest = rises.rest_of(samples, rule)
   found = if rest is some(level) { rises.find(samples, level, rule) } else { List<Rise>() }
   Trace { region, points, rest, rises: found }
+}
+
+// Leaves out the points that used no pixels. `frame_of` gives the frame of each position in
+// `points`.
+pub fn samples_of(points: [Point], frame_of: fn(Size) -> Size) -> List<Sample> {
+  var samples = List<Sample>()
+  for at, point in points {
+    if point.estimate() is some(found) {
+      samples.push(Sample {
+        frame: frame_of(at),
+        ratio: found.ratio,
+        uncertainty: found.uncertainty,
+      })
+    }
+  }
+
+  samples
 }

@@ -2,21 +2,27 @@
 import cores
 import file_trees { TreeWriter }
 import ./activity { Trace }
+import ./fading { Fading }
 import ./output
 import ./recording { Recording }
-import ./reports
+import ./reports { Summary }
+import ./rises { Sample }
 import ./traces { Point }
 
 // How many frames each core gets before their results are collected.
 const frames_per_core = 8
 
-pub data Outcome { summary: Text, warnings: List<Text> }
+// How many frames a first look at the recording measures.
+const survey_frames = 100
 
-pub fn run(folder: Path, out: Path) -> Outcome {
+pub fn run(folder: Path, out: Path) -> Summary {
   fish = recording.open(folder)
-  var found = List<Trace>()
+  resting = min(fish.settings.rise.rest_frames else fish.frame_count(), fish.frame_count())
+  fading = Fading.new(fish.settings, fish.frame_count(), survey(fish, resting))
+
+  var summary = Summary {}
   output.save_folder(out, (edit tree) => {
-    found = measure_frames(fish)
+    found = measure_frames(fish, fading)
     add_table(
       edit tree,
       "traces.csv",
@@ -31,21 +37,31 @@ pub fn run(folder: Path, out: Path) -> Outcome {
       found,
       trace => reports.rise_rows(trace, fish.settings),
     )
+    summary = reports.summarize(found, fish.frame_count(), fading)
+    tree.add_file("summary.txt", add => add(summary.file_text()))
   })
 
-  counts = [
-    fish.frame_count().with_noun("frame", "frames"),
-    found.size.with_noun("region", "regions"),
-    found.sum(trace => trace.rises.size).with_noun("rise", "rises"),
-  ]
-  Outcome { summary: counts.join(", "), warnings: found.filter_map(reports.warning) }
+  summary
 }
 
-fn measure_frames(fish: Recording) -> List<Trace> {
+// Returns each region's samples from frames spread evenly over 0..end, without allowing for fading.
+fn survey(fish: Recording, end: Size) -> List<List<Sample>> {
+  count = min(end, survey_frames)
+  frames = List.filled_by(count, at => at * end / count)
+  by_frame = cores.map(frames, frame => fish.measure(frame, 1.0, _ => {}))
+  List.filled_by(fish.regions.all.size, region => {
+    activity.samples_of(by_frame.map(points => points[region]), at => frames[at])
+  })
+}
+
+fn measure_frames(fish: Recording, fading: Fading) -> List<Trace> {
   var by_region = List.filled(fish.regions.all.size, List<Point>())
   frames = List.filled_by(fish.frame_count(), frame => frame)
   for batch in frames.chunks(frames_per_core * cores.count()) {
-    for points in cores.map(batch, frame => fish.measure(frame, 1.0, _ => {})) {
+    for points in cores.map(
+      batch,
+      frame => fish.measure(frame, fading.correction(frame), _ => {}),
+    ) {
       for region, point in points { by_region[region].push(point) }
     }
   }

@@ -20,12 +20,17 @@ pub data ChannelSettings is Json {
   read_noise: Positive? = none,
 }
 
+// A marker's brightness after t seconds is exp(-rate * t) of what it was.
+pub type Rate = F64 where it >= 0.0, "can't be negative"
+pub data FadingRates is Json { signal_per_second: Rate, reference_per_second: Rate }
+
 pub data Settings is Json {
   frame_seconds: Positive,
   min_reference: Brightness,
   signal: ChannelSettings,
   reference: ChannelSettings,
   flats_are_raw: Bool = true,
+  fading: FadingRates? = none,
   rise: rises.Rule = rises.Rule {},
 } where signal.leakage * reference.leakage <= 0.9, "the colors leak too much to be told apart"
 

@@ -18,9 +18,9 @@ const not_saved = 3
 fn run(command: Command) {
   match command {
     :analyze(recording, out) => {
-      outcome = analyze.run(recording.path(), out.path())
-      for warning in outcome.warnings { io.print_error("twocolor: warning: {warning}") }
-      Console.print(outcome.summary)
+      summary = analyze.run(recording.path(), out.path())
+      for warning in summary.warnings { io.print_error("twocolor: warning: {warning}") }
+      Console.print(summary.lines.join("\n"))
     }
   }
 }

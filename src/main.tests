@@ -37,7 +37,8 @@ test "a small recording, worked by hand" with scenarios {
     expect run_command("analyze fish out") == CommandResult {
       stdout: "8 frames, 2 regions, 1 rise\n",
       stderr: "twocolor: warning: region 4 has no usable pixels in 1 of 8 frames\n"
-        + "twocolor: warning: region 9 has no usable pixels at rest, so it wasn't searched for rises\n",
+        + "twocolor: warning: region 9 has no usable pixels at rest, so it wasn't searched for rises\n"
+        + "twocolor: warning: fading wasn't allowed for: there's too little rest to fit it, so set its rates\n",
     }
 
     table = read_file("out/traces.csv") else panic("it was saved")
@@ -48,6 +49,38 @@ test "a small recording, worked by hand" with scenarios {
     expect rows[5] == "4,4,2,,,,0,2,0,0"
     expect rows[16] == "9,7,3.5,,,,0,0,1,0"
     expect read_file("out/rises.csv") == reports.rises_header + "4,2,5,1,1,2.5,0.25,0.5,1,1\n"
+  })
+}
+
+// One pixel whose reference halves in 60 frames, and whose signal doubles in the active ones.
+fn fading_scene(first_active: Int, last_active: Int, more_settings: Str) -> Scene {
+  Scene {
+    width: 1,
+    labels: [1],
+    signal: List.filled_by(61, frame => [
+      if first_active <= frame <= last_active { 2100 } else { 1100 },
+    ]),
+    reference: List.filled_by(61, frame => [
+      u16(100 + (3000.0 * 0.5.pow(F64(frame) / 60.0)).round().to_int_clamped()),
+    ]),
+    more_settings,
+  }
+}
+
+test "a fading reference isn't a rise, and doesn't hide one" with scenarios {
+  given = `"fading": {"signal_per_second": 0, "reference_per_second": 0.0231049},`
+  with_recording(fading_scene(10, 14, each("", given)), () => {
+    printed = run_command("analyze fish out").stdout
+    expect printed.contains(" 1 rise\n") and printed.contains("scaled by 0.500")
+    expect read_file("out/summary.txt") == printed
+    expect read_file("out/rises.csv")?.contains("\n1,10,14,") == true
+  })
+}
+
+test "a lasting response after a quiet start isn't taken for fading" with scenarios {
+  with_recording(fading_scene(32, 60, `"rise": {"rest_frames": 32},`), () => {
+    expect run_command("analyze fish out").stdout.contains("scaled by 0.500")
+    expect read_file("out/rises.csv")?.contains("\n1,32,60,") == true
   })
 }
 

@@ -1,6 +1,7 @@
-// The tables of results. Every cell is a number or empty, so none needs quoting.
+// The tables of results, and their summary. Every cell is a number or empty, so none needs quoting.
 import ./activity { Trace }
 import ./experiment { Settings }
+import ./fading { Fading }
 import ./rises { Rest }
 
 pub const traces_header = "region,frame,seconds,ratio,uncertainty,change,pixels_used,pixels_saturated,pixels_too_dim,pixels_uncalibrated\n"
@@ -50,7 +51,7 @@ pub fn rise_rows(trace: Trace, settings: Settings) -> Text {
 }
 
 // What someone should know before they trust a trace, or the lack of a rise in it.
-pub fn warning(trace: Trace) -> Text? {
+fn warning(trace: Trace) -> Text? {
   name = "region {trace.region.label}"
   empty = trace.points.count(point => point.used == 0)
   if trace.rest is none {
@@ -60,4 +61,31 @@ pub fn warning(trace: Trace) -> Text? {
   } else {
     none
   }
+}
+
+pub data Summary { lines: List<Text> = [], warnings: List<Text> = [] }
+
+pub fn summarize(traces: [Trace], frame_count: Size, fading: Fading) -> Summary {
+  counts = [
+    frame_count.with_noun("frame", "frames"),
+    traces.size.with_noun("region", "regions"),
+    traces.sum(trace => trace.rises.size).with_noun("rise", "rises"),
+  ]
+  var summary = Summary { lines: [counts.join(", ")], warnings: traces.filter_map(warning) }
+  if fading.source is :unknown {
+    summary.warnings.push(
+      "fading wasn't allowed for: there's too little rest to fit it, so set its rates"
+    )
+  } else {
+    factor = fading.correction(frame_count - 1).to_fixed(3)
+    summary.lines.push(
+      "fading was {fading.source.name}: the last frame's ratios are scaled by {factor}"
+    )
+  }
+
+  summary
+}
+
+pub fn Summary.file_text(self) -> Text {
+  (@lines + @warnings.map(text => "warning: {text}")).join("\n") + "\n"
 }

@@ -1,0 +1,50 @@
+import random
+import ./fixtures
+
+fn settings(more: Str = "") -> Settings { experiment.parse(fixtures.settings_with(more)) }
+
+fn trace_of(frames: Size, ratio_at: fn(F64) -> F64) -> List<Sample> {
+  List.filled_by(frames, frame => Sample { frame, ratio: ratio_at(F64(frame)), uncertainty: 0.01 })
+}
+
+fn drifting(frames: Size, drift: F64) -> List<Sample> {
+  trace_of(frames, frame => 0.4 * (drift * frame).exp())
+}
+
+test "given rates are used in place of a fit" {
+  given = settings(`"fading": {"signal_per_second": 0.03, "reference_per_second": 0.01},`)
+  fading = Fading.new(given, 101, [drifting(101, 0.05)])
+  expect fading.source is :given and fading.correction(0) == 1.0
+  expect fading.correction(100).is_near(2.71828, 1e-5)  // That's after 50 seconds.
+}
+
+test "a fit finds the drift under noise and activity" {
+  drift = each(-0.01, 0.0, 0.004)
+  start = each(0.0, 40.0, 85.0)
+  var rng = random.new(1)
+  trace = trace_of(100, frame => {
+    activity = if start <= frame < start + 15.0 { 3.0 } else { 1.0 }
+    activity * (drift * frame).exp() * (1.0 + 0.01 * rng.normal())
+  })
+
+  fading = Fading.new(settings(), 100, [trace])
+  expect fading.source is :fitted and fading.drift.is_near(drift, 3e-4)
+}
+
+test "one region's slow climb isn't taken for fading" {
+  survey = [drifting(50, 0.02), drifting(50, -0.001), drifting(50, -0.001)]
+  expect Fading.new(settings(), 50, survey).drift.is_near(-0.001, 1e-9)
+}
+
+test "nothing is fitted to too little" {
+  unknown = Fading { source: :unknown, drift: 0.0 }
+  expect Fading.new(settings(), 9, [drifting(9, 0.01)]) == unknown
+  expect Fading.new(settings(), 1000, [drifting(50, 0.001)]) == unknown
+  expect Fading.new(settings(), 50, [trace_of(50, _ => -0.1), []]) == unknown
+}
+
+test "an impossible fading is refused" {
+  given = settings(`"fading": {"signal_per_second": 5, "reference_per_second": 0},`)
+  expect Fading.new(given, 100, []) fails Problem { .. }
+  expect Fading.new(settings(), 100, [drifting(100, 0.2)]) fails Problem { .. }
+}
