@@ -2,7 +2,9 @@
 import cores
 import file_trees { TreeWriter }
 import ./activity { Trace }
+import ./color_scale { Scale }
 import ./fading { Fading }
+import ./indexed_png
 import ./output
 import ./recording { Recording }
 import ./reports { Summary }
@@ -17,12 +19,21 @@ const survey_frames = 100
 
 pub fn run(folder: Path, out: Path) -> Summary {
   fish = recording.open(folder)
-  resting = min(fish.settings.rise.rest_frames else fish.frame_count(), fish.frame_count())
-  fading = Fading.new(fish.settings, fish.frame_count(), survey(fish, resting))
+  frame_count = fish.frame_count()
+  overview = survey(fish, frame_count)
+  fading = if fish.settings.rise.rest_frames is some(end) and end < frame_count {
+    Fading.new(fish.settings, frame_count, survey(fish, end))
+  } else {
+    Fading.new(fish.settings, frame_count, overview)
+  }
+
+  corrected = overview.flatten().map(sample => sample.ratio * F64(fading.correction(sample.frame)))
+  scale = fish.settings.colors else Scale.covering(corrected)
 
   var summary = Summary {}
   output.save_folder(out, (edit tree) => {
-    found = measure_frames(fish, fading)
+    found = add_frames(edit tree, fish, fading, scale)
+    tree.add_file("legend.svg", add => add(scale.legend()))
     add_table(
       edit tree,
       "traces.csv",
@@ -37,7 +48,7 @@ pub fn run(folder: Path, out: Path) -> Summary {
       found,
       trace => reports.rise_rows(trace, fish.settings),
     )
-    summary = reports.summarize(found, fish.frame_count(), fading)
+    summary = reports.summarize(found, frame_count, fading)
     tree.add_file("summary.txt", add => add(summary.file_text()))
   })
 
@@ -54,15 +65,28 @@ fn survey(fish: Recording, end: Size) -> List<List<Sample>> {
   })
 }
 
-fn measure_frames(fish: Recording, fading: Fading) -> List<Trace> {
+data MeasuredFrame { points: List<Point>, png: List<u8> }
+
+// Each row is measured, added up, colored and compressed while it's still in the cache.
+fn measure_frame(fish: Recording, frame: Size, fading: Fading, scale: Scale) -> MeasuredFrame {
+  var picture = indexed_png.Encoder.new(fish.shape().width)
+  var pixels = List.filled(fish.shape().width, u8(0))
+  points = fish.measure(frame, fading.correction(frame), row => {
+    scale.paint(row, edit pixels)
+    picture.add_row(pixels)
+  })
+
+  MeasuredFrame { points, png: picture.finish(color_scale.palette) }
+}
+
+// Saves every frame's picture, and returns the traces.
+fn add_frames(edit tree: TreeWriter, fish: Recording, fading: Fading, scale: Scale) -> List<Trace> {
   var by_region = List.filled(fish.regions.all.size, List<Point>())
   frames = List.filled_by(fish.frame_count(), frame => frame)
   for batch in frames.chunks(frames_per_core * cores.count()) {
-    for points in cores.map(
-      batch,
-      frame => fish.measure(frame, fading.correction(frame), _ => {}),
-    ) {
-      for region, point in points { by_region[region].push(point) }
+    for at, measured in cores.map(batch, frame => measure_frame(fish, frame, fading, scale)) {
+      tree.add_file("frames/{batch[at].zero_pad(6)}.png", add => add(measured.png))
+      for region, point in measured.points { by_region[region].push(point) }
     }
   }
 

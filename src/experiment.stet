@@ -3,6 +3,7 @@
 // The ranges are far wider than any real instrument's. They keep every usable pixel's numbers
 // finite in single precision.
 import json { Json }
+import ./color_scale { Scale }
 import ./problem { Problem }
 import ./rises
 
@@ -31,6 +32,7 @@ pub data Settings is Json {
   reference: ChannelSettings,
   flats_are_raw: Bool = true,
   fading: FadingRates? = none,
+  colors: Scale? = none,
   rise: rises.Rule = rises.Rule {},
 } where signal.leakage * reference.leakage <= 0.9, "the colors leak too much to be told apart"
 

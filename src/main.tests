@@ -1,8 +1,10 @@
 // These tests run the real main on a simulated machine.
 import server/scenarios {
-  CommandResult, check_all_or_nothing, check_concurrent, read_file, run_command, write_file,
+  CommandResult, check_all_or_nothing, check_concurrent, read_file, read_file_bytes, run_command,
+  write_file,
 }
 import ./fixtures { Scene }
+import ./plain_png
 import ./reports
 
 // Three pixels in a row. The first two are a cell that doubles in frames 2 to 5, where first one
@@ -50,6 +52,20 @@ test "a small recording, worked by hand" with scenarios {
     expect rows[16] == "9,7,3.5,,,,0,0,1,0"
     expect read_file("out/rises.csv") == reports.rises_header + "4,2,5,1,1,2.5,0.25,0.5,1,1\n"
   })
+}
+
+test "a frame shows ratios in color, saturation in white and dimness in black" with scenarios {
+  scene = Scene { ..small_scene(), more_settings: `"colors": {"low": 0.25, "high": 0.5},` }
+  with_recording(scene, () => {
+    expect run_command("analyze fish out").exit_code == 0
+    expect colors_in("out/frames/000003.png") == [[253, 231, 37], [255, 255, 255], [0, 0, 0]]
+    expect colors_in("out/frames/000007.png") == [[68, 1, 84], [68, 1, 84], [0, 0, 0]]
+  })
+}
+
+fn colors_in(name: Str) -> List<List<u8>> {
+  picture = plain_png.decode(read_file_bytes(name) else panic("it was saved"))
+  picture.rows[0].map(index => copy picture.palette.chunk(index, 3))
 }
 
 // One pixel whose reference halves in 60 frames, and whose signal doubles in the active ones.

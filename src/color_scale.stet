@@ -1,0 +1,110 @@
+// The colors of an activity map. One scale serves a whole recording, so that its frames compare.
+import json { Json }
+import markup
+import ./indexed_png { Color }
+import ./ratios { RatioRow }
+import ./statistics
+
+// The palette starts with these, and its other entries are the ramp of ratios.
+table Hidden   | color: Color    | caption: Str {
+  too_dim      | [0, 0, 0]       | "too dim"
+  saturated    | [255, 255, 255] | "saturated"
+  uncalibrated | [96, 96, 96]    | "uncalibrated"
+}
+
+const ramp_start = Hidden.all.size
+const ramp_size = 256 - ramp_start
+
+// Evenly spaced stops of viridis, which has no grays and suits color-blind readers.
+const stops: List<Color> = [
+  [68, 1, 84],
+  [71, 45, 123],
+  [59, 82, 139],
+  [44, 114, 142],
+  [33, 145, 140],
+  [40, 174, 128],
+  [94, 201, 98],
+  [173, 220, 48],
+  [253, 231, 37],
+]
+
+fn ramp_color(step: Int) -> Color {
+  last = ramp_size - 1
+  position = step * (stops.size - 1)
+  (below, above, share) = (stops[position / last], stops[position.ceil_div(last)], position % last)
+  var color = [u8(0); 3]
+  for part in 0..3 {
+    color[part] = u8((below[part] * (last - share) + above[part] * share) / last)
+  }
+
+  color
+}
+
+pub const palette =
+  Hidden.all.map(hidden => hidden.color) + List.filled_by(ramp_size, step => ramp_color(step))
+
+type End = F32 where -1e30 <= it <= 1e30  // So the difference of two is finite.
+
+// A ratio beyond either end gets that end's color.
+pub data Scale is Json { low: End, high: End } where low < high, "low has to be below high"
+
+// Runs from 0 to near the highest of the regions' ratios. It always reaches twice the usual ratio,
+// so that a quiet recording's noise isn't stretched to look like activity.
+pub fn Scale.covering(region_ratios: [F64]) -> Scale {
+  if statistics.median(region_ratios) is some(usual)
+      and statistics.quantile(region_ratios, 0.995) is some(peak) {
+    high = F32(max(2.0 * usual, peak))
+    if high > 0.0 { return Scale { low: 0.0, high } }
+  }
+
+  Scale { low: 0.0, high: 1.0 }
+}
+
+// Writes each pixel's position in the palette.
+pub simd fn Scale.paint(self, row: RatioRow, edit pixels: [u8]) {
+  require pixels.size == row.verdicts.size
+
+  claim every x in 0..pixels.size { (pixels[x] >= ramp_start) == (row.verdicts[x] == :usable) }
+
+  steps_per_ratio = F32(ramp_size) / (@high - @low)
+  for x in 0..pixels.size {
+    step = ((row.ratios[x] - @low) * steps_per_ratio).to_int_clamped(0, ramp_size - 1)
+    pixels[x] = match row.verdicts[x] {
+      :usable => u8(ramp_start + step)
+      :too_dim => u8(Int(Hidden.too_dim))
+      :saturated => u8(Int(Hidden.saturated))
+      :uncalibrated => u8(Int(Hidden.uncalibrated))
+    }
+  }
+}
+
+fn css(color: Color) -> Text { "#{color[0].hex(2)}{color[1].hex(2)}{color[2].hex(2)}" }
+
+// An SVG picture that says what the colors mean.
+pub fn Scale.legend(self) -> Text {
+  var shapes = List<Html>()
+  for step, color in palette[ramp_start..] {
+    shapes.push("<rect x='{40 + 2 * step}' y='36' width='3' height='24' fill='{css(color)}'/>")
+  }
+
+  for quarter in 0..=4 {
+    ratio = @low + (@high - @low) * F32(quarter) / 4.0
+    shapes.push(
+      "<text x='{40 + ramp_size * quarter / 2}' y='80' text-anchor='middle'>{ratio.round_to(4)}</text>"
+    )
+  }
+
+  for at, hidden in Hidden.all {
+    x = 40 + 150 * at
+    shapes.push(
+      "<rect x='{x}' y='100' width='18' height='18' stroke='black' fill='{css(hidden.color)}'/>"
+    )
+    shapes.push("<text x='{x + 26}' y='114'>{hidden.caption}</text>")
+  }
+
+  picture: Html = """
+    <svg xmlns="http://www.w3.org/2000/svg" width="586" height="134" font-family="sans-serif" font-size="14">
+    <rect width="586" height="134" fill="white"/><text x="40" y="24">signal / reference</text>{shapes}</svg>
+    """
+  picture.xml()
+}
