@@ -5,12 +5,19 @@ import io
 import system
 import ./analyze
 import ./problem { Problem }
+import ./sample
 
 // Turns two-color microscope frames into activity maps, traces and the times of rises.
 type Command =
   | analyze(recording: cli.File, out: cli.File)  // analyze a recording's folder into a new folder
+  | sample(out: cli.File, SampleOptions)         // make a simulated recording to try
+
+data SampleOptions {
+  width: sample.Width = 512,  // the width of a frame, in pixels
+}
 
 Command is cli.Cli
+SampleOptions is cli.Cli
 
 const bad_recording = 1
 const not_saved = 3
@@ -22,6 +29,7 @@ fn run(command: Command) {
       for warning in summary.warnings { io.print_error("twocolor: warning: {warning}") }
       Console.print(summary.lines.join("\n"))
     }
+    :sample(out, options) => sample.save(out.path(), options.width)
   }
 }
 

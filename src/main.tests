@@ -1,9 +1,11 @@
 // These tests run the real main on a simulated machine.
+import csv
 import server/scenarios {
   CommandResult, check_all_or_nothing, check_concurrent, read_file, read_file_bytes, run_command,
   write_file,
 }
 import ./fixtures { Scene }
+import ./larva
 import ./plain_png
 import ./reports
 
@@ -97,6 +99,43 @@ test "a lasting response after a quiet start isn't taken for fading" with scenar
   with_recording(fading_scene(32, 60, `"rise": {"rest_frames": 32},`), () => {
     expect run_command("analyze fish out").stdout.contains("scaled by 0.500")
     expect read_file("out/rises.csv")?.contains("\n1,32,60,") == true
+  })
+}
+
+data TraceRow is csv.Csv {
+  region: Int,
+  frame: Int,
+  ratio: F64,
+  uncertainty: F64,
+  pixels_saturated: Int,
+}
+
+data RiseRow is csv.Csv { region: Int, first_frame: Int }
+
+test "the larva's true ratios and firing times come back through every fault" with scenarios {
+  set_time_limit(120s)
+  scenarios.run(main, autostart: false, () => {
+    expect run_command("sample fish --width 64") == CommandResult {}
+    expect run_command("analyze fish out").exit_code == 0
+
+    points = csv.decode<TraceRow>(read_file("out/traces.csv") else panic("it was saved"), ',')
+    expect points.size == larva.cells.size * larva.frame_count
+    expect points.any(point => point.pixels_saturated > 0)
+    var squares = 0.0
+    for point in points {
+      sigmas = (point.ratio - larva.cells[point.region - 1].ratio(point.frame)) / point.uncertainty
+      expect sigmas.abs() < 5.0
+      squares += sigmas * sigmas
+    }
+
+    // The errors are as large as the uncertainties say, and not much larger or smaller.
+    expect (squares / F64(points.size)).sqrt().is_near(1.0, 0.2)
+
+    found = csv.decode<RiseRow>(read_file("out/rises.csv") else panic("it was saved"), ',')
+    for at, cell in larva.cells {
+      expect found.filter(rise => rise.region == at + 1).map(rise => rise.first_frame)
+        == cell.onsets
+    }
   })
 }
 
