@@ -23,3 +23,14 @@ expect_text err 'no such file or folder'
 
 expect_exit 0 "$PROGRAM" --help
 expect_text out usage
+
+expect_exit 0 "$PROGRAM" sample fish
+expect_exit 0 "$PROGRAM" analyze fish results
+expect_text out '100 frames, 7 regions, 8 rises'
+
+expect_exit 3 "$PROGRAM" analyze fish results
+expect_text err 'it already exists'
+
+# The results don't depend on how the frames were shared among the cores.
+expect_exit 0 env STET_CORES=1 "$PROGRAM" analyze fish one-core
+diff -r results one-core
