@@ -80,7 +80,8 @@ pub spec fn is_saturated(raw: RawRow, optics: Optics, x: Int) -> Bool {
 pub spec fn is_bright_enough(raw: RawRow, optics: Optics, x: Int) -> Bool {
   signal = F32(raw.signal[x]) - raw.signal_offsets[x]
   reference = F32(raw.reference[x]) - raw.reference_offsets[x]
-  optics.reference.less_leakage(reference, signal) * optics.unmixing_gain() >= optics.min_reference
+  unmixed = optics.reference.less_leakage(reference, signal) * optics.unmixing_gain()
+  reference >= optics.min_reference and unmixed >= optics.min_reference
 }
 
 pub spec fn is_trusted(raw: RawRow, optics: Optics, x: Int) -> Bool {
@@ -94,6 +95,13 @@ pub simd fn measure(raw: RawRow, optics: Optics, unfading: F32, edit out: RatioR
 
   claim out.verdicts.size == raw.signal.size
   claim every x in 0..raw.signal.size { (out.verdicts[x] == :usable) == is_trusted(raw, optics, x) }
+
+  // No correction can let in a pixel whose reference the camera itself saw as too dim.
+  claim every x in 0..raw.signal.size {
+    if out.verdicts[x] == :usable {
+      F32(raw.reference[x]) - raw.reference_offsets[x] >= optics.min_reference
+    }
+  }
 
   unmixing_gain = optics.unmixing_gain()
   for x in 0..raw.signal.size {
@@ -111,7 +119,9 @@ pub simd fn measure(raw: RawRow, optics: Optics, unfading: F32, edit out: RatioR
       + signal_light * signal_light * optics.reference.variance(reference_light)
     out.uncertainties[x] = variance.sqrt() * inverse * inverse * correction * (1.0 / unmixing_gain)
 
+    // A signal count below its offset has negative leakage, which would brighten a dark reference.
     brightness = reference * unmixing_gain
+    is_bright = (brightness >= optics.min_reference) & (reference_light >= optics.min_reference)
     is_clipped = (raw.signal[x] >= optics.signal.saturation)
       | (raw.reference[x] >= optics.reference.saturation)
     out.references[x] = brightness
@@ -119,7 +129,7 @@ pub simd fn measure(raw: RawRow, optics: Optics, unfading: F32, edit out: RatioR
       :saturated
     } else if raw.lighting[x] == 0.0 {
       :uncalibrated
-    } else if brightness >= optics.min_reference {
+    } else if is_bright {
       :usable
     } else {
       :too_dim

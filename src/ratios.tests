@@ -21,7 +21,7 @@ fn plain_pixel(raw: RawRow, optics: Optics, unfading: F32, x: Int) -> PlainPixel
     + by_red * by_red * plain_variance(optics.reference, red)
 
   var verdict = Verdict.usable
-  if reference < F64(optics.min_reference) { verdict = :too_dim }
+  if min(red, reference) < F64(optics.min_reference) { verdict = :too_dim }
   if raw.lighting[x] == 0.0 { verdict = :uncalibrated }
   if raw.signal[x] >= optics.signal.saturation { verdict = :saturated }
   if raw.reference[x] >= optics.reference.saturation { verdict = :saturated }
@@ -113,6 +113,10 @@ test "neither leakage nor a correction makes a dim reference usable" {
   expect measured([3100], [420], optics_with(0.0, 0.1)).verdicts == [:too_dim]
   expect measured([200], [140], optics_with(0.0, 0.0), each(0.1, 9.0), each(0.1, 9.0)).verdicts
     == [:too_dim]
+}
+
+test "a dead signal pixel doesn't brighten a dark reference" {
+  expect measured([0], [100], optics_with(0.0, 0.6)).verdicts == [:too_dim]
 }
 
 test "the uncertainty is the scatter of a noisy pixel's ratios" {

@@ -50,7 +50,7 @@ def plain(frame, at):
         return "saturated", None, None
     if min(lighting) < 0.05:
         return "uncalibrated", None, None
-    if reference < MIN_REFERENCE:
+    if min(red, reference) < MIN_REFERENCE:
         return "too_dim", None, None
 
     correction = lighting[1] * math.exp(-0.01 * frame) / (lighting[0] * math.exp(-0.04 * frame))
