@@ -121,6 +121,7 @@ test "an ImageJ stack with one directory has all of its images" {
 test "what would be misread is refused" {
   layout = Layout {}
   expect refusal("not an image") == "it isn't a TIFF file"
+  expect refusal(['I', 'I', 42, 0, 0, 0, 0, 0]) == "it has no images"
   expect refusal(layout.file([(259, 5)])).contains("compressed")
   expect refusal(layout.file([(322, 16)])).contains("tiled")
   expect refusal(layout.file([(277, 3)])).contains("grayscale")
@@ -129,9 +130,17 @@ test "what would be misread is refused" {
   expect refusal(layout.file([(258, 12)])).contains("unsigned")
   expect refusal(layout.file([(256, 0)])).contains("width")
   expect refusal(layout.file([(256, 4)])).contains("strip_byte_counts")
+  expect refusal(layout.file([(256, 60_000)])) == "it's cut short"
+  expect refusal(layout.file([(257, 5)])).contains("strip_offsets")
   expect refusal(layout.file([(278, 0)])).contains("rows_per_strip")
   expect refusal(layout.file(description: "ImageJ=1\nchannels=2\n")).contains("hyperstack")
   expect refusal(layout.file(description: "ImageJ=1\nslices=2\nframes=2\n")).contains("hyperstack")
+}
+
+test "a file that shrinks once it's open fails, and gives no made-up pixels" {
+  stack = opened(Layout {}.file())
+  io.open_to_write("stack.tif").resize(12)
+  expect stack.read_counts(1, 0, 9) fails Problem { .. }
 }
 
 test "directories that form a loop are refused" {

@@ -100,3 +100,9 @@ with open("out/traces.csv") as file:
             assert pictures[frame][at] == HIDDEN[verdict], row
 
 assert sum(seen.values()) == FRAMES * AREA and len(seen) == 4 and min(seen.values()) > 1000, seen
+
+# Frames in which saturation couldn't be seen are refused.
+for code, message in [("B", "its counts stop at 255"), ("f", "have to be 8-bit or 16-bit")]:
+    write_tiff("fish/signal.tif", WIDTH, pages(FRAMES, lambda: 255), code)
+    run = subprocess.run([os.environ["PROGRAM"], "analyze", "fish", "no"], capture_output=True)
+    assert run.returncode == 1 and message in run.stderr.decode() and not os.path.exists("no"), run
