@@ -7,6 +7,9 @@ import ./traces { Point }
 pub data Trace { region: Region, points: List<Point>, rest: Rest?, rises: List<Rise> }
 
 pub fn Trace.new(region: Region, take points: List<Point>, rule: rises.Rule) -> Trace {
+  // Each point accounts for every pixel of its region, as used or as left out.
+  require points.all(point => point.pixel_count() == region.area)
+
   samples = samples_of(points, frame => frame)
   rest = rises.rest_of(samples, rule)
   found = if rest is some(level) { rises.find(samples, level, rule) } else { List<Rise>() }

@@ -31,6 +31,8 @@ pub type Point {
 
 pub fn Point.new() -> Point { Point {} }
 
+pub fn Point.pixel_count(self) -> Int { @used + @saturated + @too_dim + @uncalibrated }
+
 pub fn Point.estimate(self) -> Estimate? {
   claim (result is none) == (@used == 0)
 
@@ -59,8 +61,7 @@ fn Point.add_run(edit self, row: RatioRow, run: Run) {
 
   claim identical(@sums, plus_usable(old @sums, row, run.start, run.end))
   claim @used == old @used + usable_count(row, run)
-  claim @used + @saturated + @too_dim + @uncalibrated
-    == old (@used + @saturated + @too_dim + @uncalibrated) + run.end - run.start
+  claim @pixel_count() == (old self).pixel_count() + run.end - run.start
 
   for x in run.start..run.end {
     match row.verdicts[x] {
