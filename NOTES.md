@@ -13,3 +13,18 @@
 5. A rise is reported when a region stays clearly above rest, and only then. It's reported once.
 6. A pixel that can't be trusted is never drawn in the color of a ratio.
 7. My results are complete or absent, and nothing that I already have is overwritten.
+
+## Other rules
+- Frames and seconds count from 0, and a rise's end is its last raised frame.
+- A pixel with several faults is counted once: as saturated, or else uncalibrated, or else too dim.
+- A pixel is uncalibrated if it saturates in any dark or raw flat frame, or gets under 5% of either flat's average light.
+- Each flat is scaled to an average of 1, so a slide's color doesn't change the ratios. Leakage is removed before lighting is corrected.
+- Dimness is judged before lighting and fading are corrected, so more pixels are hidden as the reference fades.
+- A signal below its offset gives a negative ratio, which is kept so that traces aren't biased upward.
+- The change from rest is left empty if rest isn't positive.
+- A frame in which a region has no usable pixels neither starts nor ends a rise. rises.csv counts such frames inside each rise, and the command warns of them.
+- Fading is fitted as one exponential drift for all regions, from up to 100 evenly spaced frames, which are within `rest_frames` if that's set.
+- If no region has ten such frames, spread widely enough to predict the whole recording, fading isn't corrected and the command warns.
+- Fading that would change the ratio over a millionfold is refused, and so are two leakages whose product is over 0.9.
+- The automatic color scale runs from 0 to the 99.5th percentile of the regions' ratios in up to 100 frames, or to twice their median if that's more. A ratio beyond an end gets that end's color.
+- The tables have seven significant digits, and times are rounded to a microsecond.
