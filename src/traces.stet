@@ -61,7 +61,8 @@ fn Point.add_run(edit self, row: RatioRow, run: Run) {
 
   claim identical(@sums, plus_usable(old @sums, row, run.start, run.end))
   claim @used == old @used + usable_count(row, run)
-  claim @pixel_count() == (old self).pixel_count() + run.end - run.start
+  claim @used + @saturated + @too_dim + @uncalibrated
+    == old (@used + @saturated + @too_dim + @uncalibrated) + run.end - run.start
 
   for x in run.start..run.end {
     match row.verdicts[x] {
