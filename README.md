@@ -27,7 +27,7 @@ A recording is a folder of these files. The images are uncompressed grayscale TI
 | Setting | Default | Meaning |
 |-|-|-|
 | `frame_seconds` | required | The time from one frame to the next |
-| `min_reference` | required | A reference with fewer counts than this above its offset, with or without its leakage, is too dim |
+| `min_reference` | required | A reference with fewer counts than this above its offset, either before or after leakage is removed, is too dim |
 | `signal`, `reference` | required | An object for each color, with the next four settings |
 | … `saturation` | required | A raw count of this or more is saturated, such as 4095 for a 12-bit camera |
 | … `electrons_per_count` | required | The camera's gain, which sets the shot noise |
@@ -64,7 +64,7 @@ Proved, for any row of pixels:
 - A trace point adds up just the usable pixels of the stretches that it's given, and states exactly how many those were. It has a ratio unless that count is zero. Turning regions.tif into stretches is only tested.
 - A pixel gets one of the color scale's palette entries exactly when it's usable.
 
-Also proved: once a trace's points are graded against rest, every long enough run of high points starts a rise or lies within one, every rise starts with such a run, and no two overlap. The grading is only tested.
+Also proved: once a trace's points are graded against rest, every long enough run of high points starts a rise or lies within one, every rise starts with such a run, and no two overlap. The grading, and turning a rise into times, are only tested.
 
 Checked on every run: each point's used and left-out pixels add up to its region's area.
 
