@@ -102,6 +102,108 @@ test "a lasting response after a quiet start isn't taken for fading" with scenar
   })
 }
 
+data RiseRow is csv.Csv { region: Int, first_frame: Int, last_frame: Int }
+
+fn fades_fast(second: F64) -> F64 {
+  0.25 * (-second / 15.0).exp() + 0.75 * (-second / 1000.0).exp()
+}
+
+fn fades_evenly(second: F64) -> F64 { (-second / 300.0).exp() }
+
+// Analyzes three regions for 200 frames, a second apart. `signal` gets a region and a time. Returns
+// what was printed, and each rise's region, first frame and last frame.
+fn analyze_three_regions(
+  signal: fn(Int, F64) -> F64,
+  reference: fn(F64) -> F64,
+  more_settings: Str = "",
+) -> (Text, List<(Int, Int, Int)>) {
+  labels: List<u16> = [1, 1, 2, 2, 3, 3]
+  scene = Scene {
+    width: labels.size,
+    labels,
+    signal: List.filled_by(200, frame => labels.map(region => {
+      count_for(F64(14_000 + 2000 * region) * signal(region, F64(frame)))
+    })),
+    reference: List.filled_by(200, frame => {
+      List.filled(labels.size, count_for(30_000.0 * reference(F64(frame))))
+    }),
+  }
+
+  camera = `{"saturation": 65535, "electrons_per_count": 10, "read_noise": 1}`
+  var printed = "", found = List<RiseRow>()
+  with_recording(scene, () => {
+    write_file(
+      "fish/settings.json",
+      "\{{more_settings} \"frame_seconds\": 1, \"min_reference\": 60, \"signal\": {camera}, \"reference\": {camera}}",
+    )
+    run = run_command("analyze fish out")
+    expect run.exit_code == 0 and run.stderr == ""
+    printed = run.stdout
+    found = csv.decode<RiseRow>(read_file("out/rises.csv") else panic("it was saved"), ',')
+  })
+
+  (printed, found.map(rise => (rise.region, rise.first_frame, rise.last_frame)))
+}
+
+fn count_for(light: F64) -> u16 { u16(fixtures.offset + light.round().to_int_clamped()) }
+
+fn summary_of(rises: Str, source: Str, factor: Str) -> Text {
+  "200 frames, 3 regions, {rises}\nfading was {source}: the last frame's ratios are scaled by {factor}\n"
+}
+
+test "fading that starts fast isn't a rise" with scenarios {
+  (printed, found) = analyze_three_regions((_, second) => fades_fast(second), fades_evenly)
+  expect found == []
+  expect printed == summary_of("0 rises", "fitted", "0.838")
+}
+
+test "a reference whose fading starts fast doesn't hide an early rise" with scenarios {
+  (printed, found) = analyze_three_regions((region, second) => {
+    fades_evenly(second) * if region == 2 and 8.0 <= second <= 11.0 { 1.15 } else { 1.0 }
+  }, fades_fast)
+
+  expect found == [(2, 8, 11)]
+  expect printed == summary_of("1 rise", "fitted", "1.193")
+}
+
+test "a brief rise in every region is told from fading that starts fast" with scenarios {
+  (printed, found) = analyze_three_regions(
+    (_, second) => fades_fast(second) * if 60.0 <= second <= 64.0 { 1.5 } else { 1.0 },
+    fades_evenly,
+  )
+  expect found == [(1, 60, 64), (2, 60, 64), (3, 60, 64)]
+  expect printed == summary_of("3 rises", "fitted", "0.838")
+}
+
+test "fading that starts fast is fitted at rest, and carries on after it" with scenarios {
+  (printed, found) = analyze_three_regions(
+    (_, second) => fades_fast(second) * if second >= 150.0 { 1.4 } else { 1.0 },
+    fades_evenly,
+    `"rise": {"rest_frames": 150},`,
+  )
+  expect found == [(1, 150, 199), (2, 150, 199), (3, 150, 199)]
+  expect printed == summary_of("3 rises", "fitted", "0.838")
+}
+
+test "one region that starts high isn't fading that starts fast" with scenarios {
+  (printed, found) = analyze_three_regions(
+    (region, second) => if region == 1 { 1.0 + 0.5 * (-second / 10.0).exp() } else { 1.0 },
+    fades_evenly,
+  )
+  expect found == [(1, 0, 29)]
+  expect printed == summary_of("1 rise", "fitted", "0.515")
+}
+
+test "given rates are kept to, even if the fading starts fast" with scenarios {
+  (printed, found) = analyze_three_regions(
+    (_, second) => fades_fast(second),
+    fades_evenly,
+    `"fading": {"signal_per_second": 0.001, "reference_per_second": 0.0033},`,
+  )
+  expect found == [(1, 0, 36), (2, 0, 36), (3, 0, 36)]
+  expect printed == summary_of("3 rises", "given", "0.633")
+}
+
 data TraceRow is csv.Csv {
   region: Int,
   frame: Int,
@@ -109,8 +211,6 @@ data TraceRow is csv.Csv {
   uncertainty: F64,
   pixels_saturated: Int,
 }
-
-data RiseRow is csv.Csv { region: Int, first_frame: Int }
 
 test "the larva's true ratios and firing times come back through every fault" with scenarios {
   set_time_limit(120s)
