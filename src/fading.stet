@@ -1,9 +1,12 @@
-// Each marker fades exponentially at its own rate, so their ratio drifts at the difference.
+// The correction for fading, which is given or fitted, and which all regions share.
 import math
 import ./experiment { Settings }
+import ./fading_curve { Curve }
 import ./problem { Problem }
+import ./quick_fading
 import ./rises { Sample }
 import ./statistics
+import ./trend
 
 // With fewer samples, one rise could pass for a trend.
 const min_samples = 10
@@ -13,24 +16,26 @@ const max_drift = 1e6
 
 pub type Source = given | fitted | unknown
 
-// At rest, the ratio in frame n is exp(drift * n) times that in frame 0.
-pub type Fading { pub readonly source: Source, drift: F64 }
+pub type Fading { pub readonly source: Source, curve: Curve }
 
-// `survey` has some of each region's uncorrected points, from the frames in which it's mostly at
-// rest.
+// How many of the first frames fading is fitted to.
+pub fn fitted_stretch(settings: Settings, frame_count: Size) -> Size {
+  min(settings.rise.rest_frames else frame_count, frame_count)
+}
+
+// `survey` has each region's uncorrected points from frames spread evenly over the fitted stretch.
 pub fn Fading.new(settings: Settings, frame_count: Size, survey: [List<Sample>]) -> Fading {
   fading = if settings.fading is some(rates) {
-    Fading {
-      source: :given,
-      drift: (rates.reference_per_second - rates.signal_per_second) * settings.frame_seconds,
-    }
-  } else if fit(survey, frame_count) is some(drift) {
-    Fading { source: :fitted, drift }
+    drift = (rates.reference_per_second - rates.signal_per_second) * settings.frame_seconds
+    Fading { source: :given, curve: Curve { drift } }
+  } else if fit_drift(survey, frame_count) is some(drift) {
+    quick = fit_quick_part(survey, fitted_stretch(settings, frame_count))
+    Fading { source: :fitted, curve: quick else Curve { drift } }
   } else {
-    Fading { source: :unknown, drift: 0.0 }
+    Fading { source: :unknown, curve: Curve {} }
   }
 
-  if fading.drift.abs() * F64(frame_count - 1) > max_drift.ln() {
+  if fading.curve.change_by(frame_count - 1).abs() > max_drift.ln() {
     fail Problem {
       file: experiment.file_name,
       reason: "the {fading.source.name} fading changes the ratio over a millionfold, so set its true rates",
@@ -41,10 +46,19 @@ pub fn Fading.new(settings: Settings, frame_count: Size, survey: [List<Sample>])
 }
 
 // What to multiply a frame's ratios by, to compare them with frame 0's.
-pub fn Fading.correction(self, frame: Int) -> F32 { F32((-@drift * F64(frame)).exp()) }
+pub fn Fading.correction(self, frame: Int) -> F32 { F32((-@curve.change_by(frame)).exp()) }
+
+fn fit_quick_part(survey: [List<Sample>], stretch: Size) -> Curve? {
+  traces = survey.filter_map(trace => {
+    samples = trace.filter(sample => sample.ratio > 0.0)
+    if samples.size >= min_samples { samples } else { none }
+  })
+
+  quick_fading.fit(trend.shared_by(traces), stretch)
+}
 
 // All regions share one drift, so that a slow change in a few of them isn't taken for fading.
-fn fit(survey: [List<Sample>], frame_count: Size) -> F64? {
+fn fit_drift(survey: [List<Sample>], frame_count: Size) -> F64? {
   statistics.median(survey.filter_map(trace => {
     samples = trace.filter(sample => sample.ratio > 0.0)
     if can_fit(samples, frame_count) { median_slope(samples) } else { none }

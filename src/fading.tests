@@ -28,16 +28,35 @@ test "a fit finds the drift under noise and activity" {
   })
 
   fading = Fading.new(settings(), 100, [trace])
-  expect fading.source is :fitted and fading.drift.is_near(drift, 3e-4)
+  expect fading.source is :fitted and fading.curve.drift.is_near(drift, 3e-4)
 }
 
 test "one region's slow climb isn't taken for fading" {
   survey = [drifting(50, 0.02), drifting(50, -0.001), drifting(50, -0.001)]
-  expect Fading.new(settings(), 50, survey).drift.is_near(-0.001, 1e-9)
+  expect Fading.new(settings(), 50, survey).curve.drift.is_near(-0.001, 1e-9)
+}
+
+test "noise alone leaves the fit an even drift" {
+  var rng = random.new(each(0..4))
+  frames = each(12, 100)
+  survey = List.filled_by(each(1, 5), _ => {
+    trace_of(frames, frame => (0.002 * frame).exp() + 0.01 * rng.normal())
+  })
+
+  drift = fit_drift(survey, frames) else panic("there's enough to fit")
+  expect Fading.new(settings(), frames, survey).curve == Curve { drift }
+}
+
+test "activity in most regions that dies away from the first frame is taken as fading" {
+  height = each(0.2, 2.0)
+  dying = trace_of(100, frame => 1.0 + height * (-frame / 6.0).exp())
+  fading = Fading.new(settings(), 100, [dying, drifting(100, 0.0), dying])
+  expect fading.correction(0) == 1.0
+  expect F64(fading.correction(99)).is_near(1.0 + height, 0.01)
 }
 
 test "nothing is fitted to too little" {
-  unknown = Fading { source: :unknown, drift: 0.0 }
+  unknown = Fading { source: :unknown, curve: Curve {} }
   expect Fading.new(settings(), 9, [drifting(9, 0.01)]) == unknown
   expect Fading.new(settings(), 1000, [drifting(50, 0.001)]) == unknown
   expect Fading.new(settings(), 50, [trace_of(50, _ => -0.1), []]) == unknown
