@@ -55,6 +55,32 @@ test "activity in most regions that dies away from the first frame is taken as f
   expect F64(fading.correction(99)).is_near(1.0 + height, 0.01)
 }
 
+// A third is lost quickly.
+fn quick_part(frame: F64, time_constant: F64) -> F64 {
+  (2.0 + (-frame / time_constant).exp()) / 3.0
+}
+
+test "a quick part that's gone in a few frames isn't taken for the start of a rise" {
+  trace =
+    trace_of(50, frame => quick_part(frame, 1.0) * if 3.0 <= frame <= 7.0 { 1.5 } else { 1.0 })
+  expect Fading.new(settings(), 50, [trace]).correction(49).is_near(1.5, 0.005)
+}
+
+test "a quick part is found under a wobble that's far above the noise" {
+  period = each(2.0, 3.0, 5.0)
+  trace = trace_of(100, frame => quick_part(frame, 10.0) * (1.0 + 0.005 * (frame / period).sin()))
+  expect Fading.new(settings(), 100, [trace]).correction(99).is_near(1.5, 0.015)
+}
+
+test "a rise's decay isn't fading, if there's even one frame of rest before it" {
+  onset = each(1.0, 3.0, 8.0)
+  trace = trace_of(100, frame => {
+    if frame < onset { 1.0 } else { 1.0 + 0.4 * ((onset - frame) / 4.0).exp() }
+  })
+
+  expect Fading.new(settings(), 100, [trace]).correction(99).is_near(1.0, 0.01)
+}
+
 test "nothing is fitted to too little" {
   unknown = Fading { source: :unknown, curve: Curve {} }
   expect Fading.new(settings(), 9, [drifting(9, 0.01)]) == unknown

@@ -10,7 +10,7 @@ const apart_sigmas = 3.0
 
 // Activity that's too weak to see in one region still shifts the average of many. So an average
 // counts as no better than this fraction of one region's noise.
-const min_averaged_noise = 0.2
+const min_averaged_noise = 0.3
 
 // Even a trace with no noise is only as exact as whole counts are.
 const min_noise = 1e-4
