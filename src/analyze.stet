@@ -17,16 +17,14 @@ const frames_per_core = 8
 // How many frames a first look at the recording measures.
 const survey_frames = 100
 
+// How many of the first frames a fit of the fading measures without a gap.
+const opening_frames = 12
+
 pub fn run(folder: Path, out: Path) -> Summary {
   fish = recording.open(folder)
   frame_count = fish.frame_count()
-  overview = survey(fish, frame_count)
-  fading = if fish.settings.rise.rest_frames is some(end) and end < frame_count {
-    Fading.new(fish.settings, frame_count, survey(fish, end))
-  } else {
-    Fading.new(fish.settings, frame_count, overview)
-  }
-
+  overview = survey(fish, spread_over(frame_count))
+  fading = find_fading(fish, overview)
   corrected = overview.flatten().map(sample => sample.ratio * F64(fading.correction(sample.frame)))
   scale = fish.settings.colors else Scale.covering(corrected)
 
@@ -55,10 +53,44 @@ pub fn run(folder: Path, out: Path) -> Summary {
   summary
 }
 
-// Returns each region's samples from frames spread evenly over 0..end, without allowing for fading.
-fn survey(fish: Recording, end: Size) -> List<List<Sample>> {
+fn find_fading(fish: Recording, overview: [List<Sample>]) -> Fading {
+  frame_count = fish.frame_count()
+  stretch = fish.settings.fitted_stretch(frame_count)
+  opening = if fish.settings.fading is none {
+    survey(fish, opening_of(stretch))
+  } else {
+    List<List<Sample>>()
+  }
+
+  if stretch < frame_count {
+    Fading.new(fish.settings, frame_count, survey(fish, spread_over(stretch)), opening)
+  } else {
+    Fading.new(fish.settings, frame_count, overview, opening)
+  }
+}
+
+// Frames spread evenly over 0..end.
+fn spread_over(end: Size) -> List<Size> {
   count = min(end, survey_frames)
-  frames = List.filled_by(count, at => at * end / count)
+  List.filled_by(count, at => at * end / count)
+}
+
+// The early frames that `spread_over` skips, and that it takes to tell a quick part of the fading
+// from a brief rise. They thin out until they're as far apart as the others.
+fn opening_of(end: Size) -> List<Size> {
+  spread = spread_over(end)
+  var frames = List<Size>(), frame: Size = 0, step: Size = 1
+  while step * survey_frames < end {
+    if not spread.has(frame) { frames.push(frame) }
+    frame += step
+    step = 1 + frame / opening_frames
+  }
+
+  frames
+}
+
+// Returns each region's samples from some frames, without allowing for fading.
+fn survey(fish: Recording, frames: [Size]) -> List<List<Sample>> {
   by_frame = cores.map(frames, frame => fish.measure(frame, 1.0, _ => {}))
   List.filled_by(fish.regions.all.size, region => {
     activity.samples_of(by_frame.map(points => points[region]), at => frames[at])

@@ -46,3 +46,8 @@ pub fn parse(text: [u8]) -> Settings {
 
 // When a frame was taken, counting from the first, which is frame 0.
 pub fn Settings.seconds_at(self, frame: Int) -> F64 { F64(frame) * @frame_seconds }
+
+// How many of a recording's first frames its fading is fitted to.
+pub fn Settings.fitted_stretch(self, frame_count: Size) -> Size {
+  min(@rise.rest_frames else frame_count, frame_count)
+}

@@ -18,18 +18,19 @@ pub type Source = given | fitted | unknown
 
 pub type Fading { pub readonly source: Source, curve: Curve }
 
-// How many of the first frames fading is fitted to.
-pub fn fitted_stretch(settings: Settings, frame_count: Size) -> Size {
-  min(settings.rise.rest_frames else frame_count, frame_count)
-}
-
 // `survey` has each region's uncorrected points from frames spread evenly over the fitted stretch.
-pub fn Fading.new(settings: Settings, frame_count: Size, survey: [List<Sample>]) -> Fading {
+// `opening` may have more for each region, from other frames near the start.
+pub fn Fading.new(
+  settings: Settings,
+  frame_count: Size,
+  survey: [List<Sample>],
+  opening: [List<Sample>] = [],
+) -> Fading {
   fading = if settings.fading is some(rates) {
     drift = (rates.reference_per_second - rates.signal_per_second) * settings.frame_seconds
     Fading { source: :given, curve: Curve { drift } }
   } else if fit_drift(survey, frame_count) is some(drift) {
-    quick = fit_quick_part(survey, fitted_stretch(settings, frame_count))
+    quick = fit_quick_part(survey, opening, settings.fitted_stretch(frame_count))
     Fading { source: :fitted, curve: quick else Curve { drift } }
   } else {
     Fading { source: :unknown, curve: Curve {} }
@@ -48,12 +49,15 @@ pub fn Fading.new(settings: Settings, frame_count: Size, survey: [List<Sample>])
 // What to multiply a frame's ratios by, to compare them with frame 0's.
 pub fn Fading.correction(self, frame: Int) -> F32 { F32((-@curve.change_by(frame)).exp()) }
 
-fn fit_quick_part(survey: [List<Sample>], stretch: Size) -> Curve? {
-  traces = survey.filter_map(trace => {
-    samples = trace.filter(sample => sample.ratio > 0.0)
-    if samples.size >= min_samples { samples } else { none }
-  })
+fn fit_quick_part(survey: [List<Sample>], opening: [List<Sample>], stretch: Size) -> Curve? {
+  var traces = copy survey[..]
+  for region, samples in opening { traces[region].extend(samples) }
+  for edit trace in traces {
+    trace.retain(sample => sample.ratio > 0.0)
+    trace.sort_by(sample => sample.frame)
+  }
 
+  traces.retain(trace => trace.size >= min_samples)
   quick_fading.fit(trend.shared_by(traces), stretch)
 }
 

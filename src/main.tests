@@ -1,5 +1,6 @@
 // These tests run the real main on a simulated machine.
 import csv
+import random
 import server/scenarios {
   CommandResult, check_all_or_nothing, check_concurrent, read_file, read_file_bytes, run_command,
   write_file,
@@ -202,6 +203,24 @@ test "given rates are kept to, even if the fading starts fast" with scenarios {
   )
   expect found == [(1, 0, 36), (2, 0, 36), (3, 0, 36)]
   expect printed == summary_of("3 rises", "given", "0.633")
+}
+
+test "a rise in a long recording's first few frames isn't taken for fading" with scenarios {
+  var rng = random.new(1)
+  scene = Scene {
+    width: 1,
+    labels: [1],
+    signal: List.filled_by(600, frame => {
+      light = (2700.0 + 300.0 * (F64(-frame) / 12.0).exp()) * if frame < 4 { 1.25 } else { 1.0 }
+      [count_for(light + 60.0 * rng.normal())]
+    }),
+    reference: List.filled(600, [3100]),
+  }
+
+  with_recording(scene, () => {
+    expect run_command("analyze fish out").stdout.contains(" 1 rise\n")
+    expect read_file("out/rises.csv")?.contains("\n1,0,3,") == true
+  })
 }
 
 data TraceRow is csv.Csv {
