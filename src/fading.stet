@@ -1,5 +1,6 @@
 // The correction for fading, which is given or fitted, and which all regions share.
 import math
+import parallel
 import ./experiment { Settings }
 import ./fading_curve { Curve }
 import ./problem { Problem }
@@ -63,10 +64,12 @@ fn fit_quick_part(survey: [List<Sample>], opening: [List<Sample>], stretch: Size
 
 // All regions share one drift, so that a slow change in a few of them isn't taken for fading.
 fn fit_drift(survey: [List<Sample>], frame_count: Size) -> F64? {
-  statistics.median(survey.filter_map(trace => {
+  slopes = parallel.map(survey, trace => {
     samples = trace.filter(sample => sample.ratio > 0.0)
     if can_fit(samples, frame_count) { median_slope(samples) } else { none }
-  }))
+  })
+
+  statistics.median(slopes.filter_map(slope => slope))
 }
 
 // A line through a short stretch is far off at the other end of a recording, which would look like
