@@ -81,6 +81,34 @@ test "a rise's decay isn't fading, if there's even one frame of rest before it" 
   expect Fading.new(settings(), 100, [trace]).correction(99).is_near(1.0, 0.01)
 }
 
+test "a reference that loses more than a third quickly is followed too" {
+  trace = trace_of(100, frame => 2.0 / (1.0 + (-frame / 6.0).exp()))
+  expect Fading.new(settings(), 100, [trace]).correction(99).is_near(0.5, 0.005)
+}
+
+test "a lasting step isn't a quick part" {
+  var rng = random.new(each(0..3))
+  onset = each(20.0, 35.0, 70.0)
+  trace = trace_of(100, frame => 0.01 * rng.normal() + if frame < onset { 1.0 } else { 1.3 })
+  drift = fit_drift([trace], 100) else panic("there's enough to fit")
+  expect Fading.new(settings(), 100, [trace]).curve == Curve { drift }
+}
+
+test "wild traces with gaps get a correction that's 1 at first and finite, or a refusal" (
+  seed: u16,
+) {
+  var rng = random.new(seed)
+  frames = rng.between(10, 40)
+  spread = 3.0 * rng.float().powi(3)
+  survey = List.filled_by(rng.between(1, 4), _ => {
+    trace_of(frames, _ => (spread * rng.normal()).exp() - 0.1).filter(_ => rng.chance(0.8))
+  })
+
+  fading = Fading.new(settings(), frames, survey) catch Problem(_) { return }
+  expect fading.correction(0) == 1.0
+  for frame in 0..frames { expect 1e-8 < fading.correction(frame) < 1e8 }
+}
+
 test "nothing is fitted to too little" {
   unknown = Fading { source: :unknown, curve: Curve {} }
   expect Fading.new(settings(), 9, [drifting(9, 0.01)]) == unknown

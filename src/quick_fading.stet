@@ -12,10 +12,14 @@ import ./trend { Reading }
 
 const cost_per_spell = 12.0
 const cost_per_active_reading = 3.0
-const cost_of_dying_away = 25.0
+const extra_cost_per_dipping_reading = 1.0
+const cost_of_dying_away = 8.0
 
 // A quick part has to stand this many standard deviations above the noise.
 const clear_sigmas = 4.0
+
+// Noise is also measured in the sums of this many readings in a row.
+const lasting_readings = 5
 
 // A search fits curves to a few random readings, in the hope that some draws miss all activity, and
 // then refines the best of those curves.
@@ -25,17 +29,17 @@ const refinements = 4
 
 // The shapes of fading. Each has a cost, since a freer one can mimic more kinds of activity.
 //
-// A rate here is for the whole fitted stretch, so a time constant of a fifth to a fiftieth of it is
-// 5 to 50, less the marker's slow rate. `dying` is activity that dies away from the first frame.
-//
-// A curve could pass for a rise's decay by calling the rest before it a dip. So it may only have
-// dips after the fraction of the stretch in `dips_from`.
+// `signal` and `reference` are the largest shares that may be lost quickly. A rate here is for the
+// whole fitted stretch, so a time constant of a fifth to a fiftieth of it is 5 to 50, less the
+// marker's slow rate. The last two rows take in activity that dies away from the first frame, and
+// keep fading that's past the usual limits from leaving a false rise.
 table Shape       | signal: F64 | reference: F64 | rates: (F64, F64) | dips_from: F64 | cost: F64 {
   even            | 0.0         | 0.0            | (1.0, 1.0)        | 0.0            | 0.0
   quick_signal    | 0.34        | 0.0            | (3.0, 50.0)       | 1e-9           | 8.0
   quick_reference | 0.0         | 0.34           | (3.0, 50.0)       | 0.0            | 8.0
   quick_both      | 0.34        | 0.34           | (1.0, 50.0)       | 0.1            | 18.0
-  dying           | 0.9         | 0.0            | (1.0, 100.0)      | 1e-9           | 20.0
+  any_signal      | 0.9         | 0.0            | (1.0, 100.0)      | 1e-9           | 20.0
+  any_reference   | 0.0         | 0.9            | (1.0, 100.0)      | 0.0            | 20.0
 }
 
 // Returns none unless a quick part stands clearly above the noise.
@@ -70,12 +74,7 @@ fn Fit.is_clearly_bent(self) -> Bool {
     line.height_of(reading).powi(2) - @curve.height_of(reading).powi(2)
   })
 
-  // Noise that lasts for several readings bends a trend more, and shows in their sums.
-  variance = math.sum_of(@resting.chunks(5).list(), block => {
-    math.sum_of(block, reading => @curve.height_of(reading)).powi(2)
-  }) / F64(@resting.size)
-
-  gain > clear_sigmas.powi(2) * max(variance, 1.0)
+  gain > clear_sigmas.powi(2)
 }
 
 data Search { trend: [Reading], stretch: Size, shape: Shape }
@@ -116,13 +115,19 @@ fn Search.draws(self) -> List<Curve> {
 // The trend's scatter around the curve that most of it is closest to, as a multiple of its noise.
 fn Search.least_scatter(self) -> F64 {
   var curve = @draws().min_by(drawn => @scatter_around(drawn)) else panic("there are draws")
+  var near = List<Reading>()
   for _ in 0..refinements {
     limit = 3.0 * @scatter_around(curve)
     near = @trend.filter(reading => curve.height_of(reading).abs() <= limit)
     curve = curve.fitted_to(near, @limits())
   }
 
-  @scatter_around(curve)
+  // Noise that lasts for several readings bends a trend more, and shows in their sums.
+  squares = math.sum_of(near.chunks(lasting_readings).list(), block => {
+    math.sum_of(block, reading => curve.height_of(reading)).powi(2)
+  })
+
+  max(@scatter_around(curve), (squares / F64(near.size)).sqrt())
 }
 
 fn Search.scatter_around(self, curve: Curve) -> F64 {
@@ -164,14 +169,14 @@ fn cheapest_way(costs: [F64; 3], next: State) -> (State, F64) {
 // algorithm.
 fn Search.explain(self, curve: Curve) -> Fit {
   heights = @trend.map(reading => curve.height_of(reading))
-  dips_from = F64(@trend[0].frame) + @shape.dips_from * F64(@stretch)
   var history = List<[F64; 3]>(), costs = [0.0, F64.infinity(), F64.infinity()]
   for at, height in heights {
     active = if height > 0.0 { State.raised } else { State.dipping }
     var spell = cheapest_way(costs, active).1 + cost_per_active_reading
     if at == 0 { spell += @opening_cost(heights) }
+    if active is :dipping { spell += @dip_cost(@trend[at]) }
     costs = [cheapest_way(costs, :resting).1 + height * height, F64.infinity(), F64.infinity()]
-    if active is :raised or F64(@trend[at].frame) >= dips_from { costs[Int(active)] = spell }
+    costs[Int(active)] = spell
     history.push(costs)
   }
 
@@ -182,6 +187,14 @@ fn Search.explain(self, curve: Curve) -> Fit {
   }
 
   Fit { curve, cost: @shape.cost + cheapest_way(costs, :resting).1, resting }
+}
+
+// A quick part could mimic a rise's decay, or a lasting step, by calling the rest before it a dip.
+// So its dips cost more, and can't come before the fraction of the stretch in `dips_from`.
+fn Search.dip_cost(self, reading: Reading) -> F64 {
+  if @shape is :even { return 0.0 }
+  elapsed = F64(reading.frame - @trend[0].frame) / F64(@stretch)
+  if elapsed < @shape.dips_from { F64.infinity() } else { extra_cost_per_dipping_reading }
 }
 
 // A quick part that's gone in a few frames would make a cheap spell. So a spell costs more if it's

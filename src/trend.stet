@@ -58,9 +58,10 @@ fn Row.new(trace: [Sample], frames: [Size]) -> Row {
     noise: sample.uncertainty / sample.ratio,
   })
 
-  // A short trace can be smooth by chance, so its uncertainty stands unless it's far smoother.
+  // A short trace can be smooth by chance, so its uncertainty stands unless it's far smoother. A
+  // twentieth always stands, for the rounding of a dim region's counts.
   seen = roughness(stated)
-  scale = max(seen, min(4.0 * seen, 1.0))
+  scale = max(seen, (4.0 * seen).clamp(0.05, 1.0))
   var readings = List<Reading?>()
   for reading in stated {
     while frames[readings.size] < reading.frame { readings.push(none) }
