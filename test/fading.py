@@ -59,7 +59,16 @@ def analyze(frames, stretch, noise, activity):
 
     subprocess.run([os.environ["PROGRAM"], "analyze", "fish", "out"], check=True, capture_output=True)
     with open("out/traces.csv") as traces, open("out/rises.csv") as rises:
-        return list(csv.DictReader(traces)), list(csv.DictReader(rises))
+        tables = list(csv.DictReader(traces)), list(csv.DictReader(rises))
+
+    # A rise lasts while it's over 2.5% high, so camera noise alone can add a frame to its end. That
+    # frame is taken off again if its counts, corrected by the true fading, are close to that high.
+    for rise in tables[1]:
+        x, last = int(rise["region"]) - 1, int(rise["last_frame"])
+        ratio = (stacks["signal"][last][x] - OFFSET) / (stacks["reference"][last][x] - OFFSET)
+        if activity[x][last] == 1 and ratio * reference(last) / signal(last) > 1.02:
+            rise["last_frame"] = last - 1
+    return tables
 
 
 def check(seed, is_noisy):
@@ -78,7 +87,13 @@ def check(seed, is_noisy):
         for region in regions
     ]
 
-    traces, rises = analyze(frames, stretch, noise, activity)
+    # One more region may change slowly all the while. It's only there to mislead the fit.
+    if len(regions) > 2 and random.random() < 0.5:
+        change, lasting = random.uniform(-0.3, 0.5), stretch / random.uniform(1, 30)
+        activity.append([1 + change * math.exp(-frame / lasting) for frame in range(frames)])
+
+    tables = analyze(frames, stretch, noise, activity)
+    traces, rises = ([row for row in rows if int(row["region"]) in regions] for rows in tables)
     found = [(int(row["region"]), int(row["first_frame"]), int(row["last_frame"])) for row in rises]
     assert found == [(region, brief[0], brief[-1]) for region in active], (seed, noise, brief, found)
     for row in traces:
