@@ -38,7 +38,16 @@ A recording is a folder of these files. The images are uncompressed grayscale TI
 | `colors` | automatic | The ratios at the ends of the color scale, as in `{"low": 0.4, "high": 1.5}` |
 | `rise` | `{"sigmas": 4, "fraction": 0.05, "frames": 3}` | What counts as a rise. Add `"rest_frames": N` if only the first N frames are at rest |
 
-A fit can't tell fading from a slow or lasting change in most regions, such as a drug's. For those experiments, set `fading` from a control, and set `rest_frames`.
+## Fading
+All regions share one correction, which is 1 at frame 0, and applies to frames, traces and uncertainties alike. Unless you give the rates, it's fitted to the whole recording, or to just the `rest_frames`, after which the curve carries on. The fit follows two shapes:
+- Each color fades exponentially, at its own rate.
+- Either color, or both, may also lose a quick part: up to a third of its brightness, with a time constant from a fiftieth to a fifth of the fitted stretch. It's allowed for only if it stands clearly above the noise.
+
+Noise aside, a silent region then stays within 1% of rest. Brief activity isn't taken for fading, and nor is a slow change in a minority of regions. But a fit has limits:
+- **Activity in most regions that dies away from the first frame can't be told from fading, and is taken as fading.**
+- Nor can a slow or lasting change in most regions, such as a drug's, be told from it. For those experiments, set `fading` from a control, and set `rest_frames`.
+- A quick part has to be seen. If most regions are active for nearly all the time that it takes, those frames can be corrected wrongly, and their rise can be mistimed or, with noise, missed. If most regions dip at the start, the fading after that can look like a rise.
+- An error due to noise grows after the `rest_frames`, so make them a good part of the recording.
 
 ## The results
 | File | What it holds |
@@ -71,6 +80,7 @@ Checked on every run: each point's used and left-out pixels add up to its region
 Only tested:
 - The tolerance, on generated pixels, and in the built program against a second plain version in Python.
 - Calibration, the fading fit and the uncertainties, which together recover the simulated larva's true ratios and firing times.
+- That fading of the shapes above isn't a rise and doesn't hide a brief one, on drawn recordings with and without camera noise.
 - Reading TIFFs, writing PNGs and tables, and passing each row from one step to the next.
 - That the results are whole or absent after a kill, a power cut or a failing disk.
 
