@@ -29,7 +29,7 @@
 - Fading is fitted from up to 100 evenly spaced frames, which are within `rest_frames` if that's set. The search for a quick part also uses more of the first frames.
 - If no region has ten of those evenly spaced frames, spread widely enough to predict the whole recording, fading isn't corrected and the command warns.
 - A quick part stands clearly above the noise at four standard deviations. Without one, fading is one exponential drift, the median of the regions'.
-- A quick part in just one color is followed up to nine tenths of its brightness, and down to a hundredth of the fitted stretch. So is activity in most regions that dies away from the first frame, and any that's briefer is still a rise.
+- A quick part in just one color is followed up to nine tenths of its brightness, and down to a hundredth of the fitted stretch. So is activity in most regions that dies away from the first frame. If it's briefer than that, it may still be reported as a rise.
 - Fading that would change the ratio over a millionfold is refused, and so are two leakages whose product is over 0.9.
 - The automatic color scale runs from 0 to the 99.5th percentile of the regions' ratios in up to 100 frames, or to twice their median if that's more. A ratio beyond an end gets that end's color.
 - The tables have seven significant digits, and times are rounded to a microsecond.
