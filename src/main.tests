@@ -111,21 +111,22 @@ fn fades_fast(second: F64) -> F64 {
 
 fn fades_evenly(second: F64) -> F64 { (-second / 300.0).exp() }
 
-// Analyzes three regions for 200 frames, a second apart. `signal` gets a region and a time. Returns
-// what was printed, and each rise's region, first frame and last frame.
+// Analyzes three regions in frames a second apart. `signal` gets a region and a time. Returns what
+// was printed, and each rise's region, first frame and last frame.
 fn analyze_three_regions(
   signal: fn(Int, F64) -> F64,
   reference: fn(F64) -> F64,
   more_settings: Str = "",
+  frames: Size = 200,
 ) -> (Text, List<(Int, Int, Int)>) {
   labels: List<u16> = [1, 1, 2, 2, 3, 3]
   scene = Scene {
     width: labels.size,
     labels,
-    signal: List.filled_by(200, frame => labels.map(region => {
+    signal: List.filled_by(frames, frame => labels.map(region => {
       count_for(F64(14_000 + 2000 * region) * signal(region, F64(frame)))
     })),
-    reference: List.filled_by(200, frame => {
+    reference: List.filled_by(frames, frame => {
       List.filled(labels.size, count_for(30_000.0 * reference(F64(frame))))
     }),
   }
@@ -148,8 +149,8 @@ fn analyze_three_regions(
 
 fn count_for(light: F64) -> u16 { u16(fixtures.offset + light.round().to_int_clamped()) }
 
-fn summary_of(rises: Str, source: Str, factor: Str) -> Text {
-  "200 frames, 3 regions, {rises}\nfading was {source}: the last frame's ratios are scaled by {factor}\n"
+fn summary_of(rises: Str, source: Str, factor: Str, frames: Int = 200) -> Text {
+  "{frames.with_commas()} frames, 3 regions, {rises}\nfading was {source}: the last frame's ratios are scaled by {factor}\n"
 }
 
 test "fading that starts fast isn't a rise" with scenarios {
@@ -221,6 +222,106 @@ test "a rise in a long recording's first few frames isn't taken for fading" with
     expect run_command("analyze fish out").stdout.contains(" 1 rise\n")
     expect read_file("out/rises.csv")?.contains("\n1,0,3,") == true
   })
+}
+
+// Regions 1 and 2 respond to each stimulus: up 40%, then falling evenly to rest.
+data Stimuli { first: Size, period: Size, response_frames: Size }
+
+const every_twenty = Stimuli { first: 20, period: 20, response_frames: 5 }
+const every_thirty = Stimuli { first: 25, period: 30, response_frames: 10 }
+
+fn Stimuli.activity(self, region: Int, second: F64) -> F64 {
+  since = second.to_int_clamped() - @first
+  if region == 3 or since < 0 { return 1.0 }
+  1.0 + 0.4 * max(1.0 - F64(since % @period) / F64(@response_frames), 0.0)
+}
+
+fn Stimuli.rises(self, frames: Size) -> List<(Int, Int, Int)> {
+  var all = List<(Int, Int, Int)>()
+  for region in 1..=2 {
+    for onset in @first..frames by @period {
+      all.push((region, onset, min(onset + @response_frames, frames) - 1))
+    }
+  }
+
+  all
+}
+
+test "responses to a repeated stimulus aren't fading, wherever the recording stops" with scenarios {
+  frames = each(2010, 2005)
+  (printed, found) = analyze_three_regions(
+    (region, second) => every_twenty.activity(region, second),
+    _ => 1.0,
+    frames: frames,
+  )
+  expect printed == summary_of("200 rises", "fitted", "1.000", frames)
+  expect found == every_twenty.rises(frames)
+}
+
+test "repeated responses are told from a fading reference" with scenarios {
+  stimuli = Stimuli { ..every_twenty, response_frames: 7 }
+  (printed, found) = analyze_three_regions(
+    (region, second) => stimuli.activity(region, second),
+    second => (-second / 6000.0).exp(),
+    frames: 2020,
+  )
+  expect printed == summary_of("200 rises", "fitted", "0.714", 2020)
+  expect found == stimuli.rises(2020)
+}
+
+fn settles_fast(second: F64) -> F64 {
+  0.25 * (-second / 75.0).exp() + 0.75 * (-second / 15_000.0).exp()
+}
+
+fn fades_slowly(second: F64) -> F64 { (-second / 9000.0).exp() }
+
+test "repeated responses are told from a signal whose fading starts fast" with scenarios {
+  brightness = each(0.75, 1.0)
+  (printed, found) = analyze_three_regions(
+    (region, second) => brightness * settles_fast(second) * every_thirty.activity(region, second),
+    fades_slowly,
+    frames: 3000,
+  )
+  expect printed == summary_of("200 rises", "fitted", "1.167", 3000)
+  expect found == every_thirty.rises(3000)
+}
+
+test "repeated responses are told from a reference whose fading starts fast" with scenarios {
+  (printed, found) = analyze_three_regions(
+    (region, second) => fades_slowly(second) * every_thirty.activity(region, second),
+    settles_fast,
+    frames: 3000,
+  )
+  expect printed == summary_of("200 rises", "fitted", "0.857", 3000)
+  expect found == every_thirty.rises(3000)
+}
+
+test "repeated responses in most regions don't hide another's small rise" with scenarios {
+  (printed, found) = analyze_three_regions(
+    (region, second) => {
+      if region == 3 and 1010.0 <= second <= 1013.0 {
+        1.1
+      } else {
+        every_twenty.activity(region, second)
+      }
+    },
+    _ => 1.0,
+    frames: 2010,
+  )
+
+  expect printed == summary_of("201 rises", "fitted", "1.000", 2010)
+  expect found == every_twenty.rises(2010) + [(3, 1010, 1013)]
+}
+
+test "repeated responses are found with given rates" with scenarios {
+  (printed, found) = analyze_three_regions(
+    (region, second) => every_twenty.activity(region, second),
+    _ => 1.0,
+    `"fading": {"signal_per_second": 0, "reference_per_second": 0},`,
+    2010,
+  )
+  expect printed == summary_of("200 rises", "given", "1.000", 2010)
+  expect found == every_twenty.rises(2010)
 }
 
 data TraceRow is csv.Csv {
