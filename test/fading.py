@@ -3,70 +3,23 @@
 
 An argument sets the number of recordings of each kind.
 """
-import csv
-import json
 import math
-import os
 import random
-import shutil
-import subprocess
 import sys
 
-from formats import write_tiff
-
-OFFSET, BRIGHTNESS = 100, 15000
-
-
-def fading(stretch, has_quick_part):
-    """Draws a marker's brightness by frame, leaning toward the ends of each range."""
-    share = random.choice([1 / 3, random.uniform(0, 1 / 3)]) if has_quick_part else 0
-    quick = stretch / random.choice([5, 50, 5 * 10 ** random.random()])
-    slow = stretch * random.uniform(1, 10)
-    return lambda frame: share * math.exp(-frame / quick) + (1 - share) * math.exp(-frame / slow)
+from filming import Film
 
 
 def analyze(frames, stretch, noise, activity):
-    """Films a pixel for each region's activity, and returns the rows of the traces and the rises.
-
-    `noise` is that of a ratio before any fading, as a fraction of it.
-    """
-    quick_parts = random.choice([(True, False), (False, True), (True, True), (False, False)])
-    signal, reference = (fading(stretch, has_quick_part) for has_quick_part in quick_parts)
-    gain = 2 / (BRIGHTNESS * noise**2) if noise else 10
-
-    def count(level):
-        light = BRIGHTNESS * level
-        return round(OFFSET + random.gauss(light, math.sqrt(light / gain + 1) if noise else 0))
-
-    for folder in ["fish", "out"]:
-        shutil.rmtree(folder, ignore_errors=True)
-    os.mkdir("fish")
-    width = len(activity)
-    stacks = {
-        "regions": [range(1, width + 1)],
-        "signal": [[count(signal(at) * levels[at]) for levels in activity] for at in range(frames)],
-        "reference": [[count(reference(at)) for _ in activity] for at in range(frames)],
-    }
-    for color in ["signal", "reference"]:
-        stacks |= {f"{color}_dark": [[OFFSET] * width], f"{color}_flat": [[BRIGHTNESS] * width]}
-    for name, pages in stacks.items():
-        write_tiff(f"fish/{name}.tif", width, pages)
-
-    camera = {"saturation": 65535, "electrons_per_count": gain, "read_noise": 1}
-    settings = {"frame_seconds": 1, "min_reference": 60, "signal": camera, "reference": camera}
-    with open("fish/settings.json", "w") as file:
-        json.dump(settings | ({"rise": {"rest_frames": stretch}} if stretch < frames else {}), file)
-
-    subprocess.run([os.environ["PROGRAM"], "analyze", "fish", "out"], check=True, capture_output=True)
-    with open("out/traces.csv") as traces, open("out/rises.csv") as rises:
-        tables = list(csv.DictReader(traces)), list(csv.DictReader(rises))
+    """Films each region's activity, and returns the rows of the traces and the rises."""
+    film = Film(activity, stretch, noise)
+    tables = film.analyze(frames, stretch)
 
     # A rise lasts while it's over 2.5% high, so camera noise alone can add a frame to its end. That
     # frame is taken off again if its counts, corrected by the true fading, are close to that high.
     for rise in tables[1]:
-        x, last = int(rise["region"]) - 1, int(rise["last_frame"])
-        ratio = (stacks["signal"][last][x] - OFFSET) / (stacks["reference"][last][x] - OFFSET)
-        if activity[x][last] == 1 and ratio * reference(last) / signal(last) > 1.02:
+        region, last = int(rise["region"]), int(rise["last_frame"])
+        if activity[region - 1][last] == 1 and film.true_ratio(region, last) > 1.02:
             rise["last_frame"] = last - 1
     return tables
 

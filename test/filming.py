@@ -1,0 +1,66 @@
+"""Films made-up activity through fading markers and a noisy camera, and analyzes the recording."""
+import csv
+import json
+import math
+import os
+import random
+import shutil
+import subprocess
+
+from formats import write_tiff
+
+OFFSET, BRIGHTNESS = 100, 15000
+
+
+def fading(stretch, has_quick_part):
+    """Draws a marker's brightness by frame, leaning toward the ends of each range."""
+    share = random.choice([1 / 3, random.uniform(0, 1 / 3)]) if has_quick_part else 0
+    quick = stretch / random.choice([5, 50, 5 * 10 ** random.random()])
+    slow = stretch * random.uniform(1, 10)
+    return lambda frame: share * math.exp(-frame / quick) + (1 - share) * math.exp(-frame / slow)
+
+
+class Film:
+    """A pixel for each region's activity. `noise` is that of a ratio before any fading, as a fraction of it."""
+
+    def __init__(self, activity, stretch, noise):
+        quick_parts = random.choice([(True, False), (False, True), (True, True), (False, False)])
+        self.signal, self.reference = (fading(stretch, has_quick_part) for has_quick_part in quick_parts)
+        self.gain = 2 / (BRIGHTNESS * noise**2) if noise else 10
+
+        def count(level):
+            light = BRIGHTNESS * level
+            return round(OFFSET + random.gauss(light, math.sqrt(light / self.gain + 1) if noise else 0))
+
+        frames = range(len(activity[0]))
+        self.counts = {
+            "signal": [[count(self.signal(at) * levels[at]) for levels in activity] for at in frames],
+            "reference": [[count(self.reference(at)) for _ in activity] for at in frames],
+        }
+
+    def true_ratio(self, region, frame):
+        """The ratio of a region's counts, corrected by the true fading."""
+        signal, reference = (pages[frame][region - 1] - OFFSET for pages in self.counts.values())
+        return signal / reference * self.reference(frame) / self.signal(frame)
+
+    def analyze(self, frames, stretch):
+        """Runs the program on the first frames, and returns the rows of the traces and the rises."""
+        for folder in ["fish", "out"]:
+            shutil.rmtree(folder, ignore_errors=True)
+        os.mkdir("fish")
+        width = len(self.counts["signal"][0])
+        stacks = {"regions": [range(1, width + 1)]}
+        for color, pages in self.counts.items():
+            stacks[color] = pages[:frames]
+            stacks |= {f"{color}_dark": [[OFFSET] * width], f"{color}_flat": [[BRIGHTNESS] * width]}
+        for name, pages in stacks.items():
+            write_tiff(f"fish/{name}.tif", width, pages)
+
+        camera = {"saturation": 65535, "electrons_per_count": self.gain, "read_noise": 1}
+        settings = {"frame_seconds": 1, "min_reference": 60, "signal": camera, "reference": camera}
+        with open("fish/settings.json", "w") as file:
+            json.dump(settings | ({"rise": {"rest_frames": stretch}} if stretch < frames else {}), file)
+
+        subprocess.run([os.environ["PROGRAM"], "analyze", "fish", "out"], check=True, capture_output=True)
+        with open("out/traces.csv") as traces, open("out/rises.csv") as rises:
+            return list(csv.DictReader(traces)), list(csv.DictReader(rises))
