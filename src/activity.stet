@@ -10,23 +10,18 @@ pub fn Trace.new(region: Region, take points: List<Point>, rule: rises.Rule) -> 
   // Each point accounts for every pixel of its region, as used or as left out.
   require points.all(point => point.pixel_count() == region.area)
 
-  samples = samples_of(points, frame => frame)
+  samples = samples_of(points)
   rest = rises.rest_of(samples, rule)
   found = if rest is some(level) { rises.find(samples, level, rule) } else { List<Rise>() }
   Trace { region, points, rest, rises: found }
 }
 
-// Leaves out the points that used no pixels. `frame_of` gives the frame of each position in
-// `points`.
-pub fn samples_of(points: [Point], frame_of: fn(Size) -> Size) -> List<Sample> {
+// Leaves out the points that used no pixels.
+pub fn samples_of(points: [Point]) -> List<Sample> {
   var samples = List<Sample>()
-  for at, point in points {
+  for frame, point in points {
     if point.estimate() is some(found) {
-      samples.push(Sample {
-        frame: frame_of(at),
-        ratio: found.ratio,
-        uncertainty: found.uncertainty,
-      })
+      samples.push(Sample { frame, ratio: found.ratio, uncertainty: found.uncertainty })
     }
   }
 

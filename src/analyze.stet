@@ -1,6 +1,7 @@
 // The `analyze` command, which measures every frame of a recording and saves the results.
 import cores
 import file_trees { TreeWriter }
+import parallel
 import ./activity { Trace }
 import ./color_scale { Scale }
 import ./fading { Fading }
@@ -8,29 +9,31 @@ import ./indexed_png
 import ./output
 import ./recording { Recording }
 import ./reports { Summary }
-import ./rises { Sample }
+import ./survey
 import ./traces { Point }
 
-// How many frames each core gets before their results are collected.
+// How many frames or traces each core gets before their results are collected.
 const frames_per_core = 8
-
-// How many frames a first look at the recording measures.
-const survey_frames = 100
-
-// How many of the first frames a fit of the fading measures without a gap.
-const opening_frames = 12
+const traces_per_core = 16
 
 pub fn run(folder: Path, out: Path) -> Summary {
   fish = recording.open(folder)
   frame_count = fish.frame_count()
-  overview = survey(fish, spread_over(frame_count))
-  fading = find_fading(fish, overview)
-  corrected = overview.flatten().map(sample => sample.ratio * F64(fading.correction(sample.frame)))
-  scale = fish.settings.colors else Scale.covering(corrected)
+  var by_region = measure_for_fit(fish)
+  fading = Fading.new(
+    fish.settings,
+    frame_count,
+    parallel.map(by_region, points => activity.samples_of(points)),
+  )
+  scale = fish.settings.colors else automatic_scale(fish, fading, by_region)
+  corrections = List.filled_by(frame_count, frame => F64(fading.correction(frame)))
+  for edit points in by_region {
+    for frame, edit point in points { point.scale(corrections[frame]) }
+  }
 
   var summary = Summary {}
   output.save_folder(out, (edit tree) => {
-    found = add_frames(edit tree, fish, fading, scale)
+    found = add_frames(edit tree, fish, fading, scale, replace(edit by_region, []))
     tree.add_file("legend.svg", add => add(scale.legend()))
     add_table(
       edit tree,
@@ -53,72 +56,79 @@ pub fn run(folder: Path, out: Path) -> Summary {
   summary
 }
 
-fn find_fading(fish: Recording, overview: [List<Sample>]) -> Fading {
-  frame_count = fish.frame_count()
-  stretch = fish.settings.fitted_stretch(frame_count)
-  opening = if fish.settings.fading is none {
-    survey(fish, opening_of(stretch))
-  } else {
-    List<List<Sample>>()
+// The first frames, in batches that keep all cores busy.
+fn batches_of(frame_count: Size) -> List<List<Size>> {
+  frames = List.filled_by(frame_count, frame => Size(frame))
+  frames.chunks(frames_per_core * cores.count()).map(batch => copy batch[..])
+}
+
+// Returns each region's uncorrected point in every frame that the fading is fitted to. There are
+// no such frames if the rates are given.
+fn measure_for_fit(fish: Recording) -> List<List<Point>> {
+  var by_region = List.filled(fish.regions.all.size, List<Point>())
+  if fish.settings.fading is not none { return by_region }
+  for edit points in by_region { points.reserve(fish.frame_count()) }
+  for batch in batches_of(fish.settings.fitted_stretch(fish.frame_count())) {
+    for points in cores.map(batch, frame => fish.measure(frame, 1.0, _ => {})) {
+      for region, point in points { by_region[region].push(point) }
+    }
   }
 
-  if stretch < frame_count {
-    Fading.new(fish.settings, frame_count, survey(fish, spread_over(stretch)), opening)
-  } else {
-    Fading.new(fish.settings, frame_count, overview, opening)
-  }
+  by_region
 }
 
-// Frames spread evenly over 0..end.
-fn spread_over(end: Size) -> List<Size> {
-  count = min(end, survey_frames)
-  List.filled_by(count, at => at * end / count)
-}
+// `known` has each region's uncorrected points in some of the first frames.
+fn automatic_scale(fish: Recording, fading: Fading, known: [List<Point>]) -> Scale {
+  frames = survey.spread_over(fish.frame_count())
+  known_count = frames.count(frame => frame < known[0].size)
+  var by_frame = frames[..known_count].map(frame => known.map(points => points[frame]))
+  by_frame.append(cores.map(frames[known_count..], frame => fish.measure(frame, 1.0, _ => {})))
 
-// The early frames that `spread_over` skips, and that it takes to tell a quick part of the fading
-// from a brief rise. They thin out until they're as far apart as the others.
-fn opening_of(end: Size) -> List<Size> {
-  spread = spread_over(end)
-  var frames = List<Size>(), frame: Size = 0, step: Size = 1
-  while step * survey_frames < end {
-    if not spread.has(frame) { frames.push(frame) }
-    frame += step
-    step = 1 + frame / opening_frames
+  var ratios = List<F64>()
+  for at, points in by_frame {
+    correction = F64(fading.correction(frames[at]))
+    ratios.append(points.filter_map(point => (try point.estimate()).ratio * correction))
   }
 
-  frames
+  Scale.covering(ratios)
 }
 
-// Returns each region's samples from some frames, without allowing for fading.
-fn survey(fish: Recording, frames: [Size]) -> List<List<Sample>> {
-  by_frame = cores.map(frames, frame => fish.measure(frame, 1.0, _ => {}))
-  List.filled_by(fish.regions.all.size, region => {
-    activity.samples_of(by_frame.map(points => points[region]), at => frames[at])
-  })
-}
+// `points` is empty if they were known already.
+data DrawnFrame { points: List<Point>, png: List<u8> }
 
-data MeasuredFrame { points: List<Point>, png: List<u8> }
-
-// Each row is measured, added up, colored and compressed while it's still in the cache.
-fn measure_frame(fish: Recording, frame: Size, fading: Fading, scale: Scale) -> MeasuredFrame {
+// Each row is measured, added up, colored and compressed while it's still in the cache. Adding up
+// is the slowest of those steps, so it isn't done twice.
+fn draw_frame(
+  fish: Recording,
+  frame: Size,
+  fading: Fading,
+  scale: Scale,
+  is_known: Bool,
+) -> DrawnFrame {
   var picture = indexed_png.Encoder.new(fish.shape().width)
   var pixels = List.filled(fish.shape().width, u8(0))
   points = fish.measure(frame, fading.correction(frame), row => {
     scale.paint(row, edit pixels)
     picture.add_row(pixels)
-  })
+  }, adds_up: not is_known)
 
-  MeasuredFrame { points, png: picture.finish(color_scale.palette) }
+  DrawnFrame { points, png: picture.finish(color_scale.palette) }
 }
 
-// Saves every frame's picture, and returns the traces.
-fn add_frames(edit tree: TreeWriter, fish: Recording, fading: Fading, scale: Scale) -> List<Trace> {
-  var by_region = List.filled(fish.regions.all.size, List<Point>())
-  frames = List.filled_by(fish.frame_count(), frame => frame)
-  for batch in frames.chunks(frames_per_core * cores.count()) {
-    for at, measured in cores.map(batch, frame => measure_frame(fish, frame, fading, scale)) {
-      tree.add_file("frames/{batch[at].zero_pad(6)}.png", add => add(measured.png))
-      for region, point in measured.points { by_region[region].push(point) }
+// Saves every frame's picture, and returns the traces. `by_region` has their first points.
+fn add_frames(
+  edit tree: TreeWriter,
+  fish: Recording,
+  fading: Fading,
+  scale: Scale,
+  take by_region: List<List<Point>>,
+) -> List<Trace> {
+  known_count = by_region[0].size
+  for batch in batches_of(fish.frame_count()) {
+    results = cores.map(batch, frame => draw_frame(fish, frame, fading, scale, frame < known_count))
+    for at, drawn in results {
+      tree.add_file("frames/{batch[at].zero_pad(6)}.png", add => add(drawn.png))
+      for region, point in drawn.points { by_region[region].push(point) }
     }
   }
 
@@ -135,10 +145,12 @@ fn add_table(
   name: Str,
   header: Str,
   found: [Trace],
-  rows: fn(Trace) -> Text,
+  rows: pure fn(Trace) -> Text,
 ) {
   tree.add_file(name, add => {
     add(header)
-    for trace in found { add(rows(trace)) }
+    for batch in found.chunks(traces_per_core * cores.count()) {
+      for text in parallel.map(batch, rows) { add(text) }
+    }
   })
 }

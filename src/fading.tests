@@ -32,19 +32,19 @@ test "a fit finds the drift under noise and activity" {
 }
 
 test "one region's slow climb isn't taken for fading" {
-  survey = [drifting(50, 0.02), drifting(50, -0.001), drifting(50, -0.001)]
-  expect Fading.new(settings(), 50, survey).curve.drift.is_near(-0.001, 1e-9)
+  traces = [drifting(50, 0.02), drifting(50, -0.001), drifting(50, -0.001)]
+  expect Fading.new(settings(), 50, traces).curve.drift.is_near(-0.001, 1e-9)
 }
 
 test "noise alone leaves the fit an even drift" {
   var rng = random.new(each(0..4))
   frames = each(12, 100)
-  survey = List.filled_by(each(1, 5), _ => {
+  traces = List.filled_by(each(1, 5), _ => {
     trace_of(frames, frame => (0.002 * frame).exp() + 0.01 * rng.normal())
   })
 
-  drift = fit_drift(survey, frames) else panic("there's enough to fit")
-  expect Fading.new(settings(), frames, survey).curve == Curve { drift }
+  drift = fit_drift(traces, frames) else panic("there's enough to fit")
+  expect Fading.new(settings(), frames, traces).curve == Curve { drift }
 }
 
 test "activity in most regions that dies away from the first frame is taken as fading" {
@@ -94,17 +94,70 @@ test "a lasting step isn't a quick part" {
   expect Fading.new(settings(), 100, [trace]).curve == Curve { drift }
 }
 
+// Every period ends with a response of this many frames.
+fn pulses(frame: F64, period: F64, length: F64, height: F64) -> F64 {
+  if frame - period * (frame / period).floor() < period - length { 1.0 } else { 1.0 + height }
+}
+
+fn expect_fit_within_one_percent(traces: List<List<Sample>>, frames: Size, truth: fn(F64) -> F64) {
+  fading = Fading.new(settings(), frames, traces)
+  for frame in 0..frames {
+    expect (F64(fading.correction(frame)) * truth(F64(frame))).is_near(1.0, 0.01)
+  }
+}
+
+test "responses that tire aren't a quick part, even with barely enough rest" {
+  height = each(0.4, -0.3)
+  trace = trace_of(1020, frame => pulses(frame, 51.0, 25.0, height * quick_part(frame, 100.0)))
+  expect_fit_within_one_percent([trace], 1020, _ => 1.0)
+}
+
+test "regions that respond in turn outweigh one that never rests" {
+  var traces = [0.0, 4.0].map(lead => {
+    trace_of(400, frame => quick_part(frame, 10.0) * pulses(frame + lead, 10.0, 4.0, 0.5))
+  })
+
+  traces.push(trace_of(400, frame => quick_part(frame, 10.0) * (1.0 + frame / 1000.0)))
+  expect_fit_within_one_percent(traces, 400, frame => quick_part(frame, 10.0))
+}
+
+test "it's enough rest if most regions are resting in most frames" {
+  var traces = [0.0, 10.0].map(lead => {
+    trace_of(400, frame => if frame < 140.0 { 1.0 } else { pulses(frame + lead, 20.0, 12.0, 0.3) })
+  })
+
+  traces.push(drifting(400, 0.0))
+  expect_fit_within_one_percent(traces, 400, _ => 1.0)
+}
+
+fn both_quick(frame: F64) -> F64 { quick_part(frame, 40.0) / quick_part(frame, 350.0) }
+
+test "repeated responses that saturate don't bend the fit" {
+  trace = trace_of(2010, both_quick).filter(sample => sample.frame % 10 < 6)
+  expect_fit_within_one_percent([trace], 2010, both_quick)
+}
+
+test "an early rise's decay isn't fading, even if repeated responses follow it" {
+  onset = each(5.0, 20.0, 40.0)
+  trace = trace_of(500, frame => {
+    early = if frame < onset { 0.0 } else { 0.2 * ((onset - frame) / 30.0).exp() }
+    early + if frame < 250.0 { 1.0 } else { pulses(frame, 25.0, 4.0, 0.4) }
+  })
+
+  expect_fit_within_one_percent([trace], 500, _ => 1.0)
+}
+
 test "wild traces with gaps get a correction that's 1 at first and finite, or a refusal" (
   seed: u16,
 ) {
   var rng = random.new(seed)
   frames = rng.between(10, 40)
   spread = 3.0 * rng.float().powi(3)
-  survey = List.filled_by(rng.between(1, 4), _ => {
+  traces = List.filled_by(rng.between(1, 4), _ => {
     trace_of(frames, _ => (spread * rng.normal()).exp() - 0.1).filter(_ => rng.chance(0.8))
   })
 
-  fading = Fading.new(settings(), frames, survey) catch Problem(_) { return }
+  fading = Fading.new(settings(), frames, traces) catch Problem(_) { return }
   expect fading.correction(0) == 1.0
   for frame in 0..frames { expect 1e-8 < fading.correction(frame) < 1e8 }
 }

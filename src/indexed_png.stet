@@ -101,9 +101,10 @@ fn Encoder.compress(edit self, bytes: [u8]) {
     byte = bytes[at]
     @put(literal_codes[byte])
     at += 1
+    if bytes.get(at) != byte { continue }
 
-    var run = 0
-    while run < max_run and at + run < bytes.size and bytes[at + run] == byte { run += 1 }
+    // In a run, each byte is the same as the one before it.
+    run = bytes[at..].first_items(max_run).common_prefix(bytes[at - 1..]).size
     if run >= min_run {
       @put(run_codes[run - min_run])
       at += run

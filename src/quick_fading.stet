@@ -4,14 +4,20 @@
 // distance from the curve, in standard deviations. A spell of activity has a cost of its own,
 // whatever its height, so a curve gains nothing by bending toward a rise that it can't follow.
 import math
+import parallel
 import random
 import ./fading_curve { Curve, Limits, QuickPart }
 import ./least_squares { Bounds }
 import ./statistics
 import ./trend { Reading }
 
-const cost_per_spell = 12.0
-const cost_per_active_reading = 3.0
+// How often spells are expected. If each of many spells had a cost, a curve that missed the rest
+// between them would do better than the true one, by joining them into one.
+pub table Activity | cost_per_spell: F64 | cost_per_reading: F64 {
+  occasional       | 12.0                | 3.0
+  repeated         | 0.0                 | 8.0
+}
+
 const extra_cost_per_dipping_reading = 1.0
 const cost_of_dying_away = 8.0
 
@@ -43,19 +49,19 @@ table Shape       | signal: F64 | reference: F64 | rates: (F64, F64) | dips_from
 }
 
 // Returns none unless a quick part stands clearly above the noise.
-pub fn fit(measured: [Reading], stretch: Size) -> Curve? {
+pub fn fit(measured: [Reading], stretch: Size, activity: Activity) -> Curve? {
   // A trend can wander by more than its noise from frame to frame. Every reading would then be in
   // a spell, on the right curve and on a wrong one alike.
   scale = max(least_scatter(measured, stretch), 1.0)
   trend = measured.map(reading => Reading { ..reading, noise: reading.noise * scale })
 
-  fits = Shape.all.map(shape => Search { trend, stretch, shape }.best())
+  fits = parallel.map(Shape.all, shape => Search { trend, stretch, shape }.best(activity))
   best = fits.min_by(found => found.cost) else panic("there are shapes")
   if best.is_clearly_bent() { best.curve } else { none }
 }
 
 fn least_scatter(trend: [Reading], stretch: Size) -> F64 {
-  Shape.all.map(shape => Search { trend, stretch, shape }.least_scatter()).min()
+  parallel.map(Shape.all, shape => Search { trend, stretch, shape }.least_scatter()).min()
     else panic("there are shapes")
 }
 
@@ -135,12 +141,12 @@ fn Search.scatter_around(self, curve: Curve) -> F64 {
   statistics.scatter(heights, 0.0) else panic("a trend has readings")
 }
 
-fn Search.best(self) -> Fit {
-  var fits = @draws().map(curve => @explain(curve))
+fn Search.best(self, activity: Activity) -> Fit {
+  var fits = @draws().map(curve => @explain(curve, activity))
   fits.sort_by(found => found.cost)
   for edit found in fits[..refined_draws] {
     for _ in 0..refinements {
-      found = @explain(found.curve.fitted_to(found.resting, @limits()))
+      found = @explain(found.curve.fitted_to(found.resting, @limits()), activity)
     }
   }
 
@@ -149,16 +155,16 @@ fn Search.best(self) -> Fit {
 
 type State = resting | raised | dipping
 
-fn cost_of_change(from: State, to: State) -> F64 {
-  if to is :resting or to == from { 0.0 } else { cost_per_spell }
+fn Activity.cost_of_change(self, from: State, to: State) -> F64 {
+  if to is :resting or to == from { 0.0 } else { @cost_per_spell }
 }
 
 // `costs` has the least cost so far of being in each state. Returns the state from which `next` is
 // cheapest to reach, and that cost.
-fn cheapest_way(costs: [F64; 3], next: State) -> (State, F64) {
+fn Activity.cheapest_way(self, costs: [F64; 3], next: State) -> (State, F64) {
   var best = (State.resting, F64.infinity())
   for state in State.all {
-    cost = costs[Int(state)] + cost_of_change(state, next)
+    cost = costs[Int(state)] + @cost_of_change(state, next)
     if cost < best.1 { best = (state, cost) }
   }
 
@@ -167,33 +173,39 @@ fn cheapest_way(costs: [F64; 3], next: State) -> (State, F64) {
 
 // Finds the cheapest way to divide the trend into rest and spells of activity, by Viterbi's
 // algorithm.
-fn Search.explain(self, curve: Curve) -> Fit {
+fn Search.explain(self, curve: Curve, activity: Activity) -> Fit {
   heights = @trend.map(reading => curve.height_of(reading))
   var history = List<[F64; 3]>(), costs = [0.0, F64.infinity(), F64.infinity()]
   for at, height in heights {
     active = if height > 0.0 { State.raised } else { State.dipping }
-    var spell = cheapest_way(costs, active).1 + cost_per_active_reading
+    var spell = activity.cheapest_way(costs, active).1 + activity.cost_per_reading
     if at == 0 { spell += @opening_cost(heights) }
-    if active is :dipping { spell += @dip_cost(@trend[at]) }
-    costs = [cheapest_way(costs, :resting).1 + height * height, F64.infinity(), F64.infinity()]
+    if active is :dipping { spell += @dip_cost(@trend[at], activity) }
+    costs = [
+      activity.cheapest_way(costs, :resting).1 + height * height,
+      F64.infinity(),
+      F64.infinity(),
+    ]
     costs[Int(active)] = spell
     history.push(costs)
   }
 
   var resting = List<Reading>(), state = State.resting
   for at, past in reverse history {
-    state = cheapest_way(past, state).0
+    state = activity.cheapest_way(past, state).0
     if state is :resting { resting.push(@trend[at]) }
   }
 
-  Fit { curve, cost: @shape.cost + cheapest_way(costs, :resting).1, resting }
+  Fit { curve, cost: @shape.cost + activity.cheapest_way(costs, :resting).1, resting }
 }
 
 // A quick part could mimic a rise's decay, or a lasting step, by calling the rest before it a dip.
-// So its dips cost more, and can't come before the fraction of the stretch in `dips_from`.
-fn Search.dip_cost(self, reading: Reading) -> F64 {
+// So its dips cost more, and can't come before the fraction of the stretch in `dips_from`. But
+// repeated responses may be dips, anywhere after the first reading.
+fn Search.dip_cost(self, reading: Reading, activity: Activity) -> F64 {
   if @shape is :even { return 0.0 }
   elapsed = F64(reading.frame - @trend[0].frame) / F64(@stretch)
+  if activity is :repeated and elapsed > 0.0 { return 0.0 }
   if elapsed < @shape.dips_from { F64.infinity() } else { extra_cost_per_dipping_reading }
 }
 

@@ -90,10 +90,18 @@ pub fn Recording.shape(self) -> Shape { @signal.shape }
 pub fn Recording.frame_count(self) -> Size { @signal.page_count() }
 
 // Returns each region's point in one frame, and passes `visit` each row of ratios from the top.
-pub fn Recording.measure(self, frame: Size, unfading: F32, visit: fn(RatioRow)) -> List<Point> {
+// Without `adds_up`, it returns no points.
+pub fn Recording.measure(
+  self,
+  frame: Size,
+  unfading: F32,
+  visit: fn(RatioRow),
+  adds_up: Bool = true,
+) -> List<Point> {
   Shape { width, height } = @shape()
   band_rows = band_pixels.ceil_div(width)
-  var points = List.filled(@regions.all.size, Point.new()), row = RatioRow.new(width)
+  var points = List.filled(if adds_up { @regions.all.size } else { 0 }, Point.new())
+  var row = RatioRow.new(width)
   for top in 0..height by band_rows {
     bottom = min(top + band_rows, height)
     signal = @signal.read_counts(frame, top * width, bottom * width)
@@ -105,7 +113,7 @@ pub fn Recording.measure(self, frame: Size, unfading: F32, visit: fn(RatioRow)) 
         reference.chunk(y - top, width),
       )
       ratios.measure(raw, @calibration.optics, unfading, edit row)
-      traces.add_row(edit points, row, @regions.runs_by_row[y])
+      if adds_up { traces.add_row(edit points, row, @regions.runs_by_row[y]) }
       visit(row)
     }
   }

@@ -43,6 +43,12 @@ pub fn Point.estimate(self) -> Estimate? {
   }
 }
 
+// Multiplies the ratio and its uncertainty, as if each pixel's had been.
+pub fn Point.scale(edit self, factor: F64) {
+  @sums.signal *= factor
+  @sums.variance *= factor * factor
+}
+
 spec fn usable_count(row: RatioRow, run: Run) -> Int {
   if run.end > row.verdicts.size { return 0 }
   row.verdicts[run.start..run.end].count(verdict => verdict == :usable)

@@ -63,3 +63,16 @@ test "nothing that a hidden pixel holds can change a point" (pixels: Pixels) {
   marked = regions_of(pixels)
   expect points_of(poisoned, marked) == points_of(row_of(pixels), marked)
 }
+
+test "scaling a point is the same as scaling its pixels" (pixels: Pixels) {
+  var scaled = row_of(pixels)
+  for x in 0..pixels.size {
+    scaled.ratios[x] *= 1.5
+    scaled.uncertainties[x] *= 1.5
+  }
+
+  marked = regions_of(pixels)
+  var points = points_of(row_of(pixels), marked)
+  for edit point in points { point.scale(1.5) }
+  expect points == points_of(scaled, marked)
+}

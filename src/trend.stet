@@ -23,6 +23,14 @@ const steady_sigmas = 0.55
 // A ratio's logarithm, give or take a constant, and its standard deviation.
 pub data Reading { frame: Size, level: F64, noise: F64 }
 
+pub fn Reading.of(sample: Sample) -> Reading {
+  Reading {
+    frame: sample.frame,
+    level: sample.ratio.ln(),
+    noise: sample.uncertainty / sample.ratio,
+  }
+}
+
 // One region, with a place for each frame in which any region was measured.
 type Row { readings: List<Reading?> }
 
@@ -52,11 +60,7 @@ pub fn shared_by(traces: [List<Sample>]) -> List<Reading> {
 }
 
 fn Row.new(trace: [Sample], frames: [Size]) -> Row {
-  stated = trace.map(sample => Reading {
-    frame: sample.frame,
-    level: sample.ratio.ln(),
-    noise: sample.uncertainty / sample.ratio,
-  })
+  stated = trace.map(Reading.of)
 
   // A short trace can be smooth by chance, so its uncertainty stands unless it's far smoother. A
   // twentieth always stands, for the rounding of a dim region's counts.
