@@ -121,6 +121,16 @@ test "regions that respond in turn outweigh one that never rests" {
   expect_fit_within_one_percent(traces, 400, frame => quick_part(frame, 10.0))
 }
 
+test "a region that starts as high as the first response doesn't make that rest" {
+  var rng = random.new(each(0..4))
+  var traces = List.filled_by(2, _ => {
+    trace_of(500, frame => pulses(frame + 17.0, 25.0, 8.0, 0.2) + 0.01 * rng.normal())
+  })
+
+  traces.push(trace_of(500, frame => 1.0 + 0.23 * (-frame / 25.0).exp() + 0.01 * rng.normal()))
+  expect_fit_within_one_percent(traces, 500, _ => 1.0)
+}
+
 test "it's enough rest if most regions are resting in most frames" {
   var traces = [0.0, 10.0].map(lead => {
     trace_of(400, frame => if frame < 140.0 { 1.0 } else { pulses(frame + lead, 20.0, 12.0, 0.3) })
@@ -137,6 +147,14 @@ test "repeated responses that saturate don't bend the fit" {
   expect_fit_within_one_percent([trace], 2010, both_quick)
 }
 
+test "repeated dips are told from a quick part, even if they soon stop" {
+  trace = trace_of(2010, frame => {
+    both_quick(frame) * if frame < 200.0 { pulses(frame, 20.0, 7.0, -0.3) } else { 1.0 }
+  })
+
+  expect_fit_within_one_percent([trace], 2010, both_quick)
+}
+
 test "an early rise's decay isn't fading, even if repeated responses follow it" {
   onset = each(5.0, 20.0, 40.0)
   trace = trace_of(500, frame => {
@@ -145,6 +163,28 @@ test "an early rise's decay isn't fading, even if repeated responses follow it" 
   })
 
   expect_fit_within_one_percent([trace], 500, _ => 1.0)
+}
+
+test "one noisy frame of rest is enough before a first response's decay" {
+  var rng = random.new(each(0..6))
+  traces = List.filled_by(
+    3,
+    _ => trace_of(1500, frame => {
+      early = if frame < 1.0 { 0.0 } else { 0.4 * ((1.0 - frame) / 10.0).exp() }
+      early + 0.02 * rng.normal() + if frame < 750.0 { 1.0 } else { pulses(frame, 25.0, 3.0, 0.4) }
+    }).map(sample => Sample { ..sample, uncertainty: 0.02 }),
+  )
+
+  fading = Fading.new(settings(), 1500, traces)
+  for trace in traces {
+    corrected = trace.map(sample => Sample {
+      ..sample,
+      ratio: sample.ratio * F64(fading.correction(sample.frame)),
+    })
+
+    rest = rises.rest_of(corrected, rises.Rule {}) else panic("it was measured")
+    expect rises.find(corrected, rest, rises.Rule {})[0].first.frame == 1
+  }
 }
 
 test "wild traces with gaps get a correction that's 1 at first and finite, or a refusal" (

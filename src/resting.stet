@@ -72,8 +72,30 @@ fn Corrected.noise_of(self, sample: Sample) -> F64 { min(sample.uncertainty, @sc
 // on it.
 pub fn without_activity(traces: [List<Sample>], bins: Bins, guess: Curve) -> List<List<Sample>> {
   regions = correct(traces, bins.stretch, guess)
-  bands = parallel.filled_by(part_count, part => band_in(regions, part))
+  is_quiet = quiet_parts(regions, bins.stretch)
+  bands = parallel.filled_by(part_count, part => {
+    if is_quiet[part] { some(Band { middle: 0.0, reach: 0.0 }) } else { band_in(regions, part) }
+  })
+
   parallel.map(regions, region => bins.condense(region.within(bands)))
+}
+
+// Whether most regions are at rest in most frames of each part. If they take turns, that can be so
+// though each of them is active for most of it.
+fn quiet_parts(regions: [Corrected], stretch: Size) -> List<Bool> {
+  var by_frame = List.filled(stretch, 0), by_part = List.filled(part_count, 0)
+  for region in regions {
+    for sample in region.samples {
+      is_resting = height_of(sample).abs() <= resting_sigmas * region.noise_of(sample)
+      by_frame[sample.frame] += if is_resting { 1 } else { -1 }
+    }
+  }
+
+  for frame, votes in by_frame {
+    by_part[frame * part_count / stretch] += if votes > 0 { 1 } else { -1 }
+  }
+
+  by_part.map(votes => votes > 0)
 }
 
 // The heights at which most regions spend most of one part of the stretch.
@@ -81,22 +103,9 @@ data Band { middle: F64, reach: F64 }
 
 // Returns none if no region was measured in that part.
 fn band_in(regions: [Corrected], part: Size) -> Band? {
-  // Regions that take turns can each be active for most of a part, while most rest at any one time.
-  quiet_share = try share_of_samples(regions, part, (region, sample) => {
-    height_of(sample).abs() <= resting_sigmas * region.noise_of(sample)
-  })
-
-  if quiet_share > 0.5 { return Band { middle: 0.0, reach: 0.0 } }
   middle = try usual(regions, part, height_of)
   distance = try usual(regions, part, sample => (height_of(sample) - middle).abs())
   Band { middle, reach: leeway * distance }
-}
-
-// Returns none if the part has no samples.
-fn share_of_samples(regions: [Corrected], part: Size, test: fn(Corrected, Sample) -> Bool) -> F64? {
-  total = regions.sum(region => region.samples_in(part).size)
-  passed = regions.sum(region => region.samples_in(part).count(sample => test(region, sample)))
-  if total == 0 { none } else { F64(passed) / F64(total) }
 }
 
 // Each region's own median comes first, so the regions needn't rest at the same times.
@@ -134,45 +143,54 @@ fn Corrected.within(self, bands: [Band?]) -> List<Sample> {
 pub fn shows_repeated_responses(traces: [List<Sample>], stretch: Size, curve: Curve) -> Bool {
   regions = correct(traces, stretch, curve)
   share_of(regions, region => region.response_count() >= min_responses) >= min_responding_share
-    and have_enough_rest(regions)
-    and share_of(regions, region => region.dips_mostly_early()) <= 0.5
+    and not parallel.filled_by(part_count, part => has_enough_rest(regions, part)).has(false)
+    and share_of(regions, region => region.has_lone_early_dip()) <= 0.5
 }
 
 // If half of the regions rest for half of a part, that's a quarter of its samples.
-fn have_enough_rest(regions: [Corrected]) -> Bool {
-  shares = parallel.filled_by(part_count, part => {
-    share_of_samples(regions, part, (region, sample) => {
-      height_of(sample).abs() <= max(tolerance, resting_sigmas * region.scatter)
-    })
+fn has_enough_rest(regions: [Corrected], part: Size) -> Bool {
+  resting = regions.sum(region => {
+    limit = max(tolerance, resting_sigmas * region.scatter)
+    region.samples_in(part).count(sample => height_of(sample).abs() <= limit)
   })
 
-  shares.all(found => found is not some(share) or share >= 0.25)
+  4 * resting >= regions.sum(region => region.samples_in(part).size)
 }
 
 fn share_of(regions: [Corrected], test: pure fn(Corrected) -> Bool) -> F64 {
   F64(parallel.map(regions, test).count(passes => passes)) / F64(regions.size)
 }
 
-// A response lasts until it's well within the noise, so that noise can't split a slow one. One
-// that saturates may leave only a gap.
+// A response that saturates may leave only a gap.
 fn Corrected.response_count(self) -> Int {
-  var count = 0, is_responding = false
-  for at, sample in @samples {
-    if at > 0 and sample.frame > @samples[at - 1].frame + 1 { count += 1 }
-    sigmas = height_of(sample).abs() / @noise_of(sample)
-    if sigmas > response_sigmas and not is_responding { count += 1 }
-    is_responding = sigmas > if is_responding { 1.0 } else { response_sigmas }
+  var gaps = 0
+  for at in 1..@samples.size {
+    if @samples[at].frame > @samples[at - 1].frame + 1 { gaps += 1 }
+  }
+
+  gaps + @spell_count(height => height.abs())
+}
+
+// A spell lasts until its `depth` is well within the noise, so that noise can't split a slow one.
+fn Corrected.spell_count(self, depth: fn(F64) -> F64) -> Int {
+  var count = 0, is_in_spell = false
+  for sample in @samples {
+    sigmas = depth(height_of(sample)) / @noise_of(sample)
+    if sigmas > response_sigmas and not is_in_spell { count += 1 }
+    is_in_spell = sigmas > if is_in_spell { 1.0 } else { response_sigmas }
   }
 
   count
 }
 
 // A quick part can mimic an early rise's decay, by making a dip of the rest before it. A stimulus
-// that really lowers the ratio goes on doing so after the first tenth of the stretch.
-fn Corrected.dips_mostly_early(self) -> Bool {
-  2 * @dip_count(@samples[..@edges[part_count / 10]]) > @dip_count(@samples)
-}
+// that really lowers the ratio does so repeatedly.
+fn Corrected.has_lone_early_dip(self) -> Bool {
+  dips_early = @samples[..@edges[part_count / 10]].any(sample => {
+    // That rest may be just the first frame, so it needs less to count.
+    sigmas = if sample.frame == 0 { resting_sigmas } else { response_sigmas }
+    height_of(sample) < -max(tolerance, sigmas * @noise_of(sample))
+  })
 
-fn Corrected.dip_count(self, samples: [Sample]) -> Int {
-  samples.count(sample => height_of(sample) < -max(tolerance, response_sigmas * @noise_of(sample)))
+  dips_early and @spell_count(height => -height) < min_responses
 }

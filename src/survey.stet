@@ -57,5 +57,7 @@ fn Bin.median_of(self, trace: [Sample]) -> Sample? {
   var samples = copy trace[start + 1 - (end - start) % 2..end]
   sorted.select_nth(edit samples, samples.size / 2, (a, b) => a.ratio < b.ratio)
   Sample { ratio, uncertainty, .. } = samples[samples.size / 2]
-  Sample { frame: @middle(), ratio, uncertainty: uncertainty / F64(samples.size).sqrt() }
+
+  // Noise would shrink by the square root, but the faint tails of responses don't average out.
+  Sample { frame: @middle(), ratio, uncertainty: uncertainty / F64(samples.size).pow(0.25) }
 }
