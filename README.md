@@ -43,8 +43,10 @@ All regions share one correction, which is 1 at frame 0, and applies to frames, 
 - Each color fades exponentially, at its own rate.
 - Either color, or both, may also lose a quick part: up to a third of its brightness, with a time constant from a fiftieth to a fifth of the fitted stretch. It's allowed for only if it stands clearly above the noise.
 
-Noise aside, a silent region then stays within 1% of rest. Brief activity isn't taken for fading, and nor is a slow change in a minority of regions. But a fit has limits:
-- **Activity in most regions that dies away from the first frame can't be told from fading, and is taken as fading.**
+Noise aside, a silent region then stays within 1% of rest. Brief activity isn't taken for fading, and nor is a slow change in a minority of regions. Nor are responses to a repeated stimulus, whatever their spacing and the recording's length.
+
+**A fit needs most regions to be at rest for over half of every twentieth of the fitted stretch,** which in 2,000 frames is 51 of each 100. They needn't rest at the same times. With less rest the fit may be wrong, and there's no warning, so set `fading` or `rest_frames`. A fit also has these limits:
+- **Activity in most regions that dies away from the first frame can't be told from fading, and is taken as fading.** With noise, so may be a weak or slow decay that starts a frame or two later. So leave some rest before the first stimulus.
 - Nor can a slow or lasting change in most regions, such as a drug's, be told from it. For those experiments, set `fading` from a control, and set `rest_frames`.
 - A quick part has to be seen. If most regions are active for nearly all the time that it takes, those frames can be corrected wrongly, and their rise can be mistimed or, with noise, missed. If most regions dip at the start, the fading after that can look like a rise.
 - An error due to noise grows after the `rest_frames`, so make them a good part of the recording.
@@ -65,7 +67,7 @@ A region's rest is its median ratio. A rise starts when `frames` points in a row
 ## Tolerance and speed
 The SIMD kernel works in single precision. Given the same calibration, **its ratios are within one part in a million of a plain double-precision version's,** and its uncertainties within ten. The two can disagree on whether a pixel is too dim only within one part in a million of `min_reference`.
 
-On four cores, 300 fully lit pairs of 2048 x 2048 frames (5 GB, already cached) took 2.5 s and under 300 MB. Frames are streamed, but traces stay in memory: 65,535 regions over 200 frames took 5 s and 1.2 GB.
+On four cores, 300 fully lit pairs of 2048 x 2048 frames (5 GB, already cached) took 5 to 8 s and under 300 MB. A fit reads the frames of its stretch twice. Frames are streamed, but traces stay in memory: 65,535 regions over 200 frames took 8 s and 1.9 GB.
 
 ## What's proved, and what isn't
 Proved, for any row of pixels:
@@ -81,6 +83,8 @@ Only tested:
 - The tolerance, on generated pixels, and in the built program against a second plain version in Python.
 - Calibration, the fading fit and the uncertainties, which together recover the simulated larva's true ratios and firing times.
 - That fading of the shapes above isn't a rise and doesn't hide a brief one, on drawn recordings with and without camera noise.
+- That repeated responses aren't taken for fading, wherever the recording stops, on drawn recordings with barely enough rest.
+- Scaling a trace point by the fitted correction, once its pixels are added up.
 - Reading TIFFs, writing PNGs and tables, and passing each row from one step to the next.
 - That the results are whole or absent after a kill, a power cut or a failing disk.
 
