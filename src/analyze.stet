@@ -1,6 +1,5 @@
 // The `analyze` command, which measures every frame of a recording and saves the results.
 import cores
-import file_trees { TreeWriter }
 import parallel
 import ./activity { Trace }
 import ./color_scale { Scale }
@@ -32,25 +31,23 @@ pub fn run(folder: Path, out: Path) -> Summary {
   }
 
   var summary = Summary {}
-  output.save_folder(out, (edit tree) => {
-    found = add_frames(edit tree, fish, fading, scale, replace(edit by_region, []))
-    tree.add_file("legend.svg", add => add(scale.legend()))
+  output.stream_folder(out, () => {
+    found = add_frames(fish, fading, scale, replace(edit by_region, []))
+    output.send("legend.svg", scale.legend().into_bytes())
     add_table(
-      edit tree,
       "traces.csv",
       reports.traces_header,
       found,
       trace => reports.trace_rows(trace, fish.settings),
     )
     add_table(
-      edit tree,
       "rises.csv",
       reports.rises_header,
       found,
       trace => reports.rise_rows(trace, fish.settings),
     )
     summary = reports.summarize(found, frame_count, fading)
-    tree.add_file("summary.txt", add => add(summary.file_text()))
+    output.send("summary.txt", summary.file_text().into_bytes())
   })
 
   summary
@@ -117,7 +114,6 @@ fn draw_frame(
 
 // Saves every frame's picture, and returns the traces. `by_region` has their first points.
 fn add_frames(
-  edit tree: TreeWriter,
   fish: Recording,
   fading: Fading,
   scale: Scale,
@@ -125,10 +121,14 @@ fn add_frames(
 ) -> List<Trace> {
   known_count = by_region[0].size
   for batch in batches_of(fish.frame_count()) {
-    results = cores.map(batch, frame => draw_frame(fish, frame, fading, scale, frame < known_count))
-    for at, drawn in results {
-      tree.add_file("frames/{batch[at].zero_pad(6)}.png", add => add(drawn.png))
-      for region, point in drawn.points { by_region[region].push(point) }
+    results = cores.map(batch, frame => {
+      drawn = draw_frame(fish, frame, fading, scale, frame < known_count)
+      output.send("frames/{frame.zero_pad(6)}.png", drawn.png)
+      drawn.points
+    })
+
+    for points in results {
+      for region, point in points { by_region[region].push(point) }
     }
   }
 
@@ -140,17 +140,9 @@ fn add_frames(
   found
 }
 
-fn add_table(
-  edit tree: TreeWriter,
-  name: Str,
-  header: Str,
-  found: [Trace],
-  rows: pure fn(Trace) -> Text,
-) {
-  tree.add_file(name, add => {
-    add(header)
-    for batch in found.chunks(traces_per_core * cores.count()) {
-      for text in parallel.map(batch, rows) { add(text) }
-    }
-  })
+fn add_table(name: Str, header: Str, found: [Trace], rows: pure fn(Trace) -> Text) {
+  output.send(name, copy header.bytes)
+  for batch in found.chunks(traces_per_core * cores.count()) {
+    for text in take parallel.map(batch, rows) { output.send(name, text.into_bytes()) }
+  }
 }
