@@ -1,5 +1,6 @@
 // Statistics that a minority of active frames can't drag far.
 import sorted
+import ./ranks
 
 // Normal noise has this many standard deviations to each median absolute deviation.
 const sigmas_per_median_deviation = 1.4826
@@ -11,10 +12,15 @@ pub fn quantile(values: [F64], fraction: F64) -> F64? {
   found[0]
 }
 
-pub fn median(values: [F64]) -> F64? { quantile(values, 0.5) }
+pub fn median(values: [F64]) -> F64? {
+  if values.is_empty() { return none }
+  (lower, upper) = ranks.middle_two(values)
+  gap = upper - lower
+  if gap.is_finite() { upper - gap * 0.5 } else { quantile([lower, upper], 0.5) }
+}
 
 // Estimates the standard deviation of the values around `center`.
-pub fn scatter(values: [F64], center: F64) -> F64? {
+pub simd fn scatter(values: [F64], center: F64) -> F64? {
   sigmas_per_median_deviation * (try median(values.map(value => (value - center).abs())))
 }
 

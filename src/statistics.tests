@@ -1,0 +1,20 @@
+import random
+
+fn any_value(edit rng: random.Rng, kind: Int, at: Int) -> F64 {
+  match kind {
+    0 => rng.normal()
+    1 => F64(rng.below(4))
+    2 => (20.0 * rng.normal()).exp()
+    3 => F64(at) / 7.0
+    4 => if rng.chance(0.2) { F64.infinity() * rng.normal() } else { rng.float() }
+    5 => 0.3
+    else => 0.01 * rng.normal() + F64(at % 2)
+  }
+}
+
+test "a median is the plain quantile, to the last bit" (seed: u32) {
+  var rng = random.new(seed)
+  kind = rng.below(7)
+  values = List.filled_by(rng.below(2 << rng.below(10)), at => any_value(edit rng, kind, at))
+  expect median(values) == quantile(values, 0.5)
+}
