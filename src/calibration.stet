@@ -1,4 +1,6 @@
 // Turns dark frames and flat fields into the offsets, noise and lighting that the kernel needs.
+import cpu/simd512
+import ./bands { band_pixels }
 import ./experiment { ChannelSettings, Settings }
 import ./problem { Problem }
 import ./ratios { Channel, Optics }
@@ -10,38 +12,65 @@ const min_lighting = 0.05
 // Rounding to whole counts adds this much variance, even in the quietest camera.
 const rounding_variance = 1.0 / 12.0
 
-// One pixel over the frames of a stack. `squares` adds up its squared deviations from the mean.
-data PixelSummary { mean: F64 = 0.0, squares: F32 = 0.0, peak: F32 = 0.0 }
+// One band's pixels over the frames of a stack.
+pub type Average {
+  file: Text,
+  frames: Int = 0,
+  means: List<F64>,
+  squares: List<F32>,  // The sums of the squared deviations from the means.
+  peaks: List<F32>,
+} where squares.size == means.size, peaks.size == means.size
 
-pub type Average { file: Text, frames: Int = 0, pixels: List<PixelSummary> }
-
-pub fn Average.new(file: Str, area: Size) -> Average {
-  Average { file, pixels: List.filled(area, PixelSummary {}) }
+pub fn Average.new(file: Str, size: Size) -> Average {
+  zeros = List.filled(size, F32(0))
+  Average { file, means: List.filled(size, 0.0), squares: zeros, peaks: zeros }
 }
 
 fn Average.problem(self, reason: Str) -> Problem { Problem { file: @file, reason } }
 
-// This is Welford's method, so a stack is never in memory whole.
 pub fn Average.add(edit self, frame: [F32]) {
-  require frame.size == @pixels.size
+  require frame.size == @means.size
 
   if not frame.all(value => 0.0 <= value <= 65_535.0) {
     fail @problem("it has a pixel outside 0 to 65535")
   }
 
+  @add_each(at => frame[at])
+}
+
+// Adds counts of two little-endian bytes each.
+pub simd fn Average.add_words(edit self, words: [u8]) {
+  require words.size == 2 * @means.size
+
+  simd512.enable()
+  @add_each(at => F32(words.load_le16(2 * at)))
+}
+
+// This is Welford's method, so a stack is never in memory whole.
+inline fn Average.add_each(edit self, value_at: fn(Size) -> F32) {
   @frames += 1
-  for at, value in frame {
-    edit pixel = @pixels[at]
-    deviation = F64(value) - pixel.mean
-    pixel.mean += deviation / F64(@frames)
-    pixel.squares += F32(deviation * (F64(value) - pixel.mean))
-    pixel.peak = max(pixel.peak, value)
+  count = F64(@frames)
+  for at in 0..@means.size {
+    value = value_at(at)
+    deviation = F64(value) - @means[at]
+    mean = @means[at] + divide(deviation, count)
+    @means[at] = mean
+    @squares[at] += F32(deviation * (F64(value) - mean))
+    @peaks[at] = if value > @peaks[at] { value } else { @peaks[at] }
   }
 }
 
+// Markstein's correction gives a division's exact answer, from a reciprocal that a loop can reuse.
+inline fn divide(value: F64, count: F64) -> F64 {
+  reciprocal = 1.0 / count
+  rough = value * reciprocal
+  rough.mul_add(-count, value).mul_add(reciprocal, rough)
+}
+
 // The variance of an unlit pixel less its offset.
-fn dark_variance(dark: Average, settings: ChannelSettings) -> F64 {
+fn dark_variance(darks: [Average], settings: ChannelSettings) -> F64 {
   if settings.read_noise is some(noise) { return noise * noise }
+  dark = darks[0]
   if dark.frames < 2 {
     fail dark.problem("one dark frame can't show the noise, so add more or set read_noise")
   }
@@ -49,7 +78,7 @@ fn dark_variance(dark: Average, settings: ChannelSettings) -> F64 {
   // A median over the pixels ignores cosmic rays. Sample variances are skewed, so their median is
   // below the true variance, by a factor that Wilson and Hilferty's formula gives.
   freedom = F64(dark.frames - 1)
-  squares = statistics.median(dark.pixels.map(pixel => F64(pixel.squares)))
+  squares = statistics.median(whole_frame(darks, 0.0, (band, at) => F64(darks[band].squares[at])))
     else panic("an image has pixels")
   read_variance = squares / freedom / (1.0 - 2.0 / (9.0 * freedom)).powi(3)
 
@@ -57,17 +86,43 @@ fn dark_variance(dark: Average, settings: ChannelSettings) -> F64 {
   max(read_variance, rounding_variance) * (1.0 + 1.0 / F64(dark.frames))
 }
 
+// Makes an item for each pixel of each band, on all cores.
+inline fn whole_frame<T: Plain>(
+  like: [Average],
+  zero: T,
+  item: pure fn(Size, Size) -> T,
+) -> List<T> {
+  var frame = List.filled(like.sum(band => band.means.size), zero)
+  frame.parallel_chunks(band_pixels, (start, edit part) => {
+    for at in 0..part.size { part[at] = item(start / band_pixels, at) }
+  })
+
+  frame
+}
+
+// A pixel's light in the flat. Returns none if it saturated.
+inline fn light_at(dark: Average, flat: Average, at: Size, saturation: F32, is_raw: Bool) -> F64? {
+  if dark.peaks[at] >= saturation or (is_raw and flat.peaks[at] >= saturation) { return none }
+  if is_raw { flat.means[at] - dark.means[at] } else { flat.means[at] }
+}
+
 // How brightly each pixel is lit, where 1 is the average. It's 0 where that can't be measured.
-fn relative_lighting(dark: Average, flat: Average, saturation: F32, is_raw: Bool) -> List<F32> {
-  var levels = List.filled(flat.pixels.size, 0.0), total = 0.0, count = 0
-  for at, lit in flat.pixels {
-    unlit = dark.pixels[at]
-    if unlit.peak >= saturation or (is_raw and lit.peak >= saturation) { continue }
-    levels[at] = if is_raw { lit.mean - unlit.mean } else { lit.mean }
-    total += levels[at]
-    count += 1
+fn relative_lighting(
+  darks: [Average],
+  flats: [Average],
+  saturation: F32,
+  is_raw: Bool,
+) -> List<F32> {
+  var total = 0.0, count = 0
+  for band, lit in flats {
+    unlit = darks[band]
+    for at in 0..lit.means.size {
+      total += light_at(unlit, lit, at, saturation, is_raw) else continue
+      count += 1
+    }
   }
 
+  flat = flats[0]
   if count == 0 {
     fail flat.problem("every pixel is saturated, here or in the dark frames")
   }
@@ -80,28 +135,31 @@ fn relative_lighting(dark: Average, flat: Average, saturation: F32, is_raw: Bool
   }
 
   if average == 0.0 { fail flat.problem("it's black") }
-  levels.map(level => if level / average >= min_lighting { F32(level / average) } else { F32(0) })
+  whole_frame(flats, F32(0), (band, at) => {
+    level = (light_at(darks[band], flats[band], at, saturation, is_raw) else 0.0) / average
+    if level >= min_lighting { F32(level) } else { F32(0) }
+  })
 }
 
 pub type ChannelCalibration { channel: Channel, offsets: List<F32>, lighting: List<F32> }
 
 pub fn ChannelCalibration.new(
-  dark: Average,
-  flat: Average,
+  darks: [Average],
+  flats: [Average],
   settings: ChannelSettings,
   flat_is_raw: Bool,
 ) -> ChannelCalibration {
-  require dark.pixels.size == flat.pixels.size
+  require darks.size == flats.size
 
   ChannelCalibration {
     channel: Channel {
       saturation: settings.saturation,
       leakage: settings.leakage,
       counts_per_electron: F32(1.0 / settings.electrons_per_count),
-      dark_variance: F32(dark_variance(dark, settings)),
+      dark_variance: F32(dark_variance(darks, settings)),
     },
-    offsets: dark.pixels.map(pixel => ratios.round_offset(pixel.mean)),
-    lighting: relative_lighting(dark, flat, F32(settings.saturation), flat_is_raw),
+    offsets: whole_frame(darks, F32(0), (band, at) => ratios.round_offset(darks[band].means[at])),
+    lighting: relative_lighting(darks, flats, F32(settings.saturation), flat_is_raw),
   }
 }
 
@@ -118,8 +176,11 @@ pub fn Calibration.new(
   take reference: ChannelCalibration,
   settings: Settings,
 ) -> Calibration {
-  lighting = List.filled_by(signal.lighting.size, at => {
-    if signal.lighting[at] == 0.0 { F32(0) } else { reference.lighting[at] / signal.lighting[at] }
+  var lighting = take signal.lighting
+  lighting.parallel_chunks(band_pixels, (start, edit part) => {
+    for at, edit level in part {
+      if level != 0.0 { level = reference.lighting[start + at] / level }
+    }
   })
 
   Calibration {

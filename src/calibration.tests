@@ -9,13 +9,15 @@ const settings = Settings {
   reference: camera,
 }
 
-fn average_of(frames: [List<F32>]) -> Average {
+fn average_of(frames: [List<F32>]) -> List<Average> {
   var average = Average.new("stack.tif", frames[0].size)
   for frame in frames { average.add(frame) }
-  average
+  [average]
 }
 
-fn steady_dark(area: Size) -> Average { average_of(List.filled(2, List.filled(area, F32(100)))) }
+fn steady_dark(area: Size) -> List<Average> {
+  average_of(List.filled(2, List.filled(area, F32(100))))
+}
 
 fn lit_by(flat: List<F32>, is_raw: Bool = true) -> ChannelCalibration {
   ChannelCalibration.new(steady_dark(flat.size), average_of([flat]), camera, is_raw)
@@ -53,6 +55,15 @@ test "read noise is measured from few frames or many, despite a cosmic ray" {
   frames[1][7] = 60_000.0
   expected = 9.0 * (1.0 + 1.0 / F64(count))
   expect dark_variance(average_of(frames), camera).is_near(expected, 0.1 * expected)
+}
+
+test "dividing by a count of frames gives the plain quotient" (seed: u32) {
+  var rng = random.new(seed)
+  for _ in 0..100 {
+    (value, count) =
+      (rng.normal() * (9.0 * rng.normal()).exp(), F64(1 + rng.below(2 << rng.below(20))))
+    expect divide(value, count) == value / count
+  }
 }
 
 test "a single dark frame needs read_noise" {

@@ -1,5 +1,7 @@
 // A folder from the facility: the frames of both colors, their calibration and the marked regions.
+import cores
 import io
+import ./bands
 import ./calibration { Average, Calibration, ChannelCalibration }
 import ./experiment { ChannelSettings, Settings }
 import ./ratios { RatioRow }
@@ -80,10 +82,21 @@ fn calibrate(
   ChannelCalibration.new(dark, flat, settings, flat_is_raw)
 }
 
-fn average_of(stack: Stack) -> Average {
-  var average = Average.new(stack.name(), stack.shape.area())
-  for page in 0..stack.page_count() { average.add(stack.read_values(page)) }
-  average
+fn average_of(stack: Stack) -> List<Average> {
+  cores.map(bands.covering(stack.shape.area()), band => {
+    var average = Average.new(stack.name(), band.size())
+    var words = List.filled(2 * band.size(), u8(0))
+    for page in 0..stack.page_count() {
+      if stack.format is :float32 {
+        average.add(stack.read_values(page, band.start, band.end))
+      } else {
+        stack.read_words(page, band.start, edit words)
+        average.add_words(words)
+      }
+    }
+
+    average
+  })
 }
 
 pub fn Recording.shape(self) -> Shape { @signal.shape }

@@ -19,7 +19,9 @@ pub Shape is Shown {
   fn text(self) -> Text { "{@width} x {@height}" }
 }
 
-data Extent { offset: Size, size: Size }
+// Some of a page's bytes, which come after `skipped` others.
+data Extent { offset: Size, size: Size, skipped: Size }
+
 data Page { shape: Shape, format: Format, extents: List<Extent> }
 
 pub type Stack {
@@ -146,7 +148,11 @@ fn read_extents(
     if edit extents.last() is some(last) and last.offset + last.size == offset {
       last.size += size
     } else {
-      extents.push(Extent { offset, size })
+      extents.push(Extent {
+        offset,
+        size,
+        skipped: strip * strip_rows * shape.width * format.bytes,
+      })
     }
   }
 
@@ -158,52 +164,67 @@ pub fn Stack.name(self) -> Str { @file.name }
 pub fn Stack.problem(self, reason: Str) -> Problem { Problem { file: @name(), reason } }
 pub fn Stack.not_counts(self) -> Problem { @problem("its pixels have to be 8-bit or 16-bit") }
 
-// Returns the bytes of pixels start..end of a page, counting along its rows.
-fn Stack.read_bytes(self, page: Size, start: Size, end: Size) -> List<u8> {
-  require start <= end <= @shape.area()
+// Fills `bytes` from pixel `start` of a page, counting along its rows.
+fn Stack.read_bytes(self, page: Size, start: Size, edit bytes: [u8]) {
+  require start * @format.bytes + bytes.size <= @shape.area() * @format.bytes
 
-  var bytes = List<u8>(), skipped = 0
-  for extent in @pages[page].extents {
-    from = max(start * @format.bytes - skipped, 0)
-    to = min(end * @format.bytes - skipped, extent.size)
-    skipped += extent.size
-    if from >= to { continue }
-    piece = @file.read_exact(extent.offset + from, to - from)
-      else fail @problem("it shrank while it was being read")
-    if bytes.is_empty() { bytes = piece } else { bytes.append(piece) }
+  (first, extents) = (start * @format.bytes, @pages[page].extents[..])
+  var done: Size = 0
+  for extent in extents[extents.partition_point(part => part.skipped + part.size <= first)..] {
+    if done == bytes.size { break }
+    from = first + done - extent.skipped
+    size = min(extent.size - from, bytes.size - done)
+    if @file.read_at(extent.offset + from, edit bytes[done..done + size]) < size {
+      fail @problem("it shrank while it was being read")
+    }
+
+    done += size
   }
-
-  bytes
 }
 
-// Returns pixels start..end of a page of whole numbers.
-pub fn Stack.read_counts(self, page: Size, start: Size, end: Size) -> List<u16> {
-  bytes = @read_bytes(page, start, end)
+// Fills `words` with the counts from pixel `start` of a page, in two little-endian bytes each.
+// That's how most cameras save them, so they're usually used just as they're read.
+pub fn Stack.read_words(self, page: Size, start: Size, edit words: [u8]) {
   match @format {
-    :unsigned8 => bytes.map(byte => u16(byte))
-    :unsigned16 => decode_words(bytes, @is_big_endian)
+    :unsigned8 => {
+      var bytes = List.filled(words.size / 2, u8(0))
+      @read_bytes(page, start, edit bytes)
+      widen(bytes, edit words)
+    }
+    :unsigned16 => {
+      @read_bytes(page, start, edit words)
+      if @is_big_endian { swap_pairs(edit words) }
+    }
     :float32 => fail @not_counts()
   }
 }
 
-simd fn decode_words(bytes: [u8], is_big_endian: Bool) -> List<u16> {
-  var words = List.filled(bytes.size / 2, u16(0))
-  for at in 0..words.size {
-    word = bytes.load_le16(2 * at)
-    words[at] = if is_big_endian { word.swap_bytes() } else { word }
-  }
+simd fn widen(bytes: [u8], edit words: [u8]) {
+  require words.size == 2 * bytes.size
 
-  words
+  for at, byte in bytes { words.store_le16(2 * at, byte) }
 }
 
-// Returns a whole page of any format.
-pub fn Stack.read_values(self, page: Size) -> List<F32> {
+simd fn swap_pairs(edit words: [u8]) {
+  for at in 0..words.size / 2 {
+    words.store_le16(2 * at, words.load_le16(2 * at).swap_bytes())
+  }
+}
+
+// Returns pixels start..end of a page of whole numbers.
+pub fn Stack.read_counts(self, page: Size, start: Size, end: Size) -> List<u16> {
+  var words = List.filled(2 * (end - start), u8(0))
+  @read_words(page, start, edit words)
+  words.load_le16s(count => count)
+}
+
+// Returns pixels start..end of a page of any format.
+pub fn Stack.read_values(self, page: Size, start: Size, end: Size) -> List<F32> {
   if @format is not :float32 {
-    return @read_counts(page, 0, @shape.area()).map(count => F32(count))
+    return @read_counts(page, start, end).map(count => F32(count))
   }
 
-  bytes = @read_bytes(page, 0, @shape.area())
-  List.filled_by(@shape.area(), at => {
-    F32.from_bits(if @is_big_endian { bytes.load_be32(4 * at) } else { bytes.load_le32(4 * at) })
-  })
+  var bytes = List.filled(4 * (end - start), u8(0))
+  @read_bytes(page, start, edit bytes)
+  bytes.load_le32s(bits => F32.from_bits(if @is_big_endian { bits.swap_bytes() } else { bits }))
 }

@@ -104,7 +104,8 @@ test "any part of any page reads back, in every layout" (layout: Layout, cuts: (
   start = Int(cuts.1) % (end + 1)
   for page in 0..layout.pages {
     pixels = List.filled_by(area, at => u16(layout.pixel(page, at)))
-    expect stack.read_values(page) == pixels.map(pixel => F32(pixel))
+    expect stack.read_values(page, 0, area) == pixels.map(pixel => F32(pixel))
+    expect stack.read_values(page, start, end) == pixels[start..end].map(pixel => F32(pixel))
     if layout.format is not :float32 {
       expect stack.read_counts(page, start, end) == pixels[start..end]
     }
@@ -158,5 +159,7 @@ test "a damaged file is refused, or can be read in full" (layout: Layout, at: u1
   var file = layout.file()
   file[Int(at) % file.size] = byte
   stack = opened(file) catch Problem(_) { return }
-  for page in 0..stack.page_count() { expect stack.read_values(page).size == stack.shape.area() }
+  for page in 0..stack.page_count() {
+    expect stack.read_values(page, 0, stack.shape.area()).size == stack.shape.area()
+  }
 }

@@ -1,0 +1,16 @@
+// A frame is handled a band of pixels at a time, which stays in the cache from one step to the
+// next. Pixels are counted along the rows, and a band may end in the middle of one.
+
+pub const band_pixels = 1 << 14
+
+pub data Band { start: Size, end: Size } where start < end <= start + band_pixels
+
+pub fn Band.size(self) -> Size { @end - @start }
+
+pub fn covering(area: Size) -> List<Band> {
+  List.filled_by(area.ceil_div(band_pixels), at => {
+    Band { start: at * band_pixels, end: min((at + 1) * band_pixels, area) }
+  })
+}
+
+expect covering(band_pixels + 1).map(band => band.size()) == [band_pixels, 1]
