@@ -102,14 +102,15 @@ fn draw_frame(
   scale: Scale,
   is_known: Bool,
 ) -> DrawnFrame {
-  var picture = indexed_png.Encoder.new(fish.shape().width)
+  var picture =
+    indexed_png.Encoder.new(fish.shape().width, fish.shape().height, color_scale.palette)
   var pixels = List.filled(fish.shape().width, u8(0))
   points = fish.measure(frame, fading.correction(frame), row => {
     scale.paint(row, edit pixels)
-    picture.add_row(pixels)
+    picture.add(pixels)
   }, adds_up: not is_known)
 
-  DrawnFrame { points, png: picture.finish(color_scale.palette) }
+  DrawnFrame { points, png: picture.finish() }
 }
 
 // Saves every frame's picture, and returns the traces. `by_region` has their first points.

@@ -1,22 +1,32 @@
-// Writes a PNG with a palette, a row at a time.
+// Writes a PNG with a palette, some pixels at a time.
 //
-// An activity map is noisy color on a flat background, so there's little to gain from searching for
-// matches. The pixels go in one DEFLATE block (RFC 1951) with the fixed codes, and only runs of one
-// color are compressed.
+// An activity map is noisy color on a flat background, so there's little to gain from coding it. In
+// the DEFLATE stream (RFC 1951), each long run of one color is a block with the fixed codes, and
+// the pixels between those are stored as they are.
 import crc
-import cursor/low_bits
+import ./adler { Adler }
 
 pub type Color = [u8; 3]
 
 const signature: [u8] = [0x89, 'P', 'N', 'G', '\r', '\n', 0x1a, '\n']
 const zlib_header: [u8] = [0x78, 0x01]
-const no_filter: [u8] = [0]
-const chunk_bytes = 1 << 20
+const no_filter: u8 = 0
+
+// A stored block's header is three bits, and then padding to the end of their byte.
+const stored_header = Code { bits: 0b00_0, size: 3 }
+const fixed_header = Code { bits: 0b01_0, size: 3 }
+const empty_last_block: [u8] = [0b00_1, 0, 0, 0xff, 0xff]
+
+// With a filter's byte before each row, this many pixels always fit in one stored block.
+const chunk_pixels = 32_767
 
 const min_run = 3
 const max_run = 258
 const end_of_block = 256
 const distance_code_bits = 5  // The code for a distance of 1 is all zeros.
+
+// A shorter run would hardly pay for the headers around it. Runs are looked for at this spacing.
+const long_run = 16
 
 // Bits in the order that they're written, lowest first.
 data Code { bits: u16, size: u8 } where size <= 18
@@ -48,91 +58,142 @@ fn run_code(length: Int) -> Code {
   }
 }
 
-const literal_codes = List.filled_by(256, byte => symbol_code(byte))
+const end_code = symbol_code(end_of_block)
 const run_codes = List.filled_by(max_run - min_run + 1, excess => run_code(min_run + excess))
-
-// The checksum of RFC 1950.
-type Adler { low: u32 = 1, high: u32 = 0 }
-
-const adler_modulus = 65_521
-const adler_block = 4096  // The sums over this many bytes can't wrap.
-
-// Weighting each byte by its distance from the block's end gives sums that vectorize.
-simd fn Adler.add(edit self, bytes: [u8]) {
-  for block in bytes.chunks(adler_block) {
-    var sum: u32 = 0, weighted: u32 = 0
-    for at, byte in block {
-      sum = sum +% u32(byte)
-      weighted = weighted +% u32(byte) *% u32.wrap(block.size - at)
-    }
-
-    @high = (@high + @low * u32(block.size) + weighted) % adler_modulus
-    @low = (@low + sum) % adler_modulus
-  }
-}
 
 pub type Encoder {
   width: Size,
-  height: Size = 0,
-  stream: low_bits.Writer,
-  checksum: Adler = Adler {},
+  pixels_left: Size,
+  file: List<u8>,
+  lines: List<u8> = [],  // The latest pixels, with a filter's byte before each row.
+  checksum: Adler = Adler.new(),
+} where width > 0
+
+pub fn Encoder.new(width: Size, height: Size, palette: [Color]) -> Encoder {
+  var file = copy signature
+  size = (width + 1) * height
+  file.reserve(size + size / 256 + 4 * palette.size)
+
+  // The header ends with 8 bits a pixel, a palette, and the standard methods with no interlacing.
+  add_chunk(edit file, "IHDR", (edit body) => {
+    body.put_be32(u32(width))
+    body.put_be32(u32(height))
+    body.extend([8, 3, 0, 0, 0])
+  })
+
+  add_chunk(edit file, "PLTE", (edit body) => {
+    for color in palette { body.extend(color) }
+  })
+
+  add_chunk(edit file, "IDAT", (edit body) => body.extend(zlib_header))
+  Encoder { width, pixels_left: width * height, file }
 }
 
-pub fn Encoder.new(width: Size) -> Encoder {
-  var stream = low_bits.Writer.append_to(zlib_header)
-  stream.put(0b01_1, 3)  // This is the last block, and it has the fixed codes.
-  Encoder { width, stream }
-}
+// Adds the next pixels, counting along the rows.
+pub fn Encoder.add(edit self, pixels: [u8]) {
+  require pixels.size <= @pixels_left
 
-pub fn Encoder.add_row(edit self, pixels: [u8]) {
-  require pixels.size == @width
-
-  @compress(no_filter)
-  @compress(pixels)
-  @height += 1
-}
-
-inline fn Encoder.put(edit self, code: Code) { @stream.put(code.bits, code.size) }
-
-fn Encoder.compress(edit self, bytes: [u8]) {
-  @checksum.add(bytes)
-  var at: Size = 0
-  while at < bytes.size {
-    byte = bytes[at]
-    @put(literal_codes[byte])
-    at += 1
-    if bytes.get(at) != byte { continue }
-
-    // In a run, each byte is the same as the one before it.
-    run = bytes[at..].first_items(max_run).common_prefix(bytes[at - 1..]).size
-    if run >= min_run {
-      @put(run_codes[run - min_run])
-      at += run
-    }
+  for piece in pixels.chunks(chunk_pixels) {
+    @lay_out(piece)
+    @checksum.add(@lines)
+    add_chunk(edit @file, "IDAT", (edit body) => compress(edit body, @lines))
   }
 }
 
-pub fn Encoder.finish(take self, palette: [Color]) -> List<u8> {
-  @put(symbol_code(end_of_block))
-  var compressed = @stream.finish()
-  compressed.put_be32((@checksum.high << 16) | @checksum.low)
-
-  // The header ends with 8 bits a pixel, a palette, and the standard methods with no interlacing.
-  var file = copy signature
-  add_chunk(edit file, "IHDR", concat([
-    u32(@width).be_bytes(),
-    u32(@height).be_bytes(),
-    [8, 3, 0, 0, 0],
-  ]))
-  add_chunk(edit file, "PLTE", palette.flat_map(color => copy color[..]))
-  for piece in compressed.chunks(chunk_bytes) { add_chunk(edit file, "IDAT", piece) }
-  add_chunk(edit file, "IEND", [])
-  file
+fn Encoder.lay_out(edit self, pixels: [u8]) {
+  @lines.clear()
+  var rest = pixels
+  while not rest.is_empty() {
+    left_in_row = (@pixels_left - 1) % @width + 1
+    if left_in_row == @width { @lines.push(no_filter) }
+    row = rest.first_items(left_in_row)
+    @lines.extend(row)
+    @pixels_left -= row.size
+    rest = rest[row.size..]
+  }
 }
 
-fn add_chunk(edit file: List<u8>, name: Str, body: [u8]) {
-  file.put_be32(u32(body.size))
+pub fn Encoder.finish(take self) -> List<u8> {
+  require @pixels_left == 0
+
+  add_chunk(edit @file, "IDAT", (edit body) => {
+    body.extend(empty_last_block)
+    body.put_be32(@checksum.value())
+  })
+
+  add_chunk(edit @file, "IEND", _ => {})
+  @file
+}
+
+// `fill` appends the chunk's body.
+fn add_chunk(edit file: List<u8>, name: Str, fill: fn(edit List<u8>)) {
+  file.put_be32(0)
+  start = file.size
   file.extend(name)
-  file.extend(body)
-  file.put_be32(crc.crc32(crc.crc32(0, name), body))
+  fill(edit file)
+  file.store_be32(start - 4, u32(file.size - start - name.size))
+  file.put_be32(crc.crc32(0, file[start..]))
+}
+
+// The blocks start and end with a stored one, and so on a whole byte.
+fn compress(edit stream: List<u8>, bytes: [u8]) {
+  stream.push(u8(stored_header.bits))
+  var done: Size = 0
+  while next_run(bytes, done) is some((start, end)) {
+    add_stored(edit stream, bytes[done..start + 1])
+    add_repeats(edit stream, end - start - 1)
+    done = end
+  }
+
+  add_stored(edit stream, bytes[done..])
+}
+
+// Returns where a long run starts and ends. It may pass over one that's only just long.
+fn next_run(bytes: [u8], from: Size) -> (Size, Size)? {
+  for at in from..bytes.size - 8 by long_run {
+    if bytes.load_le64(at) != bytes.load_le64(at + 1) { continue }
+    var start = at
+    while start > from and bytes[start - 1] == bytes[at] { start -= 1 }
+    end = at + 1 + bytes[at + 1..].common_prefix(bytes[at..]).size
+    if end - start >= long_run { return (start, end) }
+  }
+
+  none
+}
+
+// Adds what follows a stored block's header.
+fn add_stored(edit stream: List<u8>, bytes: [u8]) {
+  stream.put_le16(u16(bytes.size))
+  stream.put_le16(~u16(bytes.size))
+  stream.extend(bytes)
+}
+
+// Adds a block that repeats the last byte, and the header of a stored block after it.
+fn add_repeats(edit stream: List<u8>, count: Size) {
+  require count >= min_run
+
+  var pending = Pending {}, left = count
+  pending.put(edit stream, fixed_header)
+  while left > 0 {
+    length = if left <= max_run { left } else { min(max_run, left - min_run) }
+    pending.put(edit stream, run_codes[length - min_run])
+    left -= length
+  }
+
+  pending.put(edit stream, end_code)
+  pending.put(edit stream, stored_header)
+  for byte in 0..pending.size.ceil_div(8) { stream.push(u8.wrap(pending.bits >> (8 * byte))) }
+}
+
+// Bits that are waiting to fill two bytes.
+data Pending { bits: u64 = 0, size: Size = 0 }
+
+inline fn Pending.put(edit self, edit stream: List<u8>, code: Code) {
+  @bits |= u64(code.bits) << @size
+  @size += code.size
+  while @size >= 16 {
+    stream.put_le16(u16.wrap(@bits))
+    @bits >>= 16
+    @size -= 16
+  }
 }

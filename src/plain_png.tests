@@ -30,16 +30,13 @@ pub fn decode(file: [u8]) -> Picture {
 
 fn inflate(stream: [u8]) -> List<u8> {
   var bits = low_bits.reader(stream[2..]), bytes = List<u8>()
-  if bits.unsigned(3) != 3 { panic("expected one block with the fixed codes") }
-  loop {
-    symbol = read_symbol(edit bits)
-    if symbol == 256 { break }
-    if symbol < 256 {
-      bytes.push(u8(symbol))
-    } else {
-      length = run_bases[symbol - 257] + bits.unsigned(run_extra_bits[symbol - 257])
-      if bits.unsigned(5) != 0 { panic("expected a distance of 1") }
-      bytes.grow_by(length, bytes[bytes.size - 1])
+  var is_last = false
+  while not is_last {
+    is_last = bits.unsigned(1) == 1
+    match bits.unsigned(2) {
+      0 => read_stored_block(edit bits, edit bytes)
+      1 => read_fixed_block(edit bits, edit bytes)
+      else => panic("expected a stored block, or the fixed codes")
     }
   }
 
@@ -54,6 +51,27 @@ fn inflate(stream: [u8]) -> List<u8> {
   }
 
   bytes
+}
+
+fn read_stored_block(edit bits: low_bits.Reader, edit bytes: List<u8>) {
+  _ = bits.align()
+  size = bits.unsigned(16)
+  if bits.unsigned(16) != 0xffff - size { panic("a stored block's size is wrong") }
+  for _ in 0..size { bytes.push(u8(bits.unsigned(8))) }
+}
+
+fn read_fixed_block(edit bits: low_bits.Reader, edit bytes: List<u8>) {
+  loop {
+    symbol = read_symbol(edit bits)
+    if symbol == 256 { break }
+    if symbol < 256 {
+      bytes.push(u8(symbol))
+    } else {
+      length = run_bases[symbol - 257] + bits.unsigned(run_extra_bits[symbol - 257])
+      if bits.unsigned(5) != 0 { panic("expected a distance of 1") }
+      bytes.grow_by(length, bytes[bytes.size - 1])
+    }
+  }
 }
 
 fn read_symbol(edit bits: low_bits.Reader) -> Int {
