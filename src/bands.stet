@@ -3,6 +3,9 @@
 
 pub const band_pixels = 1 << 14
 
+// A pixel's place in its band.
+pub type Position = u16 where it < band_pixels
+
 pub data Band { start: Size, end: Size } where start < end <= start + band_pixels
 
 pub fn Band.size(self) -> Size { @end - @start }

@@ -1,6 +1,6 @@
 // Turns dark frames and flat fields into the offsets, noise and lighting that the kernel needs.
 import cpu/simd512
-import ./bands { band_pixels }
+import ./bands { Band, band_pixels }
 import ./experiment { ChannelSettings, Settings }
 import ./problem { Problem }
 import ./ratios { Channel, Optics }
@@ -192,6 +192,14 @@ pub fn Calibration.new(
     signal_offsets: signal.offsets,
     reference_offsets: reference.offsets,
     lighting,
+  }
+}
+
+pub fn Calibration.of(self, band: Band) -> ratios.BandCalibration {
+  ratios.BandCalibration {
+    signal_offsets: @signal_offsets[band.start..band.end],
+    reference_offsets: @reference_offsets[band.start..band.end],
+    lighting: @lighting[band.start..band.end],
   }
 }
 

@@ -6,7 +6,7 @@ import ./fading_curve { Curve }
 import ./problem { Problem }
 import ./quick_fading
 import ./resting
-import ./rises { Sample }
+import ./series { Sample }
 import ./statistics
 import ./survey { Bins }
 import ./trend { Reading }

@@ -1,5 +1,6 @@
 import random
 import ./fixtures
+import ./rises
 
 fn settings(more: Str = "") -> Settings { experiment.parse(fixtures.settings_with(more)) }
 

@@ -73,66 +73,139 @@ inline fn Optics.unmixing_gain(self) -> F32 {
   1.0 / @signal.leakage.mul_add(-@reference.leakage, 1.0)
 }
 
-pub spec fn is_saturated(raw: RawRow, optics: Optics, x: Int) -> Bool {
-  raw.signal[x] >= optics.signal.saturation or raw.reference[x] >= optics.reference.saturation
+// One pixel of a pair of frames, beside its calibration.
+pub data RawPixel {
+  signal: F32,
+  reference: F32,
+  signal_offset: F32,
+  reference_offset: F32,
+  lighting: F32,  // What to multiply its ratio by, or 0 if that couldn't be measured.
 }
 
-pub spec fn is_bright_enough(raw: RawRow, optics: Optics, x: Int) -> Bool {
-  signal = F32(raw.signal[x]) - raw.signal_offsets[x]
-  reference = F32(raw.reference[x]) - raw.reference_offsets[x]
+// Its numbers mean nothing unless it's usable.
+pub data Pixel {
+  is_saturated: Bool,
+  is_calibrated: Bool,
+  is_bright: Bool,
+  ratio: F32,
+  uncertainty: F32,  // One standard deviation of the ratio.
+  reference: F32,    // The counts due to the reference marker.
+}
+
+pub inline fn Pixel.is_usable(self) -> Bool { (not @is_saturated) & @is_calibrated & @is_bright }
+
+// A pixel with several faults counts as having the first of them. In a vector loop, choosing like
+// this is much faster than making a variant and matching on it.
+pub inline fn Pixel.choose(
+  self,
+  saturated: u32,
+  uncalibrated: u32,
+  too_dim: u32,
+  usable: u32,
+) -> u32 {
+  if @is_saturated {
+    saturated
+  } else if not @is_calibrated {
+    uncalibrated
+  } else if @is_bright {
+    usable
+  } else {
+    too_dim
+  }
+}
+
+pub spec fn is_saturated(raw: RawPixel, optics: Optics) -> Bool {
+  raw.signal >= F32(optics.signal.saturation) or raw.reference >= F32(optics.reference.saturation)
+}
+
+pub spec fn is_bright_enough(raw: RawPixel, optics: Optics) -> Bool {
+  signal = raw.signal - raw.signal_offset
+  reference = raw.reference - raw.reference_offset
   unmixed = optics.reference.less_leakage(reference, signal) * optics.unmixing_gain()
   reference >= optics.min_reference and unmixed >= optics.min_reference
 }
 
-pub spec fn is_trusted(raw: RawRow, optics: Optics, x: Int) -> Bool {
-  not is_saturated(raw, optics, x) and is_bright_enough(raw, optics, x) and raw.lighting[x] != 0.0
+pub spec fn is_trusted(raw: RawPixel, optics: Optics) -> Bool {
+  not is_saturated(raw, optics) and is_bright_enough(raw, optics) and raw.lighting != 0.0
 }
 
-// Measures every pixel of a row. `unfading` is what this frame's ratios are multiplied by to allow
-// for fading. Dimness is judged before that and the lighting, as scaling a pixel up adds no light.
+// This is one lane of the vector loops that call it, so it only chooses values, and never skips
+// work. `unfading` is what this frame's ratios are multiplied by to allow for fading. Dimness is
+// judged before that and the lighting, as scaling a pixel up adds no light.
+pub inline fn RawPixel.measure(self, optics: Optics, unfading: F32) -> Pixel {
+  tested claim result.is_usable() == is_trusted(self, optics)
+
+  // No correction can let in a pixel whose reference the camera itself saw as too dim.
+  tested claim if result.is_usable() { @reference - @reference_offset >= optics.min_reference }
+
+  unmixing_gain = optics.unmixing_gain()
+  signal_light = @signal - @signal_offset
+  reference_light = @reference - @reference_offset
+  signal = optics.signal.less_leakage(signal_light, reference_light)
+  reference = optics.reference.less_leakage(reference_light, signal_light)
+  inverse = 1.0 / reference
+  correction = @lighting * unfading
+
+  // Leakage puts each count's noise on both sides of the division, so the noise is carried
+  // through from the two counts, which are independent.
+  variance = reference_light * reference_light * optics.signal.variance(signal_light)
+    + signal_light * signal_light * optics.reference.variance(reference_light)
+  uncertainty = variance.sqrt() * inverse * inverse * correction * (1.0 / unmixing_gain)
+
+  // A signal count below its offset has negative leakage, which would brighten a dark reference.
+  brightness = reference * unmixing_gain
+  Pixel {
+    is_saturated: (@signal >= F32(optics.signal.saturation))
+      | (@reference >= F32(optics.reference.saturation)),
+    is_calibrated: @lighting != 0.0,
+    is_bright: (brightness >= optics.min_reference) & (reference_light >= optics.min_reference),
+    ratio: signal * inverse * correction,
+    uncertainty,
+    reference: brightness,
+  }
+}
+
+// The calibration of one band.
+pub data BandCalibration { signal_offsets: [F32], reference_offsets: [F32], lighting: [F32] }
+  where signal_offsets.size == lighting.size, reference_offsets.size == lighting.size
+
+pub inline fn BandCalibration.pixel(self, at: Size, signal: F32, reference: F32) -> RawPixel {
+  require at < @lighting.size
+
+  RawPixel {
+    signal,
+    reference,
+    signal_offset: @signal_offsets[at],
+    reference_offset: @reference_offsets[at],
+    lighting: @lighting[at],
+  }
+}
+
+// Measures every pixel of a row.
 pub simd fn measure(raw: RawRow, optics: Optics, unfading: F32, edit out: RatioRow) {
   require out.verdicts.size == raw.signal.size
 
-  claim out.verdicts.size == raw.signal.size
-  claim every x in 0..raw.signal.size { (out.verdicts[x] == :usable) == is_trusted(raw, optics, x) }
-
-  // No correction can let in a pixel whose reference the camera itself saw as too dim.
-  claim every x in 0..raw.signal.size {
-    if out.verdicts[x] == :usable {
-      F32(raw.reference[x]) - raw.reference_offsets[x] >= optics.min_reference
-    }
-  }
-
-  unmixing_gain = optics.unmixing_gain()
   for x in 0..raw.signal.size {
-    signal_light = F32(raw.signal[x]) - raw.signal_offsets[x]
-    reference_light = F32(raw.reference[x]) - raw.reference_offsets[x]
-    signal = optics.signal.less_leakage(signal_light, reference_light)
-    reference = optics.reference.less_leakage(reference_light, signal_light)
-    inverse = 1.0 / reference
-    correction = raw.lighting[x] * unfading
-    out.ratios[x] = signal * inverse * correction
+    pixel = RawPixel {
+      signal: F32(raw.signal[x]),
+      reference: F32(raw.reference[x]),
+      signal_offset: raw.signal_offsets[x],
+      reference_offset: raw.reference_offsets[x],
+      lighting: raw.lighting[x],
+    }.measure(optics, unfading)
 
-    // Leakage puts each count's noise on both sides of the division, so the noise is carried
-    // through from the two counts, which are independent.
-    variance = reference_light * reference_light * optics.signal.variance(signal_light)
-      + signal_light * signal_light * optics.reference.variance(reference_light)
-    out.uncertainties[x] = variance.sqrt() * inverse * inverse * correction * (1.0 / unmixing_gain)
-
-    // A signal count below its offset has negative leakage, which would brighten a dark reference.
-    brightness = reference * unmixing_gain
-    is_bright = (brightness >= optics.min_reference) & (reference_light >= optics.min_reference)
-    is_clipped = (raw.signal[x] >= optics.signal.saturation)
-      | (raw.reference[x] >= optics.reference.saturation)
-    out.references[x] = brightness
-    out.verdicts[x] = if is_clipped {
+    out.verdicts[x] = if pixel.is_saturated {
       :saturated
-    } else if raw.lighting[x] == 0.0 {
+    } else if not pixel.is_calibrated {
       :uncalibrated
-    } else if is_bright {
+    } else if pixel.is_bright {
       :usable
     } else {
       :too_dim
     }
+
+    out.ratios[x] = pixel.ratio
+    out.uncertainties[x] = pixel.uncertainty
+    out.references[x] = pixel.reference
   }
 }

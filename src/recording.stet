@@ -7,7 +7,8 @@ import ./experiment { ChannelSettings, Settings }
 import ./ratios { RatioRow }
 import ./regions { Regions }
 import ./tiff { Shape, Stack }
-import ./traces { Point }
+import ./tally { Batch, RawBands, Tally, Words, lanes }
+import ./traces { Block, Frames }
 
 // Frames are read in bands of about this many pixels, which stay in the cache until they're used.
 const band_pixels = 1 << 15
@@ -65,7 +66,7 @@ fn check_depth(frames: Stack, settings: ChannelSettings) {
 
 fn read_regions(stack: Stack) -> Regions {
   if stack.page_count() != 1 { fail stack.problem("it has to be a single image") }
-  marked = Regions.new(stack.read_counts(0, 0, stack.shape.area()), stack.shape.width)
+  marked = Regions.new(stack.read_counts(0, 0, stack.shape.area()))
   if marked.all.is_empty() { fail stack.problem("it marks no regions") }
   marked
 }
@@ -102,18 +103,43 @@ fn average_of(stack: Stack) -> List<Average> {
 pub fn Recording.shape(self) -> Shape { @signal.shape }
 pub fn Recording.frame_count(self) -> Size { @signal.page_count() }
 
-// Returns each region's point in one frame, and passes `visit` each row of ratios from the top.
-// Without `adds_up`, it returns no points.
-pub fn Recording.measure(
+// Adds up each region in some frames. `pages` says where each of those is in the recording.
+pub fn Recording.add_up(
   self,
-  frame: Size,
-  unfading: F32,
-  visit: fn(RatioRow),
-  adds_up: Bool = true,
-) -> List<Point> {
+  frames: Frames,
+  page: fn(Size) -> Size,
+  unfading: fn(Size) -> F32,
+) -> Block {
+  var raw = RawBands.new()
+  for lane in 0..frames.size() { raw.unfading[lane] = unfading(frames.start + lane) }
+  var block = Block.new(frames, @regions.all.size), batch = Batch.new()
+  var tallies = List.filled(@regions.slot_count, Tally.new())
+  for marked in @regions.bands {
+    if marked.patches.is_empty() { continue }
+    band = marked.band
+    for lane in 0..frames.size() {
+      at = page(frames.start + lane)
+      @signal.read_words(at, band.start, edit raw.signal.lane(lane)[..2 * band.size()])
+      @reference.read_words(at, band.start, edit raw.reference.lane(lane)[..2 * band.size()])
+    }
+
+    for patch in marked.patches {
+      edit found = tallies[patch.slot]
+      found.add(patch.pixels, raw, @calibration.of(band), @calibration.optics, edit batch)
+      if patch.is_last {
+        block.put(patch.region, @regions.all[patch.region].area, found)
+        found = Tally.new()
+      }
+    }
+  }
+
+  block
+}
+
+// Passes `visit` each row of one frame's ratios, from the top.
+pub fn Recording.measure(self, frame: Size, unfading: F32, visit: fn(RatioRow)) {
   Shape { width, height } = @shape()
   band_rows = band_pixels.ceil_div(width)
-  var points = List.filled(if adds_up { @regions.all.size } else { 0 }, Point.new())
   var row = RatioRow.new(width)
   for top in 0..height by band_rows {
     bottom = min(top + band_rows, height)
@@ -126,10 +152,7 @@ pub fn Recording.measure(
         reference.chunk(y - top, width),
       )
       ratios.measure(raw, @calibration.optics, unfading, edit row)
-      if adds_up { traces.add_row(edit points, row, @regions.runs_by_row[y]) }
       visit(row)
     }
   }
-
-  points
 }

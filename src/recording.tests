@@ -54,8 +54,11 @@ fn expect_plain_points(seed: Int, width: Size, height: Size, frames: Size) {
   io.save("fish/reference_flat.tif", fixtures.stack(width, [dark.map(offset => offset + 1900)]))
 
   fish = open("fish")
-  for frame in 0..frames {
-    for region, point in fish.measure(frame, 1.0, _ => {}) {
+  blocks = Frames.covering(0, frames).map(group => fish.add_up(group, frame => frame, _ => 1.0))
+  for region in 0..fish.regions.all.size {
+    points = traces.Points.of(blocks, fish.regions.all, region)
+    for frame in 0..frames {
+      point = points.counts_at(frame)
       var used = 0, saturated = 0, too_dim = 0, green = 0, red = 0
       for at, label in labels {
         if label != fish.regions.all[region].label { continue }
@@ -71,7 +74,9 @@ fn expect_plain_points(seed: Int, width: Size, height: Size, frames: Size) {
       }
 
       expect (point.used, point.saturated, point.too_dim) == (used, saturated, too_dim)
-      if point.estimate() is some(found) { expect found.ratio.is_near(F64(green) / F64(red), 1e-5) }
+      if points.series.samples().first_where(sample => sample.frame == frame) is some(found) {
+        expect found.ratio.is_near(F64(green) / F64(red), 1e-5)
+      }
     }
   }
 }

@@ -24,9 +24,11 @@ fn change(ratio: F64?, rest: Rest?) -> F64? {
 }
 
 pub fn trace_rows(trace: Trace, settings: Settings) -> Text {
-  var rows = ""
-  for frame, point in trace.points {
-    estimate = point.estimate()
+  var rows = "", measured: Size = 0
+  for frame in 0..trace.points.frame_count {
+    point = trace.points.counts_at(frame)
+    estimate = if point.used > 0 { some(trace.points.series.at(measured)) } else { none }
+    measured += Int(point.used > 0)
     rows.add("{trace.region.label},{frame},{seconds(settings, frame)},")
     rows.add("{measurement(estimate?.ratio)},{measurement(estimate?.uncertainty)},")
     rows.add("{measurement(change(estimate?.ratio, trace.rest))},")
@@ -36,7 +38,7 @@ pub fn trace_rows(trace: Trace, settings: Settings) -> Text {
   rows
 }
 
-pub fn rise_rows(trace: Trace, settings: Settings) -> Text {
+fn rise_rows(trace: Trace, settings: Settings) -> Text {
   var rows = ""
   for rise in trace.rises {
     (first, peak, last) = (rise.first.frame, rise.peak.frame, rise.last.frame)
@@ -53,25 +55,47 @@ pub fn rise_rows(trace: Trace, settings: Settings) -> Text {
 // What someone should know before they trust a trace, or the lack of a rise in it.
 fn warning(trace: Trace) -> Text? {
   name = "region {trace.region.label}"
-  empty = trace.points.count(point => point.used == 0)
+  empty = trace.points.frame_count - trace.points.series.size()
   if trace.rest is none {
     "{name} has no usable pixels at rest, so it wasn't searched for rises"
   } else if empty > 0 {
-    "{name} has no usable pixels in {empty} of {trace.points.size} frames"
+    "{name} has no usable pixels in {empty} of {trace.points.frame_count} frames"
   } else {
     none
   }
 }
 
+// What's kept of some traces, once their rows have been written.
+pub data Findings {
+  regions: Int = 0,
+  rises: Int = 0,
+  rise_rows: Text = "",
+  warnings: List<Text> = [],
+}
+
+pub fn Findings.add(edit self, trace: Trace, settings: Settings) {
+  @regions += 1
+  @rises += trace.rises.size
+  @rise_rows += rise_rows(trace, settings)
+  if warning(trace) is some(text) { @warnings.push(text) }
+}
+
+pub fn Findings.append(edit self, take later: Findings) {
+  @regions += later.regions
+  @rises += later.rises
+  @rise_rows += later.rise_rows
+  @warnings += later.warnings
+}
+
 pub data Summary { lines: List<Text> = [], warnings: List<Text> = [] }
 
-pub fn summarize(traces: [Trace], frame_count: Size, fading: Fading) -> Summary {
+pub fn summarize(found: Findings, frame_count: Size, fading: Fading) -> Summary {
   counts = [
     frame_count.with_noun("frame", "frames"),
-    traces.size.with_noun("region", "regions"),
-    traces.sum(trace => trace.rises.size).with_noun("rise", "rises"),
+    found.regions.with_noun("region", "regions"),
+    found.rises.with_noun("rise", "rises"),
   ]
-  var summary = Summary { lines: [counts.join(", ")], warnings: traces.filter_map(warning) }
+  var summary = Summary { lines: [counts.join(", ")], warnings: found.warnings }
   if fading.source is :unknown {
     summary.warnings.push(
       "fading wasn't allowed for: there's too little rest to fit it, so set its rates"

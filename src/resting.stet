@@ -4,7 +4,7 @@
 // and its ratios are positive.
 import parallel
 import ./fading_curve { Curve }
-import ./rises { Sample }
+import ./series { Sample }
 import ./statistics
 import ./survey { Bins }
 

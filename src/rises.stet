@@ -3,9 +3,9 @@
 // It sees only the frames in which the region was measured. So a cell that saturates at its peak
 // has one rise and not two, and a frame with no measurement is never evidence of one.
 import json { Json }
+import ./series { Sample }
 import ./statistics
 
-pub data Sample { frame: Size, ratio: F64, uncertainty: F64 }
 pub data Rest { ratio: F64, scatter: F64 }
 pub data Rise { first: Sample, peak: Sample, last: Sample, measured_frames: Int }
 

@@ -1,7 +1,7 @@
 // Condenses every frame of the fitted stretch into the hundred or so bins that fading is fitted to.
 // Picking one frame from each bin won't do, as those frames can fall in step with a stimulus.
 import sorted
-import ./rises { Sample }
+import ./series { Sample }
 
 // A stretch has this many equal bins, of which the first few are divided further.
 const even_bins = 100

@@ -1,95 +1,141 @@
-// Adds up a region's pixels in one frame, to give one point of its trace.
-import ./ratios { RatioRow }
-import ./regions { Run }
+// Every region's sums in every frame, which is most of what the program keeps in memory.
+import leb128
+import cpu/simd512
+import ./regions { Region }
+import ./series { Series }
+import ./tally { Counts, Sums, Tally, lanes }
 
-pub data Estimate { ratio: F64, uncertainty: F64 }
+// Frames that are measured together, one in each lane.
+pub data Frames { start: Size, end: Size } where start < end <= start + lanes
 
-// Each ratio is weighted by its reference, so a region's ratio is its total signal over its total
-// reference. A plain mean of ratios is biased upward by dim pixels, and more so as they fade.
-type Sums { reference: F64 = 0.0, signal: F64 = 0.0, variance: F64 = 0.0 }
+pub fn Frames.size(self) -> Size { @end - @start }
 
-inline fn Sums.plus(self, row: RatioRow, x: Size) -> Sums {
-  require x < row.verdicts.size
-
-  weight = F64(row.references[x])
-  deviation = weight * F64(row.uncertainties[x])
-  Sums {
-    reference: @reference + weight,
-    signal: @signal + weight * F64(row.ratios[x]),
-    variance: @variance + deviation * deviation,
-  }
+pub fn Frames.covering(start: Size, end: Size, size: Size = lanes) -> List<Frames> {
+  List.filled_by((end - start).ceil_div(size), at => {
+    Frames { start: start + at * size, end: min(start + (at + 1) * size, end) }
+  })
 }
 
-// One region in one frame: how many pixels were used, and how many were left out for each reason.
-pub type Point {
-  pub readonly used: Int = 0,
-  pub readonly saturated: Int = 0,
-  pub readonly too_dim: Int = 0,
-  pub readonly uncalibrated: Int = 0,
-  sums: Sums = Sums {},
+// Each region's sums in some frames. Most regions use all of their pixels in all of those, so
+// counts are only kept for the others, as LEB128 numbers.
+pub type Block {
+  pub readonly frames: Frames,
+  sums: List<Sums>,
+  factors: [F64; lanes] = [1.0; lanes],
+  count_starts: Map<Size, Size> = Map(),
+  count_bytes: List<u8> = [],
 }
 
-pub fn Point.new() -> Point { Point {} }
-
-pub fn Point.pixel_count(self) -> Int { @used + @saturated + @too_dim + @uncalibrated }
-
-pub fn Point.estimate(self) -> Estimate? {
-  claim (result is none) == (@used == 0)
-
-  if @used == 0 { return none }
-  Estimate {
-    ratio: @sums.signal / @sums.reference,
-    uncertainty: @sums.variance.sqrt() / @sums.reference,
-  }
+pub fn Block.new(frames: Frames, region_count: Size) -> Block {
+  Block { frames, sums: List.filled(region_count, Sums {}) }
 }
 
-// Multiplies the ratio and its uncertainty, as if each pixel's had been.
-pub fn Point.scale(edit self, factor: F64) {
-  @sums.signal *= factor
-  @sums.variance *= factor * factor
-}
+pub fn Block.put(edit self, region: Size, area: Int, found: Tally) {
+  // Each point accounts for every pixel of its region, as used or as left out.
+  require found.counts.all(counts => counts.total() == area)
 
-spec fn usable_count(row: RatioRow, run: Run) -> Int {
-  if run.end > row.verdicts.size { return 0 }
-  row.verdicts[run.start..run.end].count(verdict => verdict == :usable)
-}
-
-// What the sums become when just the usable pixels of start..end are added.
-spec fn plus_usable(sums: Sums, row: RatioRow, start: Size, end: Int) -> Sums {
-  if end <= start or end > row.verdicts.size { return sums }
-  before = plus_usable(sums, row, start, end - 1)
-  if row.verdicts[end - 1] == :usable { before.plus(row, end - 1) } else { before }
-}
-
-// This is the only way for a pixel to reach a trace.
-fn Point.add_run(edit self, row: RatioRow, run: Run) {
-  require run.end <= row.verdicts.size
-
-  claim identical(@sums, plus_usable(old @sums, row, run.start, run.end))
-  claim @used == old @used + usable_count(row, run)
-  claim @used + @saturated + @too_dim + @uncalibrated
-    == old (@used + @saturated + @too_dim + @uncalibrated) + run.end - run.start
-
-  for x in run.start..run.end {
-    match row.verdicts[x] {
-      :usable => {
-        @used += 1
-        @sums = @sums.plus(row, x)
-      }
-      :saturated => @saturated += 1
-      :too_dim => @too_dim += 1
-      :uncalibrated => @uncalibrated += 1
+  @sums[region] = found.sums
+  by_frame = found.counts[..@frames.size()]
+  if by_frame.all(counts => counts.used == area) { return }
+  @count_starts[region] = @count_bytes.size
+  for counts in by_frame {
+    for count in [counts.used, counts.saturated, counts.too_dim, counts.uncalibrated] {
+      leb128.put(edit @count_bytes, u64(count))
     }
   }
 }
 
-// Adds a row's pixels to the points of the regions that they're in.
-pub fn add_row(edit points: [Point], row: RatioRow, runs: [Run]) {
-  claim every region in 0..points.size {
-    points[region].used
-      == (old points)[region].used
-        + runs.sum(run => if run.region == region { usable_count(row, run) } else { 0 })
+// Multiplies each frame's ratios and uncertainties, as if each pixel's had been.
+pub fn Block.scale(edit self, factor: fn(Size) -> F64) {
+  for lane in 0..@frames.size() { @factors[lane] *= factor(@frames.start + lane) }
+}
+
+// Adds the ratio of each region that has one in this frame, times `factor`.
+pub fn Block.add_ratios(self, frame: Size, factor: F64, edit ratios: List<F64>) {
+  lane = frame - @frames.start
+  for sums in @sums {
+    // A usable pixel's reference is at least 1.
+    if sums.reference[lane] > 0.0 {
+      ratios.push(sums.signal[lane] / sums.reference[lane] * factor)
+    }
+  }
+}
+
+fn Block.next_count(self, edit at: Int) -> Size {
+  Size(leb128.read(@count_bytes, edit at) else panic("each frame has four counts"))
+}
+
+// One region's points, in each of the first frames.
+pub type Points {
+  pub readonly frame_count: Size,
+  pub readonly series: Series,  // The points that used any pixels.
+  area: Size,
+  counts: List<Counts>?,  // This is none if no pixel was ever left out.
+}
+
+pub fn Points.counts_at(self, frame: Size) -> Counts {
+  if @counts is some(by_frame) { by_frame[frame] } else { Counts { used: @area } }
+}
+
+// The blocks follow one another from frame 0.
+pub fn Points.of(blocks: [Block], regions: [Region], region: Size) -> Points {
+  area = regions[region].area
+  frame_count = blocks.last()?.frames.end else 0
+  counts = counts_of(blocks, region, area, frame_count)
+  series = measured(every_frame(blocks, region, frame_count), counts)
+  Points { frame_count, series, area, counts }
+}
+
+fn measured(take all: Series, counts: List<Counts>?) -> Series {
+  if counts is some(by_frame) and by_frame.any(found => found.used == 0) {
+    return all.filter(sample => by_frame[sample.frame].used > 0)
   }
 
-  for run in runs { points[run.region].add_run(row, run) }
+  all
+}
+
+fn counts_of(blocks: [Block], region: Size, area: Size, frame_count: Size) -> List<Counts>? {
+  var by_frame = List<Counts>()
+  for block in blocks {
+    var at: Int = block.count_starts.get(region) else continue
+    by_frame.grow_to(frame_count, Counts { used: area })
+    for edit counts in by_frame[block.frames.start..block.frames.end] {
+      counts.used = block.next_count(edit at)
+      counts.saturated = block.next_count(edit at)
+      counts.too_dim = block.next_count(edit at)
+      counts.uncalibrated = block.next_count(edit at)
+    }
+  }
+
+  if by_frame.is_empty() { none } else { by_frame }
+}
+
+// A region's sums are far apart in memory, so they're asked for this many blocks before they're
+// used.
+const blocks_ahead = 4
+
+// A frame that used no pixels gets NaNs.
+simd fn every_frame(blocks: [Block], region: Size, frame_count: Size) -> Series {
+  simd512.enable()
+  var ratios = List.filled(frame_count + lanes, 0.0)
+  var uncertainties = List.filled(frame_count + lanes, 0.0)
+  for at, block in blocks {
+    if blocks.get(at + blocks_ahead) is some(later) { later.sums[region].prefetch() }
+    sums = block.sums[region]
+    var ratio = [0.0; lanes], uncertainty = [0.0; lanes]
+    for k in 0..lanes {
+      factor = block.factors[k]
+      ratio[k] = sums.signal[k] * factor / sums.reference[k]
+      uncertainty[k] = (sums.variance[k] * (factor * factor)).sqrt() / sums.reference[k]
+    }
+
+    // Any spare lanes are written over by the next block, or cut off.
+    start = block.frames.start
+    ratios[start..start + lanes].copy_from(ratio)
+    uncertainties[start..start + lanes].copy_from(uncertainty)
+  }
+
+  ratios.truncate(frame_count)
+  uncertainties.truncate(frame_count)
+  Series { frames: List.filled_by(frame_count, frame => Size(frame)), ratios, uncertainties }
 }

@@ -1,78 +1,106 @@
-import ./ratios { Verdict }
-import ./regions { Regions }
+import ./bands { Position }
+import ./ratios { BandCalibration, Channel, Optics }
+import ./series { Sample }
+import ./tally { Batch, RawBands }
 
-type Label = u16 where it <= 2
+table Kind     | lighting: F32 {
+  usable       | 1.0
+  saturated    | 1.0
+  too_dim      | 1.0
+  uncalibrated | 0.0
+}
 
-data Pixel { label: Label, verdict: Verdict, ratio: u8, uncertainty: u8, reference: u8 }
-  where reference > 0
+type Doublings = Int where 4 <= it <= 7
 
-fn row_of(pixels: [Pixel]) -> RatioRow {
-  RatioRow {
-    verdicts: pixels.map(pixel => pixel.verdict),
-    ratios: pixels.map(pixel => F32(pixel.ratio)),
-    uncertainties: pixels.map(pixel => F32(pixel.uncertainty)),
-    references: pixels.map(pixel => F32(pixel.reference)),
+// References are powers of two, so that ratios are exact.
+data Pixel { kind: Kind = :usable, ratio: u8, doublings: Doublings = 4 }
+
+fn Pixel.counts(self) -> (u16, u16) {
+  reference = u16(1 << @doublings)
+  match @kind {
+    :saturated => (65_535, reference)
+    :too_dim => (@ratio, 0)
+    :usable | :uncalibrated => (reference * @ratio, reference)
   }
 }
 
-fn regions_of(pixels: [Pixel]) -> Regions {
-  Regions.new(pixels.map(pixel => u16(pixel.label)), pixels.size)
+const camera = Channel {
+  saturation: 65_535,
+  leakage: 0.0,
+  counts_per_electron: 0.0,
+  dark_variance: 16.0,
 }
 
-fn points_of(row: RatioRow, marked: Regions) -> List<Point> {
-  var points = List.filled(marked.all.size, Point.new())
-  add_row(edit points, row, marked.runs_by_row[0])
-  points
+const optics = Optics {
+  signal: camera,
+  reference: Channel { ..camera, dark_variance: 0.0 },
+  min_reference: 9.0,
 }
+
+// One region, which has the same pixels in each frame.
+fn block_of(frames: Frames, pixels: [Pixel], unfading: F32 = 1.0) -> Block {
+  var raw = RawBands { ..RawBands.new(), unfading: [unfading; lanes] }
+  for lane in 0..frames.size() {
+    for at, pixel in pixels {
+      raw.signal.lane(lane).store_le16(2 * at, pixel.counts().0)
+      raw.reference.lane(lane).store_le16(2 * at, pixel.counts().1)
+    }
+  }
+
+  offsets = List.filled(pixels.size, F32(0))
+  lighting = pixels.map(pixel => pixel.kind.lighting)
+  calibration = BandCalibration { signal_offsets: offsets, reference_offsets: offsets, lighting }
+  var found = Tally.new(), batch = Batch.new(), block = Block.new(frames, 1)
+  found.add(List.filled_by(pixels.size, at => Position(at)), raw, calibration, optics, edit batch)
+  block.put(0, pixels.size, found)
+  block
+}
+
+fn points_of(blocks: [Block], area: Size) -> Points {
+  Points.of(blocks, [Region { label: 1, area }], 0)
+}
+
+const first_frame = Frames { start: 0, end: 1 }
 
 type Pixels = List<Pixel> where it.size > 0
 
 test "a point weights its pixels by their reference" {
-  pixels = [
-    Pixel { label: 1, verdict: :usable, ratio: 1, uncertainty: 1, reference: 30 },
-    Pixel { label: 2, verdict: :too_dim, ratio: 9, uncertainty: 9, reference: 1 },
-    Pixel { label: 1, verdict: :saturated, ratio: 9, uncertainty: 9, reference: 99 },
-    Pixel { label: 1, verdict: :usable, ratio: 5, uncertainty: 4, reference: 10 },
-  ]
-  points = points_of(row_of(pixels), regions_of(pixels))
-  expect points[0].estimate() == Estimate { ratio: 2.0, uncertainty: 1.25 }
-  expect points[1].estimate() is none
+  dim = Pixel { ratio: 8 }
+  pixels = [Pixel { ratio: 1, doublings: 6 }, Pixel { kind: :saturated, ratio: 9 }, dim, dim, dim]
+  expect points_of([block_of(first_frame, pixels)], 5).series.samples()
+    == [Sample { frame: 0, ratio: 4.0, uncertainty: 8.0 / 112.0 }]
 }
 
 test "a point counts exactly its region's pixels of each kind" (pixels: Pixels) {
-  marked = regions_of(pixels)
-  for at, point in points_of(row_of(pixels), marked) {
-    own = pixels.filter(pixel => pixel.label == marked.all[at].label)
-    expect point.used == own.count(pixel => pixel.verdict is :usable)
-    expect point.saturated == own.count(pixel => pixel.verdict is :saturated)
-    expect point.too_dim == own.count(pixel => pixel.verdict is :too_dim)
-    expect point.uncalibrated == own.count(pixel => pixel.verdict is :uncalibrated)
+  points = points_of([block_of(first_frame, pixels)], pixels.size)
+  expect points.series.size() == Int(pixels.any(pixel => pixel.kind is :usable))
+  expect points.counts_at(0) == Counts {
+    used: pixels.count(pixel => pixel.kind is :usable),
+    saturated: pixels.count(pixel => pixel.kind is :saturated),
+    too_dim: pixels.count(pixel => pixel.kind is :too_dim),
+    uncalibrated: pixels.count(pixel => pixel.kind is :uncalibrated),
   }
+}
+
+test "blocks join into one trace, without the frames that used no pixels" {
+  (lit, dark) =
+    (List.filled(300, Pixel { ratio: 2 }), List.filled(300, Pixel { kind: :too_dim, ratio: 2 }))
+  frames = Frames.covering(0, 7, 3)
+  points =
+    points_of([block_of(frames[0], lit), block_of(frames[1], dark), block_of(frames[2], lit)], 300)
+  expect points.series.frames == [0, 1, 2, 6] and points.series.ratios == List.filled(4, 2.0)
+  expect points.counts_at(5) == Counts { too_dim: 300 }
+    and points.counts_at(6) == Counts { used: 300 }
 }
 
 test "nothing that a hidden pixel holds can change a point" (pixels: Pixels) {
-  var poisoned = row_of(pixels)
-  for x, pixel in pixels {
-    if pixel.verdict is not :usable {
-      poisoned.ratios[x] = F32.nan()
-      poisoned.uncertainties[x] = F32.nan()
-      poisoned.references[x] = F32.infinity()
-    }
-  }
-
-  marked = regions_of(pixels)
-  expect points_of(poisoned, marked) == points_of(row_of(pixels), marked)
+  usable = pixels.filter(pixel => pixel.kind is :usable)
+  expect block_of(first_frame, pixels).sums == block_of(first_frame, usable).sums
 }
 
 test "scaling a point is the same as scaling its pixels" (pixels: Pixels) {
-  var scaled = row_of(pixels)
-  for x in 0..pixels.size {
-    scaled.ratios[x] *= 1.5
-    scaled.uncertainties[x] *= 1.5
-  }
-
-  marked = regions_of(pixels)
-  var points = points_of(row_of(pixels), marked)
-  for edit point in points { point.scale(1.5) }
-  expect points == points_of(scaled, marked)
+  var block = block_of(first_frame, pixels)
+  block.scale(_ => 1.5)
+  expect points_of([block], pixels.size)
+    == points_of([block_of(first_frame, pixels, 1.5)], pixels.size)
 }

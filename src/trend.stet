@@ -2,7 +2,7 @@
 import math
 import parallel
 import sorted
-import ./rises { Sample }
+import ./series { Sample }
 import ./statistics
 
 // Two levels this many standard deviations apart aren't the same.
