@@ -4,8 +4,8 @@ import parallel
 import ./activity { Trace }
 import ./color_scale { Scale }
 import ./fading { Fading }
-import ./indexed_png
 import ./output
+import ./pictures
 import ./recording { Recording }
 import ./reports { Findings, Summary }
 import ./survey
@@ -23,10 +23,7 @@ pub fn run(folder: Path, out: Path) -> Summary {
     0
   }
 
-  var blocks = cores.map(
-    Frames.covering(0, fitted_count),
-    frames => fish.add_up(frames, frame => frame, _ => 1.0),
-  )
+  var blocks = fish.measure(List.filled_by(fitted_count, frame => Size(frame)))
   marked = fish.regions.all
   fading = Fading.new(
     fish.settings,
@@ -38,17 +35,12 @@ pub fn run(folder: Path, out: Path) -> Summary {
 
   var summary = Summary {}
   output.stream_folder(out, () => {
-    blocks += cores.map(Frames.covering(fitted_count, frame_count), frames => {
-      fish.add_up(frames, frame => frame, frame => fading.correction(frame))
-    })
+    blocks += pictures.draw_and_measure(fish, fitted_count, fading, scale)
 
-    // The traces are dropped before the pictures are drawn, so that they never take memory
+    // The traces are dropped before the other frames are drawn, so that they never take memory
     // together.
     summary = reports.summarize(send_tables(fish, blocks.take()), frame_count, fading)
-    _ = cores.map(
-      List.filled_by(frame_count, frame => frame),
-      frame => send_picture(fish, frame, fading, scale),
-    )
+    pictures.draw(fish, fitted_count, fading, scale)
     output.send("legend.svg", scale.legend().into_bytes())
     output.send("summary.txt", summary.file_text().into_bytes())
   })
@@ -69,30 +61,13 @@ fn automatic_scale(fish: Recording, fading: Fading, known: [Block]) -> Scale {
     block.add_ratios(frame, F64(fading.correction(frame)), edit ratios)
   }
 
-  // The others are measured as if they were a recording of their own.
-  for block in cores.map(
-    Frames.covering(0, others.size),
-    frames => fish.add_up(frames, at => others[at], _ => 1.0),
-  ) {
+  for block in fish.measure(others) {
     for at in block.frames.start..block.frames.end {
       block.add_ratios(at, F64(fading.correction(others[at])), edit ratios)
     }
   }
 
   Scale.covering(ratios)
-}
-
-fn send_picture(fish: Recording, frame: Size, fading: Fading, scale: Scale) -> Bool {
-  var picture =
-    indexed_png.Encoder.new(fish.shape().width, fish.shape().height, color_scale.palette)
-  var pixels = List.filled(fish.shape().width, u8(0))
-  fish.measure(frame, fading.correction(frame), row => {
-    scale.paint(row, edit pixels)
-    picture.add(pixels)
-  })
-
-  output.send("frames/{frame.zero_pad(6)}.png", picture.finish())
-  true
 }
 
 fn send_tables(fish: Recording, take blocks: List<Block>) -> Findings {

@@ -202,15 +202,3 @@ pub fn Calibration.of(self, band: Band) -> ratios.BandCalibration {
     lighting: @lighting[band.start..band.end],
   }
 }
-
-// Sets a row of counts, which starts at pixel `start` of its frame, beside its calibration.
-pub fn Calibration.row(self, start: Size, signal: [u16], reference: [u16]) -> ratios.RawRow {
-  end = start + signal.size
-  ratios.RawRow {
-    signal,
-    reference,
-    signal_offsets: @signal_offsets[start..end],
-    reference_offsets: @reference_offsets[start..end],
-    lighting: @lighting[start..end],
-  }
-}

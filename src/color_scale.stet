@@ -1,8 +1,9 @@
 // The colors of an activity map. One scale serves a whole recording, so that its frames compare.
 import json { Json }
 import markup
+import cpu/simd512
 import ./indexed_png { Color }
-import ./ratios { RatioRow }
+import ./ratios { Optics, RawBand }
 import ./statistics
 
 // The palette starts with these, and its other entries are the ramp of ratios.
@@ -60,22 +61,58 @@ pub fn Scale.covering(region_ratios: [F64]) -> Scale {
   Scale { low: 0.0, high: 1.0 }
 }
 
+// A dark background is passed over in blocks of this many pixels.
+const block_pixels = 64
+
 // Writes each pixel's position in the palette.
-pub simd fn Scale.paint(self, row: RatioRow, edit pixels: [u8]) {
-  require pixels.size == row.verdicts.size
+pub simd fn Scale.paint(self, raw: RawBand, optics: Optics, unfading: F32, edit pixels: [u8]) {
+  require pixels.size == raw.size()
 
-  claim every x in 0..pixels.size { (pixels[x] >= ramp_start) == (row.verdicts[x] == :usable) }
+  tested claim every at in 0..pixels.size {
+    (pixels[at] >= ramp_start) == ratios.is_trusted(raw.pixel(at), optics)
+  }
 
-  steps_per_ratio = F32(ramp_size) / (@high - @low)
-  for x in 0..pixels.size {
-    step = ((row.ratios[x] - @low) * steps_per_ratio).to_int_clamped(0, ramp_size - 1)
-    pixels[x] = match row.verdicts[x] {
-      :usable => u8(ramp_start + step)
-      :too_dim => u8(Int(Hidden.too_dim))
-      :saturated => u8(Int(Hidden.saturated))
-      :uncalibrated => u8(Int(Hidden.uncalibrated))
+  simd512.enable()
+  whole = pixels.size - pixels.size % block_pixels
+  for block in 0..pixels.size / block_pixels {
+    start = block * block_pixels
+    if is_dark_block(raw, optics, start) {
+      for k in 0..block_pixels { pixels[start + k] = u8(Int(Hidden.too_dim)) }
+    } else {
+      for k in 0..block_pixels {
+        pixels[start + k] = @entry_for(raw.pixel(start + k).measure(optics, unfading))
+      }
     }
   }
+
+  for at in whole..pixels.size {
+    pixels[at] = @entry_for(raw.pixel(at).measure(optics, unfading))
+  }
+}
+
+inline fn is_dark_block(raw: RawBand, optics: Optics, start: Size) -> Bool {
+  require start + block_pixels <= raw.size()
+
+  if not raw.pixel(start).is_plainly_dark(optics) { return false }
+  var others: u32 = 0
+  for k in 0..block_pixels {
+    others |= if raw.pixel(start + k).is_plainly_dark(optics) { 0 } else { 1 }
+  }
+
+  others == 0
+}
+
+inline fn Scale.entry_for(self, pixel: ratios.Pixel) -> u8 {
+  steps_per_ratio = F32(ramp_size) / (@high - @low)
+  step = ((pixel.ratio - @low) * steps_per_ratio).to_int_clamped(0, ramp_size - 1)
+  u8(
+    pixel.choose(
+      saturated: u32(Int(Hidden.saturated)),
+      uncalibrated: u32(Int(Hidden.uncalibrated)),
+      too_dim: u32(Int(Hidden.too_dim)),
+      usable: u32(step) + u32(ramp_start),
+    )
+  )
 }
 
 fn css(color: Color) -> Text { "#{color[0].hex(2)}{color[1].hex(2)}{color[2].hex(2)}" }

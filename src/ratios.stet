@@ -1,4 +1,4 @@
-// The vector kernel, which turns a row of camera counts into ratios and their uncertainties.
+// Turns one pixel's camera counts into a ratio and its uncertainty, for the vector loops to inline.
 //
 // It undoes this model of the microscope, where s and r are the counts due to each marker:
 //
@@ -6,9 +6,6 @@
 //   reference count = reference offset + r + leak_into_reference * s
 //
 // The ratio is s / r, corrected for uneven lighting and for fading.
-
-// Whether a pixel can be trusted. If it has several faults, it gets the first of them.
-pub type Verdict = usable | saturated | uncalibrated | too_dim
 
 // Offsets are multiples of 1/256 count. A 16-bit count less an offset then fits the 24 bits of an
 // F32 exactly, which keeps a ratio accurate even where leakage is nearly all of a pixel's light.
@@ -24,39 +21,6 @@ pub data Channel {
 
 // What's the same for every pixel of a recording.
 pub data Optics { signal: Channel, reference: Channel, min_reference: F32 }
-
-// One row of a pair of frames, beside the same row of the calibration.
-pub data RawRow {
-  signal: [u16],
-  reference: [u16],
-  signal_offsets: [F32],
-  reference_offsets: [F32],
-  lighting: [F32],  // What to multiply each ratio by, or 0 where that couldn't be measured.
-}
-  where reference.size == signal.size,
-    signal_offsets.size == signal.size,
-    reference_offsets.size == signal.size,
-    lighting.size == signal.size
-
-// The kernel's results. A pixel's numbers mean nothing unless its verdict is `usable`.
-pub data RatioRow {
-  verdicts: List<Verdict>,
-  ratios: List<F32>,
-  uncertainties: List<F32>,  // One standard deviation of each ratio.
-  references: List<F32>,     // The counts due to the reference marker.
-}
-  where ratios.size == verdicts.size,
-    uncertainties.size == verdicts.size,
-    references.size == verdicts.size
-
-pub fn RatioRow.new(width: Size) -> RatioRow {
-  RatioRow {
-    verdicts: List.filled(width, Verdict.too_dim),
-    ratios: List.filled(width, F32(0)),
-    uncertainties: List.filled(width, F32(0)),
-    references: List.filled(width, F32(0)),
-  }
-}
 
 // Shot noise grows with the light, and read noise doesn't.
 inline fn Channel.variance(self, light: F32) -> F32 {
@@ -129,6 +93,17 @@ pub spec fn is_trusted(raw: RawPixel, optics: Optics) -> Bool {
   not is_saturated(raw, optics) and is_bright_enough(raw, optics) and raw.lighting != 0.0
 }
 
+// Whether it's too dim and has no other fault, as far as can be told without unmixing.
+pub inline fn RawPixel.is_plainly_dark(self, optics: Optics) -> Bool {
+  (@reference - @reference_offset < optics.min_reference)
+    & (not @is_clipped(optics))
+    & (@lighting != 0.0)
+}
+
+inline fn RawPixel.is_clipped(self, optics: Optics) -> Bool {
+  (@signal >= F32(optics.signal.saturation)) | (@reference >= F32(optics.reference.saturation))
+}
+
 // This is one lane of the vector loops that call it, so it only chooses values, and never skips
 // work. `unfading` is what this frame's ratios are multiplied by to allow for fading. Dimness is
 // judged before that and the lighting, as scaling a pixel up adds no light.
@@ -155,8 +130,7 @@ pub inline fn RawPixel.measure(self, optics: Optics, unfading: F32) -> Pixel {
   // A signal count below its offset has negative leakage, which would brighten a dark reference.
   brightness = reference * unmixing_gain
   Pixel {
-    is_saturated: (@signal >= F32(optics.signal.saturation))
-      | (@reference >= F32(optics.reference.saturation)),
+    is_saturated: @is_clipped(optics),
     is_calibrated: @lighting != 0.0,
     is_bright: (brightness >= optics.min_reference) & (reference_light >= optics.min_reference),
     ratio: signal * inverse * correction,
@@ -181,31 +155,14 @@ pub inline fn BandCalibration.pixel(self, at: Size, signal: F32, reference: F32)
   }
 }
 
-// Measures every pixel of a row.
-pub simd fn measure(raw: RawRow, optics: Optics, unfading: F32, edit out: RatioRow) {
-  require out.verdicts.size == raw.signal.size
+// One band of a pair of frames, at two little-endian bytes a count.
+pub data RawBand { signal: [u8], reference: [u8], calibration: BandCalibration }
+  where signal.size == 2 * calibration.lighting.size, reference.size == signal.size
 
-  for x in 0..raw.signal.size {
-    pixel = RawPixel {
-      signal: F32(raw.signal[x]),
-      reference: F32(raw.reference[x]),
-      signal_offset: raw.signal_offsets[x],
-      reference_offset: raw.reference_offsets[x],
-      lighting: raw.lighting[x],
-    }.measure(optics, unfading)
+pub inline fn RawBand.size(self) -> Size { @calibration.lighting.size }
 
-    out.verdicts[x] = if pixel.is_saturated {
-      :saturated
-    } else if not pixel.is_calibrated {
-      :uncalibrated
-    } else if pixel.is_bright {
-      :usable
-    } else {
-      :too_dim
-    }
+pub inline fn RawBand.pixel(self, at: Size) -> RawPixel {
+  require at < @size()
 
-    out.ratios[x] = pixel.ratio
-    out.uncertainties[x] = pixel.uncertainty
-    out.references[x] = pixel.reference
-  }
+  @calibration.pixel(at, F32(@signal.load_le16(2 * at)), F32(@reference.load_le16(2 * at)))
 }

@@ -3,6 +3,45 @@ import random
 const ratio_tolerance = 1e-6
 const uncertainty_tolerance = 1e-5
 
+type Verdict = usable | saturated | uncalibrated | too_dim
+
+data RawRow {
+  signal: [u16],
+  reference: [u16],
+  signal_offsets: [F32],
+  reference_offsets: [F32],
+  lighting: [F32],
+}
+
+data RatioRow {
+  verdicts: List<Verdict>,
+  ratios: List<F32>,
+  uncertainties: List<F32>,
+  references: List<F32>,
+}
+
+fn words_of(counts: [u16]) -> List<u8> { counts.flat_map(count => copy count.le_bytes()[..]) }
+
+fn measure(raw: RawRow, optics: Optics, unfading: F32) -> RatioRow {
+  RawRow { signal_offsets, reference_offsets, lighting, .. } = raw
+  (signal, reference) = (words_of(raw.signal), words_of(raw.reference))
+  band = RawBand {
+    signal,
+    reference,
+    calibration: BandCalibration { signal_offsets, reference_offsets, lighting },
+  }
+
+  pixels = List.filled_by(band.size(), at => band.pixel(at).measure(optics, unfading))
+  RatioRow {
+    verdicts: pixels.map(
+      pixel => Verdict.all[pixel.choose(saturated: 1, uncalibrated: 2, too_dim: 3, usable: 0)]
+    ),
+    ratios: pixels.map(pixel => pixel.ratio),
+    uncertainties: pixels.map(pixel => pixel.uncertainty),
+    references: pixels.map(pixel => pixel.reference),
+  }
+}
+
 data PlainPixel { verdict: Verdict, ratio: F64, uncertainty: F64, reference: F64 }
 
 // The plain version: one pixel, in double precision, by the textbook's formulas.
@@ -38,8 +77,7 @@ fn plain_variance(channel: Channel, light: F64) -> F64 {
 }
 
 fn expect_agreement(raw: RawRow, optics: Optics, unfading: F32) {
-  var row = RatioRow.new(raw.signal.size)
-  measure(raw, optics, unfading, edit row)
+  row = measure(raw, optics, unfading)
   for x, verdict in row.verdicts {
     plain = plain_pixel(raw, optics, unfading, x)
     if verdict != plain.verdict {
@@ -86,9 +124,7 @@ fn measured(
     lighting: corrections,
   }
 
-  var row = RatioRow.new(signal.size)
-  measure(raw, optics, unfading, edit row)
-  row
+  measure(raw, optics, unfading)
 }
 
 test "a pixel worked by hand" {

@@ -1,17 +1,14 @@
 // A folder from the facility: the frames of both colors, their calibration and the marked regions.
 import cores
 import io
-import ./bands
+import ./bands { Band, band_pixels }
 import ./calibration { Average, Calibration, ChannelCalibration }
 import ./experiment { ChannelSettings, Settings }
-import ./ratios { RatioRow }
+import ./ratios { RawBand }
 import ./regions { Regions }
 import ./tiff { Shape, Stack }
 import ./tally { Batch, RawBands, Tally, Words, lanes }
 import ./traces { Block, Frames }
-
-// Frames are read in bands of about this many pixels, which stay in the cache until they're used.
-const band_pixels = 1 << 15
 
 pub type Recording {
   pub readonly settings: Settings,
@@ -103,29 +100,62 @@ fn average_of(stack: Stack) -> List<Average> {
 pub fn Recording.shape(self) -> Shape { @signal.shape }
 pub fn Recording.frame_count(self) -> Size { @signal.page_count() }
 
-// Adds up each region in some frames. `pages` says where each of those is in the recording.
+fn Recording.read(self, frame: Size, band: Band, edit signal: [u8], edit reference: [u8]) {
+  @signal.read_words(frame, band.start, edit signal[..2 * band.size()])
+  @reference.read_words(frame, band.start, edit reference[..2 * band.size()])
+}
+
+fn Recording.beside_calibration(self, band: Band, signal: [u8], reference: [u8]) -> RawBand {
+  size = 2 * band.size()
+  RawBand {
+    signal: signal[..size],
+    reference: reference[..size],
+    calibration: @calibration.of(band),
+  }
+}
+
+// Passes `visit` each band of each of the frames, with that frame's lane. The frames take turns, so
+// that a band's calibration is fetched once for all of them.
+pub fn Recording.scan(self, frames: Frames, visit: fn(Size, RawBand)) {
+  size = 2 * min(band_pixels, @shape().area())
+  var signal = List.filled(size, u8(0)), reference = List.filled(size, u8(0))
+  for band in bands.covering(@shape().area()) {
+    for lane in 0..frames.size() {
+      @read(frames.start + lane, band, edit signal, edit reference)
+      visit(lane, @beside_calibration(band, signal, reference))
+    }
+  }
+}
+
+// Like `scan`, and also adds up each region. `page` says where in the recording each frame is. With
+// `marked_only`, bands that have no regions aren't read.
 pub fn Recording.add_up(
   self,
   frames: Frames,
+  marked_only: Bool,
   page: fn(Size) -> Size,
   unfading: fn(Size) -> F32,
+  visit: fn(Size, RawBand),
 ) -> Block {
   var raw = RawBands.new()
   for lane in 0..frames.size() { raw.unfading[lane] = unfading(frames.start + lane) }
   var block = Block.new(frames, @regions.all.size), batch = Batch.new()
   var tallies = List.filled(@regions.slot_count, Tally.new())
   for marked in @regions.bands {
-    if marked.patches.is_empty() { continue }
-    band = marked.band
+    if marked_only and marked.patches.is_empty() { continue }
     for lane in 0..frames.size() {
-      at = page(frames.start + lane)
-      @signal.read_words(at, band.start, edit raw.signal.lane(lane)[..2 * band.size()])
-      @reference.read_words(at, band.start, edit raw.reference.lane(lane)[..2 * band.size()])
+      @read(
+        page(frames.start + lane),
+        marked.band,
+        edit raw.signal.lane(lane),
+        edit raw.reference.lane(lane),
+      )
+      visit(lane, @beside_calibration(marked.band, raw.signal.lane(lane), raw.reference.lane(lane)))
     }
 
     for patch in marked.patches {
       edit found = tallies[patch.slot]
-      found.add(patch.pixels, raw, @calibration.of(band), @calibration.optics, edit batch)
+      found.add(patch.pixels, raw, @calibration.of(marked.band), @calibration.optics, edit batch)
       if patch.is_last {
         block.put(patch.region, @regions.all[patch.region].area, found)
         found = Tally.new()
@@ -136,23 +166,10 @@ pub fn Recording.add_up(
   block
 }
 
-// Passes `visit` each row of one frame's ratios, from the top.
-pub fn Recording.measure(self, frame: Size, unfading: F32, visit: fn(RatioRow)) {
-  Shape { width, height } = @shape()
-  band_rows = band_pixels.ceil_div(width)
-  var row = RatioRow.new(width)
-  for top in 0..height by band_rows {
-    bottom = min(top + band_rows, height)
-    signal = @signal.read_counts(frame, top * width, bottom * width)
-    reference = @reference.read_counts(frame, top * width, bottom * width)
-    for y in top..bottom {
-      raw = @calibration.row(
-        y * width,
-        signal.chunk(y - top, width),
-        reference.chunk(y - top, width),
-      )
-      ratios.measure(raw, @calibration.optics, unfading, edit row)
-      visit(row)
-    }
-  }
+// Adds up each region in these frames, with no correction for fading, as if they were a recording
+// of their own.
+pub fn Recording.measure(self, chosen: [Size]) -> List<Block> {
+  cores.map(Frames.covering(0, chosen.size), frames => {
+    @add_up(frames, marked_only: true, at => chosen[at], _ => 1.0, (_, _) => {})
+  })
 }

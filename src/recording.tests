@@ -54,7 +54,7 @@ fn expect_plain_points(seed: Int, width: Size, height: Size, frames: Size) {
   io.save("fish/reference_flat.tif", fixtures.stack(width, [dark.map(offset => offset + 1900)]))
 
   fish = open("fish")
-  blocks = Frames.covering(0, frames).map(group => fish.add_up(group, frame => frame, _ => 1.0))
+  blocks = fish.measure(List.filled_by(frames, frame => Size(frame)))
   for region in 0..fish.regions.all.size {
     points = traces.Points.of(blocks, fish.regions.all, region)
     for frame in 0..frames {
@@ -92,5 +92,9 @@ test "points use exactly the pixels that are neither saturated nor dim" (
 }
 
 test "a frame of several bands is measured whole" {
-  expect_plain_points(1, 1001, band_pixels / 1001 + 3, 1)
+  expect_plain_points(1, 1001, 2 * band_pixels / 1001 + 3, 1)
+}
+
+test "frames that fill several blocks are each measured" {
+  expect_plain_points(1, 5, 3, 2 * lanes + 1)
 }
