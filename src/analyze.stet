@@ -72,6 +72,7 @@ fn automatic_scale(fish: Recording, fading: Fading, known: [Block]) -> Scale {
 
 fn send_tables(fish: Recording, take blocks: List<Block>) -> Findings {
   regions = List.filled_by(fish.regions.all.size, region => Size(region))
+  times = reports.Times.new(fish.settings, fish.frame_count())
   pieces = regions.chunks(rows_per_piece.ceil_div(fish.frame_count())).list()
   output.send("traces.csv", reports.traces_header.bytes)
   all = cores.fold(
@@ -79,22 +80,22 @@ fn send_tables(fish: Recording, take blocks: List<Block>) -> Findings {
     :in_order,
     Findings {},
     piece => {
-      var rows = "", found = Findings {}
+      var rows = reports.room_for(piece.size * fish.frame_count()), found = Findings {}
       for region in piece {
         trace = Trace.new(
           fish.regions.all[region],
           Points.of(blocks, fish.regions.all, region),
           fish.settings.rise,
         )
-        rows += reports.trace_rows(trace, fish.settings)
-        found.add(trace, fish.settings)
+        reports.add_trace_rows(edit rows, trace, times)
+        found.add(trace, times)
       }
 
       (rows, found)
     },
     (edit so_far, take made) => {
       (rows, found) = take made
-      output.send("traces.csv", rows.into_bytes())
+      output.send("traces.csv", rows)
       so_far.append(found)
     },
   )

@@ -58,7 +58,9 @@ fn expect_plain_points(seed: Int, width: Size, height: Size, frames: Size) {
   for region in 0..fish.regions.all.size {
     points = traces.Points.of(blocks, fish.regions.all, region)
     for frame in 0..frames {
-      point = points.counts_at(frame)
+      [span] = points.spans.filter(found => found.start <= frame < found.end)
+        else panic("a frame is in one span")
+      point = span.counts
       var used = 0, saturated = 0, too_dim = 0, green = 0, red = 0
       for at, label in labels {
         if label != fish.regions.all[region].label { continue }

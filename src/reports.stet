@@ -1,55 +1,145 @@
 // The tables of results, and their summary. Every cell is a number or empty, so none needs quoting.
 import ./activity { Trace }
+import ./decimals
 import ./experiment { Settings }
 import ./fading { Fading }
-import ./rises { Rest }
+import ./tally { Counts }
 
 pub const traces_header = "region,frame,seconds,ratio,uncertainty,change,pixels_used,pixels_saturated,pixels_too_dim,pixels_uncalibrated\n"
 pub const rises_header = "region,first_frame,last_frame,start_seconds,peak_seconds,end_seconds,rest_ratio,peak_ratio,peak_change,unmeasured_frames\n"
 
-// Pixels are measured in single precision, which is good for seven significant digits.
-fn measurement(value: F64?) -> Text {
-  number = value else return ""
-  places = (6.0 - number.abs().log10().floor()).to_int_clamped(0, 15)
-  "{number.round_to(places)}"
-}
+// Cells that many rows share are written once, and copied this many bytes at a time.
+const step = 16
 
-fn seconds(settings: Settings, frame: Int) -> F64 { settings.seconds_at(frame).round_to(6) }
+// That's enough for seven cells of any size, the three measurements and a step to spare.
+const row_room = 10 * decimals.room + step
+const usual_row_bytes = 64
 
-// How far a ratio is above rest, as a fraction of rest. That has no meaning unless rest is
-// positive.
-fn change(ratio: F64?, rest: Rest?) -> F64? {
-  level = (try rest).ratio
-  if level > 0.0 { ((try ratio) - level) / level } else { none }
-}
+// Each frame's number and time, as cells with a comma after each.
+pub type Times { cells: List<u8>, starts: List<Size> }
 
-pub fn trace_rows(trace: Trace, settings: Settings) -> Text {
-  var rows = "", measured: Size = 0
-  for frame in 0..trace.points.frame_count {
-    point = trace.points.counts_at(frame)
-    estimate = if point.used > 0 { some(trace.points.series.at(measured)) } else { none }
-    measured += Int(point.used > 0)
-    rows.add("{trace.region.label},{frame},{seconds(settings, frame)},")
-    rows.add("{measurement(estimate?.ratio)},{measurement(estimate?.uncertainty)},")
-    rows.add("{measurement(change(estimate?.ratio, trace.rest))},")
-    rows.add("{point.used},{point.saturated},{point.too_dim},{point.uncalibrated}\n")
+pub fn Times.new(settings: Settings, frame_count: Size) -> Times {
+  var cells = "", starts: List<Size> = [0]
+  for frame in 0..frame_count {
+    cells.add("{frame},{settings.seconds_at(frame).round_to(6)},")
+    starts.push(cells.size)
   }
 
-  rows
+  Times { cells: cells.into_bytes() + List.filled(step, u8(0)), starts }
 }
 
-fn rise_rows(trace: Trace, settings: Settings) -> Text {
-  var rows = ""
+fn Times.seconds_cell(self, frame: Size) -> [u8] {
+  @cells[@starts[frame]..@starts[frame + 1]].cut(',').1 else panic("a frame has two cells")
+}
+
+// Copies start..end of `from`, which has a step to spare, and returns where the copy ends.
+inline fn copy_cells(edit out: [u8], at: Size, from: [u8], start: Size, end: Size) -> Size {
+  for done in 0..end - start by step {
+    out[at + done..at + done + step].copy_from(from[start + done..start + done + step])
+  }
+
+  at + end - start
+}
+
+fn add_whole(edit out: List<u8>, number: Int, ending: u8 = ',') {
+  out.extend_number(number, 10)
+  out.push(ending)
+}
+
+fn set_count_cells(edit cells: List<u8>, counts: Counts) {
+  cells.clear()
+  for count in [counts.used, counts.saturated, counts.too_dim] { add_whole(edit cells, count) }
+  add_whole(edit cells, counts.uncalibrated, '\n')
+  cells.grow_by(step, 0)
+}
+
+// A change from rest is a fraction of rest, which has no meaning unless rest is positive.
+fn positive_rest(trace: Trace) -> F64? {
+  level = (try trace.rest).ratio
+  if level > 0.0 { level } else { none }
+}
+
+inline fn change(ratio: F64, rest: F64) -> F64 { (ratio - rest) / rest }
+
+simd fn changes_from(rest: F64, ratios: [F64]) -> List<F64> {
+  ratios.map(ratio => change(ratio, rest))
+}
+
+pub fn room_for(rows: Size) -> List<u8> {
+  var out = List<u8>()
+  out.reserve(rows * usual_row_bytes + 16 * row_room)
+  out
+}
+
+pub fn add_trace_rows(edit out: List<u8>, trace: Trace, times: Times) {
+  (ratios, uncertainties) = (trace.points.series.ratios[..], trace.points.series.uncertainties[..])
+  changes = if positive_rest(trace) is some(rest) {
+    changes_from(rest, ratios)
+  } else {
+    List<F64>()
+  }
+
+  rounded_ratios = decimals.round_all(ratios)
+  rounded_uncertainties = decimals.round_all(uncertainties)
+  rounded_changes = decimals.round_all(changes)
+  label = "{trace.region.label},"
+  label_bytes = label.bytes.load_le64_padded()
+  var count_cells = List<u8>(), size = out.size, point: Size = 0
+  for span in trace.points.spans {
+    set_count_cells(edit count_cells, span.counts)
+    for frame in span.start..span.end {
+      if out.size < size + row_room { out.grow_by(16 * row_room, 0) }
+      edit row = out[size..size + row_room]
+      row.store_le64(0, label_bytes)
+      var at =
+        copy_cells(edit row, label.size, times.cells, times.starts[frame], times.starts[frame + 1])
+      if span.counts.used == 0 {
+        row[at..at + 3].fill(',')
+        at += 3
+      } else {
+        at = end_cell(edit row, decimals.write(edit row, at, rounded_ratios[point], ratios[point]))
+        at = end_cell(
+          edit row,
+          decimals.write(edit row, at, rounded_uncertainties[point], uncertainties[point]),
+        )
+        if not changes.is_empty() {
+          at = decimals.write(edit row, at, rounded_changes[point], changes[point])
+        }
+
+        at = end_cell(edit row, at)
+        point += 1
+      }
+
+      size += copy_cells(edit row, at, count_cells, 0, count_cells.size - step)
+    }
+  }
+
+  out.truncate(size)
+}
+
+inline fn end_cell(edit row: [u8], at: Size) -> Size {
+  row[at] = ','
+  at + 1
+}
+
+fn add_rise_rows(edit out: List<u8>, trace: Trace, times: Times) {
+  rest = trace.rest else return
   for rise in trace.rises {
     (first, peak, last) = (rise.first.frame, rise.peak.frame, rise.last.frame)
-    rows.add("{trace.region.label},{first},{last},")
-    rows.add("{seconds(settings, first)},{seconds(settings, peak)},{seconds(settings, last)},")
-    rows.add("{measurement(trace.rest?.ratio)},{measurement(rise.peak.ratio)},")
-    rows.add("{measurement(change(rise.peak.ratio, trace.rest))},")
-    rows.add("{last - first + 1 - rise.measured_frames}\n")
-  }
+    for number in [Int(trace.region.label), first, last] { add_whole(edit out, number) }
+    for frame in [first, peak, last] { out.extend(times.seconds_cell(frame)) }
+    for ratio in [rest.ratio, rise.peak.ratio] {
+      decimals.append(edit out, ratio)
+      out.push(',')
+    }
 
-  rows
+    if positive_rest(trace) is some(level) {
+      decimals.append(edit out, change(rise.peak.ratio, level))
+    }
+
+    out.push(',')
+    add_whole(edit out, last - first + 1 - rise.measured_frames, '\n')
+  }
 }
 
 // What someone should know before they trust a trace, or the lack of a rise in it.
@@ -69,14 +159,14 @@ fn warning(trace: Trace) -> Text? {
 pub data Findings {
   regions: Int = 0,
   rises: Int = 0,
-  rise_rows: Text = "",
+  rise_rows: List<u8> = [],
   warnings: List<Text> = [],
 }
 
-pub fn Findings.add(edit self, trace: Trace, settings: Settings) {
+pub fn Findings.add(edit self, trace: Trace, times: Times) {
   @regions += 1
   @rises += trace.rises.size
-  @rise_rows += rise_rows(trace, settings)
+  add_rise_rows(edit @rise_rows, trace, times)
   if warning(trace) is some(text) { @warnings.push(text) }
 }
 

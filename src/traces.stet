@@ -65,49 +65,58 @@ fn Block.next_count(self, edit at: Int) -> Size {
   Size(leb128.read(@count_bytes, edit at) else panic("each frame has four counts"))
 }
 
+// Frames in a row, in each of which a region had the same counts.
+pub data Span { start: Size, end: Size, counts: Counts }
+
 // One region's points, in each of the first frames.
 pub type Points {
   pub readonly frame_count: Size,
+  pub readonly spans: List<Span>,
   pub readonly series: Series,  // The points that used any pixels.
-  area: Size,
-  counts: List<Counts>?,  // This is none if no pixel was ever left out.
-}
-
-pub fn Points.counts_at(self, frame: Size) -> Counts {
-  if @counts is some(by_frame) { by_frame[frame] } else { Counts { used: @area } }
 }
 
 // The blocks follow one another from frame 0.
 pub fn Points.of(blocks: [Block], regions: [Region], region: Size) -> Points {
-  area = regions[region].area
   frame_count = blocks.last()?.frames.end else 0
-  counts = counts_of(blocks, region, area, frame_count)
-  series = measured(every_frame(blocks, region, frame_count), counts)
-  Points { frame_count, series, area, counts }
-}
-
-fn measured(take all: Series, counts: List<Counts>?) -> Series {
-  if counts is some(by_frame) and by_frame.any(found => found.used == 0) {
-    return all.filter(sample => by_frame[sample.frame].used > 0)
+  spans = spans_of(blocks, region, regions[region].area)
+  var series = every_frame(blocks, region, frame_count)
+  if spans.any(span => span.counts.used == 0) {
+    is_measured = spans.flat_map(span => List.filled(span.end - span.start, span.counts.used > 0))
+    series = series.filter(sample => is_measured[sample.frame])
   }
 
-  all
+  Points { frame_count, spans, series }
 }
 
-fn counts_of(blocks: [Block], region: Size, area: Size, frame_count: Size) -> List<Counts>? {
-  var by_frame = List<Counts>()
+pub fn Points.into_series(take self) -> Series { @series }
+
+fn spans_of(blocks: [Block], region: Size, area: Size) -> List<Span> {
+  var spans = List<Span>()
   for block in blocks {
-    var at: Int = block.count_starts.get(region) else continue
-    by_frame.grow_to(frame_count, Counts { used: area })
-    for edit counts in by_frame[block.frames.start..block.frames.end] {
-      counts.used = block.next_count(edit at)
-      counts.saturated = block.next_count(edit at)
-      counts.too_dim = block.next_count(edit at)
-      counts.uncalibrated = block.next_count(edit at)
+    var at: Int = block.count_starts.get(region) else {
+      add_span(edit spans, block.frames.start, block.frames.end, Counts { used: area })
+      continue
+    }
+
+    for frame in block.frames.start..block.frames.end {
+      add_span(edit spans, frame, frame + 1, Counts {
+        used: block.next_count(edit at),
+        saturated: block.next_count(edit at),
+        too_dim: block.next_count(edit at),
+        uncalibrated: block.next_count(edit at),
+      })
     }
   }
 
-  if by_frame.is_empty() { none } else { by_frame }
+  spans
+}
+
+inline fn add_span(edit spans: List<Span>, start: Size, end: Size, counts: Counts) {
+  if edit spans.last() is some(last) and last.counts == counts {
+    last.end = end
+  } else {
+    spans.push(Span { start, end, counts })
+  }
 }
 
 // A region's sums are far apart in memory, so they're asked for this many blocks before they're

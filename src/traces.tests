@@ -60,6 +60,10 @@ fn points_of(blocks: [Block], area: Size) -> Points {
   Points.of(blocks, [Region { label: 1, area }], 0)
 }
 
+fn Points.counts_at(self, frame: Size) -> Counts {
+  (@spans.first_where(span => span.start <= frame < span.end) else panic("no span has it")).counts
+}
+
 const first_frame = Frames { start: 0, end: 1 }
 
 type Pixels = List<Pixel> where it.size > 0
