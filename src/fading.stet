@@ -6,7 +6,7 @@ import ./fading_curve { Curve }
 import ./problem { Problem }
 import ./quick_fading
 import ./resting
-import ./series { Sample }
+import ./series { Sample, Series }
 import ./statistics
 import ./survey { Bins }
 import ./trend { Reading }
@@ -61,11 +61,11 @@ fn fit(take traces: List<List<Sample>>, stretch: Size, frame_count: Size) -> Cur
   for edit trace in traces { trace.retain(sample => sample.ratio > 0.0) }
   traces.retain(trace => trace.size >= min_samples)
   bins = Bins.new(stretch)
-  condensed = parallel.map(traces, trace => bins.condense(trace))
+  condensed = parallel.map(traces, trace => bins.condense(Series.of(trace)))
   evenly_spaced =
     parallel.map(condensed, trace => trace.filter(sample => bins.is_evenly_spaced(sample.frame)))
   drift = try fit_drift(evenly_spaced, frame_count)
-  readings = trend_of(condensed) else panic("a drift was fitted")
+  readings = trend_of(condensed, bins) else panic("a drift was fitted")
 
   // Without repeated responses, a fit to the resting frames could mistake a long rise for them.
   if fit_to_rest(traces, readings, bins) is some(curve)
@@ -82,7 +82,7 @@ fn fit_to_rest(traces: [List<Sample>], first_trend: [Reading], bins: Bins) -> Cu
   var curve = try fit_between_responses(first_trend, bins)
   for _ in 0..max_refits {
     guess = curve
-    var readings = try trend_of(resting.without_activity(traces, bins, guess))
+    var readings = try trend_of(resting.without_activity(traces, bins, guess), bins)
     for edit reading in readings { reading.level += guess.change_by(reading.frame) }
     curve = try fit_between_responses(readings, bins)
     moves = readings.map(reading => curve.change_by(reading.frame) - guess.change_by(reading.frame))
@@ -98,9 +98,16 @@ fn fit_between_responses(readings: [Reading], bins: Bins) -> Curve? {
   if is_too_steep(curve, bins.stretch) { none } else { curve }
 }
 
-fn trend_of(take condensed: List<List<Sample>>) -> List<Reading>? {
+fn trend_of(take condensed: List<List<Sample>>, bins: Bins) -> List<Reading>? {
   condensed.retain(trace => trace.size >= min_samples)
-  if condensed.is_empty() { none } else { trend.shared_by(condensed) }
+  if condensed.is_empty() {
+    none
+  } else {
+    trend.shared_by(
+      parallel.map(condensed, trace => trend.Row.new(trace, bins.middles)),
+      bins.middles,
+    )
+  }
 }
 
 // All regions share one drift, so that a slow change in a few of them isn't taken for fading.

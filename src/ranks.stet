@@ -7,6 +7,9 @@ import cpu/simd512
 // This many values can each have a bit of one mask.
 pub const max_few = 64
 
+// They're compared this many at a time.
+pub const block_size = 16
+
 // Counting stops after this many guesses, which only ties or a very uneven spread use up.
 const max_guesses = 24
 
@@ -14,9 +17,9 @@ const max_guesses = 24
 const margin = 10
 
 // Returns a bit for each of the first `size` values that equals the one at `rank` in their order.
-// Those after them are only there to fill whole vectors.
+// Those after them are only there to fill the last block.
 pub simd fn among_few(padded: [F64], size: Size, rank: Size) -> u64 {
-  require rank < size <= max_few <= padded.size
+  require rank < size <= max_few, size.round_up(block_size) <= padded.size
 
   simd512.enable()
   all = u64.max_value() >> (max_few - size)
@@ -24,8 +27,8 @@ pub simd fn among_few(padded: [F64], size: Size, rank: Size) -> u64 {
   for _ in 0..size {
     pivot = padded[masks.first_set_bit(candidates)]
     var below: u64 = 0, above: u64 = 0
-    for block in 0..size.ceil_div(16) {
-      at = 16 * block
+    for block in 0..size.ceil_div(block_size) {
+      at = block_size * block
       below |= u64(masks.bitmask_x16(k => padded[at + k] < pivot)) << at
       above |= u64(masks.bitmask_x16(k => padded[at + k] > pivot)) << at
     }

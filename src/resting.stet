@@ -4,7 +4,7 @@
 // and its ratios are positive.
 import parallel
 import ./fading_curve { Curve }
-import ./series { Sample }
+import ./series { Sample, Series }
 import ./statistics
 import ./survey { Bins }
 
@@ -77,7 +77,7 @@ pub fn without_activity(traces: [List<Sample>], bins: Bins, guess: Curve) -> Lis
     if is_quiet[part] { some(Band { middle: 0.0, reach: 0.0 }) } else { band_in(regions, part) }
   })
 
-  parallel.map(regions, region => bins.condense(region.within(bands)))
+  parallel.map(regions, region => bins.condense(Series.of(region.within(bands))))
 }
 
 // Whether most regions are at rest in most frames of each part. If they take turns, that can be so

@@ -1,7 +1,9 @@
 // Condenses every frame of the fitted stretch into the hundred or so bins that fading is fitted to.
 // Picking one frame from each bin won't do, as those frames can fall in step with a stimulus.
+import masks
 import sorted
-import ./series { Sample }
+import ./ranks
+import ./series { Sample, Series }
 
 // A stretch has this many equal bins, of which the first few are divided further.
 const even_bins = 100
@@ -19,7 +21,13 @@ data Bin { start: Size, end: Size }
 
 fn Bin.middle(self) -> Size { (@start + @end) / 2 }
 
-pub type Bins { pub readonly stretch: Size, all: List<Bin>, even_middles: Set<Size> }
+pub type Bins {
+  pub readonly stretch: Size,
+  pub readonly middles: List<Size>,
+  all: List<Bin>,
+  is_even_middle: List<Bool>,  // For each frame.
+  fourth_roots: List<F64>,     // Of each number of samples that a bin can have.
+}
 
 // It takes narrow bins to tell a quick part of the fading from a brief rise. They widen until
 // they're like the others.
@@ -35,29 +43,54 @@ pub fn Bins.new(stretch: Size) -> Bins {
   edges.push(stretch)
   edges.sort()
   all = List.filled_by(edges.size - 1, at => Bin { start: edges[at], end: edges[at + 1] })
-  even = all.filter(bin => even_starts.has(bin.start))
-  Bins { stretch, all, even_middles: Set.of(even.map(bin => bin.middle())) }
+  var is_even_middle = List.filled(stretch, false)
+  for bin in all { is_even_middle[bin.middle()] = even_starts.has(bin.start) }
+  fourth_roots = List.filled_by(stretch.ceil_div(even_bins) + 1, count => F64(count).pow(0.25))
+  Bins { stretch, middles: all.map(bin => bin.middle()), all, is_even_middle, fourth_roots }
 }
 
 // Returns a sample for each bin in which the trace has any.
-pub fn Bins.condense(self, trace: [Sample]) -> List<Sample> {
-  @all.filter_map(bin => bin.median_of(trace))
+pub fn Bins.condense(self, trace: Series) -> List<Sample> {
+  var condensed = List<Sample>(), start: Size = 0
+  condensed.reserve(@all.size)
+  for bin in @all {
+    var end = min(start + bin.end - bin.start, trace.size())
+    while end > start and trace.frames[end - 1] >= bin.end { end -= 1 }
+    if start == end { continue }
+
+    // The median of an odd number is a real sample, and on a slope it's the middle frame's.
+    count = (end - start - 1) | 1
+    Sample { ratio, uncertainty, .. } = median_sample(trace, end - count, count)
+
+    // Noise would shrink by the square root, but the faint tails of responses don't average out.
+    condensed.push(Sample {
+      frame: bin.middle(),
+      ratio,
+      uncertainty: uncertainty / @fourth_roots[count],
+    })
+
+    start = end
+  }
+
+  condensed
 }
 
 // Whether a condensed sample's frame is one of the evenly spaced ones, and not an extra one of the
 // opening.
-pub fn Bins.is_evenly_spaced(self, frame: Size) -> Bool { @even_middles.has(frame) }
+pub fn Bins.is_evenly_spaced(self, frame: Size) -> Bool { @is_even_middle[frame] }
 
-fn Bin.median_of(self, trace: [Sample]) -> Sample? {
-  start = trace.partition_point(sample => sample.frame < @start)
-  end = trace.partition_point(sample => sample.frame < @end)
-  if start == end { return none }
+inline fn median_sample(trace: Series, start: Size, count: Size) -> Sample {
+  if count <= ranks.max_few and start + count.round_up(ranks.block_size) <= trace.size() {
+    medians = ranks.among_few(trace.ratios[start..], count, count / 2)
+    if medians.is_power_of_two() { return trace.at(start + masks.first_set_bit(medians)) }
+  }
 
-  // The median of an odd number is a real sample, and on a slope it's the middle frame's.
-  var samples = copy trace[start + 1 - (end - start) % 2..end]
-  sorted.select_nth(edit samples, samples.size / 2, (a, b) => a.ratio < b.ratio)
-  Sample { ratio, uncertainty, .. } = samples[samples.size / 2]
+  selected_median(trace, start, count)
+}
 
-  // Noise would shrink by the square root, but the faint tails of responses don't average out.
-  Sample { frame: @middle(), ratio, uncertainty: uncertainty / F64(samples.size).pow(0.25) }
+// This also decides which of several tied samples gives the uncertainty.
+fn selected_median(trace: Series, start: Size, count: Size) -> Sample {
+  var samples = List.filled_by(count, at => trace.at(start + at))
+  sorted.select_nth(edit samples, count / 2, (a, b) => a.ratio < b.ratio)
+  samples[count / 2]
 }

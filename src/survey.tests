@@ -1,5 +1,11 @@
-fn trace_of(frames: Size, ratio_at: fn(Size) -> F64) -> List<Sample> {
-  List.filled_by(frames, frame => Sample { frame, ratio: ratio_at(frame), uncertainty: 0.01 })
+import random
+
+fn trace_of(frames: Size, ratio_at: fn(Size) -> F64) -> Series {
+  Series.of(List.filled_by(frames, frame => Sample {
+    frame,
+    ratio: ratio_at(frame),
+    uncertainty: 0.01,
+  }))
 }
 
 test "every frame of a stretch is in exactly one bin" (stretch: u16) {
@@ -27,4 +33,26 @@ test "responses in step with the bins don't show in them" {
   expect Bins.new(2000).condense(trace).all(sample => sample.ratio == 1.0)
 }
 
-expect Bins.new(500).condense([]).is_empty()
+fn Bin.plain_median(self, trace: [Sample]) -> Sample? {
+  var samples = trace.filter(sample => @start <= sample.frame < @end)
+  if samples.is_empty() { return none }
+  if samples.size % 2 == 0 { samples.remove(0) }
+  sorted.select_nth(edit samples, samples.size / 2, (a, b) => a.ratio < b.ratio)
+  Sample { ratio, uncertainty, .. } = samples[samples.size / 2]
+  Sample { frame: @middle(), ratio, uncertainty: uncertainty / F64(samples.size).pow(0.25) }
+}
+
+test "a trace with gaps and ties condenses as it does in the plain version" (seed: u32) {
+  var rng = random.new(seed)
+  bins = Bins.new(rng.below(2 << rng.below(13)))
+  (levels, share) = (2 << rng.below(20), rng.float().sqrt())
+  trace = List
+    .filled_by(bins.stretch, frame => {
+      Sample { frame, ratio: F64(rng.below(levels)), uncertainty: rng.float() }
+    })
+    .filter(_ => rng.chance(share))
+
+  expect bins.condense(Series.of(trace)) == bins.all.filter_map(bin => bin.plain_median(trace))
+}
+
+expect Bins.new(500).condense(Series {}).is_empty()

@@ -14,6 +14,11 @@ fn noisy(edit rng: Rng, noise: F64) -> List<Sample> {
   trace_of(0, 100, _ => 1.0 + noise * rng.normal())
 }
 
+fn trend_of(traces: [List<Sample>]) -> List<Reading> {
+  frames = List.filled_by(110, frame => Size(frame))
+  shared_by(traces.map(trace => Row.new(trace, frames)), frames)
+}
+
 // The root mean square distance from the true fading, apart from a constant.
 fn error_of(trend: [Reading]) -> F64 {
   gaps = trend.map(reading => reading.level - faded(reading.frame).ln())
@@ -23,7 +28,7 @@ fn error_of(trend: [Reading]) -> F64 {
 
 test "regions at different levels can come and go without a step in the trend" {
   trend =
-    shared_by([trace_of(0, 30, _ => 0.2), trace_of(0, 40, _ => 3.0), trace_of(20, 100, _ => 1.0)])
+    trend_of([trace_of(0, 30, _ => 0.2), trace_of(0, 40, _ => 3.0), trace_of(20, 100, _ => 1.0)])
   expect trend.size == 100 and error_of(trend) < 1e-9
 }
 
@@ -32,13 +37,13 @@ test "a minority's activity isn't in the trend" {
   silent = trace_of(0, 100, _ => 1.0)
   slow = trace_of(0, 100, frame => 1.0 + change * frame / 100.0)
   early = trace_of(0, 100, frame => 1.0 + change * (-frame / 10.0).exp())
-  expect error_of(shared_by([silent, slow, silent, early, silent])) < 1e-4
+  expect error_of(trend_of([silent, slow, silent, early, silent])) < 1e-4
 }
 
 test "averaging lowers the noise, and the trend says how much is left" {
   var rng = random.new(1)
   noise = each(0.01, 0.04)
-  trend = shared_by(List.filled_by(9, _ => noisy(edit rng, noise)))
+  trend = trend_of(List.filled_by(9, _ => noisy(edit rng, noise)))
   expect error_of(trend).is_near(noise / 3.0, noise / 10.0)
   expect trend[50].noise.is_near(noise / 3.0, noise / 10.0)
 }
@@ -46,5 +51,5 @@ test "averaging lowers the noise, and the trend says how much is left" {
 test "dim regions don't drown a bright one" {
   var rng = random.new(1)
   traces = [noisy(edit rng, 0.1), noisy(edit rng, 0.01), noisy(edit rng, 0.1)]
-  expect error_of(shared_by(traces)) < 0.015
+  expect error_of(trend_of(traces)) < 0.015
 }
