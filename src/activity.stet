@@ -7,8 +7,7 @@ import ./traces { Points }
 pub data Trace { region: Region, points: Points, rest: Rest?, rises: List<Rise> }
 
 pub fn Trace.new(region: Region, take points: Points, rule: rises.Rule) -> Trace {
-  samples = points.series.samples()
-  rest = rises.rest_of(samples, rule)
-  found = if rest is some(level) { rises.find(samples, level, rule) } else { List<Rise>() }
+  rest = rises.rest_of(points.series, rule)
+  found = if rest is some(level) { rises.find(points.series, level, rule) } else { List<Rise>() }
   Trace { region, points, rest, rises: found }
 }

@@ -1,6 +1,5 @@
 // The `analyze` command, which measures every frame of a recording and saves the results.
 import cores
-import parallel
 import ./activity { Trace }
 import ./color_scale { Scale }
 import ./fading { Fading }
@@ -28,7 +27,8 @@ pub fn run(folder: Path, out: Path) -> Summary {
   fading = Fading.new(
     fish.settings,
     frame_count,
-    parallel.filled_by(marked.size, region => Points.of(blocks, marked, region).series.samples()),
+    marked.size,
+    region => Points.of(blocks, marked, region).into_series(),
   )
   scale = fish.settings.colors else automatic_scale(fish, fading, blocks)
   for edit block in blocks { block.scale(frame => F64(fading.correction(frame))) }

@@ -9,7 +9,7 @@ import ./resting
 import ./series { Sample, Series }
 import ./statistics
 import ./survey { Bins }
-import ./trend { Reading }
+import ./trend { Reading, Row }
 
 // With fewer samples, one rise could pass for a trend.
 const min_samples = 10
@@ -25,16 +25,23 @@ pub type Source = given | fitted | unknown
 
 pub type Fading { pub readonly source: Source, curve: Curve }
 
-// `traces` has each region's uncorrected samples from all of the fitted stretch.
+// `trace_of` returns a region's uncorrected samples from all of the fitted stretch. It's called
+// again for each pass over them, so they're never all in memory.
 pub fn Fading.new(
   settings: Settings,
   frame_count: Size,
-  take traces: List<List<Sample>>,
+  region_count: Size,
+  trace_of: pure fn(Size) -> Series,
 ) -> Fading {
   fading = if settings.fading is some(rates) {
     drift = (rates.reference_per_second - rates.signal_per_second) * settings.frame_seconds
     Fading { source: :given, curve: Curve { drift } }
-  } else if fit(traces, settings.fitted_stretch(frame_count), frame_count) is some(curve) {
+  } else if fit(
+    settings.fitted_stretch(frame_count),
+    frame_count,
+    region_count,
+    region => positive(trace_of(region)),
+  ) is some(curve) {
     Fading { source: :fitted, curve }
   } else {
     Fading { source: :unknown, curve: Curve {} }
@@ -57,32 +64,88 @@ fn is_too_steep(curve: Curve, frame_count: Size) -> Bool {
   curve.change_by(frame_count - 1).abs() > max_drift.ln()
 }
 
-fn fit(take traces: List<List<Sample>>, stretch: Size, frame_count: Size) -> Curve? {
-  for edit trace in traces { trace.retain(sample => sample.ratio > 0.0) }
-  traces.retain(trace => trace.size >= min_samples)
+fn positive(take trace: Series) -> Series {
+  if count_positive(trace.ratios) == trace.size() {
+    trace
+  } else {
+    trace.filter(sample => sample.ratio > 0.0)
+  }
+}
+
+simd fn count_positive(ratios: [F64]) -> Int { ratios.count(ratio => ratio > 0.0) }
+
+fn fit(
+  stretch: Size,
+  frame_count: Size,
+  region_count: Size,
+  trace_of: pure fn(Size) -> Series,
+) -> Curve? {
   bins = Bins.new(stretch)
-  condensed = parallel.map(traces, trace => bins.condense(Series.of(trace)))
-  evenly_spaced =
-    parallel.map(condensed, trace => trace.filter(sample => bins.is_evenly_spaced(sample.frame)))
-  drift = try fit_drift(evenly_spaced, frame_count)
-  readings = trend_of(condensed, bins) else panic("a drift was fitted")
+  var regions = List<Size>(), rows = List<Row>(), has_drift = false
+  for region, found in take parallel.filled_by(region_count, region => {
+    trace = trace_of(region)
+    condensed = bins.condense(trace)
+    (trace.size(), can_fit(evenly_spaced(condensed, bins), frame_count), row_of(condensed, bins))
+  }) {
+    (size, is_spread, row) = take found
+    if size >= min_samples { regions.push(region) }
+    if take row is some(placed) { rows.push(placed) }
+    has_drift = has_drift or is_spread
+  }
+
+  if not has_drift { return none }
+  readings = trend.shared_by(rows, bins.middles)
 
   // Without repeated responses, a fit to the resting frames could mistake a long rise for them.
-  if fit_to_rest(traces, readings, bins) is some(curve)
-      and resting.shows_repeated_responses(traces, stretch, curve) {
+  if fit_to_rest(readings, bins, regions.size, at => trace_of(regions[at])) is some(curve)
+      and resting.shows_repeated_responses(
+        stretch,
+        curve,
+        regions.size,
+        at => trace_of(regions[at]),
+      ) {
     return curve
   }
 
-  quick_fading.fit(readings, stretch, :occasional) else Curve { drift }
+  quick_fading.fit(readings, stretch, :occasional) else Curve {
+    drift: try fit_drift(
+      frame_count,
+      regions.size,
+      at => evenly_spaced(bins.condense(trace_of(regions[at])), bins),
+    ),
+  }
+}
+
+fn evenly_spaced(condensed: [Sample], bins: Bins) -> List<Sample> {
+  condensed.filter(sample => bins.is_evenly_spaced(sample.frame))
+}
+
+fn row_of(condensed: [Sample], bins: Bins) -> Row? {
+  if condensed.size >= min_samples { Row.new(condensed, bins.middles) } else { none }
 }
 
 // It takes the fading to tell which frames are at rest, and those frames to fit the fading. So each
 // is found from the other in turn, starting from the trend of all frames.
-fn fit_to_rest(traces: [List<Sample>], first_trend: [Reading], bins: Bins) -> Curve? {
+fn fit_to_rest(
+  first_trend: [Reading],
+  bins: Bins,
+  count: Size,
+  trace_of: pure fn(Size) -> Series,
+) -> Curve? {
   var curve = try fit_between_responses(first_trend, bins)
   for _ in 0..max_refits {
     guess = curve
-    var readings = try trend_of(resting.without_activity(traces, bins, guess), bins)
+    rest = resting.Finder.new(bins.stretch, guess, count, trace_of)
+    var rows = List<Row>()
+    for row in take parallel.filled_by(
+      count,
+      at => row_of(bins.condense(rest.without_activity(at, trace_of(at))), bins),
+    ) {
+      if take row is some(placed) { rows.push(placed) }
+    }
+
+    if rows.is_empty() { return none }
+    var readings = trend.shared_by(rows, bins.middles)
     for edit reading in readings { reading.level += guess.change_by(reading.frame) }
     curve = try fit_between_responses(readings, bins)
     moves = readings.map(reading => curve.change_by(reading.frame) - guess.change_by(reading.frame))
@@ -98,21 +161,10 @@ fn fit_between_responses(readings: [Reading], bins: Bins) -> Curve? {
   if is_too_steep(curve, bins.stretch) { none } else { curve }
 }
 
-fn trend_of(take condensed: List<List<Sample>>, bins: Bins) -> List<Reading>? {
-  condensed.retain(trace => trace.size >= min_samples)
-  if condensed.is_empty() {
-    none
-  } else {
-    trend.shared_by(
-      parallel.map(condensed, trace => trend.Row.new(trace, bins.middles)),
-      bins.middles,
-    )
-  }
-}
-
 // All regions share one drift, so that a slow change in a few of them isn't taken for fading.
-fn fit_drift(traces: [List<Sample>], frame_count: Size) -> F64? {
-  slopes = parallel.map(traces, trace => {
+fn fit_drift(frame_count: Size, count: Size, condensed: pure fn(Size) -> List<Sample>) -> F64? {
+  slopes = parallel.filled_by(count, at => {
+    trace = condensed(at)
     if can_fit(trace, frame_count) { median_slope(trace.map(Reading.of)) } else { none }
   })
 

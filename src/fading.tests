@@ -4,6 +4,10 @@ import ./rises
 
 fn settings(more: Str = "") -> Settings { experiment.parse(fixtures.settings_with(more)) }
 
+fn fading_of(given: Settings, frames: Size, traces: [List<Sample>]) -> Fading {
+  Fading.new(given, frames, traces.size, region => Series.of(traces[region]))
+}
+
 fn trace_of(frames: Size, ratio_at: fn(F64) -> F64) -> List<Sample> {
   List.filled_by(frames, frame => Sample { frame, ratio: ratio_at(F64(frame)), uncertainty: 0.01 })
 }
@@ -14,7 +18,7 @@ fn drifting(frames: Size, drift: F64) -> List<Sample> {
 
 test "given rates are used in place of a fit" {
   given = settings(`"fading": {"signal_per_second": 0.03, "reference_per_second": 0.01},`)
-  fading = Fading.new(given, 101, [drifting(101, 0.05)])
+  fading = fading_of(given, 101, [drifting(101, 0.05)])
   expect fading.source is :given and fading.correction(0) == 1.0
   expect fading.correction(100).is_near(2.71828, 1e-5)  // That's after 50 seconds.
 }
@@ -28,13 +32,13 @@ test "a fit finds the drift under noise and activity" {
     activity * (drift * frame).exp() * (1.0 + 0.01 * rng.normal())
   })
 
-  fading = Fading.new(settings(), 100, [trace])
+  fading = fading_of(settings(), 100, [trace])
   expect fading.source is :fitted and fading.curve.drift.is_near(drift, 3e-4)
 }
 
 test "one region's slow climb isn't taken for fading" {
   traces = [drifting(50, 0.02), drifting(50, -0.001), drifting(50, -0.001)]
-  expect Fading.new(settings(), 50, traces).curve.drift.is_near(-0.001, 1e-9)
+  expect fading_of(settings(), 50, traces).curve.drift.is_near(-0.001, 1e-9)
 }
 
 test "noise alone leaves the fit an even drift" {
@@ -44,14 +48,14 @@ test "noise alone leaves the fit an even drift" {
     trace_of(frames, frame => (0.002 * frame).exp() + 0.01 * rng.normal())
   })
 
-  drift = fit_drift(traces, frames) else panic("there's enough to fit")
-  expect Fading.new(settings(), frames, traces).curve == Curve { drift }
+  drift = fit_drift(frames, traces.size, at => traces[at]) else panic("there's enough to fit")
+  expect fading_of(settings(), frames, traces).curve == Curve { drift }
 }
 
 test "activity in most regions that dies away from the first frame is taken as fading" {
   height = each(0.2, 2.0)
   dying = trace_of(100, frame => 1.0 + height * (-frame / 6.0).exp())
-  fading = Fading.new(settings(), 100, [dying, drifting(100, 0.0), dying])
+  fading = fading_of(settings(), 100, [dying, drifting(100, 0.0), dying])
   expect fading.correction(0) == 1.0
   expect F64(fading.correction(99)).is_near(1.0 + height, 0.01)
 }
@@ -64,13 +68,13 @@ fn quick_part(frame: F64, time_constant: F64) -> F64 {
 test "a quick part that's gone in a few frames isn't taken for the start of a rise" {
   trace =
     trace_of(50, frame => quick_part(frame, 1.0) * if 3.0 <= frame <= 7.0 { 1.5 } else { 1.0 })
-  expect Fading.new(settings(), 50, [trace]).correction(49).is_near(1.5, 0.005)
+  expect fading_of(settings(), 50, [trace]).correction(49).is_near(1.5, 0.005)
 }
 
 test "a quick part is found under a wobble that's far above the noise" {
   period = each(2.0, 3.0, 5.0)
   trace = trace_of(100, frame => quick_part(frame, 10.0) * (1.0 + 0.005 * (frame / period).sin()))
-  expect Fading.new(settings(), 100, [trace]).correction(99).is_near(1.5, 0.015)
+  expect fading_of(settings(), 100, [trace]).correction(99).is_near(1.5, 0.015)
 }
 
 test "a rise's decay isn't fading, if there's even one frame of rest before it" {
@@ -79,20 +83,20 @@ test "a rise's decay isn't fading, if there's even one frame of rest before it" 
     if frame < onset { 1.0 } else { 1.0 + 0.4 * ((onset - frame) / 4.0).exp() }
   })
 
-  expect Fading.new(settings(), 100, [trace]).correction(99).is_near(1.0, 0.01)
+  expect fading_of(settings(), 100, [trace]).correction(99).is_near(1.0, 0.01)
 }
 
 test "a reference that loses more than a third quickly is followed too" {
   trace = trace_of(100, frame => 2.0 / (1.0 + (-frame / 6.0).exp()))
-  expect Fading.new(settings(), 100, [trace]).correction(99).is_near(0.5, 0.005)
+  expect fading_of(settings(), 100, [trace]).correction(99).is_near(0.5, 0.005)
 }
 
 test "a lasting step isn't a quick part" {
   var rng = random.new(each(0..3))
   onset = each(20.0, 35.0, 70.0)
   trace = trace_of(100, frame => 0.01 * rng.normal() + if frame < onset { 1.0 } else { 1.3 })
-  drift = fit_drift([trace], 100) else panic("there's enough to fit")
-  expect Fading.new(settings(), 100, [trace]).curve == Curve { drift }
+  drift = fit_drift(100, 1, _ => trace) else panic("there's enough to fit")
+  expect fading_of(settings(), 100, [trace]).curve == Curve { drift }
 }
 
 // Every period ends with a response of this many frames.
@@ -101,7 +105,7 @@ fn pulses(frame: F64, period: F64, length: F64, height: F64) -> F64 {
 }
 
 fn expect_fit_within_one_percent(traces: List<List<Sample>>, frames: Size, truth: fn(F64) -> F64) {
-  fading = Fading.new(settings(), frames, traces)
+  fading = fading_of(settings(), frames, traces)
   for frame in 0..frames {
     expect (F64(fading.correction(frame)) * truth(F64(frame))).is_near(1.0, 0.01)
   }
@@ -176,15 +180,15 @@ test "one noisy frame of rest is enough before a first response's decay" {
     }).map(sample => Sample { ..sample, uncertainty: 0.02 }),
   )
 
-  fading = Fading.new(settings(), 1500, traces)
+  fading = fading_of(settings(), 1500, traces)
   for trace in traces {
     corrected = trace.map(sample => Sample {
       ..sample,
       ratio: sample.ratio * F64(fading.correction(sample.frame)),
     })
 
-    rest = rises.rest_of(corrected, rises.Rule {}) else panic("it was measured")
-    expect rises.find(corrected, rest, rises.Rule {})[0].first.frame == 1
+    rest = rises.rest_of(Series.of(corrected), rises.Rule {}) else panic("it was measured")
+    expect rises.find(Series.of(corrected), rest, rises.Rule {})[0].first.frame == 1
   }
 }
 
@@ -198,20 +202,20 @@ test "wild traces with gaps get a correction that's 1 at first and finite, or a 
     trace_of(frames, _ => (spread * rng.normal()).exp() - 0.1).filter(_ => rng.chance(0.8))
   })
 
-  fading = Fading.new(settings(), frames, traces) catch Problem(_) { return }
+  fading = fading_of(settings(), frames, traces) catch Problem(_) { return }
   expect fading.correction(0) == 1.0
   for frame in 0..frames { expect 1e-8 < fading.correction(frame) < 1e8 }
 }
 
 test "nothing is fitted to too little" {
   unknown = Fading { source: :unknown, curve: Curve {} }
-  expect Fading.new(settings(), 9, [drifting(9, 0.01)]) == unknown
-  expect Fading.new(settings(), 1000, [drifting(50, 0.001)]) == unknown
-  expect Fading.new(settings(), 50, [trace_of(50, _ => -0.1), []]) == unknown
+  expect fading_of(settings(), 9, [drifting(9, 0.01)]) == unknown
+  expect fading_of(settings(), 1000, [drifting(50, 0.001)]) == unknown
+  expect fading_of(settings(), 50, [trace_of(50, _ => -0.1), []]) == unknown
 }
 
 test "an impossible fading is refused" {
   given = settings(`"fading": {"signal_per_second": 5, "reference_per_second": 0},`)
-  expect Fading.new(given, 100, []) fails Problem { .. }
-  expect Fading.new(settings(), 100, [drifting(100, 0.2)]) fails Problem { .. }
+  expect fading_of(given, 100, []) fails Problem { .. }
+  expect fading_of(settings(), 100, [drifting(100, 0.2)]) fails Problem { .. }
 }

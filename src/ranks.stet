@@ -42,11 +42,13 @@ pub simd fn among_few(padded: [F64], size: Size, rank: Size) -> u64 {
   panic("each pivot is either the answer or ruled out")
 }
 
-// The two middle values, which are the same one if there's an odd number.
-pub fn middle_two(values: [F64]) -> (F64, F64) {
-  require values.size > 0
+// The two middle values, which are the same one if there's an odd number. That's after leaving out
+// the `least` lowest ones, and the `most` highest.
+pub fn middle_two(values: [F64], least: Size = 0, most: Size = 0) -> (F64, F64) {
+  require least + most < values.size
 
-  (lower, upper) = ((values.size - 1) / 2, values.size / 2)
+  count = values.size - least - most
+  (lower, upper) = (least + (count - 1) / 2, least + count / 2)
   if values.size <= max_few { return at_ranks(values, lower, upper) }
   (low, high) = cuts_around(values, lower, upper)
   at_ranks(between(values, low, high), lower - low.below, upper - low.below)

@@ -1,12 +1,12 @@
 // Tells the frames in which each region rests, supposing that some curve is the true fading.
 //
 // A trace here is a region's uncorrected samples from the fitted stretch, in order. It isn't empty,
-// and its ratios are positive.
+// and its ratios are positive. Each pass over the traces asks for them again, and keeps only a
+// summary of each.
 import parallel
 import ./fading_curve { Curve }
-import ./series { Sample, Series }
+import ./series { Series }
 import ./statistics
-import ./survey { Bins }
 
 // Most regions have to rest for over half of each of this many equal parts of the fitted stretch.
 const part_count = 20
@@ -30,69 +30,134 @@ const leeway = 1.5
 const min_responding_share = 0.25
 const min_responses = 3
 
+// The regions' votes are counted in this many groups, which the cores share.
+const vote_groups = 32
+
+// A region's resting ratio, and its scatter as a fraction of that.
+data Level { rest: F64, scatter: F64 }
+
 // One region's samples, corrected by the curve and divided by its rest. `edges` has the positions
 // at which they're divided into the parts of the stretch.
-data Corrected { samples: List<Sample>, edges: List<Size>, scatter: F64 }
+data Corrected { trace: Series, edges: List<Size>, level: Level }
 
-fn height_of(sample: Sample) -> F64 { sample.ratio - 1.0 }
+inline fn height_of(ratio: F64) -> F64 { ratio - 1.0 }
 
-fn correct(traces: [List<Sample>], stretch: Size, curve: Curve) -> List<Corrected> {
-  corrections = List.filled_by(stretch, frame => (-curve.change_by(frame)).exp())
-  parallel.map(traces, trace => Corrected.new(trace, corrections))
+fn corrections_for(curve: Curve, stretch: Size) -> List<F64> {
+  List.filled_by(stretch, frame => (-curve.change_by(frame)).exp())
 }
 
-fn Corrected.new(trace: [Sample], corrections: [F64]) -> Corrected {
-  ratios = trace.map(sample => sample.ratio * corrections[sample.frame])
+simd fn Level.of(uncorrected: [F64], factors: [F64]) -> Level {
+  require factors.size == uncorrected.size
+
+  ratios = List.filled_by(factors.size, at => uncorrected[at] * factors[at])
   middle = statistics.median(ratios) else panic("a trace has samples")
   scatter = statistics.scatter(ratios, middle) else panic("a trace has samples")
 
   // If a region is active for nearly half the time, its median is at the edge of its noise.
-  rest = statistics.median(ratios.filter(ratio => (ratio - middle).abs() <= 2.0 * scatter))
-    else panic("half of them are that near")
-
-  samples = trace.map(sample => {
-    factor = corrections[sample.frame] / rest
-    Sample { ..sample, ratio: sample.ratio * factor, uncertainty: sample.uncertainty * factor }
-  })
-
-  edges: List<Size> = List.filled_by(part_count + 1, part => {
-    samples.partition_point(sample => sample.frame * part_count < part * corrections.size)
-  })
-
-  Corrected { samples, edges, scatter: max(scatter / rest, min_noise) }
+  rest =
+    statistics.median_near(ratios, middle, 2.0 * scatter) else panic("half of them are that near")
+  Level { rest, scatter: max(scatter / rest, min_noise) }
 }
 
-fn Corrected.samples_in(self, part: Size) -> [Sample] { @samples[@edges[part]..@edges[part + 1]] }
+// `known` saves finding the level again.
+simd fn Corrected.new(take trace: Series, corrections: [F64], known: Level? = none) -> Corrected {
+  Series { frames, ratios, uncertainties } = take trace
+  factors = if frames.size == corrections.size {
+    copy corrections
+  } else {
+    frames.map(frame => corrections[frame])
+  }
 
-// Activity inflates the scatter, and a trace can be far smoother than its uncertainty says.
-fn Corrected.noise_of(self, sample: Sample) -> F64 { min(sample.uncertainty, @scatter) }
-
-// Condenses each trace without its activity, corrected by `guess` and on a scale of its own. The
-// worse the guess is in some part of the stretch, the more is kept there, so that a fit can improve
-// on it.
-pub fn without_activity(traces: [List<Sample>], bins: Bins, guess: Curve) -> List<List<Sample>> {
-  regions = correct(traces, bins.stretch, guess)
-  is_quiet = quiet_parts(regions, bins.stretch)
-  bands = parallel.filled_by(part_count, part => {
-    if is_quiet[part] { some(Band { middle: 0.0, reach: 0.0 }) } else { band_in(regions, part) }
+  level = known else Level.of(ratios, factors)
+  scales = factors.map(factor => factor / level.rest)
+  edges: List<Size> = List.filled_by(part_count + 1, part => {
+    frames.partition_point(frame => frame * part_count < part * corrections.size)
   })
 
-  parallel.map(regions, region => bins.condense(Series.of(region.within(bands))))
+  Corrected {
+    trace: Series {
+      frames,
+      ratios: times(ratios, scales),
+      uncertainties: times(uncertainties, scales),
+    },
+    edges,
+    level,
+  }
+}
+
+inline fn times(take values: List<F64>, factors: [F64]) -> List<F64> {
+  require factors.size == values.size
+
+  for at, edit value in values { value *= factors[at] }
+  values
+}
+
+fn Corrected.ratios_in(self, part: Size) -> [F64] { @trace.ratios[@edges[part]..@edges[part + 1]] }
+
+// Activity inflates the scatter, and a trace can be far smoother than its uncertainty says.
+inline fn Corrected.noise_at(self, at: Size) -> F64 {
+  if @trace.uncertainties[at] < @level.scatter { @trace.uncertainties[at] } else { @level.scatter }
+}
+
+// Tells rest from activity. The worse the guess at the fading is in some part of the stretch, the
+// more is taken for rest there, so that a fit can improve on it.
+pub type Finder { corrections: List<F64>, levels: List<Level>, bands: List<Band?> }
+
+pub fn Finder.new(
+  stretch: Size,
+  guess: Curve,
+  count: Size,
+  trace_of: pure fn(Size) -> Series,
+) -> Finder {
+  corrections = corrections_for(guess, stretch)
+  poll = parallel.fold(
+    count,
+    vote_groups,
+    Poll { by_frame: List.filled(stretch, 0) },
+    (edit so_far, at) => so_far.add(Corrected.new(trace_of(at), corrections)),
+    (edit so_far, take later) => so_far.append(later),
+  )
+
+  bands = bands_of(
+    poll.quiet_parts(),
+    count,
+    at => Corrected.new(trace_of(at), corrections, poll.levels[at]),
+  )
+  Finder { corrections, levels: poll.levels, bands }
+}
+
+// The resting samples of trace number `at`, corrected by the guess and on a scale of their own.
+pub fn Finder.without_activity(self, at: Size, take trace: Series) -> Series {
+  Corrected.new(trace, @corrections, @levels[at]).within(@bands)
+}
+
+// The regions' levels, and how many more of them are at rest than not in each frame.
+data Poll { levels: List<Level> = [], by_frame: List<Int> }
+
+simd fn Poll.add(edit self, region: Corrected) {
+  @levels.push(region.level)
+  votes = List.filled_by(region.trace.size(), at => {
+    if height_of(region.trace.ratios[at]).abs() <= resting_sigmas * region.noise_at(at) {
+      1
+    } else {
+      -1
+    }
+  })
+
+  for at, frame in region.trace.frames { @by_frame[frame] += votes[at] }
+}
+
+fn Poll.append(edit self, take later: Poll) {
+  @levels += later.levels
+  for frame, votes in later.by_frame { @by_frame[frame] += votes }
 }
 
 // Whether most regions are at rest in most frames of each part. If they take turns, that can be so
 // though each of them is active for most of it.
-fn quiet_parts(regions: [Corrected], stretch: Size) -> List<Bool> {
-  var by_frame = List.filled(stretch, 0), by_part = List.filled(part_count, 0)
-  for region in regions {
-    for sample in region.samples {
-      is_resting = height_of(sample).abs() <= resting_sigmas * region.noise_of(sample)
-      by_frame[sample.frame] += if is_resting { 1 } else { -1 }
-    }
-  }
-
-  for frame, votes in by_frame {
-    by_part[frame * part_count / stretch] += if votes > 0 { 1 } else { -1 }
+fn Poll.quiet_parts(self) -> List<Bool> {
+  var by_part = List.filled(part_count, 0)
+  for frame, votes in @by_frame {
+    by_part[frame * part_count / @by_frame.size] += if votes > 0 { 1 } else { -1 }
   }
 
   by_part.map(votes => votes > 0)
@@ -101,96 +166,137 @@ fn quiet_parts(regions: [Corrected], stretch: Size) -> List<Bool> {
 // The heights at which most regions spend most of one part of the stretch.
 data Band { middle: F64, reach: F64 }
 
-// Returns none if no region was measured in that part.
-fn band_in(regions: [Corrected], part: Size) -> Band? {
-  middle = try usual(regions, part, height_of)
-  distance = try usual(regions, part, sample => (height_of(sample) - middle).abs())
-  Band { middle, reach: leeway * distance }
+// A part that isn't quiet has no band if no region was measured in it.
+fn bands_of(is_quiet: [Bool], count: Size, region_at: pure fn(Size) -> Corrected) -> List<Band?> {
+  middles =
+    usual(is_quiet.map(quiet => if quiet { none } else { some(0.0) }), count, region_at, gap => gap)
+  distances = usual(middles, count, region_at, gap => gap.abs())
+  List.filled_by(part_count, part => {
+    if is_quiet[part] { return some(Band { middle: 0.0, reach: 0.0 }) }
+    some(Band { middle: try middles[part], reach: leeway * (try distances[part]) })
+  })
 }
 
-// Each region's own median comes first, so the regions needn't rest at the same times.
-fn usual(regions: [Corrected], part: Size, measure: fn(Sample) -> F64) -> F64? {
-  statistics.median(
-    regions.filter_map(region => statistics.median(region.samples_in(part).map(measure)))
+// For each part that has a center, the usual `measure` of a height above that. Each region's own
+// median comes first, so the regions needn't rest at the same times.
+fn usual(
+  centers: [F64?],
+  count: Size,
+  region_at: pure fn(Size) -> Corrected,
+  measure: pure fn(F64) -> F64,
+) -> List<F64?> {
+  if centers.all(center => center is none) { return centers }
+  by_region = parallel.filled_by(count, at => {
+    region = region_at(at)
+    List.filled_by(part_count, part => {
+      center = try centers[part]
+      statistics.median(region.ratios_in(part).map(ratio => measure(height_of(ratio) - center)))
+    })
+  })
+
+  parallel.filled_by(
+    part_count,
+    part => statistics.median(by_region.filter_map(medians => medians[part])),
   )
 }
 
-fn Corrected.within(self, bands: [Band?]) -> List<Sample> {
-  var kept = List<Sample>()
-  kept.reserve(@samples.size)
+// The samples that are kept move up over the others.
+simd fn Corrected.within(take self, bands: [Band?]) -> Series {
+  var kept: Size = 0
   for part in 0..part_count {
     band = bands[part] else continue
-    samples = @samples_in(part)
-    inside = samples.filter(sample => {
-      (height_of(sample) - band.middle).abs() <= max(band.reach, resting_sigmas * @noise_of(sample))
+    start = @edges[part]
+    var is_kept = List.filled_by(@edges[part + 1] - start, at => {
+      distance = (height_of(@trace.ratios[start + at]) - band.middle).abs()
+      Int((distance <= band.reach) | (distance <= resting_sigmas * @noise_at(start + at)))
     })
 
     // A region that only passes through the band isn't resting.
-    if inside.is_empty() or 2 * inside.size < samples.size { continue }
+    first = is_kept.find(1) else continue
+    if 2 * is_kept.count(flag => flag == 1) < is_kept.size { continue }
 
     // What comes before the first rest may be a quick part that the guess has missed.
-    if part == 0 {
-      kept.append(samples.filter(sample => sample.frame < inside[0].frame))
-    }
-
-    kept.append(inside)
+    if part == 0 { is_kept[..first].fill(1) }
+    kept = @trace.move_up(kept, start, is_kept)
   }
 
-  kept
+  @trace.first_samples(kept)
+}
+
+// What one region shows of repeated responses, and how many samples it has in each part.
+data Signs {
+  responds: Bool,
+  dips_alone: Bool,
+  resting: [Int; part_count],
+  measured: [Int; part_count],
 }
 
 // Whether correcting by `curve` shows repeated responses, with enough rest between them.
-pub fn shows_repeated_responses(traces: [List<Sample>], stretch: Size, curve: Curve) -> Bool {
-  regions = correct(traces, stretch, curve)
-  share_of(regions, region => region.response_count() >= min_responses) >= min_responding_share
-    and not parallel.filled_by(part_count, part => has_enough_rest(regions, part)).has(false)
-    and share_of(regions, region => region.has_lone_early_dip()) <= 0.5
+pub fn shows_repeated_responses(
+  stretch: Size,
+  curve: Curve,
+  count: Size,
+  trace_of: pure fn(Size) -> Series,
+) -> Bool {
+  corrections = corrections_for(curve, stretch)
+  all = parallel.filled_by(count, at => Corrected.new(trace_of(at), corrections).signs())
+
+  // If half of the regions rest for half of a part, that's a quarter of its samples.
+  for part in 0..part_count {
+    if 4 * all.sum(signs => signs.resting[part]) < all.sum(signs => signs.measured[part]) {
+      return false
+    }
+  }
+
+  F64(all.count(signs => signs.responds)) / F64(count) >= min_responding_share
+    and F64(all.count(signs => signs.dips_alone)) / F64(count) <= 0.5
 }
 
-// If half of the regions rest for half of a part, that's a quarter of its samples.
-fn has_enough_rest(regions: [Corrected], part: Size) -> Bool {
-  resting = regions.sum(region => {
-    limit = max(tolerance, resting_sigmas * region.scatter)
-    region.samples_in(part).count(sample => height_of(sample).abs() <= limit)
-  })
+simd fn Corrected.signs(self) -> Signs {
+  limit = max(tolerance, resting_sigmas * @level.scatter)
+  var resting = [0; part_count], measured = [0; part_count]
+  for part in 0..part_count {
+    resting[part] = @ratios_in(part).count(ratio => height_of(ratio).abs() <= limit)
+    measured[part] = @ratios_in(part).size
+  }
 
-  4 * resting >= regions.sum(region => region.samples_in(part).size)
-}
-
-fn share_of(regions: [Corrected], test: pure fn(Corrected) -> Bool) -> F64 {
-  F64(parallel.map(regions, test).count(passes => passes)) / F64(regions.size)
+  Signs { responds: @responds_repeatedly(), dips_alone: @has_lone_early_dip(), resting, measured }
 }
 
 // A response that saturates may leave only a gap.
-fn Corrected.response_count(self) -> Int {
+fn Corrected.responds_repeatedly(self) -> Bool {
+  frames = @trace.frames
   var gaps = 0
-  for at in 1..@samples.size {
-    if @samples[at].frame > @samples[at - 1].frame + 1 { gaps += 1 }
+  if frames[frames.size - 1] - frames[0] >= frames.size {
+    for at in 1..frames.size { gaps += Int(frames[at] > frames[at - 1] + 1) }
   }
 
-  gaps + @spell_count(height => height.abs())
+  @has_spells(min_responses - gaps, height => height.abs())
 }
 
 // A spell lasts until its `depth` is well within the noise, so that noise can't split a slow one.
-fn Corrected.spell_count(self, depth: fn(F64) -> F64) -> Int {
+fn Corrected.has_spells(self, wanted: Int, depth: fn(F64) -> F64) -> Bool {
   var count = 0, is_in_spell = false
-  for sample in @samples {
-    sigmas = depth(height_of(sample)) / @noise_of(sample)
+  for at, ratio in @trace.ratios {
+    if count >= wanted { break }
+    sigmas = depth(height_of(ratio)) / @noise_at(at)
     if sigmas > response_sigmas and not is_in_spell { count += 1 }
     is_in_spell = sigmas > if is_in_spell { 1.0 } else { response_sigmas }
   }
 
-  count
+  count >= wanted
 }
 
 // A quick part can mimic an early rise's decay, by making a dip of the rest before it. A stimulus
 // that really lowers the ratio does so repeatedly.
 fn Corrected.has_lone_early_dip(self) -> Bool {
-  dips_early = @samples[..@edges[part_count / 10]].any(sample => {
+  for at in 0..@edges[part_count / 10] {
     // That rest may be just the first frame, so it needs less to count.
-    sigmas = if sample.frame == 0 { resting_sigmas } else { response_sigmas }
-    height_of(sample) < -max(tolerance, sigmas * @noise_of(sample))
-  })
+    sigmas = if @trace.frames[at] == 0 { resting_sigmas } else { response_sigmas }
+    if height_of(@trace.ratios[at]) < -max(tolerance, sigmas * @noise_at(at)) {
+      return not @has_spells(min_responses, height => -height)
+    }
+  }
 
-  dips_early and @spell_count(height => -height) < min_responses
+  false
 }

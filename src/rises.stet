@@ -3,7 +3,7 @@
 // It sees only the frames in which the region was measured. So a cell that saturates at its peak
 // has one rise and not two, and a frame with no measurement is never evidence of one.
 import json { Json }
-import ./series { Sample }
+import ./series { Sample, Series }
 import ./statistics
 
 pub data Rest { ratio: F64, scatter: F64 }
@@ -21,9 +21,9 @@ pub data Rule is Json {
 }
 
 // Returns none if the region was never measured at rest.
-pub fn rest_of(trace: [Sample], rule: Rule) -> Rest? {
-  resting = trace.filter(sample => rule.rest_frames is not some(end) or sample.frame < end)
-  ratios = resting.map(sample => sample.ratio)
+pub fn rest_of(trace: Series, rule: Rule) -> Rest? {
+  resting = trace.frames.partition_point(frame => rule.rest_frames is not some(end) or frame < end)
+  ratios = trace.ratios[..resting]
   ratio = try statistics.median(ratios)
   Rest { ratio, scatter: try statistics.scatter(ratios, ratio) }
 }
@@ -32,20 +32,32 @@ pub fn rest_of(trace: [Sample], rule: Rule) -> Rest? {
 // height. The band between keeps a noisy decay from counting as several rises.
 type Level = resting | raised | high
 
-fn level_of(sample: Sample, rest: Rest, rule: Rule) -> Level {
+inline fn larger(a: F64, b: F64) -> F64 {
+  if a > b { a } else { b }
+}
+
+inline fn level_of(sample: Sample, rest: Rest, rule: Rule) -> Level {
   // A point from a few dim pixels has to rise further to be believed.
-  noise = max(rest.scatter, sample.uncertainty)
-  margin = max(rule.sigmas * noise, rule.fraction * rest.ratio.abs())
+  noise = larger(rest.scatter, sample.uncertainty)
+  margin = larger(rule.sigmas * noise, rule.fraction * rest.ratio.abs())
   height = sample.ratio - rest.ratio
   if height > margin { :high } else if height > margin / 2.0 { :raised } else { :resting }
 }
 
-pub fn find(trace: [Sample], rest: Rest, rule: Rule) -> List<Rise> {
-  levels = trace.map(sample => level_of(sample, rest, rule))
-  find_spans(levels, rule.frames).map(span => {
-    samples = trace[span.start..span.end]
-    peak = samples.max_by(sample => sample.ratio) else panic("a span is never empty")
-    Rise { first: samples[0], peak, last: samples[samples.size - 1], measured_frames: samples.size }
+simd fn levels_of(trace: Series, rest: Rest, rule: Rule) -> List<Level> {
+  List.filled_by(trace.size(), at => level_of(trace.at(at), rest, rule))
+}
+
+pub fn find(trace: Series, rest: Rest, rule: Rule) -> List<Rise> {
+  find_spans(levels_of(trace, rest, rule), rule.frames).map(span => {
+    peak = trace.ratios[span.start..span.end].find_max_by(ratio => ratio)
+      else panic("a span is never empty")
+    Rise {
+      first: trace.at(span.start),
+      peak: trace.at(span.start + peak),
+      last: trace.at(span.end - 1),
+      measured_frames: span.end - span.start,
+    }
   })
 }
 

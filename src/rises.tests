@@ -3,7 +3,7 @@ import random
 const calm = Rest { ratio: 10.0, scatter: 1.0 }
 
 // Reads a digit as a frame that's so far above `calm`, and anything else as an unmeasured one.
-fn trace_of(heights: Str) -> List<Sample> {
+fn trace_of(heights: Str) -> Series {
   var trace = List<Sample>()
   for frame, digit in heights.bytes {
     if digit.to_digit(10) is some(height) {
@@ -11,7 +11,7 @@ fn trace_of(heights: Str) -> List<Sample> {
     }
   }
 
-  trace
+  Series.of(trace)
 }
 
 // The first, peak and last frame of each rise.
@@ -33,12 +33,12 @@ test rises_in {
 }
 
 test "an uncertain point has to rise further" {
-  trace = trace_of("0999990").map(sample => Sample { ..sample, uncertainty: 3.0 })
+  trace = Series { ..trace_of("0999990"), uncertainties: List.filled(7, 3.0) }
   expect find(trace, calm, Rule {}).is_empty()
 }
 
 test "a tiny change isn't a rise, however precisely it's measured" {
-  trace = List.filled_by(9, frame => Sample { frame, ratio: 10.4, uncertainty: 0.001 })
+  trace = Series.of(List.filled_by(9, frame => Sample { frame, ratio: 10.4, uncertainty: 0.001 }))
   rest = Rest { ratio: 10.0, scatter: 0.001 }
   expect find(trace, rest, Rule {}).is_empty()
   expect find(trace, rest, Rule { fraction: 0.03 }).size == 1
@@ -48,16 +48,16 @@ test "rest comes from the whole trace, or from its quiet start" {
   expect rest_of(trace_of("0129901"), Rule {}) == Rest { ratio: 11.0, scatter: 1.4826 }
   expect rest_of(trace_of("0.2999999"), Rule { rest_frames: 3 })?.ratio == 11.0
   expect rest_of(trace_of("...999"), Rule { rest_frames: 3 }) is none
-  expect rest_of([], Rule {}) is none
+  expect rest_of(Series {}, Rule {}) is none
 }
 
 test "noise alone never rises" {
   var rng = random.new(each(0..5))
-  trace = List.filled_by(5000, frame => Sample {
+  trace = Series.of(List.filled_by(5000, frame => Sample {
     frame,
     ratio: 1.0 + 0.2 * rng.normal(),
     uncertainty: 0.1,
-  })
+  }))
 
   rest = rest_of(trace, Rule {}) else panic("every frame is measured")
   expect find(trace, rest, Rule {}).is_empty()

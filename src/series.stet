@@ -25,3 +25,33 @@ pub fn Series.samples(self) -> List<Sample> { List.filled_by(@size(), at => @at(
 pub fn Series.filter(self, keep: fn(Sample) -> Bool) -> Series {
   Series.of(@samples().filter(keep))
 }
+
+// Moves the samples from `start` on that have a 1 in `flags`, so that they follow the first `kept`.
+// Returns how many that makes. Every sample is stored, since a branch would be hard to predict.
+pub fn Series.move_up(edit self, kept: Size, start: Size, flags: [Int]) -> Size {
+  require kept <= start, start + flags.size <= @frames.size
+
+  var to = kept
+  for at, flag in flags {
+    @frames[to] = @frames[start + at]
+    @ratios[to] = @ratios[start + at]
+    @uncertainties[to] = @uncertainties[start + at]
+    to += flag
+  }
+
+  to
+}
+
+pub fn Series.first_samples(take self, count: Size) -> Series {
+  Series { frames, ratios, uncertainties } = take self
+  Series {
+    frames: cut(frames, count),
+    ratios: cut(ratios, count),
+    uncertainties: cut(uncertainties, count),
+  }
+}
+
+fn cut<T>(take items: List<T>, count: Size) -> List<T> {
+  items.truncate(count)
+  items
+}

@@ -13,8 +13,22 @@ pub fn quantile(values: [F64], fraction: F64) -> F64? {
 }
 
 pub fn median(values: [F64]) -> F64? {
-  if values.is_empty() { return none }
-  (lower, upper) = ranks.middle_two(values)
+  if values.is_empty() { none } else { halfway(ranks.middle_two(values)) }
+}
+
+// The median of the values that are within `reach` of `center`.
+pub simd fn median_near(values: [F64], center: F64, reach: F64) -> F64? {
+  var below = 0, above = 0
+  for value in values {
+    below += Int(value - center < -reach)
+    above += Int(value - center > reach)
+  }
+
+  if below + above == values.size { none } else { halfway(ranks.middle_two(values, below, above)) }
+}
+
+fn halfway(middle: (F64, F64)) -> F64? {
+  (lower, upper) = middle
   gap = upper - lower
   if gap.is_finite() { upper - gap * 0.5 } else { quantile([lower, upper], 0.5) }
 }

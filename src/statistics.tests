@@ -17,4 +17,7 @@ test "a median is the plain quantile, to the last bit" (seed: u32) {
   kind = rng.below(7)
   values = List.filled_by(rng.below(2 << rng.below(10)), at => any_value(edit rng, kind, at))
   expect median(values) == quantile(values, 0.5)
+  (center, reach) = (F64(rng.below(3)), F64(rng.below(5)) / 2.0)
+  expect median_near(values, center, reach)
+    == quantile(values.filter(value => (value - center).abs() <= reach), 0.5)
 }
