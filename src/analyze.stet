@@ -1,17 +1,35 @@
 // The `analyze` command, which measures every frame of a recording and saves the results.
 import cores
-import ./activity { Trace }
+import file_trees { TreeWriter }
+import queue { Queue }
 import ./color_scale { Scale }
 import ./fading { Fading }
-import ./output
-import ./pictures
+import ./output { Flusher }
+import ./pictures { Picture }
 import ./recording { Recording }
 import ./reports { Findings, Summary }
 import ./survey
+import ./tally { lanes }
+import ./workers { Job, Study }
 import ./traces { Block, Frames, Points }
 
 // About this many rows of traces.csv are made at a time.
 const rows_per_piece = 8192
+
+// Each core may be this many jobs ahead of the saving.
+const drawings_ahead = 2
+const pieces_ahead = 4
+
+// What passes to the thread that saves, and back. It takes the sums, so that it can drop them.
+type Handover { blocks: Frozen<List<Block>>, summary: Summary = Summary {} }
+
+fn Handover.take_blocks(edit self) -> Frozen<List<Block>> { replace(edit @blocks, Frozen.of([])) }
+
+fn Handover.swap_summary(edit self, take summary: Summary) -> Summary {
+  replace(edit @summary, summary)
+}
+
+locked port Saver = Handover { take_blocks, swap_summary }
 
 pub fn run(folder: Path, out: Path) -> Summary {
   fish = recording.open(folder)
@@ -33,19 +51,23 @@ pub fn run(folder: Path, out: Path) -> Summary {
   scale = fish.settings.colors else automatic_scale(fish, fading, blocks)
   for edit block in blocks { block.scale(frame => F64(fading.correction(frame))) }
 
-  var summary = Summary {}
-  output.stream_folder(out, () => {
-    blocks += pictures.draw_and_measure(fish, fitted_count, fading, scale)
+  study = Study { fish, fading, scale, times: reports.Times.new(fish.settings, frame_count) }
+  with Saver = Handover { blocks: Frozen.of(blocks) },
+      workers.Jobs = Queue.new(Size.largest()),
+      workers.Products = Queue.new(Size.largest()) {
+    cores.each(1 + min(cores.count(), cores.most_threads), thread => {
+      if thread > 0 { return workers.work(study) }
+      output.save_large_folder(out, (edit tree, edit flusher) => {
+        _ = Saver.swap_summary(
+          add_results(edit tree, edit flusher, study, Saver.take_blocks().into_owned())
+        )
+      })
 
-    // The traces are dropped before the other frames are drawn, so that they never take memory
-    // together.
-    summary = reports.summarize(send_tables(fish, blocks.take()), frame_count, fading)
-    pictures.draw(fish, fitted_count, fading, scale)
-    output.send("legend.svg", scale.legend().into_bytes())
-    output.send("summary.txt", summary.file_text().into_bytes())
-  })
+      workers.dismiss()
+    })
 
-  summary
+    Saver.swap_summary(Summary {})
+  }
 }
 
 // `known` has the uncorrected sums of some of the first frames.
@@ -70,36 +92,68 @@ fn automatic_scale(fish: Recording, fading: Fading, known: [Block]) -> Scale {
   Scale.covering(ratios)
 }
 
-fn send_tables(fish: Recording, take blocks: List<Block>) -> Findings {
-  regions = List.filled_by(fish.regions.all.size, region => Size(region))
-  times = reports.Times.new(fish.settings, fish.frame_count())
-  pieces = regions.chunks(rows_per_piece.ceil_div(fish.frame_count())).list()
-  output.send("traces.csv", reports.traces_header.bytes)
-  all = cores.fold(
-    pieces,
-    :in_order,
-    Findings {},
-    piece => {
-      var rows = reports.room_for(piece.size * fish.frame_count()), found = Findings {}
-      for region in piece {
-        trace = Trace.new(
-          fish.regions.all[region],
-          Points.of(blocks, fish.regions.all, region),
-          fish.settings.rise,
-        )
-        reports.add_trace_rows(edit rows, trace, times)
-        found.add(trace, times)
-      }
-
-      (rows, found)
-    },
-    (edit so_far, take made) => {
-      (rows, found) = take made
-      output.send("traces.csv", rows)
-      so_far.append(found)
+// `blocks` has the sums of some of the first frames.
+fn add_results(
+  edit tree: TreeWriter,
+  edit flusher: Flusher,
+  study: Study,
+  take blocks: List<Block>,
+) -> Summary {
+  (measured, frame_count) = (blocks.last()?.frames.end else 0, study.fish.frame_count())
+  unmeasured = pictures.groups(measured, frame_count, lanes)
+  workers.run(
+    unmeasured.map(frames => Job.draw_and_measure(frames)),
+    drawings_ahead,
+    (take made) => {
+      add_pictures(edit tree, edit flusher, made.pictures)
+      blocks += made.blocks
     },
   )
 
-  output.send("rises.csv", concat([reports.rises_header, all.rise_rows]))
-  all
+  // The sums are dropped before the other frames are drawn, so that they never take memory
+  // together.
+  findings = add_traces(edit tree, edit flusher, study.fish, Frozen.of(blocks))
+  undrawn = pictures.groups(0, measured, pictures.frames_together)
+  workers.run(undrawn.map(frames => Job.draw(frames)), drawings_ahead, (take made) => {
+    add_pictures(edit tree, edit flusher, made.pictures)
+  })
+
+  summary = reports.summarize(findings, frame_count, study.fading)
+  tree.add_file("rises.csv", add => {
+    add(reports.rises_header)
+    add(findings.rise_rows)
+  })
+
+  tree.add_file("legend.svg", add => add(study.scale.legend()))
+  tree.add_file("summary.txt", add => add(summary.file_text()))
+  summary
+}
+
+fn add_pictures(edit tree: TreeWriter, edit flusher: Flusher, drawn: [Picture]) {
+  for picture in drawn {
+    tree.add_file("frames/{picture.frame.zero_pad(6)}.png", add => add(picture.png))
+    flusher.wrote(picture.png.size)
+  }
+}
+
+fn add_traces(
+  edit tree: TreeWriter,
+  edit flusher: Flusher,
+  fish: Recording,
+  take blocks: Frozen<List<Block>>,
+) -> Findings {
+  regions = List.filled_by(fish.regions.all.size, region => Size(region))
+  jobs = regions.chunks(rows_per_piece.ceil_div(fish.frame_count()))
+    .map(piece => Job.tabulate(piece, blocks))
+  var findings = Findings {}
+  tree.add_file("traces.csv", add => {
+    add(reports.traces_header)
+    workers.run(jobs, pieces_ahead, (take made) => {
+      add(made.trace_rows)
+      flusher.wrote(made.trace_rows.size)
+      findings.append(made.findings)
+    })
+  })
+
+  findings
 }

@@ -4,7 +4,6 @@ import error
 import io
 import system
 import ./analyze
-import ./output
 import ./problem { Problem }
 import ./sample
 
@@ -26,10 +25,7 @@ const not_saved = 3
 fn run(command: Command) {
   match command {
     :analyze(recording, out) => {
-      summary = with output.Pieces = output.new_queue() {
-        analyze.run(recording.path(), out.path())
-      }
-
+      summary = analyze.run(recording.path(), out.path())
       for warning in summary.warnings { io.print_error("twocolor: warning: {warning}") }
       Console.print(summary.lines.join("\n"))
     }

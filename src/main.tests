@@ -66,6 +66,27 @@ test "a frame shows ratios in color, saturation in white and dimness in black" w
   })
 }
 
+test "every frame gets its own picture and point, whichever worker has it" with scenarios {
+  colors = `"colors": {"low": 0, "high": 0.494140625},`  // That's a step for every two counts.
+  scene = Scene {
+    width: 1,
+    labels: [1],
+    signal: List.filled_by(70, frame => [u16(fixtures.offset + 1 + 2 * frame)]),
+    reference: List.filled(70, [u16(fixtures.offset + 1024)]),
+    more_settings: colors + `"rise": {"rest_frames": 9},`,
+  }
+
+  with_recording(scene, () => {
+    expect run_command("analyze fish out").exit_code == 0
+    points = csv.decode<TraceRow>(read_file("out/traces.csv") else panic("it was saved"), ',')
+    for frame in 0..70 {
+      file = read_file_bytes("out/frames/{frame.zero_pad(6)}.png") else panic("it was saved")
+      expect plain_png.decode(file).rows == [[u8(3 + frame)]]
+      expect points[frame].ratio.is_near(F64(1 + 2 * frame) / 1024.0, 1e-6)
+    }
+  })
+}
+
 fn colors_in(name: Str) -> List<List<u8>> {
   picture = plain_png.decode(read_file_bytes(name) else panic("it was saved"))
   picture.rows[0].map(index => copy picture.palette.chunk(index, 3))

@@ -2,24 +2,27 @@ import io
 import system { FakeDisk }
 import unix { Process }
 
-with Fs, Disk, FileInfo, FileControl = FakeDisk.new()
-with Process = unix.FakeProcess.new(), Pieces = new_queue()
+with Fs, Disk, FileInfo, FileControl = FakeDisk.new(), Process = unix.FakeProcess.new()
 
-test "files that several tasks send are all saved, and a file's pieces are joined" {
-  stream_folder("out", () => {
-    tasks.each_index(3 * max_waiting_pieces, at => send("frames/{at}", [u8(at)]))
-    for at in 0..3 { send("table", [u8(at)]) }
-  })
+fn add_files(edit tree: TreeWriter, edit flusher: Flusher) {
+  for at in 0..3 {
+    tree.add_file("{at}", add => add([u8(at)]))
+    flusher.wrote(bytes_before_flushing)
+  }
+}
 
-  for at in 0..3 * max_waiting_pieces { expect io.read("out/frames/{at}") == [u8(at)] }
-  expect io.read("out/table") == [0, 1, 2]
+test "a folder is saved whether or not its disk can be flushed early" {
+  FileControl.sync_filesystem.answer_next(each(:done, :failed(:busy), :failed(:invalid)))
+  save_large_folder("out", add_files)
+  expect FileControl.sync_filesystem.calls.size > 0
+  for at in 0..3 { expect io.read("out/{at}") == [u8(at)] }
 }
 
 type GaveUp {}
 
-test "nothing is left if the sender fails" {
-  expect stream_folder("out", () => {
-    for at in 0..each(1, 3 * max_waiting_pieces) { send("{at}", [1]) }
+test "nothing is left if the work fails after a flush" {
+  expect save_large_folder("out", (edit tree, edit flusher) => {
+    add_files(edit tree, edit flusher)
     fail GaveUp {}
   }) fails GaveUp {}
 
@@ -28,10 +31,6 @@ test "nothing is left if the sender fails" {
 
 test "nothing is left if an early flush fails" {
   FileControl.sync_filesystem.answer_next(:failed(:other))
-  expect stream_folder("out", () => {
-    send("table", List.filled(bytes_before_flushing, u8(0)))
-    for _ in 0..3 * max_waiting_pieces { send("table", [1]) }
-  }) fails error.Error { .. }
-
+  expect save_large_folder("out", add_files) fails error.Error { .. }
   expect io.list_names(".").is_empty()
 }
