@@ -1,7 +1,7 @@
 // A frame is handled a band of pixels at a time, which stays in the cache from one step to the
 // next. Pixels are counted along the rows, and a band may end in the middle of one.
 
-pub const band_pixels = 1 << 14
+pub const band_pixels = 1 << 13
 
 // A pixel's place in its band.
 pub type Position = u16 where it < band_pixels

@@ -1,9 +1,10 @@
 // Turns dark frames and flat fields into the offsets, noise and lighting that the kernel needs.
+import parallel
 import cpu/simd512
 import ./bands { Band, band_pixels }
 import ./experiment { ChannelSettings, Settings }
 import ./problem { Problem }
-import ./ratios { Channel, Optics }
+import ./ratios { Channel, Optics, RawBand, Strip }
 import ./statistics
 
 // A pixel with less of the average lighting than this would mostly be corrected by noise.
@@ -163,12 +164,13 @@ pub fn ChannelCalibration.new(
   }
 }
 
-// Each list has an item for every pixel of a frame.
+// Each list has an item for every pixel of a frame, or every whole strip.
 pub type Calibration {
   pub readonly optics: Optics,
   signal_offsets: List<F32>,
   reference_offsets: List<F32>,
   lighting: List<F32>,
+  strips: List<List<Strip>> = [],  // By band.
 }
 
 pub fn Calibration.new(
@@ -183,7 +185,7 @@ pub fn Calibration.new(
     }
   })
 
-  Calibration {
+  var made = Calibration {
     optics: Optics {
       signal: signal.channel,
       reference: reference.channel,
@@ -193,6 +195,10 @@ pub fn Calibration.new(
     reference_offsets: reference.offsets,
     lighting,
   }
+
+  made.strips =
+    parallel.map(bands.covering(made.lighting.size), band => made.of(band).strips(made.optics))
+  made
 }
 
 pub fn Calibration.of(self, band: Band) -> ratios.BandCalibration {
@@ -200,5 +206,15 @@ pub fn Calibration.of(self, band: Band) -> ratios.BandCalibration {
     signal_offsets: @signal_offsets[band.start..band.end],
     reference_offsets: @reference_offsets[band.start..band.end],
     lighting: @lighting[band.start..band.end],
+  }
+}
+
+// Sets a band's counts, which start each buffer, beside their calibration.
+pub fn Calibration.beside(self, band: Band, signal: [u8], reference: [u8]) -> RawBand {
+  RawBand {
+    signal: signal[..2 * band.size()],
+    reference: reference[..2 * band.size()],
+    calibration: @of(band),
+    strips: @strips[band.start / band_pixels],
   }
 }

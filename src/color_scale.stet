@@ -3,7 +3,7 @@ import json { Json }
 import markup
 import cpu/simd512
 import ./indexed_png { Color }
-import ./ratios { Optics, RawBand }
+import ./ratios { Optics, Pixel, RawBand, strip_pixels }
 import ./statistics
 
 // The palette starts with these, and its other entries are the ramp of ratios.
@@ -61,9 +61,6 @@ pub fn Scale.covering(region_ratios: [F64]) -> Scale {
   Scale { low: 0.0, high: 1.0 }
 }
 
-// A dark background is passed over in blocks of this many pixels.
-const block_pixels = 64
-
 // Writes each pixel's position in the palette.
 pub simd fn Scale.paint(self, raw: RawBand, optics: Optics, unfading: F32, edit pixels: [u8]) {
   require pixels.size == raw.size()
@@ -73,13 +70,16 @@ pub simd fn Scale.paint(self, raw: RawBand, optics: Optics, unfading: F32, edit 
   }
 
   simd512.enable()
-  whole = pixels.size - pixels.size % block_pixels
-  for block in 0..pixels.size / block_pixels {
-    start = block * block_pixels
-    if is_dark_block(raw, optics, start) {
-      for k in 0..block_pixels { pixels[start + k] = u8(Int(Hidden.too_dim)) }
-    } else {
-      for k in 0..block_pixels {
+  whole = pixels.size - pixels.size % strip_pixels
+  for strip in 0..raw.strips.size {
+    start = strip * strip_pixels
+    match raw.kind_of(strip, optics) {
+      :dark => for k in 0..strip_pixels { pixels[start + k] = u8(Int(Hidden.too_dim)) }
+      :sound => for k in 0..strip_pixels {
+        pixel = raw.pixel(start + k).measure(optics, unfading)
+        pixels[start + k] = @entry_for(Pixel { ..pixel, is_saturated: false, is_calibrated: true })
+      }
+      :mixed => for k in 0..strip_pixels {
         pixels[start + k] = @entry_for(raw.pixel(start + k).measure(optics, unfading))
       }
     }
@@ -90,19 +90,7 @@ pub simd fn Scale.paint(self, raw: RawBand, optics: Optics, unfading: F32, edit 
   }
 }
 
-inline fn is_dark_block(raw: RawBand, optics: Optics, start: Size) -> Bool {
-  require start + block_pixels <= raw.size()
-
-  if not raw.pixel(start).is_plainly_dark(optics) { return false }
-  var others: u32 = 0
-  for k in 0..block_pixels {
-    others |= if raw.pixel(start + k).is_plainly_dark(optics) { 0 } else { 1 }
-  }
-
-  others == 0
-}
-
-inline fn Scale.entry_for(self, pixel: ratios.Pixel) -> u8 {
+inline fn Scale.entry_for(self, pixel: Pixel) -> u8 {
   steps_per_ratio = F32(ramp_size) / (@high - @low)
   step = ((pixel.ratio - @low) * steps_per_ratio).to_int_clamped(0, ramp_size - 1)
   u8(

@@ -27,19 +27,24 @@ test "ratios climb the ramp, and stop at its ends" {
 
 test "a dark background doesn't hide a lone pixel of another kind" (seed: u32) {
   var rng = random.new(seed)
-  size = rng.below(5 * block_pixels)
+  size = rng.below(5 * strip_pixels)
   var signal = List<u8>(), reference = List<u8>()
   for _ in 0..size {
     signal.put_le16(if rng.chance(0.005) { 4095 } else { 200 })
     reference.put_le16(if rng.chance(0.01) { 150 } else { 149 })
   }
 
-  offsets = List.filled(size, F32(100))
+  offsets = List.filled_by(size, _ => if rng.chance(0.01) { F32(98.25) } else { 100.0 })
   lighting = List.filled_by(size, _ => if rng.chance(0.005) { F32(0) } else { 1.0 })
   calibration = BandCalibration { signal_offsets: offsets, reference_offsets: offsets, lighting }
-  raw = RawBand { signal, reference, calibration }
   camera = Channel { saturation: 4095, leakage: 0.0, counts_per_electron: 1.0, dark_variance: 4.0 }
-  optics = Optics { signal: camera, reference: camera, min_reference: 50.0 }
+  optics = Optics {
+    signal: camera,
+    reference: camera,
+    min_reference: F32(rng.between(196, 204)) / 4.0,
+  }
+
+  raw = RawBand { signal, reference, calibration, strips: calibration.strips(optics) }
   scale = Scale { low: 0.0, high: 3.0 }
   var pixels = List.filled(size, u8(99))
   scale.paint(raw, optics, 1.0, edit pixels)

@@ -4,6 +4,8 @@
 // the DEFLATE stream (RFC 1951), each long run of one color is a block with the fixed codes, and
 // the pixels between those are stored as they are.
 import crc
+import masks
+import cpu/simd512
 import ./adler { Adler }
 
 pub type Color = [u8; 3]
@@ -25,7 +27,7 @@ const max_run = 258
 const end_of_block = 256
 const distance_code_bits = 5  // The code for a distance of 1 is all zeros.
 
-// A shorter run would hardly pay for the headers around it. Runs are looked for at this spacing.
+// A shorter run would hardly pay for the headers around it.
 const long_run = 16
 
 // Bits in the order that they're written, lowest first.
@@ -148,14 +150,24 @@ fn compress(edit stream: List<u8>, bytes: [u8]) {
   add_stored(edit stream, bytes[done..])
 }
 
-// Returns where a long run starts and ends. It may pass over one that's only just long.
-fn next_run(bytes: [u8], from: Size) -> (Size, Size)? {
-  for at in from..bytes.size - 8 by long_run {
-    if bytes.load_le64(at) != bytes.load_le64(at + 1) { continue }
-    var start = at
-    while start > from and bytes[start - 1] == bytes[at] { start -= 1 }
-    end = at + 1 + bytes[at + 1..].common_prefix(bytes[at..]).size
-    if end - start >= long_run { return (start, end) }
+// Returns where a long run starts and ends. It may pass over one in the last 64 bytes.
+simd fn next_run(bytes: [u8], from: Size) -> (Size, Size)? {
+  simd512.enable()
+  var at = from
+  while at + 64 < bytes.size {
+    // This leaves a bit for each byte that the next eight repeat.
+    var repeats = masks.bitmask_x64(k => bytes[at + k] == bytes[at + k + 1])
+    repeats &= repeats >> 1
+    repeats &= repeats >> 2
+    repeats &= repeats >> 4
+    if repeats == 0 {
+      at += 64 - 7
+      continue
+    }
+
+    start = at + masks.first_set_bit(repeats)
+    at = start + 1 + bytes[start + 1..].common_prefix(bytes[start..]).size
+    if at - start >= long_run { return (start, at) }
   }
 
   none

@@ -8,7 +8,7 @@ import ./recording { Recording }
 import ./traces { Block, Frames }
 
 // More would share each fetch of the calibration, but their unfinished pictures take memory.
-pub const frames_together = 4
+pub const frames_together = 8
 
 pub data Picture { frame: Size, png: List<u8> }
 

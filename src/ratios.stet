@@ -6,6 +6,7 @@
 //   reference count = reference offset + r + leak_into_reference * s
 //
 // The ratio is s / r, corrected for uneven lighting and for fading.
+import masks
 
 // Offsets are multiples of 1/256 count. A 16-bit count less an offset then fits the 24 bits of an
 // F32 exactly, which keeps a ratio accurate even where leakage is nearly all of a pixel's light.
@@ -93,17 +94,6 @@ pub spec fn is_trusted(raw: RawPixel, optics: Optics) -> Bool {
   not is_saturated(raw, optics) and is_bright_enough(raw, optics) and raw.lighting != 0.0
 }
 
-// Whether it's too dim and has no other fault, as far as can be told without unmixing.
-pub inline fn RawPixel.is_plainly_dark(self, optics: Optics) -> Bool {
-  (@reference - @reference_offset < optics.min_reference)
-    & (not @is_clipped(optics))
-    & (@lighting != 0.0)
-}
-
-inline fn RawPixel.is_clipped(self, optics: Optics) -> Bool {
-  (@signal >= F32(optics.signal.saturation)) | (@reference >= F32(optics.reference.saturation))
-}
-
 // This is one lane of the vector loops that call it, so it only chooses values, and never skips
 // work. `unfading` is what this frame's ratios are multiplied by to allow for fading. Dimness is
 // judged before that and the lighting, as scaling a pixel up adds no light.
@@ -130,7 +120,8 @@ pub inline fn RawPixel.measure(self, optics: Optics, unfading: F32) -> Pixel {
   // A signal count below its offset has negative leakage, which would brighten a dark reference.
   brightness = reference * unmixing_gain
   Pixel {
-    is_saturated: @is_clipped(optics),
+    is_saturated: (@signal >= F32(optics.signal.saturation))
+      | (@reference >= F32(optics.reference.saturation)),
     is_calibrated: @lighting != 0.0,
     is_bright: (brightness >= optics.min_reference) & (reference_light >= optics.min_reference),
     ratio: signal * inverse * correction,
@@ -155,9 +146,32 @@ pub inline fn BandCalibration.pixel(self, at: Size, signal: F32, reference: F32)
   }
 }
 
+// A band is divided into strips of this many pixels. Most are all dark, or have no fault but
+// dimness, and that can be told from their counts alone.
+pub const strip_pixels = 64
+
+// A reference count under `dim_below` is too dim anywhere in the strip.
+pub data Strip { is_calibrated: Bool, dim_below: u16 }
+
+pub simd fn BandCalibration.strips(self, optics: Optics) -> List<Strip> {
+  List.filled_by(@lighting.size / strip_pixels, at => {
+    var least_offset = 65_535
+    for offset in @reference_offsets.chunk(at, strip_pixels) {
+      least_offset = min(least_offset, offset.to_int_clamped(0, 65_535))
+    }
+
+    Strip {
+      is_calibrated: not @lighting.chunk(at, strip_pixels).has(0.0),
+      dim_below: u16(min(least_offset + optics.min_reference.to_int_clamped(0, 65_535), 65_535)),
+    }
+  })
+}
+
 // One band of a pair of frames, at two little-endian bytes a count.
-pub data RawBand { signal: [u8], reference: [u8], calibration: BandCalibration }
-  where signal.size == 2 * calibration.lighting.size, reference.size == signal.size
+pub data RawBand { signal: [u8], reference: [u8], calibration: BandCalibration, strips: [Strip] }
+  where signal.size == 2 * calibration.lighting.size,
+    strips.size == calibration.lighting.size / strip_pixels,
+    reference.size == signal.size
 
 pub inline fn RawBand.size(self) -> Size { @calibration.lighting.size }
 
@@ -165,4 +179,24 @@ pub inline fn RawBand.pixel(self, at: Size) -> RawPixel {
   require at < @size()
 
   @calibration.pixel(at, F32(@signal.load_le16(2 * at)), F32(@reference.load_le16(2 * at)))
+}
+
+pub type StripKind = dark | sound | mixed
+
+pub inline fn RawBand.kind_of(self, strip: Size, optics: Optics) -> StripKind {
+  require strip < @strips.size
+
+  start = strip * strip_pixels
+  Strip { is_calibrated, dim_below } = @strips[strip]
+  saturated = reaching(@signal, start, optics.signal.saturation)
+    | reaching(@reference, start, optics.reference.saturation)
+  if saturated != 0 or not is_calibrated { return :mixed }
+  if reaching(@reference, start, dim_below) == 0 { :dark } else { :sound }
+}
+
+// Has a bit for each count of a strip that's at least `level`.
+inline fn reaching(words: [u8], start: Size, level: u16) -> u64 {
+  require 2 * (start + strip_pixels) <= words.size
+
+  masks.bitmask_x64(k => words.load_le16(2 * (start + k)) >= level)
 }

@@ -25,11 +25,8 @@ fn words_of(counts: [u16]) -> List<u8> { counts.flat_map(count => copy count.le_
 fn measure(raw: RawRow, optics: Optics, unfading: F32) -> RatioRow {
   RawRow { signal_offsets, reference_offsets, lighting, .. } = raw
   (signal, reference) = (words_of(raw.signal), words_of(raw.reference))
-  band = RawBand {
-    signal,
-    reference,
-    calibration: BandCalibration { signal_offsets, reference_offsets, lighting },
-  }
+  calibration = BandCalibration { signal_offsets, reference_offsets, lighting }
+  band = RawBand { signal, reference, calibration, strips: calibration.strips(optics) }
 
   pixels = List.filled_by(band.size(), at => band.pixel(at).measure(optics, unfading))
   RatioRow {

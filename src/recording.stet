@@ -10,6 +10,9 @@ import ./tiff { Shape, Stack }
 import ./tally { Batch, RawBands, Tally, Words, lanes }
 import ./traces { Block, Frames }
 
+// Larger reads take fewer system calls, where only one frame at a time has to fit in the cache.
+const bands_per_read = 4
+
 pub type Recording {
   pub readonly settings: Settings,
   pub readonly regions: Regions,
@@ -100,29 +103,31 @@ fn average_of(stack: Stack) -> List<Average> {
 pub fn Recording.shape(self) -> Shape { @signal.shape }
 pub fn Recording.frame_count(self) -> Size { @signal.page_count() }
 
-fn Recording.read(self, frame: Size, band: Band, edit signal: [u8], edit reference: [u8]) {
-  @signal.read_words(frame, band.start, edit signal[..2 * band.size()])
-  @reference.read_words(frame, band.start, edit reference[..2 * band.size()])
-}
-
-fn Recording.beside_calibration(self, band: Band, signal: [u8], reference: [u8]) -> RawBand {
-  size = 2 * band.size()
-  RawBand {
-    signal: signal[..size],
-    reference: reference[..size],
-    calibration: @calibration.of(band),
-  }
+fn Recording.read(
+  self,
+  frame: Size,
+  start: Size,
+  end: Size,
+  edit signal: [u8],
+  edit reference: [u8],
+) {
+  @signal.read_words(frame, start, edit signal[..2 * (end - start)])
+  @reference.read_words(frame, start, edit reference[..2 * (end - start)])
 }
 
 // Passes `visit` each band of each of the frames, with that frame's lane. The frames take turns, so
 // that a band's calibration is fetched once for all of them.
 pub fn Recording.scan(self, frames: Frames, visit: fn(Size, RawBand)) {
-  size = 2 * min(band_pixels, @shape().area())
+  size = 2 * min(bands_per_read * band_pixels, @shape().area())
   var signal = List.filled(size, u8(0)), reference = List.filled(size, u8(0))
-  for band in bands.covering(@shape().area()) {
+  for few in bands.covering(@shape().area()).chunks(bands_per_read) {
+    (start, end) = (few[0].start, few[few.size - 1].end)
     for lane in 0..frames.size() {
-      @read(frames.start + lane, band, edit signal, edit reference)
-      visit(lane, @beside_calibration(band, signal, reference))
+      @read(frames.start + lane, start, end, edit signal, edit reference)
+      for band in few {
+        skipped = 2 * (band.start - start)
+        visit(lane, @calibration.beside(band, signal[skipped..], reference[skipped..]))
+      }
     }
   }
 }
@@ -146,11 +151,12 @@ pub fn Recording.add_up(
     for lane in 0..frames.size() {
       @read(
         page(frames.start + lane),
-        marked.band,
+        marked.band.start,
+        marked.band.end,
         edit raw.signal.lane(lane),
         edit raw.reference.lane(lane),
       )
-      visit(lane, @beside_calibration(marked.band, raw.signal.lane(lane), raw.reference.lane(lane)))
+      visit(lane, @calibration.beside(marked.band, raw.signal.lane(lane), raw.reference.lane(lane)))
     }
 
     for patch in marked.patches {
