@@ -1,6 +1,7 @@
 // The `analyze` command, which measures every frame of a recording and saves the results.
 import cores
 import file_trees { TreeWriter }
+import parallel
 import queue { Queue }
 import ./color_scale { Scale }
 import ./fading { Fading }
@@ -73,15 +74,19 @@ pub fn run(folder: Path, out: Path) -> Summary {
 // `known` has the uncorrected sums of some of the first frames.
 fn automatic_scale(fish: Recording, fading: Fading, known: [Block]) -> Scale {
   chosen = survey.spread_over(fish.frame_count())
-  var ratios = List<F64>(), others = List<Size>()
-  for frame in chosen {
-    block = known.get(known.partition_point(earlier => earlier.frames.end <= frame)) else {
-      others.push(frame)
-      continue
-    }
+  others = chosen.filter(frame => frame >= (known.last()?.frames.end else 0))
+  var ratios = parallel
+    .map(known, block => {
+      var found = List<F64>()
+      for frame in chosen {
+        if block.frames.start <= frame < block.frames.end {
+          block.add_ratios(frame, F64(fading.correction(frame)), edit found)
+        }
+      }
 
-    block.add_ratios(frame, F64(fading.correction(frame)), edit ratios)
-  }
+      found
+    })
+    .flatten()
 
   for block in fish.measure(others) {
     for at in block.frames.start..block.frames.end {

@@ -52,17 +52,21 @@ table Shape       | signal: F64 | reference: F64 | rates: (F64, F64) | dips_from
 pub fn fit(measured: [Reading], stretch: Size, activity: Activity) -> Curve? {
   // A trend can wander by more than its noise from frame to frame. Every reading would then be in
   // a spell, on the right curve and on a wrong one alike.
-  scale = max(least_scatter(measured, stretch), 1.0)
+  draws = parallel.map(Shape.all, shape => Search { trend: measured, stretch, shape }.draws())
+  scatters = parallel.map(
+    Shape.all,
+    shape => Search { trend: measured, stretch, shape }.least_scatter(draws[Int(shape)]),
+  )
+  scale = max(scatters.min() else panic("there are shapes"), 1.0)
   trend = measured.map(reading => Reading { ..reading, noise: reading.noise * scale })
 
-  fits = parallel.map(Shape.all, shape => Search { trend, stretch, shape }.best(activity))
+  fits = parallel.map(Shape.all, shape => {
+    search = Search { trend, stretch, shape }
+    search.best(if scale == 1.0 { draws[Int(shape)] } else { search.draws() }, activity)
+  })
+
   best = fits.min_by(found => found.cost) else panic("there are shapes")
   if best.is_clearly_bent() { best.curve } else { none }
-}
-
-fn least_scatter(trend: [Reading], stretch: Size) -> F64 {
-  parallel.map(Shape.all, shape => Search { trend, stretch, shape }.least_scatter()).min()
-    else panic("there are shapes")
 }
 
 data Fit { curve: Curve, cost: F64, resting: List<Reading> }
@@ -99,7 +103,7 @@ fn Search.draws(self) -> List<Curve> {
   Bounds { low, high } = limits.rate
   parameter_count = 2 + 2 * [@shape.signal, @shape.reference].count(share => share > 0.0)
   var rng = random.new(1)  // A recording always gets the same answer.
-  List.filled_by(draw_count, _ => {
+  starts = List.filled_by(draw_count, _ => {
     // Squaring favors the early readings, where a quick part shows.
     var rest = copy @trend[..]
     chosen = List.filled_by(parameter_count + 1, _ => {
@@ -114,13 +118,16 @@ fn Search.draws(self) -> List<Curve> {
       },
     }
 
-    start.fitted_to(chosen, limits)
+    (start, chosen)
   })
+
+  parallel.map(starts, ((start, chosen)) => start.fitted_to(chosen, limits))
 }
 
 // The trend's scatter around the curve that most of it is closest to, as a multiple of its noise.
-fn Search.least_scatter(self) -> F64 {
-  var curve = @draws().min_by(drawn => @scatter_around(drawn)) else panic("there are draws")
+fn Search.least_scatter(self, draws: [Curve]) -> F64 {
+  scatters = parallel.map(draws, drawn => @scatter_around(drawn))
+  var curve = draws[scatters.find_min_by(scatter => scatter) else panic("there are draws")]
   var near = List<Reading>()
   for _ in 0..refinements {
     limit = 3.0 * @scatter_around(curve)
@@ -141,8 +148,8 @@ fn Search.scatter_around(self, curve: Curve) -> F64 {
   statistics.scatter(heights, 0.0) else panic("a trend has readings")
 }
 
-fn Search.best(self, activity: Activity) -> Fit {
-  var fits = @draws().map(curve => @explain(curve, activity))
+fn Search.best(self, draws: [Curve], activity: Activity) -> Fit {
+  var fits = parallel.map(draws, curve => @explain(curve, activity))
   fits.sort_by(found => found.cost)
   for edit found in fits[..refined_draws] {
     for _ in 0..refinements {

@@ -13,9 +13,6 @@ pub const block_size = 16
 // Counting stops after this many guesses, which only ties or a very uneven spread use up.
 const max_guesses = 24
 
-// A guess aims this many places outside the middle, so as to land on the side that it's meant for.
-const margin = 10
-
 // Returns a bit for each of the first `size` values that equals the one at `rank` in their order.
 // Those after them are only there to fill the last block.
 pub simd fn among_few(padded: [F64], size: Size, rank: Size) -> u64 {
@@ -23,6 +20,21 @@ pub simd fn among_few(padded: [F64], size: Size, rank: Size) -> u64 {
 
   simd512.enable()
   all = u64.max_value() >> (max_few - size)
+
+  // For one block, it's quicker to count how many are below each. With ties, none may have the
+  // rank.
+  if size <= block_size {
+    var places = [0; block_size]
+    for other in padded[..size] {
+      for k in 0..block_size {
+        places[k] = if other < padded[k] { places[k] +% 1 } else { places[k] }
+      }
+    }
+
+    found = all & masks.bitmask_x16(k => places[k] == rank)
+    if found != 0 { return found }
+  }
+
   var candidates = all
   for _ in 0..size {
     pivot = padded[masks.first_set_bit(candidates)]
@@ -48,7 +60,13 @@ pub fn middle_two(values: [F64], least: Size = 0, most: Size = 0) -> (F64, F64) 
   require least + most < values.size
 
   count = values.size - least - most
-  (lower, upper) = (least + (count - 1) / 2, least + count / 2)
+  neighbors(values, least + (count - 1) / 2, least + count / 2)
+}
+
+// The values at two ranks, which are the same or next to each other.
+pub fn neighbors(values: [F64], lower: Size, upper: Size) -> (F64, F64) {
+  require lower <= upper <= lower + 1, upper < values.size
+
   if values.size <= max_few { return at_ranks(values, lower, upper) }
   (low, high) = cuts_around(values, lower, upper)
   at_ranks(between(values, low, high), lower - low.below, upper - low.below)
@@ -83,8 +101,12 @@ fn cuts_around(values: [F64], lower: Size, upper: Size) -> (Cut, Cut) {
   var low = Cut { level: -F64.infinity(), below: 0 }
   var high = Cut { level: F64.infinity(), below: values.size }
   var last = low, before_last = high
+
+  // A guess aims outside the ranks, so as to land on the side that it's meant for.
+  enough = max(max_few, values.size / 128)
+  margin = enough / 6
   for guess in 0..max_guesses {
-    if high.below - low.below <= max_few { break }
+    if high.below - low.below <= enough { break }
     aim = if lower - low.below > high.below - upper { lower - margin } else { upper + margin }
     var level = last.level
       + (before_last.level - last.level) * F64(aim - last.below)

@@ -159,7 +159,12 @@ pub fn Recording.add_up(
       visit(lane, @calibration.beside(marked.band, raw.signal.lane(lane), raw.reference.lane(lane)))
     }
 
-    for patch in marked.patches {
+    for at, patch in marked.patches {
+      if marked.patches.get(at + 1) is some(next) {
+        next.pixels.prefetch(0)
+        tallies.prefetch(next.slot)
+      }
+
       edit found = tallies[patch.slot]
       found.add(patch.pixels, raw, @calibration.of(marked.band), @calibration.optics, edit batch)
       if patch.is_last {

@@ -8,7 +8,13 @@ const sigmas_per_median_deviation = 1.4826
 // Returns none if there are no values.
 pub fn quantile(values: [F64], fraction: F64) -> F64? {
   if values.is_empty() { return none }
-  found = sorted.quantiles(values, [fraction]) else panic("a measurement is never NaN")
+  place = fraction * F64(values.size - 1)
+  below = place.floor().to_int(0, values.size - 1) else panic("a fraction is from 0 to 1")
+  part_way(ranks.neighbors(values, below, min(below + 1, values.size - 1)), place - F64(below))
+}
+
+fn part_way(ends: (F64, F64), fraction: F64) -> F64 {
+  found = sorted.quantiles([ends.0, ends.1], [fraction]) else panic("a measurement is never NaN")
   found[0]
 }
 
@@ -27,10 +33,10 @@ pub simd fn median_near(values: [F64], center: F64, reach: F64) -> F64? {
   if below + above == values.size { none } else { halfway(ranks.middle_two(values, below, above)) }
 }
 
-fn halfway(middle: (F64, F64)) -> F64? {
+fn halfway(middle: (F64, F64)) -> F64 {
   (lower, upper) = middle
   gap = upper - lower
-  if gap.is_finite() { upper - gap * 0.5 } else { quantile([lower, upper], 0.5) }
+  if gap.is_finite() { upper - gap * 0.5 } else { part_way(middle, 0.5) }
 }
 
 // Estimates the standard deviation of the values around `center`.

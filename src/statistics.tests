@@ -1,5 +1,9 @@
 import random
 
+fn plain_quantile(values: [F64], fraction: F64) -> F64? {
+  (try sorted.quantiles(values, [fraction]))[0]
+}
+
 fn any_value(edit rng: random.Rng, kind: Int, at: Int) -> F64 {
   match kind {
     0 => rng.normal()
@@ -12,12 +16,16 @@ fn any_value(edit rng: random.Rng, kind: Int, at: Int) -> F64 {
   }
 }
 
-test "a median is the plain quantile, to the last bit" (seed: u32) {
+test "medians and quantiles are the plain ones, to the last bit" (seed: u32) {
   var rng = random.new(seed)
   kind = rng.below(7)
   values = List.filled_by(rng.below(2 << rng.below(10)), at => any_value(edit rng, kind, at))
-  expect median(values) == quantile(values, 0.5)
+  expect median(values) == plain_quantile(values, 0.5)
+  for fraction in [0.0, 0.995, 1.0, rng.float()] {
+    expect quantile(values, fraction) == plain_quantile(values, fraction)
+  }
+
   (center, reach) = (F64(rng.below(3)), F64(rng.below(5)) / 2.0)
   expect median_near(values, center, reach)
-    == quantile(values.filter(value => (value - center).abs() <= reach), 0.5)
+    == plain_quantile(values.filter(value => (value - center).abs() <= reach), 0.5)
 }

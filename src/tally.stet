@@ -47,22 +47,23 @@ pub data Sums {
   variance: [F64; lanes] = [0.0; lanes],
 }
 
-pub inline fn Sums.prefetch(self) {
-  for k in 0..lanes by 8 {
-    @reference.prefetch(k)
-    @signal.prefetch(k)
-    @variance.prefetch(k)
-  }
-}
-
 // How many pixels were used, and how many were left out for each reason.
 pub data Counts { used: Size = 0, saturated: Size = 0, too_dim: Size = 0, uncalibrated: Size = 0 }
 
 pub fn Counts.total(self) -> Int { @used + @saturated + @too_dim + @uncalibrated }
 
+// Most pixels are usable in every frame, and those are counted once for all the lanes.
 pub type Tally {
   pub readonly sums: Sums = Sums {},
-  pub readonly counts: [Counts; lanes] = [Counts {}; lanes],
+  used_by_all: Size = 0,
+  others: List<Counts> = [],  // Each lane's counts of any other pixels.
+}
+
+pub fn Tally.is_whole(self, area: Int) -> Bool { @used_by_all == area and @others.is_empty() }
+
+pub fn Tally.counts(self, lane: Size) -> Counts {
+  others = @others.get(lane) else Counts {}
+  Counts { ..others, used: others.used + @used_by_all }
 }
 
 pub fn Tally.new() -> Tally { Tally {} }
@@ -78,7 +79,13 @@ pub fn Tally.add(
 ) {
   for few in pixels.chunks(counted_pixels) {
     kinds = @sums.add(few, raw, calibration, optics, edit batch)
-    for k, edit counts in @counts {
+    if kinds == [u32(few.size); lanes] {
+      @used_by_all += few.size
+      continue
+    }
+
+    @others.grow_to(lanes, Counts {})
+    for k, edit counts in @others {
       counts.used += kinds[k] & 0xff
       counts.too_dim += (kinds[k] >> 8) & 0xff
       counts.uncalibrated += (kinds[k] >> 16) & 0xff

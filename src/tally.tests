@@ -1,8 +1,12 @@
 import random
 import ./ratios { Channel }
 
+// The first pixels are bright in every lane.
+const usable_pixels = 4
+
 // Counts that crowd the edges of dimness and saturation. A reference of 100 gives no finite ratio.
-fn any_count(edit rng: random.Rng) -> u16 {
+fn any_count(edit rng: random.Rng, at: Size) -> u16 {
+  if at < usable_pixels { return u16(rng.between(2000, 3000)) }
   u16(match rng.below(6) {
     0 => 100
     1 => rng.between(148, 154)
@@ -54,8 +58,8 @@ test "each lane has the plain version's counts and sums, to the last bit" (seed:
   for k in 0..lanes {
     raw.unfading[k] = F32(0.5 + rng.float())
     for at in 0..size {
-      raw.signal.lane(k).store_le16(2 * at, any_count(edit rng))
-      raw.reference.lane(k).store_le16(2 * at, any_count(edit rng))
+      raw.signal.lane(k).store_le16(2 * at, any_count(edit rng, at))
+      raw.reference.lane(k).store_le16(2 * at, any_count(edit rng, at))
     }
   }
 
@@ -73,7 +77,7 @@ test "each lane has the plain version's counts and sums, to the last bit" (seed:
     }
 
     expect plain == PlainPoint {
-      counts: found.counts[k],
+      counts: found.counts(k),
       reference: found.sums.reference[k],
       signal: found.sums.signal[k],
       variance: found.sums.variance[k],

@@ -31,14 +31,12 @@ pub fn Block.new(frames: Frames, region_count: Size) -> Block {
 }
 
 pub fn Block.put(edit self, region: Size, area: Int, found: Tally) {
-  // Each point accounts for every pixel of its region, as used or as left out.
-  require found.counts.all(counts => counts.total() == area)
-
   @sums[region] = found.sums
-  by_frame = found.counts[..@frames.size()]
-  if by_frame.all(counts => counts.used == area) { return }
+  if found.is_whole(area) { return }
   @count_starts[region] = @count_bytes.size
-  for counts in by_frame {
+  for lane in 0..@frames.size() {
+    counts = found.counts(lane)
+    if counts.total() != area { panic("a point accounts for every pixel of its region") }
     for count in [counts.used, counts.saturated, counts.too_dim, counts.uncalibrated] {
       leb128.put(edit @count_bytes, u64(count))
     }
@@ -129,7 +127,7 @@ simd fn every_frame(blocks: [Block], region: Size, frame_count: Size) -> Series 
   var ratios = List.filled(frame_count + lanes, 0.0)
   var uncertainties = List.filled(frame_count + lanes, 0.0)
   for at, block in blocks {
-    if blocks.get(at + blocks_ahead) is some(later) { later.sums[region].prefetch() }
+    if blocks.get(at + blocks_ahead) is some(later) { later.sums.prefetch(region) }
     sums = block.sums[region]
     var ratio = [0.0; lanes], uncertainty = [0.0; lanes]
     for k in 0..lanes {
