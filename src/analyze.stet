@@ -6,7 +6,7 @@ import queue { Queue }
 import ./color_scale { Scale }
 import ./fading { Fading }
 import ./output { Flusher }
-import ./pictures { Picture }
+import ./pictures
 import ./recording { Recording }
 import ./reports { Findings, Summary }
 import ./survey
@@ -16,10 +16,6 @@ import ./traces { Block, Frames, Points }
 
 // About this many rows of traces.csv are made at a time.
 const rows_per_piece = 8192
-
-// Each core may be this many jobs ahead of the saving.
-const drawings_ahead = 2
-const pieces_ahead = 4
 
 // What passes to the thread that saves, and back. It takes the sums, so that it can drop them.
 type Handover { blocks: Frozen<List<Block>>, summary: Summary = Summary {} }
@@ -108,10 +104,10 @@ fn add_results(
   unmeasured = pictures.groups(measured, frame_count, lanes)
   workers.run(
     unmeasured.map(frames => Job.draw_and_measure(frames)),
-    drawings_ahead,
-    (take made) => {
-      add_pictures(edit tree, edit flusher, made.pictures)
-      blocks += made.blocks
+    cores.count() + 1,
+    (at, edit made) => {
+      add_pictures(edit tree, edit flusher, unmeasured[at], made.outputs)
+      blocks += made.blocks.take()
     },
   )
 
@@ -119,8 +115,8 @@ fn add_results(
   // together.
   findings = add_traces(edit tree, edit flusher, study.fish, Frozen.of(blocks))
   undrawn = pictures.groups(0, measured, pictures.frames_together)
-  workers.run(undrawn.map(frames => Job.draw(frames)), drawings_ahead, (take made) => {
-    add_pictures(edit tree, edit flusher, made.pictures)
+  workers.run(undrawn.map(frames => Job.draw(frames)), 2 * cores.count(), (at, edit made) => {
+    add_pictures(edit tree, edit flusher, undrawn[at], made.outputs)
   })
 
   summary = reports.summarize(findings, frame_count, study.fading)
@@ -134,10 +130,10 @@ fn add_results(
   summary
 }
 
-fn add_pictures(edit tree: TreeWriter, edit flusher: Flusher, drawn: [Picture]) {
-  for picture in drawn {
-    tree.add_file("frames/{picture.frame.zero_pad(6)}.png", add => add(picture.png))
-    flusher.wrote(picture.png.size)
+fn add_pictures(edit tree: TreeWriter, edit flusher: Flusher, frames: Frames, files: [List<u8>]) {
+  for at, file in files {
+    tree.add_file("frames/{(frames.start + at).zero_pad(6)}.png", add => add(file))
+    flusher.wrote(file.size)
   }
 }
 
@@ -153,9 +149,9 @@ fn add_traces(
   var findings = Findings {}
   tree.add_file("traces.csv", add => {
     add(reports.traces_header)
-    workers.run(jobs, pieces_ahead, (take made) => {
-      add(made.trace_rows)
-      flusher.wrote(made.trace_rows.size)
+    workers.run(jobs, 4 * cores.count(), (_, edit made) => {
+      add(made.outputs[0])
+      flusher.wrote(made.outputs[0].size)
       findings.append(made.findings)
     })
   })

@@ -71,10 +71,17 @@ pub type Encoder {
   checksum: Adler = Adler.new(),
 } where width > 0
 
-pub fn Encoder.new(width: Size, height: Size, palette: [Color]) -> Encoder {
-  var file = copy signature
+// The picture is written over `file`, whose memory is used again.
+pub fn Encoder.new(
+  width: Size,
+  height: Size,
+  palette: [Color],
+  take file: List<u8> = [],
+) -> Encoder {
+  file.clear()
   size = (width + 1) * height
   file.reserve(size + size / 256 + 4 * palette.size)
+  file.extend(signature)
 
   // The header ends with 8 bits a pixel, a palette, and the standard methods with no interlacing.
   add_chunk(edit file, "IHDR", (edit body) => {

@@ -10,40 +10,13 @@ import ./traces { Block, Frames }
 // More would share each fetch of the calibration, but their unfinished pictures take memory.
 pub const frames_together = 8
 
-pub data Picture { frame: Size, png: List<u8> }
-
-pub fn draw(fish: Recording, frames: Frames, fading: Fading, scale: Scale) -> List<Picture> {
-  var easel = Easel.new(fish, frames, fading, scale)
-  fish.scan(frames, (lane, band) => easel.add(lane, band))
-  easel.finish()
-}
-
-// Also returns the frames' corrected sums, from the same reading.
-pub fn draw_and_measure(
-  fish: Recording,
-  frames: Frames,
-  fading: Fading,
-  scale: Scale,
-) -> (List<Picture>, Block) {
-  var easel = Easel.new(fish, frames, fading, scale)
-  block = fish.add_up(
-    frames,
-    marked_only: false,
-    frame => frame,
-    frame => fading.correction(frame),
-    (lane, band) => easel.add(lane, band),
-  )
-
-  (easel.finish(), block)
-}
-
 // A short recording has smaller groups, so that every core gets one.
 pub fn groups(start: Size, end: Size, max_size: Size) -> List<Frames> {
   Frames.covering(start, end, (end - start).ceil_div(cores.count()).clamp(1, max_size))
 }
 
 // The unfinished pictures of some frames.
-type Easel {
+pub type Easel {
   frames: Frames,
   optics: Optics,
   scale: Scale,
@@ -52,7 +25,13 @@ type Easel {
   pixels: List<u8> = [],
 }
 
-fn Easel.new(fish: Recording, frames: Frames, fading: Fading, scale: Scale) -> Easel {
+pub fn Easel.new(
+  fish: Recording,
+  frames: Frames,
+  fading: Fading,
+  scale: Scale,
+  take spare: List<List<u8>>,
+) -> Easel {
   shape = fish.shape()
   Easel {
     frames,
@@ -61,9 +40,29 @@ fn Easel.new(fish: Recording, frames: Frames, fading: Fading, scale: Scale) -> E
     unfading: List.filled_by(frames.size(), lane => fading.correction(frames.start + lane)),
     encoders: List.filled_by(
       frames.size(),
-      _ => Encoder.new(shape.width, shape.height, color_scale.palette),
+      _ => Encoder.new(shape.width, shape.height, color_scale.palette, spare.pop() else []),
     ),
   }
+}
+
+pub fn Easel.draw(take self, fish: Recording) -> List<List<u8>> {
+  frames = @frames
+  fish.scan(frames, (lane, band) => @add(lane, band))
+  @finish()
+}
+
+// Also returns the frames' corrected sums, from the same reading.
+pub fn Easel.draw_and_measure(take self, fish: Recording) -> (List<List<u8>>, Block) {
+  (frames, unfading) = (@frames, copy @unfading)
+  block = fish.add_up(
+    frames,
+    marked_only: false,
+    frame => frame,
+    frame => unfading[frame - frames.start],
+    (lane, band) => @add(lane, band),
+  )
+
+  (@finish(), block)
 }
 
 fn Easel.add(edit self, lane: Size, band: RawBand) {
@@ -72,11 +71,8 @@ fn Easel.add(edit self, lane: Size, band: RawBand) {
   @encoders[lane].add(@pixels[..band.size()])
 }
 
-fn Easel.finish(take self) -> List<Picture> {
-  var finished = List<Picture>()
-  for lane, encoder in take @encoders {
-    finished.push(Picture { frame: @frames.start + lane, png: encoder.finish() })
-  }
-
-  finished
+fn Easel.finish(take self) -> List<List<u8>> {
+  var files = List<List<u8>>()
+  for encoder in take @encoders { files.push(encoder.finish()) }
+  files
 }

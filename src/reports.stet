@@ -13,7 +13,6 @@ const step = 16
 
 // That's enough for seven cells of any size, the three measurements and a step to spare.
 const row_room = 10 * decimals.room + step
-const usual_row_bytes = 64
 
 // Each frame's number and time, as cells with a comma after each.
 pub type Times { cells: List<u8>, starts: List<Size> }
@@ -65,13 +64,8 @@ simd fn changes_from(rest: F64, ratios: [F64]) -> List<F64> {
   ratios.map(ratio => change(ratio, rest))
 }
 
-pub fn room_for(rows: Size) -> List<u8> {
-  var out = List<u8>()
-  out.reserve(rows * usual_row_bytes + 16 * row_room)
-  out
-}
-
-pub fn add_trace_rows(edit out: List<u8>, trace: Trace, times: Times) {
+// Writes from `start` on, and returns where the rows end. `out` grows as needed, and may have more.
+pub fn write_trace_rows(edit out: List<u8>, start: Size, trace: Trace, times: Times) -> Size {
   (ratios, uncertainties) = (trace.points.series.ratios[..], trace.points.series.uncertainties[..])
   changes = if positive_rest(trace) is some(rest) {
     changes_from(rest, ratios)
@@ -84,7 +78,7 @@ pub fn add_trace_rows(edit out: List<u8>, trace: Trace, times: Times) {
   rounded_changes = decimals.round_all(changes)
   label = "{trace.region.label},"
   label_bytes = label.bytes.load_le64_padded()
-  var count_cells = List<u8>(), size = out.size, point: Size = 0
+  var count_cells = List<u8>(), size = start, point: Size = 0
   for span in trace.points.spans {
     set_count_cells(edit count_cells, span.counts)
     for frame in span.start..span.end {
@@ -114,7 +108,7 @@ pub fn add_trace_rows(edit out: List<u8>, trace: Trace, times: Times) {
     }
   }
 
-  out.truncate(size)
+  size
 }
 
 inline fn end_cell(edit row: [u8], at: Size) -> Size {

@@ -1,12 +1,11 @@
 // Makes the results on every core, while one more thread deals out the jobs and saves what comes
 // back. With `cores.map`, the cores would wait while a batch was saved.
-import cores
 import error
 import queue { Queue }
 import ./activity { Trace }
 import ./color_scale { Scale }
 import ./fading { Fading }
-import ./pictures { Picture }
+import ./pictures { Easel }
 import ./recording { Recording }
 import ./reports { Findings, Times }
 import ./traces { Block, Frames, Points }
@@ -18,43 +17,45 @@ pub type Job =
 
 // What a job made.
 pub data Product {
-  pictures: List<Picture> = [],
+  outputs: List<List<u8>>,  // Each frame's picture, or some rows of traces.csv.
   blocks: List<Block> = [],
-  trace_rows: List<u8> = [],
   findings: Findings = Findings {},
 }
 
 // What every job needs.
 pub data Study { fish: read Recording, fading: Fading, scale: Scale, times: Times }
 
-fn Study.make(self, take job: Job) -> Product {
+fn Study.make(self, job: Job, take spare: List<List<u8>>) -> Product {
   match job {
-    :draw(frames) => Product { pictures: pictures.draw(@fish, frames, @fading, @scale) }
+    :draw(frames) => Product {
+      outputs: Easel.new(@fish, frames, @fading, @scale, spare).draw(@fish),
+    }
     :draw_and_measure(frames) => {
-      (drawn, block) = pictures.draw_and_measure(@fish, frames, @fading, @scale)
-      Product { pictures: drawn, blocks: [block] }
+      (outputs, block) = Easel.new(@fish, frames, @fading, @scale, spare).draw_and_measure(@fish)
+      Product { outputs, blocks: [block] }
     }
     :tabulate(regions, blocks) => {
-      var product = Product { trace_rows: reports.room_for(regions.size * @fish.frame_count()) }
+      var rows = spare.pop() else [], size: Size = 0, findings = Findings {}
       for region in regions {
         points = Points.of(blocks.value, @fish.regions.all, region)
         trace = Trace.new(@fish.regions.all[region], points, @fish.settings.rise)
-        reports.add_trace_rows(edit product.trace_rows, trace, @times)
-        product.findings.add(trace, @times)
+        size = reports.write_trace_rows(edit rows, size, trace, @times)
+        findings.add(trace, @times)
       }
 
-      product
+      rows.truncate(size)
+      Product { outputs: [rows], findings }
     }
   }
 }
 
-// Each has its job's number.
-pub locked port Jobs = Queue<(Size, Job)> { handle }
+// `spare` has an earlier job's outputs, since fresh memory costs as much to clear as to fill.
+pub type Order { number: Size, job: Job, spare: List<List<u8>> }
+
+pub locked port Jobs = Queue<Order> { handle }
 pub locked port Products = Queue<(Size, Product)> { handle }
 
-fn jobs(take request: queue.Request<(Size, Job)>) -> queue.Response<(Size, Job)> {
-  Jobs.handle(request)
-}
+fn jobs(take request: queue.Request<Order>) -> queue.Response<Order> { Jobs.handle(request) }
 
 fn products(take request: queue.Request<(Size, Product)>) -> queue.Response<(Size, Product)> {
   Products.handle(request)
@@ -64,28 +65,32 @@ fn interrupted() -> error.Error { error.other("it was interrupted") }
 
 // Does jobs until `dismiss` is called, or this is canceled.
 pub fn work(study: Study) {
-  while take queue.pop(jobs) is :ok((number, job)) {
-    if not queue.put(products, (number, study.make(job))) { return }
+  while take queue.pop(jobs) is :ok(order) {
+    Order { number, job, spare } = take order
+    if not queue.put(products, (number, study.make(job, spare))) { return }
   }
 }
 
 pub fn dismiss() { queue.close(jobs) }
 
-// Passes `save` each job's product, in order. Each core has up to `ahead` that aren't yet saved.
-pub fn run<E>(all: [Job], ahead: Size, save: fn(take Product) fails E | error.Error) {
-  var dealt: Size = 0, early = Map<Size, Product>()
-  window = ahead * cores.count()
+// Passes `save` each job's number and product, in order. At most `window` are unsaved at a time.
+pub fn run<E>(all: [Job], window: Size, save: fn(Size, edit Product) fails E | error.Error) {
+  for number, job in all.first_items(window) { deal(Order { number, job, spare: [] }) }
+  var early = Map<Size, Product>()
   for number in 0..all.size {
-    for next in dealt..min(number + window, all.size) {
-      if not queue.put(jobs, (next, all[next])) { fail interrupted() }
-      dealt = next + 1
-    }
-
     while not early.has(number) {
-      :ok((finished, product)) = take queue.pop(products) else fail interrupted()
-      early[finished] = product
+      :ok((finished, made)) = take queue.pop(products) else fail interrupted()
+      early[finished] = made
     }
 
-    save(early.swap_remove(number) else panic("it has come"))
+    var product = early.swap_remove(number) else panic("it has come")
+    save(number, edit product)
+    if all.get(number + window) is some(job) {
+      deal(Order { number: number + window, job, spare: take product.outputs })
+    }
   }
+}
+
+fn deal(take order: Order) {
+  if not queue.put(jobs, order) { fail interrupted() }
 }
