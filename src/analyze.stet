@@ -15,7 +15,7 @@ import ./workers { Job, Study }
 import ./traces { Block, Frames, Points }
 
 // About this many rows of traces.csv are made at a time.
-const rows_per_piece = 8192
+const rows_per_piece = 4096
 
 // What passes to the thread that saves, and back. It takes the sums, so that it can drop them.
 type Handover { blocks: Frozen<List<Block>>, summary: Summary = Summary {} }

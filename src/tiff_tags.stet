@@ -34,9 +34,10 @@ pub table Variant | version: u16 | offset_bytes: Size | entry_count_bytes: Size 
 // An entry has a tag, a type, a count, and then its values or their offset.
 pub fn Variant.entry_bytes(self) -> Size { 4 + 2 * @offset_bytes }
 
-pub type Directory { entries: Map<Int, List<u8>>, pub readonly next_offset: Size }
+// `entries` has the bytes of an entry for each of the `codes`.
+pub type Directory { codes: List<Size>, entries: List<u8>, pub readonly next_offset: Size }
 
-pub fn Directory.has(self, tag: Tag) -> Bool { @entries.has(tag.code) }
+pub fn Directory.has(self, tag: Tag) -> Bool { @codes.has(tag.code) }
 
 pub type TagReader {
   file: read io.File,
@@ -91,14 +92,17 @@ pub fn TagReader.first_offset(self) -> Size {
 pub fn TagReader.directory_at(self, offset: Size) -> Directory {
   count = @number_at(offset, @variant.entry_count_bytes)
   start = offset + @variant.entry_count_bytes
-  listed = @read_items(start, count, @variant.entry_bytes())
-  var entries = Map<Int, List<u8>>()
-  for entry in listed.chunks(@variant.entry_bytes()) { entries[@decode(entry[..2])] = entry }
-  Directory { entries, next_offset: @number_at(start + listed.size, @variant.offset_bytes) }
+  size = count * @variant.entry_bytes()
+  if size > @file_size { fail @cut_short() }
+  entries = @read_items(start, size + @variant.offset_bytes, 1)
+  codes = entries[..size].chunks(@variant.entry_bytes()).map(entry => @decode(entry[..2]))
+  next_offset = @decode(entries[size..])
+  Directory { codes, entries, next_offset }
 }
 
 fn TagReader.field(self, directory: Directory, tag: Tag) -> (FieldType, List<u8>) {
-  entry = directory.entries.get(tag.code) else fail @bad_tag(tag)
+  at = directory.codes.find_last(tag.code) else fail @bad_tag(tag)
+  entry = directory.entries.chunk(at, @variant.entry_bytes())
   code = @decode(entry[2..4])
   field_type = FieldType.all.first_where(known => known.code == code) else fail @bad_tag(tag)
   count = @decode(entry[4..4 + @variant.offset_bytes])
