@@ -65,8 +65,10 @@ pub fn Scale.covering(region_ratios: [F64]) -> Scale {
 pub simd fn Scale.paint(self, raw: RawBand, optics: Optics, unfading: F32, edit pixels: [u8]) {
   require pixels.size == raw.size()
 
-  tested claim every at in 0..pixels.size {
-    (pixels[at] >= ramp_start) == ratios.is_trusted(raw.pixel(at), optics)
+  claim if raw.has_true_strips(optics) {
+    every at in 0..pixels.size {
+      (pixels[at] >= ramp_start) == ratios.is_trusted(raw.pixel(at), optics)
+    }
   }
 
   simd512.enable()

@@ -98,10 +98,10 @@ pub spec fn is_trusted(raw: RawPixel, optics: Optics) -> Bool {
 // work. `unfading` is what this frame's ratios are multiplied by to allow for fading. Dimness is
 // judged before that and the lighting, as scaling a pixel up adds no light.
 pub inline fn RawPixel.measure(self, optics: Optics, unfading: F32) -> Pixel {
-  tested claim result.is_usable() == is_trusted(self, optics)
+  claim result.is_usable() == is_trusted(self, optics)
 
   // No correction can let in a pixel whose reference the camera itself saw as too dim.
-  tested claim if result.is_usable() { @reference - @reference_offset >= optics.min_reference }
+  claim if result.is_usable() { @reference - @reference_offset >= optics.min_reference }
 
   unmixing_gain = optics.unmixing_gain()
   signal_light = @signal - @signal_offset
@@ -153,18 +153,30 @@ pub const strip_pixels = 64
 // A reference count under `dim_below` is too dim anywhere in the strip.
 pub data Strip { is_calibrated: Bool, dim_below: u16 }
 
-pub simd fn BandCalibration.strips(self, optics: Optics) -> List<Strip> {
-  List.filled_by(@lighting.size / strip_pixels, at => {
-    var least_offset = 65_535
-    for offset in @reference_offsets.chunk(at, strip_pixels) {
-      least_offset = min(least_offset, offset.to_int_clamped(0, 65_535))
-    }
+pub spec fn Strip.is_true_of(self, calibration: BandCalibration, at: Int, optics: Optics) -> Bool {
+  (not @is_calibrated or calibration.lighting[at] != 0.0) and every count in 0..@dim_below {
+    F32(count) - calibration.reference_offsets[at] < optics.min_reference
+  }
+}
 
-    Strip {
-      is_calibrated: not @lighting.chunk(at, strip_pixels).has(0.0),
-      dim_below: u16(min(least_offset + optics.min_reference.to_int_clamped(0, 65_535), 65_535)),
-    }
-  })
+pub fn BandCalibration.strips(self, optics: Optics) -> List<Strip> {
+  List.filled_by(@lighting.size / strip_pixels, at => @strip_from(at * strip_pixels, optics))
+}
+
+simd fn BandCalibration.strip_from(self, start: Size, optics: Optics) -> Strip {
+  require start + strip_pixels <= @lighting.size, 0.0 <= optics.min_reference <= 65_535.0
+  require every at in start..start + strip_pixels { 0.0 <= @reference_offsets[at] <= 65_535.0 }
+
+  claim every at in start..start + strip_pixels { result.is_true_of(self, at, optics) }
+
+  var least_offset = 65_535, is_calibrated = true
+  for at in start..start + strip_pixels {
+    least_offset = min(least_offset, @reference_offsets[at].to_int_clamped(0, 65_535))
+    is_calibrated &= @lighting[at] != 0.0
+  }
+
+  least_light = optics.min_reference.to_int_clamped(0, 65_535)
+  Strip { is_calibrated, dim_below: u16(min(least_offset + least_light, 65_535)) }
 }
 
 // One band of a pair of frames, at two little-endian bytes a count.
@@ -181,10 +193,27 @@ pub inline fn RawBand.pixel(self, at: Size) -> RawPixel {
   @calibration.pixel(at, F32(@signal.load_le16(2 * at)), F32(@reference.load_le16(2 * at)))
 }
 
+pub spec fn RawBand.has_true_strips(self, optics: Optics) -> Bool {
+  every at in 0..@strips.size * strip_pixels {
+    @strips[at / strip_pixels].is_true_of(@calibration, at, optics)
+  }
+}
+
+// A sound strip has no pixel that's saturated or uncalibrated.
 pub type StripKind = dark | sound | mixed
 
 pub inline fn RawBand.kind_of(self, strip: Size, optics: Optics) -> StripKind {
   require strip < @strips.size
+
+  claim if @has_true_strips(optics) {
+    every at in strip * strip_pixels..(strip + 1) * strip_pixels {
+      match result {
+        :dark => not is_bright_enough(@pixel(at), optics)
+        :sound => not is_saturated(@pixel(at), optics) and @pixel(at).lighting != 0.0
+        :mixed => true
+      }
+    }
+  }
 
   start = strip * strip_pixels
   Strip { is_calibrated, dim_below } = @strips[strip]
@@ -197,6 +226,10 @@ pub inline fn RawBand.kind_of(self, strip: Size, optics: Optics) -> StripKind {
 // Has a bit for each count of a strip that's at least `level`.
 inline fn reaching(words: [u8], start: Size, level: u16) -> u64 {
   require 2 * (start + strip_pixels) <= words.size
+
+  claim if result == 0 {
+    every at in start..start + strip_pixels { words.load_le16(2 * at) < level }
+  }
 
   masks.bitmask_x64(k => words.load_le16(2 * (start + k)) >= level)
 }
