@@ -7,6 +7,8 @@ import ./ratios { BandCalibration, Optics, RawPixel }
 
 pub const lanes = 16
 
+type Lane = Size where it < lanes
+
 // The spare bytes keep the lanes from competing for one set of the cache.
 const lane_bytes = 2 * band_pixels + 64
 
@@ -61,7 +63,11 @@ pub type Tally {
 
 pub fn Tally.is_whole(self, area: Int) -> Bool { @used_by_all == area and @others.is_empty() }
 
+spec fn Tally.used(self, lane: Size) -> Int { @used_by_all + (@others.get(lane)?.used else 0) }
+
 pub fn Tally.counts(self, lane: Size) -> Counts {
+  claim result.used == @used(lane)
+
   others = @others.get(lane) else Counts {}
   Counts { ..others, used: others.used + @used_by_all }
 }
@@ -77,7 +83,26 @@ pub fn Tally.add(
   optics: Optics,
   edit batch: Batch,
 ) {
-  for few in pixels.chunks(counted_pixels) {
+  spec view = View { raw, calibration, optics }
+  claim every k in 0..lanes {
+    @used(k) == (old self).used(k) + view.usable_count(k, pixels)
+  }
+
+  claim every k in 0..lanes {
+    identical(@sums.of(k), view.added(old @sums, k, pixels, pixels.size))
+  }
+
+  for start in 0..pixels.size by counted_pixels {
+    invariant every k in 0..lanes {
+      @used(k) == (old self).used(k) + view.usable_count(k, pixels[..start])
+    }
+
+    invariant every k in 0..lanes {
+      identical(@sums.of(k), view.added(old @sums, k, pixels, start))
+    }
+
+    few = pixels[start..min(start + counted_pixels, pixels.size)]
+    proof view.adds_in_parts(old @sums, pixels, start, @sums, few, few.size)
     kinds = @sums.add(few, raw, calibration, optics, edit batch)
     if kinds == [u32(few.size); lanes] {
       @used_by_all += few.size
@@ -105,13 +130,22 @@ simd fn Sums.add(
 ) -> [u32; lanes] {
   require pixels.size <= counted_pixels
 
+  spec view = View { raw, calibration, optics }
+  claim every k in 0..lanes { result[k] % 256 == view.usable_count(k, pixels) }
+  claim every k in 0..lanes {
+    identical(@of(k), view.added(old self, k, pixels, pixels.size))
+  }
+
   simd512.enable()
   simd.enable_gathers()
   var kinds = [u32(0); lanes]
   for start in 0..pixels.size by batch_pixels {
+    invariant every k in 0..lanes { identical(@of(k), view.added(old self, k, pixels, start)) }
+
     few = pixels[start..min(start + batch_pixels, pixels.size)]
     batch.gather(few, raw)
-    batch.measure(few, calibration, optics, raw.unfading, edit kinds)
+    batch.measure(few, raw, calibration, optics, edit kinds)
+    proof view.adds_in_batches(old self, pixels, start, batch, few.size)
     @add_batch(batch, few.size)
   }
 
@@ -135,8 +169,12 @@ pub fn Batch.new() -> Batch { Batch {} }
 inline fn Batch.gather(edit self, pixels: [Position], raw: RawBands) {
   require pixels.size <= batch_pixels
 
+  claim @holds(pixels, pixels.size, raw)
+
   var at: Size = 0
   while at < pixels.size {
+    invariant at <= pixels.size, @holds(pixels, at, raw)
+
     (signal, reference) = (raw.signal.pairs(pixels[at]), raw.reference.pairs(pixels[at]))
     for k in 0..lanes { @signal_counts[at][k] = F32(signal[k] & 0xffff) }
     for k in 0..lanes { @signal_counts[at + 1][k] = F32(signal[k] >> 16) }
@@ -152,12 +190,22 @@ inline fn Batch.gather(edit self, pixels: [Position], raw: RawBands) {
 inline fn Batch.measure(
   edit self,
   pixels: [Position],
+  raw: RawBands,
   calibration: BandCalibration,
   optics: Optics,
-  unfading: Row,
   edit kinds: [u32; lanes],
 ) {
   require pixels.size <= batch_pixels
+  proved require @holds(pixels, pixels.size, raw)
+
+  spec view = View { raw, calibration, optics }
+  claim every k in 0..lanes {
+    kinds[k] % 256 == ((old kinds)[k] + view.usable_count(k, pixels)) % 256
+  }
+
+  claim every at in 0..pixels.size {
+    every k in 0..lanes { identical(@share(k, at), view.share(k, pixels[at])) }
+  }
 
   for at, position in pixels {
     unlit = calibration.pixel(position, 0.0, 0.0)
@@ -172,7 +220,7 @@ inline fn Batch.measure(
         signal: signal[k],
         reference: reference[k],
         lighting: lighting[k],
-      }.measure(optics, unfading[k])
+      }.measure(optics, raw.unfading[k])
 
       weights[k] = if pixel.is_usable() { pixel.reference } else { 0.0 }
       ratios[k] = if pixel.is_usable() { pixel.ratio } else { 0.0 }
@@ -190,8 +238,14 @@ inline fn Batch.measure(
 inline fn Sums.add_batch(edit self, batch: Batch, size: Size) {
   require size <= batch_pixels
 
+  claim every k in 0..lanes { identical(@of(k), batch.added((old self).of(k), k, size)) }
+
   var reference = @reference, signal = @signal, variance = @variance
   for at in 0..size {
+    invariant every k in 0..lanes {
+      identical(Sums { reference, signal, variance }.of(k), batch.added(@of(k), k, at))
+    }
+
     in_halves(k => {
       weight = F64(batch.weights[at][k])
       deviation = weight * F64(batch.uncertainties[at][k])
@@ -210,4 +264,118 @@ inline fn Sums.add_batch(edit self, batch: Batch, size: Size) {
 inline fn in_halves(step: fn(Size)) {
   for k in 0..lanes / 2 { step(k) }
   for k in lanes / 2..lanes { step(k) }
+}
+
+// The rest is for the claims. It says what adding up means, for one pixel and one frame at a time.
+
+data Share { weight: F32 = 0.0, ratio: F32 = 0.0, uncertainty: F32 = 0.0 }
+data LaneSums { reference: F64, signal: F64, variance: F64 }
+
+spec fn Sums.of(self, lane: Lane) -> LaneSums {
+  LaneSums { reference: @reference[lane], signal: @signal[lane], variance: @variance[lane] }
+}
+
+spec fn LaneSums.plus(self, share: Share) -> LaneSums {
+  weight = F64(share.weight)
+  deviation = weight * F64(share.uncertainty)
+  LaneSums {
+    reference: @reference + weight,
+    signal: weight.mul_add(F64(share.ratio), @signal),
+    variance: @variance + deviation * deviation,
+  }
+}
+
+spec fn Words.count(self, lane: Lane, at: Position) -> F32 {
+  F32(@bytes.load_le16(lane * lane_bytes + 2 * Int(at)))
+}
+
+spec data View { raw: RawBands, calibration: BandCalibration, optics: Optics }
+
+spec fn View.usable_pixel(self, lane: Lane, at: Position) -> RawPixel? {
+  if at >= @calibration.lighting.size { return none }
+  pixel = @calibration.pixel(at, @raw.signal.count(lane, at), @raw.reference.count(lane, at))
+  if ratios.is_trusted(pixel, @optics) { pixel } else { none }
+}
+
+spec fn View.usable_count(self, lane: Lane, pixels: [Position]) -> Int {
+  pixels.count(at => @usable_pixel(lane, at) is not none)
+}
+
+// A pixel that isn't usable adds nothing.
+spec fn View.share(self, lane: Lane, at: Position) -> Share {
+  raw = @usable_pixel(lane, at) else return Share {}
+  pixel = raw.measure(@optics, @raw.unfading[lane])
+  Share { weight: pixel.reference, ratio: pixel.ratio, uncertainty: pixel.uncertainty }
+}
+
+// What a lane's sums become when the first `size` pixels are added.
+spec fn View.added(self, sums: Sums, lane: Lane, pixels: [Position], size: Int) -> LaneSums {
+  if size <= 0 or size > pixels.size { return sums.of(lane) }
+  @added(sums, lane, pixels, size - 1).plus(@share(lane, pixels[size - 1]))
+}
+
+// Whether the first `size` rows have the counts of those pixels.
+spec fn Batch.holds(self, pixels: [Position], size: Int, raw: RawBands) -> Bool {
+  every at in 0..size {
+    every k in 0..lanes {
+      identical(@signal_counts[at][k], raw.signal.count(k, pixels[at]))
+        and identical(@reference_counts[at][k], raw.reference.count(k, pixels[at]))
+    }
+  }
+}
+
+spec fn Batch.share(self, lane: Lane, at: Int) -> Share {
+  if at < 0 or at >= batch_pixels { return Share {} }
+  Share {
+    weight: @weights[at][lane],
+    ratio: @ratios[at][lane],
+    uncertainty: @uncertainties[at][lane],
+  }
+}
+
+spec fn Batch.added(self, sums: LaneSums, lane: Lane, size: Int) -> LaneSums {
+  if size <= 0 { sums } else { @added(sums, lane, size - 1).plus(@share(lane, size - 1)) }
+}
+
+proof fn View.adds_in_batches(
+  self,
+  sums: Sums,
+  pixels: [Position],
+  start: Size,
+  batch: Batch,
+  size: Size,
+) {
+  require start + size <= pixels.size
+  require every at in 0..size {
+    every k in 0..lanes { identical(batch.share(k, at), @share(k, pixels[start + at])) }
+  }
+
+  claim every k in 0..lanes {
+    identical(
+      batch.added(@added(sums, k, pixels, start), k, size),
+      @added(sums, k, pixels, start + size),
+    )
+  }
+
+  if size > 0 { @adds_in_batches(sums, pixels, start, batch, size - 1) }
+}
+
+proof fn View.adds_in_parts(
+  self,
+  sums: Sums,
+  pixels: [Position],
+  start: Size,
+  so_far: Sums,
+  part: [Position],
+  size: Size,
+) {
+  require start + size <= pixels.size, size <= part.size
+  require every at in 0..size { part[at] == pixels[start + at] }
+  require every k in 0..lanes { identical(so_far.of(k), @added(sums, k, pixels, start)) }
+
+  claim every k in 0..lanes {
+    identical(@added(so_far, k, part, size), @added(sums, k, pixels, start + size))
+  }
+
+  if size > 0 { @adds_in_parts(sums, pixels, start, so_far, part, size - 1) }
 }
