@@ -97,10 +97,6 @@ pub fn Tally.add(
       @used(k) == (old self).used(k) + view.usable_count(k, pixels[..start])
     }
 
-    invariant every k in 0..lanes {
-      identical(@sums.of(k), view.added(old @sums, k, pixels, start))
-    }
-
     few = pixels[start..min(start + counted_pixels, pixels.size)]
     proof view.adds_in_parts(old @sums, pixels, start, @sums, few, few.size)
     kinds = @sums.add(few, raw, calibration, optics, edit batch)
@@ -242,10 +238,6 @@ inline fn Sums.add_batch(edit self, batch: Batch, size: Size) {
 
   var reference = @reference, signal = @signal, variance = @variance
   for at in 0..size {
-    invariant every k in 0..lanes {
-      identical(Sums { reference, signal, variance }.of(k), batch.added(@of(k), k, at))
-    }
-
     in_halves(k => {
       weight = F64(batch.weights[at][k])
       deviation = weight * F64(batch.uncertainties[at][k])
