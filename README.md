@@ -67,13 +67,20 @@ A region's rest is its median ratio. A rise starts when `frames` points in a row
 ## Tolerance and speed
 The SIMD kernel works in single precision. Given the same calibration, **its ratios are within one part in a million of a plain double-precision version's,** and its uncertainties within ten. The two can disagree on whether a pixel is too dim only within one part in a million of `min_reference`.
 
-On four cores, 300 fully lit pairs of 2048 x 2048 frames (5 GB, already cached) took 5 to 8 s and under 300 MB. A fit reads the frames of its stretch twice. Frames are streamed, but traces stay in memory: 65,535 regions over 200 frames took 8 s and 1.9 GB.
+These are whole-brain recordings with fitted fading, on four cores. slow/whole_brain.py films and times them.
+
+| Pairs of frames | Regions | Size | Time, if cached | Time, from disk | Memory |
+|-|-|-|-|-|-|
+| 900 of 2048 x 1024 | 10,000 | 8 GB | 3.4 s | 13 s | 305 MB |
+| 6,000 of 512 x 512 | 1,300 | 6 GB | 2.7 s | 13 s | 220 MB |
+
+A fit reads the frames of its stretch twice. Frames are streamed, but traces stay in memory, at about 24 bytes for each region in each frame: 65,535 regions over 200 frames took 4 s and 550 MB. The pictures compress only long runs of one color, so a lit pixel takes about a byte.
 
 ## What's proved, and what isn't
-Proved, for any row of pixels:
+A frame is handled a band of pixels at a time. Proved, for any band's counts and calibration:
 - The kernel calls a pixel usable exactly when neither color is saturated, its lighting is known, and its reference reaches `min_reference` both before and after leakage is removed. The formula that removes leakage is only tested.
-- A trace point adds up just the usable pixels of the stretches that it's given, and states exactly how many those were. It has a ratio unless that count is zero. Turning regions.tif into stretches is only tested.
-- A pixel gets one of the color scale's palette entries exactly when it's usable.
+- Of the pixels that a region is given, just the usable ones add to its sums in each frame, and it counts exactly how many those were. Finding its pixels in regions.tif is only tested. So is turning the sums and counts into a trace point, which has a ratio unless it used no pixels.
+- A pixel gets one of the color scale's palette entries exactly when it's usable. That relies on a summary of the calibration, each part of which is proved true. Keeping those parts in order and with their band is only tested.
 
 Also proved: once a trace's points are graded against rest, every long enough run of high points starts a rise or lies within one, every rise starts with such a run, and no two overlap. The grading, and turning a rise into times, are only tested.
 
@@ -85,7 +92,8 @@ Only tested:
 - That fading of the shapes above isn't a rise and doesn't hide a brief one, on drawn recordings with and without camera noise.
 - That repeated responses aren't taken for fading, wherever the recording stops, on drawn recordings with barely enough rest.
 - Scaling a trace point by the fitted correction, once its pixels are added up.
-- Reading TIFFs, writing PNGs and tables, and passing each row from one step to the next.
+- Reading TIFFs, writing PNGs and tables, and passing each band from one step to the next.
+- That the fast medians and the tables' digits are the same as plain versions'.
 - That the results are whole or absent after a kill, a power cut or a failing disk.
 
 No file from a real microscope has been tried.
