@@ -1,4 +1,5 @@
 // Small recordings for tests.
+import random
 import ./tiff { Shape }
 import ./tiff_writer
 
@@ -17,18 +18,21 @@ pub fn stack(width: Int, pages: [List<u16>]) -> List<u8> {
   file
 }
 
-// An evenly lit recording.
+// Unless it's given a dark frame and flats, a recording is evenly lit.
 pub data Scene {
   width: Int,
   labels: List<u16>,
   signal: List<List<u16>>,
   reference: List<List<u16>>,
   more_settings: Text = "",
+  dark: List<u16>? = none,
+  signal_flat: List<u16>? = none,
+  reference_flat: List<u16>? = none,
 }
 
 pub fn Scene.files(self) -> List<(Text, List<u8>)> {
-  dark = stack(@width, [List.filled(@labels.size, u16(offset))])
-  flat = stack(@width, [List.filled(@labels.size, u16(2000))])
+  dark = stack(@width, [@dark else List.filled(@labels.size, u16(offset))])
+  even = List.filled(@labels.size, u16(2000))
   [
     ("settings.json", settings_with(@more_settings).into_bytes()),
     ("signal.tif", stack(@width, @signal)),
@@ -36,7 +40,68 @@ pub fn Scene.files(self) -> List<(Text, List<u8>)> {
     ("regions.tif", stack(@width, [@labels])),
     ("signal_dark.tif", dark),
     ("reference_dark.tif", dark),
-    ("signal_flat.tif", flat),
-    ("reference_flat.tif", flat),
+    ("signal_flat.tif", stack(@width, [@signal_flat else even])),
+    ("reference_flat.tif", stack(@width, [@reference_flat else even])),
   ]
+}
+
+// What a pixel should be taken for, with a usable one's counts due to each marker.
+pub type Truth = usable(signal: F64, reference: F64) | saturated | too_dim | uncalibrated
+
+// The program has its own way to color each kind of stretch.
+type Stretch = dark | lit | faulty
+
+// A recording in which no two bands have the same offsets, lighting or faults, with each pixel's
+// truth in each frame. Its regions come and go, and some have a whole band between two pixels.
+pub fn uneven(seed: Int, width: Size, height: Size, frames: Size) -> (Scene, List<List<Truth>>) {
+  var rng = random.new(seed)
+  area = width * height
+  stretches = List.filled_by(area / 200 + 1, _ => (Stretch.all[rng.below(3)], rng.below(500)))
+  dark = List.filled_by(area, at => u16(stretches[at / 200].1 + rng.below(3)))
+  light = List.filled_by(area, at => {
+    if stretches[at / 200].0 is :faulty and rng.chance(0.02) { 0 } else { rng.between(1000, 3000) }
+  })
+
+  var scene = Scene {
+    width,
+    labels: List.filled_by(area, at => u16(match rng.below(4) {
+      _ if at % 17_000 < 2 => 1 + at % 17_000
+      0 => 0
+      1 => 3
+      else => 1000 - at / 3000
+    })),
+    signal: List.filled(frames, []),
+    reference: List.filled(frames, []),
+    dark,
+    signal_flat: List.filled_by(area, at => dark[at] + u16(light[at])),
+    reference_flat: dark.map(count => count + 2000),
+  }
+
+  average_light = F64(light.sum()) / F64(area)
+  var truths = List.filled(frames, List<Truth>())
+  for frame in 0..frames {
+    for at, unlit in dark {
+      (signal, reference) = match stretches[at / 200].0 {
+        :dark => (rng.below(50), rng.below(if rng.chance(0.02) { 100 } else { 45 }))
+        :lit => (rng.below(300), rng.between(40, 300))
+        :faulty => (rng.below(4000), rng.below(4000))
+      }
+
+      scene.signal[frame].push(unlit + u16(signal))
+      scene.reference[frame].push(unlit + u16(reference))
+      truths[frame].push(
+        if unlit + max(signal, reference) >= 4095 {
+          :saturated
+        } else if light[at] == 0 {
+          :uncalibrated
+        } else if reference < 50 {
+          :too_dim
+        } else {
+          :usable(F64(signal) * average_light / F64(light[at]), F64(reference))
+        }
+      )
+    }
+  }
+
+  (scene, truths)
 }

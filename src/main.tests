@@ -5,7 +5,7 @@ import server/scenarios {
   CommandResult, check_all_or_nothing, check_concurrent, read_file, read_file_bytes, run_command,
   write_file,
 }
-import ./fixtures { Scene }
+import ./fixtures { Scene, Truth }
 import ./larva
 import ./plain_png
 import ./reports
@@ -92,6 +92,80 @@ fn colors_in(name: Str) -> List<List<u8>> {
   picture.rows[0].map(index => copy picture.palette.chunk(index, 3))
 }
 
+data PointRow is csv.Csv {
+  region: Int,
+  frame: Int,
+  ratio: F64?,
+  pixels_used: Int,
+  pixels_saturated: Int,
+  pixels_too_dim: Int,
+  pixels_uncalibrated: Int,
+}
+
+fn expect_true_point(point: PointRow, pixels: [Truth], unfading: F64) {
+  expect point.pixels_used == pixels.count(truth => truth is :usable(_, _))
+  expect point.pixels_saturated == pixels.count(truth => truth is :saturated)
+  expect point.pixels_too_dim == pixels.count(truth => truth is :too_dim)
+  expect point.pixels_uncalibrated == pixels.count(truth => truth is :uncalibrated)
+  var signals = 0.0, references = 0.0
+  for truth in pixels {
+    :usable(signal, reference) = truth else continue
+    signals += signal
+    references += reference
+  }
+
+  expect (point.ratio is none) == (point.pixels_used == 0)
+  if point.ratio is some(ratio) {
+    expect ratio.is_near(unfading * signals / references, 1e-6 * ratio)
+  }
+}
+
+// The scale runs from 0 to 4.
+fn expect_true_picture(entries: [u8], pixels: [Truth], unfading: F64) {
+  expect entries.size == pixels.size
+  for at, entry in entries {
+    match pixels[at] {
+      :too_dim => expect entry == 0
+      :saturated => expect entry == 1
+      :uncalibrated => expect entry == 2
+      :usable(signal, reference) => {
+        step = min(unfading * signal / reference / 4.0 * 253.0, 252.0)
+        expect entry >= 3 and (F64(entry) - 2.5).is_near(step, 0.501)
+      }
+    }
+  }
+}
+
+// Without rates, frames are measured first and drawn later. These are too few to fit fading to.
+test "each band of an uneven recording has its own pixels and calibration" with scenarios {
+  set_time_limit(120s)
+  (rates, gain_per_frame) =
+    each(("", 0.0), (`"fading": {"signal_per_second": 0.4, "reference_per_second": 0},`, 0.2))
+  (scene, truths) = fixtures.uneven(1, 211, 199, 5)
+  with_recording(
+    Scene { ..scene, more_settings: rates + `"colors": {"low": 0, "high": 4},` },
+    () => {
+      expect run_command("analyze fish out").exit_code == 0
+      points = csv.decode<PointRow>(read_file("out/traces.csv") else panic("it was saved"), ',')
+      expect points.size == truths.size * (Set.of(scene.labels).size - 1)
+      for point in points {
+        var pixels = List<Truth>()
+        for at, label in scene.labels {
+          if label == point.region { pixels.push(truths[point.frame][at]) }
+        }
+
+        expect_true_point(point, pixels, (gain_per_frame * F64(point.frame)).exp())
+      }
+
+      for frame, pixels in truths {
+        file = read_file_bytes("out/frames/{frame.zero_pad(6)}.png") else panic("it was saved")
+        entries = plain_png.decode(file).rows.flatten()
+        expect_true_picture(entries, pixels, (gain_per_frame * F64(frame)).exp())
+      }
+    },
+  )
+}
+
 // One pixel whose reference halves in 60 frames, and whose signal doubles in the active ones.
 fn fading_scene(first_active: Int, last_active: Int, more_settings: Str) -> Scene {
   Scene {
@@ -114,6 +188,18 @@ test "a fading reference isn't a rise, and doesn't hide one" with scenarios {
     expect printed.contains(" 1 rise\n") and printed.contains("scaled by 0.500")
     expect read_file("out/summary.txt") == printed
     expect read_file("out/rises.csv")?.contains("\n1,10,14,") == true
+  })
+}
+
+test "each frame is drawn with its own correction for fading" with scenarios {
+  given = `"fading": {"signal_per_second": 0, "reference_per_second": 0.0231049},`
+  with_recording(fading_scene(10, 14, each("", given) + `"colors": {"low": 0, "high": 1},`), () => {
+    expect run_command("analyze fish out").exit_code == 0
+    for frame in 0..61 {
+      file = read_file_bytes("out/frames/{frame.zero_pad(6)}.png") else panic("it was saved")
+      thirds = if 10 <= frame <= 14 { 2 } else { 1 }
+      expect plain_png.decode(file).rows == [[u8(3 + thirds * 253 / 3)]]
+    }
   })
 }
 

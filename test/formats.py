@@ -27,8 +27,8 @@ def write_tiff(path, width, pages, code="H", repeats=1):
         file.write(bytes(8))
 
 
-def read_png(path):
-    """Returns the color of each pixel of an unfiltered PNG with a palette."""
+def read_indexed_png(path):
+    """Returns the palette of an unfiltered PNG, and each pixel's place in it."""
     with open(path, "rb") as file:
         assert file.read(8) == b"\x89PNG\r\n\x1a\n"
         chunks = {}
@@ -43,5 +43,10 @@ def read_png(path):
     pixels = bytearray(zlib.decompress(chunks[b"IDAT"]))
     assert len(pixels) == (width + 1) * height and not any(pixels[:: width + 1])
     del pixels[:: width + 1]
-    palette = list(struct.iter_unpack("3B", chunks[b"PLTE"]))
+    return list(struct.iter_unpack("3B", chunks[b"PLTE"])), pixels
+
+
+def read_png(path):
+    """Returns the color of each pixel."""
+    palette, pixels = read_indexed_png(path)
     return [palette[index] for index in pixels]
