@@ -1,9 +1,17 @@
 import random
+import ./bands { Position }
+import ./color_scale { Scale }
+import ./tally { Batch, Counts, RawBands, Tally, lanes }
 
 const ratio_tolerance = 1e-6
 const uncertainty_tolerance = 1e-5
 
-type Verdict = usable | saturated | uncalibrated | too_dim
+table Verdict  | counts: Counts {
+  usable       | Counts { used: 1 }
+  saturated    | Counts { saturated: 1 }
+  uncalibrated | Counts { uncalibrated: 1 }
+  too_dim      | Counts { too_dim: 1 }
+}
 
 data RawRow {
   signal: [u16],
@@ -13,30 +21,39 @@ data RawRow {
   lighting: [F32],
 }
 
+fn RawRow.calibration(self) -> BandCalibration {
+  RawRow { signal_offsets, reference_offsets, lighting, .. } = self
+  BandCalibration { signal_offsets, reference_offsets, lighting }
+}
+
 data RatioRow {
-  verdicts: List<Verdict>,
-  ratios: List<F32>,
-  uncertainties: List<F32>,
-  references: List<F32>,
+  verdicts: List<Verdict> = [],
+  ratios: List<F32> = [],
+  uncertainties: List<F32> = [],
+  references: List<F32> = [],
 }
 
 fn words_of(counts: [u16]) -> List<u8> { counts.flat_map(count => copy count.le_bytes()[..]) }
 
+// Measures in the vector loop that makes traces, with each pixel as a region of its own.
 fn measure(raw: RawRow, optics: Optics, unfading: F32) -> RatioRow {
-  RawRow { signal_offsets, reference_offsets, lighting, .. } = raw
-  (signal, reference) = (words_of(raw.signal), words_of(raw.reference))
-  calibration = BandCalibration { signal_offsets, reference_offsets, lighting }
-  band = RawBand { signal, reference, calibration, strips: calibration.strips(optics) }
-
-  pixels = List.filled_by(band.size(), at => band.pixel(at).measure(optics, unfading))
-  RatioRow {
-    verdicts: pixels.map(
-      pixel => Verdict.all[pixel.choose(saturated: 1, uncalibrated: 2, too_dim: 3, usable: 0)]
-    ),
-    ratios: pixels.map(pixel => pixel.ratio),
-    uncertainties: pixels.map(pixel => pixel.uncertainty),
-    references: pixels.map(pixel => pixel.reference),
+  var frames = RawBands { ..RawBands.new(), unfading: [unfading; lanes] }
+  var row = RatioRow {}, batch = Batch.new()
+  for x in 0..raw.signal.size {
+    lane = x % lanes
+    frames.signal.lane(lane).store_le16(2 * x, raw.signal[x])
+    frames.reference.lane(lane).store_le16(2 * x, raw.reference[x])
+    var found = Tally.new()
+    found.add([Position(x)], frames, raw.calibration(), optics, edit batch)
+    verdict = Verdict.all.first_where(kind => kind.counts == found.counts(lane))
+    weight = found.sums.reference[lane]
+    row.verdicts.push(verdict else panic("a pixel is counted once"))
+    row.ratios.push(F32(found.sums.signal[lane] / weight))
+    row.uncertainties.push(F32(found.sums.variance[lane].sqrt() / weight))
+    row.references.push(F32(weight))
   }
+
+  row
 }
 
 data PlainPixel { verdict: Verdict, ratio: F64, uncertainty: F64, reference: F64 }
@@ -75,6 +92,10 @@ fn plain_variance(channel: Channel, light: F64) -> F64 {
 
 fn expect_agreement(raw: RawRow, optics: Optics, unfading: F32) {
   row = measure(raw, optics, unfading)
+  (signal, reference) = (words_of(raw.signal), words_of(raw.reference))
+  calibration = raw.calibration()
+  band = RawBand { signal, reference, calibration, strips: calibration.strips(optics) }
+  var entries = List.filled(band.size(), u8(0))
   for x, verdict in row.verdicts {
     plain = plain_pixel(raw, optics, unfading, x)
     if verdict != plain.verdict {
@@ -87,8 +108,18 @@ fn expect_agreement(raw: RawRow, optics: Optics, unfading: F32) {
       expect is_within(ratio_tolerance, row.ratios[x], plain.ratio)
       expect is_within(ratio_tolerance, row.references[x], plain.reference)
       expect is_within(uncertainty_tolerance, row.uncertainties[x], plain.uncertainty)
+
+      // The loops that color pixels work out ratios of their own.
+      tolerated_scale(plain.ratio).paint(band, optics, unfading, edit entries)
+      expect 3 < entries[x] < 255
     }
   }
+}
+
+// A scale so narrow that a ratio outside the tolerance gets the color of one of its ends.
+fn tolerated_scale(ratio: F64) -> Scale {
+  margin = max(0.9 * ratio_tolerance * ratio.abs(), 1e-30)
+  Scale { low: F32(ratio - margin), high: F32(ratio + margin) }
 }
 
 fn is_within(fraction: F64, fast: F32, plain: F64) -> Bool {
@@ -212,4 +243,14 @@ test "vector ratios agree with the plain version" (seed: u32, width: u8) {
 
   raw = RawRow { signal, reference, signal_offsets, reference_offsets, lighting }
   expect_agreement(raw, optics, any_scale(edit rng))
+
+  // A strip whose only fault is dimness is colored by another loop.
+  sound = RawRow {
+    ..raw,
+    signal: signal.map(count => min(count, optics.signal.saturation - 1)),
+    reference: reference.map(count => min(count, optics.reference.saturation - 1)),
+    lighting: lighting.map(level => max(level, 0.001)),
+  }
+
+  expect_agreement(sound, optics, any_scale(edit rng))
 }
