@@ -28,7 +28,7 @@ fn Handover.swap_summary(edit self, take summary: Summary) -> Summary {
 
 locked port Saver = Handover { take_blocks, swap_summary }
 
-pub fn run(folder: Path, out: Path) -> Summary {
+pub fn run(folder: Path, out: Path, flush_bytes: Size) -> Summary {
   fish = recording.open(folder)
   frame_count = fish.frame_count()
   fitted_count = if fish.settings.fading is none {
@@ -54,7 +54,7 @@ pub fn run(folder: Path, out: Path) -> Summary {
       workers.Products = Queue.new(Size.largest()) {
     cores.each(1 + min(cores.count(), cores.most_threads), thread => {
       if thread > 0 { return workers.work(study) }
-      output.save_large_folder(out, (edit tree, edit flusher) => {
+      output.save_large_folder(out, flush_bytes, (edit tree, edit flusher) => {
         _ = Saver.swap_summary(
           add_results(edit tree, edit flusher, study, Saver.take_blocks().into_owned())
         )

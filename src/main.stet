@@ -4,6 +4,7 @@ import error
 import io
 import system
 import ./analyze
+import ./output
 import ./problem { Problem }
 import ./sample
 
@@ -22,10 +23,10 @@ SampleOptions is cli.Cli
 const bad_recording = 1
 const not_saved = 3
 
-fn run(command: Command) {
+fn run(command: Command, flush_bytes: Size) {
   match command {
     :analyze(recording, out) => {
-      summary = analyze.run(recording.path(), out.path())
+      summary = analyze.run(recording.path(), out.path(), flush_bytes)
       for warning in summary.warnings { io.print_error("twocolor: warning: {warning}") }
       Console.print(summary.lines.join("\n"))
     }
@@ -37,9 +38,12 @@ fn report(exit_code: u8, message: Str) -> u8 {
   io.report(exit_code, "twocolor: {system.unquoted_line(message)}")
 }
 
-fn main() -> u8 {
+fn main() -> u8 { run_command_line(output.bytes_before_flushing) }
+
+// Tests lower `flush_bytes`, so that a small recording's results are saved as a large one's are.
+fn run_command_line(flush_bytes: Size) -> u8 {
   command = cli.read<Command>("twocolor") catch e { return cli.report(e) }
-  run(command) catch failure {
+  run(command, flush_bytes) catch failure {
     return match failure {
       Problem(found) => report(bad_recording, "{found}")
       io.Error(unread) => report(bad_recording, unread.unquoted())

@@ -497,6 +497,31 @@ test "whatever fails, the results are complete or absent" with scenarios {
   with_recording(small_scene(), () => check_all_or_nothing("analyze fish out"))
 }
 
+// Flushes after every picture, as if each were large.
+fn with_early_flushes(steps: fn()) {
+  scenarios.run(() => run_command_line(flush_bytes: 1), autostart: false, () => {
+    for (name, bytes) in small_scene().files() { write_file("fish/{name}", bytes) }
+    steps()
+  })
+}
+
+test "whatever fails, results that are flushed early are complete or absent" with scenarios {
+  with_early_flushes(() => check_all_or_nothing("analyze fish out"))
+}
+
+// Only an early flush gives this message, so this also shows that the test above starts one.
+test "a write that an early flush finds lost fails the command" with scenarios {
+  with_early_flushes(() => {
+    fault = "error(FileControl.sync_filesystem, 1, failed(other))"
+    expect simulate(replay: fault, () => run_command("analyze fish out")) == CommandResult {
+      exit_code: 3,
+      stderr: "twocolor: couldn't save: the disk failed to write it\n",
+    }
+
+    expect read_file("out/traces.csv") is none
+  })
+}
+
 test "two runs into one folder don't mix their results" with scenarios {
   with_recording(small_scene(), () => {
     for (name, bytes) in Scene { ..small_scene(), labels: [1, 2, 0] }.files() {

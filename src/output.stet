@@ -6,7 +6,7 @@ import tasks
 import unix { FileControl, FileInfo }
 
 // Less than this isn't worth an early flush.
-const bytes_before_flushing = 1 << 24
+pub const bytes_before_flushing = 1 << 24
 const much_written = tasks.Notify.new()
 
 // A longer name's unfinished folder may be named by a hash.
@@ -23,24 +23,26 @@ pub fn save_folder<E>(path: Path, fill: fn(edit TreeWriter) fails E | error.Erro
 }
 
 // Counts the bytes that have been added to a folder, so that they can be flushed.
-pub type Flusher { unflushed: Int = 0 }
+pub type Flusher { flush_bytes: Size, unflushed: Int = 0 }
 
 pub fn Flusher.wrote(edit self, bytes: Size) {
   @unflushed += bytes
-  if @unflushed >= bytes_before_flushing {
+  if @unflushed >= @flush_bytes {
     @unflushed = 0
     much_written.wake_all()
     _ = tasks.sleep(0s)
   }
 }
 
-// Like `save_folder`, but what's been written is flushed to the disk while `fill` works.
+// Like `save_folder`, but what's been written is flushed to the disk while `fill` works, after each
+// `flush_bytes`.
 pub fn save_large_folder<E>(
   path: Path,
+  flush_bytes: Size,
   fill: fn(edit TreeWriter, edit Flusher) fails E | error.Error,
 ) {
   save_folder(path, (edit tree) => {
-    var flusher = Flusher {}
+    var flusher = Flusher { flush_bytes }
     _ = tasks.all(
       () => {
         fill(edit tree, edit flusher)

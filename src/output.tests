@@ -13,7 +13,7 @@ fn add_files(edit tree: TreeWriter, edit flusher: Flusher) {
 
 test "a folder is saved whether or not its disk can be flushed early" {
   FileControl.sync_filesystem.answer_next(each(:done, :failed(:busy), :failed(:invalid)))
-  save_large_folder("out", add_files)
+  save_large_folder("out", bytes_before_flushing, add_files)
   expect FileControl.sync_filesystem.calls.size > 0
   for at in 0..3 { expect io.read("out/{at}") == [u8(at)] }
 }
@@ -21,7 +21,7 @@ test "a folder is saved whether or not its disk can be flushed early" {
 type GaveUp {}
 
 test "nothing is left if the work fails after a flush" {
-  expect save_large_folder("out", (edit tree, edit flusher) => {
+  expect save_large_folder("out", bytes_before_flushing, (edit tree, edit flusher) => {
     add_files(edit tree, edit flusher)
     fail GaveUp {}
   }) fails GaveUp {}
@@ -31,6 +31,6 @@ test "nothing is left if the work fails after a flush" {
 
 test "nothing is left if an early flush fails" {
   FileControl.sync_filesystem.answer_next(:failed(:other))
-  expect save_large_folder("out", add_files) fails error.Error { .. }
+  expect save_large_folder("out", bytes_before_flushing, add_files) fails error.Error { .. }
   expect io.list_names(".").is_empty()
 }
