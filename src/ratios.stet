@@ -6,6 +6,8 @@
 //   reference count = reference offset + r + leak_into_reference * s
 //
 // The ratio is s / r, corrected for uneven lighting and for fading.
+part precision
+
 import masks
 
 // Offsets are multiples of 1/256 count. A 16-bit count less an offset then fits the 24 bits of an
@@ -83,10 +85,13 @@ pub spec fn is_saturated(raw: RawPixel, optics: Optics) -> Bool {
   raw.signal >= F32(optics.signal.saturation) or raw.reference >= F32(optics.reference.saturation)
 }
 
+// This solves the model for r by itself, so that a slip in the kernel's helpers can't change it.
 pub spec fn is_bright_enough(raw: RawPixel, optics: Optics) -> Bool {
+  (into_signal, into_reference) = (optics.signal.leakage, optics.reference.leakage)
   signal = raw.signal - raw.signal_offset
   reference = raw.reference - raw.reference_offset
-  unmixed = optics.reference.less_leakage(reference, signal) * optics.unmixing_gain()
+  determinant = into_signal.mul_add(-into_reference, 1.0)
+  unmixed = signal.mul_add(-into_reference, reference) * (1.0 / determinant)
   reference >= optics.min_reference and unmixed >= optics.min_reference
 }
 
