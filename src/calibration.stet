@@ -4,7 +4,7 @@ import cpu/simd512
 import ./bands { Band, band_pixels }
 import ./experiment { ChannelSettings, Settings }
 import ./problem { Problem }
-import ./ratios { Channel, Optics, RawBand, Strip }
+import ./ratios { BandCalibration, Channel, Optics, RawBand, Strip }
 import ./statistics
 
 // A pixel with less of the average lighting than this would mostly be corrected by noise.
@@ -164,14 +164,29 @@ pub fn ChannelCalibration.new(
   }
 }
 
-// Each list has an item for every pixel of a frame, or every whole strip.
+// Each list has an item for every pixel of a frame.
+type Pixels { signal_offsets: List<F32>, reference_offsets: List<F32>, lighting: List<F32> }
+  where signal_offsets.size == lighting.size, reference_offsets.size == lighting.size
+
+inline fn Pixels.of(self, band: Band) -> BandCalibration {
+  require band.end <= @lighting.size
+
+  BandCalibration {
+    signal_offsets: @signal_offsets[band.start..band.end],
+    reference_offsets: @reference_offsets[band.start..band.end],
+    lighting: @lighting[band.start..band.end],
+  }
+}
+
 pub type Calibration {
   pub readonly optics: Optics,
-  signal_offsets: List<F32>,
-  reference_offsets: List<F32>,
-  lighting: List<F32>,
-  strips: List<List<Strip>> = [],  // By band.
+  pixels: Pixels,
+  strips: List<List<Strip>>,  // By band.
 }
+  claim @strips.size == @pixels.lighting.size.ceil_div(band_pixels)
+  claim every at, strips in @strips {
+    @pixels.of(Band.nth(at, @pixels.lighting.size)).is_summed_up_by(strips, @optics)
+  }
 
 pub fn Calibration.new(
   take signal: ChannelCalibration,
@@ -185,36 +200,49 @@ pub fn Calibration.new(
     }
   })
 
-  var made = Calibration {
-    optics: Optics {
-      signal: signal.channel,
-      reference: reference.channel,
-      min_reference: settings.min_reference,
-    },
-    signal_offsets: signal.offsets,
-    reference_offsets: reference.offsets,
-    lighting,
+  optics = Optics {
+    signal: signal.channel,
+    reference: reference.channel,
+    min_reference: settings.min_reference,
   }
 
-  made.strips =
-    parallel.map(bands.covering(made.lighting.size), band => made.of(band).strips(made.optics))
-  made
+  pixels = Pixels { signal_offsets: signal.offsets, reference_offsets: reference.offsets, lighting }
+  strips =
+    parallel.map(bands.covering(pixels.lighting.size), band => pixels.of(band).strips(optics))
+  Calibration { optics, pixels, strips }
 }
 
-pub fn Calibration.of(self, band: Band) -> ratios.BandCalibration {
-  ratios.BandCalibration {
-    signal_offsets: @signal_offsets[band.start..band.end],
-    reference_offsets: @reference_offsets[band.start..band.end],
-    lighting: @lighting[band.start..band.end],
-  }
+// Whether each pixel of `part` has the offsets and lighting of its own place in the frame.
+pub spec fn Calibration.has_at(self, band: Band, part: BandCalibration) -> Bool {
+  band.end <= @pixels.lighting.size
+    and part.lighting.size == band.size()
+    and every at in 0..band.size() {
+      identical(part.signal_offsets[at], @pixels.signal_offsets[band.start + at])
+        and identical(part.reference_offsets[at], @pixels.reference_offsets[band.start + at])
+        and identical(part.lighting[at], @pixels.lighting[band.start + at])
+    }
+}
+
+pub fn Calibration.of(self, band: Band) -> BandCalibration {
+  claim @has_at(band, result)
+
+  @pixels.of(band)
 }
 
 // Sets a band's counts, which start each buffer, beside their calibration.
 pub fn Calibration.beside(self, band: Band, signal: [u8], reference: [u8]) -> RawBand {
-  RawBand {
-    signal: signal[..2 * band.size()],
-    reference: reference[..2 * band.size()],
-    calibration: @of(band),
-    strips: @strips[band.start / band_pixels],
-  }
+  require band.end == min(band.start + band_pixels, @pixels.lighting.size)
+
+  claim @has_at(band, result.calibration) and identical(result.optics, @optics)
+  claim result.signal == signal[..2 * band.size()]
+    and result.reference == reference[..2 * band.size()]
+
+  size = 2 * band.size()
+  RawBand.new(
+    signal[..size],
+    reference[..size],
+    @of(band),
+    @optics,
+    @strips[band.start / band_pixels],
+  )
 }

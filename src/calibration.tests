@@ -44,7 +44,7 @@ test "a pixel that saturates in any dark or flat frame is uncalibrated" {
 test "a ratio is scaled up where the signal is lit less than the reference" {
   signal = lit_by([600.0, 1600.0, 4095.0, 1100.0])
   reference = lit_by([1350.0, 850.0, 1100.0, 4095.0])
-  expect Calibration.new(signal, reference, settings).lighting == [2.5, 0.5, 0.0, 0.0]
+  expect Calibration.new(signal, reference, settings).pixels.lighting == [2.5, 0.5, 0.0, 0.0]
 }
 
 test "read noise is measured from few frames or many, despite a cosmic ray" {

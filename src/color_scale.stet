@@ -3,7 +3,7 @@ import json { Json }
 import markup
 import cpu/simd512
 import ./indexed_png { Color }
-import ./ratios { Optics, Pixel, RawBand, strip_pixels }
+import ./ratios { Pixel, RawBand, strip_pixels }
 import ./statistics
 
 // The palette starts with these, and its other entries are the ramp of ratios.
@@ -61,21 +61,30 @@ pub fn Scale.covering(region_ratios: [F64]) -> Scale {
   Scale { low: 0.0, high: 1.0 }
 }
 
+// Whether just the usable pixels have the color of a ratio.
+pub spec fn shows_just_usable(pixels: [u8], raw: RawBand) -> Bool {
+  pixels.size == raw.size() and every at in 0..pixels.size {
+    (pixels[at] >= ramp_start) == ratios.is_trusted(raw.pixel(at), raw.optics)
+  }
+}
+
 // Writes each pixel's position in the palette.
-pub simd fn Scale.paint(self, raw: RawBand, optics: Optics, unfading: F32, edit pixels: [u8]) {
+pub simd fn Scale.paint(self, raw: RawBand, unfading: F32, edit pixels: [u8]) {
   require pixels.size == raw.size()
 
-  claim if raw.has_true_strips(optics) {
-    every at in 0..pixels.size {
-      (pixels[at] >= ramp_start) == ratios.is_trusted(raw.pixel(at), optics)
-    }
+  claim shows_just_usable(pixels, raw)
+
+  // The shortcuts for dark and sound strips change no pixel's color.
+  claim every at in 0..pixels.size {
+    pixels[at] == @entry_for(raw.pixel(at).measure(raw.optics, unfading))
   }
 
   simd512.enable()
+  optics = raw.optics
   whole = pixels.size - pixels.size % strip_pixels
   for strip in 0..raw.strips.size {
     start = strip * strip_pixels
-    match raw.kind_of(strip, optics) {
+    match raw.kind_of(strip) {
       :dark => for k in 0..strip_pixels { pixels[start + k] = u8(Int(Hidden.too_dim)) }
       :sound => for k in 0..strip_pixels {
         pixel = raw.pixel(start + k).measure(optics, unfading)
@@ -93,6 +102,8 @@ pub simd fn Scale.paint(self, raw: RawBand, optics: Optics, unfading: F32, edit 
 }
 
 inline fn Scale.entry_for(self, pixel: Pixel) -> u8 {
+  claim (result >= ramp_start) == pixel.is_usable()
+
   steps_per_ratio = F32(ramp_size) / (@high - @low)
   step = ((pixel.ratio - @low) * steps_per_ratio).to_int_clamped(0, ramp_size - 1)
   u8(

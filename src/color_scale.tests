@@ -1,5 +1,5 @@
 import random
-import ./ratios { BandCalibration, Channel, Pixel }
+import ./ratios { BandCalibration, Channel, Optics, Pixel }
 
 test "no ratio has a hidden pixel's color" {
   expect palette.size == 256 and palette[ramp_start] == stops[0] and palette[255] == stops[8]
@@ -44,10 +44,10 @@ test "a dark background doesn't hide a lone pixel of another kind" (seed: u32) {
     min_reference: F32(rng.between(196, 204)) / 4.0,
   }
 
-  raw = RawBand { signal, reference, calibration, strips: calibration.strips(optics) }
+  raw = RawBand.new(signal, reference, calibration, optics, calibration.strips(optics))
   scale = Scale { low: 0.0, high: 3.0 }
   var pixels = List.filled(size, u8(99))
-  scale.paint(raw, optics, 1.0, edit pixels)
+  scale.paint(raw, 1.0, edit pixels)
   expect pixels == List.filled_by(size, at => scale.entry_for(raw.pixel(at).measure(optics, 1.0)))
 }
 

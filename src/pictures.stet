@@ -3,7 +3,7 @@ import cores
 import ./color_scale { Scale }
 import ./fading { Fading }
 import ./indexed_png { Encoder }
-import ./ratios { Optics, RawBand }
+import ./ratios { RawBand }
 import ./recording { Recording }
 import ./traces { Block, Frames }
 
@@ -18,7 +18,6 @@ pub fn groups(start: Size, end: Size, max_size: Size) -> List<Frames> {
 // The unfinished pictures of some frames.
 pub type Easel {
   frames: Frames,
-  optics: Optics,
   scale: Scale,
   unfading: List<F32>,
   encoders: List<Encoder>,
@@ -35,7 +34,6 @@ pub fn Easel.new(
   shape = fish.shape()
   Easel {
     frames,
-    optics: fish.calibration.optics,
     scale,
     unfading: List.filled_by(frames.size(), lane => fading.correction(frames.start + lane)),
     encoders: List.filled_by(
@@ -66,8 +64,10 @@ pub fn Easel.draw_and_measure(take self, fish: Recording) -> (List<List<u8>>, Bl
 }
 
 fn Easel.add(edit self, lane: Size, band: RawBand) {
+  claim before Encoder.add(_, pixels) { color_scale.shows_just_usable(pixels, band) }
+
   @pixels.grow_to(band.size(), 0)
-  @scale.paint(band, @optics, @unfading[lane], edit @pixels[..band.size()])
+  @scale.paint(band, @unfading[lane], edit @pixels[..band.size()])
   @encoders[lane].add(@pixels[..band.size()])
 }
 

@@ -164,7 +164,15 @@ pub spec fn Strip.is_true_of(self, calibration: BandCalibration, at: Int, optics
   }
 }
 
+pub spec fn BandCalibration.is_summed_up_by(self, strips: [Strip], optics: Optics) -> Bool {
+  strips.size == @lighting.size / strip_pixels and every at in 0..strips.size * strip_pixels {
+    strips[at / strip_pixels].is_true_of(self, at, optics)
+  }
+}
+
 pub fn BandCalibration.strips(self, optics: Optics) -> List<Strip> {
+  claim @is_summed_up_by(result, optics)
+
   List.filled_by(@lighting.size / strip_pixels, at => @strip_from(at * strip_pixels, optics))
 }
 
@@ -185,10 +193,30 @@ simd fn BandCalibration.strip_from(self, start: Size, optics: Optics) -> Strip {
 }
 
 // One band of a pair of frames, at two little-endian bytes a count.
-pub data RawBand { signal: [u8], reference: [u8], calibration: BandCalibration, strips: [Strip] }
+pub type RawBand {
+  pub readonly signal: [u8],
+  pub readonly reference: [u8],
+  pub readonly calibration: BandCalibration,
+  pub readonly optics: Optics,
+  pub readonly strips: [Strip],
+}
   where signal.size == 2 * calibration.lighting.size,
     strips.size == calibration.lighting.size / strip_pixels,
     reference.size == signal.size
+  // No band can be made, and so none drawn, with strips that aren't true of it.
+  claim @calibration.is_summed_up_by(@strips, @optics)
+
+pub inline fn RawBand.new(
+  signal: [u8],
+  reference: [u8],
+  calibration: BandCalibration,
+  optics: Optics,
+  strips: [Strip],
+) -> RawBand {
+  proved require calibration.is_summed_up_by(strips, optics)
+
+  RawBand { signal, reference, calibration, optics, strips }
+}
 
 pub inline fn RawBand.size(self) -> Size { @calibration.lighting.size }
 
@@ -198,32 +226,21 @@ pub inline fn RawBand.pixel(self, at: Size) -> RawPixel {
   @calibration.pixel(at, F32(@signal.load_le16(2 * at)), F32(@reference.load_le16(2 * at)))
 }
 
-pub spec fn RawBand.has_true_strips(self, optics: Optics) -> Bool {
-  every at in 0..@strips.size * strip_pixels {
-    @strips[at / strip_pixels].is_true_of(@calibration, at, optics)
-  }
-}
-
 // A sound strip has no pixel that's saturated or uncalibrated.
 pub type StripKind = dark | sound | mixed
 
-pub inline fn RawBand.kind_of(self, strip: Size, optics: Optics) -> StripKind {
+pub inline fn RawBand.kind_of(self, strip: Size) -> StripKind {
   require strip < @strips.size
 
-  claim if @has_true_strips(optics) {
-    every at in strip * strip_pixels..(strip + 1) * strip_pixels {
-      match result {
-        :dark => not is_bright_enough(@pixel(at), optics)
-        :sound => not is_saturated(@pixel(at), optics) and @pixel(at).lighting != 0.0
-        :mixed => true
-      }
-    }
+  claim every at in strip * strip_pixels..(strip + 1) * strip_pixels {
+    (result is :mixed or (not is_saturated(@pixel(at), @optics) and @pixel(at).lighting != 0.0))
+      and (result is not :dark or not is_bright_enough(@pixel(at), @optics))
   }
 
   start = strip * strip_pixels
   Strip { is_calibrated, dim_below } = @strips[strip]
-  saturated = reaching(@signal, start, optics.signal.saturation)
-    | reaching(@reference, start, optics.reference.saturation)
+  saturated = reaching(@signal, start, @optics.signal.saturation)
+    | reaching(@reference, start, @optics.reference.saturation)
   if saturated != 0 or not is_calibrated { return :mixed }
   if reaching(@reference, start, dim_below) == 0 { :dark } else { :sound }
 }

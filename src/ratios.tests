@@ -94,7 +94,7 @@ fn expect_agreement(raw: RawRow, optics: Optics, unfading: F32) {
   row = measure(raw, optics, unfading)
   (signal, reference) = (words_of(raw.signal), words_of(raw.reference))
   calibration = raw.calibration()
-  band = RawBand { signal, reference, calibration, strips: calibration.strips(optics) }
+  band = RawBand.new(signal, reference, calibration, optics, calibration.strips(optics))
   var entries = List.filled(band.size(), u8(0))
   for x, verdict in row.verdicts {
     plain = plain_pixel(raw, optics, unfading, x)
@@ -110,7 +110,7 @@ fn expect_agreement(raw: RawRow, optics: Optics, unfading: F32) {
       expect is_within(uncertainty_tolerance, row.uncertainties[x], plain.uncertainty)
 
       // The loops that color pixels work out ratios of their own.
-      tolerated_scale(plain.ratio).paint(band, optics, unfading, edit entries)
+      tolerated_scale(plain.ratio).paint(band, unfading, edit entries)
       expect 3 < entries[x] < 255
     }
   }
