@@ -99,6 +99,14 @@ pub spec fn is_trusted(raw: RawPixel, optics: Optics) -> Bool {
   not is_saturated(raw, optics) and is_bright_enough(raw, optics) and raw.lighting != 0.0
 }
 
+pub type Verdict = usable | saturated | uncalibrated | too_dim
+
+pub spec fn verdict_on(raw: RawPixel, optics: Optics) -> Verdict {
+  if is_trusted(raw, optics) { return :usable }
+  if is_saturated(raw, optics) { return :saturated }
+  if raw.lighting == 0.0 { :uncalibrated } else { :too_dim }
+}
+
 // This is one lane of the vector loops that call it, so it only chooses values, and never skips
 // work. `unfading` is what this frame's ratios are multiplied by to allow for fading. Dimness is
 // judged before that and the lighting, as scaling a pixel up adds no light.

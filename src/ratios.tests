@@ -6,11 +6,11 @@ import ./tally { Batch, Counts, RawBands, Tally, lanes }
 const ratio_tolerance = 1e-6
 const uncertainty_tolerance = 1e-5
 
-table Verdict  | counts: Counts {
-  usable       | Counts { used: 1 }
-  saturated    | Counts { saturated: 1 }
-  uncalibrated | Counts { uncalibrated: 1 }
-  too_dim      | Counts { too_dim: 1 }
+table counts_of(verdict: Verdict) -> Counts {
+  :usable       => Counts { used: 1 }
+  :saturated    => Counts { saturated: 1 }
+  :uncalibrated => Counts { uncalibrated: 1 }
+  :too_dim      => Counts { too_dim: 1 }
 }
 
 data RawRow {
@@ -45,7 +45,7 @@ fn measure(raw: RawRow, optics: Optics, unfading: F32) -> RatioRow {
     frames.reference.lane(lane).store_le16(2 * x, raw.reference[x])
     var found = Tally.new()
     found.add([Position(x)], frames, raw.calibration(), optics, edit batch)
-    verdict = Verdict.all.first_where(kind => kind.counts == found.counts(lane))
+    verdict = Verdict.all.first_where(kind => counts_of(kind) == found.counts(lane))
     weight = found.sums.reference[lane]
     row.verdicts.push(verdict else panic("a pixel is counted once"))
     row.ratios.push(F32(found.sums.signal[lane] / weight))

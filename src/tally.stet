@@ -3,7 +3,7 @@
 import cpu/simd
 import cpu/simd512
 import ./bands { Position, band_pixels }
-import ./ratios { BandCalibration, Optics, RawPixel }
+import ./ratios { BandCalibration, Optics, RawPixel, Verdict }
 
 pub const lanes = 16
 
@@ -54,6 +54,15 @@ pub data Counts { used: Size = 0, saturated: Size = 0, too_dim: Size = 0, uncali
 
 pub fn Counts.total(self) -> Int { @used + @saturated + @too_dim + @uncalibrated }
 
+pub spec fn Counts.of(self, verdict: Verdict) -> Int {
+  match verdict {
+    :usable => @used
+    :saturated => @saturated
+    :too_dim => @too_dim
+    :uncalibrated => @uncalibrated
+  }
+}
+
 // Most pixels are usable in every frame, and those are counted once for all the lanes.
 pub type Tally {
   pub readonly sums: Sums = Sums {},
@@ -63,10 +72,19 @@ pub type Tally {
 
 pub fn Tally.is_whole(self, area: Int) -> Bool { @used_by_all == area and @others.is_empty() }
 
-spec fn Tally.used(self, lane: Size) -> Int { @used_by_all + (@others.get(lane)?.used else 0) }
+pub spec fn Tally.count(self, lane: Size, verdict: Verdict) -> Int {
+  (@others.get(lane) else Counts {}).of(verdict) + if verdict is :usable { @used_by_all } else { 0 }
+}
+
+pub spec fn Tally.total(self, lane: Size) -> Int {
+  @count(lane, :usable)
+    + @count(lane, :saturated)
+    + @count(lane, :too_dim)
+    + @count(lane, :uncalibrated)
+}
 
 pub fn Tally.counts(self, lane: Size) -> Counts {
-  claim result.used == @used(lane)
+  claim every verdict: Verdict { result.of(verdict) == @count(lane, verdict) }
 
   others = @others.get(lane) else Counts {}
   Counts { ..others, used: others.used + @used_by_all }
@@ -85,33 +103,60 @@ pub fn Tally.add(
 ) {
   spec view = View { raw, calibration, optics }
   claim every k in 0..lanes {
-    @used(k) == (old self).used(k) + view.usable_count(k, pixels)
+    every verdict: Verdict {
+      @count(k, verdict) == (old self).count(k, verdict) + view.count(k, verdict, pixels)
+    }
   }
 
+  claim every k in 0..lanes { @total(k) == (old self).total(k) + pixels.size }
   claim every k in 0..lanes {
     identical(@sums.of(k), view.added(old @sums, k, pixels, pixels.size))
   }
 
   for start in 0..pixels.size by counted_pixels {
     invariant every k in 0..lanes {
-      @used(k) == (old self).used(k) + view.usable_count(k, pixels[..start])
+      every verdict: Verdict {
+        @count(k, verdict) == (old self).count(k, verdict) + view.count(k, verdict, pixels[..start])
+      }
     }
 
     few = pixels[start..min(start + counted_pixels, pixels.size)]
     proof view.adds_in_parts(old @sums, pixels, start, @sums, few, few.size)
     kinds = @sums.add(few, raw, calibration, optics, edit batch)
-    if kinds == [u32(few.size); lanes] {
-      @used_by_all += few.size
-      continue
+    prove every k in 0..lanes {
+      every verdict: Verdict { unpacked(kinds[k], verdict) == view.count(k, verdict, few) }
+    } by {
+      view.unpacks(k, few, kinds[k])
     }
 
-    @others.grow_to(lanes, Counts {})
-    for k, edit counts in @others {
-      counts.used += kinds[k] & 0xff
-      counts.too_dim += (kinds[k] >> 8) & 0xff
-      counts.uncalibrated += (kinds[k] >> 16) & 0xff
-      counts.saturated += kinds[k] >> 24
+    @add_kinds(kinds, few.size)
+  }
+
+  prove every k in 0..lanes { view.total(k, pixels) == pixels.size } by {
+    view.counts_each_once(k, pixels)
+  }
+}
+
+inline fn Tally.add_kinds(edit self, kinds: [u32; lanes], size: Size) {
+  require size <= counted_pixels
+
+  claim every k in 0..lanes {
+    every verdict: Verdict {
+      @count(k, verdict) == (old self).count(k, verdict) + unpacked(kinds[k], verdict)
     }
+  }
+
+  if kinds == [u32(size); lanes] {
+    @used_by_all += size
+    return
+  }
+
+  @others.grow_to(lanes, Counts {})
+  for k, edit counts in @others {
+    counts.used += kinds[k] & 0xff
+    counts.too_dim += (kinds[k] >> 8) & 0xff
+    counts.uncalibrated += (kinds[k] >> 16) & 0xff
+    counts.saturated += kinds[k] >> 24
   }
 }
 
@@ -127,7 +172,7 @@ simd fn Sums.add(
   require pixels.size <= counted_pixels
 
   spec view = View { raw, calibration, optics }
-  claim every k in 0..lanes { result[k] % 256 == view.usable_count(k, pixels) }
+  claim every k in 0..lanes { result[k] == view.packed(k, pixels) % (1 << 32) }
   claim every k in 0..lanes {
     identical(@of(k), view.added(old self, k, pixels, pixels.size))
   }
@@ -136,6 +181,7 @@ simd fn Sums.add(
   simd.enable_gathers()
   var kinds = [u32(0); lanes]
   for start in 0..pixels.size by batch_pixels {
+    invariant every k in 0..lanes { kinds[k] == view.packed(k, pixels[..start]) % (1 << 32) }
     invariant every k in 0..lanes { identical(@of(k), view.added(old self, k, pixels, start)) }
 
     few = pixels[start..min(start + batch_pixels, pixels.size)]
@@ -196,7 +242,7 @@ inline fn Batch.measure(
 
   spec view = View { raw, calibration, optics }
   claim every k in 0..lanes {
-    kinds[k] % 256 == ((old kinds)[k] + view.usable_count(k, pixels)) % 256
+    kinds[k] == ((old kinds)[k] + view.packed(k, pixels)) % (1 << 32)
   }
 
   claim every at in 0..pixels.size {
@@ -283,21 +329,83 @@ spec fn Words.count(self, lane: Lane, at: Position) -> F32 {
 
 spec data View { raw: RawBands, calibration: BandCalibration, optics: Optics }
 
-spec fn View.usable_pixel(self, lane: Lane, at: Position) -> RawPixel? {
-  if at >= @calibration.lighting.size { return none }
-  pixel = @calibration.pixel(at, @raw.signal.count(lane, at), @raw.reference.count(lane, at))
-  if ratios.is_trusted(pixel, @optics) { pixel } else { none }
+spec fn View.pixel(self, lane: Lane, at: Position) -> RawPixel {
+  RawPixel {
+    signal: @raw.signal.count(lane, at),
+    reference: @raw.reference.count(lane, at),
+    signal_offset: @calibration.signal_offsets.get(at) else 0.0,
+    reference_offset: @calibration.reference_offsets.get(at) else 0.0,
+    lighting: @calibration.lighting.get(at) else 0.0,
+  }
 }
 
-spec fn View.usable_count(self, lane: Lane, pixels: [Position]) -> Int {
-  pixels.count(at => @usable_pixel(lane, at) is not none)
+spec fn View.verdict(self, lane: Lane, at: Position) -> Verdict {
+  ratios.verdict_on(@pixel(lane, at), @optics)
+}
+
+spec fn View.count(self, lane: Lane, verdict: Verdict, pixels: [Position]) -> Int {
+  pixels.count(at => @verdict(lane, at) == verdict)
+}
+
+spec fn View.total(self, lane: Lane, pixels: [Position]) -> Int {
+  @count(lane, :usable, pixels)
+    + @count(lane, :saturated, pixels)
+    + @count(lane, :too_dim, pixels)
+    + @count(lane, :uncalibrated, pixels)
+}
+
+// What one pixel adds to a number that has a byte for each kind.
+spec fn unit(verdict: Verdict) -> Int {
+  match verdict {
+    :usable => 1
+    :too_dim => 1 << 8
+    :uncalibrated => 1 << 16
+    :saturated => 1 << 24
+  }
+}
+
+spec fn View.packed(self, lane: Lane, pixels: [Position]) -> Int {
+  pixels.sum(at => unit(@verdict(lane, at)))
+}
+
+spec fn unpacked(kinds: Int, verdict: Verdict) -> Int {
+  match verdict {
+    :usable => kinds % 256
+    :too_dim => kinds / (1 << 8) % 256
+    :uncalibrated => kinds / (1 << 16) % 256
+    :saturated => kinds / (1 << 24)
+  }
+}
+
+proof fn View.counts_each_once(self, lane: Lane, pixels: [Position]) {
+  claim @total(lane, pixels) == pixels.size
+  claim @packed(lane, pixels)
+    == @count(lane, :usable, pixels)
+      + unit(:too_dim) * @count(lane, :too_dim, pixels)
+      + unit(:uncalibrated) * @count(lane, :uncalibrated, pixels)
+      + unit(:saturated) * @count(lane, :saturated, pixels)
+
+  if pixels.size > 0 { @counts_each_once(lane, pixels[..pixels.size - 1]) }
+}
+
+// No byte carries into the next.
+proof fn View.unpacks(self, lane: Lane, pixels: [Position], kinds: u32) {
+  require pixels.size <= counted_pixels, kinds == @packed(lane, pixels) % (1 << 32)
+
+  claim every verdict: Verdict { unpacked(kinds, verdict) == @count(lane, verdict, pixels) }
+
+  @counts_each_once(lane, pixels)
 }
 
 // A pixel that isn't usable adds nothing.
-spec fn View.share(self, lane: Lane, at: Position) -> Share {
-  raw = @usable_pixel(lane, at) else return Share {}
-  pixel = raw.measure(@optics, @raw.unfading[lane])
+spec fn share_of(raw: RawPixel, optics: Optics, unfading: F32) -> Share {
+  if not ratios.is_trusted(raw, optics) { return Share {} }
+  pixel = raw.measure(optics, unfading)
   Share { weight: pixel.reference, ratio: pixel.ratio, uncertainty: pixel.uncertainty }
+}
+
+spec fn View.share(self, lane: Lane, at: Position) -> Share {
+  share_of(@pixel(lane, at), @optics, @raw.unfading[lane])
 }
 
 // What a lane's sums become when the first `size` pixels are added.
