@@ -38,12 +38,11 @@ pub fn run(folder: Path, out: Path, flush_bytes: Size) -> Summary {
   }
 
   var blocks = fish.measure(List.filled_by(fitted_count, frame => Size(frame)))
-  marked = fish.regions.all
   fading = Fading.new(
     fish.settings,
     frame_count,
-    marked.size,
-    region => Points.of(blocks, marked, region).into_series(),
+    fish.regions.all.size,
+    region => Points.of(blocks, region).into_series(),
   )
   scale = fish.settings.colors else automatic_scale(fish, fading, blocks)
   for edit block in blocks { block.scale(frame => F64(fading.correction(frame))) }

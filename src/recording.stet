@@ -144,7 +144,7 @@ pub fn Recording.add_up(
 ) -> Block {
   var raw = RawBands.new()
   for lane in 0..frames.size() { raw.unfading[lane] = unfading(frames.start + lane) }
-  var block = Block.new(frames, @regions.all.size), batch = Batch.new()
+  var block = Block.new(frames, @regions.all), batch = Batch.new()
   var tallies = List.filled(@regions.slot_count, Tally.new())
   for marked in @regions.bands {
     if marked_only and marked.patches.is_empty() { continue }
@@ -168,7 +168,7 @@ pub fn Recording.add_up(
       edit found = tallies[patch.slot]
       found.add(patch.pixels, raw, @calibration.of(marked.band), @calibration.optics, edit batch)
       if patch.is_last {
-        block.put(patch.region, @regions.all[patch.region].area, found)
+        block.put(patch.region, found)
         found = Tally.new()
       }
     }

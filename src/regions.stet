@@ -2,7 +2,7 @@
 import parallel
 import ./bands { Band, Position }
 
-pub data Region { label: u16, area: Int }
+pub data Region { label: u16, area: Size }
 
 // A region's pixels in one band, in order. `region` is a position in `Regions.all`. Its `slot` is
 // shared with no other region from its first patch to its last, so few tallies are needed at once.
@@ -11,7 +11,7 @@ pub data Patch { region: Size, slot: Size = 0, is_last: Bool = false, pixels: Li
 pub data MarkedBand { band: Band, patches: List<Patch> }
 
 pub type Regions {
-  pub readonly all: List<Region>,  // In order of their labels.
+  pub readonly all: Frozen<List<Region>>,  // In order of their labels.
   pub readonly bands: List<MarkedBand>,
   pub readonly slot_count: Size,
 }
@@ -34,7 +34,7 @@ pub fn Regions.new(labels: [u16]) -> Regions {
   })
 
   slot_count = assign_slots(edit marked, all)
-  Regions { all, bands: marked, slot_count }
+  Regions { all: Frozen.of(all), bands: marked, slot_count }
 }
 
 fn pixels_by_label(labels: [u16]) -> Map<u16, List<Position>> {

@@ -8,7 +8,7 @@ table Mark | label: u16 {
 test "regions are listed by label, and a patch stops at the end of its band" {
   regions = Regions.new(List.filled(bands.band_pixels - 2, u16(0)) + [9, 9, 9, 2, 0])
   last = Position(bands.band_pixels - 1)
-  expect regions.all == [Region { label: 2, area: 1 }, Region { label: 9, area: 3 }]
+  expect regions.all.value == [Region { label: 2, area: 1 }, Region { label: 9, area: 3 }]
   expect regions.bands[0].patches == [Patch { region: 1, pixels: [last - 1, last] }]
   expect regions.bands[1].patches == [
     Patch { region: 1, is_last: true, pixels: [0] },

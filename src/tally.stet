@@ -90,6 +90,13 @@ pub fn Tally.counts(self, lane: Size) -> Counts {
   Counts { ..others, used: others.used + @used_by_all }
 }
 
+// Whether these are the counts of its first lanes.
+pub spec fn Tally.starts_with(self, all: [Counts]) -> Bool {
+  every lane, counts in all {
+    lane < lanes and every verdict: Verdict { counts.of(verdict) == @count(lane, verdict) }
+  }
+}
+
 pub fn Tally.new() -> Tally { Tally {} }
 
 // This is the only way for a pixel to reach a trace.

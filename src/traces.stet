@@ -1,6 +1,7 @@
 // Every region's sums in every frame, which is most of what the program keeps in memory.
-import leb128
 import cpu/simd512
+import ./packed_counts
+import ./ratios { Verdict }
 import ./regions { Region }
 import ./series { Series }
 import ./tally { Counts, Sums, Tally, lanes }
@@ -17,29 +18,68 @@ pub fn Frames.covering(start: Size, end: Size, size: Size = lanes) -> List<Frame
 }
 
 // Each region's sums in some frames. Most regions use all of their pixels in all of those, so
-// counts are only kept for the others, as LEB128 numbers.
+// counts are only kept for the others.
 pub type Block {
   pub readonly frames: Frames,
-  sums: List<Sums>,
+  pub readonly regions: Frozen<List<Region>>,
+  pub readonly sums: List<Sums>,
+  pub readonly counts: ProofOnly<List<List<Counts>>>,  // By region, and then by lane.
   factors: [F64; lanes] = [1.0; lanes],
   count_starts: Map<Size, Size> = Map(),
   count_bytes: List<u8> = [],
 }
+  claim @sums.size == @regions.size and @counts.size == @regions.size
+  claim every counts in @counts { counts.size == @frames.size() }
+  // Each point accounts for every pixel of its region.
+  claim every region, all in @counts {
+    every counts in all { counts.total() == @regions[region].area }
+  }
+  claim every region, all in @counts {
+    match @count_starts.get(region) {
+      some(start) => packed_counts.has_at(@count_bytes, start, all)
+      none => every counts in all { counts == Counts { used: @regions[region].area } }
+    }
+  }
 
-pub fn Block.new(frames: Frames, region_count: Size) -> Block {
-  Block { frames, sums: List.filled(region_count, Sums {}) }
+spec fn all_used(region: Region, frames: Frames) -> [Counts] {
+  range_list(frames.start, frames.end).map(_ => Counts { used: region.area })
 }
 
-pub fn Block.put(edit self, region: Size, area: Int, found: Tally) {
+pub fn Block.new(frames: Frames, take regions: Frozen<List<Region>>) -> Block {
+  claim result.frames == frames and result.regions == regions
+
+  Block {
+    frames,
+    sums: List.filled(regions.size, Sums {}),
+    counts: proof_only(regions.value.map(region => all_used(region, frames))),
+    regions,
+  }
+}
+
+// Whether a region's points have this tally's sums and counts.
+pub spec fn Block.has(self, region: Size, found: Tally) -> Bool {
+  region < @regions.size
+    and identical(@sums[region], found.sums)
+    and found.starts_with(@counts[region])
+}
+
+pub fn Block.put(edit self, region: Size, found: Tally) {
+  require every lane in 0..@frames.size() { found.counts(lane).total() == @regions[region].area }
+
+  claim @has(region, found)
+  claim every other in 0..@regions.size {
+    other == region
+      or (identical(@sums[other], (old @sums)[other]) and @counts[other] == (old @counts)[other])
+  }
+
   @sums[region] = found.sums
-  if found.is_whole(area) { return }
-  @count_starts[region] = @count_bytes.size
-  for lane in 0..@frames.size() {
-    counts = found.counts(lane)
-    if counts.total() != area { panic("a point accounts for every pixel of its region") }
-    for count in [counts.used, counts.saturated, counts.too_dim, counts.uncalibrated] {
-      leb128.put(edit @count_bytes, u64(count))
-    }
+  if found.is_whole(@regions[region].area) {
+    _ = @count_starts.swap_remove(region)
+    @counts = proof_only(@counts.with_item_at(region, all_used(@regions[region], @frames)))
+  } else {
+    @count_starts[region] = @count_bytes.size
+    written = packed_counts.put(edit @count_bytes, found, @frames.size())
+    @counts = proof_only(@counts.with_item_at(region, written))
   }
 }
 
@@ -59,12 +99,34 @@ pub fn Block.add_ratios(self, frame: Size, factor: F64, edit ratios: List<F64>) 
   }
 }
 
-fn Block.next_count(self, edit at: Int) -> Size {
-  Size(leb128.read(@count_bytes, edit at) else panic("each frame has four counts"))
-}
-
 // Frames in a row, in each of which a region had the same counts.
 pub data Span { start: Size, end: Size, counts: Counts }
+
+// Whether each of the first frames is in just one span, and the spans are in order.
+pub spec fn cover(spans: [Span], frame_count: Int) -> Bool {
+  (spans.last()?.end else 0) == frame_count and every at, span in spans {
+    span.start < span.end <= frame_count
+      and span.start == if at == 0 { 0 } else { spans[at - 1].end }
+  }
+}
+
+// The blocks follow one another from frame 0.
+fn are_in_order(blocks: [Block]) -> Bool {
+  every at, block in blocks {
+    block.frames.start == if at == 0 { 0 } else { blocks[at - 1].frames.end }
+  }
+}
+
+// A region's counts in each frame.
+spec fn counts_of(blocks: [Block], region: Size) -> [Counts] {
+  blocks.flat_map(block => block.counts.get(region) else [])
+}
+
+spec fn states(spans: [Span], counts: [Counts]) -> Bool {
+  cover(spans, counts.size) and every span in spans {
+    every frame in span.start..span.end { counts[frame] == span.counts }
+  }
+}
 
 // One region's points, in each of the first frames.
 pub type Points {
@@ -73,10 +135,13 @@ pub type Points {
   pub readonly series: Series,  // The points that used any pixels.
 }
 
-// The blocks follow one another from frame 0.
-pub fn Points.of(blocks: [Block], regions: [Region], region: Size) -> Points {
+pub fn Points.of(blocks: [Block], region: Size) -> Points {
+  require are_in_order(blocks)
+
+  claim states(result.spans, counts_of(blocks, region))
+
   frame_count = blocks.last()?.frames.end else 0
-  spans = spans_of(blocks, region, regions[region].area)
+  spans = spans_of(blocks, region)
   var series = every_frame(blocks, region, frame_count)
   if spans.any(span => span.counts.used == 0) {
     is_measured = spans.flat_map(span => List.filled(span.end - span.start, span.counts.used > 0))
@@ -88,32 +153,59 @@ pub fn Points.of(blocks: [Block], regions: [Region], region: Size) -> Points {
 
 pub fn Points.into_series(take self) -> Series { @series }
 
-fn spans_of(blocks: [Block], region: Size, area: Size) -> List<Span> {
+fn spans_of(blocks: [Block], region: Size) -> List<Span> {
+  proved require are_in_order(blocks)
+  claim states(result, counts_of(blocks, region))
+  claim cover(result, blocks.last()?.frames.end else 0)
+
   var spans = List<Span>()
-  for block in blocks {
+  for done, block in blocks {
+    invariant states(spans, counts_of(blocks[..done], region))
+    invariant counts_of(blocks[..done], region).size
+      == if done == 0 { 0 } else { blocks[done - 1].frames.end }
+
+    area = block.regions[region].area
+    spec before = counts_of(blocks[..done], region)
+    spec own = block.counts[region]
+    prove counts_of(blocks[..done + 1], region) == before + own
+    Frames { start, end } = block.frames
     var at: Int = block.count_starts.get(region) else {
-      add_span(edit spans, block.frames.start, block.frames.end, Counts { used: area })
+      add_span(
+        edit spans,
+        Span { start, end, counts: Counts { used: area } },
+        proof_only(before + own),
+      )
       continue
     }
 
-    for frame in block.frames.start..block.frames.end {
-      add_span(edit spans, frame, frame + 1, Counts {
-        used: block.next_count(edit at),
-        saturated: block.next_count(edit at),
-        too_dim: block.next_count(edit at),
-        uncalibrated: block.next_count(edit at),
-      })
+    for lane in 0..end - start {
+      invariant packed_counts.has_at(block.count_bytes, at, own[lane..])
+      invariant states(spans, before + own[..lane])
+
+      counts = packed_counts.next(block.count_bytes, edit at, proof_only(own[lane..]))
+      add_span(
+        edit spans,
+        Span { start: start + lane, end: start + lane + 1, counts },
+        proof_only(before + own[..lane + 1]),
+      )
     }
   }
 
   spans
 }
 
-inline fn add_span(edit spans: List<Span>, start: Size, end: Size, counts: Counts) {
-  if edit spans.last() is some(last) and last.counts == counts {
-    last.end = end
+// `so_far` has each frame's counts, up to the end of the span.
+inline fn add_span(edit spans: List<Span>, span: Span, so_far: ProofOnly<List<Counts>>) {
+  proved require span.start < span.end
+    and span.end == so_far.size
+    and states(spans, so_far[..span.start])
+  proved require every frame in span.start..span.end { so_far[frame] == span.counts }
+  claim states(spans, so_far)
+
+  if edit spans.last() is some(last) and last.counts == span.counts {
+    last.end = span.end
   } else {
-    spans.push(Span { start, end, counts })
+    spans.push(span)
   }
 }
 

@@ -50,15 +50,14 @@ fn block_of(frames: Frames, pixels: [Pixel], unfading: F32 = 1.0) -> Block {
   offsets = List.filled(pixels.size, F32(0))
   lighting = pixels.map(pixel => pixel.kind.lighting)
   calibration = BandCalibration { signal_offsets: offsets, reference_offsets: offsets, lighting }
-  var found = Tally.new(), batch = Batch.new(), block = Block.new(frames, 1)
+  var found = Tally.new(), batch = Batch.new()
+  var block = Block.new(frames, Frozen.of([Region { label: 1, area: pixels.size }]))
   found.add(List.filled_by(pixels.size, at => Position(at)), raw, calibration, optics, edit batch)
-  block.put(0, pixels.size, found)
+  block.put(0, found)
   block
 }
 
-fn points_of(blocks: [Block], area: Size) -> Points {
-  Points.of(blocks, [Region { label: 1, area }], 0)
-}
+fn points_of(blocks: [Block]) -> Points { Points.of(blocks, 0) }
 
 fn Points.counts_at(self, frame: Size) -> Counts {
   (@spans.first_where(span => span.start <= frame < span.end) else panic("no span has it")).counts
@@ -71,12 +70,12 @@ type Pixels = List<Pixel> where it.size > 0
 test "a point weights its pixels by their reference" {
   dim = Pixel { ratio: 8 }
   pixels = [Pixel { ratio: 1, doublings: 6 }, Pixel { kind: :saturated, ratio: 9 }, dim, dim, dim]
-  expect points_of([block_of(first_frame, pixels)], 5).series.samples()
+  expect points_of([block_of(first_frame, pixels)]).series.samples()
     == [Sample { frame: 0, ratio: 4.0, uncertainty: 8.0 / 112.0 }]
 }
 
 test "a point counts exactly its region's pixels of each kind" (pixels: Pixels) {
-  points = points_of([block_of(first_frame, pixels)], pixels.size)
+  points = points_of([block_of(first_frame, pixels)])
   expect points.series.size() == Int(pixels.any(pixel => pixel.kind is :usable))
   expect points.counts_at(0) == Counts {
     used: pixels.count(pixel => pixel.kind is :usable),
@@ -91,7 +90,7 @@ test "blocks join into one trace, without the frames that used no pixels" {
     (List.filled(300, Pixel { ratio: 2 }), List.filled(300, Pixel { kind: :too_dim, ratio: 2 }))
   frames = Frames.covering(0, 7, 3)
   points =
-    points_of([block_of(frames[0], lit), block_of(frames[1], dark), block_of(frames[2], lit)], 300)
+    points_of([block_of(frames[0], lit), block_of(frames[1], dark), block_of(frames[2], lit)])
   expect points.series.frames == [0, 1, 2, 6] and points.series.ratios == List.filled(4, 2.0)
   expect points.counts_at(5) == Counts { too_dim: 300 }
     and points.counts_at(6) == Counts { used: 300 }
@@ -105,6 +104,5 @@ test "nothing that a hidden pixel holds can change a point" (pixels: Pixels) {
 test "scaling a point is the same as scaling its pixels" (pixels: Pixels) {
   var block = block_of(first_frame, pixels)
   block.scale(_ => 1.5)
-  expect points_of([block], pixels.size)
-    == points_of([block_of(first_frame, pixels, 1.5)], pixels.size)
+  expect points_of([block]) == points_of([block_of(first_frame, pixels, 1.5)])
 }

@@ -37,7 +37,7 @@ fn Study.make(self, job: Job, take spare: List<List<u8>>) -> Product {
     :tabulate(regions, blocks) => {
       var rows = spare.pop() else [], size: Size = 0, findings = Findings {}
       for region in regions {
-        points = Points.of(blocks.value, @fish.regions.all, region)
+        points = Points.of(blocks.value, region)
         trace = Trace.new(@fish.regions.all[region], points, @fish.settings.rise)
         size = reports.write_trace_rows(edit rows, size, trace, @times)
         findings.add(trace, @times)
