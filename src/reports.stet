@@ -4,6 +4,7 @@ import ./decimals
 import ./experiment { Settings }
 import ./fading { Fading }
 import ./tally { Counts }
+import ./traces
 
 pub const traces_header = "region,frame,seconds,ratio,uncertainty,change,pixels_used,pixels_saturated,pixels_too_dim,pixels_uncalibrated\n"
 pub const rises_header = "region,first_frame,last_frame,start_seconds,peak_seconds,end_seconds,rest_ratio,peak_ratio,peak_change,unmeasured_frames\n"
@@ -79,9 +80,17 @@ pub fn write_trace_rows(edit out: List<u8>, start: Size, trace: Trace, times: Ti
   label = "{trace.region.label},"
   label_bytes = label.bytes.load_le64_padded()
   var count_cells = List<u8>(), size = start, point: Size = 0
-  for span in trace.points.spans {
+  spans = trace.points.spans[..]
+  for done, span in spans {
+    invariant point == traces.measured_frames(spans[..done]).size
+
+    proof trace.points.has_samples_of(done)
     set_count_cells(edit count_cells, span.counts)
     for frame in span.start..span.end {
+      invariant point
+        == traces.measured_frames(spans[..done]).size
+          + if span.counts.used > 0 { frame - span.start } else { 0 }
+
       if out.size < size + row_room { out.grow_by(16 * row_room, 0) }
       edit row = out[size..size + row_room]
       row.store_le64(0, label_bytes)
@@ -91,6 +100,8 @@ pub fn write_trace_rows(edit out: List<u8>, start: Size, trace: Trace, times: Ti
         row[at..at + 3].fill(',')
         at += 3
       } else {
+        // A row never gets another frame's ratio, however many frames have none.
+        holds(proof_only(trace.points.series.frames.get(point) == frame))
         at = end_cell(edit row, decimals.write(edit row, at, rounded_ratios[point], ratios[point]))
         at = end_cell(
           edit row,
@@ -108,7 +119,14 @@ pub fn write_trace_rows(edit out: List<u8>, start: Size, trace: Trace, times: Ti
     }
   }
 
+  // No ratio is left out of the table.
+  holds(proof_only(point == ratios.size))
   size
+}
+
+// Claims a fact partway through its caller.
+inline fn holds(fact: ProofOnly<Bool>) {
+  proved require fact
 }
 
 inline fn end_cell(edit row: [u8], at: Size) -> Size {

@@ -26,6 +26,21 @@ pub fn Series.filter(self, keep: fn(Sample) -> Bool) -> Series {
   Series.of(@samples().filter(keep))
 }
 
+// Appends samples start..end of `other`.
+pub fn Series.extend(edit self, other: Series, start: Size, end: Size) {
+  Series { frames, ratios, uncertainties } = replace(edit self, Series {})
+  self = Series {
+    frames: joined(frames, other.frames[start..end]),
+    ratios: joined(ratios, other.ratios[start..end]),
+    uncertainties: joined(uncertainties, other.uncertainties[start..end]),
+  }
+}
+
+fn joined<T: Copy>(take items: List<T>, more: [T]) -> List<T> {
+  items.extend(more)
+  items
+}
+
 // Moves the samples from `start` on that have a 1 in `flags`, so that they follow the first `kept`.
 // Returns how many that makes. Every sample is stored, since a branch would be hard to predict.
 pub fn Series.move_up(edit self, kept: Size, start: Size, flags: [Int]) -> Size {

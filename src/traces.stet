@@ -128,27 +128,112 @@ spec fn states(spans: [Span], counts: [Counts]) -> Bool {
   }
 }
 
+// The frames that used any pixels.
+pub spec fn measured_frames(spans: [Span]) -> [Int] {
+  spans.flat_map(
+    span => range_list(span.start, if span.counts.used > 0 { span.end } else { span.start })
+  )
+}
+
+// Whether each sample was worked out from the region's sums in its own frame.
+spec fn is_from(series: Series, blocks: [Block], region: Size) -> Bool {
+  every at, frame in series.frames {
+    every block in blocks {
+      block.gives(region, frame, series.ratios[at], series.uncertainties[at])
+    }
+  }
+}
+
+spec fn Block.gives(self, region: Size, frame: Int, ratio: F64, uncertainty: F64) -> Bool {
+  if frame < @frames.start or frame >= @frames.end { return true }
+  sums = @sums.get(region) else return false
+  lane = frame - @frames.start
+  factor = @factors[lane]
+  identical(ratio, sums.signal[lane] * factor / sums.reference[lane])
+    and identical(
+      uncertainty,
+      (sums.variance[lane] * (factor * factor)).sqrt() / sums.reference[lane],
+    )
+}
+
 // One region's points, in each of the first frames.
 pub type Points {
   pub readonly frame_count: Size,
   pub readonly spans: List<Span>,
   pub readonly series: Series,  // The points that used any pixels.
 }
+  claim cover(@spans, @frame_count)
+  // A point has a ratio exactly when it used a pixel.
+  claim @series.frames.map(frame => Int(frame)) == measured_frames(@spans)
 
 pub fn Points.of(blocks: [Block], region: Size) -> Points {
   require are_in_order(blocks)
 
   claim states(result.spans, counts_of(blocks, region))
+  claim is_from(result.series, blocks, region)
 
   frame_count = blocks.last()?.frames.end else 0
   spans = spans_of(blocks, region)
-  var series = every_frame(blocks, region, frame_count)
-  if spans.any(span => span.counts.used == 0) {
-    is_measured = spans.flat_map(span => List.filled(span.end - span.start, span.counts.used > 0))
-    series = series.filter(sample => is_measured[sample.frame])
+  series = measured_part(every_frame(blocks, region, frame_count), spans)
+  Points { frame_count, spans, series }
+}
+
+spec fn has_every_frame(series: Series) -> Bool {
+  every at, frame in series.frames { frame == at }
+}
+
+spec fn is_part_of(part: Series, all: Series) -> Bool {
+  every at, frame in part.frames {
+    frame < all.frames.size
+      and identical(part.ratios[at], all.ratios[frame])
+      and identical(part.uncertainties[at], all.uncertainties[frame])
+  }
+}
+
+fn measured_part(take all: Series, spans: [Span]) -> Series {
+  proved require cover(spans, all.size()) and has_every_frame(all)
+  claim result.frames.map(frame => Int(frame)) == measured_frames(spans)
+  claim is_part_of(result, old all)
+
+  if spans.all(span => span.counts.used > 0) {
+    proof none_is_left_out(spans, all.size())
+    return all
   }
 
-  Points { frame_count, spans, series }
+  var part = Series {}
+  for at, span in spans {
+    invariant part.frames.map(frame => Int(frame)) == measured_frames(spans[..at])
+    invariant is_part_of(part, all)
+
+    prove all.frames[span.start..span.end].map(frame => Int(frame))
+      == range_list(span.start, span.end)
+    if span.counts.used > 0 { part.extend(all, span.start, span.end) }
+  }
+
+  part
+}
+
+proof fn none_is_left_out(spans: [Span], frame_count: Int) {
+  require cover(spans, frame_count), every span in spans { span.counts.used > 0 }
+
+  claim measured_frames(spans) == range_list(0, frame_count)
+
+  prove every at in 0..spans.size {
+    measured_frames(spans[..at + 1]) == range_list(0, spans[at].end)
+  }
+}
+
+pub proof fn Points.has_samples_of(self, at: Size) {
+  require at < @spans.size
+
+  spec span = @spans[at]
+  spec first = measured_frames(@spans[..at]).size
+  claim if span.counts.used > 0 {
+    every frame in span.start..span.end { @series.frames.get(first + frame - span.start) == frame }
+  }
+
+  prove measured_frames(@spans)
+    == measured_frames(@spans[..at]) + measured_frames([span]) + measured_frames(@spans[at + 1..])
 }
 
 pub fn Points.into_series(take self) -> Series { @series }
@@ -215,10 +300,21 @@ const blocks_ahead = 4
 
 // A frame that used no pixels gets NaNs.
 simd fn every_frame(blocks: [Block], region: Size, frame_count: Size) -> Series {
+  proved require are_in_order(blocks) and frame_count == (blocks.last()?.frames.end else 0)
+  claim result.size() == frame_count and has_every_frame(result)
+  claim is_from(result, blocks, region)
+
   simd512.enable()
   var ratios = List.filled(frame_count + lanes, 0.0)
   var uncertainties = List.filled(frame_count + lanes, 0.0)
   for at, block in blocks {
+    invariant every earlier in blocks[..at] { earlier.frames.end <= blocks[at - 1].frames.end }
+    invariant every earlier in blocks[..at] {
+      every frame in 0..frame_count {
+        earlier.gives(region, frame, ratios[frame], uncertainties[frame])
+      }
+    }
+
     if blocks.get(at + blocks_ahead) is some(later) { later.sums.prefetch(region) }
     sums = block.sums[region]
     var ratio = [0.0; lanes], uncertainty = [0.0; lanes]
