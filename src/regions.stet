@@ -1,4 +1,6 @@
 // The marked regions, which come as an image whose pixels are region numbers, or 0 for none.
+part slots
+
 import parallel
 import ./bands { Band, Position, band_pixels }
 
@@ -64,6 +66,10 @@ pub type Regions {
 }
   claim are_listed(@all, @labels)
   claim divide(@bands, @labels, @all)
+  // No two regions are ever added up in one slot, and each is finished by just its last patch.
+  claim Progress.after_bands(@bands, @all) is some(progress)
+    and progress.slot_count == @slot_count
+    and progress.is_finished(@all)
 
 pub fn Regions.new(labels: [u16]) -> Regions {
   claim result.labels == labels
@@ -82,6 +88,7 @@ pub fn Regions.new(labels: [u16]) -> Regions {
   })
 
   prove divide(marked, labels, all)
+  proof cover_each_area(marked, labels, all)
   spec unassigned = marked
   slot_count = assign_slots(edit marked, all)
   prove every at, each_band in marked {
@@ -199,45 +206,4 @@ fn patches_of(marks: Marks, regions: [Region]) -> List<Patch> {
   }
 
   patches
-}
-
-// Whether they differ only in their slots.
-spec fn MarkedBand.is_like(self, other: MarkedBand) -> Bool {
-  @band == other.band and @patches.size == other.patches.size and every at, patch in @patches {
-    patch.region == other.patches[at].region and patch.pixels == other.patches[at].pixels
-  }
-}
-
-proof fn MarkedBand.has_same_pixels(self, other: MarkedBand) {
-  require @is_like(other)
-
-  claim every region: Size {
-    pixels_of(@patches, region) == pixels_of(other.patches, region)
-  }
-
-  prove every at in 0..@patches.size + 1 {
-    every region: Size {
-      pixels_of(@patches[..at], region) == pixels_of(other.patches[..at], region)
-    }
-  }
-}
-
-// Returns how many slots it took.
-fn assign_slots(edit marked: [MarkedBand], regions: [Region]) -> Size {
-  claim every at, each_band in marked { each_band.is_like((old marked)[at]) }
-
-  var pixels_seen = List.filled(regions.size, 0), slots = List.filled(regions.size, Size(0))
-  var free = List<Size>(), count: Size = 0
-  for edit in_band in marked {
-    for edit patch in in_band.patches {
-      if pixels_seen[patch.region] == 0 { slots[patch.region] = free.pop() else count }
-      pixels_seen[patch.region] += patch.pixels.size
-      patch.slot = slots[patch.region]
-      patch.is_last = pixels_seen[patch.region] == regions[patch.region].area
-      count = max(count, patch.slot + 1)
-      if patch.is_last { free.push(patch.slot) }
-    }
-  }
-
-  count
 }
