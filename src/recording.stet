@@ -1,13 +1,14 @@
 // A folder from the facility: the frames of both colors, their calibration and the marked regions.
 import cores
 import io
+import ./adder { Adder }
 import ./bands { Band, band_pixels }
 import ./calibration { Average, Calibration, ChannelCalibration }
 import ./experiment { ChannelSettings, Settings }
 import ./ratios { RawBand }
 import ./regions { Regions }
 import ./tiff { Shape, Stack }
-import ./tally { Batch, RawBands, Tally, Words, lanes }
+import ./tally { RawBands, lanes }
 import ./traces { Block, Frames }
 
 // Larger reads take fewer system calls, where only one frame at a time has to fit in the cache.
@@ -144,11 +145,10 @@ pub fn Recording.add_up(
 ) -> Block {
   var raw = RawBands.new()
   for lane in 0..frames.size() { raw.unfading[lane] = unfading(frames.start + lane) }
-  var block = Block.new(frames, @regions.all), batch = Batch.new()
-  var tallies = List.filled(@regions.slot_count, Tally.new())
+  var sums = Adder.new(@regions, frames)
   for marked in @regions.bands {
-    if marked_only and marked.patches.is_empty() { continue }
-    for lane in 0..frames.size() {
+    is_wanted = not (marked_only and marked.patches.is_empty())
+    for lane in 0..if is_wanted { frames.size() } else { 0 } {
       @read(
         page(frames.start + lane),
         marked.band.start,
@@ -159,22 +159,10 @@ pub fn Recording.add_up(
       visit(lane, @calibration.beside(marked.band, raw.signal.lane(lane), raw.reference.lane(lane)))
     }
 
-    for at, patch in marked.patches {
-      if marked.patches.get(at + 1) is some(next) {
-        next.pixels.prefetch(0)
-        tallies.prefetch(next.slot)
-      }
-
-      edit found = tallies[patch.slot]
-      found.add(patch.pixels, raw, @calibration.of(marked.band), @calibration.optics, edit batch)
-      if patch.is_last {
-        block.put(patch.region, found)
-        found = Tally.new()
-      }
-    }
+    sums.add(raw, @calibration.of(marked.band), @calibration.optics)
   }
 
-  block
+  sums.finish()
 }
 
 // Adds up each region in these frames, with no correction for fading, as if they were a recording

@@ -59,6 +59,24 @@ pub spec fn Progress.after_bands(marked: [MarkedBand], regions: [Region]) -> Pro
   )
 }
 
+pub proof fn Progress.allows_first_patches(self, patches: [Patch], regions: [Region], size: Int) {
+  require @after_patches(patches, regions) is not none, 0 <= size <= patches.size
+
+  claim @after_patches(patches[..size], regions) is not none
+
+  if size < patches.size {
+    @allows_first_patches(patches[..patches.size - 1], regions, size)
+  }
+}
+
+pub proof fn allow_first_bands(marked: [MarkedBand], regions: [Region], size: Int) {
+  require Progress.after_bands(marked, regions) is not none, 0 <= size <= marked.size
+
+  claim Progress.after_bands(marked[..size], regions) is not none
+
+  if size < marked.size { allow_first_bands(marked[..marked.size - 1], regions, size) }
+}
+
 type Slots { seen: List<Int>, slots: List<Size>, count: Size = 0, free: List<Size> = [] }
 
 spec fn Slots.progress(self) -> Progress {

@@ -52,7 +52,7 @@ pub data Sums {
 // How many pixels were used, and how many were left out for each reason.
 pub data Counts { used: Size = 0, saturated: Size = 0, too_dim: Size = 0, uncalibrated: Size = 0 }
 
-pub fn Counts.total(self) -> Int { @used + @saturated + @too_dim + @uncalibrated }
+pub spec fn Counts.total(self) -> Int { @used + @saturated + @too_dim + @uncalibrated }
 
 pub spec fn Counts.of(self, verdict: Verdict) -> Int {
   match verdict {
@@ -109,16 +109,8 @@ pub fn Tally.add(
   edit batch: Batch,
 ) {
   spec view = View { raw, calibration, optics }
-  claim every k in 0..lanes {
-    every verdict: Verdict {
-      @count(k, verdict) == (old self).count(k, verdict) + view.count(k, verdict, pixels)
-    }
-  }
-
+  claim view.adds(old self, pixels, self)
   claim every k in 0..lanes { @total(k) == (old self).total(k) + pixels.size }
-  claim every k in 0..lanes {
-    identical(@sums.of(k), view.added(old @sums, k, pixels, pixels.size))
-  }
 
   for start in 0..pixels.size by counted_pixels {
     invariant every k in 0..lanes {
@@ -334,7 +326,7 @@ spec fn Words.count(self, lane: Lane, at: Position) -> F32 {
   F32(@bytes.load_le16(lane * lane_bytes + 2 * Int(at)))
 }
 
-spec data View { raw: RawBands, calibration: BandCalibration, optics: Optics }
+pub spec data View { raw: RawBands, calibration: BandCalibration, optics: Optics }
 
 spec fn View.pixel(self, lane: Lane, at: Position) -> RawPixel {
   RawPixel {
@@ -421,6 +413,33 @@ spec fn View.added(self, sums: Sums, lane: Lane, pixels: [Position], size: Int) 
   @added(sums, lane, pixels, size - 1).plus(@share(lane, pixels[size - 1]))
 }
 
+// Whether `after` has these pixels more than `before`, in each lane: every one of them in the count
+// for its verdict, and just the usable ones in the sums.
+pub spec fn View.adds(self, before: Tally, pixels: [Position], after: Tally) -> Bool {
+  every k in 0..lanes {
+    identical(after.sums.of(k), @added(before.sums, k, pixels, pixels.size))
+      and every verdict: Verdict {
+        after.count(k, verdict) == before.count(k, verdict) + @count(k, verdict, pixels)
+      }
+  }
+}
+
+pub proof fn View.adds_in_turn(
+  self,
+  first: Tally,
+  some_pixels: [Position],
+  second: Tally,
+  more: [Position],
+  third: Tally,
+) {
+  require @adds(first, some_pixels, second), @adds(second, more, third)
+
+  claim @adds(first, some_pixels + more, third)
+
+  @adds_in_parts(first.sums, some_pixels + more, 0, first.sums, some_pixels, some_pixels.size)
+  @adds_in_parts(first.sums, some_pixels + more, some_pixels.size, second.sums, more, more.size)
+}
+
 // Whether the first `size` rows have the counts of those pixels.
 spec fn Batch.holds(self, pixels: [Position], size: Int, raw: RawBands) -> Bool {
   every at in 0..size {
@@ -471,12 +490,12 @@ proof fn View.adds_in_parts(
   self,
   sums: Sums,
   pixels: [Position],
-  start: Size,
+  start: Int,
   so_far: Sums,
   part: [Position],
-  size: Size,
+  size: Int,
 ) {
-  require start + size <= pixels.size, size <= part.size
+  require start >= 0, size >= 0, start + size <= pixels.size, size <= part.size
   require every at in 0..size { part[at] == pixels[start + at] }
   require every k in 0..lanes { identical(so_far.of(k), @added(sums, k, pixels, start)) }
 

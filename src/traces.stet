@@ -57,15 +57,15 @@ pub fn Block.new(frames: Frames, take regions: Frozen<List<Region>>) -> Block {
 }
 
 // Whether a region's points have this tally's sums and counts.
-pub spec fn Block.has(self, region: Size, found: Tally) -> Bool {
-  region < @regions.size
+pub spec fn Block.has(self, region: Int, found: Tally) -> Bool {
+  0 <= region < @regions.size
     and identical(@sums[region], found.sums)
     and found.starts_with(@counts[region])
 }
 
 pub fn Block.put(edit self, region: Size, found: Tally) {
-  require every lane in 0..@frames.size() { found.counts(lane).total() == @regions[region].area }
-
+  proved require region < @regions.size
+  proved require every k in 0..lanes { found.total(k) == @regions[region].area }
   claim @has(region, found)
   claim every other in 0..@regions.size {
     other == region
