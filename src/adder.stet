@@ -90,19 +90,23 @@ pub fn Adder.new(marked: Regions, frames: Frames) -> Adder {
   Adder { marked, bands_done: 0, tallies }
 }
 
+// Whether each region has been given its pixels in one more band.
+pub spec fn Adder.follows(self, before: Adder, view: View) -> Bool {
+  next = before.marked.bands.get(before.bands_done) else return false
+  identical(@marked, before.marked)
+    and @bands_done == before.bands_done + 1
+    and @found().size == before.found().size
+    and every region, found in @found() {
+      view.adds(before.found()[region], regions.pixels_of(next.patches, region), found)
+    }
+}
+
 // Adds the next band.
 pub fn Adder.add(edit self, raw: RawBands, calibration: BandCalibration, optics: Optics) {
   require @bands_done < @marked.bands.size
 
   spec view = View { raw, calibration, optics }
-  claim @bands_done == old @bands_done + 1 and @frames() == (old self).frames()
-  claim every region, found in @found() {
-    view.adds(
-      (old self).found()[region],
-      regions.pixels_of(@marked.bands[old @bands_done].patches, region),
-      found,
-    )
-  }
+  claim @follows(old self, view) and @frames() == (old self).frames()
 
   patches = @marked.bands[@bands_done].patches[..]
   spec all = @marked.all.value

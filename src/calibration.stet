@@ -4,7 +4,7 @@ import cpu/simd512
 import ./bands { Band, band_pixels }
 import ./experiment { ChannelSettings, Settings }
 import ./problem { Problem }
-import ./ratios { BandCalibration, Channel, Optics, RawBand, Strip }
+import ./ratios { BandCalibration, Channel, Optics, RawBand, RawPixel, Strip }
 import ./statistics
 
 // A pixel with less of the average lighting than this would mostly be corrected by noise.
@@ -210,6 +210,17 @@ pub fn Calibration.new(
   strips =
     parallel.map(bands.covering(pixels.lighting.size), band => pixels.of(band).strips(optics))
   Calibration { optics, pixels, strips }
+}
+
+// Two counts, beside the calibration of this place in the frame.
+pub spec fn Calibration.pixel(self, at: Int, signal: u16, reference: u16) -> RawPixel {
+  RawPixel {
+    signal: F32(signal),
+    reference: F32(reference),
+    signal_offset: @pixels.signal_offsets.get(at) else 0.0,
+    reference_offset: @pixels.reference_offsets.get(at) else 0.0,
+    lighting: @pixels.lighting.get(at) else 0.0,
+  }
 }
 
 // Whether each pixel of `part` has the offsets and lighting of its own place in the frame.

@@ -52,14 +52,8 @@ pub fn Easel.draw(take self, fish: Recording) -> List<List<u8>> {
 // Also returns the frames' corrected sums, from the same reading.
 pub fn Easel.draw_and_measure(take self, fish: Recording) -> (List<List<u8>>, Block) {
   (frames, unfading) = (@frames, copy @unfading)
-  block = fish.add_up(
-    frames,
-    marked_only: false,
-    frame => frame,
-    frame => unfading[frame - frames.start],
-    (lane, band) => @add(lane, band),
-  )
-
+  pages = List.filled_by(frames.size(), lane => Size(frames.start + lane))
+  block = fish.add_up(frames, marked_only: false, pages, unfading, (lane, band) => @add(lane, band))
   (@finish(), block)
 }
 

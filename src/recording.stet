@@ -5,10 +5,11 @@ import ./adder { Adder }
 import ./bands { Band, band_pixels }
 import ./calibration { Average, Calibration, ChannelCalibration }
 import ./experiment { ChannelSettings, Settings }
+import ./plain_frame { Exposure, PlainFrame }
 import ./ratios { RawBand }
 import ./regions { Regions }
 import ./tiff { Shape, Stack }
-import ./tally { RawBands, lanes }
+import ./tally { RawBands, View, lanes }
 import ./traces { Block, Frames }
 
 // Larger reads take fewer system calls, where only one frame at a time has to fit in the cache.
@@ -116,6 +117,18 @@ fn Recording.read(
   @reference.read_words(frame, start, edit reference[..2 * (end - start)])
 }
 
+// Whether every read of this frame, so far, has agreed with `exposure`. The claims below hold for
+// whatever the files have in them, and so leave reading a TIFF to the tests.
+spec fn was_read_as(page: Int, exposure: Exposure) -> Bool {
+  every Recording.read(_, frame, start, end, signal, reference) returned _ {
+    frame != page or exposure.is_in(signal, reference, start, end)
+  }
+}
+
+spec fn Recording.plain(self, exposure: Exposure) -> PlainFrame {
+  PlainFrame { exposure, calibration: @calibration }
+}
+
 // Passes `visit` each band of each of the frames, with that frame's lane. The frames take turns, so
 // that a band's calibration is fetched once for all of them.
 pub fn Recording.scan(self, frames: Frames, visit: fn(Size, RawBand)) {
@@ -133,42 +146,98 @@ pub fn Recording.scan(self, frames: Frames, visit: fn(Size, RawBand)) {
   }
 }
 
-// Like `scan`, and also adds up each region. `page` says where in the recording each frame is. With
-// `marked_only`, bands that have no regions aren't read.
+// Like `scan`, and also adds up each region. `pages` says where in the recording each lane's frame
+// is. With `marked_only`, bands that have no regions aren't read.
 pub fn Recording.add_up(
   self,
   frames: Frames,
   marked_only: Bool,
-  page: fn(Size) -> Size,
-  unfading: fn(Size) -> F32,
+  pages: [Size],
+  unfading: [F32],
   visit: fn(Size, RawBand),
 ) -> Block {
+  require pages.size == frames.size(), unfading.size == frames.size()
+
+  claim never uses files except [files.read]
+  claim if succeeds {
+    result.frames == frames and result.regions.value == @regions.all.value
+  }
+
+  // Each point counts its own region's pixels in its own frame, and adds up just the usable ones.
+  claim every lane, page in pages {
+    every exposure: Exposure {
+      if succeeds and was_read_as(page, exposure) {
+        @plain(exposure).is_added_up_in(result, lane, @regions.labels, unfading[lane])
+      }
+    }
+  }
+
   var raw = RawBands.new()
-  for lane in 0..frames.size() { raw.unfading[lane] = unfading(frames.start + lane) }
+  for lane, factor in unfading { raw.unfading[lane] = factor }
+  spec factors = raw.unfading
   var sums = Adder.new(@regions, frames)
-  for marked in @regions.bands {
-    is_wanted = not (marked_only and marked.patches.is_empty())
-    for lane in 0..if is_wanted { frames.size() } else { 0 } {
-      @read(
-        page(frames.start + lane),
-        marked.band.start,
-        marked.band.end,
-        edit raw.signal.lane(lane),
-        edit raw.reference.lane(lane),
-      )
-      visit(lane, @calibration.beside(marked.band, raw.signal.lane(lane), raw.reference.lane(lane)))
+  for done, marked in @regions.bands {
+    invariant sums.bands_done == done
+      and sums.frames() == frames
+      and identical(sums.marked, @regions)
+    invariant identical(raw.unfading, factors)
+    invariant every lane, page in pages {
+      every exposure: Exposure {
+        if was_read_as(page, exposure) { @plain(exposure).is_begun_in(sums, lane, factors[lane]) }
+      }
     }
 
-    sums.add(raw, @calibration.of(marked.band), @calibration.optics)
+    band = marked.band
+    if not (marked_only and marked.patches.is_empty()) { @read_lanes(pages, band, edit raw, visit) }
+    spec before = sums
+    part = @calibration.of(band)
+    spec view = View { raw, calibration: part, optics: @calibration.optics }
+    sums.add(raw, part, @calibration.optics)
+    prove every lane, page in pages {
+      every exposure: Exposure {
+        if was_read_as(page, exposure) { @plain(exposure).is_begun_in(sums, lane, factors[lane]) }
+      }
+    } by {
+      @plain(exposure).adds_band(view, lane, before, sums)
+    }
   }
 
   sums.finish()
+}
+
+// Reads one band of each page into its lane.
+fn Recording.read_lanes(
+  self,
+  pages: [Size],
+  band: Band,
+  edit raw: RawBands,
+  visit: fn(Size, RawBand),
+) {
+  require pages.size <= lanes
+
+  claim every lane, page in pages {
+    every exposure: Exposure {
+      if succeeds and was_read_as(page, exposure) { exposure.is_in_lane(raw, lane, band) }
+    }
+  }
+
+  for lane, page in pages {
+    invariant every earlier in 0..lane {
+      every exposure: Exposure {
+        if was_read_as(pages[earlier], exposure) { exposure.is_in_lane(raw, earlier, band) }
+      }
+    }
+
+    @read(page, band.start, band.end, edit raw.signal.lane(lane), edit raw.reference.lane(lane))
+    visit(lane, @calibration.beside(band, raw.signal.lane(lane), raw.reference.lane(lane)))
+  }
 }
 
 // Adds up each region in these frames, with no correction for fading, as if they were a recording
 // of their own.
 pub fn Recording.measure(self, chosen: [Size]) -> List<Block> {
   cores.map(Frames.covering(0, chosen.size), frames => {
-    @add_up(frames, marked_only: true, at => chosen[at], _ => 1.0, (_, _) => {})
+    (pages, unfading) = (chosen[frames.start..frames.end], List.filled(frames.size(), F32(1)))
+    @add_up(frames, marked_only: true, pages, unfading, (_, _) => {})
   })
 }

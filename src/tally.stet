@@ -7,7 +7,7 @@ import ./ratios { BandCalibration, Optics, RawPixel, Verdict }
 
 pub const lanes = 16
 
-type Lane = Size where it < lanes
+pub type Lane = Size where it < lanes
 
 // The spare bytes keep the lanes from competing for one set of the cache.
 const lane_bytes = 2 * band_pixels + 64
@@ -305,14 +305,14 @@ inline fn in_halves(step: fn(Size)) {
 
 // The rest is for the claims. It says what adding up means, for one pixel and one frame at a time.
 
-data Share { weight: F32 = 0.0, ratio: F32 = 0.0, uncertainty: F32 = 0.0 }
-data LaneSums { reference: F64, signal: F64, variance: F64 }
+pub data Share { weight: F32 = 0.0, ratio: F32 = 0.0, uncertainty: F32 = 0.0 }
+pub data LaneSums { reference: F64, signal: F64, variance: F64 }
 
-spec fn Sums.of(self, lane: Lane) -> LaneSums {
+pub spec fn Sums.of(self, lane: Lane) -> LaneSums {
   LaneSums { reference: @reference[lane], signal: @signal[lane], variance: @variance[lane] }
 }
 
-spec fn LaneSums.plus(self, share: Share) -> LaneSums {
+pub spec fn LaneSums.plus(self, share: Share) -> LaneSums {
   weight = F64(share.weight)
   deviation = weight * F64(share.uncertainty)
   LaneSums {
@@ -322,13 +322,13 @@ spec fn LaneSums.plus(self, share: Share) -> LaneSums {
   }
 }
 
-spec fn Words.count(self, lane: Lane, at: Position) -> F32 {
+pub spec fn Words.count(self, lane: Lane, at: Position) -> F32 {
   F32(@bytes.load_le16(lane * lane_bytes + 2 * Int(at)))
 }
 
 pub spec data View { raw: RawBands, calibration: BandCalibration, optics: Optics }
 
-spec fn View.pixel(self, lane: Lane, at: Position) -> RawPixel {
+pub spec fn View.pixel(self, lane: Lane, at: Position) -> RawPixel {
   RawPixel {
     signal: @raw.signal.count(lane, at),
     reference: @raw.reference.count(lane, at),
@@ -342,7 +342,7 @@ spec fn View.verdict(self, lane: Lane, at: Position) -> Verdict {
   ratios.verdict_on(@pixel(lane, at), @optics)
 }
 
-spec fn View.count(self, lane: Lane, verdict: Verdict, pixels: [Position]) -> Int {
+pub spec fn View.count(self, lane: Lane, verdict: Verdict, pixels: [Position]) -> Int {
   pixels.count(at => @verdict(lane, at) == verdict)
 }
 
@@ -397,7 +397,7 @@ proof fn View.unpacks(self, lane: Lane, pixels: [Position], kinds: u32) {
 }
 
 // A pixel that isn't usable adds nothing.
-spec fn share_of(raw: RawPixel, optics: Optics, unfading: F32) -> Share {
+pub spec fn share_of(raw: RawPixel, optics: Optics, unfading: F32) -> Share {
   if not ratios.is_trusted(raw, optics) { return Share {} }
   pixel = raw.measure(optics, unfading)
   Share { weight: pixel.reference, ratio: pixel.ratio, uncertainty: pixel.uncertainty }
@@ -408,7 +408,7 @@ spec fn View.share(self, lane: Lane, at: Position) -> Share {
 }
 
 // What a lane's sums become when the first `size` pixels are added.
-spec fn View.added(self, sums: Sums, lane: Lane, pixels: [Position], size: Int) -> LaneSums {
+pub spec fn View.added(self, sums: Sums, lane: Lane, pixels: [Position], size: Int) -> LaneSums {
   if size <= 0 or size > pixels.size { return sums.of(lane) }
   @added(sums, lane, pixels, size - 1).plus(@share(lane, pixels[size - 1]))
 }
@@ -486,7 +486,7 @@ proof fn View.adds_in_batches(
   if size > 0 { @adds_in_batches(sums, pixels, start, batch, size - 1) }
 }
 
-proof fn View.adds_in_parts(
+pub proof fn View.adds_in_parts(
   self,
   sums: Sums,
   pixels: [Position],
