@@ -33,6 +33,13 @@ pub spec fn PlainFrame.pixel(self, at: Int) -> RawPixel {
   @calibration.pixel(at, @exposure.signal.get(at) else 0, @exposure.reference.get(at) else 0)
 }
 
+// Whether `raw` has the counts and the calibration of this band's own pixels.
+pub spec fn PlainFrame.has_at(self, band: Band, raw: RawBand) -> Bool {
+  @exposure.is_in(raw.signal, raw.reference, band.start, band.end)
+    and @calibration.has_at(band, raw.calibration)
+    and identical(raw.optics, @calibration.optics)
+}
+
 // How many of the first `end` pixels have this label and this verdict.
 pub spec fn PlainFrame.count(self, labels: [u16], label: u16, verdict: Verdict, end: Int) -> Int {
   range_list(0, end).count(

@@ -129,18 +129,36 @@ spec fn Recording.plain(self, exposure: Exposure) -> PlainFrame {
   PlainFrame { exposure, calibration: @calibration }
 }
 
+// Each band reaches `visit` through here, so that claims can say what it has.
+inline fn show(lane: Size, _band: Band, raw: RawBand, visit: fn(Size, RawBand)) { visit(lane, raw) }
+
 // Passes `visit` each band of each of the frames, with that frame's lane. The frames take turns, so
 // that a band's calibration is fetched once for all of them.
 pub fn Recording.scan(self, frames: Frames, visit: fn(Size, RawBand)) {
+  claim before show(lane, band, shown, _) {
+    every exposure: Exposure {
+      if was_read_as(frames.start + lane, exposure) { @plain(exposure).has_at(band, shown) }
+    }
+  }
+
   size = 2 * min(bands_per_read * band_pixels, @shape().area())
   var signal = List.filled(size, u8(0)), reference = List.filled(size, u8(0))
-  for few in bands.covering(@shape().area()).chunks(bands_per_read) {
+  all = bands.covering(@shape().area())
+  for first in 0..all.size by bands_per_read {
+    few = all[first..min(first + bands_per_read, all.size)]
     (start, end) = (few[0].start, few[few.size - 1].end)
     for lane in 0..frames.size() {
       @read(frames.start + lane, start, end, edit signal, edit reference)
       for band in few {
         skipped = 2 * (band.start - start)
-        visit(lane, @calibration.beside(band, signal[skipped..], reference[skipped..]))
+        prove start <= band.start and band.end <= end
+        prove every exposure: Exposure {
+          if exposure.is_in(signal, reference, start, end) {
+            exposure.is_in(signal[skipped..], reference[skipped..], band.start, band.end)
+          }
+        }
+
+        show(lane, band, @calibration.beside(band, signal[skipped..], reference[skipped..]), visit)
       }
     }
   }
@@ -215,6 +233,12 @@ fn Recording.read_lanes(
 ) {
   require pages.size <= lanes
 
+  claim before show(lane, place, shown, _) {
+    lane < pages.size and place == band and every exposure: Exposure {
+      if was_read_as(pages[lane], exposure) { @plain(exposure).has_at(band, shown) }
+    }
+  }
+
   claim every lane, page in pages {
     every exposure: Exposure {
       if succeeds and was_read_as(page, exposure) { exposure.is_in_lane(raw, lane, band) }
@@ -229,7 +253,8 @@ fn Recording.read_lanes(
     }
 
     @read(page, band.start, band.end, edit raw.signal.lane(lane), edit raw.reference.lane(lane))
-    visit(lane, @calibration.beside(band, raw.signal.lane(lane), raw.reference.lane(lane)))
+    calibrated = @calibration.beside(band, raw.signal.lane(lane), raw.reference.lane(lane))
+    show(lane, band, calibrated, visit)
   }
 }
 
