@@ -57,6 +57,14 @@ test "read noise is measured from few frames or many, despite a cosmic ray" {
   expect dark_variance(average_of(frames), camera).is_near(expected, 0.1 * expected)
 }
 
+test "read noise is that of most pixels, whichever bands they're in" {
+  darks = [F32(2), 8.0, 8.0, 8.0, 40.0].flat_map(swing => {
+    average_of([List.filled(band_pixels, F32(100)), List.filled(band_pixels, 100.0 + swing)])
+  })
+
+  expect dark_variance(darks, camera) == dark_variance(darks[1..2], camera)
+}
+
 test "dividing by a count of frames gives the plain quotient" (seed: u32) {
   var rng = random.new(seed)
   for _ in 0..100 {

@@ -66,6 +66,31 @@ test "a frame shows ratios in color, saturation in white and dimness in black" w
   })
 }
 
+test "each color has its own camera's saturation and noise" with scenarios {
+  scene = Scene {
+    width: 4,
+    labels: [1, 2, 3, 4],
+    signal: [[1100, 2999, 3000, 1100]],
+    reference: [[600, 999, 999, 1000]],
+    reference_flat: List.filled(4, u16(900)),
+  }
+
+  signal = `{"saturation": 3000, "electrons_per_count": 2, "read_noise": 10}`
+  reference = `{"saturation": 1000, "electrons_per_count": 0.25, "read_noise": 20}`
+  with_recording(scene, () => {
+    write_file(
+      "fish/settings.json",
+      "\{\"frame_seconds\": 1, \"min_reference\": 50, \"signal\": {signal}, \"reference\": {reference}}",
+    )
+    expect run_command("analyze fish out").exit_code == 0
+    table = read_file("out/traces.csv") else panic("it was saved")
+    expect csv.decode<PointRow>(table, ',').map(point => point.pixels_saturated) == [0, 0, 1, 1]
+
+    // The variances are 600 and 2,400, so the uncertainty is sqrt(600 + 2 * 2 * 2400) / 500.
+    expect table.lines()[1].starts_with("1,0,0,2,0.20199")
+  })
+}
+
 test "every frame gets its own picture and point, whichever worker has it" with scenarios {
   colors = `"colors": {"low": 0, "high": 0.494140625},`  // That's a step for every two counts.
   scene = Scene {
@@ -200,6 +225,14 @@ test "each frame is drawn with its own correction for fading" with scenarios {
       thirds = if 10 <= frame <= 14 { 2 } else { 1 }
       expect plain_png.decode(file).rows == [[u8(3 + thirds * 253 / 3)]]
     }
+  })
+}
+
+test "the automatic color scale covers the corrected ratios" with scenarios {
+  given = `"fading": {"signal_per_second": 0, "reference_per_second": 0.0231049},`
+  with_recording(fading_scene(40, 44, each("", given, `"rise": {"rest_frames": 32},`)), () => {
+    expect run_command("analyze fish out").exit_code == 0
+    expect read_file("out/legend.svg")?.contains(">0.666") == true
   })
 }
 

@@ -44,6 +44,13 @@ test "a tiny change isn't a rise, however precisely it's measured" {
   expect find(trace, rest, Rule { fraction: 0.03 }).size == 1
 }
 
+test "a tiny change from a negative rest isn't a rise either" {
+  trace = Series.of(List.filled_by(9, frame => Sample { frame, ratio: -9.6, uncertainty: 0.001 }))
+  rest = Rest { ratio: -10.0, scatter: 0.001 }
+  expect find(trace, rest, Rule {}).is_empty()
+  expect find(trace, rest, Rule { fraction: 0.03 }).size == 1
+}
+
 test "rest comes from the whole trace, or from its quiet start" {
   expect rest_of(trace_of("0129901"), Rule {}) == Rest { ratio: 11.0, scatter: 1.4826 }
   expect rest_of(trace_of("0.2999999"), Rule { rest_frames: 3 })?.ratio == 11.0

@@ -5,6 +5,7 @@ Every pixel is a region of its own, so traces.csv shows each pixel's verdict and
 six bands, which take two reads, and no two bands have the same calibration.
 """
 import collections
+import itertools
 import json
 import math
 import os
@@ -78,8 +79,7 @@ def plain(frame, at):
     return "used", signal / reference * correction, uncertainty * correction
 
 
-def analyze(out, more_settings):
-    """Returns each frame's rows of traces.csv. On one core, each group of frames is as large as it can be."""
+def write_settings(more_settings):
     camera = {"saturation": SATURATION, "electrons_per_count": GAIN, "read_noise": READ_NOISE}
     settings = {
         "frame_seconds": 1,
@@ -92,6 +92,10 @@ def analyze(out, more_settings):
     with open("fish/settings.json", "w") as file:
         json.dump(settings | more_settings, file)
 
+
+def analyze(out, more_settings):
+    """Returns each frame's rows of traces.csv. On one core, each group of frames is as large as it can be."""
+    write_settings(more_settings)
     command = [os.environ["PROGRAM"], "analyze", "fish", out]
     subprocess.run(command, check=True, capture_output=True, env=os.environ | {"STET_CORES": "1"})
     with open(f"{out}/traces.csv") as file:
@@ -151,8 +155,13 @@ for out, more_settings in {
             unfading = fitted
         check_frame(out, frame, rows, unfading)
 
-# Frames in which saturation couldn't be seen are refused.
-for code, message in [("B", "its counts stop at 255"), ("f", "have to be 8-bit or 16-bit")]:
-    write_tiff("fish/signal.tif", WIDTH, pages(FRAMES, lambda frame, at: 255), code)
-    run = subprocess.run([os.environ["PROGRAM"], "analyze", "fish", "no"], capture_output=True)
-    assert run.returncode == 1 and message in run.stderr.decode() and not os.path.exists("no"), run
+# Frames in which saturation couldn't be seen are refused, in either color and by even one count.
+for color, saturation in itertools.product(COLORS, [SATURATION, 256]):
+    write_settings({color: {"saturation": saturation, "electrons_per_count": GAIN}})
+    os.rename(f"fish/{color}.tif", "kept.tif")
+    for code, message in [("B", "its counts stop at 255"), ("f", "its pixels have to be 8-bit or 16-bit")]:
+        write_tiff(f"fish/{color}.tif", WIDTH, [[255] * AREA], code, repeats=FRAMES)
+        run = subprocess.run([os.environ["PROGRAM"], "analyze", "fish", "no"], capture_output=True)
+        assert run.returncode == 1 and f"{color}.tif: {message}" in run.stderr.decode(), run
+        assert not os.path.exists("no")
+    os.rename("kept.tif", f"fish/{color}.tif")
