@@ -1,6 +1,7 @@
 // twocolor: activity maps from paired signal and reference frames.
 import cli
 import error
+import file_trees
 import io
 import system
 import ./analyze
@@ -19,6 +20,17 @@ data SampleOptions {
 
 Command is cli.Cli
 SampleOptions is cli.Cli
+
+// Files are only written in a folder that appears whole. An early flush opens and syncs that one.
+claim never uses files except [
+  files.read,
+  file_trees.save_tree_with,
+  file_trees.TreeWriter.add_file,
+  output.keep_flushing,
+]
+
+// That folder never replaces one that's there.
+claim before file_trees.save_tree_with(_, options, _) { not options.replace_target }
 
 const bad_recording = 1
 const not_saved = 3
