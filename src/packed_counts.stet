@@ -23,7 +23,6 @@ pub fn put(edit bytes: List<u8>, found: Tally, size: Size) -> ProofOnly<List<Cou
 
   spec var written = List<Counts>()
   for lane in 0..size {
-    invariant written.size == lane and found.starts_with(written)
     invariant bytes == old bytes + written.flat_map(counts => encoding(counts))
 
     counts = found.counts(lane)
@@ -51,7 +50,6 @@ pub fn next(bytes: [u8], edit at: Int, unread: ProofOnly<List<Counts>>) -> Count
   spec first = unread[0]
   prove unread.flat_map(counts => encoding(counts))
     == encoding(first) + unread[1..].flat_map(counts => encoding(counts))
-  prove appears_at(bytes, encoding(first), at)
   Counts {
     used: next_count(bytes, edit at, proof_only(first.used)),
     saturated: next_count(bytes, edit at, proof_only(first.saturated)),
@@ -64,6 +62,5 @@ fn next_count(bytes: [u8], edit at: Int, count: ProofOnly<Size>) -> Size {
   proved require appears_at(bytes, leb128.encoding(count), at)
   claim result == count and at == old at + leb128.encoding(count).size
 
-  proof leb128.reads_back(bytes[at..], u64(count))
   Size(leb128.read(bytes, edit at) else panic("each frame has four counts"))
 }

@@ -83,9 +83,6 @@ proof fn leakage_is_removed_closely(channel: Channel, light: F32, other_light: F
   spec plain = F64(other_light).mul_add(-F64(channel.leakage), F64(light))
   claim fast.abs() <= 1e6 and plain.abs() <= 1e6
   claim (fast - plain).abs() <= 7e-8 * fast.abs() + 3e-10
-
-  prove if fast >= 0.0 { (fast - plain).abs() <= 6.5e-8 * fast + 2e-10 }
-  prove if fast <= 0.0 { (fast - plain).abs() <= -6.5e-8 * fast + 2e-10 }
 }
 
 proof fn quotient_is_close(

@@ -151,12 +151,6 @@ pub fn Recording.scan(self, frames: Frames, visit: fn(Size, RawBand)) {
       @read(frames.start + lane, start, end, edit signal, edit reference)
       for band in few {
         skipped = 2 * (band.start - start)
-        prove start <= band.start and band.end <= end
-        prove every exposure: Exposure {
-          if exposure.is_in(signal, reference, start, end) {
-            exposure.is_in(signal[skipped..], reference[skipped..], band.start, band.end)
-          }
-        }
 
         show(lane, band, @calibration.beside(band, signal[skipped..], reference[skipped..]), visit)
       }
@@ -246,12 +240,6 @@ fn Recording.read_lanes(
   }
 
   for lane, page in pages {
-    invariant every earlier in 0..lane {
-      every exposure: Exposure {
-        if was_read_as(pages[earlier], exposure) { exposure.is_in_lane(raw, earlier, band) }
-      }
-    }
-
     @read(page, band.start, band.end, edit raw.signal.lane(lane), edit raw.reference.lane(lane))
     calibrated = @calibration.beside(band, raw.signal.lane(lane), raw.reference.lane(lane))
     show(lane, band, calibrated, visit)

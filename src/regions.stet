@@ -155,9 +155,6 @@ fn list_regions(marks: [Marks], labels: ProofOnly<List<u16>>) -> List<Region> {
   for at, in_band in marks {
     invariant are_areas_of(areas, labels[..min(at * band_pixels, labels.size)])
 
-    spec start = at * band_pixels
-    spec end = min(start + band_pixels, labels.size)
-    prove labels[..end] == labels[..start] + labels[start..end]
     add_areas(edit areas, in_band)
   }
 
@@ -194,7 +191,6 @@ fn patches_of(marks: Marks, regions: [Region]) -> List<Patch> {
   var patches = List<Patch>()
   patches.reserve(marks.size)
   for label, pixels in marks {
-    invariant every patch in patches { patch.region < regions.size and patch.pixels.size > 0 }
     invariant every at, region in regions {
       pixels_of(patches, at)
         == if _rest.has(region.label) { [] } else { marks.get(region.label) else [] }

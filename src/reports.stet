@@ -84,7 +84,6 @@ pub fn write_trace_rows(edit out: List<u8>, start: Size, trace: Trace, times: Ti
   for done, span in spans {
     invariant point == traces.measured_frames(spans[..done]).size
 
-    proof trace.points.has_samples_of(done)
     set_count_cells(edit count_cells, span.counts)
     for frame in span.start..span.end {
       invariant point

@@ -127,20 +127,12 @@ fn Slots.assign_band(edit self, edit marked: MarkedBand, regions: [Region]) {
   }
 
   for done in 0..marked.patches.size {
-    invariant @are_sound(regions) and marked.is_like(old marked)
     invariant (old self).progress().after_patches(marked.patches[..done], regions) == @progress()
     invariant every at, seen in @seen {
       seen == (old @seen)[at] + pixels_of((old marked).patches[..done], at).size
     }
 
-    spec earlier = marked.patches[..done]
-    spec region = marked.patches[done].region
-    prove pixels_of((old marked).patches, region)
-      == pixels_of((old marked).patches[..done], region)
-        + marked.patches[done].pixels
-        + pixels_of((old marked).patches[done + 1..], region)
     @assign(edit marked.patches[done], regions)
-    prove marked.patches[..done] == earlier
   }
 }
 
@@ -159,21 +151,10 @@ fn assign_slots(edit marked: [MarkedBand], regions: [Region]) -> Size {
   }
 
   for done in 0..marked.size {
-    invariant slots.are_sound(regions)
-    invariant every at, each_band in marked {
-      each_band.is_like((old marked)[at]) and (at < done or each_band == (old marked)[at])
-    }
-
     invariant Progress.after_bands(marked[..done], regions) == slots.progress()
     invariant every at, seen in slots.seen { seen == area_in((old marked)[..done], at) }
 
-    spec earlier = marked[..done]
-    prove every at in 0..regions.size {
-      area_in((old marked)[..done + 1], at) <= area_in(old marked, at)
-    }
-
     slots.assign_band(edit marked[done], regions)
-    prove marked[..done] == earlier
   }
 
   slots.count

@@ -131,9 +131,7 @@ pub fn Tally.add(
     @add_kinds(kinds, few.size)
   }
 
-  prove every k in 0..lanes { view.total(k, pixels) == pixels.size } by {
-    view.counts_each_once(k, pixels)
-  }
+  prove every k in 0..lanes { view.total(k, pixels) == pixels.size }
 }
 
 inline fn Tally.add_kinds(edit self, kinds: [u32; lanes], size: Size) {

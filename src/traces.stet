@@ -203,10 +203,7 @@ fn measured_part(take all: Series, spans: [Span]) -> Series {
   var part = Series {}
   for at, span in spans {
     invariant part.frames.map(frame => Int(frame)) == measured_frames(spans[..at])
-    invariant is_part_of(part, all)
 
-    prove all.frames[span.start..span.end].map(frame => Int(frame))
-      == range_list(span.start, span.end)
     if span.counts.used > 0 { part.extend(all, span.start, span.end) }
   }
 
@@ -221,19 +218,6 @@ proof fn none_is_left_out(spans: [Span], frame_count: Int) {
   prove every at in 0..spans.size {
     measured_frames(spans[..at + 1]) == range_list(0, spans[at].end)
   }
-}
-
-pub proof fn Points.has_samples_of(self, at: Size) {
-  require at < @spans.size
-
-  spec span = @spans[at]
-  spec first = measured_frames(@spans[..at]).size
-  claim if span.counts.used > 0 {
-    every frame in span.start..span.end { @series.frames.get(first + frame - span.start) == frame }
-  }
-
-  prove measured_frames(@spans)
-    == measured_frames(@spans[..at]) + measured_frames([span]) + measured_frames(@spans[at + 1..])
 }
 
 pub fn Points.into_series(take self) -> Series { @series }
@@ -252,7 +236,6 @@ fn spans_of(blocks: [Block], region: Size) -> List<Span> {
     area = block.regions[region].area
     spec before = counts_of(blocks[..done], region)
     spec own = block.counts[region]
-    prove counts_of(blocks[..done + 1], region) == before + own
     Frames { start, end } = block.frames
     var at: Int = block.count_starts.get(region) else {
       add_span(
@@ -265,7 +248,6 @@ fn spans_of(blocks: [Block], region: Size) -> List<Span> {
 
     for lane in 0..end - start {
       invariant packed_counts.has_at(block.count_bytes, at, own[lane..])
-      invariant states(spans, before + own[..lane])
 
       counts = packed_counts.next(block.count_bytes, edit at, proof_only(own[lane..]))
       add_span(
@@ -309,6 +291,8 @@ simd fn every_frame(blocks: [Block], region: Size, frame_count: Size) -> Series 
   var uncertainties = List.filled(frame_count + lanes, 0.0)
   for at, block in blocks {
     invariant every earlier in blocks[..at] { earlier.frames.end <= blocks[at - 1].frames.end }
+
+    // No block's spare lanes spoil an earlier block's frames.
     invariant every earlier in blocks[..at] {
       every frame in 0..frame_count {
         earlier.gives(region, frame, ratios[frame], uncertainties[frame])
