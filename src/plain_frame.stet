@@ -40,6 +40,13 @@ pub spec fn PlainFrame.has_at(self, band: Band, raw: RawBand) -> Bool {
     and identical(raw.optics, @calibration.optics)
 }
 
+// The claims on coloring share `RawBand.pixel` with the code, so it needs a claim of its own.
+pub proof fn PlainFrame.has_same_pixels(self, band: Band, raw: RawBand) {
+  require @has_at(band, raw)
+
+  claim every at in 0..band.size() { identical(raw.pixel(at), @pixel(band.start + at)) }
+}
+
 // How many of the first `end` pixels have this label and this verdict.
 pub spec fn PlainFrame.count(self, labels: [u16], label: u16, verdict: Verdict, end: Int) -> Int {
   range_list(0, end).count(
