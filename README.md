@@ -77,23 +77,42 @@ These are whole-brain recordings with fitted fading, on four cores. slow/whole_b
 A fit reads the frames of its stretch twice. Frames are streamed, but traces stay in memory, at about 24 bytes for each region in each frame: 65,535 regions over 200 frames took 4 s and 550 MB. The pictures compress only long runs of one color, so a lit pixel takes about a byte.
 
 ## What's proved, and what isn't
-A frame is handled a band of pixels at a time. Proved, for any band's counts and calibration:
-- The kernel calls a pixel usable exactly when neither color is saturated, its lighting is known, and its reference reaches `min_reference` both before and after leakage is removed. The formula that removes leakage is only tested.
-- Of the pixels that a region is given, just the usable ones add to its sums in each frame, and it counts exactly how many those were. Finding its pixels in regions.tif is only tested. So is turning the sums and counts into a trace point, which has a ratio unless it used no pixels.
-- A pixel gets one of the color scale's palette entries exactly when it's usable. That relies on a summary of the calibration, each part of which is proved true. Keeping those parts in order and with their band is only tested.
+The proofs take the calibration and the counts that were read as given, whatever those are. They're about the code that the command runs, and about calls that return: none rules out a crash.
 
-Also proved: once a trace's points are graded against rest, every long enough run of high points starts a rise or lies within one, every rise starts with such a run, and no two overlap. The grading, and turning a rise into times, are only tested.
+**A pixel** (src/ratios.stet, src/precision.stet)
+- It's usable exactly when neither color is saturated, its lighting is known, and its reference reaches `min_reference` both before and after leakage is removed.
+- That verdict agrees with the leakage model solved in double precision, except within one part in a million of `min_reference`.
+- Its ratio is within one part in a million of that model's, if it has a hundredth of a count of signal, either way, and neither lighting nor fading scales it over a millionfold.
+- The last two start from a count less its offset. That this subtraction is exact is only tested, and so are fainter signals and the uncertainty's tolerance.
 
-Checked on every run: each point's used and left-out pixels add up to its region's area.
+**A trace** (`Regions`, `Recording.add_up`, `Block`, `Points`, `write_trace_rows`)
+- Each number in regions.tif, other than 0, is one region, which has just the pixels with that number.
+- In each frame, a region's sums have just its usable pixels, once each, and each with its own offsets and lighting.
+- A point's four counts are exactly its region's usable, saturated, too dim and uncalibrated pixels in that frame, and add up to the region's area.
+- A point has a ratio exactly when it used a pixel. That ratio comes from its own sums, and the table's writer matches it with its own frame's row.
+- Handing the sums from `add_up` to `Points.of`, scaling them by the fitted correction, and then writing the row's cells are only tested.
 
-Only tested:
-- The tolerance, on generated pixels, and in the built program against a second plain version in Python.
+**A picture** (`Recording.scan`, `Recording.read_lanes`, `RawBand`, `Scale.paint`, `Easel.add`)
+- A frame is drawn a band of pixels at a time. Each band has the counts and the calibration of its own place in its own frame.
+- A pixel gets one of the color scale's palette entries exactly when it's usable. The shortcuts for dark and faultless stretches change no pixel's entry.
+- Which entry a ratio gets, the palette's colors, each frame's fading correction, and that every band reaches its picture in order are only tested.
+
+**A rise** (src/rises.stet)
+- Once a trace's points are graded against rest, every long enough run of high points starts a rise or lies within one, every rise starts with such a run, and no two overlap.
+- The grading, and turning a rise into times, are only tested.
+
+**Saving** (src/main.stet)
+- Files are only written through the library call that makes a whole folder at once, and it's never asked to replace one.
+- That the results are then whole or absent after a kill, a power cut or a failing disk is only tested, on a simulated disk. That's done both with and without the early flushes of a large recording.
+
+Checked on every run: the groups of frames that make up a trace follow one another from frame 0.
+
+Also only tested:
+- The tolerance in the vector loops, on generated pixels. The built program's every ratio, count and color is also compared with a second plain version in Python, on frames of six bands that all differ, with fading given, fitted, and fitted at rest.
 - Calibration, the fading fit and the uncertainties, which together recover the simulated larva's true ratios and firing times.
 - That fading of the shapes above isn't a rise and doesn't hide a brief one, on drawn recordings with and without camera noise.
 - That repeated responses aren't taken for fading, wherever the recording stops, on drawn recordings with barely enough rest.
-- Scaling a trace point by the fitted correction, once its pixels are added up.
-- Reading TIFFs, writing PNGs and tables, and passing each band from one step to the next.
+- Reading TIFFs, and writing PNGs and tables.
 - That the fast medians and the tables' digits are the same as plain versions'.
-- That the results are whole or absent after a kill, a power cut or a failing disk.
 
 No file from a real microscope has been tried.
