@@ -364,6 +364,64 @@ test "a rise in a long recording's first few frames isn't taken for fading" with
   })
 }
 
+// The markers' counts in one pixel, before any fading.
+data Glow { label: u16, signal: F64, reference: F64 }
+
+fn with_camera_noise(edit rng: random.Rng, light: F64) -> u16 {
+  count_for(light + (light + 4.0).sqrt() * rng.normal())
+}
+
+// Films 100 frames. `signal` gets a region and a frame, and both return a share of the glow.
+fn noisy_scene(pixels: [Glow], signal: fn(Int, F64) -> F64, reference: fn(F64) -> F64) -> Scene {
+  var rng = random.new(1)
+  Scene {
+    width: pixels.size,
+    labels: pixels.map(pixel => pixel.label),
+    signal: List.filled_by(100, frame => pixels.map(pixel => {
+      with_camera_noise(edit rng, pixel.signal * signal(pixel.label, F64(frame)))
+    })),
+    reference: List.filled_by(100, frame => pixels.map(pixel => {
+      with_camera_noise(edit rng, pixel.reference * reference(F64(frame)))
+    })),
+  }
+}
+
+fn saved_rises() -> List<(Int, Int, Int)> {
+  csv.decode<RiseRow>(read_file("out/rises.csv") else panic("it was saved"), ',')
+    .map(rise => (rise.region, rise.first_frame, rise.last_frame))
+}
+
+fn bright_cell(label: u16) -> List<Glow> {
+  List.filled(8, Glow { label, signal: 3000.0, reference: 3000.0 })
+}
+
+fn brief_rise_in_first(region: Int, frame: F64) -> F64 {
+  if region == 1 and 50.0 <= frame <= 53.0 { 1.15 } else { 1.0 }
+}
+
+test "regions with no signal don't hide a bright one's rise" with scenarios {
+  unmarked = List.filled_by(200, at => Glow { label: u16(2 + at), signal: 1.0, reference: 3000.0 })
+  scene = noisy_scene(
+    bright_cell(1) + unmarked,
+    (region, frame) => (-frame / 150.0).exp() * brief_rise_in_first(region, frame),
+    _ => 1.0,
+  )
+
+  with_recording(scene, () => {
+    expect run_command("analyze fish out").exit_code == 0
+    expect saved_rises() == [(1, 50, 53)]
+  })
+}
+
+test "regions that fade through min_reference don't hide a bright one's rise" with scenarios {
+  dim = List.filled_by(400, at => Glow { label: u16(2 + at % 2), signal: 500.0, reference: 62.0 })
+  scene = noisy_scene(bright_cell(1) + dim, brief_rise_in_first, frame => (-frame / 200.0).exp())
+  with_recording(scene, () => {
+    expect run_command("analyze fish out").exit_code == 0
+    expect saved_rises() == [(1, 50, 53)]
+  })
+}
+
 // Regions 1 and 2 respond to each stimulus: up 40%, then falling evenly to rest.
 data Stimuli { first: Size, period: Size, response_frames: Size }
 
