@@ -44,23 +44,31 @@ class Film:
         return signal / reference * self.reference(frame) / self.signal(frame)
 
     def analyze(self, frames, stretch):
-        """Runs the program on the first frames, and returns the rows of the traces and the rises."""
-        for folder in ["fish", "out"]:
-            shutil.rmtree(folder, ignore_errors=True)
-        os.mkdir("fish")
-        width = len(self.counts["signal"][0])
-        stacks = {"regions": [range(1, width + 1)]}
-        for color, pages in self.counts.items():
-            stacks[color] = pages[:frames]
-            stacks |= {f"{color}_dark": [[OFFSET] * width], f"{color}_flat": [[BRIGHTNESS] * width]}
-        for name, pages in stacks.items():
-            write_tiff(f"fish/{name}.tif", width, pages)
-
+        """Runs the program on the first frames."""
         camera = {"saturation": 65535, "electrons_per_count": self.gain, "read_noise": 1}
-        settings = {"frame_seconds": 1, "min_reference": 60, "signal": camera, "reference": camera}
-        with open("fish/settings.json", "w") as file:
-            json.dump(settings | ({"rise": {"rest_frames": stretch}} if stretch < frames else {}), file)
+        settings = {"min_reference": 60, "signal": camera, "reference": camera}
+        return analyze(
+            range(1, len(self.counts["signal"][0]) + 1),
+            {color: pages[:frames] for color, pages in self.counts.items()},
+            settings | ({"rise": {"rest_frames": stretch}} if stretch < frames else {}),
+        )
 
-        subprocess.run([os.environ["PROGRAM"], "analyze", "fish", "out"], check=True, capture_output=True)
-        with open("out/traces.csv") as traces, open("out/rises.csv") as rises:
-            return list(csv.DictReader(traces)), list(csv.DictReader(rises))
+
+def analyze(labels, counts, settings):
+    """Runs the program on one evenly lit row of pixels, and returns the rows of the traces and the rises."""
+    for folder in ["fish", "out"]:
+        shutil.rmtree(folder, ignore_errors=True)
+    os.mkdir("fish")
+    width = len(labels)
+    stacks = {"regions": [labels]}
+    for color, pages in counts.items():
+        stacks |= {color: pages, f"{color}_dark": [[OFFSET] * width], f"{color}_flat": [[BRIGHTNESS] * width]}
+    for name, pages in stacks.items():
+        write_tiff(f"fish/{name}.tif", width, pages)
+
+    with open("fish/settings.json", "w") as file:
+        json.dump({"frame_seconds": 1} | settings, file)
+
+    subprocess.run([os.environ["PROGRAM"], "analyze", "fish", "out"], check=True, capture_output=True)
+    with open("out/traces.csv") as traces, open("out/rises.csv") as rises:
+        return list(csv.DictReader(traces)), list(csv.DictReader(rises))
