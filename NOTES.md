@@ -27,7 +27,8 @@ Rules 4 and 8 to 10 hold within README.md's limits on fading.
 - The change from rest is left empty if rest isn't positive.
 - A frame in which a region has no usable pixels neither starts nor ends a rise. rises.csv counts such frames inside each rise, and the command warns of them.
 - Fading is fitted from every frame of the fitted stretch, through the medians of 100 equal bins, or of single frames if there are fewer. The search for a quick part divides the first bins further.
-- If no region is measured in ten of those equal bins, spread widely enough to predict the whole recording, fading isn't corrected and the command warns.
+- A region is faint if, in most points of any tenth of its fitted trace, its ratio is under twice its uncertainty, or its usable pixels' mean reference is within three standard deviations of `min_reference`. A short trace has fewer parts, of at least ten points. With under ten points in all, a region counts as faint.
+- If no region is measured in ten of the equal bins, spread widely enough to predict the whole recording, fading isn't corrected and the command warns.
 - Responses are repeated if a quarter of the regions have three or more, each of which is four standard deviations from rest, either way, or leaves a gap in the trace. Fading is then fitted to just the resting frames, unless that would leave under a quarter of some twentieth's points at rest, or give most regions a dip in the first tenth that doesn't repeat.
 - If most regions jump up just after the start and then decay, that's reported as a rise, and isn't quick fading after a dip. If they're active for all of a quick part, the likeliest curve is taken.
 - A quick part stands clearly above the noise at four standard deviations. Without one, fading is one exponential drift: the median of the regions', or with repeated responses, that of their shared rest.

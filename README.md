@@ -45,6 +45,8 @@ All regions share one correction, which is 1 at frame 0, and applies to frames, 
 
 Noise aside, a silent region then stays within 1% of rest. Brief activity isn't taken for fading, and nor is a slow change in a minority of regions. Nor are responses to a repeated stimulus, whatever their spacing and the recording's length.
 
+Regions that are too faint to show fading are left out of the fit, and "most regions" in this section means most of the others. The command warns if that leaves under half of them, or if it has to fit to faint ones after all.
+
 **A fit needs most regions to be at rest for over half of every twentieth of the fitted stretch,** which in 2,000 frames is 51 of each 100. They needn't rest at the same times. With less rest the fit may be wrong, and there's no warning, so set `fading` or `rest_frames`. A fit also has these limits:
 - **Activity in most regions that dies away from the first frame can't be told from fading, and is taken as fading.** With noise, so may be a weak or slow decay that starts a frame or two later. So leave some rest before the first stimulus.
 - Nor can a slow or lasting change in most regions, such as a drug's, be told from it. For those experiments, set `fading` from a control, and set `rest_frames`.
@@ -111,6 +113,7 @@ Also only tested:
 - The tolerance in the vector loops, on generated pixels. The built program's every ratio, count and color is also compared with a second plain version in Python, on frames of six bands that all differ, with fading given, fitted, and fitted at rest.
 - Calibration, the fading fit and the uncertainties, which together recover the simulated larva's true ratios and firing times.
 - That fading of the shapes above isn't a rise and doesn't hide a brief one, on drawn recordings with and without camera noise.
+- That faint regions don't spoil a bright one's correction, on drawn recordings.
 - That repeated responses aren't taken for fading, wherever the recording stops, on drawn recordings with barely enough rest.
 - Reading TIFFs, and writing PNGs and tables.
 - That the fast medians and the tables' digits are the same as plain versions'.

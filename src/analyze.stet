@@ -5,6 +5,7 @@ import parallel
 import queue { Queue }
 import ./color_scale { Scale }
 import ./fading { Fading }
+import ./faintness
 import ./output { Flusher }
 import ./pictures
 import ./recording { Recording }
@@ -38,10 +39,15 @@ pub fn run(folder: Path, out: Path, flush_bytes: Size) -> Summary {
   }
 
   var blocks = fish.measure(List.filled_by(fitted_count, frame => Size(frame)))
+  are_faint = parallel.filled_by(fish.regions.all.size, region => {
+    references = traces.references_of(blocks, region)
+    faintness.is_faint(Points.of(blocks, region), references, fish.calibration.optics)
+  })
+
   fading = Fading.new(
     fish.settings,
     frame_count,
-    fish.regions.all.size,
+    are_faint,
     region => Points.of(blocks, region).into_series(),
   )
   scale = fish.settings.colors else automatic_scale(fish, fading, blocks)

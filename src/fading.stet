@@ -23,28 +23,26 @@ const max_refits = 4
 
 pub type Source = given | fitted | unknown
 
-pub type Fading { pub readonly source: Source, curve: Curve }
+// Why a fit may be wrong.
+pub type Doubt = few_regions(fitted: Size) | faint_regions
 
-// `trace_of` returns a region's uncorrected samples from all of the fitted stretch. It's called
-// again for each pass over them, so they're never all in memory.
+pub type Fading { pub readonly source: Source, curve: Curve, pub readonly doubt: Doubt? = none }
+
+// `are_faint` has an item for each region. `trace_of` returns a region's uncorrected samples from
+// all of the fitted stretch. It's called again for each pass over them, so they're never all in
+// memory.
 pub fn Fading.new(
   settings: Settings,
   frame_count: Size,
-  region_count: Size,
+  are_faint: [Bool],
   trace_of: pure fn(Size) -> Series,
 ) -> Fading {
   fading = if settings.fading is some(rates) {
     drift = (rates.reference_per_second - rates.signal_per_second) * settings.frame_seconds
     Fading { source: :given, curve: Curve { drift } }
-  } else if fit(
-    settings.fitted_stretch(frame_count),
-    frame_count,
-    region_count,
-    region => positive(trace_of(region)),
-  ) is some(curve) {
-    Fading { source: :fitted, curve }
   } else {
-    Fading { source: :unknown, curve: Curve {} }
+    stretch = settings.fitted_stretch(frame_count)
+    fit_best_regions(stretch, frame_count, are_faint, region => positive(trace_of(region)))
   }
 
   if is_too_steep(fading.curve, frame_count) {
@@ -73,6 +71,26 @@ fn positive(take trace: Series) -> Series {
 }
 
 simd fn count_positive(ratios: [F64]) -> Int { ratios.count(ratio => ratio > 0.0) }
+
+// Faint regions are only fitted to if the others can't be.
+fn fit_best_regions(
+  stretch: Size,
+  frame_count: Size,
+  are_faint: [Bool],
+  trace_of: pure fn(Size) -> Series,
+) -> Fading {
+  clear = List.filled_by(are_faint.size, at => Size(at)).filter(region => not are_faint[region])
+  if fit(stretch, frame_count, clear.size, at => trace_of(clear[at])) is some(curve) {
+    doubt = if 2 * clear.size < are_faint.size { some(Doubt.few_regions(clear.size)) } else { none }
+    return Fading { source: :fitted, curve, doubt }
+  }
+
+  if fit(stretch, frame_count, are_faint.size, trace_of) is some(curve) {
+    return Fading { source: :fitted, curve, doubt: :faint_regions }
+  }
+
+  Fading { source: :unknown, curve: Curve {} }
+}
 
 fn fit(
   stretch: Size,

@@ -5,7 +5,7 @@ import ./rises
 fn settings(more: Str = "") -> Settings { experiment.parse(fixtures.settings_with(more)) }
 
 fn fading_of(given: Settings, frames: Size, traces: [List<Sample>]) -> Fading {
-  Fading.new(given, frames, traces.size, region => Series.of(traces[region]))
+  Fading.new(given, frames, traces.map(_ => false), region => Series.of(traces[region]))
 }
 
 fn trace_of(frames: Size, ratio_at: fn(F64) -> F64) -> List<Sample> {
@@ -205,6 +205,18 @@ test "wild traces with gaps get a correction that's 1 at first and finite, or a 
   fading = fading_of(settings(), frames, traces) catch Problem(_) { return }
   expect fading.correction(0) == 1.0
   for frame in 0..frames { expect 1e-8 < fading.correction(frame) < 1e8 }
+}
+
+test "faint regions are left out of a fit, unless it needs them" {
+  traces = [drifting(50, 0.02), drifting(50, 0.02), drifting(50, -0.001), drifting(12, -0.001)]
+  (are_faint, drift, doubt) = each<(List<Bool>, F64, Doubt?)>(
+    ([true, true, false, false], -0.001, none),
+    ([true, true, false, true], -0.001, some(Doubt.few_regions(1))),
+    ([true, true, true, false], 0.02, some(Doubt.faint_regions)),
+  )
+
+  fading = Fading.new(settings(), 50, are_faint, region => Series.of(traces[region]))
+  expect fading.curve.drift.is_near(drift, 1e-9) and fading.doubt == doubt
 }
 
 test "nothing is fitted to too little" {

@@ -417,9 +417,23 @@ test "regions that fade through min_reference don't hide a bright one's rise" wi
   dim = List.filled_by(400, at => Glow { label: u16(2 + at % 2), signal: 500.0, reference: 62.0 })
   scene = noisy_scene(bright_cell(1) + dim, brief_rise_in_first, frame => (-frame / 200.0).exp())
   with_recording(scene, () => {
-    expect run_command("analyze fish out").exit_code == 0
-    expect saved_rises() == [(1, 50, 53)]
+    run = run_command("analyze fish out")
+    expect run.stderr.contains("fading was fitted to just 1 region, as most are faint or hidden\n")
+    expect run.exit_code == 0 and saved_rises() == [(1, 50, 53)]
   })
+}
+
+test "a fit to regions that are all faint comes with a warning" with scenarios {
+  (signal, reference, is_faint) =
+    each((3.0, 3000.0, true), (20.0, 3000.0, false), (500.0, 65.0, true), (500.0, 85.0, false))
+  with_recording(
+    noisy_scene([Glow { label: 1, signal, reference }], (_, _) => 1.0, _ => 1.0),
+    () => {
+      run = run_command("analyze fish out")
+      expect run.stdout.contains("fading was fitted")
+      expect run.stderr.contains("fading was fitted to faint regions") == is_faint
+    },
+  )
 }
 
 // Regions 1 and 2 respond to each stimulus: up 40%, then falling evenly to rest.

@@ -40,6 +40,14 @@ inline fn Optics.unmixing_gain(self) -> F32 {
   1.0 / @signal.leakage.mul_add(-@reference.leakage, 1.0)
 }
 
+// One standard deviation of the counts found for the reference marker, in a pixel with these.
+pub inline fn Optics.reference_noise(self, signal: F32, reference: F32) -> F32 {
+  leakage = @reference.leakage
+  variance = @reference.variance(reference + leakage * signal)
+    + leakage * leakage * @signal.variance(signal + @signal.leakage * reference)
+  variance.sqrt() * @unmixing_gain()
+}
+
 // One pixel of a pair of frames, beside its calibration.
 pub data RawPixel {
   signal: F32,

@@ -208,6 +208,13 @@ pub fn summarize(found: Findings, frame_count: Size, fading: Fading) -> Summary 
     )
   }
 
+  if fading.doubt is some(doubt) {
+    summary.warnings.push(match doubt {
+      :few_regions(fitted) => "fading was fitted to just {fitted.with_noun("region", "regions")}, as most are faint or hidden"
+      :faint_regions => "fading was fitted to faint regions, and may be wrong, so set its rates"
+    })
+  }
+
   summary
 }
 

@@ -99,6 +99,16 @@ pub fn Block.add_ratios(self, frame: Size, factor: F64, edit ratios: List<F64>) 
   }
 }
 
+// The total reference of a region's usable pixels, in each of the blocks' frames.
+pub fn references_of(blocks: [Block], region: Size) -> List<F64> {
+  var totals = List<F64>()
+  for block in blocks {
+    totals.extend(block.sums[region].reference[..block.frames.size()])
+  }
+
+  totals
+}
+
 // Frames in a row, in each of which a region had the same counts.
 pub data Span { start: Size, end: Size, counts: Counts }
 
