@@ -436,6 +436,25 @@ test "a fit to regions that are all faint comes with a warning" with scenarios {
   )
 }
 
+// A third is lost quickly.
+fn settles(frame: F64) -> F64 { (2.0 + (-frame / 5.0).exp()) / 3.0 }
+
+// Region 1 is silent. Either it's all dim, or its reference marker is mostly in one part of it.
+test "a rise that's only pixels fading out comes with a warning" with scenarios {
+  dim = List.filled(200, Glow { label: 1, signal: 500.0, reference: 72.0 })
+  patchy = [70.0, 1000.0].flat_map(reference => {
+    List.filled(20, Glow { label: 1, signal: 500.0, reference })
+  })
+
+  pixels = each(dim, patchy) + bright_cell(2) + bright_cell(3)
+  with_recording(noisy_scene(pixels, (_, _) => 1.0, settles), () => {
+    run = run_command("analyze fish out")
+    [(1, 0, last)] = saved_rises() else panic("its ratio falls as it loses pixels")
+    expect run.stderr
+      == "twocolor: warning: region 1's rise in frames 0 to {last} may only be a change in which pixels are usable\n"
+  })
+}
+
 // Regions 1 and 2 respond to each stimulus: up 40%, then falling evenly to rest.
 data Stimuli { first: Size, period: Size, response_frames: Size }
 
