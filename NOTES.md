@@ -15,7 +15,7 @@ None.
 9. If most regions rest for over half of every twentieth of the fitted stretch, allowing for fading neither hides a clear response nor invents one, even with camera noise.
 10. Stopping such a recording a few frames sooner doesn't change which of the earlier clear responses are found.
 
-Rules 4 and 8 to 10 hold within README.md's limits on fading.
+Rules 4 and 8 to 10 hold within README.md's limits on fading. Rules 4, 5 and 8 don't hold for a region whose usable pixels change, where a doubtful rise gets a warning instead.
 
 ## Other rules
 - Frames and seconds count from 0, and a rise's end is its last raised frame.
@@ -26,6 +26,7 @@ Rules 4 and 8 to 10 hold within README.md's limits on fading.
 - A signal below its offset gives a negative ratio, which is kept so that traces aren't biased upward.
 - The change from rest is left empty if rest isn't positive.
 - A frame in which a region has no usable pixels neither starts nor ends a rise. rises.csv counts such frames inside each rise, and the command warns of them.
+- A rise gets a warning if its peak change is under twice the change in the number of pixels used, from their median at rest, as a fraction of the smaller number.
 - Fading is fitted from every frame of the fitted stretch, through the medians of 100 equal bins, or of single frames if there are fewer. The search for a quick part divides the first bins further.
 - A region is faint if, in most points of any tenth of its fitted trace, its ratio is under twice its uncertainty, or its usable pixels' mean reference is within three standard deviations of `min_reference`. A short trace has fewer parts, of at least ten points. With under ten points in all, a region counts as faint.
 - If no region is measured in ten of the equal bins, spread widely enough to predict the whole recording, fading isn't corrected and the command warns.

@@ -64,7 +64,9 @@ Regions that are too faint to show fading are left out of the fit, and "most reg
 
 A region's ratio is the mean of its usable pixels' ratios, weighted by their reference. Its uncertainty is one standard deviation of shot and read noise, and leaves out errors in the flats, the leakage and the fading.
 
-A region's rest is its median ratio. A rise starts when `frames` points in a row are above rest by `sigmas` times the noise, and by `fraction` of rest. It lasts while they stay above half that height. The noise is the trace's scatter around rest, or the point's own uncertainty if that's larger.
+A region's rest is its median ratio. A rise starts when `frames` points in a row are above rest by `sigmas` times the noise, and by `fraction` of rest. It lasts while they stay above half that height. The noise is the trace's scatter around rest, or the point's own uncertainty if that's larger. So a region that's raised for half of the recording or more shows no rise, unless you set `rest_frames`.
+
+**A region's ratio can shift as its pixels fade out of use.** Those that are left may have another ratio, and near `min_reference` noise picks the ones that look brighter, which lowers it. The command warns of each rise that a change in the number of usable pixels could explain, and still lists it. Such a shift can also hide a small rise, so check `pixels_used`, and mark regions whose reference stays well above `min_reference`.
 
 ## Tolerance and speed
 The SIMD kernel works in single precision. Given the same calibration, **its ratios are within one part in a million of a plain double-precision version's,** and its uncertainties within ten. The two can disagree on whether a pixel is too dim only within one part in a million of `min_reference`.
@@ -114,6 +116,7 @@ Also only tested:
 - Calibration, the fading fit and the uncertainties, which together recover the simulated larva's true ratios and firing times.
 - That fading of the shapes above isn't a rise and doesn't hide a brief one, on drawn recordings with and without camera noise.
 - That faint regions don't spoil a bright one's correction, on drawn recordings.
+- That a rise that's only pixels fading out gets a warning, on drawn recordings.
 - That repeated responses aren't taken for fading, wherever the recording stops, on drawn recordings with barely enough rest.
 - Reading TIFFs, and writing PNGs and tables.
 - That the fast medians and the tables' digits are the same as plain versions'.

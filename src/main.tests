@@ -443,7 +443,7 @@ fn settles(frame: F64) -> F64 { (2.0 + (-frame / 5.0).exp()) / 3.0 }
 test "a rise that's only pixels fading out comes with a warning" with scenarios {
   dim = List.filled(200, Glow { label: 1, signal: 500.0, reference: 72.0 })
   patchy = [70.0, 1000.0].flat_map(reference => {
-    List.filled(20, Glow { label: 1, signal: 500.0, reference })
+    List.filled(200, Glow { label: 1, signal: 500.0, reference })
   })
 
   pixels = each(dim, patchy) + bright_cell(2) + bright_cell(3)

@@ -179,6 +179,10 @@ pub fn Findings.add(edit self, trace: Trace, times: Times) {
   @rises += trace.rises.size
   add_rise_rows(edit @rise_rows, trace, times)
   if warning(trace) is some(text) { @warnings.push(text) }
+  for rise in trace.doubtful {
+    name = "region {trace.region.label}'s rise in frames {rise.first.frame} to {rise.last.frame}"
+    @warnings.push("{name} may only be a change in which pixels are usable")
+  }
 }
 
 pub fn Findings.append(edit self, take later: Findings) {
