@@ -47,6 +47,12 @@ test "a ratio is scaled up where the signal is lit less than the reference" {
   expect Calibration.new(signal, reference, settings).pixels.lighting == [2.5, 0.5, 0.0, 0.0]
 }
 
+test "a slide that saturates part of one flat doesn't change the ratios" {
+  signal = lit_by([2600.0, 3100.0, 4095.0, 4095.0])
+  reference = lit_by([1100.0, 1300.0, 2100.0, 2100.0])
+  expect Calibration.new(signal, reference, settings).pixels.lighting == [1.0, 1.0, 0.0, 0.0]
+}
+
 test "read noise is measured from few frames or many, despite a cosmic ray" {
   count = each(2, 20)
   var rng = random.new(1)
