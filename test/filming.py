@@ -54,17 +54,21 @@ class Film:
         )
 
 
-def analyze(labels, counts, settings):
-    """Runs the program on one evenly lit row of pixels, and returns the rows of the traces and the rises."""
+def analyze(labels, counts, settings, flats=None):
+    """Runs the program on one row of pixels, and returns the rows of the traces and the rises.
+
+    It's evenly lit, unless `flats` has a format and pixels for each color.
+    """
     for folder in ["fish", "out"]:
         shutil.rmtree(folder, ignore_errors=True)
     os.mkdir("fish")
     width = len(labels)
-    stacks = {"regions": [labels]}
+    write_tiff("fish/regions.tif", width, [labels])
     for color, pages in counts.items():
-        stacks |= {color: pages, f"{color}_dark": [[OFFSET] * width], f"{color}_flat": [[BRIGHTNESS] * width]}
-    for name, pages in stacks.items():
-        write_tiff(f"fish/{name}.tif", width, pages)
+        code, flat = flats[color] if flats else ("H", [BRIGHTNESS] * width)
+        write_tiff(f"fish/{color}.tif", width, pages)
+        write_tiff(f"fish/{color}_dark.tif", width, [[OFFSET] * width])
+        write_tiff(f"fish/{color}_flat.tif", width, [flat], code)
 
     with open("fish/settings.json", "w") as file:
         json.dump({"frame_seconds": 1} | settings, file)

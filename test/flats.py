@@ -1,0 +1,46 @@
+#!/usr/bin/env python3
+"""Draws flats of any slide under lighting that both colors share, and expects the true ratios.
+
+A pixel has to be uncalibrated just where a flat can't show its lighting. An argument sets the number
+of recordings.
+"""
+import random
+import sys
+
+from filming import OFFSET, analyze
+
+COLORS, SATURATION, RATIO = ["signal", "reference"], 4095, 0.5
+
+
+def draw_flat(lighting):
+    """Returns a flat's format and pixels, and where it's clipped. Lighting is in whole steps."""
+    step = random.choice([20, 100, 300, 600])
+    counts = [OFFSET + step * level for level in lighting]
+    return "H", [min(count, SATURATION) for count in counts], [count >= SATURATION for count in counts]
+
+
+def check(seed):
+    random.seed(seed)
+    lighting = [3, 5] + [random.choice([0, random.randint(3, 20), random.randint(3, 20)]) for _ in range(20)]
+    flats = {color: draw_flat(lighting) for color in COLORS}
+    reference = [OFFSET + 100 * level for level in lighting]
+    signal = [OFFSET + round(RATIO * 100 * level) for level in lighting]
+
+    camera = {"saturation": SATURATION, "electrons_per_count": 1, "read_noise": 1}
+    traces, _ = analyze(
+        range(1, len(lighting) + 1),
+        {"signal": [signal], "reference": [reference]},
+        {"min_reference": 60, "signal": camera, "reference": camera},
+        {color: flat[:2] for color, flat in flats.items()},
+    )
+
+    for at, row in enumerate(traces):
+        if lighting[at] == 0 or any(clipped[at] for _, _, clipped in flats.values()):
+            assert row["pixels_uncalibrated"] == "1", (seed, row)
+        else:
+            assert row["ratio"] and abs(float(row["ratio"]) - RATIO) < 1e-3, (seed, row)
+
+
+if __name__ == "__main__":
+    for seed in range(int(sys.argv[1]) if len(sys.argv) > 1 else 100):
+        check(seed)
