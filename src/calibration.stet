@@ -101,48 +101,68 @@ inline fn whole_frame<T: Plain>(
   frame
 }
 
-// A pixel's light in the flat. Returns none if it saturated.
-inline fn light_at(dark: Average, flat: Average, at: Size, saturation: F32, is_raw: Bool) -> F64? {
-  if dark.peaks[at] >= saturation or (is_raw and flat.peaks[at] >= saturation) { return none }
-  if is_raw { flat.means[at] - dark.means[at] } else { flat.means[at] }
-}
+// Each pixel's light in one color's flat, which is NaN where it saturated.
+type Flat { file: Text, is_raw: Bool, light: List<F32> }
 
-// How brightly each pixel is lit, where 1 is the average. It's 0 where that can't be measured.
-fn relative_lighting(
-  darks: [Average],
-  flats: [Average],
-  saturation: F32,
-  is_raw: Bool,
-) -> List<F32> {
-  var total = 0.0, count = 0
-  for band, lit in flats {
-    unlit = darks[band]
-    for at in 0..lit.means.size {
-      total += light_at(unlit, lit, at, saturation, is_raw) else continue
-      count += 1
-    }
+fn Flat.problem(self, reason: Str) -> Problem { Problem { file: @file, reason } }
+
+fn Flat.new(darks: [Average], flats: [Average], saturation: F32, is_raw: Bool) -> Flat {
+  light = whole_frame(flats, F32(0), (band, at) => {
+    (dark, lit) = (darks[band], flats[band])
+    if dark.peaks[at] >= saturation or (is_raw and lit.peaks[at] >= saturation) { return F32.nan() }
+    F32(if is_raw { lit.means[at] - dark.means[at] } else { lit.means[at] })
+  })
+
+  if light.all(level => level.is_nan()) {
+    fail flats[0].problem("every pixel is saturated, here or in the dark frames")
   }
 
-  flat = flats[0]
+  Flat { file: flats[0].file, is_raw, light }
+}
+
+// Both flats are averaged over the same pixels. Saturation takes the brightest ones, so leaving
+// them out of just one average would scale every ratio.
+fn Flat.average_beside(self, other: Flat) -> F64 {
+  var total = 0.0, count = 0
+  for at, level in @light {
+    if level.is_nan() or other.light[at].is_nan() { continue }
+    total += F64(level)
+    count += 1
+  }
+
   if count == 0 {
-    fail flat.problem("every pixel is saturated, here or in the dark frames")
+    fail @problem("every pixel is saturated, here or in the other color")
   }
 
   average = total / F64(count)
-  if is_raw and average < 1.0 {
-    fail flat.problem(
+  if @is_raw and average < 1.0 {
+    fail @problem(
       "it's no brighter than the dark frames. If it has no offset, set flats_are_raw to false"
     )
   }
 
-  if average == 0.0 { fail flat.problem("it's black") }
-  whole_frame(flats, F32(0), (band, at) => {
-    level = (light_at(darks[band], flats[band], at, saturation, is_raw) else 0.0) / average
-    if level >= min_lighting { F32(level) } else { F32(0) }
-  })
+  if average == 0.0 { fail @problem("it's black") }
+  average
 }
 
-pub type ChannelCalibration { channel: Channel, offsets: List<F32>, lighting: List<F32> }
+// What to multiply each pixel's ratio by. It's 0 where either color's lighting can't be measured.
+fn relative_lighting(take signal: Flat, reference: Flat) -> List<F32> {
+  signal_average = signal.average_beside(reference)
+  reference_average = reference.average_beside(signal)
+  var lighting = take signal.light
+  lighting.parallel_chunks(band_pixels, (start, edit part) => {
+    for at, edit level in part {
+      signal_level = F64(level) / signal_average
+      reference_level = F64(reference.light[start + at]) / reference_average
+      is_known = signal_level >= min_lighting and reference_level >= min_lighting
+      level = if is_known { F32(reference_level / signal_level) } else { 0.0 }
+    }
+  })
+
+  lighting
+}
+
+pub type ChannelCalibration { channel: Channel, offsets: List<F32>, flat: Flat }
 
 pub fn ChannelCalibration.new(
   darks: [Average],
@@ -160,7 +180,7 @@ pub fn ChannelCalibration.new(
       dark_variance: F32(dark_variance(darks, settings)),
     },
     offsets: whole_frame(darks, F32(0), (band, at) => ratios.round_offset(darks[band].means[at])),
-    lighting: relative_lighting(darks, flats, F32(settings.saturation), flat_is_raw),
+    flat: Flat.new(darks, flats, F32(settings.saturation), flat_is_raw),
   }
 }
 
@@ -193,13 +213,7 @@ pub fn Calibration.new(
   take reference: ChannelCalibration,
   settings: Settings,
 ) -> Calibration {
-  var lighting = take signal.lighting
-  lighting.parallel_chunks(band_pixels, (start, edit part) => {
-    for at, edit level in part {
-      if level != 0.0 { level = reference.lighting[start + at] / level }
-    }
-  })
-
+  lighting = relative_lighting(take signal.flat, reference.flat)
   optics = Optics {
     signal: signal.channel,
     reference: reference.channel,

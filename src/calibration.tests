@@ -23,6 +23,16 @@ fn lit_by(flat: List<F32>, is_raw: Bool = true) -> ChannelCalibration {
   ChannelCalibration.new(steady_dark(flat.size), average_of([flat]), camera, is_raw)
 }
 
+// The reference's lighting, where the signal's is even.
+fn lighting_of(reference: ChannelCalibration) -> List<F32> {
+  even = lit_by(List.filled(reference.offsets.size, F32(1100)))
+  Calibration.new(even, reference, settings).pixels.lighting
+}
+
+fn lighting_from(flat: List<F32>, is_raw: Bool = true) -> List<F32> {
+  lighting_of(lit_by(flat, is_raw))
+}
+
 test "an offset is its pixel's mean, to a 256th of a count" {
   dark = average_of([[100.0, 90.0], [100.0, 92.0], [101.0, 94.0]])
   found = ChannelCalibration.new(dark, average_of([[900.0, 900.0]]), camera, true)
@@ -31,14 +41,14 @@ test "an offset is its pixel's mean, to a 256th of a count" {
 }
 
 test "lighting is relative to the average, and unknown where the flat is dark or saturated" {
-  expect lit_by([600.0, 2590.0, 110.0, 4095.0]).lighting == [0.5, 2.49, 0.0, 0.0]
-  expect lit_by([0.25, 0.75], is_raw: false).lighting == [0.5, 1.5]
+  expect lighting_from([600.0, 2590.0, 110.0, 4095.0]) == [0.5, 2.49, 0.0, 0.0]
+  expect lighting_from([0.25, 0.75], is_raw: false) == [0.5, 1.5]
 }
 
 test "a pixel that saturates in any dark or flat frame is uncalibrated" {
   dark = average_of([[100.0, 100.0, 100.0], [4095.0, 100.0, 100.0]])
   flat = average_of([[3000.0, 4095.0, 3000.0], [3000.0, 3000.0, 3000.0]])
-  expect ChannelCalibration.new(dark, flat, camera, true).lighting == [0.0, 0.0, 1.0]
+  expect lighting_of(ChannelCalibration.new(dark, flat, camera, true)) == [0.0, 0.0, 1.0]
 }
 
 test "a ratio is scaled up where the signal is lit less than the reference" {
@@ -87,6 +97,9 @@ test "a single dark frame needs read_noise" {
 }
 
 test "a flat that says nothing about the lighting is refused" {
-  expect lit_by([each(100.0, 1.0, 4095.0, -1.0, F32.nan())]) fails Problem { .. }
-  expect lit_by([0.0], is_raw: false) fails Problem { .. }
+  expect lighting_from([each(100.0, 1.0, 4095.0, -1.0, F32.nan())]) fails Problem { .. }
+  expect lighting_from([0.0], is_raw: false) fails Problem { .. }
+  expect Calibration.new(lit_by([4095.0, 900.0]), lit_by([900.0, 4095.0]), settings) fails Problem {
+    ..,
+  }
 }
