@@ -10,6 +10,8 @@ import sys
 from filming import OFFSET, analyze
 
 COLORS, SATURATION, RATIO = ["signal", "reference"], 4095, 0.5
+CAMERA = {"saturation": SATURATION, "electrons_per_count": 1, "read_noise": 1}
+SETTINGS = {"min_reference": 60, "signal": CAMERA, "reference": CAMERA}
 
 
 def draw_flat(lighting):
@@ -26,11 +28,10 @@ def check(seed):
     reference = [OFFSET + 100 * level for level in lighting]
     signal = [OFFSET + round(RATIO * 100 * level) for level in lighting]
 
-    camera = {"saturation": SATURATION, "electrons_per_count": 1, "read_noise": 1}
     traces, _ = analyze(
         range(1, len(lighting) + 1),
         {"signal": [signal], "reference": [reference]},
-        {"min_reference": 60, "signal": camera, "reference": camera},
+        SETTINGS,
         {color: flat[:2] for color, flat in flats.items()},
     )
 
@@ -41,6 +42,18 @@ def check(seed):
             assert row["ratio"] and abs(float(row["ratio"]) - RATIO) < 1e-3, (seed, row)
 
 
+def check_clipped_bytes():
+    """The frames of a 12-bit camera, beside a flat whose second pixel didn't fit in 8 bits."""
+    traces, _ = analyze(
+        [1, 2],
+        {"signal": [[350, 600]], "reference": [[600, 1100]]},
+        SETTINGS,
+        {"signal": ("B", [200, 255]), "reference": ("H", [1100, 2100])},
+    )
+    assert [(row["ratio"], row["pixels_uncalibrated"]) for row in traces] == [("0.5", "0"), ("", "1")], traces
+
+
 if __name__ == "__main__":
+    check_clipped_bytes()
     for seed in range(int(sys.argv[1]) if len(sys.argv) > 1 else 100):
         check(seed)
