@@ -16,9 +16,10 @@ SETTINGS = {"min_reference": 60, "signal": CAMERA, "reference": CAMERA}
 
 def draw_flat(lighting):
     """Returns a flat's format and pixels, and where it's clipped. Lighting is in whole steps."""
-    step = random.choice([20, 100, 300, 600])
+    code, limit, steps = random.choice([("B", 255, [5, 10, 30]), ("H", SATURATION, [20, 100, 300, 600])])
+    step = random.choice(steps)
     counts = [OFFSET + step * level for level in lighting]
-    return "H", [min(count, SATURATION) for count in counts], [count >= SATURATION for count in counts]
+    return code, [min(count, limit) for count in counts], [count >= limit for count in counts]
 
 
 def check(seed):
