@@ -20,7 +20,7 @@ Rules 4 and 8 to 10 hold within README.md's limits on fading. Rules 4, 5 and 8 d
 ## Other rules
 - Frames and seconds count from 0, and a rise's end is its last raised frame.
 - A pixel with several faults is counted once: as saturated, or else uncalibrated, or else too dim.
-- A pixel is uncalibrated if it saturates in any dark or raw flat frame, or gets under 5% of either flat's average light.
+- A pixel is uncalibrated if it saturates in any dark or raw flat frame, or gets under 5% of either flat's average light. In an 8-bit file, 255 is saturated.
 - Each flat is scaled to an average of 1 over the pixels that saturate in neither color, so a slide's color doesn't change the ratios. Leakage is removed before lighting is corrected.
 - Dimness is judged before lighting and fading are corrected, so more pixels are hidden as the reference fades.
 - A signal below its offset gives a negative ratio, which is kept so that traces aren't biased upward.

@@ -16,18 +16,24 @@ const rounding_variance = 1.0 / 12.0
 // One band's pixels over the frames of a stack.
 pub type Average {
   file: Text,
+  max_count: u16,  // The most that its file can hold.
   frames: Int = 0,
   means: List<F64>,
   squares: List<F32>,  // The sums of the squared deviations from the means.
   peaks: List<F32>,
 } where squares.size == means.size, peaks.size == means.size
 
-pub fn Average.new(file: Str, size: Size) -> Average {
+pub fn Average.new(file: Str, size: Size, max_count: u16) -> Average {
   zeros = List.filled(size, F32(0))
-  Average { file, means: List.filled(size, 0.0), squares: zeros, peaks: zeros }
+  Average { file, max_count, means: List.filled(size, 0.0), squares: zeros, peaks: zeros }
 }
 
 fn Average.problem(self, reason: Str) -> Problem { Problem { file: @file, reason } }
+
+// An 8-bit file clips a pixel long before a deeper camera does.
+inline fn Average.saturates(self, at: Size, saturation: u16) -> Bool {
+  @peaks[at] >= F32(min(saturation, @max_count))
+}
 
 pub fn Average.add(edit self, frame: [F32]) {
   require frame.size == @means.size
@@ -106,10 +112,13 @@ type Flat { file: Text, is_raw: Bool, light: List<F32> }
 
 fn Flat.problem(self, reason: Str) -> Problem { Problem { file: @file, reason } }
 
-fn Flat.new(darks: [Average], flats: [Average], saturation: F32, is_raw: Bool) -> Flat {
+fn Flat.new(darks: [Average], flats: [Average], saturation: u16, is_raw: Bool) -> Flat {
   light = whole_frame(flats, F32(0), (band, at) => {
     (dark, lit) = (darks[band], flats[band])
-    if dark.peaks[at] >= saturation or (is_raw and lit.peaks[at] >= saturation) { return F32.nan() }
+    if dark.saturates(at, saturation) or (is_raw and lit.saturates(at, saturation)) {
+      return F32.nan()
+    }
+
     F32(if is_raw { lit.means[at] - dark.means[at] } else { lit.means[at] })
   })
 
@@ -180,7 +189,7 @@ pub fn ChannelCalibration.new(
       dark_variance: F32(dark_variance(darks, settings)),
     },
     offsets: whole_frame(darks, F32(0), (band, at) => ratios.round_offset(darks[band].means[at])),
-    flat: Flat.new(darks, flats, F32(settings.saturation), flat_is_raw),
+    flat: Flat.new(darks, flats, settings.saturation, flat_is_raw),
   }
 }
 

@@ -9,8 +9,8 @@ const settings = Settings {
   reference: camera,
 }
 
-fn average_of(frames: [List<F32>]) -> List<Average> {
-  var average = Average.new("stack.tif", frames[0].size)
+fn average_of(frames: [List<F32>], max_count: u16 = 65_535) -> List<Average> {
+  var average = Average.new("stack.tif", frames[0].size, max_count)
   for frame in frames { average.add(frame) }
   [average]
 }
@@ -49,6 +49,12 @@ test "a pixel that saturates in any dark or flat frame is uncalibrated" {
   dark = average_of([[100.0, 100.0, 100.0], [4095.0, 100.0, 100.0]])
   flat = average_of([[3000.0, 4095.0, 3000.0], [3000.0, 3000.0, 3000.0]])
   expect lighting_of(ChannelCalibration.new(dark, flat, camera, true)) == [0.0, 0.0, 1.0]
+}
+
+test "a pixel that an 8-bit dark frame clips is uncalibrated" {
+  dark = average_of(List.filled(2, [F32(254), 255.0]), max_count: 255)
+  flat = average_of([[3000.0, 3000.0]])
+  expect lighting_of(ChannelCalibration.new(dark, flat, camera, true)) == [1.0, 0.0]
 }
 
 test "a ratio is scaled up where the signal is lit less than the reference" {

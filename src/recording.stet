@@ -87,7 +87,7 @@ fn calibrate(
 
 fn average_of(stack: Stack) -> List<Average> {
   cores.map(bands.covering(stack.shape.area()), band => {
-    var average = Average.new(stack.name(), band.size())
+    var average = Average.new(stack.name(), band.size(), stack.format.max_count else 65_535)
     var words = List.filled(2 * band.size(), u8(0))
     for page in 0..stack.page_count() {
       if stack.format is :float32 {
