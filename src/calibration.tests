@@ -69,6 +69,10 @@ test "a slide that saturates part of one flat doesn't change the ratios" {
   expect Calibration.new(signal, reference, settings).pixels.lighting == [1.0, 1.0, 0.0, 0.0]
 }
 
+test "an unlit pixel may be negative in a flat that has had its offset removed" {
+  expect lighting_from([1001.0, 2000.0, -1.0], is_raw: false) == [1.001, 2.0, 0.0]
+}
+
 test "read noise is measured from few frames or many, despite a cosmic ray" {
   count = each(2, 20)
   var rng = random.new(1)
