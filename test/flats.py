@@ -22,17 +22,24 @@ def draw_flat(lighting):
     return code, [min(count, limit) for count in counts], [count >= limit for count in counts]
 
 
+def draw_corrected_flat(lighting):
+    """Without its offset, a flat may have any scale, and noise takes its unlit pixels below zero."""
+    step = random.choice([1e-3, 0.1, 3000])
+    return "f", [step * (level + random.uniform(-1e-3, 1e-3)) for level in lighting], [False] * len(lighting)
+
+
 def check(seed):
     random.seed(seed)
     lighting = [3, 5] + [random.choice([0, random.randint(3, 20), random.randint(3, 20)]) for _ in range(20)]
-    flats = {color: draw_flat(lighting) for color in COLORS}
+    are_raw = seed % 3 > 0
+    flats = {color: (draw_flat if are_raw else draw_corrected_flat)(lighting) for color in COLORS}
     reference = [OFFSET + 100 * level for level in lighting]
     signal = [OFFSET + round(RATIO * 100 * level) for level in lighting]
 
     traces, _ = analyze(
         range(1, len(lighting) + 1),
         {"signal": [signal], "reference": [reference]},
-        SETTINGS,
+        SETTINGS | {"flats_are_raw": are_raw},
         {color: flat[:2] for color, flat in flats.items()},
     )
 
@@ -56,5 +63,5 @@ def check_clipped_bytes():
 
 if __name__ == "__main__":
     check_clipped_bytes()
-    for seed in range(int(sys.argv[1]) if len(sys.argv) > 1 else 100):
+    for seed in range(int(sys.argv[1]) if len(sys.argv) > 1 else 150):
         check(seed)
