@@ -18,6 +18,7 @@ pub type Average {
   file: Text,
   max_count: u16,  // The most that its file can hold.
   frames: Int = 0,
+  has_negatives: Bool = false,
   means: List<F64>,
   squares: List<F32>,  // The sums of the squared deviations from the means.
   peaks: List<F32>,
@@ -38,10 +39,11 @@ inline fn Average.saturates(self, at: Size, saturation: u16) -> Bool {
 pub fn Average.add(edit self, frame: [F32]) {
   require frame.size == @means.size
 
-  if not frame.all(value => 0.0 <= value <= 65_535.0) {
-    fail @problem("it has a pixel outside 0 to 65535")
+  if not frame.all(value => value.abs() <= 65_535.0) {
+    fail @problem("it has a pixel outside -65535 to 65535")
   }
 
+  @has_negatives |= frame.any(value => value < 0.0)
   @add_each(at => frame[at])
 }
 
@@ -132,10 +134,11 @@ fn Flat.new(darks: [Average], flats: [Average], saturation: u16, is_raw: Bool) -
 // Both flats are averaged over the same pixels. Saturation takes the brightest ones, so leaving
 // them out of just one average would scale every ratio.
 fn Flat.average_beside(self, other: Flat) -> F64 {
-  var total = 0.0, count = 0
+  var total = 0.0, magnitude = 0.0, count = 0
   for at, level in @light {
     if level.is_nan() or other.light[at].is_nan() { continue }
     total += F64(level)
+    magnitude += F64(level.abs())
     count += 1
   }
 
@@ -150,7 +153,8 @@ fn Flat.average_beside(self, other: Flat) -> F64 {
     )
   }
 
-  if average == 0.0 { fail @problem("it's black") }
+  // With no light, a flat that has had its offset removed is as often below zero as above.
+  if not @is_raw and total <= magnitude / 2.0 { fail @problem("it's black") }
   average
 }
 
@@ -171,6 +175,12 @@ fn relative_lighting(take signal: Flat, reference: Flat) -> List<F32> {
   lighting
 }
 
+fn check_raw(stack: [Average]) {
+  if stack.first_where(band => band.has_negatives) is some(band) {
+    fail band.problem("it has a negative pixel, so it isn't a camera's raw counts")
+  }
+}
+
 pub type ChannelCalibration { channel: Channel, offsets: List<F32>, flat: Flat }
 
 pub fn ChannelCalibration.new(
@@ -181,6 +191,8 @@ pub fn ChannelCalibration.new(
 ) -> ChannelCalibration {
   require darks.size == flats.size
 
+  check_raw(darks)
+  if flat_is_raw { check_raw(flats) }
   ChannelCalibration {
     channel: Channel {
       saturation: settings.saturation,

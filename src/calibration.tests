@@ -106,9 +106,21 @@ test "a single dark frame needs read_noise" {
   expect dark_variance(dark, ChannelSettings { ..camera, read_noise: 3.0 }) == 9.0
 }
 
+test "raw counts can't be negative" {
+  expect lit_by([900.0, 900.0, -1.0]) fails Problem { .. }
+  dark = average_of([[100.0], [-1.0]])
+  expect ChannelCalibration.new(
+    dark,
+    average_of([[900.0]]),
+    camera,
+    each(true, false),
+  ) fails Problem { .. }
+}
+
 test "a flat that says nothing about the lighting is refused" {
   expect lighting_from([each(100.0, 1.0, 4095.0, -1.0, F32.nan())]) fails Problem { .. }
   expect lighting_from([0.0], is_raw: false) fails Problem { .. }
+  expect lighting_from([2.0, -1.5, 1.0, -1.0], is_raw: false) fails Problem { .. }
   expect Calibration.new(lit_by([4095.0, 900.0]), lit_by([900.0, 4095.0]), settings) fails Problem {
     ..,
   }
