@@ -608,6 +608,15 @@ test "each failure has its exit code, and leaves no results" with scenarios {
   })
 }
 
+test "a rate that would overflow is refused, even with a single frame" with scenarios {
+  with_recording(Scene { width: 1, labels: [1], signal: [[600]], reference: [[1100]] }, () => {
+    settings =
+      fixtures.settings_with(`"fading": {"signal_per_second": 1e308, "reference_per_second": 0},`)
+    write_file("fish/settings.json", settings.replace("0.5", "2"))
+    expect run_command("analyze fish out").exit_code == 1
+  })
+}
+
 test "a folder that exists is never touched" with scenarios {
   with_recording(small_scene(), () => {
     write_file("out/traces.csv", "last week's")
