@@ -226,6 +226,28 @@ test "nothing is fitted to too little" {
   expect fading_of(settings(), 50, [trace_of(50, _ => -0.1), []]) == unknown
 }
 
+fn given_fading(signal: Str, reference: Str, frame_seconds: Str, frames: Size) -> Fading {
+  rates = "\"fading\": \{\"signal_per_second\": {signal}, \"reference_per_second\": {reference}},"
+  text = fixtures.settings_with(rates).replace(": 0.5,", ": {frame_seconds},")
+  fading_of(experiment.parse(text), frames, [])
+}
+
+test "any given rates are refused, or get a correction that's 1 at first and finite" {
+  rates = ["0", "1e-300", "1", "1e6", "1e308"]
+  frames = each(1, 2, 1000)
+  fading = given_fading(
+    each(rates),
+    each(rates),
+    each("1e-6", "1", "1e6"),
+    frames,
+  ) catch Problem(_) {
+    return
+  }
+
+  expect fading.correction(0) == 1.0
+  expect 1e-7 < fading.correction(frames - 1) < 1e7
+}
+
 test "an impossible fading is refused" {
   given = settings(`"fading": {"signal_per_second": 5, "reference_per_second": 0},`)
   expect fading_of(given, 100, []) fails Problem { .. }
