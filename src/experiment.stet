@@ -22,7 +22,7 @@ pub data ChannelSettings is Json {
 }
 
 // A marker's brightness after t seconds is exp(-rate * t) of what it was.
-pub type Rate = F64 where it >= 0.0, "can't be negative"
+pub type Rate = F64 where 0.0 <= it <= 1e6, "must be from 0 to 1000000"
 pub data FadingRates is Json { signal_per_second: Rate, reference_per_second: Rate }
 
 pub data Settings is Json {
