@@ -643,9 +643,10 @@ test "whatever fails, results that are flushed early are complete or absent" wit
 }
 
 // Only an early flush gives this message, so this also shows that the test above starts one.
-test "a write that an early flush finds lost fails the command" with scenarios {
+test "a write that any early flush finds lost fails the command" with scenarios {
+  flush = each(1..=8)
   with_early_flushes(() => {
-    fault = "error(FileControl.sync_filesystem, 1, failed(other))"
+    fault = "error(FileControl.sync_filesystem, {flush}, failed(other))"
     expect simulate(replay: fault, () => run_command("analyze fish out")) == CommandResult {
       exit_code: 3,
       stderr: "twocolor: couldn't save: the disk failed to write it\n",

@@ -34,3 +34,12 @@ test "nothing is left if an early flush fails" {
   expect save_large_folder("out", bytes_before_flushing, add_files) fails error.Error { .. }
   expect io.list_names(".").is_empty()
 }
+
+// An injected error loses no bytes, so a simulation can't tell if one is ignored. This disk really
+// drops what it failed to sync, and a later sync would succeed without it.
+test "a folder isn't saved once a flush has lost some of it" {
+  Disk.failing_syncs = 1
+  expect save_large_folder("out", bytes_before_flushing, add_files) fails error.Error { .. }
+  Disk.restart(0)
+  expect not io.exists("out")
+}
