@@ -106,7 +106,7 @@ The proofs take the calibration and the counts that were read as given, whatever
 - The grading, and turning a rise into times, are only tested.
 
 **Saving** (src/main.stet)
-- Files are only written through the library call that makes a whole folder at once, and it's never asked to replace one.
+- Files are only written through the library call that makes a whole folder at once, and it's never asked to replace one. The one exception is opening and flushing that folder while it's unfinished.
 - That the results are then whole or absent after a kill, a power cut or a failing disk is only tested, on a simulated disk. That's done both with and without the early flushes of a large recording.
 
 Checked on every run: the groups of frames that make up a trace follow one another from frame 0.

@@ -4,6 +4,7 @@ import error
 import file_trees
 import io
 import system
+import unix
 import ./analyze
 import ./output
 import ./problem { Problem }
@@ -26,7 +27,8 @@ claim never uses files except [
   files.read,
   file_trees.save_tree_with,
   file_trees.TreeWriter.add_file,
-  output.keep_flushing,
+  output.unfinished_folder,
+  unix.FileControl.sync_filesystem,
 ]
 
 // That folder never replaces one that's there.
