@@ -1,12 +1,17 @@
 # Notes
 
 ## Open questions about the spec
-None.
+1. **Should a region use the same pixels in every frame?** Today each frame uses all that are usable in it, so a ratio can shift by 10% or more as pixels fade out. A rise from that gets a warning, but a rise that it hides doesn't. Using only the pixels that stay bright throughout would end both, at the cost of noisier traces.
+2. **Should fading be fitted by default when there may be too little rest?** A 50% step halfway through, a drug's ramp, or a response that dies away from frame 0 is taken for fading if most regions share it, with no rise and no warning. The alternative is to require `fading` or `rest_frames`.
+3. **Should rest be lower than the median?** A region that's raised 60% of the time shows no rise and no warning, unless `rest_frames` is set. A lower percentile would find it, but would take dips for rest.
+4. **Should a response that saturates a whole region count as a rise?** Today it's only a warning of frames with no usable pixels.
+5. **May a recording's files be links to other folders,** such as shared darks and flats? Today they're refused, since the command may only read the folder that it's given.
+6. **Does the facility supply OME-TIFFs with several planes or colors in one file?** Their pages would be read as consecutive frames. Only ImageJ's hyperstacks are recognized and refused.
 
 ## Rules that must always hold
 1. A pixel that's saturated in either color, or whose reference is too dim, never contributes to a trace.
 2. Every trace point states exactly how many pixels it used, and a point that used none has no ratio.
-3. A SIMD ratio is within one part in a million of the plain version's.
+3. A pixel's SIMD ratio is within one part in a million of the plain version's.
 4. Camera offsets, leakage, uneven lighting and fading of the shapes in README.md don't show up as activity, even with camera noise.
 5. A rise is reported when a region stays clearly above rest, and only then. It's reported once.
 6. A pixel that can't be trusted is never drawn in the color of a ratio.
@@ -36,4 +41,5 @@ Rules 4 and 8 to 10 hold within README.md's limits on fading. Rules 4, 5 and 8 d
 - A quick part in just one color is followed up to nine tenths of its brightness, and down to a hundredth of the fitted stretch. So is activity in most regions that dies away from the first frame. If it's briefer than that, it may still be reported as a rise.
 - Fading that would change the ratio over a millionfold is refused, and so are two leakages whose product is over 0.9.
 - The automatic color scale runs from 0 to the 99.5th percentile of the regions' ratios in up to 100 frames, or to twice their median if that's more. A ratio beyond an end gets that end's color.
+- A run that's killed or interrupted leaves a folder named .partial-tree-of-NAME beside the results. The next run with that name removes it.
 - The tables have seven significant digits, and times are rounded to a microsecond.

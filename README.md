@@ -14,7 +14,7 @@ That prints:
 The results folder has to be new, and appears whole or not at all. The exit code is 1 if the recording can't be used, 2 for a wrong command line, and 3 if the results couldn't be saved.
 
 ## A recording
-A recording is a folder of these files. The images are uncompressed grayscale TIFFs in strips, all of one size, with 8 or 16 bits a pixel. Darks and flats may also be 32-bit floats. BigTIFF and ImageJ's large stacks are read too.
+A recording is a folder of these files, which can't be links to other folders. The images are uncompressed grayscale TIFFs in strips, all of one size, with 8 or 16 bits a pixel. Darks and flats may also be 32-bit floats. BigTIFF and ImageJ's large stacks are read too.
 
 | File | What it holds |
 |-|-|
@@ -69,7 +69,7 @@ A region's rest is its median ratio. A rise starts when `frames` points in a row
 **A region's ratio can shift as its pixels fade out of use.** Those that are left may have another ratio, and near `min_reference` noise picks the ones that look brighter, which lowers it. The command warns of each rise that a change in the number of usable pixels could explain, and still lists it. Such a shift can also hide a small rise, so check `pixels_used`, and mark regions whose reference stays well above `min_reference`.
 
 ## Tolerance and speed
-The SIMD kernel works in single precision. Given the same calibration, **its ratios are within one part in a million of a plain double-precision version's,** and its uncertainties within ten. The two can disagree on whether a pixel is too dim only within one part in a million of `min_reference`.
+The SIMD kernel works in single precision. Given the same calibration, **each pixel's ratio is within one part in a million of a plain double-precision version's,** and its uncertainty within ten. A region's ratio is as close, unless its pixels' ratios have both signs and nearly cancel. The two can disagree on whether a pixel is too dim only within one part in a million of `min_reference`.
 
 These are whole-brain recordings with fitted fading, on four cores. slow/whole_brain.py films and times them.
 
@@ -94,7 +94,7 @@ The proofs take the calibration and the counts that were read as given, whatever
 - In each frame, a region's sums have just its usable pixels, once each, and each with its own offsets and lighting.
 - A point's four counts are exactly its region's usable, saturated, too dim and uncalibrated pixels in that frame, and add up to the region's area.
 - A point has a ratio exactly when it used a pixel. That ratio comes from its own sums, and the table's writer matches it with its own frame's row.
-- Handing the sums from `add_up` to `Points.of`, scaling them by the fitted correction, and then writing the row's cells are only tested.
+- Choosing which frames `add_up` reads, handing its sums to `Points.of`, scaling them by the fitted correction, and then writing the row's cells are only tested.
 
 **A picture** (`Recording.scan`, `Recording.read_lanes`, `RawBand`, `Scale.paint`, `Easel.add`)
 - A frame is drawn a band of pixels at a time. Each band has the counts and the calibration of its own place in its own frame.
