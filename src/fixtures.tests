@@ -18,6 +18,32 @@ pub fn stack(width: Int, pages: [List<u16>]) -> List<u8> {
   file
 }
 
+// Adds a description to a stack's first page, after any that it has.
+pub fn described(take file: List<u8>, description: Str) -> List<u8> {
+  directory = Int(file.load_le32(4))
+  count = file.load_le16(directory)
+  entries = copy file[directory + 2..directory + 2 + 12 * Int(count)]
+  next = file.load_le32(directory + 2 + entries.size)
+  text_start = file.size
+  file.extend(description.pad_end(4))
+  file.push(0)
+  text_size = file.size - text_start
+  file.store_le32(4, u32(file.size))
+  file.put_le16(count + 1)
+  file += entries
+  for field in [270, 2] { file.put_le16(u16(field)) }
+  for field in [text_size, text_start, Int(next)] { file.put_le32(u32(field)) }
+  file
+}
+
+pub fn ome_description(colors: Int, planes: Int, times: Int) -> Text {
+  `<?xml version="1.0" encoding="UTF-8"?>`
+    + `<OME xmlns="http://www.openmicroscopy.org/Schemas/OME/2016-06"><Image ID="Image:0">`
+    + `<Pixels DimensionOrder="XYCZT" ID="Pixels:0" PhysicalSizeZ="1" `
+    + "SizeC=\"{colors}\" SizeT=\"{times}\" SizeX=\"2\" SizeY=\"1\" SizeZ=\"{planes}\" "
+    + `Type="uint16"><TiffData/></Pixels></Image></OME>`
+}
+
 // Unless it's given a dark frame and flats, a recording is evenly lit.
 pub data Scene {
   width: Int,

@@ -608,6 +608,55 @@ test "each failure has its exit code, and leaves no results" with scenarios {
   })
 }
 
+const no_fading = `"fading": {"signal_per_second": 0, "reference_per_second": 0},`
+
+// Analyzes frames a second apart, from a quiet camera in which a reference under 4,000 is too dim.
+fn with_bright_recording(scene: Scene, steps: fn()) {
+  camera = `{"saturation": 32000, "electrons_per_count": 10, "read_noise": 1}`
+  with_recording(scene, () => {
+    write_file(
+      "fish/settings.json",
+      "\{{scene.more_settings} \"frame_seconds\": 1, \"min_reference\": 4000, \"signal\": {camera}, \"reference\": {camera}}",
+    )
+    steps()
+  })
+}
+
+// Analyzes 20 time points, with a response in 8 to 12. Each has a page for each of the `levels`.
+fn analyze_ome(description: Str, levels: [F64]) -> CommandResult {
+  var signal = List<List<u16>>(), run = CommandResult {}
+  for time in 0..20 {
+    for level in levels {
+      signal.push(List.filled(2, count_for(level * if 8 <= time <= 12 { 1.2 } else { 1.0 })))
+    }
+  }
+
+  reference = List.filled(signal.size, List.filled(2, count_for(20_000.0)))
+  scene = Scene { width: 2, labels: [1, 1], signal, reference, more_settings: no_fading }
+  with_bright_recording(scene, () => {
+    write_file("fish/signal.tif", fixtures.described(fixtures.stack(2, signal), description))
+    write_file("fish/reference.tif", fixtures.described(fixtures.stack(2, reference), description))
+    run = run_command("analyze fish out")
+  })
+
+  run
+}
+
+test "an OME-TIFF with two planes or two colors is refused" with scenarios {
+  (colors, planes) = each((1, 2), (2, 1))
+  expect analyze_ome(fixtures.ome_description(colors, planes, 20), [10_000.0, 15_000.0])
+    == CommandResult {
+      exit_code: 1,
+      stderr: "twocolor: fish/signal.tif: it's a hyperstack, and has to be split into single colors and planes\n",
+    }
+}
+
+test "an OME-TIFF whose other color is in another file is read" with scenarios {
+  expect analyze_ome(fixtures.ome_description(2, 1, 20), [10_000.0]) == CommandResult {
+    stdout: "20 frames, 1 region, 1 rise\nfading was given: the last frame's ratios are scaled by 1.000\n",
+  }
+}
+
 test "a rate that would overflow is refused, even with a single frame" with scenarios {
   with_recording(Scene { width: 1, labels: [1], signal: [[600]], reference: [[1100]] }, () => {
     settings =
