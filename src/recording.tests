@@ -32,6 +32,20 @@ test "files that don't belong together are refused by name" {
   }
 }
 
+test "any of a recording's images is refused if it's an OME hyperstack" {
+  name = each(
+    "signal",
+    "reference",
+    "regions",
+    "signal_dark",
+    "reference_dark",
+    "signal_flat",
+    "reference_flat",
+  )
+  file = fixtures.described(fixtures.stack(2, [[1, 1], [1, 1]]), fixtures.ome_description(2, 1, 1))
+  expect refusal("{name}.tif", file).starts_with("fish/{name}.tif: it's a hyperstack")
+}
+
 // Counts that crowd the edges of dimness and saturation.
 fn any_frame(edit rng: random.Rng, area: Size) -> List<u16> {
   List.filled_by(area, _ => u16(match rng.below(4) {

@@ -1,4 +1,5 @@
 import system { FakeDisk }
+import ./fixtures
 
 with Fs, Disk, FileInfo, FileControl = FakeDisk.new()
 
@@ -136,6 +137,98 @@ test "what would be misread is refused" {
   expect refusal(layout.file([(278, 0)])).contains("rows_per_strip")
   expect refusal(layout.file(description: "ImageJ=1\nchannels=2\n")).contains("hyperstack")
   expect refusal(layout.file(description: "ImageJ=1\nslices=2\nframes=2\n")).contains("hyperstack")
+}
+
+// Ways to write the same OME description. `has_decoys` adds sizes that aren't its first image's.
+data Spelling {
+  has_prolog: Bool,
+  has_prefixes: Bool,
+  has_single_quotes: Bool,
+  has_spaces: Bool,
+  has_decoys: Bool,
+  is_reversed: Bool,
+}
+
+fn Spelling.ome(self, colors: Int, planes: Int, times: Int) -> Text {
+  prefix = if @has_prefixes { "ome:" } else { "" }
+  (quote, other_quote) = if @has_single_quotes { ("'", `"`) } else { (`"`, "'") }
+  space = if @has_spaces { "\r\n\t " } else { "" }
+  decoy = if @has_decoys {
+    [("SizeC", 3 - min(colors, 2)), ("SizeZ", 3 - min(planes, 2)), ("SizeT", times + 1)]
+      .map(((name, size)) => " {name}={other_quote}{size}{other_quote}")
+      .join("")
+  } else {
+    ""
+  }
+
+  var attributes: List<(Text, Text)> = [
+    ("ID", "/>{decoy}"),
+    ("PhysicalSizeZ", "3"),
+    ("SizeC", "{colors}"),
+    ("SizeT", "{times}"),
+    ("SizeZ", "{planes}"),
+  ]
+  if @is_reversed { attributes.reverse() }
+  pixels = attributes.map(((name, value)) => "{name}{space}={space}{quote}{value}{quote}")
+  other = "<{prefix}Pixels{decoy}/>"
+  [
+    if @has_prolog { "<?xml version='1.0'?>{space}<!-- > {other} -->" } else { "" },
+    "<{prefix}OME{space}><Image><Description><![CDATA[ > {other} ]]></Description>",
+    "<{prefix}PixelsNote{decoy}/>",
+    "<{prefix}Pixels{space} {pixels.join(" " + space)}{space}><TiffData/></{prefix}Pixels>",
+    "</Image><Image>{other}</Image></{prefix}OME>",
+  ].join(space)
+}
+
+fn verdict_on(page_count: Size, descriptions: [Text]) -> Text {
+  var file = fixtures.stack(1, List.filled(page_count, [u16(0)]))
+  for description in descriptions { file = fixtures.described(file, description) }
+  refusal(file)
+}
+
+const hyperstack = "it's a hyperstack, and has to be split into single colors and planes"
+
+// A single time point's planes pass for frames, since programs often save a series that way. Some
+// also add a description of their own beside OME's.
+test "an OME stack is read just when its pages can be one series" (
+  spelling: Spelling,
+  colors: Small,
+  planes: Small,
+  times: Small,
+) {
+  ome = spelling.ome(colors, planes, times)
+  whole = colors * planes * times
+  is_one_series = whole == times or whole == planes
+  arrangements: List<List<Text>> = [[ome], [ome, `{"shape": [1, 1]}`], ["ImageJ=1.54\n", ome]]
+  for descriptions in arrangements {
+    for pages in [1, times] { expect verdict_on(pages, descriptions) == "accepted" }
+    for pages in [times + 1, whole].filter(count => times < count <= whole) {
+      expect verdict_on(pages, descriptions) == if is_one_series { "accepted" } else { hyperstack }
+    }
+  }
+}
+
+test "a description that isn't OME's, or whose sizes can't be read, changes nothing" {
+  ome = fixtures.ome_description(2, 3, 4)
+  expect verdict_on(24, [ome]) == hyperstack
+  for description in [
+    ome.replace("OME", "HOME"),
+    ome.replace("Pixels", "Voxels"),
+    ome.replace(`SizeT="4"`, ""),
+    ome.replace(`SizeT="4"`, "SizeT=4"),
+    "ImageJ=1.54\nsource={ome}",
+  ] {
+    expect verdict_on(24, [description]) == "accepted"
+  }
+
+  for size in [`"2"`, `"3"`, `"4"`] {
+    for unreadable in [`""`, `"two"`, `"2.5"`, `"0"`, `"-2"`] {
+      expect verdict_on(24, [ome.replace(size, unreadable)]) == "accepted"
+    }
+  }
+
+  pixels_end = ome.find_bytes("><TiffData") else panic("it has one")
+  for size in 0..pixels_end { expect verdict_on(24, [ome[..size]]) == "accepted" }
 }
 
 test "a file that shrinks once it's open fails, and gives no made-up pixels" {
