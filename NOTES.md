@@ -6,7 +6,6 @@
 3. **Should rest be lower than the median?** A region that's raised 60% of the time shows no rise and no warning, unless `rest_frames` is set. A lower percentile would find it, but would take dips for rest.
 4. **Should a response that saturates a whole region count as a rise?** Today it's only a warning of frames with no usable pixels.
 5. **May a recording's files be links to other folders,** such as shared darks and flats? Today they're refused, since the command may only read the folder that it's given.
-6. **Does the facility supply OME-TIFFs with several planes or colors in one file?** Their pages would be read as consecutive frames. Only ImageJ's hyperstacks are recognized and refused.
 
 ## Rules that must always hold
 1. A pixel that's saturated in either color, or whose reference is too dim, never contributes to a trace.
@@ -24,6 +23,7 @@ Rules 4 and 8 to 10 hold within README.md's limits on fading. Rules 4, 5 and 8 d
 
 ## Other rules
 - Frames and seconds count from 0, and a rise's end is its last raised frame.
+- An OME description is XML whose outermost element is `OME`, in any of the first page's description tags. A missing `SizeC` or `SizeZ` counts as 1. Its sizes can't be read if it has no `SizeT`, or if any of the three isn't a positive whole number.
 - A pixel with several faults is counted once: as saturated, or else uncalibrated, or else too dim.
 - A pixel is uncalibrated if it saturates in any dark or raw flat frame, or gets under 5% of either flat's average light. In an 8-bit file, 255 is saturated.
 - Each flat is scaled to an average of 1 over the pixels that saturate in neither color, so a slide's color doesn't change the ratios. Leakage is removed before lighting is corrected.

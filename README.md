@@ -16,6 +16,8 @@ The results folder has to be new, and appears whole or not at all. The exit code
 ## A recording
 A recording is a folder of these files, which can't be links to other folders. The images are uncompressed grayscale TIFFs in strips, all of one size, with 8 or 16 bits a pixel. Darks and flats may also be 32-bit floats. BigTIFF and ImageJ's large stacks are read too.
 
+Each file has to hold one color and one plane. An ImageJ or OME-TIFF hyperstack, which has several colors, or several planes at several times, is refused. But **an OME-TIFF with no more pages than its `SizeT` is read as consecutive frames,** since its other colors or planes may be in other files. So a hyperstack that was cut short, or split into files by time, can get through. So does one whose description's sizes can't be read.
+
 | File | What it holds |
 |-|-|
 | signal.tif, reference.tif | The aligned frames of each color |

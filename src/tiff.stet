@@ -1,6 +1,7 @@
 // Reads uncompressed grayscale TIFF stacks: classic or BigTIFF, in either byte order, and the
 // stacks of over 4 GB that ImageJ writes. Pixels stay on the disk until they're asked for.
 import io
+import ./ome { Sizes }
 import ./problem { Problem }
 import ./tiff_tags { Directory, TagReader }
 
@@ -48,24 +49,38 @@ pub fn open(path: Path) -> Stack {
 
 fn read_pages(tags: TagReader) -> List<Page> {
   var pages = List<Page>(), seen = Set<Int>(), offset = tags.first_offset()
-  var description = List<u8>()
+  var description = List<u8>(), ome_sizes: Sizes? = none
   while offset != 0 {
     if seen.has(offset) { fail tags.problem("its images form a loop") }
     seen.add(offset)
     directory = tags.directory_at(offset)
-    if pages.is_empty() { description = tags.bytes(directory, :description) }
+    if pages.is_empty() {
+      description = tags.bytes(directory, :description)
+      ome_sizes = tags.first_parsed(directory, :description, ome.sizes_in)
+    }
+
     pages.push(read_page(tags, directory))
     offset = directory.next_offset
   }
 
-  is_volume_series =
-    imagej_count(description, "slices=") > 1 and imagej_count(description, "frames=") > 1
-  if imagej_count(description, "channels=") > 1 or is_volume_series {
+  imagej_sizes = Sizes {
+    colors: imagej_count(description, "channels="),
+    planes: imagej_count(description, "slices="),
+    times: imagej_count(description, "frames="),
+  }
+
+  // With no more pages than times, an OME stack's other colors or planes may be in other files.
+  if is_hyperstack(imagej_sizes)
+      or (ome_sizes is some(sizes) and is_hyperstack(sizes) and pages.size > sizes.times) {
     fail tags.problem("it's a hyperstack, and has to be split into single colors and planes")
   }
 
   images = imagej_count(description, "images=")
   if pages.size == 1 and images > 1 { consecutive_pages(tags, pages[0], images) } else { pages }
+}
+
+fn is_hyperstack(sizes: Sizes) -> Bool {
+  sizes.colors > 1 or (sizes.planes > 1 and sizes.times > 1)
 }
 
 // ImageJ leaves a count of 1 out of its description.

@@ -101,7 +101,10 @@ pub fn TagReader.directory_at(self, offset: Size) -> Directory {
 }
 
 fn TagReader.field(self, directory: Directory, tag: Tag) -> (FieldType, List<u8>) {
-  at = directory.codes.find_last(tag.code) else fail @bad_tag(tag)
+  @field_at(directory, tag, directory.codes.find_last(tag.code) else fail @bad_tag(tag))
+}
+
+fn TagReader.field_at(self, directory: Directory, tag: Tag, at: Size) -> (FieldType, List<u8>) {
   entry = directory.entries.chunk(at, @variant.entry_bytes())
   code = @decode(entry[2..4])
   field_type = FieldType.all.first_where(known => known.code == code) else fail @bad_tag(tag)
@@ -117,6 +120,23 @@ fn TagReader.field(self, directory: Directory, tag: Tag) -> (FieldType, List<u8>
 // Returns no bytes if the tag is missing.
 pub fn TagReader.bytes(self, directory: Directory, tag: Tag) -> List<u8> {
   if directory.has(tag) { @field(directory, tag).1 } else { [] }
+}
+
+// Tries each of a tag's entries that isn't damaged. Micro-Manager, for one, writes two
+// descriptions.
+pub fn TagReader.first_parsed<T: Owned>(
+  self,
+  directory: Directory,
+  tag: Tag,
+  parse: fn([u8]) -> T?,
+) -> T? {
+  for at, code in directory.codes {
+    if code != tag.code { continue }
+    (_, bytes) = @field_at(directory, tag, at) catch Problem(_) { continue }
+    if take parse(bytes) is some(parsed) { return parsed }
+  }
+
+  none
 }
 
 pub fn TagReader.numbers(self, directory: Directory, tag: Tag) -> List<Size> {
