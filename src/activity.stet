@@ -10,19 +10,25 @@ const max_unevenness = 2.0
 // `rest` is none if the region was never measured at rest. The `doubtful` rises are among `rises`.
 pub data Trace {
   region: Region,
+  keeps_faded: Bool,
   points: Points,
   rest: Rest?,
   rises: List<Rise>,
   doubtful: List<Rise>,
 }
 
-pub fn Trace.new(region: Region, take points: Points, rule: rises.Rule) -> Trace {
+pub fn Trace.new(
+  region: Region,
+  keeps_faded: Bool,
+  take points: Points,
+  rule: rises.Rule,
+) -> Trace {
   rest = rises.rest_of(points.series, rule)
-    else return Trace { region, points, rest: none, rises: [], doubtful: [] }
+    else return Trace { region, keeps_faded, points, rest: none, rises: [], doubtful: [] }
 
   found = rises.find(points.series, rest, rule)
   doubtful = due_to_pixels(found, points, rest, rule)
-  Trace { region, points, rest, rises: found, doubtful }
+  Trace { region, keeps_faded, points, rest, rises: found, doubtful }
 }
 
 // Returns the rises that are no larger than a change of pixels could explain. Those that are left

@@ -74,6 +74,59 @@ pub fn Scene.files(self) -> List<(Text, List<u8>)> {
 // What a pixel should be taken for, with a usable one's counts due to each marker.
 pub type Truth = usable(signal: F64, reference: F64) | saturated | too_dim | uncalibrated
 
+// The plain version of the rule on faded pixels. `truths` has each frame's pixels.
+pub fn has_faded(truths: [List<Truth>], at: Size) -> Bool {
+  last = truths.last_items(10)
+  2 * last.count(frame => frame[at] is :too_dim) > last.size
+}
+
+pub fn keeps_faded(truths: [List<Truth>], labels: [u16], label: u16) -> Bool {
+  own = List.filled_by(labels.size, at => Size(at)).filter(at => labels[at] == label)
+  others = own.filter(at => not has_faded(truths, at))
+  others.size < own.size
+    and not others.any(at => truths.last_items(10).any(frame => frame[at] is :usable(_, _)))
+}
+
+// A row of small regions, whose pixels each have their own chances of being dim and saturated.
+pub fn flickering(seed: Int, frames: Size) -> (Scene, List<List<Truth>>) {
+  var rng = random.new(seed)
+  labels = List.filled_by(24, at => u16(if at == 0 { 65_535 } else { rng.below(10) }))
+  chances = labels.map(_ => (F64(rng.below(5)) / 4.0, [0.0, 0.0, 0.3, 1.0][rng.below(4)]))
+  is_lit = List.filled_by(labels.size, at => at == 0 or rng.chance(0.9))
+  flat = is_lit.map(lit => u16(if lit { 2000 } else { offset }))
+  var scene = Scene {
+    width: labels.size,
+    labels,
+    signal: List.filled(frames, []),
+    reference: List.filled(frames, []),
+    signal_flat: flat,
+    reference_flat: flat,
+  }
+
+  var truths = List.filled(frames, List<Truth>())
+  for frame in 0..frames {
+    for at, (dim, saturated) in chances {
+      signal = if rng.chance(saturated) { 4000 } else { rng.between(100, 3000) }
+      reference = if rng.chance(dim) { 49 } else { 50 + rng.below(2) * rng.below(1000) }
+      scene.signal[frame].push(u16(offset + signal))
+      scene.reference[frame].push(u16(offset + reference))
+      truths[frame].push(
+        if signal == 4000 {
+          :saturated
+        } else if not is_lit[at] {
+          :uncalibrated
+        } else if reference == 49 {
+          :too_dim
+        } else {
+          :usable(F64(signal), F64(reference))
+        }
+      )
+    }
+  }
+
+  (scene, truths)
+}
+
 // The program has its own way to color each kind of stretch.
 type Stretch = dark | lit | faulty
 

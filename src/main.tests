@@ -455,6 +455,42 @@ test "a rise that's only pixels fading out comes with a warning" with scenarios 
   })
 }
 
+fn drift_warning(region: Int) -> Text {
+  "twocolor: warning: region {region} has no pixel that stays bright enough, so its ratio may drift\n"
+}
+
+const halving = `"fading": {"signal_per_second": 0, "reference_per_second": 0.00700148667232268},`
+
+// Films 100 frames with no noise, in which the reference halves. Each region's signal is up by a
+// fifth for five frames from its onset, if it has one.
+fn halving_scene(pixels: [Glow], onsets: [Int], more_settings: Str) -> Scene {
+  Scene {
+    width: pixels.size,
+    labels: pixels.map(pixel => pixel.label),
+    signal: List.filled_by(100, frame => pixels.map(pixel => {
+      is_active = onsets.get(pixel.label - 1) is some(onset) and onset <= frame < onset + 5
+      count_for(pixel.signal * if is_active { 1.2 } else { 1.0 })
+    })),
+    reference: List.filled_by(100, frame => pixels.map(pixel => {
+      count_for(pixel.reference * 0.5.pow(F64(frame) / 99.0))
+    })),
+    more_settings,
+  }
+}
+
+test "a region whose pixels all fade keeps them, with a warning" with scenarios {
+  pixels = List.filled(2, Glow { label: 1, signal: 3000.0, reference: 6400.0 })
+  with_bright_recording(halving_scene(pixels, [20], halving), () => {
+    expect run_command("analyze fish out") == CommandResult {
+      stdout: "100 frames, 1 region, 1 rise\nfading was given: the last frame's ratios are scaled by 0.500\n",
+      stderr: "twocolor: warning: region 1 has no usable pixels in 32 of 100 frames\n"
+        + drift_warning(1),
+    }
+
+    expect saved_rises() == [(1, 20, 24)]
+  })
+}
+
 // Regions 1 and 2 respond to each stimulus: up 40%, then falling evenly to rest.
 data Stimuli { first: Size, period: Size, response_frames: Size }
 

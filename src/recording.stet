@@ -5,6 +5,7 @@ import ./adder { Adder }
 import ./bands { Band, band_pixels }
 import ./calibration { Average, Calibration, ChannelCalibration }
 import ./experiment { ChannelSettings, Settings }
+import ./faded { Ending, FadedPixels, Watch }
 import ./plain_frame { Exposure, PlainFrame }
 import ./ratios { RawBand }
 import ./regions { Regions }
@@ -15,12 +16,15 @@ import ./traces { Block, Frames }
 // Larger reads take fewer system calls, where only one frame at a time has to fit in the cache.
 const bands_per_read = 4
 
+// The frames of both colors.
+type Film { signal: Stack, reference: Stack }
+
 pub type Recording {
   pub readonly settings: Settings,
   pub readonly regions: Regions,
   pub readonly calibration: Calibration,
-  signal: Stack,
-  reference: Stack,
+  pub readonly faded_pixels: FadedPixels,
+  film: Film,
 }
 
 pub fn open(folder: Path) -> Recording {
@@ -36,17 +40,17 @@ pub fn open(folder: Path) -> Recording {
 
   check_depth(signal, settings.signal)
   check_depth(reference, settings.reference)
-  Recording {
-    regions: read_regions(open_aligned("{folder}/regions.tif", shape)),
-    calibration: Calibration.new(
-      calibrate(folder, "signal", shape, settings.signal, settings.flats_are_raw),
-      calibrate(folder, "reference", shape, settings.reference, settings.flats_are_raw),
-      settings,
-    ),
+  labels = read_labels(open_aligned("{folder}/regions.tif", shape))
+  marked = Regions.new(labels)
+  calibrated = Calibration.new(
+    calibrate(folder, "signal", shape, settings.signal, settings.flats_are_raw),
+    calibrate(folder, "reference", shape, settings.reference, settings.flats_are_raw),
     settings,
-    signal,
-    reference,
-  }
+  )
+
+  film = Film { signal, reference }
+  faded_pixels = FadedPixels.new(labels, film.endings(marked, calibrated))
+  Recording { settings, regions: marked, calibration: calibrated, faded_pixels, film }
 }
 
 fn open_aligned(path: Path, shape: Shape) -> Stack {
@@ -66,11 +70,11 @@ fn check_depth(frames: Stack, settings: ChannelSettings) {
   }
 }
 
-fn read_regions(stack: Stack) -> Regions {
+fn read_labels(stack: Stack) -> List<u16> {
   if stack.page_count() != 1 { fail stack.problem("it has to be a single image") }
-  marked = Regions.new(stack.read_counts(0, 0, stack.shape.area()))
-  if marked.all.is_empty() { fail stack.problem("it marks no regions") }
-  marked
+  labels = stack.read_counts(0, 0, stack.shape.area())
+  if labels.all(label => label == 0) { fail stack.problem("it marks no regions") }
+  labels
 }
 
 fn calibrate(
@@ -102,17 +106,10 @@ fn average_of(stack: Stack) -> List<Average> {
   })
 }
 
-pub fn Recording.shape(self) -> Shape { @signal.shape }
-pub fn Recording.frame_count(self) -> Size { @signal.page_count() }
+pub fn Recording.shape(self) -> Shape { @film.signal.shape }
+pub fn Recording.frame_count(self) -> Size { @film.signal.page_count() }
 
-fn Recording.read(
-  self,
-  frame: Size,
-  start: Size,
-  end: Size,
-  edit signal: [u8],
-  edit reference: [u8],
-) {
+fn Film.read(self, frame: Size, start: Size, end: Size, edit signal: [u8], edit reference: [u8]) {
   @signal.read_words(frame, start, edit signal[..2 * (end - start)])
   @reference.read_words(frame, start, edit reference[..2 * (end - start)])
 }
@@ -120,9 +117,31 @@ fn Recording.read(
 // Whether every read of this frame, so far, has agreed with `exposure`. The claims below hold for
 // whatever the files have in them, and so leave reading a TIFF to the tests.
 spec fn was_read_as(page: Int, exposure: Exposure) -> Bool {
-  every Recording.read(_, frame, start, end, signal, reference) returned _ {
+  every Film.read(_, frame, start, end, signal, reference) returned _ {
     frame != page or exposure.is_in(signal, reference, start, end)
   }
+}
+
+// How each pixel fared in the last frames. Bands that have no regions aren't read.
+fn Film.endings(self, marked: Regions, calibrated: Calibration) -> List<Ending> {
+  cores
+    .map(marked.bands, each_band => {
+      if each_band.patches.is_empty() { return List.filled(each_band.band.size(), Ending.unusable) }
+      @endings_in(each_band.band, calibrated)
+    })
+    .flatten()
+}
+
+fn Film.endings_in(self, band: Band, calibrated: Calibration) -> List<Ending> {
+  var signal = List.filled(2 * band.size(), u8(0)), reference = List.filled(2 * band.size(), u8(0))
+  var watch = Watch.new(band.size())
+  frame_count = @signal.page_count()
+  for frame in max(frame_count - faded.judged_frames, 0)..frame_count {
+    @read(frame, band.start, band.end, edit signal, edit reference)
+    watch.add(calibrated.beside(band, signal, reference))
+  }
+
+  watch.endings()
 }
 
 spec fn Recording.plain(self, exposure: Exposure) -> PlainFrame {
@@ -148,7 +167,7 @@ pub fn Recording.scan(self, frames: Frames, visit: fn(Size, RawBand)) {
     few = all[first..min(first + bands_per_read, all.size)]
     (start, end) = (few[0].start, few[few.size - 1].end)
     for lane in 0..frames.size() {
-      @read(frames.start + lane, start, end, edit signal, edit reference)
+      @film.read(frames.start + lane, start, end, edit signal, edit reference)
       for band in few {
         skipped = 2 * (band.start - start)
 
@@ -240,7 +259,13 @@ fn Recording.read_lanes(
   }
 
   for lane, page in pages {
-    @read(page, band.start, band.end, edit raw.signal.lane(lane), edit raw.reference.lane(lane))
+    @film.read(
+      page,
+      band.start,
+      band.end,
+      edit raw.signal.lane(lane),
+      edit raw.reference.lane(lane),
+    )
     calibrated = @calibration.beside(band, raw.signal.lane(lane), raw.reference.lane(lane))
     show(lane, band, calibrated, visit)
   }

@@ -107,6 +107,21 @@ test "points use exactly the pixels that are neither saturated nor dim" (
   expect_plain_points(seed, width, height, 2)
 }
 
+type FrameCount = Int where 1 <= it <= 20
+
+test "a region keeps its faded pixels just when it has no other usable one at the end" (
+  seed: u32,
+  frames: FrameCount,
+) {
+  (scene, truths) = fixtures.flickering(seed, frames)
+  save(scene)
+  fish = open("fish")
+  for region in fish.regions.all.value {
+    expect fish.faded_pixels.are_kept_by(region.label)
+      == fixtures.keeps_faded(truths, scene.labels, region.label)
+  }
+}
+
 test "a frame of several bands is measured whole" {
   expect_plain_points(1, 1001, 2 * band_pixels / 1001 + 3, 1)
 }

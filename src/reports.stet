@@ -166,6 +166,10 @@ fn warning(trace: Trace) -> Text? {
   }
 }
 
+fn drift_warning(label: u16) -> Text {
+  "region {label} has no pixel that stays bright enough, so its ratio may drift"
+}
+
 // What's kept of some traces, once their rows have been written.
 pub data Findings {
   regions: Int = 0,
@@ -179,6 +183,10 @@ pub fn Findings.add(edit self, trace: Trace, times: Times) {
   @rises += trace.rises.size
   add_rise_rows(edit @rise_rows, trace, times)
   if warning(trace) is some(text) { @warnings.push(text) }
+  if trace.keeps_faded and trace.points.series.size() > 0 {
+    @warnings.push(drift_warning(trace.region.label))
+  }
+
   for rise in trace.doubtful {
     name = "region {trace.region.label}'s rise in frames {rise.first.frame} to {rise.last.frame}"
     @warnings.push("{name} may only be a change in which pixels are usable")

@@ -25,6 +25,12 @@ pub data Product {
 // What every job needs.
 pub data Study { fish: read Recording, fading: Fading, scale: Scale, times: Times }
 
+fn Study.trace_of(self, at: Size, blocks: [Block]) -> Trace {
+  region = @fish.regions.all[at]
+  keeps_faded = @fish.faded_pixels.are_kept_by(region.label)
+  Trace.new(region, keeps_faded, Points.of(blocks, at), @fish.settings.rise)
+}
+
 fn Study.make(self, job: Job, take spare: List<List<u8>>) -> Product {
   match job {
     :draw(frames) => Product {
@@ -37,8 +43,7 @@ fn Study.make(self, job: Job, take spare: List<List<u8>>) -> Product {
     :tabulate(regions, blocks) => {
       var rows = spare.pop() else [], size: Size = 0, findings = Findings {}
       for region in regions {
-        points = Points.of(blocks.value, region)
-        trace = Trace.new(@fish.regions.all[region], points, @fish.settings.rise)
+        trace = @trace_of(region, blocks.value)
         size = reports.write_trace_rows(edit rows, size, trace, @times)
         findings.add(trace, @times)
       }
