@@ -478,6 +478,68 @@ fn halving_scene(pixels: [Glow], onsets: [Int], more_settings: Str) -> Scene {
   }
 }
 
+// Two bright pixels, and two of the rim that have a higher ratio and fade out of use.
+fn rimmed_cell(label: u16, rim_reference: F64) -> List<Glow> {
+  List.filled(2, Glow { label, signal: 10_000.0, reference: 20_000.0 })
+    + List.filled(2, Glow { label, signal: 8000.0, reference: rim_reference })
+}
+
+fn halved(counts: Str, source: Str) -> CommandResult {
+  CommandResult {
+    stdout: "100 frames, {counts}\nfading was {source}: the last frame's ratios are scaled by 0.500\n",
+  }
+}
+
+test "a rim that fades out doesn't invent a rise" with scenarios {
+  with_bright_recording(halving_scene(rimmed_cell(1, 4800.0), [], halving), () => {
+    expect run_command("analyze fish out") == halved("1 region, 0 rises", "given")
+  })
+}
+
+test "a rim that fades out doesn't hide a rise" with scenarios {
+  with_bright_recording(halving_scene(rimmed_cell(1, 6400.0), [80], halving), () => {
+    expect run_command("analyze fish out") == halved("1 region, 1 rise", "given")
+    expect saved_rises() == [(1, 80, 84)]
+  })
+}
+
+test "rims that fade out don't mislead the fit of fading" with scenarios {
+  pixels = rimmed_cell(1, 4800.0) + rimmed_cell(2, 5600.0) + rimmed_cell(3, 6400.0)
+  with_bright_recording(halving_scene(pixels, [10, 70, 80], ""), () => {
+    expect run_command("analyze fish out") == halved("3 regions, 3 rises", "fitted")
+    expect saved_rises() == [(1, 10, 14), (2, 70, 74), (3, 80, 84)]
+  })
+}
+
+// Only each region's last two pixels respond. In the last ten frames, region 1's are too dim in
+// five, region 2's in six, and region 3's in four before they saturate.
+test "a pixel has faded only if it's too dim in over half of the last ten frames" with scenarios {
+  onsets: List<List<Int>> = [[10], [10, 30], [10, 30, 50, 70]]
+  endings = ["d.d.d.d.d.", "dddddd....", "ddddssssss"]
+  labels = List.filled_by(12, at => u16(1 + at / 4))
+  scene = Scene {
+    width: 12,
+    labels,
+    signal: List.filled_by(100, frame => List.filled_by(12, at => {
+      is_active = at % 4 >= 2 and onsets[at / 4].any(onset => onset <= frame < onset + 5)
+      count_for(if is_active { 10_000.0 } else { 5000.0 })
+    })),
+    reference: List.filled_by(100, frame => List.filled_by(12, at => {
+      count_for(match endings[at / 4].get(frame - 90) {
+        some('d') if at % 4 >= 2 => 1000.0
+        some('s') if at % 4 >= 2 => 32_600.0
+        else => 10_000.0
+      })
+    })),
+    more_settings: no_fading + each("", `"rise": {"rest_frames": 9},`),
+  }
+
+  with_bright_recording(scene, () => {
+    expect run_command("analyze fish out").stdout.starts_with("100 frames, 3 regions, 5 rises\n")
+    expect saved_rises() == [(1, 10, 14), (3, 10, 14), (3, 30, 34), (3, 50, 54), (3, 70, 74)]
+  })
+}
+
 test "a region whose pixels all fade keeps them, with a warning" with scenarios {
   pixels = List.filled(2, Glow { label: 1, signal: 3000.0, reference: 6400.0 })
   with_bright_recording(halving_scene(pixels, [20], halving), () => {
