@@ -1,15 +1,11 @@
 # Notes
 
 ## Open questions about the spec
-1. **Should a region use the same pixels in every frame?** Today each frame uses all that are usable in it, so a ratio can shift by 10% or more as pixels fade out. A rise from that gets a warning, but a rise that it hides doesn't. Using only the pixels that stay bright throughout would end both, at the cost of noisier traces.
-2. **Should fading be fitted by default when there may be too little rest?** A 50% step halfway through, a drug's ramp, or a response that dies away from frame 0 is taken for fading if most regions share it, with no rise and no warning. The alternative is to require `fading` or `rest_frames`.
-3. **Should rest be lower than the median?** A region that's raised 60% of the time shows no rise and no warning, unless `rest_frames` is set. A lower percentile would find it, but would take dips for rest.
-4. **Should a response that saturates a whole region count as a rise?** Today it's only a warning of frames with no usable pixels.
-5. **May a recording's files be links to other folders,** such as shared darks and flats? Today they're refused, since the command may only read the folder that it's given.
+None.
 
 ## Rules that must always hold
 1. A pixel that's saturated in either color, or whose reference is too dim, never contributes to a trace.
-2. Every trace point states exactly how many pixels it used, and a point that used none has no ratio.
+2. Every point's five counts are exact, and add up to its region's area. A point that used no pixels has no ratio.
 3. A pixel's SIMD ratio is within one part in a million of the plain version's.
 4. Camera offsets, leakage, uneven lighting and fading of the shapes in README.md don't show up as activity, even with camera noise.
 5. A rise is reported when a region stays clearly above rest, and only then. It's reported once.
@@ -18,22 +14,24 @@
 8. Allowing for fading never hides a brief, clear rise.
 9. If most regions rest for over half of every twentieth of the fitted stretch, allowing for fading neither hides a clear response nor invents one, even with camera noise.
 10. Stopping such a recording a few frames sooner doesn't change which of the earlier clear responses are found.
+11. A faded pixel contributes to no point of a trace, unless I'm warned that its region kept it.
+12. Pixels that fade out of use neither invent a rise nor hide a clear one.
 
-Rules 4 and 8 to 10 hold within README.md's limits on fading. Rules 4, 5 and 8 don't hold for a region whose usable pixels change, where a doubtful rise gets a warning instead.
+Rules 4 and 8 to 10 hold within README.md's limits on fading. Rules 4, 5, 8 and 12 hold within its limits on pixels that fade out of use, except in a region that's warned of having no pixel that stays bright enough.
 
 ## Other rules
 - Frames and seconds count from 0, and a rise's end is its last raised frame.
 - An OME description is XML whose outermost element is `OME`, in any of the first page's description tags. A missing `SizeC` or `SizeZ` counts as 1. Its sizes can't be read if it has no `SizeT`, or if any of the three isn't a positive whole number.
-- A pixel with several faults is counted once: as saturated, or else uncalibrated, or else too dim.
+- A pixel with several faults is counted once: as saturated, or else uncalibrated, or else too dim, or else faded.
 - A pixel is uncalibrated if it saturates in any dark or raw flat frame, or gets under 5% of either flat's average light. In an 8-bit file, 255 is saturated.
 - Each flat is scaled to an average of 1 over the pixels that saturate in neither color, so a slide's color doesn't change the ratios. Leakage is removed before lighting is corrected.
 - Dimness is judged before lighting and fading are corrected, so more pixels are hidden as the reference fades.
 - A signal below its offset gives a negative ratio, which is kept so that traces aren't biased upward.
 - The change from rest is left empty if rest isn't positive.
-- A frame in which a region has no usable pixels neither starts nor ends a rise. rises.csv counts such frames inside each rise, and the command warns of them.
+- A frame in which a region uses no pixels neither starts nor ends a rise. rises.csv counts such frames inside each rise, and the command warns of them as having no usable pixels, even if a faded one was usable.
 - A rise gets a warning if its peak change is under twice the change in the number of pixels used, from their median at rest, as a fraction of the smaller number.
 - Fading is fitted from every frame of the fitted stretch, through the medians of 100 equal bins, or of single frames if there are fewer. The search for a quick part divides the first bins further.
-- A region is faint if, in most points of any tenth of its fitted trace, its ratio is under twice its uncertainty, or its usable pixels' mean reference is within three standard deviations of `min_reference`. A short trace has fewer parts, of at least ten points. With under ten points in all, a region counts as faint.
+- A region is faint if, in most points of any tenth of its fitted trace, its ratio is under twice its uncertainty, or the mean reference of the pixels that it uses is within three standard deviations of `min_reference`. A short trace has fewer parts, of at least ten points. With under ten points in all, a region counts as faint.
 - If no region is measured in ten of the equal bins, spread widely enough to predict the whole recording, fading isn't corrected and the command warns.
 - Responses are repeated if a quarter of the regions have three or more, each of which is four standard deviations from rest, either way, or leaves a gap in the trace. Fading is then fitted to just the resting frames, unless that would leave under a quarter of some twentieth's points at rest, or give most regions a dip in the first tenth that doesn't repeat.
 - If most regions jump up just after the start and then decay, that's reported as a rise, and isn't quick fading after a dip. If they're active for all of a quick part, the likeliest curve is taken.

@@ -60,15 +60,24 @@ Regions that are too faint to show fading are left out of the fit, and "most reg
 |-|-|
 | frames/000000.png … | Each pixel's ratio, from purple to yellow. Too dim is black, saturated is white, and uncalibrated is gray |
 | legend.svg | The color scale, which is the same for every frame |
-| traces.csv | For each region and frame: the ratio, its uncertainty, its change from rest (ΔR/R), the pixels used, and those left out for each reason |
+| traces.csv | For each region and frame: the ratio, its uncertainty, its change from rest (ΔR/R), the pixels used, and those left out as saturated, too dim, uncalibrated or faded |
 | rises.csv | Each rise's start, peak and end |
 | summary.txt | What the command printed, with its warnings |
 
-A region's ratio is the mean of its usable pixels' ratios, weighted by their reference. Its uncertainty is one standard deviation of shot and read noise, and leaves out errors in the flats, the leakage and the fading.
+A region's ratio is the mean of the ratios of the pixels that it uses, weighted by their reference. Its uncertainty is one standard deviation of shot and read noise, and leaves out errors in the flats, the leakage and the fading.
 
 A region's rest is its median ratio. A rise starts when `frames` points in a row are above rest by `sigmas` times the noise, and by `fraction` of rest. It lasts while they stay above half that height. The noise is the trace's scatter around rest, or the point's own uncertainty if that's larger. So a region that's raised for half of the recording or more shows no rise, unless you set `rest_frames`.
 
-**A region's ratio can shift as its pixels fade out of use.** Those that are left may have another ratio, and near `min_reference` noise picks the ones that look brighter, which lowers it. The command warns of each rise that a change in the number of usable pixels could explain, and still lists it. Such a shift can also hide a small rise, so check `pixels_used`, and mark regions whose reference stays well above `min_reference`.
+## Pixels that fade out of use
+A region's ratio would shift as it lost pixels, since those that are left may have another ratio. So a pixel has *faded* if it's counted as too dim in over half of the recording's last ten frames, or of all its frames if there are fewer, whatever `rest_frames` is. **A faded pixel is left out of its region in every frame, from frame 0.** It has no part in traces, rises, fitted fading or the automatic color scale. In a frame where it's usable, `pixels_faded` counts it, and the picture still shows it.
+
+If a region has faded pixels, and none of its others is usable in any of those last frames, it keeps them. If it has any ratio, the command warns that the ratio may drift.
+
+This has its limits:
+- Fewer pixels make a noisier trace, in which a small rise may not be clear.
+- **A kept pixel that drops out can still shift a ratio,** whether it does so in the last five frames, or through noise, movement or saturation. Near `min_reference`, noise also picks the pixels that look brighter, which lowers the ratio.
+
+The command warns of each rise that a change in `pixels_used` could explain, and still lists it. Such a shift can also hide a small rise, so check `pixels_used`, and mark regions whose reference stays well above `min_reference`.
 
 ## Tolerance and speed
 The SIMD kernel works in single precision. Given the same calibration, **each pixel's ratio is within one part in a million of a plain double-precision version's,** and its uncertainty within ten. A region's ratio is as close, unless its pixels' ratios have both signs and nearly cancel. The two can disagree on whether a pixel is too dim only within one part in a million of `min_reference`.

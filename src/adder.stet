@@ -41,10 +41,11 @@ inline fn Tallies.add(
   raw: RawBands,
   calibration: BandCalibration,
   optics: Optics,
+  left_out: [Bool],
 ) {
   proved require @are_sound() and @progress.allows(patch, @block.regions)
 
-  spec view = View { raw, calibration, optics }
+  spec view = View { raw, calibration, optics, left_out }
   claim @are_sound() and (old @progress).after(patch, @block.regions) == @progress
   claim view.adds((old @found)[patch.region], patch.pixels, @found[patch.region])
   claim every other, found in @found {
@@ -53,7 +54,7 @@ inline fn Tallies.add(
 
   prove if patch.slot < @slots.size { identical(@slots[patch.slot], @found[patch.region]) }
   edit held = @slots[patch.slot]
-  held.add(patch.pixels, raw, calibration, optics, edit @batch)
+  held.add(patch.pixels, raw, calibration, optics, left_out, edit @batch)
   @found = proof_only(@found.with_item_at(patch.region, held))
   @progress = proof_only(@progress.after(patch, @block.regions) else @progress)
   if patch.is_last {
@@ -102,10 +103,16 @@ pub spec fn Adder.follows(self, before: Adder, view: View) -> Bool {
 }
 
 // Adds the next band.
-pub fn Adder.add(edit self, raw: RawBands, calibration: BandCalibration, optics: Optics) {
+pub fn Adder.add(
+  edit self,
+  raw: RawBands,
+  calibration: BandCalibration,
+  optics: Optics,
+  left_out: [Bool],
+) {
   require @bands_done < @marked.bands.size
 
-  spec view = View { raw, calibration, optics }
+  spec view = View { raw, calibration, optics, left_out }
   claim @follows(old self, view) and @frames() == (old self).frames()
 
   patches = @marked.bands[@bands_done].patches[..]
@@ -128,7 +135,7 @@ pub fn Adder.add(edit self, raw: RawBands, calibration: BandCalibration, optics:
 
     spec so_far = @tallies.found[patch.region]
     proof before.progress.allows_first_patches(patches, all, at + 1)
-    @tallies.add(patch, raw, calibration, optics)
+    @tallies.add(patch, raw, calibration, optics, left_out)
     proof view.adds_in_turn(
       before.found[patch.region],
       regions.pixels_of(patches[..at], patch.region),

@@ -1,5 +1,6 @@
 // Finds the pixels that fade out of use. A region's ratio would shift as it lost them, so they're
 // left out of it from the first frame.
+import parallel
 import cpu/simd512
 import ./ratios { RawBand }
 
@@ -25,8 +26,11 @@ pub simd fn Watch.add(edit self, raw: RawBand) {
   optics = raw.optics
   for at in 0..raw.size() {
     pixel = raw.pixel(at).measure(optics, 1.0)
-    @too_dim[at] += u8(pixel.choose(saturated: 0, uncalibrated: 0, too_dim: 1, usable: 0))
-    @usable[at] += u8(Int(pixel.is_usable()))
+    too_dim = pixel.choose(saturated: 0, uncalibrated: 0, too_dim: 1, usable: 0)
+
+    // These never wrap, but a guard would keep the loop from being vectorized.
+    @too_dim[at] = @too_dim[at] +% u8.wrap(too_dim)
+    @usable[at] = @usable[at] +% u8(Int(pixel.is_usable()))
   }
 
   @frames += 1
@@ -46,9 +50,11 @@ pub simd fn Watch.endings(self) -> List<Ending> {
 
 const label_count = 1 << 16
 
-// Whether each label has any pixel of these two kinds.
-pub type FadedPixels { has_faded: List<Bool>, has_lasting: List<Bool> }
-  where has_faded.size == label_count, has_lasting.size == label_count
+pub type FadedPixels {
+  pub readonly left_out: List<Bool>,  // For each pixel of a frame.
+  has_faded: List<Bool>,              // For each label.
+  has_lasting: List<Bool>,
+} where has_faded.size == label_count, has_lasting.size == label_count
 
 pub fn FadedPixels.new(labels: [u16], endings: [Ending]) -> FadedPixels {
   require labels.size == endings.size
@@ -59,7 +65,9 @@ pub fn FadedPixels.new(labels: [u16], endings: [Ending]) -> FadedPixels {
     if endings[at] is :lasting { has_lasting[label] = true }
   }
 
-  FadedPixels { has_faded, has_lasting }
+  left_out =
+    parallel.filled_by(labels.size, at => endings[at] is :faded and has_lasting[labels[at]])
+  FadedPixels { left_out, has_faded, has_lasting }
 }
 
 // A region keeps its faded pixels if it has no lasting one to be measured by.

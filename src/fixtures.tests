@@ -75,7 +75,7 @@ pub fn Scene.files(self) -> List<(Text, List<u8>)> {
 pub type Truth = usable(signal: F64, reference: F64) | saturated | too_dim | uncalibrated
 
 // The plain version of the rule on faded pixels. `truths` has each frame's pixels.
-pub fn has_faded(truths: [List<Truth>], at: Size) -> Bool {
+fn has_faded(truths: [List<Truth>], at: Size) -> Bool {
   last = truths.last_items(10)
   2 * last.count(frame => frame[at] is :too_dim) > last.size
 }
@@ -85,6 +85,12 @@ pub fn keeps_faded(truths: [List<Truth>], labels: [u16], label: u16) -> Bool {
   others = own.filter(at => not has_faded(truths, at))
   others.size < own.size
     and not others.any(at => truths.last_items(10).any(frame => frame[at] is :usable(_, _)))
+}
+
+// Whether each pixel is left out of its region.
+pub fn left_out(truths: [List<Truth>], labels: [u16]) -> List<Bool> {
+  keepers = Set.of(labels).keys().filter(label => keeps_faded(truths, labels, label))
+  List.filled_by(labels.size, at => has_faded(truths, at) and not keepers.has(labels[at]))
 }
 
 // A row of small regions, whose pixels each have their own chances of being dim and saturated.

@@ -49,10 +49,10 @@ test "a small recording, worked by hand" with scenarios {
     table = read_file("out/traces.csv") else panic("it was saved")
     rows = table.lines()
     expect rows.size == 17
-    expect rows[1] == "4,0,0,0.25,0.01243441,0,2,0,0,0"
-    expect rows[4] == "4,3,1.5,0.5,0.02715125,1,1,1,0,0"
-    expect rows[5] == "4,4,2,,,,0,2,0,0"
-    expect rows[16] == "9,7,3.5,,,,0,0,1,0"
+    expect rows[1] == "4,0,0,0.25,0.01243441,0,2,0,0,0,0"
+    expect rows[4] == "4,3,1.5,0.5,0.02715125,1,1,1,0,0,0"
+    expect rows[5] == "4,4,2,,,,0,2,0,0,0"
+    expect rows[16] == "9,7,3.5,,,,0,0,1,0,0"
     expect read_file("out/rises.csv") == reports.rises_header + "4,2,5,1,1,2.5,0.25,0.5,1,1\n"
   })
 }
@@ -125,15 +125,37 @@ data PointRow is csv.Csv {
   pixels_saturated: Int,
   pixels_too_dim: Int,
   pixels_uncalibrated: Int,
+  pixels_faded: Int,
 }
 
-fn expect_true_point(point: PointRow, pixels: [Truth], unfading: F64) {
-  expect point.pixels_used == pixels.count(truth => truth is :usable(_, _))
+fn expect_true_traces(labels: [u16], truths: [List<Truth>], gain_per_frame: F64) {
+  points = csv.decode<PointRow>(read_file("out/traces.csv") else panic("it was saved"), ',')
+  expect points.size == truths.size * Set.of(labels).count(label => label != 0)
+  left_out = fixtures.left_out(truths, labels)
+  for point in points {
+    var kept = List<Truth>(), faded = List<Truth>()
+    for at, label in labels {
+      if label != point.region { continue }
+      if left_out[at] {
+        faded.push(truths[point.frame][at])
+      } else {
+        kept.push(truths[point.frame][at])
+      }
+    }
+
+    expect_true_point(point, kept, faded, (gain_per_frame * F64(point.frame)).exp())
+  }
+}
+
+fn expect_true_point(point: PointRow, kept: [Truth], faded: [Truth], unfading: F64) {
+  pixels = kept + faded
+  expect point.pixels_used == kept.count(truth => truth is :usable(_, _))
+  expect point.pixels_faded == faded.count(truth => truth is :usable(_, _))
   expect point.pixels_saturated == pixels.count(truth => truth is :saturated)
   expect point.pixels_too_dim == pixels.count(truth => truth is :too_dim)
   expect point.pixels_uncalibrated == pixels.count(truth => truth is :uncalibrated)
   var signals = 0.0, references = 0.0
-  for truth in pixels {
+  for truth in kept {
     :usable(signal, reference) = truth else continue
     signals += signal
     references += reference
@@ -171,17 +193,7 @@ test "each band of an uneven recording has its own pixels and calibration" with 
     Scene { ..scene, more_settings: rates + `"colors": {"low": 0, "high": 4},` },
     () => {
       expect run_command("analyze fish out").exit_code == 0
-      points = csv.decode<PointRow>(read_file("out/traces.csv") else panic("it was saved"), ',')
-      expect points.size == truths.size * (Set.of(scene.labels).size - 1)
-      for point in points {
-        var pixels = List<Truth>()
-        for at, label in scene.labels {
-          if label == point.region { pixels.push(truths[point.frame][at]) }
-        }
-
-        expect_true_point(point, pixels, (gain_per_frame * F64(point.frame)).exp())
-      }
-
+      expect_true_traces(scene.labels, truths, gain_per_frame)
       for frame, pixels in truths {
         file = read_file_bytes("out/frames/{frame.zero_pad(6)}.png") else panic("it was saved")
         entries = plain_png.decode(file).rows.flatten()
@@ -493,6 +505,12 @@ fn halved(counts: Str, source: Str) -> CommandResult {
 test "a rim that fades out doesn't invent a rise" with scenarios {
   with_bright_recording(halving_scene(rimmed_cell(1, 4800.0), [], halving), () => {
     expect run_command("analyze fish out") == halved("1 region, 0 rises", "given")
+    table = read_file("out/traces.csv") else panic("it was saved")
+    rows = table.lines()
+    expect rows[0].ends_with(
+      ",pixels_used,pixels_saturated,pixels_too_dim,pixels_uncalibrated,pixels_faded"
+    )
+    expect rows[1].ends_with(",2,0,0,0,2") and rows[100].ends_with(",2,0,2,0,0")
   })
 }
 
@@ -500,6 +518,17 @@ test "a rim that fades out doesn't hide a rise" with scenarios {
   with_bright_recording(halving_scene(rimmed_cell(1, 6400.0), [80], halving), () => {
     expect run_command("analyze fish out") == halved("1 region, 1 rise", "given")
     expect saved_rises() == [(1, 80, 84)]
+  })
+}
+
+test "a rim that fades out has no part in the automatic color scale" with scenarios {
+  more_settings = each("", halving, `"rise": {"rest_frames": 50},`)
+  with_bright_recording(halving_scene(rimmed_cell(1, 6400.0), [], more_settings), () => {
+    expect run_command("analyze fish out")
+      == halved("1 region, 0 rises", if more_settings == halving { "given" } else { "fitted" })
+
+    // The scale ends at twice the bright pixels' ratio.
+    expect read_file("out/legend.svg")?.contains(">1</text>") == true
   })
 }
 
@@ -551,6 +580,35 @@ test "a region whose pixels all fade keeps them, with a warning" with scenarios 
 
     expect saved_rises() == [(1, 20, 24)]
   })
+}
+
+type FrameCount = Int where 1 <= it <= 20
+
+// Without rates, frames are measured first and drawn later. One at rest is too few to fit to.
+test "a faded pixel is drawn, but is in no trace unless its region gets a warning" (
+  seed: u32,
+  frames: FrameCount,
+  has_rates: Bool,
+) with scenarios {
+  (scene, truths) = fixtures.flickering(seed, frames)
+  rates = if has_rates { no_fading } else { `"rise": {"rest_frames": 1},` }
+  with_recording(
+    Scene { ..scene, more_settings: rates + `"colors": {"low": 0, "high": 4},` },
+    () => {
+      run = run_command("analyze fish out")
+      expect run.exit_code == 0
+      expect_true_traces(scene.labels, truths, 0.0)
+      file = read_file_bytes("out/frames/000000.png") else panic("it was saved")
+      expect_true_picture(plain_png.decode(file).rows[0], truths[0], 1.0)
+
+      points = csv.decode<PointRow>(read_file("out/traces.csv") else panic("it was saved"), ',')
+      for label in Set.of(scene.labels) {
+        has_ratio = points.any(point => point.region == label and point.ratio is not none)
+        expect run.stderr.contains(drift_warning(label))
+          == (has_ratio and fixtures.keeps_faded(truths, scene.labels, label))
+      }
+    },
+  )
 }
 
 // Regions 1 and 2 respond to each stimulus: up 40%, then falling evenly to rest.

@@ -7,6 +7,7 @@ spec fn encoding(counts: Counts) -> [u8] {
     + leb128.encoding(counts.saturated)
     + leb128.encoding(counts.too_dim)
     + leb128.encoding(counts.uncalibrated)
+    + leb128.encoding(counts.faded)
 }
 
 // Whether `bytes` has these counts at `at`, one after another.
@@ -40,6 +41,7 @@ inline fn put_one(edit bytes: List<u8>, counts: Counts) {
   leb128.put(edit bytes, u64(counts.saturated))
   leb128.put(edit bytes, u64(counts.too_dim))
   leb128.put(edit bytes, u64(counts.uncalibrated))
+  leb128.put(edit bytes, u64(counts.faded))
 }
 
 // Reads the first of the `unread` counts, and moves `at` past it.
@@ -55,6 +57,7 @@ pub fn next(bytes: [u8], edit at: Int, unread: ProofOnly<List<Counts>>) -> Count
     saturated: next_count(bytes, edit at, proof_only(first.saturated)),
     too_dim: next_count(bytes, edit at, proof_only(first.too_dim)),
     uncalibrated: next_count(bytes, edit at, proof_only(first.uncalibrated)),
+    faded: next_count(bytes, edit at, proof_only(first.faded)),
   }
 }
 
@@ -62,5 +65,5 @@ fn next_count(bytes: [u8], edit at: Int, count: ProofOnly<Size>) -> Size {
   proved require appears_at(bytes, leb128.encoding(count), at)
   claim result == count and at == old at + leb128.encoding(count).size
 
-  Size(leb128.read(bytes, edit at) else panic("each frame has four counts"))
+  Size(leb128.read(bytes, edit at) else panic("each frame has five counts"))
 }

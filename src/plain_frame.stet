@@ -27,11 +27,13 @@ spec fn word(bytes: [u8], at: Int) -> Int {
   bytes[2 * at] + 256 * bytes[2 * at + 1]
 }
 
-pub spec data PlainFrame { exposure: Exposure, calibration: Calibration }
+pub spec data PlainFrame { exposure: Exposure, calibration: Calibration, left_out: List<Bool> }
 
 pub spec fn PlainFrame.pixel(self, at: Int) -> RawPixel {
   @calibration.pixel(at, @exposure.signal.get(at) else 0, @exposure.reference.get(at) else 0)
 }
+
+spec fn PlainFrame.leaves_out(self, at: Int) -> Bool { @left_out.get(at) == true }
 
 // Whether `raw` has the counts and the calibration of this band's own pixels.
 pub spec fn PlainFrame.has_at(self, band: Band, raw: RawBand) -> Bool {
@@ -50,11 +52,12 @@ pub proof fn PlainFrame.has_same_pixels(self, band: Band, raw: RawBand) {
 // How many of the first `end` pixels have this label and this verdict.
 pub spec fn PlainFrame.count(self, labels: [u16], label: u16, verdict: Verdict, end: Int) -> Int {
   range_list(0, end).count(
-    at => labels.get(at) == label and ratios.verdict_on(@pixel(at), @calibration.optics) == verdict
+    at => labels.get(at) == label
+      and ratios.verdict_on(@pixel(at), @calibration.optics, @leaves_out(at)) == verdict
   )
 }
 
-// The sums of those of the first `end` pixels that have this label and are usable.
+// The sums of those of the first `end` pixels that have this label, are usable and aren't left out.
 pub spec fn PlainFrame.sums(self, labels: [u16], label: u16, unfading: F32, end: Int) -> LaneSums {
   if end <= 0 {
     return LaneSums { reference: 0.0, signal: 0.0, variance: 0.0 }
@@ -62,7 +65,7 @@ pub spec fn PlainFrame.sums(self, labels: [u16], label: u16, unfading: F32, end:
 
   before = @sums(labels, label, unfading, end - 1)
   if labels.get(end - 1) != label { return before }
-  before.plus(tally.share_of(@pixel(end - 1), @calibration.optics, unfading))
+  before.plus(tally.share_of(@pixel(end - 1), @calibration.optics, @leaves_out(end - 1), unfading))
 }
 
 // Whether one lane of a block has every region's true counts and sums in this frame.
@@ -110,6 +113,7 @@ spec fn PlainFrame.is_in_view(self, view: View, lane: Lane, band: Band) -> Bool 
   identical(view.optics, @calibration.optics)
     and @calibration.has_at(band, view.calibration)
     and @exposure.is_in_lane(view.raw, lane, band)
+    and every at in 0..band.size() { view.left_out.get(at) == @leaves_out(band.start + at) }
 }
 
 // A band that has no regions needn't have been read.

@@ -107,10 +107,14 @@ pub spec fn is_trusted(raw: RawPixel, optics: Optics) -> Bool {
   not is_saturated(raw, optics) and is_bright_enough(raw, optics) and raw.lighting != 0.0
 }
 
-pub type Verdict = usable | saturated | uncalibrated | too_dim
+// A pixel that's left out of its region is `faded` in the frames where it would have been usable.
+pub type Verdict = usable | saturated | uncalibrated | too_dim | faded
 
-pub spec fn verdict_on(raw: RawPixel, optics: Optics) -> Verdict {
-  if is_trusted(raw, optics) { return :usable }
+pub spec fn verdict_on(raw: RawPixel, optics: Optics, is_left_out: Bool) -> Verdict {
+  if is_trusted(raw, optics) {
+    return if is_left_out { :faded } else { :usable }
+  }
+
   if is_saturated(raw, optics) { return :saturated }
   if raw.lighting == 0.0 { :uncalibrated } else { :too_dim }
 }

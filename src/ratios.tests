@@ -11,6 +11,7 @@ table counts_of(verdict: Verdict) -> Counts {
   :saturated    => Counts { saturated: 1 }
   :uncalibrated => Counts { uncalibrated: 1 }
   :too_dim      => Counts { too_dim: 1 }
+  :faded        => Counts { faded: 1 }
 }
 
 data RawRow {
@@ -39,12 +40,13 @@ fn words_of(counts: [u16]) -> List<u8> { counts.flat_map(count => copy count.le_
 fn measure(raw: RawRow, optics: Optics, unfading: F32) -> RatioRow {
   var frames = RawBands { ..RawBands.new(), unfading: [unfading; lanes] }
   var row = RatioRow {}, batch = Batch.new()
+  left_out = List.filled(raw.signal.size, false)
   for x in 0..raw.signal.size {
     lane = x % lanes
     frames.signal.lane(lane).store_le16(2 * x, raw.signal[x])
     frames.reference.lane(lane).store_le16(2 * x, raw.reference[x])
     var found = Tally.new()
-    found.add([Position(x)], frames, raw.calibration(), optics, edit batch)
+    found.add([Position(x)], frames, raw.calibration(), optics, left_out, edit batch)
     verdict = Verdict.all.first_where(kind => counts_of(kind) == found.counts(lane))
     weight = found.sums.reference[lane]
     row.verdicts.push(verdict else panic("a pixel is counted once"))

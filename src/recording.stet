@@ -145,7 +145,7 @@ fn Film.endings_in(self, band: Band, calibrated: Calibration) -> List<Ending> {
 }
 
 spec fn Recording.plain(self, exposure: Exposure) -> PlainFrame {
-  PlainFrame { exposure, calibration: @calibration }
+  PlainFrame { exposure, calibration: @calibration, left_out: @faded_pixels.left_out }
 }
 
 // Each band reaches `visit` through here, so that claims can say what it has.
@@ -194,7 +194,8 @@ pub fn Recording.add_up(
     result.frames == frames and result.regions.value == @regions.all.value
   }
 
-  // Each point counts its own region's pixels in its own frame, and adds up just the usable ones.
+  // Each point counts its own region's pixels in its own frame, and adds up just the usable ones
+  // that aren't left out.
   claim every lane, page in pages {
     every exposure: Exposure {
       if succeeds and was_read_as(page, exposure) {
@@ -222,8 +223,9 @@ pub fn Recording.add_up(
     if not (marked_only and marked.patches.is_empty()) { @read_lanes(pages, band, edit raw, visit) }
     spec before = sums
     part = @calibration.of(band)
-    spec view = View { raw, calibration: part, optics: @calibration.optics }
-    sums.add(raw, part, @calibration.optics)
+    left_out = @faded_pixels.left_out[band.start..band.end]
+    spec view = View { raw, calibration: part, optics: @calibration.optics, left_out }
+    sums.add(raw, part, @calibration.optics, left_out)
     prove every lane, page in pages {
       every exposure: Exposure {
         if was_read_as(page, exposure) { @plain(exposure).is_begun_in(sums, lane, factors[lane]) }

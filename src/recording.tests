@@ -1,6 +1,6 @@
 import random
 import system { FakeDisk }
-import ./fixtures { Scene }
+import ./fixtures { Scene, Truth }
 import ./problem { Problem }
 
 with Fs, Disk, FileInfo, FileControl = FakeDisk.new()
@@ -67,6 +67,14 @@ fn expect_plain_points(seed: Int, width: Size, height: Size, frames: Size) {
   io.save("fish/reference_dark.tif", fixtures.stack(width, [dark]))
   io.save("fish/reference_flat.tif", fixtures.stack(width, [dark.map(offset => offset + 1900)]))
 
+  truths = List.filled_by(frames, frame => List.filled_by(area, at => {
+    (green, red) = (Int(signal[frame][at]), Int(reference[frame][at]))
+    if green >= 4095 or red >= 4095 { return Truth.saturated }
+    if red < dark[at] + 50 { return Truth.too_dim }
+    Truth.usable(F64(green - fixtures.offset), F64(red - dark[at]))
+  }))
+
+  left_out = fixtures.left_out(truths, labels)
   fish = open("fish")
   blocks = fish.measure(List.filled_by(frames, frame => Size(frame)))
   for region in 0..fish.regions.all.size {
@@ -75,23 +83,25 @@ fn expect_plain_points(seed: Int, width: Size, height: Size, frames: Size) {
       [span] = points.spans.filter(found => found.start <= frame < found.end)
         else panic("a frame is in one span")
       point = span.counts
-      var used = 0, saturated = 0, too_dim = 0, green = 0, red = 0
+      var used = 0, saturated = 0, too_dim = 0, faded_count = 0, green = 0.0, red = 0.0
       for at, label in labels {
         if label != fish.regions.all[region].label { continue }
-        if signal[frame][at] >= 4095 or reference[frame][at] >= 4095 {
-          saturated += 1
-        } else if reference[frame][at] < dark[at] + 50 {
-          too_dim += 1
-        } else {
-          used += 1
-          green += Int(signal[frame][at]) - fixtures.offset
-          red += reference[frame][at] - dark[at]
+        match truths[frame][at] {
+          :saturated => saturated += 1
+          :too_dim => too_dim += 1
+          :uncalibrated => panic("it's evenly lit")
+          :usable(_, _) if left_out[at] => faded_count += 1
+          :usable(own_green, own_red) => {
+            used += 1
+            green += own_green
+            red += own_red
+          }
         }
       }
 
-      expect (point.used, point.saturated, point.too_dim) == (used, saturated, too_dim)
+      expect point == tally.Counts { used, saturated, too_dim, faded: faded_count }
       if points.series.samples().first_where(sample => sample.frame == frame) is some(found) {
-        expect found.ratio.is_near(F64(green) / F64(red), 1e-5)
+        expect found.ratio.is_near(green / red, 1e-5)
       }
     }
   }
@@ -99,7 +109,7 @@ fn expect_plain_points(seed: Int, width: Size, height: Size, frames: Size) {
 
 type Small = Int where 1 <= it <= 12
 
-test "points use exactly the pixels that are neither saturated nor dim" (
+test "points use exactly the pixels that are not saturated, dim or faded" (
   seed: u32,
   width: Small,
   height: Small,

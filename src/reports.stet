@@ -6,14 +6,14 @@ import ./fading { Fading }
 import ./tally { Counts }
 import ./traces
 
-pub const traces_header = "region,frame,seconds,ratio,uncertainty,change,pixels_used,pixels_saturated,pixels_too_dim,pixels_uncalibrated\n"
+pub const traces_header = "region,frame,seconds,ratio,uncertainty,change,pixels_used,pixels_saturated,pixels_too_dim,pixels_uncalibrated,pixels_faded\n"
 pub const rises_header = "region,first_frame,last_frame,start_seconds,peak_seconds,end_seconds,rest_ratio,peak_ratio,peak_change,unmeasured_frames\n"
 
 // Cells that many rows share are written once, and copied this many bytes at a time.
 const step = 16
 
-// That's enough for seven cells of any size, the three measurements and a step to spare.
-const row_room = 10 * decimals.room + step
+// That's enough for eight cells of any size, the three measurements and a step to spare.
+const row_room = 11 * decimals.room + step
 
 // Each frame's number and time, as cells with a comma after each.
 pub type Times { cells: List<u8>, starts: List<Size> }
@@ -48,8 +48,11 @@ fn add_whole(edit out: List<u8>, number: Int, ending: u8 = ',') {
 
 fn set_count_cells(edit cells: List<u8>, counts: Counts) {
   cells.clear()
-  for count in [counts.used, counts.saturated, counts.too_dim] { add_whole(edit cells, count) }
-  add_whole(edit cells, counts.uncalibrated, '\n')
+  for count in [counts.used, counts.saturated, counts.too_dim, counts.uncalibrated] {
+    add_whole(edit cells, count)
+  }
+
+  add_whole(edit cells, counts.faded, '\n')
   cells.grow_by(step, 0)
 }
 

@@ -16,7 +16,8 @@ const lane_bytes = 2 * band_pixels + 64
 // loops whose passes the processor can overlap. That's twice as fast as one long loop.
 const batch_pixels = 16
 
-// The pixels of each kind are counted in one byte, for up to this many at a time.
+// The pixels of each kind are counted in one byte, for up to this many at a time. The faded ones
+// need no byte, as they're the rest.
 const counted_pixels = 240
 
 // One band of one color in each lane's frame, at two little-endian bytes a count.
@@ -50,9 +51,15 @@ pub data Sums {
 }
 
 // How many pixels were used, and how many were left out for each reason.
-pub data Counts { used: Size = 0, saturated: Size = 0, too_dim: Size = 0, uncalibrated: Size = 0 }
+pub data Counts {
+  used: Size = 0,
+  saturated: Size = 0,
+  too_dim: Size = 0,
+  uncalibrated: Size = 0,
+  faded: Size = 0,
+}
 
-pub spec fn Counts.total(self) -> Int { @used + @saturated + @too_dim + @uncalibrated }
+pub spec fn Counts.total(self) -> Int { @used + @saturated + @too_dim + @uncalibrated + @faded }
 
 pub spec fn Counts.of(self, verdict: Verdict) -> Int {
   match verdict {
@@ -60,6 +67,7 @@ pub spec fn Counts.of(self, verdict: Verdict) -> Int {
     :saturated => @saturated
     :too_dim => @too_dim
     :uncalibrated => @uncalibrated
+    :faded => @faded
   }
 }
 
@@ -81,6 +89,7 @@ pub spec fn Tally.total(self, lane: Size) -> Int {
     + @count(lane, :saturated)
     + @count(lane, :too_dim)
     + @count(lane, :uncalibrated)
+    + @count(lane, :faded)
 }
 
 pub fn Tally.counts(self, lane: Size) -> Counts {
@@ -99,16 +108,17 @@ pub spec fn Tally.starts_with(self, all: [Counts]) -> Bool {
 
 pub fn Tally.new() -> Tally { Tally {} }
 
-// This is the only way for a pixel to reach a trace.
+// This is the only way for a pixel to reach a trace. `left_out` has an item for each of the band's.
 pub fn Tally.add(
   edit self,
   pixels: [Position],
   raw: RawBands,
   calibration: BandCalibration,
   optics: Optics,
+  left_out: [Bool],
   edit batch: Batch,
 ) {
-  spec view = View { raw, calibration, optics }
+  spec view = View { raw, calibration, optics, left_out }
   claim view.adds(old self, pixels, self)
   claim every k in 0..lanes { @total(k) == (old self).total(k) + pixels.size }
 
@@ -121,9 +131,11 @@ pub fn Tally.add(
 
     few = pixels[start..min(start + counted_pixels, pixels.size)]
     proof view.adds_in_parts(old @sums, pixels, start, @sums, few, few.size)
-    kinds = @sums.add(few, raw, calibration, optics, edit batch)
+    kinds = @sums.add(few, raw, calibration, optics, left_out, edit batch)
     prove every k in 0..lanes {
-      every verdict: Verdict { unpacked(kinds[k], verdict) == view.count(k, verdict, few) }
+      every verdict: Verdict {
+        unpacked(kinds[k], few.size, verdict) == view.count(k, verdict, few)
+      }
     } by {
       view.unpacks(k, few, kinds[k])
     }
@@ -139,7 +151,7 @@ inline fn Tally.add_kinds(edit self, kinds: [u32; lanes], size: Size) {
 
   claim every k in 0..lanes {
     every verdict: Verdict {
-      @count(k, verdict) == (old self).count(k, verdict) + unpacked(kinds[k], verdict)
+      @count(k, verdict) == (old self).count(k, verdict) + unpacked(kinds[k], size, verdict)
     }
   }
 
@@ -150,25 +162,28 @@ inline fn Tally.add_kinds(edit self, kinds: [u32; lanes], size: Size) {
 
   @others.grow_to(lanes, Counts {})
   for k, edit counts in @others {
-    counts.used += kinds[k] & 0xff
-    counts.too_dim += (kinds[k] >> 8) & 0xff
-    counts.uncalibrated += (kinds[k] >> 16) & 0xff
-    counts.saturated += kinds[k] >> 24
+    [used, too_dim, uncalibrated, saturated] = kinds[k].le_bytes()
+    counts.used += used
+    counts.too_dim += too_dim
+    counts.uncalibrated += uncalibrated
+    counts.saturated += saturated
+    counts.faded += size - used - too_dim - uncalibrated - saturated
   }
 }
 
-// Returns each lane's counts of the four kinds of pixel, in a byte each.
+// Returns each lane's counts of the kinds of pixel other than faded, in a byte each.
 simd fn Sums.add(
   edit self,
   pixels: [Position],
   raw: RawBands,
   calibration: BandCalibration,
   optics: Optics,
+  left_out: [Bool],
   edit batch: Batch,
 ) -> [u32; lanes] {
   require pixels.size <= counted_pixels
 
-  spec view = View { raw, calibration, optics }
+  spec view = View { raw, calibration, optics, left_out }
   claim every k in 0..lanes { result[k] == view.packed(k, pixels) % (1 << 32) }
   claim every k in 0..lanes {
     identical(@of(k), view.added(old self, k, pixels, pixels.size))
@@ -183,7 +198,7 @@ simd fn Sums.add(
 
     few = pixels[start..min(start + batch_pixels, pixels.size)]
     batch.gather(few, raw)
-    batch.measure(few, raw, calibration, optics, edit kinds)
+    batch.measure(few, raw, calibration, optics, left_out, edit kinds)
     proof view.adds_in_batches(old self, pixels, start, batch, few.size)
     @add_batch(batch, few.size)
   }
@@ -225,19 +240,20 @@ inline fn Batch.gather(edit self, pixels: [Position], raw: RawBands) {
   }
 }
 
-// A pixel that's left out gets zeros.
+// A pixel that isn't used gets zeros.
 inline fn Batch.measure(
   edit self,
   pixels: [Position],
   raw: RawBands,
   calibration: BandCalibration,
   optics: Optics,
+  left_out: [Bool],
   edit kinds: [u32; lanes],
 ) {
   require pixels.size <= batch_pixels
   proved require @holds(pixels, pixels.size, raw)
 
-  spec view = View { raw, calibration, optics }
+  spec view = View { raw, calibration, optics, left_out }
   claim every k in 0..lanes {
     kinds[k] == ((old kinds)[k] + view.packed(k, pixels)) % (1 << 32)
   }
@@ -249,6 +265,7 @@ inline fn Batch.measure(
   for at, position in pixels {
     unlit = calibration.pixel(position, 0.0, 0.0)
     lighting = [unlit.lighting; lanes]
+    is_kept = not left_out[position]
     var signal = [F32(0); lanes], reference = [F32(0); lanes]
     for k in 0..lanes { signal[k] = @signal_counts[at][k] }
     for k in 0..lanes { reference[k] = @reference_counts[at][k] }
@@ -261,11 +278,16 @@ inline fn Batch.measure(
         lighting: lighting[k],
       }.measure(optics, raw.unfading[k])
 
-      weights[k] = if pixel.is_usable() { pixel.reference } else { 0.0 }
-      ratios[k] = if pixel.is_usable() { pixel.ratio } else { 0.0 }
-      uncertainties[k] = if pixel.is_usable() { pixel.uncertainty } else { 0.0 }
-      kinds[k] = kinds[k]
-        +% pixel.choose(saturated: 1 << 24, uncalibrated: 1 << 16, too_dim: 1 << 8, usable: 1)
+      is_used = pixel.is_usable() & is_kept
+      weights[k] = if is_used { pixel.reference } else { 0.0 }
+      ratios[k] = if is_used { pixel.ratio } else { 0.0 }
+      uncertainties[k] = if is_used { pixel.uncertainty } else { 0.0 }
+      kinds[k] = kinds[k] +% pixel.choose(
+        saturated: 1 << 24,
+        uncalibrated: 1 << 16,
+        too_dim: 1 << 8,
+        usable: u32(Int(is_kept)),
+      )
     }
 
     @weights[at] = weights
@@ -324,7 +346,7 @@ pub spec fn Words.count(self, lane: Lane, at: Position) -> F32 {
   F32(@bytes.load_le16(lane * lane_bytes + 2 * Int(at)))
 }
 
-pub spec data View { raw: RawBands, calibration: BandCalibration, optics: Optics }
+pub spec data View { raw: RawBands, calibration: BandCalibration, optics: Optics, left_out: [Bool] }
 
 pub spec fn View.pixel(self, lane: Lane, at: Position) -> RawPixel {
   RawPixel {
@@ -337,7 +359,7 @@ pub spec fn View.pixel(self, lane: Lane, at: Position) -> RawPixel {
 }
 
 spec fn View.verdict(self, lane: Lane, at: Position) -> Verdict {
-  ratios.verdict_on(@pixel(lane, at), @optics)
+  ratios.verdict_on(@pixel(lane, at), @optics, @left_out.get(at) == true)
 }
 
 pub spec fn View.count(self, lane: Lane, verdict: Verdict, pixels: [Position]) -> Int {
@@ -349,6 +371,7 @@ spec fn View.total(self, lane: Lane, pixels: [Position]) -> Int {
     + @count(lane, :saturated, pixels)
     + @count(lane, :too_dim, pixels)
     + @count(lane, :uncalibrated, pixels)
+    + @count(lane, :faded, pixels)
 }
 
 // What one pixel adds to a number that has a byte for each kind.
@@ -358,6 +381,7 @@ spec fn unit(verdict: Verdict) -> Int {
     :too_dim => 1 << 8
     :uncalibrated => 1 << 16
     :saturated => 1 << 24
+    :faded => 0
   }
 }
 
@@ -365,12 +389,14 @@ spec fn View.packed(self, lane: Lane, pixels: [Position]) -> Int {
   pixels.sum(at => unit(@verdict(lane, at)))
 }
 
-spec fn unpacked(kinds: Int, verdict: Verdict) -> Int {
+spec fn unpacked(kinds: Int, size: Int, verdict: Verdict) -> Int {
   match verdict {
     :usable => kinds % 256
     :too_dim => kinds / (1 << 8) % 256
     :uncalibrated => kinds / (1 << 16) % 256
     :saturated => kinds / (1 << 24)
+    :faded =>
+      size - kinds % 256 - kinds / (1 << 8) % 256 - kinds / (1 << 16) % 256 - kinds / (1 << 24)
   }
 }
 
@@ -389,20 +415,22 @@ proof fn View.counts_each_once(self, lane: Lane, pixels: [Position]) {
 proof fn View.unpacks(self, lane: Lane, pixels: [Position], kinds: u32) {
   require pixels.size <= counted_pixels, kinds == @packed(lane, pixels) % (1 << 32)
 
-  claim every verdict: Verdict { unpacked(kinds, verdict) == @count(lane, verdict, pixels) }
+  claim every verdict: Verdict {
+    unpacked(kinds, pixels.size, verdict) == @count(lane, verdict, pixels)
+  }
 
   @counts_each_once(lane, pixels)
 }
 
-// A pixel that isn't usable adds nothing.
-pub spec fn share_of(raw: RawPixel, optics: Optics, unfading: F32) -> Share {
-  if not ratios.is_trusted(raw, optics) { return Share {} }
+// A pixel that's left out, or isn't usable, adds nothing.
+pub spec fn share_of(raw: RawPixel, optics: Optics, is_left_out: Bool, unfading: F32) -> Share {
+  if is_left_out or not ratios.is_trusted(raw, optics) { return Share {} }
   pixel = raw.measure(optics, unfading)
   Share { weight: pixel.reference, ratio: pixel.ratio, uncertainty: pixel.uncertainty }
 }
 
 spec fn View.share(self, lane: Lane, at: Position) -> Share {
-  share_of(@pixel(lane, at), @optics, @raw.unfading[lane])
+  share_of(@pixel(lane, at), @optics, @left_out.get(at) == true, @raw.unfading[lane])
 }
 
 // What a lane's sums become when the first `size` pixels are added.

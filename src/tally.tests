@@ -23,13 +23,15 @@ data PlainPoint {
   variance: F64 = 0.0,
 }
 
-fn PlainPoint.add(edit self, pixel: ratios.Pixel) {
+fn PlainPoint.add(edit self, pixel: ratios.Pixel, is_left_out: Bool) {
   if pixel.is_saturated {
     @counts.saturated += 1
   } else if not pixel.is_calibrated {
     @counts.uncalibrated += 1
   } else if not pixel.is_bright {
     @counts.too_dim += 1
+  } else if is_left_out {
+    @counts.faded += 1
   } else {
     weight = F64(pixel.reference)
     deviation = weight * F64(pixel.uncertainty)
@@ -64,16 +66,21 @@ test "each lane has the plain version's counts and sums, to the last bit" (seed:
   }
 
   pixels = List.filled_by(size, at => Position(at)).filter(_ => rng.chance(0.8))
+  faded_share = [0.0, 0.3, 1.0][rng.below(3)]
+  left_out = List.filled_by(size, _ => rng.chance(faded_share))
   cut = rng.below(pixels.size + 1)
   var found = Tally.new(), batch = Batch.new()
-  found.add(pixels[..cut], raw, calibration, optics, edit batch)
-  found.add(pixels[cut..], raw, calibration, optics, edit batch)
+  found.add(pixels[..cut], raw, calibration, optics, left_out, edit batch)
+  found.add(pixels[cut..], raw, calibration, optics, left_out, edit batch)
   for k in 0..lanes {
     var plain = PlainPoint {}
     for at in pixels {
       signal = F32(raw.signal.lane(k).load_le16(2 * at))
       reference = F32(raw.reference.lane(k).load_le16(2 * at))
-      plain.add(calibration.pixel(at, signal, reference).measure(optics, raw.unfading[k]))
+      plain.add(
+        calibration.pixel(at, signal, reference).measure(optics, raw.unfading[k]),
+        left_out[at],
+      )
     }
 
     expect plain == PlainPoint {

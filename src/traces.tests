@@ -8,6 +8,7 @@ table Kind     | lighting: F32 {
   saturated    | 1.0
   too_dim      | 1.0
   uncalibrated | 0.0
+  faded        | 1.0
 }
 
 type Doublings = Int where 4 <= it <= 7
@@ -20,7 +21,7 @@ fn Pixel.counts(self) -> (u16, u16) {
   match @kind {
     :saturated => (65_535, reference)
     :too_dim => (@ratio, 0)
-    :usable | :uncalibrated => (reference * @ratio, reference)
+    :usable | :uncalibrated | :faded => (reference * @ratio, reference)
   }
 }
 
@@ -52,7 +53,9 @@ fn block_of(frames: Frames, pixels: [Pixel], unfading: F32 = 1.0) -> Block {
   calibration = BandCalibration { signal_offsets: offsets, reference_offsets: offsets, lighting }
   var found = Tally.new(), batch = Batch.new()
   var block = Block.new(frames, Frozen.of([Region { label: 1, area: pixels.size }]))
-  found.add(List.filled_by(pixels.size, at => Position(at)), raw, calibration, optics, edit batch)
+  positions = List.filled_by(pixels.size, at => Position(at))
+  left_out = pixels.map(pixel => pixel.kind is :faded)
+  found.add(positions, raw, calibration, optics, left_out, edit batch)
   block.put(0, found)
   block
 }
@@ -82,6 +85,7 @@ test "a point counts exactly its region's pixels of each kind" (pixels: Pixels) 
     saturated: pixels.count(pixel => pixel.kind is :saturated),
     too_dim: pixels.count(pixel => pixel.kind is :too_dim),
     uncalibrated: pixels.count(pixel => pixel.kind is :uncalibrated),
+    faded: pixels.count(pixel => pixel.kind is :faded),
   }
 }
 

@@ -1,8 +1,9 @@
 #!/usr/bin/env python3
 """Compares the built program, on its real vector instructions, with a plain version in Python.
 
-Every pixel is a region of its own, so traces.csv shows each pixel's verdict and ratio. A frame has
-six bands, which take two reads, and no two bands have the same calibration.
+Every pixel is a region of its own, so none is left out as faded, and traces.csv shows each pixel's
+verdict and ratio. A frame has six bands, which take two reads, and no two bands have the same
+calibration.
 """
 import collections
 import itertools
@@ -115,8 +116,8 @@ def check_frame(out, frame, rows, unfading):
     palette, entries = read_indexed_png(f"{out}/frames/{frame:06}.png")
     for at, (row, entry, (verdict, ratio, uncertainty)) in enumerate(zip(rows, entries, truth[frame], strict=True)):
         assert (int(row.region), int(row.frame)) == (at + 1, frame), row
-        counts = [row.pixels_used, row.pixels_saturated, row.pixels_too_dim, row.pixels_uncalibrated]
-        assert getattr(row, f"pixels_{verdict}") == "1" and counts.count("0") == 3, (row, verdict)
+        counts = [row.pixels_used, row.pixels_saturated, row.pixels_too_dim, row.pixels_uncalibrated, row.pixels_faded]
+        assert getattr(row, f"pixels_{verdict}") == "1" and counts.count("0") == 4, (row, verdict)
         if verdict == "used":
             ratio, uncertainty = ratio * unfading, uncertainty * unfading
             assert math.isclose(float(row.ratio), ratio, rel_tol=TOLERANCE), (row, ratio)
