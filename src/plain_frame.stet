@@ -27,7 +27,7 @@ spec fn word(bytes: [u8], at: Int) -> Int {
   bytes[2 * at] + 256 * bytes[2 * at + 1]
 }
 
-pub spec data PlainFrame { exposure: Exposure, calibration: Calibration, left_out: List<Bool> }
+pub spec data PlainFrame { exposure: Exposure, calibration: Calibration, left_out: List<Bool> = [] }
 
 pub spec fn PlainFrame.pixel(self, at: Int) -> RawPixel {
   @calibration.pixel(at, @exposure.signal.get(at) else 0, @exposure.reference.get(at) else 0)
@@ -84,6 +84,19 @@ pub spec fn PlainFrame.is_added_up_in(
         counts.of(verdict) == @count(labels, region.label, verdict, labels.size)
       }
   }
+}
+
+// In how many of these frames one pixel has this verdict, before any is left out as faded.
+pub spec fn frames_with(
+  verdict: Verdict,
+  at: Int,
+  frames: [Exposure],
+  calibration: Calibration,
+) -> Int {
+  frames.count(exposure => {
+    pixel = PlainFrame { exposure, calibration }.pixel(at)
+    ratios.verdict_on(pixel, calibration.optics, false) == verdict
+  })
 }
 
 // The rest is for the proofs.

@@ -122,6 +122,10 @@ spec fn was_read_as(page: Int, exposure: Exposure) -> Bool {
   }
 }
 
+spec fn were_read_as(first_page: Int, exposures: [Exposure]) -> Bool {
+  every at, exposure in exposures { was_read_as(first_page + at, exposure) }
+}
+
 // How each pixel fared in the last frames. Bands that have no regions aren't read.
 fn Film.endings(self, marked: Regions, calibrated: Calibration) -> List<Ending> {
   cores
@@ -133,10 +137,46 @@ fn Film.endings(self, marked: Regions, calibrated: Calibration) -> List<Ending> 
 }
 
 fn Film.endings_in(self, band: Band, calibrated: Calibration) -> List<Ending> {
+  spec first = max(@signal.page_count() - 10, 0)
+  claim if succeeds { result.size == band.size() }
+
+  // Each pixel is judged by its own counts and calibration, in just the last ten frames.
+  claim every last: List<Exposure> {
+    if succeeds and first + last.size == @signal.page_count() and were_read_as(first, last) {
+      every at, ending in result {
+        ending == faded.ending_of(
+          plain_frame.frames_with(:too_dim, band.start + at, last, calibrated),
+          plain_frame.frames_with(:usable, band.start + at, last, calibrated),
+          last.size,
+        )
+      }
+    }
+  }
+
   var signal = List.filled(2 * band.size(), u8(0)), reference = List.filled(2 * band.size(), u8(0))
   var watch = Watch.new(band.size())
   frame_count = @signal.page_count()
   for frame in max(frame_count - faded.judged_frames, 0)..frame_count {
+    invariant watch.frames == frame - first and watch.usable.size == band.size()
+    invariant every last: List<Exposure> {
+      if first + last.size == frame_count and were_read_as(first, last) {
+        every at in 0..band.size() {
+          watch.too_dim[at] == plain_frame.frames_with(
+            :too_dim,
+            band.start + at,
+            last[..frame - first],
+            calibrated,
+          )
+            and watch.usable[at] == plain_frame.frames_with(
+              :usable,
+              band.start + at,
+              last[..frame - first],
+              calibrated,
+            )
+        }
+      }
+    }
+
     @read(frame, band.start, band.end, edit signal, edit reference)
     watch.add(calibrated.beside(band, signal, reference))
   }

@@ -182,6 +182,13 @@ pub data Findings {
 }
 
 pub fn Findings.add(edit self, trace: Trace, times: Times) {
+  // No point comes from a region that kept its faded pixels, without a warning.
+  claim if trace.keeps_faded and trace.points.spans.any(span => span.counts.used > 0) {
+    @warnings.has(drift_warning(trace.region.label))
+  }
+
+  claim (old @warnings).is_prefix_of(@warnings)
+
   @regions += 1
   @rises += trace.rises.size
   add_rise_rows(edit @rise_rows, trace, times)
