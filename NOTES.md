@@ -1,7 +1,7 @@
 # Notes
 
 ## Open questions about the spec
-None.
+1. **Should a region that has only a few lasting pixels keep its faded ones too?** As the rule stands, one lasting pixel is enough to leave out all the others, and which pixels last depends on where the recording stops. An evenly dim region of 100 pixels kept them all over 100 frames, and showed a response of 20%. Stopped five frames sooner, it had 3 pixels and no rise. So rule 10 is taken to be about responses that are clear in the pixels that are kept.
 
 ## Rules that must always hold
 1. A pixel that's saturated in either color, or whose reference is too dim, never contributes to a trace.

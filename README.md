@@ -74,7 +74,7 @@ A region's ratio would shift as it lost pixels, since those that are left may ha
 If a region has faded pixels, and none of its others is usable in any of those last frames, it keeps them. If it has any ratio, the command warns that the ratio may drift.
 
 This has its limits:
-- Fewer pixels make a noisier trace, in which a small rise may not be clear.
+- Fewer pixels make a noisier trace, in which a small rise may not be clear. A dim region may be left with just a few, and how many depends on where the recording stops.
 - **A kept pixel that drops out can still shift a ratio,** whether it does so in the last five frames, or through noise, movement or saturation. Near `min_reference`, noise also picks the pixels that look brighter, which lowers the ratio.
 
 The command warns of each rise that a change in `pixels_used` could explain, and still lists it. Such a shift can also hide a small rise, so check `pixels_used`, and mark regions whose reference stays well above `min_reference`.
@@ -89,7 +89,7 @@ These are whole-brain recordings with fitted fading, on four cores. slow/whole_b
 | 900 of 2048 x 1024 | 10,000 | 8 GB | 3.4 s | 13 s | 305 MB |
 | 6,000 of 512 x 512 | 1,300 | 6 GB | 2.7 s | 13 s | 220 MB |
 
-A fit reads the frames of its stretch twice. Frames are streamed, but traces stay in memory, at about 24 bytes for each region in each frame: 65,535 regions over 200 frames took 4 s and 550 MB. The pictures compress only long runs of one color, so a lit pixel takes about a byte.
+A fit reads the frames of its stretch twice, and the last ten frames are read once more to find the faded pixels, which takes about 40 ms at 2048 x 2048. Frames are streamed, but traces stay in memory, at about 24 bytes for each region in each frame: 65,535 regions over 200 frames took 4 s and 550 MB. The pictures compress only long runs of one color, so a lit pixel takes about a byte.
 
 ## What's proved, and what isn't
 The proofs take the calibration and the counts that were read as given, whatever those are. They're about the code that the command runs, and about calls that return: none rules out a crash.
@@ -102,10 +102,16 @@ The proofs take the calibration and the counts that were read as given, whatever
 
 **A trace** (`Regions`, `Recording.add_up`, `Block`, `Points`, `write_trace_rows`)
 - Each number in regions.tif, other than 0, is one region, which has just the pixels with that number.
-- In each frame, a region's sums have just its usable pixels, once each, and each with its own offsets and lighting.
-- A point's four counts are exactly its region's usable, saturated, too dim and uncalibrated pixels in that frame, and add up to the region's area.
+- In each frame, a region's sums have just its usable pixels that aren't left out as faded, once each, and each with its own offsets and lighting.
+- A point's five counts are exactly its region's used, saturated, too dim, uncalibrated and faded pixels in that frame, and add up to the region's area.
 - A point has a ratio exactly when it used a pixel. That ratio comes from its own sums, and the table's writer matches it with its own frame's row.
 - Choosing which frames `add_up` reads, handing its sums to `Points.of`, scaling them by the fitted correction, and then writing the row's cells are only tested.
+
+**A faded pixel** (src/faded.stet, `Film.endings_in`, `Findings.add`)
+- In a band of pixels, one is found to have faded exactly when it's too dim in over half of the last ten frames, or of all if there are fewer.
+- A region keeps its faded pixels exactly when none of its others is usable in those frames. Otherwise just its faded pixels are left out.
+- A trace that's marked as keeping them gets the warning, if any of its points used a pixel.
+- Joining the bands that have regions into a frame, marking the right region's trace, and printing its warning are only tested.
 
 **A picture** (`Recording.scan`, `Recording.read_lanes`, `RawBand`, `Scale.paint`, `Easel.add`)
 - A frame is drawn a band of pixels at a time. Each band has the counts and the calibration of its own place in its own frame.
@@ -127,9 +133,10 @@ Also only tested:
 - Calibration, the fading fit and the uncertainties, which together recover the simulated larva's true ratios and firing times.
 - That fading of the shapes above isn't a rise and doesn't hide a brief one, on drawn recordings with and without camera noise.
 - That faint regions don't spoil a bright one's correction, on drawn recordings.
-- That a rise that's only pixels fading out gets a warning, on drawn recordings.
+- That a cell's fading rim neither invents a rise nor hides a response of 20%, on drawn recordings with camera noise.
+- That a rise that's only kept pixels dropping out gets a warning, on drawn recordings.
 - That repeated responses aren't taken for fading, wherever the recording stops, on drawn recordings with barely enough rest.
-- Reading TIFFs, and writing PNGs and tables.
+- Reading TIFFs, refusing hyperstacks, and writing PNGs and tables.
 - That the fast medians and the tables' digits are the same as plain versions'.
 
 No file from a real microscope has been tried.

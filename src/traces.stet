@@ -257,6 +257,7 @@ fn spans_of(blocks: [Block], region: Size) -> List<Span> {
     }
 
     for lane in 0..end - start {
+      // `at` is where this lane's counts start.
       invariant packed_counts.has_at(block.count_bytes, at, own[lane..])
 
       counts = packed_counts.next(block.count_bytes, edit at, proof_only(own[lane..]))
