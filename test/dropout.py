@@ -23,6 +23,11 @@ def draw_silent(min_reference):
     return [(500, reference) for reference in edge + nucleus]
 
 
+def draw_hovering(min_reference, last_share):
+    """Its edge ends up so near min_reference that many of its pixels are kept, and drop out through noise."""
+    return [(500, min_reference * random.uniform(0.95, 1.05) / last_share)] * 200 + [(500, 1000)] * 100
+
+
 def check(seed):
     """Returns the number of false rises."""
     random.seed(seed)
@@ -30,17 +35,21 @@ def check(seed):
     min_reference = random.choice([15, 60])
     share, quick = random.choice([0, 1 / 3, 1 / 3]), random.uniform(2, 20)
     slow = frames * random.choice([2, 10, 100])
+
+    def left(frame):
+        return share * math.exp(-frame / quick) + (1 - share) * math.exp(-frame / slow)
+
     regions = [draw_silent(min_reference) for _ in SILENT]
     regions += [[(5000, 5000)] * 20 + [(60, 1.3 * min_reference)] * 5] + [[(BRIGHT, BRIGHT)] for _ in STEADY]
+    regions.append(draw_hovering(min_reference, left(frames)))
     first = random.randrange(frames // 10, frames - 5)
 
     pixels = [(label, *pixel) for label, region in enumerate(regions, 1) for pixel in region]
     counts = {"signal": [], "reference": []}
     for frame in range(frames):
         firing = 2 if first <= frame < first + 4 else 1
-        left = share * math.exp(-frame / quick) + (1 - share) * math.exp(-frame / slow)
         counts["signal"].append([count(signal * (firing if label == FIRING else 1)) for label, signal, _ in pixels])
-        counts["reference"].append([count(reference * left) for _, _, reference in pixels])
+        counts["reference"].append([count(reference * left(frame)) for _, _, reference in pixels])
 
     camera = {"saturation": 65535, "electrons_per_count": GAIN, "read_noise": READ_NOISE}
     settings = {"min_reference": min_reference, "signal": camera, "reference": camera}
