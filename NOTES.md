@@ -1,8 +1,5 @@
 # Notes
 
-## Open questions about the spec
-1. **Should a region that has only a few lasting pixels keep its faded ones too?** As the rule stands, one lasting pixel is enough to leave out all the others, and which pixels last depends on where the recording stops. An evenly dim region of 100 pixels kept them all over 100 frames, and showed a response of 20%. Stopped five frames sooner, it had 3 pixels and no rise. So rule 10 is taken to be about responses that are clear in the pixels that are kept.
-
 ## Rules that must always hold
 1. A pixel that's saturated in either color, or whose reference is too dim, never contributes to a trace.
 2. Every point's five counts are exact, and add up to its region's area. A point that used no pixels has no ratio.
@@ -16,8 +13,11 @@
 10. Stopping such a recording a few frames sooner doesn't change which of the earlier clear responses are found.
 11. A faded pixel contributes to no point of a trace, unless I'm warned that its region kept it.
 12. Pixels that fade out of use neither invent a rise nor hide a clear one.
+13. Every average uses exactly the whole trials that it states, once each.
+14. A pixel that's unusable in any frame of a map's trials never has the color of a change.
+15. Listing stimuli changes no trace, rise or frame picture.
 
-Rules 4 and 8 to 10 hold within README.md's limits on fading. Rules 4, 5, 8 and 12 hold within its limits on pixels that fade out of use, except in a region that's warned of having no pixel that stays bright enough.
+Rules 4 and 8 to 10 hold within README.md's limits on fading. Rules 4, 5, 8 and 12 hold within its limits on pixels that fade out of use, except in a region that's warned of having no pixel that stays bright enough. Rule 10 is about responses that are clear in the pixels that are kept.
 
 ## Other rules
 - Frames and seconds count from 0, and a rise's end is its last raised frame.
@@ -39,5 +39,11 @@ Rules 4 and 8 to 10 hold within README.md's limits on fading. Rules 4, 5, 8 and 
 - A quick part in just one color is followed up to nine tenths of its brightness, and down to a hundredth of the fitted stretch. So is activity in most regions that dies away from the first frame. If it's briefer than that, it may still be reported as a rise.
 - Fading that would change the ratio over a millionfold is refused, and so are two leakages whose product is over 0.9.
 - The automatic color scale runs from 0 to the 99.5th percentile of the regions' ratios in up to 100 frames, or to twice their median if that's more. A ratio beyond an end gets that end's color.
+- A stimulus's times and the frames' are each rounded to a microsecond before they're compared. Two times with one onset are refused even if it's after the recording ends.
+- An empty list of stimuli is the same as none.
+- A frame that's in several trials of one stimulus counts once for each, in its averages and in its map.
+- With one counted trial there's a response but no error, and with two there's an error but no `p`. If the mean baseline isn't positive, only the trials and the range of pixels are given.
+- A trial that's longer than the recording still has its empty rows in averages.csv, unless its stimulus would have over a million of them, when it has none. So a mistyped count can't fill the disk.
+- In a map, a pixel has the first of the faults that it has in any frame of the trials, even if its before mean isn't positive. A change beyond `map_limit` gets that end's color.
 - A run that's killed or interrupted leaves a folder named .partial-tree-of-NAME beside the results. The next run with that name removes it.
 - The tables have seven significant digits, and times are rounded to a microsecond.
