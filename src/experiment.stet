@@ -6,6 +6,7 @@ import json { Json }
 import ./color_scale { Scale }
 import ./problem { Problem }
 import ./rises
+import ./stimuli { Stimulus }
 
 pub type Positive = F64 where 1e-6 <= it <= 1e6, "must be from 0.000001 to 1000000"
 pub type Leakage = F32 where it == 0.0 or 1e-6 <= it <= 10.0, "must be 0, or from 0.000001 to 10"
@@ -34,13 +35,30 @@ pub data Settings is Json {
   fading: FadingRates? = none,
   colors: Scale? = none,
   rise: rises.Rule = rises.Rule {},
+  stimuli: List<Stimulus>? = none,
 } where signal.leakage * reference.leakage <= 0.9, "the colors leak too much to be told apart"
 
 pub const file_name = "settings.json"
 
 pub fn parse(text: [u8]) -> Settings {
-  json.decode_strict<Settings>(text, accepts_non_finite: false) catch e {
-    fail Problem { file: file_name, reason: "{e}" }
+  settings = json.decode_strict<Settings>(text, accepts_non_finite: false) catch e {
+    fail bad_setting("{e}")
+  }
+
+  check_stimuli(settings.stimuli else [], settings.frame_seconds)
+  settings
+}
+
+fn bad_setting(reason: Str) -> Problem { Problem { file: file_name, reason } }
+
+fn check_stimuli(all: [Stimulus], frame_seconds: F64) {
+  var names = Set<Text>()
+  for stimulus in all {
+    if names.has(stimulus.name) { fail bad_setting("two stimuli are named {stimulus.name}") }
+    names.add(stimulus.name)
+    if stimulus.clash(frame_seconds) is some((first, second)) {
+      fail bad_setting("{stimulus.name}: the times {first} and {second} have the same onset")
+    }
   }
 }
 

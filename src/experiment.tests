@@ -26,3 +26,36 @@ test "a missing, misspelled or impossible setting is named" {
   expect refusal(": 40,", `: 40, "rise": {"frames": 0},`).contains("frames")
   expect refusal(": 1}", `: 1, "leakage": 2}`).contains("told apart")
 }
+
+const flash = `{"name": "flash", "seconds": [10, 0], "before_frames": 5, "after_frames": 10}`
+
+fn refusal_of(stimuli: Str) -> Text { refusal(": 40,", ": 40, \"stimuli\": [{stimuli}],") }
+
+test "a stimulus's name is short, plain and its own" {
+  for name in ["a", "left_loom-2", "x".repeat(32)] {
+    expect refusal_of("{flash}, {flash.replace("flash", name)}") == "accepted"
+  }
+
+  for name in ["", "Flash", "../flash", "a.b", "a,b", "a b", "é", "x".repeat(33)] {
+    expect refusal_of(flash.replace("flash", name)).contains("1 to 32 lowercase")
+  }
+
+  expect refusal_of("{flash}, {flash}") == "two stimuli are named flash"
+}
+
+test "a stimulus needs times with onsets of their own, two counts and a positive limit" {
+  (before, after, named) = each(
+    ("[10, 0]", "[]", "seconds"),
+    ("[10, 0]", "[10, -1e-9]", "seconds"),
+    ("[10, 0]", "[1e999]", "seconds"),
+    ("[10, 0]", "[10, 0, 9.75]", "flash: the times 9.75 and 10 have the same onset"),
+    (": 5", ": 0", "before_frames"),
+    (": 5", ": 1.5", "before_frames"),
+    (": 10}", ": 0}", "after_frames"),
+    (`, "after_frames": 10`, "", "after_frames"),
+    ("}", `, "map_limit": 0}`, "map_limit"),
+    ("}", `, "limit": 1}`, "limit"),
+  )
+
+  expect refusal_of(flash.replace(before, after)).contains(named)
+}

@@ -1,0 +1,43 @@
+// The stimuli that a fish was given, and the frames that make up their trials.
+import json { Json }
+import ./rises { FrameCount }
+
+const name_characters = ascii_set("abcdefghijklmnopqrstuvwxyz0123456789-_")
+
+// A name is safe to use as a file's, and as a cell of a table.
+pub type Name = Text
+  where 1 <= it.size <= 32 and it.bytes.all(byte => name_characters.has(byte)),
+    "must be 1 to 32 lowercase letters, digits, - or _"
+
+type Time = F64 where it >= 0.0, "can't be negative"
+type Times = List<Time> where it.size > 0, "needs at least one time"
+pub type MapLimit = F64 where it > 0.0, "must be positive"
+
+pub data Stimulus is Json {
+  name: Name,
+  seconds: Times,
+  before_frames: FrameCount,
+  after_frames: FrameCount,
+  map_limit: MapLimit = 0.5,
+}
+
+// No recording reaches this frame. Beyond it, any two times that differ are over a frame apart.
+const far_frame = 1 << 53
+
+// The first frame at or after a time, to the microsecond, or else `far_frame`.
+fn onset_of(time: F64, frame_seconds: F64) -> Size {
+  far_frame.partition_point(frame => (F64(frame) * frame_seconds).round_to(6) < time.round_to(6))
+}
+
+// Returns two of its times that have the same onset, if it has any.
+pub fn Stimulus.clash(self, frame_seconds: F64) -> (F64, F64)? {
+  times = @seconds.sorted_by(time => time)
+  onsets = times.map(time => onset_of(time, frame_seconds))
+  for at in 1..times.size {
+    if times[at - 1] == times[at] or (onsets[at - 1] == onsets[at] and onsets[at] < far_frame) {
+      return (times[at - 1], times[at])
+    }
+  }
+
+  none
+}
