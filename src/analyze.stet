@@ -10,6 +10,7 @@ import ./output { Flusher }
 import ./pictures
 import ./recording { Recording }
 import ./reports { Findings, Summary }
+import ./responses { Verdict }
 import ./survey
 import ./tally { lanes }
 import ./workers { Job, Study }
@@ -53,7 +54,8 @@ pub fn run(folder: Path, out: Path, flush_bytes: Size) -> Summary {
   scale = fish.settings.colors else automatic_scale(fish, fading, blocks)
   for edit block in blocks { block.scale(frame => F64(fading.correction(frame))) }
 
-  study = Study { fish, fading, scale, times: reports.Times.new(fish.settings, frame_count) }
+  times = reports.Times.new(fish.settings, frame_count)
+  study = Study { fish, fading, scale, times, trials: fish.settings.trials(frame_count) }
   with Saver = Handover { blocks: Frozen.of(blocks) },
       workers.Jobs = Queue.new(Size.largest()),
       workers.Products = Queue.new(Size.largest()) {
@@ -118,13 +120,14 @@ fn add_results(
 
   // The sums are dropped before the other frames are drawn, so that they never take memory
   // together.
-  findings = add_traces(edit tree, edit flusher, study.fish, Frozen.of(blocks))
+  (findings, verdicts) = add_tables(edit tree, edit flusher, study, Frozen.of(blocks))
   undrawn = pictures.groups(0, measured, pictures.frames_together)
   workers.run(undrawn.map(frames => Job.draw(frames)), 2 * cores.count(), (at, edit made) => {
     add_pictures(edit tree, edit flusher, undrawn[at], made.outputs)
   })
 
-  summary = reports.summarize(findings, frame_count, study.fading)
+  var summary = reports.summarize(findings, frame_count, study.fading)
+  for at, trials in study.trials { summary.add_stimulus(trials, verdicts[at]) }
   tree.add_file("rises.csv", add => {
     add(reports.rises_header)
     add(findings.rise_rows)
@@ -142,15 +145,21 @@ fn add_pictures(edit tree: TreeWriter, edit flusher: Flusher, frames: Frames, fi
   }
 }
 
-fn add_traces(
+// Also returns each stimulus's verdict on each region.
+fn add_tables(
   edit tree: TreeWriter,
   edit flusher: Flusher,
-  fish: Recording,
+  study: Study,
   take blocks: Frozen<List<Block>>,
-) -> Findings {
-  regions = List.filled_by(fish.regions.all.size, region => Size(region))
-  jobs = regions.chunks(rows_per_piece.ceil_div(fish.frame_count()))
-    .map(piece => Job.tabulate(piece, blocks))
+) -> (Findings, List<List<Verdict>>) {
+  regions = List.filled_by(study.fish.regions.all.size, region => Size(region))
+  pieces =
+    regions.chunks(rows_per_piece.ceil_div(study.fish.frame_count())).map(piece => copy piece)
+  findings = add_traces(edit tree, edit flusher, pieces.map(piece => Job.tabulate(piece, blocks)))
+  (findings, judge_responses(study, pieces, blocks))
+}
+
+fn add_traces(edit tree: TreeWriter, edit flusher: Flusher, jobs: [Job]) -> Findings {
   var findings = Findings {}
   tree.add_file("traces.csv", add => {
     add(reports.traces_header)
@@ -162,4 +171,18 @@ fn add_traces(
   })
 
   findings
+}
+
+fn judge_responses(
+  study: Study,
+  pieces: [List<Size>],
+  blocks: Frozen<List<Block>>,
+) -> List<List<Verdict>> {
+  var verdicts = List.filled(study.trials.size, List<Verdict>())
+  for stimulus in 0..study.trials.size {
+    jobs = pieces.map(piece => Job.average(stimulus, piece, blocks))
+    workers.run(jobs, 4 * cores.count(), (_, edit made) => verdicts[stimulus].extend(made.verdicts))
+  }
+
+  verdicts
 }

@@ -6,7 +6,7 @@ import json { Json }
 import ./color_scale { Scale }
 import ./problem { Problem }
 import ./rises
-import ./stimuli { Stimulus }
+import ./stimuli { Stimulus, Trials }
 
 pub type Positive = F64 where 1e-6 <= it <= 1e6, "must be from 0.000001 to 1000000"
 pub type Leakage = F32 where it == 0.0 or 1e-6 <= it <= 10.0, "must be 0, or from 0.000001 to 10"
@@ -64,6 +64,11 @@ fn check_stimuli(all: [Stimulus], frame_seconds: F64) {
 
 // When a frame was taken, counting from the first, which is frame 0.
 pub fn Settings.seconds_at(self, frame: Int) -> F64 { F64(frame) * @frame_seconds }
+
+// Each stimulus's trials, in the order that they're listed.
+pub fn Settings.trials(self, frame_count: Size) -> List<Trials> {
+  (@stimuli else []).map(stimulus => Trials.new(stimulus, @frame_seconds, frame_count))
+}
 
 // How many of a recording's first frames its fading is fitted to.
 pub fn Settings.fitted_stretch(self, frame_count: Size) -> Size {

@@ -746,6 +746,196 @@ test "the larva's true ratios and firing times come back through every fault" wi
   })
 }
 
+// A pixel's signal and reference, in counts above the offset.
+type Light = (Int, Int)
+
+// Films a row of pixels with no noise. `light` gets a pixel and a frame.
+fn lit_scene(
+  labels: [u16],
+  frames: Size,
+  more_settings: Str,
+  light: fn(Int, Int) -> Light,
+) -> Scene {
+  lights = List.filled_by(frames, frame => List.filled_by(labels.size, at => light(at, frame)))
+  Scene {
+    width: labels.size,
+    labels,
+    signal: lights.map(row => row.map(pixel => u16(fixtures.offset + pixel.0))),
+    reference: lights.map(row => row.map(pixel => u16(fixtures.offset + pixel.1))),
+    more_settings,
+  }
+}
+
+fn stimulus(name: Str, seconds: Str, before: Int = 4, after: Int = 4) -> Text {
+  "\{\"name\": \"{name}\", \"seconds\": [{seconds}], \"before_frames\": {before}, \"after_frames\": {after}}"
+}
+
+fn listing(stimuli: [Text]) -> Text { "\"stimuli\": [{stimuli.join(", ")}]," }
+
+fn follows(onsets: [Int], frame: Int) -> Bool { onsets.any(onset => onset <= frame < onset + 4) }
+
+fn unfaded(counts: Str) -> Text {
+  "{counts}\nfading was given: the last frame's ratios are scaled by 1.000\n"
+}
+
+const flashes = [10, 30, 50, 70, 90]
+const five_flashes = no_fading + listing([stimulus("flash", "10, 30, 50, 70, 90")])
+
+// Each flash raises region 1 by a fifth, lowers region 3 by as much, and raises region 4 by 4%.
+// Region 5 doubles just once.
+fn flashed_scene() -> Scene {
+  lit_scene([1, 2, 3, 4, 5], 100, five_flashes, (at, frame) => {
+    answers = [12_000, 10_000, 8000, 10_400, if frame / 10 == 5 { 20_000 } else { 10_000 }]
+    (if follows(flashes, frame) { answers[at] } else { 10_000 }, 20_000)
+  })
+}
+
+test "a response has to be both reliable and large enough" with scenarios {
+  with_bright_recording(flashed_scene(), () => {
+    stdout = unfaded("100 frames, 5 regions, 6 rises")
+      + "flash: 5 trials, 1 up, 1 down, 3 unchanged, 0 unjudged\n"
+    expect run_command("analyze fish out") == CommandResult { stdout }
+    expect read_file("out/summary.txt") == stdout
+  })
+}
+
+// Regions 1 and 2 each answer one loom. Region 3 is busy, and is higher after those on the left.
+test "each stimulus has its own line, in the order listed, and fading is no response"
+    with scenarios {
+  rates = `"fading": {"signal_per_second": 0, "reference_per_second": 0.012},`
+  looms = listing([stimulus("right-loom", "110, 30, 70"), stimulus("left_loom", "10, 50, 90", 8)])
+  scene = lit_scene([1, 2, 3, 4], 120, rates + looms, (at, frame) => {
+    is_raised = follows(if at == 1 { [30, 70, 110] } else { [10, 50, 90] }, frame) and at < 3
+    rest = if at == 2 { [10_000, 19_000, 13_000, 16_000][frame % 4] } else { 10_000 }
+    reference = (30_000.0 * (-0.012 * F64(frame)).exp()).round().to_int_clamped()
+    (rest + 3000 * Int(is_raised), reference)
+  })
+
+  with_bright_recording(scene, () => {
+    expect run_command("analyze fish out").stdout.lines() == [
+      "120 frames, 4 regions, 6 rises",
+      "fading was given: the last frame's ratios are scaled by 0.240",
+      "right-loom: 3 trials, 1 up, 0 down, 3 unchanged, 0 unjudged",
+      "left_loom: 3 trials, 2 up, 0 down, 2 unchanged, 0 unjudged",
+    ]
+  })
+}
+
+// One pixel, which is up by a fifth in frames 4 to 7, 30 to 33 and 56 to the last.
+fn thrice_raised(stimuli: [Text]) -> Scene {
+  lit_scene([1], 60, no_fading + listing(stimuli), (_, frame) => {
+    (if follows([4, 30, 56], frame) { 12_000 } else { 10_000 }, 20_000)
+  })
+}
+
+test "trials that reach outside the recording are skipped, with a warning" with scenarios {
+  stimuli = [
+    stimulus("fits", "4, 30, 56"),
+    stimulus("early", "4, 30, 56", before: 5),
+    stimulus("late", "4, 30, 56, 500", after: 5),
+    stimulus("never", "60"),
+    stimulus("once", "30"),
+  ]
+  with_bright_recording(thrice_raised(stimuli), () => {
+    expect run_command("analyze fish out") == CommandResult {
+      stdout: unfaded("60 frames, 1 region, 3 rises")
+        + "fits: 3 trials, 1 up, 0 down, 0 unchanged, 0 unjudged\n"
+        + "early: 2 trials, 0 up, 0 down, 0 unchanged, 1 unjudged\n"
+        + "late: 2 trials, 0 up, 0 down, 0 unchanged, 1 unjudged\n"
+        + "never: 0 trials, 0 up, 0 down, 0 unchanged, 1 unjudged\n"
+        + "once: 1 trial, 0 up, 0 down, 0 unchanged, 1 unjudged\n",
+      stderr: "twocolor: warning: early: skipped 1 of 3 trials, which reach outside the recording\n"
+        + "twocolor: warning: late: skipped 2 of 4 trials, which reach outside the recording\n"
+        + "twocolor: warning: never: skipped 1 of 1 trials, which reach outside the recording\n",
+    }
+  })
+}
+
+// Region 1 saturates in three trials, and region 2 in the two that would lower it. Region 3 has no
+// signal. Region 4's second pixel saturates after each flash, and region 5's answers them but
+// fades.
+fn gappy_scene() -> Scene {
+  lit_scene([1, 2, 3, 4, 4, 5, 5], 110, five_flashes, (at, frame) => {
+    answers = [
+      12_000,
+      if frame % 40 >= 30 { 5000 } else { 12_000 },
+      0,
+      10_000,
+      32_600,
+      10_000,
+      20_000,
+    ]
+    signal = match (at, frame) {
+      (0, 6 | 33 | 51) | (1, 26 | 73) => 32_600
+      (2, _) => 0
+      else => if follows(flashes, frame) { answers[at] } else { 10_000 }
+    }
+
+    (signal, if at == 6 and frame >= 100 { 1000 } else { 20_000 })
+  })
+}
+
+test "a trial only counts for a region that has a ratio all through it" with scenarios {
+  with_bright_recording(gappy_scene(), () => {
+    expect run_command("analyze fish out").stdout
+      == unfaded("110 frames, 5 regions, 8 rises")
+        + "flash: 5 trials, 1 up, 0 down, 2 unchanged, 2 unjudged\n"
+  })
+}
+
+test "a time on a frame starts there, and one just after it starts at the next" with scenarios {
+  stimuli = [
+    stimulus("exact", "0.9, 2.7, 5.4", 1, 1),
+    stimulus("between", "1.51, 3.7, 6.600002", 1, 1),
+  ]
+  scene = lit_scene([1, 2], 30, no_fading + listing(stimuli), (at, frame) => {
+    (if [[3, 9, 18], [6, 13, 23]][at].has(frame) { 1200 } else { 1000 }, 2000)
+  })
+
+  with_recording(scene, () => {
+    write_file(
+      "fish/settings.json",
+      fixtures.settings_with(scene.more_settings).replace("0.5", "0.3"),
+    )
+    expect run_command("analyze fish out").stdout
+      == unfaded("30 frames, 2 regions, 0 rises")
+        + "exact: 3 trials, 1 up, 0 down, 1 unchanged, 0 unjudged\n"
+        + "between: 3 trials, 1 up, 0 down, 1 unchanged, 0 unjudged\n"
+  })
+}
+
+// Regions 1 and 2 have a p just either side of 0.01. Region 3 always gains as much, though its
+// baseline doubles from each tap to the next.
+fn tapped_scene() -> Scene {
+  lit_scene([1, 2, 3], 60, no_fading + listing([stimulus("tap", "10, 30, 50")]), (at, frame) => {
+    tap = frame / 20
+    gain = [2500 + 500 * tap, 2450 + 550 * tap, 2000][at]
+    rest = if at == 2 { 4000 << tap } else { 10_000 }
+    (rest + gain * Int(follows([10, 30, 50], frame)), 20_000)
+  })
+}
+
+test "a few trials are judged by Student's t, against their mean baseline" with scenarios {
+  with_bright_recording(tapped_scene(), () => {
+    expect run_command("analyze fish out").stdout
+      == unfaded("60 frames, 3 regions, 6 rises")
+        + "tap: 3 trials, 2 up, 0 down, 1 unchanged, 0 unjudged\n"
+  })
+}
+
+test "a bad stimulus is a bad setting, and leaves no results" with scenarios {
+  (bad, message) = each(
+    (stimulus("flash", "10, 29.5, 50, 30"), "flash: the times 29.5 and 30 have the same onset"),
+    (stimulus("../flash", "10, 30, 50"), "stimuli[0].name"),
+  )
+
+  with_bright_recording(thrice_raised([bad]), () => {
+    run = run_command("analyze fish out")
+    expect run.exit_code == 1 and run.stdout == "" and read_file("out/traces.csv") is none
+    expect run.stderr.starts_with("twocolor: settings.json: ") and run.stderr.contains(message)
+  })
+}
+
 test "each failure has its exit code, and leaves no results" with scenarios {
   with_recording(small_scene(), () => {
     expect run_command("analyze fish").exit_code == 2

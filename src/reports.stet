@@ -3,6 +3,8 @@ import ./activity { Trace }
 import ./decimals
 import ./experiment { Settings }
 import ./fading { Fading }
+import ./responses { Verdict }
+import ./stimuli { Trials }
 import ./tally { Counts }
 import ./traces
 
@@ -238,6 +240,20 @@ pub fn summarize(found: Findings, frame_count: Size, fading: Fading) -> Summary 
   }
 
   summary
+}
+
+// `verdicts` has one for each region.
+pub fn Summary.add_stimulus(edit self, trials: Trials, verdicts: [Verdict]) {
+  name = trials.stimulus.name
+  counts = Verdict.all.map(verdict => {
+    "{verdicts.count(found => found == verdict).with_commas()} {verdict.name}"
+  })
+
+  @lines.push("{name}: {trials.onsets.size.with_noun("trial", "trials")}, {counts.join(", ")}")
+  if trials.skipped() > 0 {
+    skipped = "{trials.skipped()} of {trials.stimulus.seconds.size} trials"
+    @warnings.push("{name}: skipped {skipped}, which reach outside the recording")
+  }
 }
 
 pub fn Summary.file_text(self) -> Text {

@@ -41,3 +41,15 @@ pub fn Stimulus.clash(self, frame_seconds: F64) -> (F64, F64)? {
 
   none
 }
+
+// Those of a stimulus's trials that fit in a recording.
+pub type Trials { pub readonly stimulus: Stimulus, pub readonly onsets: List<Size> }
+
+pub fn Trials.new(stimulus: Stimulus, frame_seconds: F64, frame_count: Size) -> Trials {
+  onsets = stimulus.seconds
+    .map(time => onset_of(time, frame_seconds))
+    .filter(onset => stimulus.before_frames <= onset <= frame_count - stimulus.after_frames)
+  Trials { stimulus, onsets: onsets.sorted() }
+}
+
+pub fn Trials.skipped(self) -> Size { @stimulus.seconds.size - @onsets.size }

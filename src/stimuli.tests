@@ -24,3 +24,10 @@ test "times clash only if they have one onset, however late that is" {
   expect flash_at([1e30, 2e30, 1e305, 1e308]).clash(each(1e-6, 1e6)) is none
   expect flash_at([1e308, 1.0, 1e308]).clash(1.0) == (1e308, 1e308)
 }
+
+test "a trial fits if it starts in the first frame, or ends in the last" {
+  trials = Trials.new(flash_at([8.0, 7.0, 1e308, 1.0, 2.0]), 1.0, 10)
+  expect trials.onsets == [2, 7] and trials.skipped() == 3
+  endless = Stimulus { ..flash_at([5.0]), after_frames: Int.max_value() }
+  expect Trials.new(endless, 1.0, 10).skipped() == 1
+}

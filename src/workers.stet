@@ -8,22 +8,32 @@ import ./fading { Fading }
 import ./pictures { Easel }
 import ./recording { Recording }
 import ./reports { Findings, Times }
+import ./responses { Response, Verdict }
+import ./stimuli { Trials }
 import ./traces { Block, Frames, Points }
 
 pub type Job =
   | draw(Frames)
   | draw_and_measure(Frames)
   | tabulate(regions: List<Size>, blocks: Frozen<List<Block>>)
+  | average(stimulus: Size, regions: List<Size>, blocks: Frozen<List<Block>>)
 
 // What a job made.
 pub data Product {
   outputs: List<List<u8>>,  // Each frame's picture, or some rows of traces.csv.
   blocks: List<Block> = [],
   findings: Findings = Findings {},
+  verdicts: List<Verdict> = [],
 }
 
 // What every job needs.
-pub data Study { fish: read Recording, fading: Fading, scale: Scale, times: Times }
+pub data Study {
+  fish: read Recording,
+  fading: Fading,
+  scale: Scale,
+  times: Times,
+  trials: List<Trials>,
+}
 
 fn Study.trace_of(self, at: Size, blocks: [Block]) -> Trace {
   region = @fish.regions.all[at]
@@ -50,6 +60,15 @@ fn Study.make(self, job: Job, take spare: List<List<u8>>) -> Product {
 
       rows.truncate(size)
       Product { outputs: [rows], findings }
+    }
+    :average(stimulus, regions, blocks) => {
+      var verdicts = List<Verdict>()
+      for region in regions {
+        response = Response.of(Points.of(blocks.value, region), @trials[stimulus])
+        verdicts.push(response.verdict(@fish.settings.rise.fraction))
+      }
+
+      Product { outputs: [], verdicts }
     }
   }
 }

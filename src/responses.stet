@@ -1,0 +1,65 @@
+// Averages a region's trace over the trials of a stimulus, and judges whether it responded.
+import ./series { Series }
+import ./stimuli { Trials }
+import ./t_test { Estimate, mean_of }
+import ./traces { Points }
+
+const min_trials = 3
+const max_p = 0.01
+
+pub type Verdict = up | down | unchanged | unjudged
+
+// A region's ratios in each frame of a trial.
+data Trial { start: Size, ratios: [F64] }
+
+// The trials in which the region has a ratio in every frame.
+fn whole_trials(series: Series, trials: Trials) -> List<Trial> {
+  (before, after) = (trials.stimulus.before_frames, trials.stimulus.after_frames)
+  var whole = List<Trial>()
+  for onset in trials.onsets {
+    if ratios_in(series, onset - before, onset + after) is some(ratios) {
+      whole.push(Trial { start: onset - before, ratios })
+    }
+  }
+
+  whole
+}
+
+// Returns none if any of these frames has no ratio.
+fn ratios_in(series: Series, start: Size, end: Size) -> [F64]? {
+  first = series.frames.partition_point(frame => frame < start)
+  last = first + (end - 1 - start)
+  if series.frames.get(last) == end - 1 { series.ratios[first..last + 1] } else { none }
+}
+
+// `size` is none unless a trial counts, and the mean baseline is positive.
+pub data Response { trials: Size, size: Estimate? = none }
+
+pub fn Response.of(points: Points, trials: Trials) -> Response {
+  counted = whole_trials(points.series, trials)
+  var response = Response { trials: counted.size }
+  if counted.is_empty() { return response }
+  before = trials.stimulus.before_frames
+  baselines = counted.map(trial => mean_of(trial.ratios[..before]))
+  level = mean_of(baselines)
+  if level <= 0.0 { return response }
+  response.size = Estimate.of(List.filled_by(counted.size, at => {
+    (mean_of(counted[at].ratios[before..]) - baselines[at]) / level
+  }))
+
+  response
+}
+
+pub fn Response.p(self) -> F64? {
+  if @trials < min_trials { none } else { (try @size).p() }
+}
+
+// A response has to be at least `fraction` from zero.
+pub fn Response.verdict(self, fraction: F64) -> Verdict {
+  (some(p), some(size)) = (@p(), @size) else return :unjudged
+  if p < max_p and size.mean.abs() >= fraction {
+    if size.mean > 0.0 { :up } else { :down }
+  } else {
+    :unchanged
+  }
+}
