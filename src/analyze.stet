@@ -10,6 +10,7 @@ import ./output { Flusher }
 import ./pictures
 import ./recording { Recording }
 import ./reports { Findings, Summary }
+import ./response_tables { Answers }
 import ./responses { Verdict }
 import ./survey
 import ./tally { lanes }
@@ -156,7 +157,7 @@ fn add_tables(
   pieces =
     regions.chunks(rows_per_piece.ceil_div(study.fish.frame_count())).map(piece => copy piece)
   findings = add_traces(edit tree, edit flusher, pieces.map(piece => Job.tabulate(piece, blocks)))
-  (findings, judge_responses(study, pieces, blocks))
+  (findings, add_responses(edit tree, study, pieces, blocks))
 }
 
 fn add_traces(edit tree: TreeWriter, edit flusher: Flusher, jobs: [Job]) -> Findings {
@@ -173,16 +174,23 @@ fn add_traces(edit tree: TreeWriter, edit flusher: Flusher, jobs: [Job]) -> Find
   findings
 }
 
-fn judge_responses(
+fn add_responses(
+  edit tree: TreeWriter,
   study: Study,
   pieces: [List<Size>],
   blocks: Frozen<List<Block>>,
 ) -> List<List<Verdict>> {
-  var verdicts = List.filled(study.trials.size, List<Verdict>())
+  if study.trials.is_empty() { return [] }
+  var answers = List.filled(study.trials.size, Answers {})
   for stimulus in 0..study.trials.size {
     jobs = pieces.map(piece => Job.average(stimulus, piece, blocks))
-    workers.run(jobs, 4 * cores.count(), (_, edit made) => verdicts[stimulus].extend(made.verdicts))
+    workers.run(jobs, 4 * cores.count(), (_, edit made) => answers[stimulus].append(made.answers))
   }
 
-  verdicts
+  tree.add_file("responses.csv", add => {
+    add(response_tables.responses_header)
+    for found in answers { add(found.response_rows) }
+  })
+
+  answers.map(found => found.verdicts)
 }

@@ -12,6 +12,14 @@ pub fn plain_text(value: F64) -> Text {
   "{value.round_to(places)}"
 }
 
+// Unlike `plain_text`, this keeps the digits of a number however small it is.
+pub fn seven_digits(value: F64) -> Text {
+  (digits, exponent) = value.decimal_digits() else panic("it's finite")
+  extra = max("{digits.abs()}".size - 7, 0)
+  kept = digits.mul_div(1, 10.pow(extra), :half_even) else panic("it only shrinks")
+  "{F64.from_decimal(kept, exponent + extra)}"
+}
+
 // The seven digits have a byte each, from the lowest. The top byte has the sign's bit, and how many
 // places follow the point. It's all zeros for a number that's left to `plain_text`.
 pub type Rounded = u64

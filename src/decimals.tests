@@ -11,6 +11,9 @@ fn expect_plain(values: [F64]) {
 
 expect plain_text(-0.012345678) == "-0.01234568" and plain_text(1500.0) == "1500"
 
+expect [0.0, 1.0, -0.012345678, 9.99999999e-40, 1.23456749e-300].map(value => seven_digits(value))
+  == ["0", "1", "-0.01234568", "1e-39", "1.234567e-300"]
+
 test "any number is written as the plain version writes it" (values: List<F64>) {
   expect_plain(values)
 }

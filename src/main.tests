@@ -778,6 +778,18 @@ fn unfaded(counts: Str) -> Text {
   "{counts}\nfading was given: the last frame's ratios are scaled by 1.000\n"
 }
 
+// A table's lines, with its numbers rounded to hide the last digits of single precision.
+fn rounded_lines(name: Str) -> List<Text> {
+  table = read_file("out/{name}") else panic("it was saved")
+  table.lines().map(
+    line => line.split(',')
+      .map(cell => {
+        if cell.to_float() is some(number) { "{number.round_to(4)}" } else { copy cell }
+      })
+      .join(",")
+  )
+}
+
 const flashes = [10, 30, 50, 70, 90]
 const five_flashes = no_fading + listing([stimulus("flash", "10, 30, 50, 70, 90")])
 
@@ -796,6 +808,14 @@ test "a response has to be both reliable and large enough" with scenarios {
       + "flash: 5 trials, 1 up, 1 down, 3 unchanged, 0 unjudged\n"
     expect run_command("analyze fish out") == CommandResult { stdout }
     expect read_file("out/summary.txt") == stdout
+    expect rounded_lines("responses.csv") == [
+      "stimulus,region,trials,response,error,p,verdict,fewest_pixels,most_pixels",
+      "flash,1,5,0.2,0,0,up,1,1",
+      "flash,2,5,0,0,1,unchanged,1,1",
+      "flash,3,5,-0.2,0,0,down,1,1",
+      "flash,4,5,0.04,0,0,unchanged,1,1",
+      "flash,5,5,0.2,0.2,0.3739,unchanged,1,1",
+    ]
   })
 }
 
@@ -848,6 +868,14 @@ test "trials that reach outside the recording are skipped, with a warning" with 
         + "twocolor: warning: late: skipped 2 of 4 trials, which reach outside the recording\n"
         + "twocolor: warning: never: skipped 1 of 1 trials, which reach outside the recording\n",
     }
+
+    expect rounded_lines("responses.csv")[1..] == [
+      "fits,1,3,0.2,0,0,up,1,1",
+      "early,1,2,0.2,0,,unjudged,1,1",
+      "late,1,2,0.16,0,,unjudged,1,1",
+      "never,1,0,,,,unjudged,,",
+      "once,1,1,0.2,,,unjudged,1,1",
+    ]
   })
 }
 
@@ -880,6 +908,13 @@ test "a trial only counts for a region that has a ratio all through it" with sce
     expect run_command("analyze fish out").stdout
       == unfaded("110 frames, 5 regions, 8 rises")
         + "flash: 5 trials, 1 up, 0 down, 2 unchanged, 2 unjudged\n"
+    expect rounded_lines("responses.csv")[1..] == [
+      "flash,1,2,0.2,0,,unjudged,1,1",
+      "flash,2,3,0.2,0,0,up,1,1",
+      "flash,3,5,,,,unjudged,1,1",
+      "flash,4,5,0,0,1,unchanged,1,2",
+      "flash,5,5,0,0,1,unchanged,1,1",
+    ]
   })
 }
 
@@ -920,6 +955,23 @@ test "a few trials are judged by Student's t, against their mean baseline" with 
     expect run_command("analyze fish out").stdout
       == unfaded("60 frames, 3 regions, 6 rises")
         + "tap: 3 trials, 2 up, 0 down, 1 unchanged, 0 unjudged\n"
+    expect rounded_lines("responses.csv")[1..3]
+      == ["tap,1,3,0.3,0.0289,0.0091,up,1,1", "tap,2,3,0.3,0.0318,0.011,unchanged,1,1"]
+    expect rounded_lines("responses.csv")[3] == "tap,3,3,0.2143,0,0,up,1,1"
+  })
+}
+
+// These counts give exact ratios. The pixel rises by an eighth, and the next falls by as much.
+test "a response of just the rise's fraction is large enough" with scenarios {
+  (fraction, verdicts) =
+    each((0.125, "1 up, 1 down, 1"), (0.1251, "0 up, 0 down, 3"), (0.0, "1 up, 1 down, 1"))
+  rise = "\"rise\": \{\"fraction\": {fraction}},"
+  scene = lit_scene([1, 2, 3], 100, five_flashes + rise, (at, frame) => {
+    (if follows(flashes, frame) { [9216, 7168, 8192][at] } else { 8192 }, 16_384)
+  })
+
+  with_bright_recording(scene, () => {
+    expect run_command("analyze fish out").stdout.ends_with("{verdicts} unchanged, 0 unjudged\n")
   })
 }
 

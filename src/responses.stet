@@ -2,7 +2,7 @@
 import ./series { Series }
 import ./stimuli { Trials }
 import ./t_test { Estimate, mean_of }
-import ./traces { Points }
+import ./traces { Points, Span }
 
 const min_trials = 3
 const max_p = 0.01
@@ -32,12 +32,26 @@ fn ratios_in(series: Series, start: Size, end: Size) -> [F64]? {
   if series.frames.get(last) == end - 1 { series.ratios[first..last + 1] } else { none }
 }
 
+pub data PixelRange { fewest: Size, most: Size }
+
+// The range of the pixels used in the frames of these trials.
+fn pixels_in(spans: [Span], counted: [Trial]) -> PixelRange? {
+  var used = List<Size>()
+  for trial in counted {
+    first = spans.partition_point(span => span.end <= trial.start)
+    end = spans.partition_point(span => span.start < trial.start + trial.ratios.size)
+    for span in spans[first..end] { used.push(span.counts.used) }
+  }
+
+  PixelRange { fewest: try used.min(), most: try used.max() }
+}
+
 // `size` is none unless a trial counts, and the mean baseline is positive.
-pub data Response { trials: Size, size: Estimate? = none }
+pub data Response { trials: Size, pixels: PixelRange?, size: Estimate? = none }
 
 pub fn Response.of(points: Points, trials: Trials) -> Response {
   counted = whole_trials(points.series, trials)
-  var response = Response { trials: counted.size }
+  var response = Response { trials: counted.size, pixels: pixels_in(points.spans, counted) }
   if counted.is_empty() { return response }
   before = trials.stimulus.before_frames
   baselines = counted.map(trial => mean_of(trial.ratios[..before]))

@@ -8,7 +8,8 @@ import ./fading { Fading }
 import ./pictures { Easel }
 import ./recording { Recording }
 import ./reports { Findings, Times }
-import ./responses { Response, Verdict }
+import ./response_tables { Answers }
+import ./responses { Response }
 import ./stimuli { Trials }
 import ./traces { Block, Frames, Points }
 
@@ -23,7 +24,7 @@ pub data Product {
   outputs: List<List<u8>>,  // Each frame's picture, or some rows of traces.csv.
   blocks: List<Block> = [],
   findings: Findings = Findings {},
-  verdicts: List<Verdict> = [],
+  answers: Answers = Answers {},
 }
 
 // What every job needs.
@@ -62,13 +63,15 @@ fn Study.make(self, job: Job, take spare: List<List<u8>>) -> Product {
       Product { outputs: [rows], findings }
     }
     :average(stimulus, regions, blocks) => {
-      var verdicts = List<Verdict>()
+      trials = @trials[stimulus]
+      var answers = Answers {}
       for region in regions {
-        response = Response.of(Points.of(blocks.value, region), @trials[stimulus])
-        verdicts.push(response.verdict(@fish.settings.rise.fraction))
+        label = @fish.regions.all[region].label
+        response = Response.of(Points.of(blocks.value, region), trials)
+        answers.add(trials, label, response, @fish.settings.rise.fraction)
       }
 
-      Product { outputs: [], verdicts }
+      Product { outputs: [], answers }
     }
   }
 }
