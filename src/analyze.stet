@@ -10,7 +10,7 @@ import ./output { Flusher }
 import ./pictures
 import ./recording { Recording }
 import ./reports { Findings, Summary }
-import ./response_tables { Answers }
+import ./response_tables { Answers, TrialTimes }
 import ./responses { Verdict }
 import ./survey
 import ./tally { lanes }
@@ -56,7 +56,12 @@ pub fn run(folder: Path, out: Path, flush_bytes: Size) -> Summary {
   for edit block in blocks { block.scale(frame => F64(fading.correction(frame))) }
 
   times = reports.Times.new(fish.settings, frame_count)
-  study = Study { fish, fading, scale, times, trials: fish.settings.trials(frame_count) }
+  trials = fish.settings.trials(frame_count)
+  trial_times = trials.map(listed => {
+    TrialTimes.new(listed.stimulus, fish.settings, frame_count, fish.regions.all.size)
+  })
+
+  study = Study { fish, fading, scale, times, trials, trial_times }
   with Saver = Handover { blocks: Frozen.of(blocks) },
       workers.Jobs = Queue.new(Size.largest()),
       workers.Products = Queue.new(Size.largest()) {
@@ -157,7 +162,7 @@ fn add_tables(
   pieces =
     regions.chunks(rows_per_piece.ceil_div(study.fish.frame_count())).map(piece => copy piece)
   findings = add_traces(edit tree, edit flusher, pieces.map(piece => Job.tabulate(piece, blocks)))
-  (findings, add_responses(edit tree, study, pieces, blocks))
+  (findings, add_responses(edit tree, edit flusher, study, pieces, blocks))
 }
 
 fn add_traces(edit tree: TreeWriter, edit flusher: Flusher, jobs: [Job]) -> Findings {
@@ -176,16 +181,24 @@ fn add_traces(edit tree: TreeWriter, edit flusher: Flusher, jobs: [Job]) -> Find
 
 fn add_responses(
   edit tree: TreeWriter,
+  edit flusher: Flusher,
   study: Study,
   pieces: [List<Size>],
   blocks: Frozen<List<Block>>,
 ) -> List<List<Verdict>> {
   if study.trials.is_empty() { return [] }
   var answers = List.filled(study.trials.size, Answers {})
-  for stimulus in 0..study.trials.size {
-    jobs = pieces.map(piece => Job.average(stimulus, piece, blocks))
-    workers.run(jobs, 4 * cores.count(), (_, edit made) => answers[stimulus].append(made.answers))
-  }
+  tree.add_file("averages.csv", add => {
+    add(response_tables.averages_header)
+    for stimulus in 0..study.trials.size {
+      jobs = pieces.map(piece => Job.average(stimulus, piece, blocks))
+      workers.run(jobs, 4 * cores.count(), (_, edit made) => {
+        add(made.outputs[0])
+        flusher.wrote(made.outputs[0].size)
+        answers[stimulus].append(made.answers)
+      })
+    }
+  })
 
   tree.add_file("responses.csv", add => {
     add(response_tables.responses_header)

@@ -975,6 +975,45 @@ test "a response of just the rise's fraction is large enough" with scenarios {
   })
 }
 
+// The ratio is the frame's number plus 1, so the baselines are 1.5 and 2.5. Region 9 is too dim.
+test "overlapping trials are each averaged whole, from their own baselines" with scenarios {
+  stimuli = [stimulus("twice", "1.5, 1", 2, 2), stimulus("once", "2", 1, 1)]
+  scene = lit_scene([9, 4], 5, no_fading + listing(stimuli), (at, frame) => {
+    (256 * (frame + 1) + if frame == 4 { 512 } else { 0 }, [10, 256][at])
+  })
+
+  with_recording(scene, () => {
+    expect run_command("analyze fish out").exit_code == 0
+    expect read_file("out/averages.csv") == """
+      stimulus,region,frame,seconds,change,error
+      twice,4,-2,-1,-0.25,0
+      twice,4,-1,-0.5,0.25,0
+      twice,4,0,0,0.75,0
+      twice,4,1,0.5,1.75,0.5
+      twice,9,-2,-1,,
+      twice,9,-1,-0.5,,
+      twice,9,0,0,,
+      twice,9,1,0.5,,
+      once,4,-1,-0.5,0,
+      once,4,0,0,0.75,
+      once,9,-1,-0.5,,
+      once,9,0,0,,
+
+      """
+  })
+}
+
+test "a trial that's longer than the recording has empty rows, if they're few enough"
+    with scenarios {
+  most = Int.max_value()
+  (before, after, rows) = each((4, 100, 104), (1, 1_000_000, 0), (most, 1, 0), (most, most, 0))
+  with_bright_recording(thrice_raised([stimulus("long", "30", before, after)]), () => {
+    expect run_command("analyze fish out").stdout.contains("long: 0 trials,")
+    lines = rounded_lines("averages.csv")[1..]
+    expect lines == List.filled_by(rows, at => "long,1,{at - before},{at - before},,")
+  })
+}
+
 test "a bad stimulus is a bad setting, and leaves no results" with scenarios {
   (bad, message) = each(
     (stimulus("flash", "10, 29.5, 50, 30"), "flash: the times 29.5 and 30 have the same onset"),

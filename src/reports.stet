@@ -17,13 +17,18 @@ const step = 16
 // That's enough for eight cells of any size, the three measurements and a step to spare.
 const row_room = 11 * decimals.room + step
 
-// Each frame's number and time, as cells with a comma after each.
+// A frame's number and time, as cells with a comma after each.
+pub fn time_cells(settings: Settings, frame: Int) -> Text {
+  "{frame},{settings.seconds_at(frame).round_to(6)},"
+}
+
+// Those cells, for each frame of a recording.
 pub type Times { cells: List<u8>, starts: List<Size> }
 
 pub fn Times.new(settings: Settings, frame_count: Size) -> Times {
   var cells = "", starts: List<Size> = [0]
   for frame in 0..frame_count {
-    cells.add("{frame},{settings.seconds_at(frame).round_to(6)},")
+    cells.add(time_cells(settings, frame))
     starts.push(cells.size)
   }
 

@@ -1,11 +1,54 @@
 // The tables of responses to stimuli. A name is plain, so no cell needs quoting.
 import ./decimals
+import ./experiment { Settings }
+import ./reports
 import ./responses { Response, Verdict }
-import ./stimuli { Trials }
+import ./stimuli { Stimulus, Trials }
 import ./t_test { Estimate }
 
 pub const responses_header =
   "stimulus,region,trials,response,error,p,verdict,fewest_pixels,most_pixels\n"
+
+pub const averages_header = "stimulus,region,frame,seconds,change,error\n"
+
+// A trial that's longer than the recording has only empty rows. Past this many they're left out, so
+// that a mistyped count can't fill the disk.
+const max_empty_rows = 1_000_000
+
+// The cells of each frame's number and time in a trial, whose onset is at 0.
+pub type TrialTimes { cells: List<Text> }
+
+pub fn TrialTimes.new(
+  stimulus: Stimulus,
+  settings: Settings,
+  frame_count: Size,
+  region_count: Size,
+) -> TrialTimes {
+  (before, after) = (stimulus.before_frames, stimulus.after_frames)
+  if before > max(frame_count, max_empty_rows / region_count) - after {
+    return TrialTimes { cells: [] }
+  }
+
+  TrialTimes {
+    cells: List.filled_by(before + after, at => reports.time_cells(settings, at - before)),
+  }
+}
+
+pub fn add_average_rows(
+  edit out: List<u8>,
+  trials: Trials,
+  label: u16,
+  response: Response,
+  times: TrialTimes,
+) {
+  names = "{trials.stimulus.name},{label},"
+  for at, cells in times.cells {
+    out.extend(names)
+    out.extend(cells)
+    add_estimate(edit out, response.changes.get(at))
+    out.push('\n')
+  }
+}
 
 // Adds the cells of a mean and its error, with a comma between them.
 fn add_estimate(edit out: List<u8>, estimate: Estimate?) {

@@ -46,8 +46,14 @@ fn pixels_in(spans: [Span], counted: [Trial]) -> PixelRange? {
   PixelRange { fewest: try used.min(), most: try used.max() }
 }
 
-// `size` is none unless a trial counts, and the mean baseline is positive.
-pub data Response { trials: Size, pixels: PixelRange?, size: Estimate? = none }
+// There's no size, and there are no changes, unless a trial counts and the mean baseline is
+// positive.
+pub data Response {
+  trials: Size,
+  pixels: PixelRange?,
+  size: Estimate? = none,
+  changes: List<Estimate> = [],  // For each frame of a trial.
+}
 
 pub fn Response.of(points: Points, trials: Trials) -> Response {
   counted = whole_trials(points.series, trials)
@@ -60,6 +66,12 @@ pub fn Response.of(points: Points, trials: Trials) -> Response {
   response.size = Estimate.of(List.filled_by(counted.size, at => {
     (mean_of(counted[at].ratios[before..]) - baselines[at]) / level
   }))
+
+  var changes = List.filled(counted.size, 0.0)
+  for frame in 0..before + trials.stimulus.after_frames {
+    for at, trial in counted { changes[at] = (trial.ratios[frame] - baselines[at]) / level }
+    response.changes.push(Estimate.of(changes))
+  }
 
   response
 }

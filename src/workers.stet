@@ -8,7 +8,7 @@ import ./fading { Fading }
 import ./pictures { Easel }
 import ./recording { Recording }
 import ./reports { Findings, Times }
-import ./response_tables { Answers }
+import ./response_tables { Answers, TrialTimes }
 import ./responses { Response }
 import ./stimuli { Trials }
 import ./traces { Block, Frames, Points }
@@ -21,7 +21,7 @@ pub type Job =
 
 // What a job made.
 pub data Product {
-  outputs: List<List<u8>>,  // Each frame's picture, or some rows of traces.csv.
+  outputs: List<List<u8>>,  // Each frame's picture, or some rows of a table.
   blocks: List<Block> = [],
   findings: Findings = Findings {},
   answers: Answers = Answers {},
@@ -34,6 +34,7 @@ pub data Study {
   scale: Scale,
   times: Times,
   trials: List<Trials>,
+  trial_times: List<TrialTimes>,
 }
 
 fn Study.trace_of(self, at: Size, blocks: [Block]) -> Trace {
@@ -64,14 +65,16 @@ fn Study.make(self, job: Job, take spare: List<List<u8>>) -> Product {
     }
     :average(stimulus, regions, blocks) => {
       trials = @trials[stimulus]
-      var answers = Answers {}
+      var rows = spare.pop() else [], answers = Answers {}
+      rows.clear()
       for region in regions {
         label = @fish.regions.all[region].label
         response = Response.of(Points.of(blocks.value, region), trials)
         answers.add(trials, label, response, @fish.settings.rise.fraction)
+        response_tables.add_average_rows(edit rows, trials, label, response, @trial_times[stimulus])
       }
 
-      Product { outputs: [], answers }
+      Product { outputs: [rows], answers }
     }
   }
 }
