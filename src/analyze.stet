@@ -6,6 +6,7 @@ import queue { Queue }
 import ./color_scale { Scale }
 import ./fading { Fading }
 import ./faintness
+import ./change_scale
 import ./output { Flusher }
 import ./pictures
 import ./recording { Recording }
@@ -140,6 +141,13 @@ fn add_results(
   })
 
   tree.add_file("legend.svg", add => add(study.scale.legend()))
+  for trials in study.trials {
+    tree.add_file(
+      "maps/{trials.stimulus.name}.svg",
+      add => add(change_scale.legend(trials.stimulus)),
+    )
+  }
+
   tree.add_file("summary.txt", add => add(summary.file_text()))
   summary
 }

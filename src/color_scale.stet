@@ -6,18 +6,18 @@ import ./indexed_png { Color }
 import ./ratios { Pixel, RawBand, strip_pixels }
 import ./statistics
 
-// The palette starts with these, and its other entries are the ramp of ratios.
-table Hidden   | color: Color    | caption: Str {
-  too_dim      | [0, 0, 0]       | "too dim"
-  saturated    | [255, 255, 255] | "saturated"
-  uncalibrated | [96, 96, 96]    | "uncalibrated"
+// A palette starts with these, and its other entries are a ramp.
+pub table Hidden | color: Color    | caption: Str {
+  too_dim        | [0, 0, 0]       | "too dim"
+  saturated      | [255, 255, 255] | "saturated"
+  uncalibrated   | [96, 96, 96]    | "uncalibrated"
 }
 
-const ramp_start = Hidden.all.size
-const ramp_size = 256 - ramp_start
+pub const ramp_start = Hidden.all.size
+pub const ramp_size = 256 - ramp_start
 
 // Evenly spaced stops of viridis, which has no grays and suits color-blind readers.
-const stops: List<Color> = [
+const viridis: List<Color> = [
   [68, 1, 84],
   [71, 45, 123],
   [59, 82, 139],
@@ -29,7 +29,7 @@ const stops: List<Color> = [
   [253, 231, 37],
 ]
 
-fn ramp_color(step: Int) -> Color {
+fn ramp_color(stops: [Color], step: Int) -> Color {
   last = ramp_size - 1
   position = step * (stops.size - 1)
   (below, above, share) = (stops[position / last], stops[position.ceil_div(last)], position % last)
@@ -41,8 +41,12 @@ fn ramp_color(step: Int) -> Color {
   color
 }
 
-pub const palette =
-  Hidden.all.map(hidden => hidden.color) + List.filled_by(ramp_size, step => ramp_color(step))
+pub fn palette_through(stops: [Color]) -> List<Color> {
+  Hidden.all.map(hidden => hidden.color)
+    + List.filled_by(ramp_size, step => ramp_color(stops, step))
+}
+
+pub const palette = palette_through(viridis)
 
 type End = F32 where -1e30 <= it <= 1e30  // So the difference of two is finite.
 
@@ -118,17 +122,29 @@ inline fn Scale.entry_for(self, pixel: Pixel) -> u8 {
 
 fn css(color: Color) -> Text { "#{color[0].hex(2)}{color[1].hex(2)}{color[2].hex(2)}" }
 
-// An SVG picture that says what the colors mean.
 pub fn Scale.legend(self) -> Text {
+  draw_legend("signal / reference", palette, Hidden.too_dim.caption, quarter => {
+    ratio = @low + (@high - @low) * F32(quarter) / 4.0
+    "{ratio.round_to(4)}"
+  })
+}
+
+// An SVG picture that says what the colors mean. `label` gets the quarters of the ramp, from 0
+// to 4.
+pub fn draw_legend(
+  title: Str,
+  colors: [Color],
+  black_caption: Str,
+  label: fn(Int) -> Text,
+) -> Text {
   var shapes = List<Html>()
-  for step, color in palette[ramp_start..] {
+  for step, color in colors[ramp_start..] {
     shapes.push("<rect x='{40 + 2 * step}' y='36' width='3' height='24' fill='{css(color)}'/>")
   }
 
   for quarter in 0..=4 {
-    ratio = @low + (@high - @low) * F32(quarter) / 4.0
     shapes.push(
-      "<text x='{40 + ramp_size * quarter / 2}' y='80' text-anchor='middle'>{ratio.round_to(4)}</text>"
+      "<text x='{40 + ramp_size * quarter / 2}' y='80' text-anchor='middle'>{label(quarter)}</text>"
     )
   }
 
@@ -137,12 +153,13 @@ pub fn Scale.legend(self) -> Text {
     shapes.push(
       "<rect x='{x}' y='100' width='18' height='18' stroke='black' fill='{css(hidden.color)}'/>"
     )
-    shapes.push("<text x='{x + 26}' y='114'>{hidden.caption}</text>")
+    caption = if hidden is :too_dim { black_caption } else { hidden.caption }
+    shapes.push("<text x='{x + 26}' y='114'>{caption}</text>")
   }
 
   picture: Html = """
     <svg xmlns="http://www.w3.org/2000/svg" width="586" height="134" font-family="sans-serif" font-size="14">
-    <rect width="586" height="134" fill="white"/><text x="40" y="24">signal / reference</text>{shapes}</svg>
+    <rect width="586" height="134" fill="white"/><text x="40" y="24">{title}</text>{shapes}</svg>
     """
   picture.xml()
 }

@@ -2,7 +2,7 @@ import random
 import ./ratios { BandCalibration, Channel, Optics, Pixel }
 
 test "no ratio has a hidden pixel's color" {
-  expect palette.size == 256 and palette[ramp_start] == stops[0] and palette[255] == stops[8]
+  expect palette.size == 256 and palette[ramp_start] == viridis[0] and palette[255] == viridis[8]
   for hidden in Hidden.all { expect palette.count(color => color == hidden.color) == 1 }
 }
 

@@ -808,6 +808,7 @@ test "a response has to be both reliable and large enough" with scenarios {
       + "flash: 5 trials, 1 up, 1 down, 3 unchanged, 0 unjudged\n"
     expect run_command("analyze fish out") == CommandResult { stdout }
     expect read_file("out/summary.txt") == stdout
+    expect read_file("out/maps/flash.svg")?.contains(">-0.5<") == true
     expect rounded_lines("responses.csv") == [
       "stimulus,region,trials,response,error,p,verdict,fewest_pixels,most_pixels",
       "flash,1,5,0.2,0,0,up,1,1",
