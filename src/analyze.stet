@@ -3,10 +3,12 @@ import cores
 import file_trees { TreeWriter }
 import parallel
 import queue { Queue }
+import ./change_scale
 import ./color_scale { Scale }
 import ./fading { Fading }
 import ./faintness
-import ./change_scale
+import ./indexed_png { Encoder }
+import ./maps
 import ./output { Flusher }
 import ./pictures
 import ./recording { Recording }
@@ -133,6 +135,10 @@ fn add_results(
     add_pictures(edit tree, edit flusher, undrawn[at], made.outputs)
   })
 
+  for first in 0..study.trials.size by maps.maps_together {
+    add_maps(edit tree, edit flusher, study, first)
+  }
+
   var summary = reports.summarize(findings, frame_count, study.fading)
   for at, trials in study.trials { summary.add_stimulus(trials, verdicts[at]) }
   tree.add_file("rises.csv", add => {
@@ -141,13 +147,6 @@ fn add_results(
   })
 
   tree.add_file("legend.svg", add => add(study.scale.legend()))
-  for trials in study.trials {
-    tree.add_file(
-      "maps/{trials.stimulus.name}.svg",
-      add => add(change_scale.legend(trials.stimulus)),
-    )
-  }
-
   tree.add_file("summary.txt", add => add(summary.file_text()))
   summary
 }
@@ -156,6 +155,22 @@ fn add_pictures(edit tree: TreeWriter, edit flusher: Flusher, frames: Frames, fi
   for at, file in files {
     tree.add_file("frames/{(frames.start + at).zero_pad(6)}.png", add => add(file))
     flusher.wrote(file.size)
+  }
+}
+
+fn add_maps(edit tree: TreeWriter, edit flusher: Flusher, study: Study, first: Size) {
+  (mapped, shape) = (study.mapped_from(first), study.fish.shape())
+  var encoders = mapped.map(_ => Encoder.new(shape.width, shape.height, change_scale.palette))
+  jobs = study.fish.pieces().map(piece => Job.map(first, piece))
+  workers.run(jobs, 2 * cores.count(), (_, edit made) => {
+    for at, pixels in made.outputs { encoders[at].add(pixels) }
+  })
+
+  for at, encoder in take encoders {
+    (stimulus, file) = (mapped[at].stimulus, encoder.finish())
+    tree.add_file("maps/{stimulus.name}.png", add => add(file))
+    flusher.wrote(file.size)
+    tree.add_file("maps/{stimulus.name}.svg", add => add(change_scale.legend(stimulus)))
   }
 }
 

@@ -1015,6 +1015,69 @@ test "a trial that's longer than the recording has empty rows, if they're few en
   })
 }
 
+const blue: List<u8> = [49, 54, 149]
+const yellow: List<u8> = [255, 255, 191]
+const red: List<u8> = [165, 0, 38]
+const black: List<u8> = [0, 0, 0]
+const white: List<u8> = [255, 255, 255]
+const gray: List<u8> = [96, 96, 96]
+
+// The trials are frames 6 to 13 and 16 to 23. Just the first two pixels are marked.
+test "a map shows each pixel's change, or else its first fault in any frame of the trials"
+    with scenarios {
+  stimuli = [stimulus("tap", "5, 10, 19.5"), stimulus("never", "0")]
+  labels = List.filled_by(11, at => u16(Int(at < 2)))
+  scene = lit_scene(labels, 40, no_fading + listing(stimuli), (at, frame) => {
+    is_after = follows([10, 20], frame)
+    match (at, frame) {
+      (1, 30..=39) | (4, 23) | (5, 6) | (6, 6) => (1000, 10)
+      (3, 5 | 14 | 15 | 24 | 39) | (5, 12) | (7, 6) | (10, 20) => (4000, 1000)
+      (1, _) => (if is_after { 1500 } else { 1000 }, 1000)
+      (2, _) => (if is_after { 400 } else { 1000 }, 1000)
+      (8 | 10, _) => (if is_after { 1000 } else { 0 }, 1000)
+      (9, _) => (if is_after { -80 } else { -40 }, 1000)
+      else => (1000, 1000)
+    }
+  })
+
+  flat = List.filled_by(11, at => u16(if at is 6 | 7 { fixtures.offset } else { 2000 }))
+  with_recording(Scene { ..scene, signal_flat: flat, reference_flat: flat }, () => {
+    expect run_command("analyze fish out").exit_code == 0
+    expect colors_in("out/maps/tap.png")
+      == [yellow, red, blue, yellow, black, white, gray, white, black, black, white]
+    expect colors_in("out/maps/never.png") == List.filled(11, black)
+  })
+}
+
+test "fading is no change in a map" with scenarios {
+  given = `"fading": {"signal_per_second": 0, "reference_per_second": 0.0231049},`
+  with_recording(
+    fading_scene(0, 1, each("", given) + listing([stimulus("tap", "15", 20, 20)])),
+    () => {
+      expect run_command("analyze fish out").exit_code == 0
+      expect colors_in("out/maps/tap.png") == [yellow]
+    },
+  )
+}
+
+test "each of many stimuli has its own map" with scenarios {
+  stimuli = List.filled_by(35, at => stimulus("s{at}", "{at + 1}", 1, 1))
+  with_bright_recording(thrice_raised(stimuli), () => {
+    expect run_command("analyze fish out").exit_code == 0
+    for onset in 1..=35 {
+      file = read_file_bytes("out/maps/s{onset - 1}.png") else panic("it was saved")
+      step = match onset {
+        4 | 30 => 177
+        8 | 34 => 84
+        else => 126
+      }
+
+      expect plain_png.decode(file).rows == [[u8(3 + step)]]
+      expect read_file("out/maps/s{onset - 1}.svg")?.contains(">s{onset - 1}: ") == true
+    }
+  })
+}
+
 test "a bad stimulus is a bad setting, and leaves no results" with scenarios {
   (bad, message) = each(
     (stimulus("flash", "10, 29.5, 50, 30"), "flash: the times 29.5 and 30 have the same onset"),

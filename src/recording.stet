@@ -6,6 +6,7 @@ import ./bands { Band, band_pixels }
 import ./calibration { Average, Calibration, ChannelCalibration }
 import ./experiment { ChannelSettings, Settings }
 import ./faded { Ending, FadedPixels, Watch }
+import ./measured { Measured }
 import ./plain_frame { Exposure, PlainFrame }
 import ./ratios { RawBand }
 import ./regions { Regions }
@@ -320,4 +321,36 @@ pub fn Recording.measure(self, chosen: [Size]) -> List<Block> {
     (pages, unfading) = (chosen[frames.start..frames.end], List.filled(frames.size(), F32(1)))
     @add_up(frames, marked_only: true, pages, unfading, (_, _) => {})
   })
+}
+
+// Some whole bands of a frame, which are read at once.
+pub data Piece { start: Size, end: Size } where start < end, start % band_pixels == 0
+
+pub fn Piece.size(self) -> Size { @end - @start }
+
+pub fn Recording.pieces(self) -> List<Piece> {
+  (area, size) = (@shape().area(), bands_per_read * band_pixels)
+  List.filled_by(area.ceil_div(size), at => Piece {
+    start: at * size,
+    end: min((at + 1) * size, area),
+  })
+}
+
+// Measures each pixel of a piece, even if it's unmarked or faded. The counts are read into the two
+// buffers.
+pub fn Recording.measure_piece(
+  self,
+  frame: Size,
+  piece: Piece,
+  unfading: F32,
+  edit signal: [u8],
+  edit reference: [u8],
+  edit pixels: Measured,
+) {
+  @film.read(frame, piece.start, piece.end, edit signal, edit reference)
+  for at in 0..piece.size().ceil_div(band_pixels) {
+    done = at * band_pixels
+    band = Band { start: piece.start + done, end: min(piece.start + done + band_pixels, piece.end) }
+    pixels.put(done, @calibration.beside(band, signal[2 * done..], reference[2 * done..]), unfading)
+  }
 }

@@ -53,3 +53,15 @@ pub fn Trials.new(stimulus: Stimulus, frame_seconds: F64, frame_count: Size) -> 
 }
 
 pub fn Trials.skipped(self) -> Size { @stimulus.seconds.size - @onsets.size }
+
+// How many trials have a frame before their onsets, and how many have it after.
+pub data Uses { before: Size, after: Size }
+
+pub fn Uses.is_used(self) -> Bool { @before > 0 or @after > 0 }
+
+pub fn Trials.uses_of(self, frame: Size) -> Uses {
+  ended = @onsets.partition_point(onset => frame - onset >= @stimulus.after_frames)
+  reached = @onsets.partition_point(onset => onset <= frame)
+  begun = @onsets.partition_point(onset => onset - frame <= @stimulus.before_frames)
+  Uses { before: begun - reached, after: reached - ended }
+}

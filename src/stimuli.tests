@@ -31,3 +31,10 @@ test "a trial fits if it starts in the first frame, or ends in the last" {
   endless = Stimulus { ..flash_at([5.0]), after_frames: Int.max_value() }
   expect Trials.new(endless, 1.0, 10).skipped() == 1
 }
+
+test "a frame is used once by each trial that it's in" {
+  trials = Trials.new(flash_at([3.0, 4.0, 10.0]), 1.0, 14)
+  found = List.filled_by(14, frame => trials.uses_of(frame))
+  expect found.map(counts => counts.before) == [0, 1, 2, 1, 0, 0, 0, 0, 1, 1, 0, 0, 0, 0]
+  expect found.map(counts => counts.after) == [0, 0, 0, 1, 2, 2, 1, 0, 0, 0, 1, 1, 1, 0]
+}

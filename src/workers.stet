@@ -5,8 +5,9 @@ import queue { Queue }
 import ./activity { Trace }
 import ./color_scale { Scale }
 import ./fading { Fading }
+import ./maps
 import ./pictures { Easel }
-import ./recording { Recording }
+import ./recording { Piece, Recording }
 import ./reports { Findings, Times }
 import ./response_tables { Answers, TrialTimes }
 import ./responses { Response }
@@ -18,10 +19,11 @@ pub type Job =
   | draw_and_measure(Frames)
   | tabulate(regions: List<Size>, blocks: Frozen<List<Block>>)
   | average(stimulus: Size, regions: List<Size>, blocks: Frozen<List<Block>>)
+  | map(first_stimulus: Size, Piece)
 
 // What a job made.
 pub data Product {
-  outputs: List<List<u8>>,  // Each frame's picture, or some rows of a table.
+  outputs: List<List<u8>>,  // Each frame's picture, each map's piece, or some rows of a table.
   blocks: List<Block> = [],
   findings: Findings = Findings {},
   answers: Answers = Answers {},
@@ -41,6 +43,11 @@ fn Study.trace_of(self, at: Size, blocks: [Block]) -> Trace {
   region = @fish.regions.all[at]
   keeps_faded = @fish.faded_pixels.are_kept_by(region.label)
   Trace.new(region, keeps_faded, Points.of(blocks, at), @fish.settings.rise)
+}
+
+// The stimuli whose maps are drawn together, starting with this one.
+pub fn Study.mapped_from(self, first: Size) -> [Trials] {
+  @trials[first..].first_items(maps.maps_together)
 }
 
 fn Study.make(self, job: Job, take spare: List<List<u8>>) -> Product {
@@ -76,6 +83,7 @@ fn Study.make(self, job: Job, take spare: List<List<u8>>) -> Product {
 
       Product { outputs: [rows], answers }
     }
+    :map(first, piece) => Product { outputs: maps.draw(@fish, @fading, @mapped_from(first), piece) }
   }
 }
 
