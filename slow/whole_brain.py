@@ -1,6 +1,8 @@
 #!/usr/bin/env python3
 """Times $PROGRAM on two whole-brain recordings, and checks that it finds each response and no other.
 
+Each is analyzed with no stimuli listed, and then with eight, whose trials each cover nearly every frame.
+
 Run it in an empty folder with 16 GB free. It takes some minutes to film the recordings, which it
 leaves there for the next run.
 """
@@ -92,25 +94,36 @@ def film(name, color):
     write_stack(f"{name}/{color}.tif", width, height, frames, frame)
     if color == "signal":
         write_stack(f"{name}/regions.tif", width, height, 1, lambda _: array.array("H", labels))
-        camera = {"saturation": 65535, "electrons_per_count": GAIN, "leakage": LEAKAGE}
-        with open(f"{name}/settings.json", "w") as file:
-            json.dump({"frame_seconds": 0.2, "min_reference": 50, "signal": camera, "reference": camera}, file)
 
 
-def analyze(name):
+def analyze(name, stimulus_count):
+    """The first stimulus is the true one, and each of the others is listed a frame later than the last."""
     _, _, frames, cells = RECORDINGS[name]
+    onsets = range(FIRST_STIMULUS, frames, PERIOD)
+    stimuli = [
+        {"name": f"late-{late}", "seconds": [(onset + late) / 5 for onset in onsets], "before_frames": 30, "after_frames": 30}
+        for late in range(stimulus_count)
+    ]
+    camera = {"saturation": 65535, "electrons_per_count": GAIN, "leakage": LEAKAGE}
+    with open(f"{name}/settings.json", "w") as file:
+        json.dump({"frame_seconds": 0.2, "min_reference": 50, "signal": camera, "reference": camera, "stimuli": stimuli}, file)
+
     shutil.rmtree("out", ignore_errors=True)
     os.sync()
     start = time.monotonic()
-    program = subprocess.Popen([os.environ["PROGRAM"], "analyze", name, "out"], stdout=subprocess.DEVNULL)
+    command = [os.environ["PROGRAM"], "analyze", name, "out"]
+    program = subprocess.Popen(command, stdout=subprocess.DEVNULL, stderr=subprocess.DEVNULL)
     _, status, usage = os.wait4(program.pid, 0)
-    print(f"{name}: {time.monotonic() - start:.2f} s, {usage.ru_maxrss // 1024} MB")
+    print(f"{name}, {stimulus_count} stimuli: {time.monotonic() - start:.2f} s, {usage.ru_maxrss // 1024} MB")
     assert status == 0
 
     with open("out/rises.csv") as file:
         found = [(int(row["region"]), int(row["first_frame"])) for row in csv.DictReader(file)]
-    onsets = range(FIRST_STIMULUS, frames, PERIOD)
     assert found == [(cell, onset) for cell in range(1, cells + 1) if cell % 3 for onset in onsets]
+    if stimuli:
+        with open("out/responses.csv") as file:
+            verdicts = [row["verdict"] for row in csv.DictReader(file) if row["stimulus"] == "late-0"]
+        assert verdicts == ["up" if cell % 3 else "unchanged" for cell in range(1, cells + 1)]
 
 
 if __name__ == "__main__":
@@ -121,5 +134,5 @@ if __name__ == "__main__":
         for job in [pool.submit(film, name, color) for name in missing for color in COLORS]:
             job.result()
     for name in RECORDINGS:
-        for _ in range(3):
-            analyze(name)
+        for stimulus_count in [0, 0, 0, 8, 8, 8]:
+            analyze(name, stimulus_count)

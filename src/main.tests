@@ -1180,6 +1180,18 @@ test "whatever fails, the results are complete or absent" with scenarios {
   with_recording(small_scene(), () => check_all_or_nothing("analyze fish out"))
 }
 
+test "whatever fails, the averages and maps are complete or absent with the rest" with scenarios {
+  scene = Scene {
+    width: 1,
+    labels: [1],
+    signal: [[600], [700]],
+    reference: [[1100], [1100]],
+    more_settings: listing([stimulus("tap", "0.5", 1, 1)]),
+  }
+
+  with_recording(scene, () => check_all_or_nothing("analyze fish out"))
+}
+
 // Flushes after every picture, as if each were large.
 fn with_early_flushes(steps: fn()) {
   scenarios.run(() => run_command_line(flush_bytes: 1), autostart: false, () => {

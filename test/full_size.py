@@ -1,6 +1,8 @@
 #!/usr/bin/env python3
 """Times the built program on a full 2048 x 2048 sensor, lit all over and tiled with 1,024 regions.
 
+It has eight stimuli, each with a trial in every pair of frames.
+
 An argument sets the number of frames, which has to be even.
 """
 import csv
@@ -31,8 +33,9 @@ for color, level in [("signal", 600), ("reference", 1100)]:
     write_tiff(f"fish/{color}_flat.tif", SIDE, [[3000] * SIDE**2])
 
 camera = {"saturation": 65535, "electrons_per_count": 1}
+stimuli = [{"name": name, "seconds": list(range(1, FRAMES, 2)), "before_frames": 1, "after_frames": 1} for name in "abcdefgh"]
 with open("fish/settings.json", "w") as file:
-    json.dump({"frame_seconds": 1, "min_reference": 50, "signal": camera, "reference": camera}, file)
+    json.dump({"frame_seconds": 1, "min_reference": 50, "signal": camera, "reference": camera, "stimuli": stimuli}, file)
 
 start = time.monotonic()
 subprocess.run([os.environ["PROGRAM"], "analyze", "fish", "out"], check=True)
@@ -45,3 +48,11 @@ assert len(rows) == FRAMES * (SIDE // TILE) ** 2
 for row in rows:
     assert int(row["pixels_used"]) == TILE**2, row
     assert abs(float(row["ratio"]) - 627.5 / 1127.5) < 0.01, row
+
+assert len(read_png("out/maps/h.png")) == SIDE**2
+with open("out/responses.csv") as file:
+    rows = list(csv.DictReader(file))
+assert len(rows) == len(stimuli) * (SIDE // TILE) ** 2
+for row in rows:
+    assert (int(row["trials"]), int(row["fewest_pixels"])) == (FRAMES // 2, TILE**2), row
+    assert abs(float(row["response"])) < 0.02, row
