@@ -1,9 +1,11 @@
 // Maps each pixel's response to a stimulus. That takes one more reading of the trials' frames, a
 // piece of the picture at a time, so that no sums are kept for a whole frame.
 import ./change_scale
-import ./color_scale { Hidden }
+import ./color_scale { Hidden, ramp_start }
 import ./fading { Fading }
 import ./measured { Fault, Measured }
+import ./plain_frame { Exposure }
+import ./ratios
 import ./recording { Piece, Recording }
 import ./stimuli { Trials, Uses }
 
@@ -22,6 +24,9 @@ fn Totals.new(size: Size) -> Totals {
 simd fn Totals.add(edit self, frame: Measured, uses: Uses) {
   require frame.faults.size == @faults.size
 
+  claim @faults.size == frame.faults.size
+  claim every at, worst in @faults { worst == max((old @faults)[at], frame.faults[at]) }
+
   if uses.before > 0 { add_times(edit @before, frame.ratios, F64(uses.before)) }
   if uses.after > 0 { add_times(edit @after, frame.ratios, F64(uses.after)) }
   for at, edit worst in @faults { worst = max(worst, frame.faults[at]) }
@@ -35,6 +40,11 @@ inline fn add_times(edit totals: [F64], ratios: [F32], times: F64) {
 
 // Each pixel's position in the palette.
 fn Totals.paint(self, trials: Trials) -> List<u8> {
+  claim result.size == @faults.size
+  claim every at, entry in result {
+    if @faults[at] > 0 { entry < ramp_start }
+  }
+
   stimulus = trials.stimulus
   List.filled_by(@faults.size, at => {
     if measured.hidden_by(@faults[at]) is some(hidden) { return u8(Int(hidden)) }
@@ -52,11 +62,53 @@ fn Totals.paint(self, trials: Trials) -> List<u8> {
 
 // Returns this piece of each stimulus's map.
 pub fn draw(fish: Recording, fading: Fading, all: [Trials], piece: Piece) -> List<List<u8>> {
+  claim if succeeds {
+    result.size == all.size and every map in result { map.size == piece.size() }
+  }
+
+  // A pixel that's unusable in any frame of a map's trials never has the color of a change.
+  claim every frame in 0..fish.frame_count() {
+    every exposure: Exposure {
+      if succeeds and recording.was_read_as(frame, exposure) {
+        every map, trials in all {
+          if trials.include(frame) {
+            every at, entry in result[map] {
+              entry < ramp_start
+                or ratios.is_trusted(
+                  fish.plain(exposure).pixel(piece.start + at),
+                  fish.calibration.optics,
+                )
+            }
+          }
+        }
+      }
+    }
+  }
+
   var totals = List.filled(all.size, Totals.new(piece.size()))
   var pixels = Measured.new(piece.size())
   var signal = List.filled(2 * piece.size(), u8(0))
   var reference = List.filled(2 * piece.size(), u8(0))
   for frame in 0..fish.frame_count() {
+    invariant totals.size == all.size and pixels.faults.size == piece.size()
+    invariant every found in totals { found.faults.size == piece.size() }
+    invariant every earlier in 0..frame {
+      every exposure: Exposure {
+        if recording.was_read_as(earlier, exposure) {
+          every map, trials in all {
+            if trials.include(earlier) {
+              every at, worst in totals[map].faults {
+                worst >= measured.fault_of(
+                  fish.plain(exposure).pixel(piece.start + at),
+                  fish.calibration.optics,
+                )
+              }
+            }
+          }
+        }
+      }
+    }
+
     if not all.any(trials => trials.uses_of(frame).is_used()) { continue }
     fish.measure_piece(
       frame,
@@ -66,11 +118,27 @@ pub fn draw(fish: Recording, fading: Fading, all: [Trials], piece: Piece) -> Lis
       edit reference,
       edit pixels,
     )
-    for at, trials in all {
-      counts = trials.uses_of(frame)
-      if counts.is_used() { totals[at].add(pixels, counts) }
-    }
+    add_to_each(edit totals, all, frame, pixels)
   }
 
   List.filled_by(all.size, at => totals[at].paint(all[at]))
+}
+
+// Adds a frame to the totals of each stimulus whose trials have it.
+fn add_to_each(edit totals: [Totals], all: [Trials], frame: Size, pixels: Measured) {
+  require totals.size == all.size, every found in totals { found.faults.size == pixels.faults.size }
+
+  claim every map, found in totals {
+    found.faults.size == pixels.faults.size and every at, worst in found.faults {
+      worst == max(
+        (old totals)[map].faults[at],
+        if all[map].include(frame) { pixels.faults[at] } else { 0 },
+      )
+    }
+  }
+
+  for map, trials in all {
+    counts = trials.uses_of(frame)
+    if counts.is_used() { totals[map].add(pixels, counts) }
+  }
 }

@@ -1,7 +1,7 @@
 // Each pixel's ratio and fault in a piece of one frame, which several maps can share.
 import cpu/simd512
 import ./color_scale { Hidden }
-import ./ratios { RawBand }
+import ./ratios { Optics, RawBand, RawPixel }
 
 // Of two faults, the one with the higher number is shown. A usable pixel has 0.
 pub type Fault = u8
@@ -22,6 +22,15 @@ pub inline fn hidden_by(fault: Fault) -> Hidden? {
   }
 }
 
+pub spec fn fault_of(raw: RawPixel, optics: Optics) -> Fault {
+  match ratios.verdict_on(raw, optics, false) {
+    :usable | :faded => no_fault
+    :too_dim => too_dim
+    :uncalibrated => uncalibrated
+    :saturated => saturated
+  }
+}
+
 // A ratio means nothing if its pixel has a fault.
 pub type Measured { pub readonly ratios: List<F32>, pub readonly faults: List<Fault> }
   where ratios.size == faults.size
@@ -33,6 +42,9 @@ pub fn Measured.new(size: Size) -> Measured {
 // Measures a band, whose first pixel is at `start` in the piece.
 pub simd fn Measured.put(edit self, start: Size, raw: RawBand, unfading: F32) {
   require start + raw.size() <= @faults.size
+
+  claim @faults.size == old @faults.size and @faults[..start] == (old @faults)[..start]
+  claim every at in 0..raw.size() { @faults[start + at] == fault_of(raw.pixel(at), raw.optics) }
 
   simd512.enable()
   optics = raw.optics

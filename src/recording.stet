@@ -117,7 +117,7 @@ fn Film.read(self, frame: Size, start: Size, end: Size, edit signal: [u8], edit 
 
 // Whether every read of this frame, so far, has agreed with `exposure`. The claims below hold for
 // whatever the files have in them, and so leave reading a TIFF to the tests.
-spec fn was_read_as(page: Int, exposure: Exposure) -> Bool {
+pub spec fn was_read_as(page: Int, exposure: Exposure) -> Bool {
   every Film.read(_, frame, start, end, signal, reference) returned _ {
     frame != page or exposure.is_in(signal, reference, start, end)
   }
@@ -185,7 +185,7 @@ fn Film.endings_in(self, band: Band, calibrated: Calibration) -> List<Ending> {
   watch.endings()
 }
 
-spec fn Recording.plain(self, exposure: Exposure) -> PlainFrame {
+pub spec fn Recording.plain(self, exposure: Exposure) -> PlainFrame {
   PlainFrame { exposure, calibration: @calibration, left_out: @faded_pixels.left_out }
 }
 
@@ -347,8 +347,31 @@ pub fn Recording.measure_piece(
   edit reference: [u8],
   edit pixels: Measured,
 ) {
+  require pixels.faults.size == piece.size()
+
+  claim pixels.faults.size == piece.size()
+
+  // Each pixel is judged by its own counts and calibration.
+  claim every exposure: Exposure {
+    if succeeds and was_read_as(frame, exposure) {
+      every at, fault in pixels.faults {
+        fault == measured.fault_of(@plain(exposure).pixel(piece.start + at), @calibration.optics)
+      }
+    }
+  }
+
   @film.read(frame, piece.start, piece.end, edit signal, edit reference)
   for at in 0..piece.size().ceil_div(band_pixels) {
+    invariant pixels.faults.size == piece.size()
+    invariant every exposure: Exposure {
+      if exposure.is_in(signal, reference, piece.start, piece.end) {
+        every pixel in 0..min(at * band_pixels, piece.size()) {
+          pixels.faults[pixel]
+            == measured.fault_of(@plain(exposure).pixel(piece.start + pixel), @calibration.optics)
+        }
+      }
+    }
+
     done = at * band_pixels
     band = Band { start: piece.start + done, end: min(piece.start + done + band_pixels, piece.end) }
     pixels.put(done, @calibration.beside(band, signal[2 * done..], reference[2 * done..]), unfading)

@@ -12,8 +12,43 @@ pub type Verdict = up | down | unchanged | unjudged
 // A region's ratios in each frame of a trial.
 data Trial { start: Size, ratios: [F64] }
 
+spec fn has_every_frame(series: Series, start: Int, end: Int) -> Bool {
+  every frame in start..end {
+    any found in series.frames { found == frame }
+  }
+}
+
+// Whether these are the series's ratios in consecutive frames, from `start` on.
+spec fn are_from(ratios: [F64], series: Series, start: Int) -> Bool {
+  every at, frame in series.frames {
+    if start <= frame < start + ratios.size { identical(ratios[frame - start], series.ratios[at]) }
+  }
+}
+
 // The trials in which the region has a ratio in every frame.
 fn whole_trials(series: Series, trials: Trials) -> List<Trial> {
+  proved require series.is_in_order()
+
+  spec stimulus = trials.stimulus
+
+  // Each of those is taken once, and no other is.
+  claim result.map(trial => trial.start + stimulus.before_frames)
+    == trials.onsets
+      .filter(
+        onset => has_every_frame(
+          series,
+          onset - stimulus.before_frames,
+          onset + stimulus.after_frames,
+        )
+      )
+      .map(onset => Int(onset))
+
+  // It's taken whole, with the ratios of its own frames.
+  claim every trial in result {
+    trial.ratios.size == stimulus.before_frames + stimulus.after_frames
+      and are_from(trial.ratios, series, trial.start)
+  }
+
   (before, after) = (trials.stimulus.before_frames, trials.stimulus.after_frames)
   var whole = List<Trial>()
   for onset in trials.onsets {
@@ -27,9 +62,35 @@ fn whole_trials(series: Series, trials: Trials) -> List<Trial> {
 
 // Returns none if any of these frames has no ratio.
 fn ratios_in(series: Series, start: Size, end: Size) -> [F64]? {
+  proved require series.is_in_order() and start < end
+  claim (result is not none) == has_every_frame(series, start, end)
+  claim if result is some(ratios) {
+    ratios.size == end - start and are_from(ratios, series, start)
+  }
+
   first = series.frames.partition_point(frame => frame < start)
   last = first + (end - 1 - start)
+  prove if has_every_frame(series, start, end) { series.frames.get(last) == end - 1 } by {
+    proof follow_one_another(series, first, start, end)
+  }
+
+  prove if series.frames.get(last) == end - 1 {
+    every frame in start..end { series.frames[first + frame - start] == frame }
+  }
+
   if series.frames.get(last) == end - 1 { series.ratios[first..last + 1] } else { none }
+}
+
+proof fn follow_one_another(series: Series, first: Int, start: Int, end: Int) {
+  require series.is_in_order(), start < end, has_every_frame(series, start, end)
+  require every at, frame in series.frames { (at < first) == (frame < start) }
+  require 0 <= first <= series.frames.size
+  decreases end - start
+
+  claim series.frames.get(first + (end - 1 - start)) == end - 1
+
+  if start < end - 1 { follow_one_another(series, first, start, end - 1) }
+  prove any found in series.frames { found == end - 1 }
 }
 
 pub data PixelRange { fewest: Size, most: Size }
@@ -56,6 +117,7 @@ pub data Response {
 }
 
 pub fn Response.of(points: Points, trials: Trials) -> Response {
+  proof points.are_in_order()
   counted = whole_trials(points.series, trials)
   var response = Response { trials: counted.size, pixels: pixels_in(points.spans, counted) }
   if counted.is_empty() { return response }
@@ -82,6 +144,14 @@ pub fn Response.p(self) -> F64? {
 
 // A response has to be at least `fraction` from zero.
 pub fn Response.verdict(self, fraction: F64) -> Verdict {
+  // No region is said to respond on under three trials, or by too little, or the wrong way.
+  claim if result is :up | :down {
+    @trials >= 3
+      and @size is some(size)
+      and size.mean.abs() >= fraction
+      and (result is :up) == (size.mean > 0.0)
+  }
+
   (some(p), some(size)) = (@p(), @size) else return :unjudged
   if p < max_p and size.mean.abs() >= fraction {
     if size.mean > 0.0 { :up } else { :down }

@@ -16,6 +16,13 @@ pub fn Series.of(samples: [Sample]) -> Series {
 
 pub fn Series.size(self) -> Size { @frames.size }
 
+// Each frame is at least one after the last.
+pub spec fn Series.is_in_order(self) -> Bool {
+  every early in 0..@frames.size {
+    every late in early..@frames.size { @frames[late] - @frames[early] >= late - early }
+  }
+}
+
 pub inline fn Series.at(self, at: Size) -> Sample {
   Sample { frame: @frames[at], ratio: @ratios[at], uncertainty: @uncertainties[at] }
 }

@@ -44,8 +44,22 @@ pub fn Stimulus.clash(self, frame_seconds: F64) -> (F64, F64)? {
 
 // Those of a stimulus's trials that fit in a recording.
 pub type Trials { pub readonly stimulus: Stimulus, pub readonly onsets: List<Size> }
+  claim @onsets.is_sorted()
 
 pub fn Trials.new(stimulus: Stimulus, frame_seconds: F64, frame_count: Size) -> Trials {
+  claim identical(result.stimulus, stimulus)
+
+  // Each time has one trial if all of its frames are in the recording, and otherwise none.
+  claim is_permutation(
+    result.onsets,
+    stimulus.seconds
+      .map(time => onset_of(time, frame_seconds))
+      .filter(
+        onset => onset - stimulus.before_frames >= 0
+          and onset + stimulus.after_frames - 1 < frame_count
+      ),
+  )
+
   onsets = stimulus.seconds
     .map(time => onset_of(time, frame_seconds))
     .filter(onset => stimulus.before_frames <= onset <= frame_count - stimulus.after_frames)
@@ -59,7 +73,18 @@ pub data Uses { before: Size, after: Size }
 
 pub fn Uses.is_used(self) -> Bool { @before > 0 or @after > 0 }
 
+// Whether a frame is in any of the trials.
+pub spec fn Trials.include(self, frame: Int) -> Bool {
+  any onset in @onsets {
+    onset - @stimulus.before_frames <= frame < onset + @stimulus.after_frames
+  }
+}
+
 pub fn Trials.uses_of(self, frame: Size) -> Uses {
+  claim result.before == @onsets.count(onset => onset - @stimulus.before_frames <= frame < onset)
+  claim result.after == @onsets.count(onset => onset <= frame < onset + @stimulus.after_frames)
+  claim result.is_used() == @include(frame)
+
   ended = @onsets.partition_point(onset => frame - onset >= @stimulus.after_frames)
   reached = @onsets.partition_point(onset => onset <= frame)
   begun = @onsets.partition_point(onset => onset - frame <= @stimulus.before_frames)

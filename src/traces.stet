@@ -230,6 +230,24 @@ proof fn none_is_left_out(spans: [Span], frame_count: Int) {
   }
 }
 
+pub proof fn Points.are_in_order(self) {
+  claim @series.is_in_order()
+
+  measured_frames_rise(@spans, @frame_count)
+}
+
+proof fn measured_frames_rise(spans: [Span], frame_count: Int) {
+  require cover(spans, frame_count)
+
+  spec frames = measured_frames(spans)
+  claim every early in 0..frames.size {
+    frames[early] + frames.size - early <= frame_count
+      and every late in early..frames.size { frames[late] - frames[early] >= late - early }
+  }
+
+  if spans.last() is some(last) { measured_frames_rise(spans[..spans.size - 1], last.start) }
+}
+
 pub fn Points.into_series(take self) -> Series { @series }
 
 fn spans_of(blocks: [Block], region: Size) -> List<Span> {
