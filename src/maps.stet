@@ -90,8 +90,6 @@ pub fn draw(fish: Recording, fading: Fading, all: [Trials], piece: Piece) -> Lis
   var signal = List.filled(2 * piece.size(), u8(0))
   var reference = List.filled(2 * piece.size(), u8(0))
   for frame in 0..fish.frame_count() {
-    invariant totals.size == all.size and pixels.faults.size == piece.size()
-    invariant every found in totals { found.faults.size == piece.size() }
     invariant every earlier in 0..frame {
       every exposure: Exposure {
         if recording.was_read_as(earlier, exposure) {

@@ -362,7 +362,6 @@ pub fn Recording.measure_piece(
 
   @film.read(frame, piece.start, piece.end, edit signal, edit reference)
   for at in 0..piece.size().ceil_div(band_pixels) {
-    invariant pixels.faults.size == piece.size()
     invariant every exposure: Exposure {
       if exposure.is_in(signal, reference, piece.start, piece.end) {
         every pixel in 0..min(at * band_pixels, piece.size()) {

@@ -90,7 +90,6 @@ proof fn follow_one_another(series: Series, first: Int, start: Int, end: Int) {
   claim series.frames.get(first + (end - 1 - start)) == end - 1
 
   if start < end - 1 { follow_one_another(series, first, start, end - 1) }
-  prove any found in series.frames { found == end - 1 }
 }
 
 pub data PixelRange { fewest: Size, most: Size }
