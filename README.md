@@ -1,6 +1,6 @@
 # twocolor
 
-Turns paired microscope frames of a zebrafish into activity maps. It removes camera offsets and color leakage, corrects for lighting and fading, and divides the signal color by the reference color, hiding the pixels that can't be trusted. It writes colored frames, a trace for every region, and the times when each rose clearly above rest.
+Turns paired microscope frames of a zebrafish into activity maps. It removes camera offsets and color leakage, corrects for lighting and fading, and divides the signal color by the reference color, hiding the pixels that can't be trusted. It writes colored frames, a trace for every region, and the times when each rose clearly above rest. If you list your stimuli, it also averages and maps the responses to them.
 
     stet build -o tmp/twocolor
     tmp/twocolor sample tmp/fish                 # a simulated larva to try it on
@@ -39,6 +39,7 @@ Each file has to hold one color and one plane. An ImageJ or OME-TIFF hyperstack,
 | `fading` | fitted | Exponential rates, as in `{"signal_per_second": 0.004, "reference_per_second": 0.02}` |
 | `colors` | automatic | The ratios at the ends of the color scale, as in `{"low": 0.4, "high": 1.5}` |
 | `rise` | `{"sigmas": 4, "fraction": 0.05, "frames": 3}` | What counts as a rise. Add `"rest_frames": N` if only the first N frames are at rest |
+| `stimuli` | none | The stimuli to average over, as in "Responses to stimuli" below |
 
 ## Fading
 All regions share one correction, which is 1 at frame 0, and applies to frames, traces and uncertainties alike. Unless you give the rates, it's fitted to the whole recording, or to just the `rest_frames`, after which the curve carries on. The fit follows two shapes:
@@ -68,6 +69,42 @@ A region's ratio is the mean of the ratios of the pixels that it uses, weighted 
 
 A region's rest is its median ratio. A rise starts when `frames` points in a row are above rest by `sigmas` times the noise, and by `fraction` of rest. It lasts while they stay above half that height. The noise is the trace's scatter around rest, or the point's own uncertainty if that's larger. So a region that's raised for half of the recording or more shows no rise, unless you set `rest_frames`.
 
+## Responses to stimuli
+A dim or busy cell may answer every stimulus and never show a rise. To find those, list your stimuli in settings.json:
+
+    "stimuli": [{"name": "flash", "seconds": [10, 30, 50, 70, 90], "before_frames": 5, "after_frames": 10}]
+
+The summary then has a line for each, which counts its trials, and then the regions:
+
+    flash: 5 trials, 1 up, 1 down, 3 unchanged, 0 unjudged
+
+| Setting | Default | Meaning |
+|-|-|-|
+| `name` | required | 1 to 32 lowercase letters, digits, `-` or `_`. No two stimuli can share one |
+| `seconds` | required | When it was given, from frame 0: one time or more, in any order |
+| `before_frames`, `after_frames` | required | How many frames a trial has before its onset, and starting at it. Each is at least 1 |
+| `map_limit` | 0.5 | The change, either way, at the ends of its map's colors |
+
+A time's *onset* is the first frame at or after it, to the microsecond, and two times of one stimulus can't share one. Trials may overlap. Those that reach outside the recording are skipped, with a warning. Listing stimuli changes no trace, rise or frame picture, and has no part in fitting the fading.
+
+A trial counts for a region only if its trace has a ratio in every frame of it. Its *baseline* is the mean ratio of its before frames. A frame's *change* is its ratio less that baseline, divided by the mean baseline of the counted trials. A trial's *response* is the mean change of its after frames. `p` is from a two-sided t-test of the responses against zero, and if they're all equal it's 0, or 1 if they're zero. A region is:
+- `unjudged`, with no `p`, if under three trials count or the mean baseline isn't positive
+- `up` or `down`, if `p` is under 0.01 and the mean response is at least the rise's `fraction` from zero
+- otherwise `unchanged`.
+
+**About one busy region in a hundred passes by chance,** for each stimulus, so expect some 100 among 10,000 busy ones. The test also takes the trials to be independent, which those that overlap aren't.
+
+| File | What it holds |
+|-|-|
+| responses.csv | For each stimulus and region: the trials that count, their mean response, its error, `p`, the verdict, and the fewest and most pixels used in those trials. If those two differ, the response may be a change in which pixels are usable |
+| averages.csv | For each stimulus, region and frame of a trial, with the onset at 0: the mean change and its error |
+| maps/flash.png | Each pixel's mean ratio in the after frames of all the trials that fit, divided by that in their before frames, less 1. It runs from blue through pale yellow to red |
+| maps/flash.svg | That map's color scale |
+
+An error is the trials' sample standard deviation, divided by the root of their number. A cell is empty if it can't be worked out.
+
+A map is corrected for fading, and shows unmarked and faded pixels too. A pixel that's unusable in any of its frames is hidden, in the colors of the frame pictures. It's also black if its before mean isn't positive, or if no trial fits.
+
 ## Pixels that fade out of use
 A region's ratio would shift as it lost pixels, since those that are left may have another ratio. So a pixel has *faded* if it's counted as too dim in over half of the recording's last ten frames, or of all its frames if there are fewer, whatever `rest_frames` is. **A faded pixel is left out of its region in every frame, from frame 0.** It has no part in traces, rises, fitted fading or the automatic color scale. In a frame where it's usable, `pixels_faded` counts it, and the picture still shows it.
 
@@ -90,6 +127,8 @@ These are whole-brain recordings with fitted fading, on four cores. slow/whole_b
 | 6,000 of 512 x 512 | 1,300 | 6 GB | 2.7 s | 13 s | 220 MB |
 
 A fit reads the frames of its stretch twice, and the last ten frames are read once more to find the faded pixels, which takes about 40 ms at 2048 x 2048. Frames are streamed, but traces stay in memory, at about 24 bytes for each region in each frame: 65,535 regions over 200 frames took 4 s and 550 MB. The pictures compress only long runs of one color, so a lit pixel takes about a byte.
+
+Maps read the frames of their trials once more, for up to 16 stimuli at a time. Eight stimuli, whose trials each cover nearly every frame, about double the cached times above, and take no more memory.
 
 ## What's proved, and what isn't
 The proofs take the calibration and the counts that were read as given, whatever those are. They're about the code that the command runs, and about calls that return: none rules out a crash.
@@ -122,6 +161,17 @@ The proofs take the calibration and the counts that were read as given, whatever
 - Once a trace's points are graded against rest, every long enough run of high points starts a rise or lies within one, every rise starts with such a run, and no two overlap.
 - The grading, and turning a rise into times, are only tested.
 
+**A response** (src/stimuli.stet, src/responses.stet)
+- Given its onset, each time has one trial if all of that trial's frames are in the recording, and otherwise none.
+- The trials that are picked for a region are exactly those in which it has a ratio in every frame, once each. Each is picked whole, with the ratios of its own frames.
+- No region is `up` or `down` with under three trials, or a mean response that's too small or the wrong way.
+- Finding the onsets, averaging the trials that were picked, `p`, the range of pixels, the rest of the verdict and writing the tables are only tested.
+
+**A map** (src/maps.stet, `Recording.measure_piece`, `Trials.uses_of`)
+- A map is drawn a piece at a time. In a piece, a pixel that's unusable in any frame of the trials never gets one of the palette's entries for a change.
+- A frame's two weights are exactly the numbers of trials that have it before their onsets, and after.
+- Adding up with those weights, which entry a pixel gets, that usable pixels are shown, and that every piece reaches its own map in order are only tested.
+
 **Saving** (src/main.stet)
 - Files are only written through the library call that makes a whole folder at once, and it's never asked to replace one. The one exception is opening and flushing that folder while it's unfinished.
 - That the results are then whole or absent after a kill, a power cut or a failing disk is only tested, on a simulated disk. That's done both with and without the early flushes of a large recording.
@@ -136,6 +186,8 @@ Also only tested:
 - That a cell's fading rim neither invents a rise nor hides a response of 20%, on drawn recordings with camera noise.
 - That a rise that's only kept pixels dropping out gets a warning, on drawn recordings.
 - That repeated responses aren't taken for fading, wherever the recording stops, on drawn recordings with barely enough rest.
+- That listing stimuli changes no trace, rise or frame picture, on drawn recordings. The built program's averages, verdicts and maps are compared there with a plain version in Python.
+- That averaging ten flashes finds dim and busy cells that rises miss, and that about one busy region in a hundred passes by chance, on a drawn recording with camera noise.
 - Reading TIFFs, refusing hyperstacks, and writing PNGs and tables.
 - That the fast medians and the tables' digits are the same as plain versions'.
 
