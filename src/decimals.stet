@@ -1,7 +1,6 @@
 // Writes measurements. Pixels are measured in single precision, which is good for seven significant
 // digits. A table may have tens of millions, so the usual ones are rounded with vectors and written
 // eight bytes at a time.
-import hint
 import cpu/simd512
 
 // Writing one may change this many bytes, though fewer of them count.
@@ -104,7 +103,6 @@ pub inline fn write(edit out: [u8], start: Size, rounded: Rounded, value: F64) -
 }
 
 fn write_plain(edit out: [u8], start: Size, value: F64) -> Size {
-  hint.no_inline()
   text = if value == 0.0 { "0" } else { plain_text(value) }
   out[start..start + text.size].copy_from(text.bytes)
   start + text.size
