@@ -1,5 +1,8 @@
 # Notes
 
+## Open question
+- Should a trial that has a skipped frame still be used in part? For now it's left out whole, of the averages, the map and the summary's count of trials, with a warning. Using its other frames would break rule 13, and a map that had the trial would break rule 14 or 16.
+
 ## Rules that must always hold
 1. A pixel that's saturated in either color, or whose reference is too dim, never contributes to a trace.
 2. Every point's five counts are exact, and add up to its region's area. A point that used no pixels has no ratio.
@@ -16,8 +19,10 @@
 13. Every average uses exactly the whole trials that it states, once each.
 14. A pixel that's unusable in any frame of a map's trials never has the color of a change.
 15. Listing stimuli changes no trace, rise or frame picture.
+16. What a skipped frame holds changes nothing but its own picture.
+17. Skipping a frame moves no other frame's number or time.
 
-Rules 4 and 8 to 10 hold within README.md's limits on fading. Rules 4, 5, 8 and 12 hold within its limits on pixels that fade out of use, except in a region that's warned of having no pixel that stays bright enough. Rule 10 is about responses that are clear in the pixels that are kept.
+Rules 4 and 8 to 10 hold within README.md's limits on fading, which include those that skipping frames adds. Rules 4, 5, 8 and 12 hold within its limits on pixels that fade out of use, except in a region that's warned of having no pixel that stays bright enough. Rule 10 is about responses that are clear in the pixels that are kept.
 
 ## Other rules
 - Frames and seconds count from 0, and a rise's end is its last raised frame.
@@ -28,19 +33,21 @@ Rules 4 and 8 to 10 hold within README.md's limits on fading. Rules 4, 5, 8 and 
 - Dimness is judged before lighting and fading are corrected, so more pixels are hidden as the reference fades.
 - A signal below its offset gives a negative ratio, which is kept so that traces aren't biased upward.
 - The change from rest is left empty if rest isn't positive.
-- A frame in which a region uses no pixels neither starts nor ends a rise. rises.csv counts such frames inside each rise, and the command warns of them as having no usable pixels, even if a faded one was usable.
+- A frame in which a region uses no pixels neither starts nor ends a rise. rises.csv counts such frames inside each rise, and the command warns of them as having no usable pixels, even if a faded one was usable. A skipped frame is the same, but is in neither of that warning's numbers.
+- If all of the `rest_frames` are skipped, that isn't a bad setting. Each region is warned of as having no usable pixels at rest.
 - A rise gets a warning if its peak change is under twice the change in the number of pixels used, from their median at rest, as a fraction of the smaller number.
-- Fading is fitted from every frame of the fitted stretch, through the medians of 100 equal bins, or of single frames if there are fewer. The search for a quick part divides the first bins further.
+- Fading is fitted from every kept frame of the fitted stretch, through the medians of 100 equal bins of those frames, or of single frames if there are fewer. The search for a quick part divides the first bins further.
 - A region is faint if, in most points of any tenth of its fitted trace, its ratio is under twice its uncertainty, or the mean reference of the pixels that it uses is within three standard deviations of `min_reference`. A short trace has fewer parts, of at least ten points. With under ten points in all, a region counts as faint.
-- If no region is measured in ten of the equal bins, spread widely enough to predict the whole recording, fading isn't corrected and the command warns.
-- Responses are repeated if a quarter of the regions have three or more, each of which is four standard deviations from rest, either way, or leaves a gap in the trace. Fading is then fitted to just the resting frames, unless that would leave under a quarter of some twentieth's points at rest, or give most regions a dip in the first tenth that doesn't repeat.
+- If no region is measured in ten of the equal bins, spread widely enough to predict the whole recording with its skipped frames, fading isn't corrected and the command warns.
+- Responses are repeated if a quarter of the regions have three or more, each of which is four standard deviations from rest, either way, or leaves a gap among the kept frames. Fading is then fitted to just the resting frames, unless that would leave under a quarter of some twentieth's points at rest, or give most regions a dip in the first tenth that doesn't repeat.
 - If most regions jump up just after the start and then decay, that's reported as a rise, and isn't quick fading after a dip. If they're active for all of a quick part, the likeliest curve is taken.
 - A quick part stands clearly above the noise at four standard deviations. Without one, fading is one exponential drift: the median of the regions', or with repeated responses, that of their shared rest.
 - A quick part in just one color is followed up to nine tenths of its brightness, and down to a hundredth of the fitted stretch. So is activity in most regions that dies away from the first frame. If it's briefer than that, it may still be reported as a rise.
 - Fading that would change the ratio over a millionfold is refused, and so are two leakages whose product is over 0.9.
-- The automatic color scale runs from 0 to the 99.5th percentile of the regions' ratios in up to 100 frames, or to twice their median if that's more. A ratio beyond an end gets that end's color.
+- The automatic color scale runs from 0 to the 99.5th percentile of the regions' ratios in up to 100 kept frames, or to twice their median if that's more. A ratio beyond an end gets that end's color.
 - A stimulus's times and the frames' are each rounded to a microsecond before they're compared. Two times with one onset are refused even if it's after the recording ends.
 - An empty list of stimuli is the same as none.
+- A trial that reaches outside the recording is only warned of for that, even if it also has a skipped frame.
 - A frame that's in several trials of one stimulus counts once for each, in its averages and in its map.
 - With one counted trial there's a response but no error, and with two there's an error but no `p`. If the mean baseline isn't positive, only the trials and the range of pixels are given.
 - A trial that's longer than the recording still has its empty rows in averages.csv, unless its stimulus would have over a million of them, when it has none. So a mistyped count can't fill the disk.
