@@ -6,6 +6,7 @@ import json { Json }
 import ./color_scale { Scale }
 import ./problem { Problem }
 import ./rises
+import ./skipping { KeptFrames, Skip }
 import ./stimuli { Stimulus, Trials }
 
 pub type Positive = F64 where 1e-6 <= it <= 1e6, "must be from 0.000001 to 1000000"
@@ -36,6 +37,7 @@ pub data Settings is Json {
   colors: Scale? = none,
   rise: rises.Rule = rises.Rule {},
   stimuli: List<Stimulus>? = none,
+  skip_frames: List<Skip>? = none,
 } where signal.leakage * reference.leakage <= 0.9, "the colors leak too much to be told apart"
 
 pub const file_name = "settings.json"
@@ -64,6 +66,17 @@ fn check_stimuli(all: [Stimulus], frame_seconds: F64) {
 
 // When a frame was taken, counting from the first, which is frame 0.
 pub fn Settings.seconds_at(self, frame: Int) -> F64 { F64(frame) * @frame_seconds }
+
+pub fn Settings.kept_frames(self, frame_count: Size) -> KeptFrames {
+  skips = @skip_frames else []
+  if skips.first_where(skip => skip.last >= frame_count) is some(skip) {
+    fail bad_setting("skip_frames: there's no frame {skip.last}, as the last is {frame_count - 1}")
+  }
+
+  kept = KeptFrames.new(frame_count, skips)
+  if kept.all.is_empty() { fail bad_setting("skip_frames: every frame is skipped") }
+  kept
+}
 
 // Each stimulus's trials, in the order that they're listed.
 pub fn Settings.trials(self, frame_count: Size) -> List<Trials> {

@@ -59,3 +59,33 @@ test "a stimulus needs times with onsets of their own, two counts and a positive
 
   expect refusal_of(flash.replace(before, after)).contains(named)
 }
+
+// The recording has 60 frames.
+fn kept_by(skips: Str) -> KeptFrames {
+  parse(least.replace(": 40,", ": 40, \"skip_frames\": [{skips}],")).kept_frames(60)
+}
+
+test "anything from no frame to all but one can be skipped" {
+  expect kept_by("") == parse(least).kept_frames(60) and kept_by("").skipped_count() == 0
+  expect kept_by(`{"first": 31, "last": 59}, {"first": 0, "last": 29}`).all == [30]
+}
+
+test "skipped frames have to run forward, be in the recording and leave one" {
+  (skips, named) = each(
+    (`{"first": 5, "last": 4}`, "can't run backward"),
+    (`{"first": -1, "last": 4}`, "can't be negative"),
+    (`{"first": 0, "last": 0}, {"first": 60, "last": 60}`, "no frame 60, as the last is 59"),
+    (`{"first": 1, "last": 9223372036854775807}`, "no frame 9223372036854775807"),
+    (`{"first": 1, "last": 1e30}`, "last"),
+    (`{"first": 1.5, "last": 4}`, "first"),
+    (`{"first": 1}`, "last"),
+    (`{"first": 0, "last": 59}`, "every frame is skipped"),
+  )
+
+  _ = kept_by(skips) catch e {
+    expect e.reason.contains("skip_frames") and e.reason.contains(named)
+    return
+  }
+
+  panic("it was accepted")
+}

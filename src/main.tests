@@ -1091,6 +1091,31 @@ test "a bad stimulus is a bad setting, and leaves no results" with scenarios {
   })
 }
 
+// Each span is a first and a last frame.
+fn skip_frames(spans: [(Int, Int)]) -> Text {
+  listed = spans.map(((first, last)) => "\{\"first\": {first}, \"last\": {last}}")
+  "\"skip_frames\": [{listed.join(", ")}],"
+}
+
+test "skipping a frame that isn't there, or every frame, is a bad setting" with scenarios {
+  (skips, reason) = each(
+    (skip_frames([(58, 60)]), "there's no frame 60, as the last is 59"),
+    (skip_frames([(30, 59), (0, 29)]), "every frame is skipped"),
+  )
+
+  with_bright_recording(
+    lit_scene([1, 1], 60, no_fading + skips, (_, _) => (10_000, 20_000)),
+    () => {
+      expect run_command("analyze fish out") == CommandResult {
+        exit_code: 1,
+        stderr: "twocolor: settings.json: skip_frames: {reason}\n",
+      }
+
+      expect read_file("out/traces.csv") is none
+    },
+  )
+}
+
 test "each failure has its exit code, and leaves no results" with scenarios {
   with_recording(small_scene(), () => {
     expect run_command("analyze fish").exit_code == 2

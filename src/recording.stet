@@ -10,6 +10,7 @@ import ./measured { Measured }
 import ./plain_frame { Exposure, PlainFrame }
 import ./ratios { RawBand }
 import ./regions { Regions }
+import ./skipping { KeptFrames }
 import ./tiff { Shape, Stack }
 import ./tally { RawBands, View, lanes }
 import ./traces { Block, Frames }
@@ -22,6 +23,7 @@ type Film { signal: Stack, reference: Stack }
 
 pub type Recording {
   pub readonly settings: Settings,
+  pub readonly kept: KeptFrames,
   pub readonly regions: Regions,
   pub readonly calibration: Calibration,
   pub readonly faded_pixels: FadedPixels,
@@ -39,6 +41,7 @@ pub fn open(folder: Path) -> Recording {
     )
   }
 
+  kept = settings.kept_frames(signal.page_count())
   check_depth(signal, settings.signal)
   check_depth(reference, settings.reference)
   labels = read_labels(open_aligned("{folder}/regions.tif", shape))
@@ -51,7 +54,7 @@ pub fn open(folder: Path) -> Recording {
 
   film = Film { signal, reference }
   faded_pixels = FadedPixels.new(labels, film.endings(marked, calibrated))
-  Recording { settings, regions: marked, calibration: calibrated, faded_pixels, film }
+  Recording { settings, kept, regions: marked, calibration: calibrated, faded_pixels, film }
 }
 
 fn open_aligned(path: Path, shape: Shape) -> Stack {
