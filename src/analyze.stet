@@ -46,14 +46,14 @@ pub fn run(folder: Path, out: Path, flush_bytes: Size) -> Summary {
   var blocks = fish.measure(List.filled_by(fitted_count, frame => Size(frame)))
   are_faint = parallel.filled_by(fish.regions.all.size, region => {
     references = traces.references_of(blocks, region)
-    faintness.is_faint(Points.of(blocks, region), references, fish.calibration.optics)
+    faintness.is_faint(Points.of(blocks, region, fish.kept), references, fish.calibration.optics)
   })
 
   fading = Fading.new(
     fish.settings,
     frame_count,
     are_faint,
-    region => Points.of(blocks, region).into_series(),
+    region => Points.of(blocks, region, fish.kept).into_series(),
   )
   scale = fish.settings.colors else automatic_scale(fish, fading, blocks)
   for edit block in blocks { block.scale(frame => F64(fading.correction(frame))) }
@@ -139,7 +139,7 @@ fn add_results(
     add_maps(edit tree, edit flusher, study, first)
   }
 
-  var summary = reports.summarize(findings, frame_count, study.fading)
+  var summary = reports.summarize(findings, study.fish.kept, study.fading)
   for at, trials in study.trials { summary.add_stimulus(trials, verdicts[at]) }
   tree.add_file("rises.csv", add => {
     add(reports.rises_header)

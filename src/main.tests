@@ -1116,6 +1116,89 @@ test "skipping a frame that isn't there, or every frame, is a bad setting" with 
   )
 }
 
+fn within(spans: [(Int, Int)], frame: Int) -> Bool {
+  spans.any(((first, last)) => first <= frame <= last)
+}
+
+// Region 2 is raised in the twitch too, and for three frames after it.
+test "a skipped twitch is no rise and has no rows, but keeps its pictures" with scenarios {
+  settings = no_fading + skip_frames([(40, 43)]) + `"colors": {"low": 0.5, "high": 0.75},`
+  scene = lit_scene([1, 2, 3], 100, settings, (at, frame) => {
+    is_raised = at == 1 and 44 <= frame <= 46
+    (
+      if 40 <= frame <= 43 { [15_000, 15_000, 18_000][at] } else { 10_000 + 3000 * Int(is_raised) },
+      20_000,
+    )
+  })
+
+  with_bright_recording(scene, () => {
+    expect run_command("analyze fish out")
+      == CommandResult { stdout: unfaded("100 frames (4 skipped), 3 regions, 1 rise") }
+    expect rounded_lines("rises.csv")[1..] == ["2,44,46,44,44,46,0.5,0.65,0.3,0"]
+    rows = rounded_lines("traces.csv")[1..]
+    expect rows.size == 3 * 96
+      and rows[39].starts_with("1,39,39,")
+      and rows[40].starts_with("1,44,44,")
+    expect colors_in("out/frames/000040.png") == List.filled(3, [253, 231, 37])
+  })
+}
+
+// Region 1 dips in the skipped frames. Region 2 is high for three frames, but one is skipped.
+test "a skipped frame neither starts nor ends a rise" with scenarios {
+  settings = no_fading + skip_frames([(71, 71), (25, 27), (24, 26)])
+  scene = lit_scene([1, 2], 100, settings, (at, frame) => {
+    match (at, frame) {
+      (0, 24..=27) => (8000, 20_000)
+      (0, 20..=31) | (1, 70..=72) => (13_000, 20_000)
+      else => (10_000, 20_000)
+    }
+  })
+
+  with_bright_recording(scene, () => {
+    expect run_command("analyze fish out")
+      == CommandResult { stdout: unfaded("100 frames (5 skipped), 2 regions, 1 rise") }
+    expect rounded_lines("rises.csv")[1..] == ["1,20,31,20,20,31,0.5,0.65,0.3,4"]
+  })
+}
+
+fn rest_skipped_until(last: Int) -> Scene {
+  settings = no_fading + skip_frames([(0, last)]) + `"rise": {"rest_frames": 10},`
+  lit_scene([1, 1], 60, settings, (_, frame) => {
+    (if frame < 6 { 20_000 } else if frame < 10 { 10_000 } else { 13_000 }, 20_000)
+  })
+}
+
+test "rest_frames counts skipped frames, which have no part in rest" with scenarios {
+  with_bright_recording(rest_skipped_until(5), () => {
+    expect run_command("analyze fish out")
+      == CommandResult { stdout: unfaded("60 frames (6 skipped), 1 region, 1 rise") }
+    expect rounded_lines("rises.csv")[1..] == ["1,10,59,10,10,59,0.5,0.65,0.3,0"]
+  })
+}
+
+test "skipping all of the rest_frames leaves no rest, with a warning" with scenarios {
+  with_bright_recording(rest_skipped_until(9), () => {
+    expect run_command("analyze fish out") == CommandResult {
+      stdout: unfaded("60 frames (10 skipped), 1 region, 0 rises"),
+      stderr: "twocolor: warning: region 1 has no usable pixels at rest, so it wasn't searched for rises\n",
+    }
+  })
+}
+
+// Region 1 is only dim in skipped frames, and region 2 in two more.
+test "a warning of frames with no usable pixels counts just those that are kept" with scenarios {
+  scene = lit_scene([1, 2], 60, no_fading + skip_frames([(20, 24)]), (at, frame) => {
+    (10_000, if within([(21, 24 + 2 * at)], frame) { 1000 } else { 20_000 })
+  })
+
+  with_bright_recording(scene, () => {
+    expect run_command("analyze fish out").stderr
+      == "twocolor: warning: region 2 has no usable pixels in 2 of 55 frames\n"
+    expect rounded_lines("traces.csv").filter(row => row.contains(",,"))
+      == ["2,25,25,,,,0,0,1,0,0", "2,26,26,,,,0,0,1,0,0"]
+  })
+}
+
 test "each failure has its exit code, and leaves no results" with scenarios {
   with_recording(small_scene(), () => {
     expect run_command("analyze fish").exit_code == 2

@@ -78,7 +78,7 @@ fn expect_plain_points(seed: Int, width: Size, height: Size, frames: Size) {
   fish = open("fish")
   blocks = fish.measure(List.filled_by(frames, frame => Size(frame)))
   for region in 0..fish.regions.all.size {
-    points = traces.Points.of(blocks, region)
+    points = traces.Points.of(blocks, region, fish.kept)
     for frame in 0..frames {
       [span] = points.spans.filter(found => found.start <= frame < found.end)
         else panic("a frame is in one span")

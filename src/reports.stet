@@ -4,6 +4,7 @@ import ./decimals
 import ./experiment { Settings }
 import ./fading { Fading }
 import ./responses { Verdict }
+import ./skipping { KeptFrames }
 import ./stimuli { Trials }
 import ./tally { Counts }
 import ./traces
@@ -94,6 +95,7 @@ pub fn write_trace_rows(edit out: List<u8>, start: Size, trace: Trace, times: Ti
   for done, span in spans {
     invariant point == traces.measured_frames(spans[..done]).size
 
+    if span.is_skipped() { continue }
     set_count_cells(edit count_cells, span.counts)
     for frame in span.start..span.end {
       invariant point
@@ -166,11 +168,12 @@ fn add_rise_rows(edit out: List<u8>, trace: Trace, times: Times) {
 // What someone should know before they trust a trace, or the lack of a rise in it.
 fn warning(trace: Trace) -> Text? {
   name = "region {trace.region.label}"
-  empty = trace.points.frame_count - trace.points.series.size()
+  kept_count = trace.points.kept_count()
+  empty = kept_count - trace.points.series.size()
   if trace.rest is none {
     "{name} has no usable pixels at rest, so it wasn't searched for rises"
   } else if empty > 0 {
-    "{name} has no usable pixels in {empty} of {trace.points.frame_count} frames"
+    "{name} has no usable pixels in {empty} of {kept_count} frames"
   } else {
     none
   }
@@ -219,9 +222,11 @@ pub fn Findings.append(edit self, take later: Findings) {
 
 pub data Summary { lines: List<Text> = [], warnings: List<Text> = [] }
 
-pub fn summarize(found: Findings, frame_count: Size, fading: Fading) -> Summary {
+pub fn summarize(found: Findings, kept: KeptFrames, fading: Fading) -> Summary {
+  (frame_count, skipped) = (kept.frame_count(), kept.skipped_count())
+  aside = if skipped > 0 { " ({skipped.with_commas()} skipped)" } else { "" }
   counts = [
-    frame_count.with_noun("frame", "frames"),
+    frame_count.with_noun("frame", "frames") + aside,
     found.regions.with_noun("region", "regions"),
     found.rises.with_noun("rise", "rises"),
   ]

@@ -4,6 +4,7 @@ import ./packed_counts
 import ./ratios { Verdict }
 import ./regions { Region }
 import ./series { Series }
+import ./skipping { KeptFrames }
 import ./tally { Counts, Sums, Tally, lanes }
 
 // Frames that are measured together, one in each lane.
@@ -112,6 +113,9 @@ pub fn references_of(blocks: [Block], region: Size) -> List<F64> {
 // Frames in a row, in each of which a region had the same counts.
 pub data Span { start: Size, end: Size, counts: Counts }
 
+// A skipped frame counts no pixels at all, and any other counts all of its region's.
+pub fn Span.is_skipped(self) -> Bool { @counts == Counts {} }
+
 // Whether each of the first frames is in just one span, and the spans are in order.
 pub spec fn cover(spans: [Span], frame_count: Int) -> Bool {
   (spans.last()?.end else 0) == frame_count and every at, span in spans {
@@ -130,6 +134,10 @@ fn are_in_order(blocks: [Block]) -> Bool {
 // A region's counts in each frame.
 spec fn counts_of(blocks: [Block], region: Size) -> [Counts] {
   blocks.flat_map(block => block.counts.get(region) else [])
+}
+
+spec fn as_kept(counts: [Counts], kept: KeptFrames) -> [Counts] {
+  range_list(0, counts.size).map(frame => if kept.has(frame) { counts[frame] } else { Counts {} })
 }
 
 spec fn states(spans: [Span], counts: [Counts]) -> Bool {
@@ -176,14 +184,14 @@ pub type Points {
   // A point has a ratio exactly when it used a pixel.
   claim @series.frames.map(frame => Int(frame)) == measured_frames(@spans)
 
-pub fn Points.of(blocks: [Block], region: Size) -> Points {
+pub fn Points.of(blocks: [Block], region: Size, kept: KeptFrames) -> Points {
   require are_in_order(blocks)
 
-  claim states(result.spans, counts_of(blocks, region))
+  claim states(result.spans, as_kept(counts_of(blocks, region), kept))
   claim is_from(result.series, blocks, region)
 
   frame_count = blocks.last()?.frames.end else 0
-  spans = spans_of(blocks, region)
+  spans = blank_skipped(spans_of(blocks, region), kept, proof_only(counts_of(blocks, region)))
   series = measured_part(every_frame(blocks, region, frame_count), spans)
   Points { frame_count, spans, series }
 }
@@ -248,6 +256,10 @@ proof fn measured_frames_rise(spans: [Span], frame_count: Int) {
   if spans.last() is some(last) { measured_frames_rise(spans[..spans.size - 1], last.start) }
 }
 
+pub fn Points.kept_count(self) -> Int {
+  @spans.sum(span => if span.is_skipped() { 0 } else { span.end - span.start })
+}
+
 pub fn Points.into_series(take self) -> Series { @series }
 
 fn spans_of(blocks: [Block], region: Size) -> List<Span> {
@@ -288,6 +300,30 @@ fn spans_of(blocks: [Block], region: Size) -> List<Span> {
   }
 
   spans
+}
+
+fn blank_skipped(
+  take spans: List<Span>,
+  kept: KeptFrames,
+  all: ProofOnly<List<Counts>>,
+) -> List<Span> {
+  proved require states(spans, all)
+  claim states(result, as_kept(all, kept))
+
+  if kept.skipped_count() == 0 { return spans }
+  var blanked = List<Span>()
+  for span in spans {
+    for frame in span.start..span.end {
+      counts = if kept.has(frame) { span.counts } else { Counts {} }
+      add_span(
+        edit blanked,
+        Span { start: frame, end: frame + 1, counts },
+        proof_only(as_kept(all, kept)[..frame + 1]),
+      )
+    }
+  }
+
+  blanked
 }
 
 // `so_far` has each frame's counts, up to the end of the span.

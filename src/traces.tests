@@ -60,7 +60,9 @@ fn block_of(frames: Frames, pixels: [Pixel], unfading: F32 = 1.0) -> Block {
   block
 }
 
-fn points_of(blocks: [Block]) -> Points { Points.of(blocks, 0) }
+fn points_of(blocks: [Block]) -> Points {
+  Points.of(blocks, 0, KeptFrames.new(blocks.last()?.frames.end else 0))
+}
 
 fn Points.counts_at(self, frame: Size) -> Counts {
   (@spans.first_where(span => span.start <= frame < span.end) else panic("no span has it")).counts

@@ -42,7 +42,7 @@ pub data Study {
 fn Study.trace_of(self, at: Size, blocks: [Block]) -> Trace {
   region = @fish.regions.all[at]
   keeps_faded = @fish.faded_pixels.are_kept_by(region.label)
-  Trace.new(region, keeps_faded, Points.of(blocks, at), @fish.settings.rise)
+  Trace.new(region, keeps_faded, Points.of(blocks, at, @fish.kept), @fish.settings.rise)
 }
 
 // The stimuli whose maps are drawn together, starting with this one.
@@ -76,7 +76,7 @@ fn Study.make(self, job: Job, take spare: List<List<u8>>) -> Product {
       rows.clear()
       for region in regions {
         label = @fish.regions.all[region].label
-        response = Response.of(Points.of(blocks.value, region), trials)
+        response = Response.of(Points.of(blocks.value, region, @fish.kept), trials)
         answers.add(trials, label, response, @fish.settings.rise.fraction)
         response_tables.add_average_rows(edit rows, trials, label, response, @trial_times[stimulus])
       }
