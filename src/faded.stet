@@ -4,7 +4,7 @@ import parallel
 import cpu/simd512
 import ./ratios { RawBand }
 
-// A pixel is judged by this many of a recording's last frames, or by all if there are fewer.
+// A pixel is judged by this many of a recording's last kept frames, or by all if there are fewer.
 pub const judged_frames = 10
 
 // A pixel has `faded` if it's too dim in over half of those frames. Any other is `lasting` if it's

@@ -11,6 +11,12 @@ pub fn settings_with(more: Str = "") -> Text {
   "\{{more} \"frame_seconds\": 0.5, \"min_reference\": 50, \"signal\": {channel}, \"reference\": {channel}}"
 }
 
+// Each span is a first and a last frame.
+pub fn skip_frames(spans: [(Int, Int)]) -> Text {
+  listed = spans.map(((first, last)) => "\{\"first\": {first}, \"last\": {last}}")
+  "\"skip_frames\": [{listed.join(", ")}],"
+}
+
 pub fn stack(width: Int, pages: [List<u16>]) -> List<u8> {
   var file = List<u8>()
   shape = Shape { width, height: pages[0].size / width }

@@ -5,7 +5,7 @@ import server/scenarios {
   CommandResult, check_all_or_nothing, check_concurrent, read_file, read_file_bytes, run_command,
   write_file,
 }
-import ./fixtures { Scene, Truth }
+import ./fixtures { Scene, Truth, skip_frames }
 import ./larva
 import ./plain_png
 import ./reports
@@ -1091,12 +1091,6 @@ test "a bad stimulus is a bad setting, and leaves no results" with scenarios {
   })
 }
 
-// Each span is a first and a last frame.
-fn skip_frames(spans: [(Int, Int)]) -> Text {
-  listed = spans.map(((first, last)) => "\{\"first\": {first}, \"last\": {last}}")
-  "\"skip_frames\": [{listed.join(", ")}],"
-}
-
 test "skipping a frame that isn't there, or every frame, is a bad setting" with scenarios {
   (skips, reason) = each(
     (skip_frames([(58, 60)]), "there's no frame 60, as the last is 59"),
@@ -1196,6 +1190,23 @@ test "a warning of frames with no usable pixels counts just those that are kept"
       == "twocolor: warning: region 2 has no usable pixels in 2 of 55 frames\n"
     expect rounded_lines("traces.csv").filter(row => row.contains(",,"))
       == ["2,25,25,,,,0,0,1,0,0", "2,26,26,,,,0,0,1,0,0"]
+  })
+}
+
+// Just the last two pixels respond, and they're too dim in the last eight frames.
+test "a pixel that's only dim in skipped frames hasn't faded" with scenarios {
+  scene = lit_scene([1, 1, 1, 1], 100, no_fading + skip_frames([(92, 99)]), (at, frame) => {
+    match (at, frame) {
+      (2 | 3, 30..=33) => (16_000, 20_000)
+      (2 | 3, 92..=99) => (10_000, 1000)
+      else => (10_000, 20_000)
+    }
+  })
+
+  with_bright_recording(scene, () => {
+    expect run_command("analyze fish out")
+      == CommandResult { stdout: unfaded("100 frames (8 skipped), 1 region, 1 rise") }
+    expect saved_rises() == [(1, 30, 33)]
   })
 }
 

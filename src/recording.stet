@@ -53,7 +53,7 @@ pub fn open(folder: Path) -> Recording {
   )
 
   film = Film { signal, reference }
-  faded_pixels = FadedPixels.new(labels, film.endings(marked, calibrated))
+  faded_pixels = FadedPixels.new(labels, film.endings(marked, calibrated, kept))
   Recording { settings, kept, regions: marked, calibration: calibrated, faded_pixels, film }
 }
 
@@ -126,27 +126,28 @@ pub spec fn was_read_as(page: Int, exposure: Exposure) -> Bool {
   }
 }
 
-spec fn were_read_as(first_page: Int, exposures: [Exposure]) -> Bool {
-  every at, exposure in exposures { was_read_as(first_page + at, exposure) }
+spec fn were_read_as(pages: [Size], exposures: [Exposure]) -> Bool {
+  exposures.size == pages.size
+    and every at, exposure in exposures { was_read_as(pages[at], exposure) }
 }
 
-// How each pixel fared in the last frames. Bands that have no regions aren't read.
-fn Film.endings(self, marked: Regions, calibrated: Calibration) -> List<Ending> {
+// How each pixel fared in the last kept frames. Bands that have no regions aren't read.
+fn Film.endings(self, marked: Regions, calibrated: Calibration, kept: KeptFrames) -> List<Ending> {
   cores
     .map(marked.bands, each_band => {
       if each_band.patches.is_empty() { return List.filled(each_band.band.size(), Ending.unusable) }
-      @endings_in(each_band.band, calibrated)
+      @endings_in(each_band.band, calibrated, kept)
     })
     .flatten()
 }
 
-fn Film.endings_in(self, band: Band, calibrated: Calibration) -> List<Ending> {
-  spec first = max(@signal.page_count() - 10, 0)
+fn Film.endings_in(self, band: Band, calibrated: Calibration, kept: KeptFrames) -> List<Ending> {
+  spec last_ten = kept.all[max(kept.all.size - 10, 0)..]
   claim if succeeds { result.size == band.size() }
 
-  // Each pixel is judged by its own counts and calibration, in just the last ten frames.
+  // Each pixel is judged by its own counts and calibration, in just the last ten kept frames.
   claim every last: List<Exposure> {
-    if succeeds and first + last.size == @signal.page_count() and were_read_as(first, last) {
+    if succeeds and were_read_as(last_ten, last) {
       every at, ending in result {
         ending == faded.ending_of(
           plain_frame.frames_with(:too_dim, band.start + at, last, calibrated),
@@ -159,24 +160,15 @@ fn Film.endings_in(self, band: Band, calibrated: Calibration) -> List<Ending> {
 
   var signal = List.filled(2 * band.size(), u8(0)), reference = List.filled(2 * band.size(), u8(0))
   var watch = Watch.new(band.size())
-  frame_count = @signal.page_count()
-  for frame in max(frame_count - faded.judged_frames, 0)..frame_count {
-    invariant watch.frames == frame - first and watch.usable.size == band.size()
+  for done, frame in kept.all.last_items(faded.judged_frames) {
+    invariant watch.frames == done and watch.usable.size == band.size()
     invariant every last: List<Exposure> {
-      if first + last.size == frame_count and were_read_as(first, last) {
+      if were_read_as(last_ten, last) {
         every at in 0..band.size() {
-          watch.too_dim[at] == plain_frame.frames_with(
-            :too_dim,
-            band.start + at,
-            last[..frame - first],
-            calibrated,
-          )
-            and watch.usable[at] == plain_frame.frames_with(
-              :usable,
-              band.start + at,
-              last[..frame - first],
-              calibrated,
-            )
+          watch.too_dim[at]
+              == plain_frame.frames_with(:too_dim, band.start + at, last[..done], calibrated)
+            and watch.usable[at]
+              == plain_frame.frames_with(:usable, band.start + at, last[..done], calibrated)
         }
       }
     }

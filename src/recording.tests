@@ -132,6 +132,27 @@ test "a region keeps its faded pixels just when it has no other usable one at th
   }
 }
 
+test "faded pixels are judged as if the skipped frames had been cut out" (
+  seed: u32,
+  frames: FrameCount,
+) {
+  (scene, truths) = fixtures.flickering(seed, frames)
+  var rng = random.new(seed), kept = List<List<Truth>>(), spans = List<(Int, Int)>()
+  spared = rng.below(frames)
+  for frame, pixels in truths {
+    if frame == spared or rng.chance(0.7) { kept.push(pixels) } else { spans.push((frame, frame)) }
+  }
+
+  save(Scene { ..scene, more_settings: fixtures.skip_frames(spans) })
+  fish = open("fish")
+  left_out = fixtures.left_out(kept, scene.labels)
+  for at, label in scene.labels {
+    if label == 0 { continue }
+    expect fish.faded_pixels.left_out[at] == left_out[at]
+    expect fish.faded_pixels.are_kept_by(label) == fixtures.keeps_faded(kept, scene.labels, label)
+  }
+}
+
 test "a frame of several bands is measured whole" {
   expect_plain_points(1, 1001, 2 * band_pixels / 1001 + 3, 1)
 }
