@@ -85,7 +85,7 @@ pub fn run(folder: Path, out: Path, flush_bytes: Size) -> Summary {
 
 // `known` has the uncorrected sums of some of the first frames.
 fn automatic_scale(fish: Recording, fading: Fading, known: [Block]) -> Scale {
-  chosen = survey.spread_over(fish.frame_count())
+  chosen = survey.spread_over(fish.kept.all.size).map(at => fish.kept.all[at])
   others = chosen.filter(frame => frame >= (known.last()?.frames.end else 0))
   var ratios = parallel
     .map(known, block => {

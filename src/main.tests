@@ -1210,6 +1210,23 @@ test "a pixel that's only dim in skipped frames hasn't faded" with scenarios {
   })
 }
 
+// The few frames that are kept are none of those that an even spread over the recording would pick.
+test "the automatic color scale is set by the frames that are kept" with scenarios {
+  rates = each(no_fading, "", `"rise": {"rest_frames": 150},`)
+  spans = [(0, 0), (3, 297)]
+  scene = lit_scene([1], 300, rates + skip_frames(spans), (_, frame) => {
+    (if within(spans, frame) { 30_000 } else { 5000 }, 20_000)
+  })
+
+  with_bright_recording(scene, () => {
+    expect run_command("analyze fish out").exit_code == 0
+
+    // The scale ends at twice their ratio, so they're in the middle of it.
+    file = read_file_bytes("out/frames/000001.png") else panic("it was saved")
+    expect plain_png.decode(file).rows == [[u8(3 + 126)]]
+  })
+}
+
 test "each failure has its exit code, and leaves no results" with scenarios {
   with_recording(small_scene(), () => {
     expect run_command("analyze fish").exit_code == 2
