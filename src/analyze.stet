@@ -59,7 +59,7 @@ pub fn run(folder: Path, out: Path, flush_bytes: Size) -> Summary {
   for edit block in blocks { block.scale(frame => F64(fading.correction(frame))) }
 
   times = reports.Times.new(fish.settings, frame_count)
-  trials = fish.settings.trials(frame_count)
+  trials = fish.settings.trials(fish.kept)
   trial_times = trials.map(listed => {
     TrialTimes.new(listed.stimulus, fish.settings, frame_count, fish.regions.all.size)
   })

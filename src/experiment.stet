@@ -79,8 +79,8 @@ pub fn Settings.kept_frames(self, frame_count: Size) -> KeptFrames {
 }
 
 // Each stimulus's trials, in the order that they're listed.
-pub fn Settings.trials(self, frame_count: Size) -> List<Trials> {
-  (@stimuli else []).map(stimulus => Trials.new(stimulus, @frame_seconds, frame_count))
+pub fn Settings.trials(self, kept: KeptFrames) -> List<Trials> {
+  (@stimuli else []).map(stimulus => Trials.new(stimulus, @frame_seconds, kept))
 }
 
 // How many of a recording's first frames its fading is fitted to.

@@ -1227,6 +1227,38 @@ test "the automatic color scale is set by the frames that are kept" with scenari
   })
 }
 
+// Region 1 answers each flash. In the skipped frames, both are raised and a third pixel saturates.
+fn twitching_scene(twitch: (Int, Int)) -> Scene {
+  lit_scene([1, 2, 0], 100, five_flashes + skip_frames([twitch]), (at, frame) => {
+    if within([twitch], frame) { return ([15_000, 15_000, 32_600][at], 20_000) }
+    (if at == 0 and follows(flashes, frame) { 12_000 } else { 10_000 }, 20_000)
+  })
+}
+
+test "frames that are skipped between trials cost none of them" with scenarios {
+  with_bright_recording(twitching_scene((16, 23)), () => {
+    expect run_command("analyze fish out") == CommandResult {
+      stdout: unfaded("100 frames (8 skipped), 2 regions, 5 rises")
+        + "flash: 5 trials, 1 up, 0 down, 1 unchanged, 0 unjudged\n",
+    }
+  })
+}
+
+test "a trial with a skipped frame is in no average or map, with a warning" with scenarios {
+  with_bright_recording(twitching_scene(each((26, 26), (33, 33))), () => {
+    expect run_command("analyze fish out") == CommandResult {
+      stdout: unfaded("100 frames (1 skipped), 2 regions, 5 rises")
+        + "flash: 4 trials, 1 up, 0 down, 1 unchanged, 0 unjudged\n",
+      stderr: "twocolor: warning: flash: skipped 1 of 5 trials, which have skipped frames\n",
+    }
+
+    expect rounded_lines("responses.csv")[1..]
+      == ["flash,1,4,0.2,0,0,up,1,1", "flash,2,4,0,0,1,unchanged,1,1"]
+    file = read_file_bytes("out/maps/flash.png") else panic("it was saved")
+    expect plain_png.decode(file).rows == [[u8(3 + 177), 3 + 126, 3 + 126]]
+  })
+}
+
 test "each failure has its exit code, and leaves no results" with scenarios {
   with_recording(small_scene(), () => {
     expect run_command("analyze fish").exit_code == 2

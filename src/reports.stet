@@ -260,9 +260,15 @@ pub fn Summary.add_stimulus(edit self, trials: Trials, verdicts: [Verdict]) {
   })
 
   @lines.push("{name}: {trials.onsets.size.with_noun("trial", "trials")}, {counts.join(", ")}")
-  if trials.skipped() > 0 {
-    skipped = "{trials.skipped()} of {trials.stimulus.seconds.size} trials"
-    @warnings.push("{name}: skipped {skipped}, which reach outside the recording")
+  listed = "{trials.stimulus.seconds.size} trials"
+  if trials.outside() > 0 {
+    @warnings.push(
+      "{name}: skipped {trials.outside()} of {listed}, which reach outside the recording"
+    )
+  }
+
+  if trials.interrupted > 0 {
+    @warnings.push("{name}: skipped {trials.interrupted} of {listed}, which have skipped frames")
   }
 }
 

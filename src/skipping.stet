@@ -26,3 +26,7 @@ pub fn KeptFrames.frame_count(self) -> Size { @flags.size }
 pub fn KeptFrames.skipped_count(self) -> Size { @flags.size - @all.size }
 
 pub fn KeptFrames.has(self, frame: Int) -> Bool { @flags.get(frame) == true }
+
+pub fn KeptFrames.has_all(self, start: Size, end: Size) -> Bool {
+  not @flags[start..end].has(false)
+}

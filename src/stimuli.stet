@@ -1,6 +1,7 @@
 // The stimuli that a fish was given, and the frames that make up their trials.
 import json { Json }
 import ./rises { FrameCount }
+import ./skipping { KeptFrames }
 
 const name_characters = ascii_set("abcdefghijklmnopqrstuvwxyz0123456789-_")
 
@@ -42,31 +43,43 @@ pub fn Stimulus.clash(self, frame_seconds: F64) -> (F64, F64)? {
   none
 }
 
-// Those of a stimulus's trials that fit in a recording.
-pub type Trials { pub readonly stimulus: Stimulus, pub readonly onsets: List<Size> }
+// Those of a stimulus's trials that fit in a recording, and have no skipped frame.
+pub type Trials {
+  pub readonly stimulus: Stimulus,
+  pub readonly onsets: List<Size>,
+  pub readonly interrupted: Size,  // How many more fit, but have a skipped frame.
+}
   claim @onsets.is_sorted()
 
-pub fn Trials.new(stimulus: Stimulus, frame_seconds: F64, frame_count: Size) -> Trials {
+pub fn Trials.new(stimulus: Stimulus, frame_seconds: F64, kept: KeptFrames) -> Trials {
   claim identical(result.stimulus, stimulus)
 
-  // Each time has one trial if all of its frames are in the recording, and otherwise none.
+  // Each time has one trial if all of its frames are in the recording and kept, and otherwise none.
   claim is_permutation(
     result.onsets,
     stimulus.seconds
       .map(time => onset_of(time, frame_seconds))
       .filter(
         onset => onset - stimulus.before_frames >= 0
-          and onset + stimulus.after_frames - 1 < frame_count
+          and onset + stimulus.after_frames - 1 < kept.frame_count()
+      )
+      .filter(
+        onset => every frame in onset - stimulus.before_frames..onset + stimulus.after_frames {
+          kept.has(frame)
+        }
       ),
   )
 
-  onsets = stimulus.seconds
+  (before, after) = (stimulus.before_frames, stimulus.after_frames)
+  fitting = stimulus.seconds
     .map(time => onset_of(time, frame_seconds))
-    .filter(onset => stimulus.before_frames <= onset <= frame_count - stimulus.after_frames)
-  Trials { stimulus, onsets: onsets.sorted() }
+    .filter(onset => before <= onset <= kept.frame_count() - after)
+  onsets = fitting.filter(onset => kept.has_all(onset - before, onset + after))
+  Trials { stimulus, onsets: onsets.sorted(), interrupted: fitting.size - onsets.size }
 }
 
-pub fn Trials.skipped(self) -> Size { @stimulus.seconds.size - @onsets.size }
+// How many reach outside the recording.
+pub fn Trials.outside(self) -> Size { @stimulus.seconds.size - @onsets.size - @interrupted }
 
 // How many trials have a frame before their onsets, and how many have it after.
 pub data Uses { before: Size, after: Size }

@@ -26,14 +26,23 @@ test "times clash only if they have one onset, however late that is" {
 }
 
 test "a trial fits if it starts in the first frame, or ends in the last" {
-  trials = Trials.new(flash_at([8.0, 7.0, 1e308, 1.0, 2.0]), 1.0, 10)
-  expect trials.onsets == [2, 7] and trials.skipped() == 3
+  trials = Trials.new(flash_at([8.0, 7.0, 1e308, 1.0, 2.0]), 1.0, KeptFrames.new(10))
+  expect trials.onsets == [2, 7] and trials.outside() == 3
   endless = Stimulus { ..flash_at([5.0]), after_frames: Int.max_value() }
-  expect Trials.new(endless, 1.0, 10).skipped() == 1
+  expect Trials.new(endless, 1.0, KeptFrames.new(10)).outside() == 1
+}
+
+// The trials are frames 2 to 6, and 9 to just past the end.
+test "a trial is left out if any of its frames is skipped, from its first to its last" {
+  frame = each(0..13)
+  kept = KeptFrames.new(13, [skipping.Skip { first: frame, last: frame }])
+  trials = Trials.new(flash_at([4.0, 11.0]), 1.0, kept)
+  expect trials.interrupted == Int(2 <= frame <= 6) and trials.outside() == 1
+  expect trials.onsets.size == 1 - trials.interrupted
 }
 
 test "a frame is used once by each trial that it's in" {
-  trials = Trials.new(flash_at([3.0, 4.0, 10.0]), 1.0, 14)
+  trials = Trials.new(flash_at([3.0, 4.0, 10.0]), 1.0, KeptFrames.new(14))
   found = List.filled_by(14, frame => trials.uses_of(frame))
   expect found.map(counts => counts.before) == [0, 1, 2, 1, 0, 0, 0, 0, 1, 1, 0, 0, 0, 0]
   expect found.map(counts => counts.after) == [0, 0, 0, 1, 2, 2, 1, 0, 0, 0, 1, 1, 1, 0]
