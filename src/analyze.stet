@@ -51,7 +51,7 @@ pub fn run(folder: Path, out: Path, flush_bytes: Size) -> Summary {
 
   fading = Fading.new(
     fish.settings,
-    frame_count,
+    fish.kept,
     are_faint,
     region => Points.of(blocks, region, fish.kept).into_series(),
   )

@@ -7,6 +7,7 @@ import ./problem { Problem }
 import ./quick_fading
 import ./resting
 import ./series { Sample, Series }
+import ./skipping { KeptFrames }
 import ./statistics
 import ./survey { Bins }
 import ./trend { Reading, Row }
@@ -29,20 +30,26 @@ pub type Doubt = few_regions(fitted: Size) | faint_regions
 pub type Fading { pub readonly source: Source, curve: Curve, pub readonly doubt: Doubt? = none }
 
 // `are_faint` has an item for each region. `trace_of` returns a region's uncorrected samples from
-// all of the fitted stretch. It's called again for each pass over them, so they're never all in
-// memory.
+// all the kept frames of the fitted stretch. It's called again for each pass over them, so they're
+// never all in memory.
 pub fn Fading.new(
   settings: Settings,
-  frame_count: Size,
+  kept: KeptFrames,
   are_faint: [Bool],
   trace_of: pure fn(Size) -> Series,
 ) -> Fading {
+  frame_count = kept.frame_count()
   fading = if settings.fading is some(rates) {
     drift = (rates.reference_per_second - rates.signal_per_second) * settings.frame_seconds
     Fading { source: :given, curve: Curve { drift } }
   } else {
-    stretch = settings.fitted_stretch(frame_count)
-    fit_best_regions(stretch, frame_count, are_faint, region => positive(trace_of(region)))
+    bins = Bins.new(settings.fitted_stretch(frame_count), kept)
+    fit_best_regions(
+      bins,
+      frame_count,
+      are_faint,
+      region => positive(kept.close_gaps(trace_of(region))),
+    )
   }
 
   if is_too_steep(fading.curve, frame_count) {
@@ -74,18 +81,18 @@ simd fn count_positive(ratios: [F64]) -> Int { ratios.count(ratio => ratio > 0.0
 
 // Faint regions are only fitted to if the others can't be.
 fn fit_best_regions(
-  stretch: Size,
+  bins: Bins,
   frame_count: Size,
   are_faint: [Bool],
   trace_of: pure fn(Size) -> Series,
 ) -> Fading {
   clear = List.filled_by(are_faint.size, at => Size(at)).filter(region => not are_faint[region])
-  if fit(stretch, frame_count, clear.size, at => trace_of(clear[at])) is some(curve) {
+  if fit(bins, frame_count, clear.size, at => trace_of(clear[at])) is some(curve) {
     doubt = if 2 * clear.size < are_faint.size { some(Doubt.few_regions(clear.size)) } else { none }
     return Fading { source: :fitted, curve, doubt }
   }
 
-  if fit(stretch, frame_count, are_faint.size, trace_of) is some(curve) {
+  if fit(bins, frame_count, are_faint.size, trace_of) is some(curve) {
     return Fading { source: :fitted, curve, doubt: :faint_regions }
   }
 
@@ -93,12 +100,11 @@ fn fit_best_regions(
 }
 
 fn fit(
-  stretch: Size,
+  bins: Bins,
   frame_count: Size,
   region_count: Size,
   trace_of: pure fn(Size) -> Series,
 ) -> Curve? {
-  bins = Bins.new(stretch)
   var regions = List<Size>(), rows = List<Row>(), has_drift = false
   for region, found in take parallel.filled_by(region_count, region => {
     trace = trace_of(region)
@@ -117,7 +123,7 @@ fn fit(
   // Without repeated responses, a fit to the resting frames could mistake a long rise for them.
   if fit_to_rest(readings, bins, regions.size, at => trace_of(regions[at])) is some(curve)
       and resting.shows_repeated_responses(
-        stretch,
+        bins.frames,
         curve,
         regions.size,
         at => trace_of(regions[at]),
@@ -125,7 +131,7 @@ fn fit(
     return curve
   }
 
-  quick_fading.fit(readings, stretch, :occasional) else Curve {
+  quick_fading.fit(readings, bins.stretch, :occasional) else Curve {
     drift: try fit_drift(
       frame_count,
       regions.size,
@@ -153,7 +159,7 @@ fn fit_to_rest(
   var curve = try fit_between_responses(first_trend, bins)
   for _ in 0..max_refits {
     guess = curve
-    rest = resting.Finder.new(bins.stretch, guess, count, trace_of)
+    rest = resting.Finder.new(bins.frames, guess, count, trace_of)
     var rows = List<Row>()
     for row in take parallel.filled_by(
       count,

@@ -1,11 +1,17 @@
 import random
 import ./fixtures
 import ./rises
+import ./skipping { Skip }
 
 fn settings(more: Str = "") -> Settings { experiment.parse(fixtures.settings_with(more)) }
 
 fn fading_of(given: Settings, frames: Size, traces: [List<Sample>]) -> Fading {
-  Fading.new(given, frames, traces.map(_ => false), region => Series.of(traces[region]))
+  Fading.new(
+    given,
+    KeptFrames.new(frames),
+    traces.map(_ => false),
+    region => Series.of(traces[region]),
+  )
 }
 
 fn trace_of(frames: Size, ratio_at: fn(F64) -> F64) -> List<Sample> {
@@ -207,6 +213,38 @@ test "wild traces with gaps get a correction that's 1 at first and finite, or a 
   for frame in 0..frames { expect 1e-8 < fading.correction(frame) < 1e8 }
 }
 
+// Fits one region, without the frames in these spans.
+fn fading_skipping(spans: [(Int, Int)], trace: [Sample], more_settings: Str = "") -> Fading {
+  kept = KeptFrames.new(trace.size, spans.map(((first, last)) => Skip { first, last }))
+  series = Series.of(trace.filter(sample => kept.has(sample.frame)))
+  Fading.new(settings(more_settings), kept, [false], _ => copy series)
+}
+
+test "the gaps that twitches leave aren't repeated responses" {
+  var rng = random.new(each(0..3))
+  spans = [(20, 22), (50, 50), (71, 74)]
+  trace = trace_of(100, frame => (0.002 * frame).exp() + 0.005 * rng.normal())
+  kept = trace.filter(sample => not spans.any(((first, last)) => first <= sample.frame <= last))
+  drift = fit_drift(100, 1, _ => kept) else panic("there's enough to fit")
+  expect fading_skipping(spans, trace).curve == Curve { drift }
+}
+
+test "a quick part is followed across skipped frames, and back to frame 0" {
+  span = each((0, 9), (3, 40), (19, 30), (120, 199))
+  fading = fading_skipping([span], trace_of(200, frame => quick_part(frame, 20.0)))
+  expect fading.correction(0) == 1.0
+  for frame in 0..200 {
+    expect (F64(fading.correction(frame)) * quick_part(F64(frame), 20.0)).is_near(1.0, 0.01)
+  }
+}
+
+test "nothing is fitted if too little is kept to predict the skipped frames" {
+  expect fading_skipping([(45, 99)], drifting(100, 0.01)).source is :fitted
+  expect fading_skipping([each((0, 59), (40, 99), (4, 94))], drifting(100, 0.01)).source is :unknown
+  at_rest = `"rise": {"rest_frames": 50},`
+  expect fading_skipping([(0, 49)], drifting(100, 0.01), at_rest).source is :unknown
+}
+
 test "faint regions are left out of a fit, unless it needs them" {
   traces = [drifting(50, 0.02), drifting(50, 0.02), drifting(50, -0.001), drifting(12, -0.001)]
   (are_faint, drift, doubt) = each<(List<Bool>, F64, Doubt?)>(
@@ -215,7 +253,8 @@ test "faint regions are left out of a fit, unless it needs them" {
     ([true, true, true, false], 0.02, some(Doubt.faint_regions)),
   )
 
-  fading = Fading.new(settings(), 50, are_faint, region => Series.of(traces[region]))
+  fading =
+    Fading.new(settings(), KeptFrames.new(50), are_faint, region => Series.of(traces[region]))
   expect fading.curve.drift.is_near(drift, 1e-9) and fading.doubt == doubt
 }
 

@@ -1259,6 +1259,27 @@ test "a trial with a skipped frame is in no average or map, with a warning" with
   })
 }
 
+// The fish drifts out of focus from frame 60.
+test "skipped frames have no part in fitted fading, which carries on through them" with scenarios {
+  scene = lit_scene([1, 2, 3], 100, skip_frames([(60, 99)]), (at, frame) => {
+    signal = 10_000.0 * (-0.01 * F64(max(frame - 59, 0))).exp()
+    reference = 30_000.0 * (-0.004 * F64(frame)).exp()
+    (
+      signal.round().to_int_clamped() + 3000 * Int(at == 1 and follows([30], frame)),
+      reference.round().to_int_clamped(),
+    )
+  })
+
+  with_bright_recording(scene, () => {
+    expect run_command("analyze fish out") == CommandResult {
+      stdout: "100 frames (40 skipped), 3 regions, 1 rise\n"
+        + "fading was fitted: the last frame's ratios are scaled by 0.673\n",
+    }
+
+    expect saved_rises() == [(2, 30, 33)]
+  })
+}
+
 test "each failure has its exit code, and leaves no results" with scenarios {
   with_recording(small_scene(), () => {
     expect run_command("analyze fish").exit_code == 2

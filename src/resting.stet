@@ -3,6 +3,9 @@
 // A trace here is a region's uncorrected samples from the fitted stretch, in order. It isn't empty,
 // and its ratios are positive. Each pass over the traces asks for them again, and keeps only a
 // summary of each.
+//
+// Skipped frames are no part of the stretch, so that they aren't taken for gaps or for activity.
+// `frames` has the others, and a trace numbers them by their places in it.
 import parallel
 import ./fading_curve { Curve }
 import ./series { Series }
@@ -42,8 +45,8 @@ data Corrected { trace: Series, edges: List<Size>, level: Level }
 
 inline fn height_of(ratio: F64) -> F64 { ratio - 1.0 }
 
-fn corrections_for(curve: Curve, stretch: Size) -> List<F64> {
-  List.filled_by(stretch, frame => (-curve.change_by(frame)).exp())
+fn corrections_for(curve: Curve, frames: [Size]) -> List<F64> {
+  frames.map(frame => (-curve.change_by(frame)).exp())
 }
 
 simd fn Level.of(uncorrected: [F64], factors: [F64]) -> Level {
@@ -104,16 +107,16 @@ inline fn Corrected.noise_at(self, at: Size) -> F64 {
 pub type Finder { corrections: List<F64>, levels: List<Level>, bands: List<Band?> }
 
 pub fn Finder.new(
-  stretch: Size,
+  frames: [Size],
   guess: Curve,
   count: Size,
   trace_of: pure fn(Size) -> Series,
 ) -> Finder {
-  corrections = corrections_for(guess, stretch)
+  corrections = corrections_for(guess, frames)
   poll = parallel.fold(
     count,
     vote_groups,
-    Poll { by_frame: List.filled(stretch, 0) },
+    Poll { by_frame: List.filled(frames.size, 0) },
     (edit so_far, at) => so_far.add(Corrected.new(trace_of(at), corrections)),
     (edit so_far, take later) => so_far.append(later),
   )
@@ -233,12 +236,12 @@ data Signs {
 
 // Whether correcting by `curve` shows repeated responses, with enough rest between them.
 pub fn shows_repeated_responses(
-  stretch: Size,
+  frames: [Size],
   curve: Curve,
   count: Size,
   trace_of: pure fn(Size) -> Series,
 ) -> Bool {
-  corrections = corrections_for(curve, stretch)
+  corrections = corrections_for(curve, frames)
   all = parallel.filled_by(count, at => Corrected.new(trace_of(at), corrections).signs())
 
   // If half of the regions rest for half of a part, that's a quarter of its samples.

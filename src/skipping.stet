@@ -1,5 +1,6 @@
 // The frames that the settings skip, and those that are kept. Each keeps its number.
 import json { Json }
+import ./series { Series }
 
 type Frame = Int where it >= 0, "can't be negative"
 
@@ -29,4 +30,22 @@ pub fn KeptFrames.has(self, frame: Int) -> Bool { @flags.get(frame) == true }
 
 pub fn KeptFrames.has_all(self, start: Size, end: Size) -> Bool {
   not @flags[start..end].has(false)
+}
+
+// The kept frames that come before this one.
+pub fn KeptFrames.before(self, end: Size) -> [Size] {
+  @all[..@all.partition_point(frame => frame < end)]
+}
+
+// Numbers a trace's frames by their places in `all`, so that skipped ones leave no gaps in it.
+pub fn KeptFrames.close_gaps(self, take trace: Series) -> Series {
+  if @skipped_count() == 0 { return trace }
+  Series { frames, ratios, uncertainties } = take trace
+  var place: Size = 0
+  places = frames.map(frame => {
+    while @all[place] != frame { place += 1 }
+    place
+  })
+
+  Series { frames: places, ratios, uncertainties }
 }

@@ -1,9 +1,12 @@
 // Condenses every frame of the fitted stretch into the hundred or so bins that fading is fitted to.
 // Picking one frame from each bin won't do, as those frames can fall in step with a stimulus.
+//
+// A bin has kept frames only, and a trace here numbers them with the skipped ones' gaps closed.
 import masks
 import sorted
 import ./ranks
 import ./series { Sample, Series }
+import ./skipping { KeptFrames }
 
 // A stretch has this many equal bins, of which the first few are divided further.
 const even_bins = 100
@@ -23,6 +26,7 @@ fn Bin.middle(self) -> Size { (@start + @end) / 2 }
 
 pub type Bins {
   pub readonly stretch: Size,
+  pub readonly frames: List<Size>,  // Those of the stretch that are kept.
   pub readonly middles: List<Size>,
   all: List<Bin>,
   is_even_middle: List<Bool>,  // For each frame.
@@ -31,25 +35,30 @@ pub type Bins {
 
 // It takes narrow bins to tell a quick part of the fading from a brief rise. They widen until
 // they're like the others.
-pub fn Bins.new(stretch: Size) -> Bins {
-  even_starts = spread_over(stretch)
+pub fn Bins.new(stretch: Size, kept: KeptFrames) -> Bins {
+  frames = kept.before(stretch)
+  even_starts = spread_over(frames.size)
   var edges = copy even_starts, frame: Size = 0, width: Size = 1
-  while width * even_bins < stretch {
+  while width * even_bins < frames.size {
     edges.push_unique(frame)
     frame += width
     width = 1 + frame / opening_frames
   }
 
-  edges.push(stretch)
+  edges.push(frames.size)
   edges.sort()
   all = List.filled_by(edges.size - 1, at => Bin { start: edges[at], end: edges[at + 1] })
   var is_even_middle = List.filled(stretch, false)
-  for bin in all { is_even_middle[bin.middle()] = even_starts.has(bin.start) }
-  fourth_roots = List.filled_by(stretch.ceil_div(even_bins) + 1, count => F64(count).pow(0.25))
-  Bins { stretch, middles: all.map(bin => bin.middle()), all, is_even_middle, fourth_roots }
+  for bin in all {
+    is_even_middle[frames[bin.middle()]] = even_starts.has(bin.start)
+  }
+
+  fourth_roots = List.filled_by(frames.size.ceil_div(even_bins) + 1, count => F64(count).pow(0.25))
+  middles = all.map(bin => frames[bin.middle()])
+  Bins { stretch, frames, middles, all, is_even_middle, fourth_roots }
 }
 
-// Returns a sample for each bin in which the trace has any.
+// Returns a sample for each bin in which the trace has any, with its frame's true number.
 pub fn Bins.condense(self, trace: Series) -> List<Sample> {
   var condensed = List<Sample>(), start: Size = 0
   condensed.reserve(@all.size)
@@ -64,7 +73,7 @@ pub fn Bins.condense(self, trace: Series) -> List<Sample> {
 
     // Noise would shrink by the square root, but the faint tails of responses don't average out.
     condensed.push(Sample {
-      frame: bin.middle(),
+      frame: @frames[bin.middle()],
       ratio,
       uncertainty: uncertainty / @fourth_roots[count],
     })
