@@ -1,19 +1,19 @@
 #!/usr/bin/env python3
 """Draws recordings with every shape of fading that's followed, and expects their true activity back.
 
-An argument sets the number of recordings of each kind.
+Some recordings have skipped frames. An argument sets the number of recordings of each kind.
 """
 import math
 import random
 import sys
 
-from filming import Film
+from filming import Film, draw_skipped
 
 
-def analyze(frames, stretch, noise, activity):
+def analyze(frames, stretch, noise, activity, skipped=()):
     """Films each region's activity, and returns the rows of the traces and the rises."""
     film = Film(activity, stretch, noise)
-    tables = film.analyze(frames, stretch)
+    tables = film.analyze(frames, stretch, skipped)
 
     # A rise lasts while it's over 2.5% high, so camera noise alone can add a frame to its end. That
     # frame is taken off again if its counts, corrected by the true fading, are close to that high.
@@ -24,7 +24,7 @@ def analyze(frames, stretch, noise, activity):
     return tables
 
 
-def check(seed, is_noisy):
+def check(seed, is_noisy, skips):
     """Has none, one or all of the regions rise briefly, often while the quick part is being lost."""
     random.seed(seed)
     stretch = random.choice([50, 120, 200, 700])
@@ -45,16 +45,19 @@ def check(seed, is_noisy):
         change, lasting = random.uniform(-0.3, 0.5), stretch / random.uniform(1, 30)
         activity.append([1 + change * math.exp(-frame / lasting) for frame in range(frames)])
 
-    tables = analyze(frames, stretch, noise, activity)
+    # The rise's own frames are kept, so that it's still a clear one.
+    skipped = draw_skipped(frames, stretch).difference(brief) if skips else ()
+    tables = analyze(frames, stretch, noise, activity, skipped)
     traces, rises = ([row for row in rows if int(row["region"]) in regions] for rows in tables)
     found = [(int(row["region"]), int(row["first_frame"]), int(row["last_frame"])) for row in rises]
-    assert found == [(region, brief[0], brief[-1]) for region in active], (seed, noise, brief, found)
+    assert found == [(region, brief[0], brief[-1]) for region in active], (seed, noise, skips, brief, found)
     for row in traces:
         if not is_noisy and int(row["region"]) not in active:
-            assert abs(float(row["change"])) < 0.01, (seed, row)
+            assert abs(float(row["change"])) < 0.01, (seed, skips, row)
 
 
 if __name__ == "__main__":
     for seed in range(int(sys.argv[1]) if len(sys.argv) > 1 else 60):
-        check(seed, is_noisy=False)
-        check(seed, is_noisy=True)
+        for skips in [False, True]:
+            check(seed, is_noisy=False, skips=skips)
+            check(seed, is_noisy=True, skips=skips)

@@ -2,6 +2,7 @@
 """Draws fading recordings of a repeated stimulus, and expects every clear response back, and no more.
 
 Most regions rest for over half of every twentieth of the fitted stretch, and often for barely that.
+Some recordings have skipped frames, and then that's so of the frames that are kept.
 An argument sets the number of recordings of each kind.
 """
 import math
@@ -9,7 +10,7 @@ import random
 import statistics
 import sys
 
-from filming import Film
+from filming import Film, draw_skipped
 
 # A response's height, by the fraction of it that has passed.
 SHAPES = {
@@ -49,13 +50,14 @@ def draw_responses(frames, stretch, regions):
     return f"{shape} {height=:.2f} {length=} {period=} {start=} {end=} {tiring=:.1f} {lag=}", activity
 
 
-def clear_frames(film, region, frames, stretch, uncertainties):
+def clear_frames(film, region, kept, stretch, uncertainties):
     """The frames that would start a rise with room to spare, if the fading were known exactly."""
-    ratios = [film.true_ratio(region, frame) for frame in range(frames)]
-    rest = statistics.median(ratios[:stretch])
-    scatter = 1.4826 * statistics.median(abs(ratio - rest) for ratio in ratios[:stretch])
+    ratios = [film.true_ratio(region, frame) for frame in kept]
+    resting = [ratio for frame, ratio in zip(kept, ratios) if frame < stretch]
+    rest = statistics.median(resting)
+    scatter = 1.4826 * statistics.median(abs(ratio - rest) for ratio in resting)
     high = [ratio - rest > max(6 * scatter, 6 * own, 0.07) for ratio, own in zip(ratios, uncertainties)]
-    return {at + step for at in range(frames - 2) if all(high[at : at + 3]) for step in range(3)}
+    return {kept[at + step] for at in range(len(kept) - 2) if all(high[at : at + 3]) for step in range(3)}
 
 
 def check_region(film, region, levels, stretch, noise, tables):
@@ -64,11 +66,12 @@ def check_region(film, region, levels, stretch, noise, tables):
     invented = [span for span in spans if all(levels[frame] <= 1 for frame in span)]
     assert not invented, f"region {region} has false rises in {invented[:3]}"
 
-    clear = clear_frames(film, region, len(trace), stretch, [float(row["uncertainty"]) for row in trace])
+    kept = [int(row["frame"]) for row in trace]
+    clear = clear_frames(film, region, kept, stretch, [float(row["uncertainty"]) for row in trace])
     hidden = sorted(clear.difference(*spans))
     assert not hidden, f"region {region} has no rise in frames {hidden[:9]}"
 
-    error = max(abs((1 + float(row["change"])) / level - 1) for row, level in zip(trace, levels))
+    error = max(abs((1 + float(row["change"])) / levels[frame] - 1) for row, frame in zip(trace, kept))
     assert noise or error < 0.01, f"region {region} is {error:.1%} from its true level"
 
 
@@ -97,15 +100,26 @@ def draw(seed, is_noisy):
     return about, checked, noise, Film(activity, stretch, noise), stops
 
 
+def skipped_leaving_rest(activity, frames, stretch):
+    """With barely enough rest, there may be no such frames to be found."""
+    for _ in range(30):
+        skipped = draw_skipped(frames, stretch)
+        kept = [frame for frame in range(stretch) if frame not in skipped]
+        if all(rests_enough([levels[frame] for frame in kept], len(kept)) for levels in activity):
+            return skipped
+    return set()
+
+
 def check(seed, is_noisy):
     about, checked, noise, film, stops = draw(seed, is_noisy)
-    for frames, stretch in stops:
-        tables = film.analyze(frames, stretch)
+    runs = [(*stop, set()) for stop in stops] + [(*stops[0], skipped_leaving_rest(checked, *stops[0]))]
+    for frames, stretch, skipped in runs:
+        tables = film.analyze(frames, stretch, skipped)
         try:
             for region, levels in enumerate(checked, 1):
                 check_region(film, region, levels, stretch, noise, tables)
         except AssertionError as error:
-            sys.exit(f"{seed=} {noise=} {frames=} {stretch=} {about}: {error}")
+            sys.exit(f"{seed=} {noise=} {frames=} {stretch=} skipped={sorted(skipped)[:9]} {about}: {error}")
 
 
 if __name__ == "__main__":
