@@ -2,7 +2,8 @@
 """Compares every average and map with a plain version, on drawn recordings and stimuli.
 
 The trials overlap, reach outside the recording and have gaps. The first recordings are large enough
-to be mapped in several pieces. Listing the stimuli mustn't change any other result.
+to be mapped in several pieces. Listing the stimuli mustn't change any other result. The last
+recordings have skipped frames.
 """
 import collections
 import csv
@@ -113,7 +114,7 @@ def plain_rows(stimulus, trials, points, saved, interval, fraction):
         p = both_tails(float(saved[3]) / float(saved[4]), len(changes) - 1)
         verdict = "unchanged" if p >= 0.01 or abs(response) < fraction else "up" if response > 0 else "down"
     seen.update([verdict, "gaps" if len(whole) < len(trials) else "no gaps", "baseline" if changes or not whole else "none"])
-    names = [stimulus["name"], points[0][0]]
+    names = [stimulus["name"], points[min(points)][0]]
     averages = [
         [*names, frame, frame * interval / 1e6, *estimate([trial[onset + frame] for trial in changes])]
         for frame in range(-onset, stimulus["after_frames"])
@@ -148,7 +149,7 @@ def check_map(stimulus, trials, truth, unfading):
             assert abs(entry - len(FAULTS) + 0.5 - step) < 0.51 and palette[entry] not in FAULTS.values(), (entry, step)
 
 
-def check(seed):
+def check(seed, skipped_count):
     random.seed(seed)
     for folder in ["fish", "plain", "out"]:
         shutil.rmtree(folder, ignore_errors=True)
@@ -159,6 +160,10 @@ def check(seed):
     camera = {"saturation": SATURATION, "electrons_per_count": 1, "read_noise": 1}
     settings = {"frame_seconds": interval / 1e6, "min_reference": MIN_REFERENCE, "signal": camera, "reference": camera}
     settings |= {"flats_are_raw": False, "rise": {"fraction": fraction}}
+
+    skipped = random.sample(range(FRAMES), skipped_count)
+    kept = [frame for frame in range(FRAMES) if frame not in skipped]
+    settings["skip_frames"] = [{"first": frame, "last": frame} for frame in skipped]
 
     # A fit's correction isn't known here, so with one only the tables are compared.
     is_fitted = seed % 3 == 2
@@ -172,17 +177,22 @@ def check(seed):
 
     points, saved = table("out/traces.csv"), table("out/responses.csv")
     responses, averages = [], []
-    for stimulus, trials in stimuli:
+    for stimulus, fitting in stimuli:
+        trials = [(before, after) for before, after in fitting if all(frame in kept for frame in [*before, *after])]
         name, verdicts = stimulus["name"], collections.Counter()
-        for first in range(0, len(points), FRAMES):
-            row, rows = plain_rows(stimulus, trials, points[first : first + FRAMES], saved[len(responses)], interval, fraction)
+        for first in range(0, len(points), len(kept)):
+            by_frame = dict(zip(kept, points[first : first + len(kept)], strict=True))
+            row, rows = plain_rows(stimulus, trials, by_frame, saved[len(responses)], interval, fraction)
             responses.append(row)
             averages += rows
             verdicts[row[6]] += 1
         counts = ", ".join(f"{verdicts[verdict]} {verdict}" for verdict in ["up", "down", "unchanged", "unjudged"])
         lines.append(f"{name}: {len(trials)} trial{'s' * (len(trials) != 1)}, {counts}")
-        if (listed := len(stimulus["seconds"])) > len(trials):
-            warnings.append(f"twocolor: warning: {name}: skipped {listed - len(trials)} of {listed} trials, which reach outside the recording")
+        if (listed := len(stimulus["seconds"])) > len(fitting):
+            warnings.append(f"twocolor: warning: {name}: skipped {listed - len(fitting)} of {listed} trials, which reach outside the recording")
+        if len(fitting) > len(trials):
+            seen["interrupted"] += 1
+            warnings.append(f"twocolor: warning: {name}: skipped {len(fitting) - len(trials)} of {listed} trials, which have skipped frames")
         if not is_fitted:
             check_map(stimulus, trials, truth, [math.exp(-0.008 * frame) for frame in range(FRAMES)])
 
@@ -191,6 +201,6 @@ def check(seed):
     check_table("out/averages.csv", averages)
 
 
-for seed in range(60):
-    check(seed)
-assert len(seen) == 12 and min(seen.values()) >= 5, seen
+for seed in range(90):
+    check(seed, 0 if seed < 60 else 1 + seed % 4)
+assert len(seen) == 13 and min(seen.values()) >= 5, seen
