@@ -68,6 +68,14 @@ fn check_stimuli(all: [Stimulus], frame_seconds: F64) {
 pub fn Settings.seconds_at(self, frame: Int) -> F64 { F64(frame) * @frame_seconds }
 
 pub fn Settings.kept_frames(self, frame_count: Size) -> KeptFrames {
+  // Just the frames that the settings name are skipped, and never all of them.
+  claim if succeeds {
+    result.frame_count() == frame_count and result.all.size > 0 and every frame in 0..frame_count {
+      result.has(frame)
+        == not any skip in (@skip_frames else []) { skip.first <= frame <= skip.last }
+    }
+  }
+
   skips = @skip_frames else []
   if skips.first_where(skip => skip.last >= frame_count) is some(skip) {
     fail bad_setting("skip_frames: there's no frame {skip.last}, as the last is {frame_count - 1}")

@@ -66,6 +66,11 @@ pub fn draw(fish: Recording, fading: Fading, all: [Trials], piece: Piece) -> Lis
     result.size == all.size and every map in result { map.size == piece.size() }
   }
 
+  // It reads just the trials' frames, and so none that's skipped.
+  claim before Recording.measure_piece(frame: measured_frame) {
+    any trials in all { trials.include(measured_frame) }
+  }
+
   // A pixel that's unusable in any frame of a map's trials never has the color of a change.
   claim every frame in 0..fish.frame_count() {
     every exposure: Exposure {

@@ -11,13 +11,25 @@ pub type KeptFrames {
   pub readonly all: List<Size>,    // In order.
   pub readonly flags: List<Bool>,  // For each frame of the recording.
 }
+  claim @all.map(frame => Int(frame)) == range_list(0, @flags.size).filter(frame => @flags[frame])
 
 pub fn KeptFrames.new(frame_count: Size, skips: [Skip] = []) -> KeptFrames {
   require skips.all(skip => skip.last < frame_count)
 
+  // A frame of the recording is kept exactly when it's in none of the spans.
+  claim result.frame_count() == frame_count and every frame in 0..frame_count {
+    result.has(frame) == not any skip in skips { skip.first <= frame <= skip.last }
+  }
+
   var flags = List.filled(frame_count, true)
   for skip in skips { flags[skip.first..skip.last + 1].fill(false) }
-  all = List.filled_by(frame_count, frame => Size(frame)).filter(frame => flags[frame])
+  var all = List<Size>()
+  for frame in 0..frame_count {
+    invariant all.map(found => Int(found)) == range_list(0, frame).filter(found => flags[found])
+
+    if flags[frame] { all.push(frame) }
+  }
+
   KeptFrames { all, flags }
 }
 
@@ -29,6 +41,10 @@ pub fn KeptFrames.skipped_count(self) -> Size { @flags.size - @all.size }
 pub fn KeptFrames.has(self, frame: Int) -> Bool { @flags.get(frame) == true }
 
 pub fn KeptFrames.has_all(self, start: Size, end: Size) -> Bool {
+  require start <= end <= @flags.size
+
+  claim result == every frame in start..end { @has(frame) }
+
   not @flags[start..end].has(false)
 }
 

@@ -59,23 +59,31 @@ pub fn Trials.new(stimulus: Stimulus, frame_seconds: F64, kept: KeptFrames) -> T
     result.onsets,
     stimulus.seconds
       .map(time => onset_of(time, frame_seconds))
-      .filter(
-        onset => onset - stimulus.before_frames >= 0
-          and onset + stimulus.after_frames - 1 < kept.frame_count()
-      )
-      .filter(
-        onset => every frame in onset - stimulus.before_frames..onset + stimulus.after_frames {
-          kept.has(frame)
-        }
-      ),
+      .filter(onset => stimulus.is_whole_at(onset, kept)),
   )
 
+  claim every frame: Int {
+    if result.include(frame) { kept.has(frame) }
+  }
+
   (before, after) = (stimulus.before_frames, stimulus.after_frames)
-  fitting = stimulus.seconds
-    .map(time => onset_of(time, frame_seconds))
-    .filter(onset => before <= onset <= kept.frame_count() - after)
-  onsets = fitting.filter(onset => kept.has_all(onset - before, onset + after))
-  Trials { stimulus, onsets: onsets.sorted(), interrupted: fitting.size - onsets.size }
+  listed = stimulus.seconds.map(time => onset_of(time, frame_seconds))
+  var onsets = List<Size>(), interrupted: Size = 0
+  for done, onset in listed {
+    invariant onsets == listed[..done].filter(earlier => stimulus.is_whole_at(earlier, kept))
+    invariant every found in onsets { stimulus.is_whole_at(found, kept) }
+
+    if not (before <= onset <= kept.frame_count() - after) { continue }
+    if kept.has_all(onset - before, onset + after) { onsets.push(onset) } else { interrupted += 1 }
+  }
+
+  Trials { stimulus, onsets: onsets.sorted(), interrupted }
+}
+
+spec fn Stimulus.is_whole_at(self, onset: Int, kept: KeptFrames) -> Bool {
+  onset - @before_frames >= 0
+    and onset + @after_frames - 1 < kept.frame_count()
+    and every frame in onset - @before_frames..onset + @after_frames { kept.flags[frame] }
 }
 
 // How many reach outside the recording.

@@ -185,15 +185,32 @@ pub type Points {
   claim @series.frames.map(frame => Int(frame)) == measured_frames(@spans)
 
 pub fn Points.of(blocks: [Block], region: Size, kept: KeptFrames) -> Points {
-  require are_in_order(blocks)
+  require are_in_order(blocks), (blocks.last()?.frames.end else 0) <= kept.frame_count()
 
   claim states(result.spans, as_kept(counts_of(blocks, region), kept))
   claim is_from(result.series, blocks, region)
 
+  // Nothing that's worked out from a trace can have a skipped frame's ratio.
+  claim every frame in result.series.frames { kept.has(frame) }
+
   frame_count = blocks.last()?.frames.end else 0
   spans = blank_skipped(spans_of(blocks, region), kept, proof_only(counts_of(blocks, region)))
   series = measured_part(every_frame(blocks, region, frame_count), spans)
+  proof measured_frames_used_pixels(spans)
+  prove every span in spans {
+    every frame in span.start..span.end { span.counts.used == 0 or kept.has(frame) }
+  }
+
+  prove every at, frame in series.frames { frame == measured_frames(spans)[at] }
   Points { frame_count, spans, series }
+}
+
+proof fn measured_frames_used_pixels(spans: [Span]) {
+  claim every frame in measured_frames(spans) {
+    any span in spans { span.counts.used > 0 and span.start <= frame < span.end }
+  }
+
+  if spans.size > 0 { measured_frames_used_pixels(spans[..spans.size - 1]) }
 }
 
 spec fn has_every_frame(series: Series) -> Bool {
@@ -307,7 +324,7 @@ fn blank_skipped(
   kept: KeptFrames,
   all: ProofOnly<List<Counts>>,
 ) -> List<Span> {
-  proved require states(spans, all)
+  proved require states(spans, all) and all.size <= kept.frame_count()
   claim states(result, as_kept(all, kept))
 
   if kept.skipped_count() == 0 { return spans }
