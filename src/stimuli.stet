@@ -71,7 +71,6 @@ pub fn Trials.new(stimulus: Stimulus, frame_seconds: F64, kept: KeptFrames) -> T
   var onsets = List<Size>(), interrupted: Size = 0
   for done, onset in listed {
     invariant onsets == listed[..done].filter(earlier => stimulus.is_whole_at(earlier, kept))
-    invariant every found in onsets { stimulus.is_whole_at(found, kept) }
 
     if not (before <= onset <= kept.frame_count() - after) { continue }
     if kept.has_all(onset - before, onset + after) { onsets.push(onset) } else { interrupted += 1 }

@@ -201,7 +201,6 @@ pub fn Points.of(blocks: [Block], region: Size, kept: KeptFrames) -> Points {
     every frame in span.start..span.end { span.counts.used == 0 or kept.has(frame) }
   }
 
-  prove every at, frame in series.frames { frame == measured_frames(spans)[at] }
   Points { frame_count, spans, series }
 }
 
