@@ -2,6 +2,7 @@
 """Times $PROGRAM on two whole-brain recordings, and checks that it finds each response and no other.
 
 Each is analyzed with no stimuli listed, and then with eight, whose trials each cover nearly every frame.
+Then it's analyzed with three twitches skipped.
 
 Run it in an empty folder with 16 GB free. It takes some minutes to film the recordings, which it
 leaves there for the next run.
@@ -22,6 +23,7 @@ RECORDINGS = {"wide": (2048, 1024, 900, 10_000), "long": (512, 512, 6000, 1300)}
 COLORS = ["signal", "reference"]
 OFFSET, TISSUE, CELL, FLAT, LEAKAGE, GAIN = 100, 500, 1500, 20_000, 0.05, 2
 FIRST_STIMULUS, PERIOD = 30, 60
+TWITCHES = [{"first": first, "last": first + 3} for first in [110, 410, 890]]
 
 
 def write_stack(path, width, height, count, page):
@@ -96,7 +98,7 @@ def film(name, color):
         write_stack(f"{name}/regions.tif", width, height, 1, lambda _: array.array("H", labels))
 
 
-def analyze(name, stimulus_count):
+def analyze(name, stimulus_count, skips):
     """The first stimulus is the true one, and each of the others is listed a frame later than the last."""
     _, _, frames, cells = RECORDINGS[name]
     onsets = range(FIRST_STIMULUS, frames, PERIOD)
@@ -105,8 +107,9 @@ def analyze(name, stimulus_count):
         for late in range(stimulus_count)
     ]
     camera = {"saturation": 65535, "electrons_per_count": GAIN, "leakage": LEAKAGE}
+    settings = {"frame_seconds": 0.2, "min_reference": 50, "signal": camera, "reference": camera}
     with open(f"{name}/settings.json", "w") as file:
-        json.dump({"frame_seconds": 0.2, "min_reference": 50, "signal": camera, "reference": camera, "stimuli": stimuli}, file)
+        json.dump(settings | {"stimuli": stimuli, "skip_frames": skips}, file)
 
     shutil.rmtree("out", ignore_errors=True)
     os.sync()
@@ -114,7 +117,7 @@ def analyze(name, stimulus_count):
     command = [os.environ["PROGRAM"], "analyze", name, "out"]
     program = subprocess.Popen(command, stdout=subprocess.DEVNULL, stderr=subprocess.DEVNULL)
     _, status, usage = os.wait4(program.pid, 0)
-    print(f"{name}, {stimulus_count} stimuli: {time.monotonic() - start:.2f} s, {usage.ru_maxrss // 1024} MB")
+    print(f"{name}, {stimulus_count} stimuli, {len(skips)} twitches: {time.monotonic() - start:.2f} s, {usage.ru_maxrss // 1024} MB")
     assert status == 0
 
     with open("out/rises.csv") as file:
@@ -134,5 +137,6 @@ if __name__ == "__main__":
         for job in [pool.submit(film, name, color) for name in missing for color in COLORS]:
             job.result()
     for name in RECORDINGS:
-        for stimulus_count in [0, 0, 0, 8, 8, 8]:
-            analyze(name, stimulus_count)
+        for stimulus_count, skips in [(0, []), (8, []), (0, TWITCHES), (8, TWITCHES)]:
+            for _ in range(3):
+                analyze(name, stimulus_count, skips)
