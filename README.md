@@ -40,6 +40,7 @@ Each file has to hold one color and one plane. An ImageJ or OME-TIFF hyperstack,
 | `colors` | automatic | The ratios at the ends of the color scale, as in `{"low": 0.4, "high": 1.5}` |
 | `rise` | `{"sigmas": 4, "fraction": 0.05, "frames": 3}` | What counts as a rise. Add `"rest_frames": N` if only the first N frames are at rest |
 | `stimuli` | none | The stimuli to average over, as in "Responses to stimuli" below |
+| `skip_frames` | none | The frames to leave out, as in "Skipping frames" below |
 
 ## Fading
 All regions share one correction, which is 1 at frame 0, and applies to frames, traces and uncertainties alike. Unless you give the rates, it's fitted to the whole recording, or to just the `rest_frames`, after which the curve carries on. The fit follows two shapes:
@@ -55,13 +56,14 @@ Regions that are too faint to show fading are left out of the fit, and "most reg
 - Nor can a slow or lasting change in most regions, such as a drug's, be told from it. For those experiments, set `fading` from a control, and set `rest_frames`.
 - A quick part has to be seen. If most regions are active for nearly all the time that it takes, those frames can be corrected wrongly, and their rise can be mistimed or, with noise, missed. If most regions dip at the start, the fading after that can look like a rise.
 - An error due to noise grows after the `rest_frames`, so make them a good part of the recording.
+- Skipping frames adds the limits in "Skipping frames" below.
 
 ## The results
 | File | What it holds |
 |-|-|
 | frames/000000.png … | Each pixel's ratio, from purple to yellow. Too dim is black, saturated is white, and uncalibrated is gray |
 | legend.svg | The color scale, which is the same for every frame |
-| traces.csv | For each region and frame: the ratio, its uncertainty, its change from rest (ΔR/R), the pixels used, and those left out as saturated, too dim, uncalibrated or faded |
+| traces.csv | For each region and kept frame: the ratio, its uncertainty, its change from rest (ΔR/R), the pixels used, and those left out as saturated, too dim, uncalibrated or faded |
 | rises.csv | Each rise's start, peak and end |
 | summary.txt | What the command printed, with its warnings |
 
@@ -85,7 +87,7 @@ The summary then has a line for each, which counts its trials, and then the regi
 | `before_frames`, `after_frames` | required | How many frames a trial has before its onset, and starting at it. Each is at least 1 |
 | `map_limit` | 0.5 | The change, either way, at the ends of its map's colors |
 
-A time's *onset* is the first frame at or after it, to the microsecond, and two times of one stimulus can't share one. Trials may overlap. Those that reach outside the recording are skipped, with a warning. Listing stimuli changes no trace, rise or frame picture, and has no part in fitting the fading.
+A time's *onset* is the first frame at or after it, to the microsecond, and two times of one stimulus can't share one. Trials may overlap. Those that reach outside the recording, or have a skipped frame, don't *fit*. They're left out, with a warning. Listing stimuli changes no trace, rise or frame picture, and has no part in fitting the fading.
 
 A trial counts for a region only if its trace has a ratio in every frame of it. Its *baseline* is the mean ratio of its before frames. A frame's *change* is its ratio less that baseline, divided by the mean baseline of the counted trials. A trial's *response* is the mean change of its after frames. `p` is from a two-sided t-test of the responses against zero, and if they're all equal it's 0, or 1 if they're zero. A region is:
 - `unjudged`, with no `p`, if under three trials count or the mean baseline isn't positive
@@ -105,8 +107,27 @@ An error is the trials' sample standard deviation, divided by the root of their 
 
 A map is corrected for fading, and shows unmarked and faded pixels too. A pixel that's unusable in any of its frames is hidden, in the colors of the frame pictures. It's also black if its before mean isn't positive, or if no trial fits.
 
+## Skipping frames
+When the fish twitches, each region briefly sees its neighbors, which can look like a rise. List those frames in settings.json:
+
+    "skip_frames": [{"first": 40, "last": 43}, {"first": 71, "last": 71}]
+
+Both ends are included, and frames count from 0. Spans may overlap, and come in any order. It's a bad setting if a span runs backward or names a frame that the recording doesn't have, or if every frame is skipped. The summary says how many were:
+
+    100 frames (5 skipped), 7 regions, 8 rises
+
+**A skipped frame keeps its picture, and what it holds changes nothing else.** It has no rows in traces.csv, and no part in rest, rises, fitted fading, faded pixels, the automatic color scale, averages or maps. Every frame keeps its number and time, and `rest_frames` counts skipped ones too. The fading correction is still 1 at frame 0, and the summary still gives the last frame's, even if those are skipped.
+
+A skipped frame neither starts nor ends a rise, and rises.csv counts it in `unmeasured_frames`. A warning of frames with no usable pixels counts only those that are kept. **One skipped frame costs a stimulus each whole trial that has it,** in the averages and the map alike.
+
+A fit of fading sees only the kept frames of its stretch, which adds these limits:
+- The rest that it needs is counted among the kept frames: over half of every twentieth of those. Activity in most regions that dies away from the first kept frame is taken as fading.
+- A quick part's time constant is still measured against the whole fitted stretch, and the part has to be seen in the kept frames. If only a few of them show it, those can be corrected wrongly.
+- The curve is carried across skipped frames. **If the first frames are skipped, fading that's over by the first kept one is missed,** and an error due to noise grows back to frame 0. All the ratios are then off by one factor, which alters no rise, change from rest or response. If the last frames are skipped, their pictures and the summary's factor are a forecast.
+- The kept frames have to be spread widely enough to predict the whole recording. That takes ten or more, and if they're all at one end, about 42 of 100, or three tenths of a long recording. Only those among any `rest_frames` count. With too few, fading isn't corrected and the command warns, so set `fading`.
+
 ## Pixels that fade out of use
-A region's ratio would shift as it lost pixels, since those that are left may have another ratio. So a pixel has *faded* if it's counted as too dim in over half of the recording's last ten frames, or of all its frames if there are fewer, whatever `rest_frames` is. **A faded pixel is left out of its region in every frame, from frame 0.** It has no part in traces, rises, fitted fading or the automatic color scale. In a frame where it's usable, `pixels_faded` counts it, and the picture still shows it.
+A region's ratio would shift as it lost pixels, since those that are left may have another ratio. So a pixel has *faded* if it's counted as too dim in over half of the recording's last ten kept frames, or of all of those if there are fewer, whatever `rest_frames` is. **A faded pixel is left out of its region in every frame, from frame 0.** It has no part in traces, rises, fitted fading or the automatic color scale. In a frame where it's usable, `pixels_faded` counts it, and the picture still shows it.
 
 If a region has faded pixels, and none of its others is usable in any of those last frames, it keeps them. If it has any ratio, the command warns that the ratio may drift.
 
@@ -126,9 +147,9 @@ These are whole-brain recordings with fitted fading, on four cores. slow/whole_b
 | 900 of 2048 x 1024 | 10,000 | 8 GB | 3.4 s | 13 s | 305 MB |
 | 6,000 of 512 x 512 | 1,300 | 6 GB | 2.7 s | 13 s | 220 MB |
 
-A fit reads the frames of its stretch twice, and the last ten frames are read once more to find the faded pixels, which takes about 40 ms at 2048 x 2048. Frames are streamed, but traces stay in memory, at about 24 bytes for each region in each frame: 65,535 regions over 200 frames took 4 s and 550 MB. The pictures compress only long runs of one color, so a lit pixel takes about a byte.
+A fit reads the frames of its stretch twice, and the last ten kept frames are read once more to find the faded pixels, which takes about 40 ms at 2048 x 2048. Frames are streamed, but traces stay in memory, at about 24 bytes for each region in each frame: 65,535 regions over 200 frames took 4 s and 550 MB. The pictures compress only long runs of one color, so a lit pixel takes about a byte.
 
-Maps read the frames of their trials once more, for up to 16 stimuli at a time. Eight stimuli, whose trials each cover nearly every frame, about double the cached times above, and take no more memory.
+Maps read the frames of their trials once more, for up to 16 stimuli at a time. Eight stimuli, whose trials each cover nearly every frame, about double the cached times above, and take no more memory. Skipping a few twitches changes neither time nor memory.
 
 ## What's proved, and what isn't
 The proofs take the calibration and the counts that were read as given, whatever those are. They're about the code that the command runs, and about calls that return: none rules out a crash.
@@ -142,12 +163,12 @@ The proofs take the calibration and the counts that were read as given, whatever
 **A trace** (`Regions`, `Recording.add_up`, `Block`, `Points`, `write_trace_rows`)
 - Each number in regions.tif, other than 0, is one region, which has just the pixels with that number.
 - In each frame, a region's sums have just its usable pixels that aren't left out as faded, once each, and each with its own offsets and lighting.
-- A point's five counts are exactly its region's used, saturated, too dim, uncalibrated and faded pixels in that frame, and add up to the region's area.
+- In a kept frame, a point's five counts are exactly its region's used, saturated, too dim, uncalibrated and faded pixels in that frame, and add up to the region's area.
 - A point has a ratio exactly when it used a pixel. That ratio comes from its own sums, and the table's writer matches it with its own frame's row.
 - Choosing which frames `add_up` reads, handing its sums to `Points.of`, scaling them by the fitted correction, and then writing the row's cells are only tested.
 
 **A faded pixel** (src/faded.stet, `Film.endings_in`, `Findings.add`)
-- In a band of pixels, one is found to have faded exactly when it's too dim in over half of the last ten frames, or of all if there are fewer.
+- In a band of pixels, one is found to have faded exactly when it's too dim in over half of the last ten kept frames, or of all of those if there are fewer.
 - A region keeps its faded pixels exactly when none of its others is usable in those frames. Otherwise just its faded pixels are left out.
 - A trace that's marked as keeping them gets the warning, if any of its points used a pixel.
 - Joining the bands that have regions into a frame, marking the right region's trace, and printing its warning are only tested.
@@ -162,7 +183,7 @@ The proofs take the calibration and the counts that were read as given, whatever
 - The grading, and turning a rise into times, are only tested.
 
 **A response** (src/stimuli.stet, src/responses.stet)
-- Given its onset, each time has one trial if all of that trial's frames are in the recording, and otherwise none.
+- Given its onset, each time has one trial if all of that trial's frames are in the recording and kept, and otherwise none.
 - The trials that are picked for a region are exactly those in which it has a ratio in every frame, once each. Each is picked whole, with the ratios of its own frames.
 - No region is `up` or `down` with under three trials, or a mean response that's too small or the wrong way.
 - Finding the onsets, averaging the trials that were picked, `p`, the range of pixels, the rest of the verdict and writing the tables are only tested.
@@ -171,6 +192,12 @@ The proofs take the calibration and the counts that were read as given, whatever
 - A map is drawn a piece at a time. In a piece, a pixel that's unusable in any frame of the trials never gets one of the palette's entries for a change.
 - A frame's two weights are exactly the numbers of trials that have it before their onsets, and after.
 - Adding up with those weights, which entry a pixel gets, that usable pixels are shown, and that every piece reaches its own map in order are only tested.
+
+**A skipped frame** (src/skipping.stet, `Settings.kept_frames`, `Points.of`, `Trials.new`, `maps.draw`)
+- If the settings are accepted, a frame is skipped exactly when it's in one of their spans, and some frame is kept.
+- A trace has no ratio and no counts in a skipped frame, and its other points keep their own frames' numbers.
+- No trial that fits has a skipped frame, and a map measures only its trials' frames.
+- Which settings are refused, giving each step the same kept frames, leaving out the table's rows, the times, the warnings, the color scale and the fit of fading are only tested.
 
 **Saving** (src/main.stet)
 - Files are only written through the library call that makes a whole folder at once, and it's never asked to replace one. The one exception is opening and flushing that folder while it's unfinished.
@@ -186,6 +213,8 @@ Also only tested:
 - That a cell's fading rim neither invents a rise nor hides a response of 20%, on drawn recordings with camera noise.
 - That a rise that's only kept pixels dropping out gets a warning, on drawn recordings.
 - That repeated responses aren't taken for fading, wherever the recording stops, on drawn recordings with barely enough rest.
+- That what a skipped frame holds changes no result but its own picture, on drawn recordings. With no fading, their traces, rises and pictures are also those of the recording with the frames cut out, but for numbers and times.
+- That fading is still followed with twitches, a regular beat or up to a third of the fitted stretch skipped, on drawn recordings.
 - That listing stimuli changes no trace, rise or frame picture, on drawn recordings. The built program's averages, verdicts and maps are compared there with a plain version in Python.
 - That averaging ten flashes finds dim and busy cells that rises miss, and that about one busy region in a hundred passes by chance, on a drawn recording with camera noise.
 - Reading TIFFs, refusing hyperstacks, and writing PNGs and tables.
