@@ -43,11 +43,11 @@ pub fn Stimulus.clash(self, frame_seconds: F64) -> (F64, F64)? {
   none
 }
 
-// Those of a stimulus's trials that fit in a recording, and have no skipped frame.
+// Those of a stimulus's trials that fit in the kept frames of a recording.
 pub type Trials {
   pub readonly stimulus: Stimulus,
   pub readonly onsets: List<Size>,
-  pub readonly interrupted: Size,  // How many more fit, but have a skipped frame.
+  pub readonly interrupted: Size,  // How many more are in it, but have a skipped frame.
 }
   claim @onsets.is_sorted()
 
