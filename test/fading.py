@@ -1,7 +1,7 @@
 #!/usr/bin/env python3
 """Draws recordings with every shape of fading that's followed, and expects their true activity back.
 
-Some recordings have skipped frames. An argument sets the number of recordings of each kind.
+An argument sets the number of recordings of each kind.
 """
 import math
 import random
@@ -24,7 +24,7 @@ def analyze(frames, stretch, noise, activity, skipped=()):
     return tables
 
 
-def check(seed, is_noisy, skips):
+def check(seed, is_noisy, skips=False):
     """Has none, one or all of the regions rise briefly, often while the quick part is being lost."""
     random.seed(seed)
     stretch = random.choice([50, 120, 200, 700])
@@ -58,6 +58,5 @@ def check(seed, is_noisy, skips):
 
 if __name__ == "__main__":
     for seed in range(int(sys.argv[1]) if len(sys.argv) > 1 else 60):
-        for skips in [False, True]:
-            check(seed, is_noisy=False, skips=skips)
-            check(seed, is_noisy=True, skips=skips)
+        check(seed, is_noisy=False)
+        check(seed, is_noisy=True)

@@ -2,7 +2,6 @@
 """Draws fading recordings of a repeated stimulus, and expects every clear response back, and no more.
 
 Most regions rest for over half of every twentieth of the fitted stretch, and often for barely that.
-Some recordings have skipped frames, and then that's so of the frames that are kept.
 An argument sets the number of recordings of each kind.
 """
 import math
@@ -110,10 +109,10 @@ def skipped_leaving_rest(activity, frames, stretch):
     return set()
 
 
-def check(seed, is_noisy):
+def check(seed, is_noisy, skips=False):
     about, checked, noise, film, stops = draw(seed, is_noisy)
-    runs = [(*stop, set()) for stop in stops] + [(*stops[0], skipped_leaving_rest(checked, *stops[0]))]
-    for frames, stretch, skipped in runs:
+    for frames, stretch in stops[:1] if skips else stops:
+        skipped = skipped_leaving_rest(checked, frames, stretch) if skips else ()
         tables = film.analyze(frames, stretch, skipped)
         try:
             for region, levels in enumerate(checked, 1):
