@@ -152,56 +152,58 @@ A fit reads the frames of its stretch twice, and the last ten kept frames are re
 Maps read the frames of their trials once more, for up to 16 stimuli at a time. Eight stimuli, whose trials each cover nearly every frame, about double the cached times above, and take no more memory. Skipping a few twitches changes neither time nor memory.
 
 ## What's proved, and what isn't
-The proofs take the calibration and the counts that were read as given, whatever those are. They're about the code that the command runs, and about calls that return: none rules out a crash.
+The proofs are about the code that the command runs, one step at a time. These gaps apply to all of them:
+- **Reading is only tested.** The proofs start from the counts and region numbers that were read, and from the calibration. That's each pixel's offsets and lighting, and also the `saturation`, `leakage` and `min_reference` that it's judged by.
+- **Joining the steps is only tested.** A frame is handled a band of pixels at a time. No proof says that the bands are put back in order, or that each step is handed the right frames, region, settings and fading correction.
+- **Writing the tables, pictures and warnings is only tested,** except where it says otherwise below.
+- No proof rules out a crash, or the refusal of a good recording.
 
 **A pixel** (src/ratios.stet, src/precision.stet)
 - It's usable exactly when neither color is saturated, its lighting is known, and its reference reaches `min_reference` both before and after leakage is removed.
-- That verdict agrees with the leakage model solved in double precision, except within one part in a million of `min_reference`.
-- Its ratio is within one part in a million of that model's, if it has a hundredth of a count of signal, either way, and neither lighting nor fading scales it over a millionfold.
-- The last two start from a count less its offset. That this subtraction is exact is only tested, and so are fainter signals and the uncertainty's tolerance.
+- Double precision would agree on whether it's too dim, except within one part in a million of `min_reference`.
+- Its ratio is within one part in a million of what double precision gives. That's if its signal is at least a hundredth of a count from zero, and neither lighting nor fading scales it over a millionfold.
+- Only tested: fainter signals, the uncertainty's tolerance, and that subtracting an offset is exact, which the last two rules rely on.
 
 **A trace** (`Regions`, `Recording.add_up`, `Block`, `Points`, `write_trace_rows`)
 - Each number in regions.tif, other than 0, is one region, which has just the pixels with that number.
-- In each frame, a region's sums have just its usable pixels that aren't left out as faded, once each, and each with its own offsets and lighting.
-- In a kept frame, a point's five counts are exactly its region's used, saturated, too dim, uncalibrated and faded pixels in that frame, and add up to the region's area.
-- A point has a ratio exactly when it used a pixel. That ratio comes from its own sums, and the table's writer matches it with its own frame's row.
-- Choosing which frames `add_up` reads, handing its sums to `Points.of`, scaling them by the fitted correction, and then writing the row's cells are only tested.
+- In each frame, a region adds up just its usable pixels that aren't left out as faded. Each is added once, with its own offsets and lighting.
+- In a kept frame, a point's five counts are exactly its region's used, saturated, too dim, uncalibrated and faded pixels, and add up to the region's area.
+- A point has a ratio exactly when it used a pixel. That ratio comes from its own frame's pixels, and is the one that's picked for that frame's row of traces.csv.
 
 **A faded pixel** (src/faded.stet, `Film.endings_in`, `Findings.add`)
-- In a band of pixels, one is found to have faded exactly when it's too dim in over half of the last ten kept frames, or of all of those if there are fewer.
-- A region keeps its faded pixels exactly when none of its others is usable in those frames. Otherwise just its faded pixels are left out.
-- A trace that's marked as keeping them gets the warning, if any of its points used a pixel.
-- Joining the bands that have regions into a frame, marking the right region's trace, and printing its warning are only tested.
+- A pixel is found to have faded exactly when it's counted as too dim in over half of the last ten kept frames, or of all of those if there are fewer.
+- A region keeps its faded pixels exactly when none of its others is usable in any of those frames. Otherwise just its faded pixels are left out.
+- If a region keeps them and has any ratio, its warning is added to the list.
 
 **A picture** (`Recording.scan`, `Recording.read_lanes`, `RawBand`, `Scale.paint`, `Easel.add`)
-- A frame is drawn a band of pixels at a time. Each band has the counts and the calibration of its own place in its own frame.
-- A pixel gets one of the color scale's palette entries exactly when it's usable. The shortcuts for dark and faultless stretches change no pixel's entry.
-- Which entry a ratio gets, the palette's colors, each frame's fading correction, and that every band reaches its picture in order are only tested.
+- Each pixel is drawn from its own counts and calibration.
+- It gets a place on the color scale exactly when it's usable. The shortcuts that speed up drawing change no pixel's color.
+- Only tested: which color a ratio or a fault gets.
 
 **A rise** (src/rises.stet)
-- Once a trace's points are graded against rest, every long enough run of high points starts a rise or lies within one, every rise starts with such a run, and no two overlap.
-- The grading, and turning a rise into times, are only tested.
+- Once it's known which points are high above rest, every long enough run of them starts a rise or lies within one. Every rise starts with such a run, and no two overlap.
+- Only tested: finding rest and the noise, which points are high, a rise's frame numbers, times and peak, and the warning that it may be a change of pixels.
 
 **A response** (src/stimuli.stet, src/responses.stet)
 - Given its onset, each time has one trial if all of that trial's frames are in the recording and kept, and otherwise none.
-- The trials that are picked for a region are exactly those in which it has a ratio in every frame, once each. Each is picked whole, with the ratios of its own frames.
-- No region is `up` or `down` with under three trials, or a mean response that's too small or the wrong way.
-- Finding the onsets, averaging the trials that were picked, `p`, the range of pixels, the rest of the verdict and writing the tables are only tested.
+- The trials that are picked for a region are exactly those in which it has a ratio in every frame. Each is picked once and whole, with the ratios of its own frames.
+- No region is `up` or `down` if its count of trials is under three, or its mean response is too small or the wrong way.
+- Only tested: finding the onsets, counting and averaging the trials that were picked, `p`, the range of pixels, and that a region that responds is called `up` or `down`.
 
 **A map** (src/maps.stet, `Recording.measure_piece`, `Trials.uses_of`)
-- A map is drawn a piece at a time. In a piece, a pixel that's unusable in any frame of the trials never gets one of the palette's entries for a change.
-- A frame's two weights are exactly the numbers of trials that have it before their onsets, and after.
-- Adding up with those weights, which entry a pixel gets, that usable pixels are shown, and that every piece reaches its own map in order are only tested.
+- A pixel that's unusable in any frame of a map's trials never gets a place on its color scale.
+- For each frame, it's worked out exactly how many trials have it before their onsets, and how many after.
+- Only tested: that a map adds up each frame just that many times, which color a change gets, and that usable pixels are shown.
 
 **A skipped frame** (src/skipping.stet, `Settings.kept_frames`, `Points.of`, `Trials.new`, `maps.draw`)
 - If the settings are accepted, a frame is skipped exactly when it's in one of their spans, and some frame is kept.
 - A trace has no ratio and no counts in a skipped frame, and its other points keep their own frames' numbers.
-- No trial that fits has a skipped frame, and a map measures only its trials' frames.
-- Which settings are refused, giving each step the same kept frames, leaving out the table's rows, the times, the warnings, the color scale and the fit of fading are only tested.
+- No trial that fits has a skipped frame, and a frame is only measured for the maps if it's in such a trial.
+- Only tested: that a skipped frame has no rows, moves no other frame's time, and has no part in the warnings, the automatic color scale or the fit of fading.
 
 **Saving** (src/main.stet)
-- Files are only written through the library call that makes a whole folder at once, and it's never asked to replace one. The one exception is opening and flushing that folder while it's unfinished.
-- That the results are then whole or absent after a kill, a power cut or a failing disk is only tested, on a simulated disk. That's done both with and without the early flushes of a large recording.
+- Files are only written by a library call that makes a whole folder at once, and it's never asked to replace one. The one exception is the code that opens the unfinished folder and flushes it to the disk.
+- Only tested, on a simulated disk: that the results are whole or absent after a kill, a power cut or a failing disk. That's done both with and without the early flushes of a large recording.
 
 Checked on every run: the groups of frames that make up a trace follow one another from frame 0.
 
