@@ -1280,6 +1280,61 @@ test "skipped frames have no part in fitted fading, which carries on through the
   })
 }
 
+fn fitted(counts: Str, factor: Str) -> Text {
+  "{counts}\nfading was fitted: the last frame's ratios are scaled by {factor}\n"
+}
+
+// What's left of 20,000 counts in a frame, if this share is quickly lost from frame 30 on.
+fn after_shutter(frame: Int, share: F64, time_constant: F64) -> Int {
+  left = 1.0 - share + share * (F64(30 - frame) / time_constant).exp()
+  if frame < 30 { 0 } else { (20_000.0 * left).round().to_int_clamped() }
+}
+
+test "quick fading after a late shutter isn't a rise" with scenarios {
+  scene = lit_scene([1, 2, 3], 200, skip_frames([(0, 29)]), (_, frame) => {
+    (after_shutter(frame, 0.2, 5.0), 20_000 * Int(frame >= 30))
+  })
+
+  with_bright_recording(scene, () => {
+    expect run_command("analyze fish out")
+      == CommandResult { stdout: fitted("200 frames (30 skipped), 3 regions, 0 rises", "1.250") }
+  })
+}
+
+test "quick fading after a late shutter doesn't hide a rise" with scenarios {
+  scene = lit_scene([1, 2, 3], 200, "", (at, frame) => {
+    signal = 20_000 * Int(frame >= 30) + 4000 * Int(at == 0 and follows([32], frame))
+    (signal, after_shutter(frame, 0.25, 5.0))
+  })
+
+  with_bright_recording(scene, () => {
+    run = run_command("analyze fish out")
+    expect run.stdout == fitted("200 frames, 3 regions, 1 rise", "0.750")
+    expect run.stderr.contains("no usable pixels in 30 of 200") and saved_rises() == [(1, 32, 35)]
+  })
+}
+
+test "fitted fading starts after skipped frames, and given rates at frame 0" with scenarios {
+  (rates, ending) = each(
+    ("", "fitted: the last frame's ratios are scaled by 0.729\n"),
+    (
+      `"fading": {"signal_per_second": 0, "reference_per_second": 0.004},`,
+      "given: the last frame's ratios are scaled by 0.673\n",
+    ),
+  )
+
+  scene = lit_scene([1, 2, 3], 100, rates + skip_frames([(0, 19)]), (at, frame) => {
+    reference = 30_000.0 * (-0.004 * F64(frame)).exp()
+    (10_000 + 3000 * Int(at == 1 and follows([50], frame)), reference.round().to_int_clamped())
+  })
+
+  with_bright_recording(scene, () => {
+    expect run_command("analyze fish out")
+      == CommandResult { stdout: "100 frames (20 skipped), 3 regions, 1 rise\nfading was {ending}" }
+    expect saved_rises() == [(2, 50, 53)]
+  })
+}
+
 test "each failure has its exit code, and leaves no results" with scenarios {
   with_recording(small_scene(), () => {
     expect run_command("analyze fish").exit_code == 2
