@@ -21,6 +21,7 @@
 15. Listing stimuli changes no trace, rise or frame picture.
 16. What a skipped frame holds changes nothing but its own picture.
 17. Skipping a frame moves no other frame's number or time.
+18. Dark or skipped frames at the start affect fitted fading just as cutting them out would.
 
 Rules 4 and 8 to 10 hold within README.md's limits on fading, which include those that skipping frames adds. Rules 4, 5, 8 and 12 hold within its limits on pixels that fade out of use, except in a region that's warned of having no pixel that stays bright enough. Rule 10 is about responses that are clear in the pixels that are kept.
 
@@ -36,9 +37,10 @@ Rules 4 and 8 to 10 hold within README.md's limits on fading, which include thos
 - A frame in which a region uses no pixels neither starts nor ends a rise. rises.csv counts such frames inside each rise, and the command warns of them as having no usable pixels, even if a faded one was usable. A skipped frame is the same, but is in neither of that warning's numbers.
 - If all of the `rest_frames` are skipped, that isn't a bad setting. Each region is warned of as having no usable pixels at rest.
 - A rise gets a warning if its peak change is under twice the change in the number of pixels used, from their median at rest, as a fraction of the smaller number.
+- The fitted stretch begins where fitted fading starts. One ratio is enough to start it, even in a faint region, so a hot pixel that's usable in the dark can start it early.
 - Fading is fitted from every kept frame of the fitted stretch, through the medians of 100 equal bins of those frames, or of single frames if there are fewer. The search for a quick part divides the first bins further.
 - A region is faint if, in most points of any tenth of its fitted trace, its ratio is under twice its uncertainty, or the mean reference of the pixels that it uses is within three standard deviations of `min_reference`. A short trace has fewer parts, of at least ten points. With under ten points in all, a region counts as faint.
-- If no region is measured in ten of the equal bins, spread widely enough to predict the whole recording with its skipped frames, fading isn't corrected and the command warns.
+- If no region is measured in ten of the equal bins, spread widely enough to predict every frame from where fading starts, skipped or not, fading isn't corrected and the command warns.
 - Responses are repeated if a quarter of the regions have three or more, each of which is four standard deviations from rest, either way, or leaves a gap among the kept frames. Fading is then fitted to just the resting frames, unless that would leave under a quarter of some twentieth's points at rest, or give most regions a dip in the first tenth that doesn't repeat.
 - If most regions jump up just after the start and then decay, that's reported as a rise, and isn't quick fading after a dip. If they're active for all of a quick part, the likeliest curve is taken.
 - A quick part stands clearly above the noise at four standard deviations. Without one, fading is one exponential drift: the median of the regions', or with repeated responses, that of their shared rest.

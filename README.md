@@ -43,7 +43,11 @@ Each file has to hold one color and one plane. An ImageJ or OME-TIFF hyperstack,
 | `skip_frames` | none | The frames to leave out, as in "Skipping frames" below |
 
 ## Fading
-All regions share one correction, which is 1 at frame 0, and applies to frames, traces and uncertainties alike. Unless you give the rates, it's fitted to the whole recording, or to just the `rest_frames`, after which the curve carries on. The fit follows two shapes:
+All regions share one correction, which is 1 at frame 0, and applies to frames, traces and uncertainties alike. Unless you give the rates, it's fitted to the whole recording, or to just the `rest_frames`, after which the curve carries on.
+
+**Fitted fading starts at the first kept frame in which any region has a ratio,** so the shutter may open late. The correction is 1 up to and including that frame. From there, the fit and all of its limits are as if the earlier frames were cut out, even if they were lit and skipped. Frame numbers, times, `rest_frames` and given rates still count from frame 0.
+
+The fit follows two shapes:
 - Each color fades exponentially, at its own rate.
 - Either color, or both, may also lose a quick part: up to a third of its brightness, with a time constant from a fiftieth to a fifth of the fitted stretch. It's allowed for only if it stands clearly above the noise.
 
@@ -116,15 +120,15 @@ Both ends are included, and frames count from 0. Spans may overlap, and come in 
 
     100 frames (5 skipped), 7 regions, 8 rises
 
-**A skipped frame keeps its picture, and what it holds changes nothing else.** It has no rows in traces.csv, and no part in rest, rises, fitted fading, faded pixels, the automatic color scale, averages or maps. Every frame keeps its number and time, and `rest_frames` counts skipped ones too. The fading correction is still 1 at frame 0, and the summary still gives the last frame's, even if those are skipped.
+**A skipped frame keeps its picture, and what it holds changes nothing else.** It has no rows in traces.csv, and no part in rest, rises, fitted fading, faded pixels, the automatic color scale, averages or maps. Every frame keeps its number and time, and `rest_frames` counts skipped ones too. The summary still gives the last frame's fading correction, even if that's skipped.
 
 A skipped frame neither starts nor ends a rise, and rises.csv counts it in `unmeasured_frames`. A warning of frames with no usable pixels counts only those that are kept. **One skipped frame costs a stimulus each whole trial that has it,** in the averages and the map alike.
 
 A fit of fading sees only the kept frames of its stretch, which adds these limits:
-- The rest that it needs is counted among the kept frames: over half of every twentieth of those. Activity in most regions that dies away from the first kept frame is taken as fading.
-- A quick part's time constant is still measured against the whole fitted stretch, and the part has to be seen in the kept frames. If only a few of them show it, those can be corrected wrongly.
-- The curve is carried across skipped frames. **If the first frames are skipped, fading that's over by the first kept one is missed,** and an error due to noise grows back to frame 0. All the ratios are then off by one factor, which alters no rise, change from rest or response. If the last frames are skipped, their pictures and the summary's factor are a forecast.
-- The kept frames have to be spread widely enough to predict the whole recording. That takes ten or more, and if they're all at one end, about 42 of 100, or three tenths of a long recording. Only those among any `rest_frames` count. With too few, fading isn't corrected and the command warns, so set `fading`.
+- The rest that it needs is counted among the kept frames: over half of every twentieth of those.
+- A quick part's time constant is still measured against the whole fitted stretch, from where fading starts, and the part has to be seen in the kept frames. If only a few of them show it, those can be corrected wrongly.
+- The curve is carried across skipped frames. **If the first frames are lit and skipped, their fading isn't corrected.** All the later ratios are then off by one factor, which alters no rise, change from rest or response. If the last frames are skipped, their pictures and the summary's factor are a forecast.
+- The kept frames have to be spread widely enough to predict the recording, from where fading starts to its end. That takes ten or more, and if they're all at the start of that, about 42 of 100, or three tenths of a long recording. Only those among any `rest_frames` count. With too few, fading isn't corrected and the command warns, so set `fading`.
 
 ## Pixels that fade out of use
 A region's ratio would shift as it lost pixels, since those that are left may have another ratio. So a pixel has *faded* if it's counted as too dim in over half of the recording's last ten kept frames, or of all of those if there are fewer, whatever `rest_frames` is. **A faded pixel is left out of its region in every frame, from frame 0.** It has no part in traces, rises, fitted fading or the automatic color scale. In a frame where it's usable, `pixels_faded` counts it, and the picture still shows it.
@@ -217,6 +221,7 @@ Also only tested:
 - That repeated responses aren't taken for fading, wherever the recording stops, on drawn recordings with barely enough rest.
 - That what a skipped frame holds changes no result but its own picture, on drawn recordings. With no fading, their traces, rises and pictures are also those of the recording with the frames cut out, but for numbers and times.
 - That fading is still followed with twitches, a regular beat or up to a third of the fitted stretch skipped, on drawn recordings.
+- That dark, saturated or skipped frames at the start affect fitted fading just as cutting them out does, on drawn recordings.
 - That listing stimuli changes no trace, rise or frame picture, on drawn recordings. The built program's averages, verdicts and maps are compared there with a plain version in Python.
 - That averaging ten flashes finds dim and busy cells that rises miss, and that about one busy region in a hundred passes by chance, on a drawn recording with camera noise.
 - Reading TIFFs, refusing hyperstacks, and writing PNGs and tables.

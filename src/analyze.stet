@@ -52,6 +52,7 @@ pub fn run(folder: Path, out: Path, flush_bytes: Size) -> Summary {
   fading = Fading.new(
     fish.settings,
     fish.kept,
+    traces.first_measured(blocks, fish.kept) else 0,
     are_faint,
     region => Points.of(blocks, region, fish.kept).into_series(),
   )

@@ -27,14 +27,22 @@ pub type Source = given | fitted | unknown
 // Why a fit may be wrong.
 pub type Doubt = few_regions(fitted: Size) | faint_regions
 
-pub type Fading { pub readonly source: Source, curve: Curve, pub readonly doubt: Doubt? = none }
+// The curve counts its frames from `start`, and nothing fades before that.
+pub type Fading {
+  pub readonly source: Source,
+  start: Size = 0,
+  curve: Curve,
+  pub readonly doubt: Doubt? = none,
+}
 
 // `are_faint` has an item for each region. `trace_of` returns a region's uncorrected samples from
 // all the kept frames of the fitted stretch. It's called again for each pass over them, so they're
-// never all in memory.
+// never all in memory. A fit sees the recording as if it began at the first sample of any region,
+// which is in frame `start`.
 pub fn Fading.new(
   settings: Settings,
   kept: KeptFrames,
+  start: Size,
   are_faint: [Bool],
   trace_of: pure fn(Size) -> Series,
 ) -> Fading {
@@ -43,16 +51,17 @@ pub fn Fading.new(
     drift = (rates.reference_per_second - rates.signal_per_second) * settings.frame_seconds
     Fading { source: :given, curve: Curve { drift } }
   } else {
-    bins = Bins.new(settings.fitted_stretch(frame_count), kept)
-    fit_best_regions(
-      bins,
-      frame_count,
+    lit = kept.counted_from(start)
+    fitted = fit_best_regions(
+      Bins.new(settings.fitted_stretch(frame_count) - start, lit),
+      lit.frame_count(),
       are_faint,
-      region => positive(kept.close_gaps(trace_of(region))),
+      region => positive(lit.close_gaps(trace_of(region).counted_from(start))),
     )
+    Fading { ..fitted, start }
   }
 
-  if is_too_steep(fading.curve, frame_count) {
+  if is_too_steep(fading.curve, frame_count - fading.start) {
     fail Problem {
       file: experiment.file_name,
       reason: "the {fading.source.name} fading changes the ratio over a millionfold, so set its true rates",
@@ -63,7 +72,9 @@ pub fn Fading.new(
 }
 
 // What to multiply a frame's ratios by, to compare them with frame 0's.
-pub fn Fading.correction(self, frame: Int) -> F32 { F32((-@curve.change_by(frame)).exp()) }
+pub fn Fading.correction(self, frame: Int) -> F32 {
+  F32((-@curve.change_by(max(frame - @start, 0))).exp())
+}
 
 fn is_too_steep(curve: Curve, frame_count: Size) -> Bool {
   curve.change_by(frame_count - 1).abs() > max_drift.ln()

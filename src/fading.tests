@@ -9,6 +9,7 @@ fn fading_of(given: Settings, frames: Size, traces: [List<Sample>]) -> Fading {
   Fading.new(
     given,
     KeptFrames.new(frames),
+    0,
     traces.map(_ => false),
     region => Series.of(traces[region]),
   )
@@ -217,7 +218,7 @@ test "wild traces with gaps get a correction that's 1 at first and finite, or a 
 fn fading_skipping(spans: [(Int, Int)], trace: [Sample], more_settings: Str = "") -> Fading {
   kept = KeptFrames.new(trace.size, spans.map(((first, last)) => Skip { first, last }))
   series = Series.of(trace.filter(sample => kept.has(sample.frame)))
-  Fading.new(settings(more_settings), kept, [false], _ => copy series)
+  Fading.new(settings(more_settings), kept, kept.all[0], [false], _ => copy series)
 }
 
 test "the gaps that twitches leave aren't repeated responses" {
@@ -229,18 +230,20 @@ test "the gaps that twitches leave aren't repeated responses" {
   expect fading_skipping(spans, trace).curve == Curve { drift }
 }
 
-test "a quick part is followed across skipped frames, and back to frame 0" {
+test "a quick part is followed across skipped frames, from the first that's kept" {
   span = each((0, 9), (3, 40), (19, 30), (120, 199))
   fading = fading_skipping([span], trace_of(200, frame => quick_part(frame, 20.0)))
-  expect fading.correction(0) == 1.0
-  for frame in 0..200 {
-    expect (F64(fading.correction(frame)) * quick_part(F64(frame), 20.0)).is_near(1.0, 0.01)
+  start = if span.0 == 0 { span.1 + 1 } else { 0 }
+  for frame in 0..=start { expect fading.correction(frame) == 1.0 }
+  for frame in start..200 {
+    left = quick_part(F64(frame), 20.0) / quick_part(F64(start), 20.0)
+    expect (F64(fading.correction(frame)) * left).is_near(1.0, 0.01)
   }
 }
 
 test "nothing is fitted if too little is kept to predict the skipped frames" {
-  expect fading_skipping([(45, 99)], drifting(100, 0.01)).source is :fitted
-  expect fading_skipping([each((0, 59), (40, 99), (4, 94))], drifting(100, 0.01)).source is :unknown
+  expect fading_skipping([each((45, 99), (0, 59), (0, 89))], drifting(100, 0.01)).source is :fitted
+  expect fading_skipping([each((0, 90), (40, 99), (4, 94))], drifting(100, 0.01)).source is :unknown
   at_rest = `"rise": {"rest_frames": 50},`
   expect fading_skipping([(0, 49)], drifting(100, 0.01), at_rest).source is :unknown
 }
@@ -254,7 +257,7 @@ test "faint regions are left out of a fit, unless it needs them" {
   )
 
   fading =
-    Fading.new(settings(), KeptFrames.new(50), are_faint, region => Series.of(traces[region]))
+    Fading.new(settings(), KeptFrames.new(50), 0, are_faint, region => Series.of(traces[region]))
   expect fading.curve.drift.is_near(drift, 1e-9) and fading.doubt == doubt
 }
 
@@ -285,6 +288,10 @@ test "any given rates are refused, or get a correction that's 1 at first and fin
 
   expect fading.correction(0) == 1.0
   expect 1e-7 < fading.correction(frames - 1) < 1e7
+}
+
+test "a steep fading is only judged from where it starts" {
+  expect fading_skipping([(0, 79)], drifting(100, 0.2)).correction(99).is_near(0.02237, 1e-5)
 }
 
 test "an impossible fading is refused" {

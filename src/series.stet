@@ -33,6 +33,13 @@ pub fn Series.filter(self, keep: fn(Sample) -> Bool) -> Series {
   Series.of(@samples().filter(keep))
 }
 
+// Numbers the frames from `start`, which none of them is before.
+pub fn Series.counted_from(take self, start: Size) -> Series {
+  if start == 0 { return self }
+  Series { frames, ratios, uncertainties } = take self
+  Series { frames: frames.map(frame => Size(frame - start)), ratios, uncertainties }
+}
+
 // Appends samples start..end of `other`.
 pub fn Series.extend(edit self, other: Series, start: Size, end: Size) {
   Series { frames, ratios, uncertainties } = replace(edit self, Series {})

@@ -23,8 +23,14 @@ pub fn KeptFrames.new(frame_count: Size, skips: [Skip] = []) -> KeptFrames {
 
   var flags = List.filled(frame_count, true)
   for skip in skips { flags[skip.first..skip.last + 1].fill(false) }
+  KeptFrames.of(flags)
+}
+
+fn KeptFrames.of(take flags: List<Bool>) -> KeptFrames {
+  claim result.flags == old flags
+
   var all = List<Size>()
-  for frame in 0..frame_count {
+  for frame in 0..flags.size {
     invariant all.map(found => Int(found)) == range_list(0, frame).filter(found => flags[found])
 
     if flags[frame] { all.push(frame) }
@@ -32,6 +38,9 @@ pub fn KeptFrames.new(frame_count: Size, skips: [Skip] = []) -> KeptFrames {
 
   KeptFrames { all, flags }
 }
+
+// As if the frames before `start` had been cut out of the recording.
+pub fn KeptFrames.counted_from(self, start: Size) -> KeptFrames { KeptFrames.of(@flags[start..]) }
 
 // This includes the skipped frames.
 pub fn KeptFrames.frame_count(self) -> Size { @flags.size }

@@ -100,6 +100,18 @@ pub fn Block.add_ratios(self, frame: Size, factor: F64, edit ratios: List<F64>) 
   }
 }
 
+// The first of the blocks' frames that's kept, and in which any region has a ratio.
+pub fn first_measured(blocks: [Block], kept: KeptFrames) -> Size? {
+  for block in blocks {
+    for lane in 0..block.frames.size() {
+      frame = block.frames.start + lane
+      if kept.has(frame) and block.sums.any(sums => sums.reference[lane] > 0.0) { return frame }
+    }
+  }
+
+  none
+}
+
 // The total reference of a region's usable pixels, in each of the blocks' frames.
 pub fn references_of(blocks: [Block], region: Size) -> List<F64> {
   var totals = List<F64>()

@@ -27,7 +27,7 @@ def draw_recording():
 
     camera = {"saturation": 65535, "electrons_per_count": film.gain, "read_noise": 1}
     settings = {"min_reference": 60, "signal": camera, "reference": camera, "colors": {"low": 0, "high": 2}}
-    skipped = draw_skipped(frames, stretch) - {0} if random.random() < 0.5 else set()
+    skipped = draw_skipped(frames, stretch) - {0} if stretch >= 10 and random.random() < 0.5 else set()
     return film.counts, settings, skipped, stretch
 
 
