@@ -1335,6 +1335,44 @@ test "fitted fading starts after skipped frames, and given rates at frame 0" wit
   })
 }
 
+// Region 1 is nine pixels of cell, which saturate if their signal doubles, and one of silent
+// tissue.
+fn saturating_scene(more_settings: Str, activity: fn(Int) -> F64) -> Scene {
+  lit_scene(List.filled(10, u16(1)) + [2, 3], 100, more_settings, (at, frame) => {
+    match at {
+      0..=8 => ((22_000.0 * activity(frame)).round().to_int_clamped(0, 32_500), 22_000)
+      9 => (8000, 8000)
+      else => (20_000, 20_000)
+    }
+  })
+}
+
+fn saturation_warning(region: Int, frames: Int, kept: Int) -> Text {
+  "twocolor: warning: region {region} has saturated pixels in {frames} of {kept} frames, so its rises and responses may be wrong\n"
+}
+
+test "a response that saturation splits in two comes with a warning" with scenarios {
+  scene = saturating_scene("", frame => 1.0 + (-(F64(frame - 45) / 6.0).powi(2)).exp())
+  with_bright_recording(scene, () => {
+    expect run_command("analyze fish out") == CommandResult {
+      stdout: fitted("100 frames, 3 regions, 2 rises", "1.000"),
+      stderr: saturation_warning(1, 11, 100),
+    }
+  })
+}
+
+test "a response that saturation hides comes with a warning, which counts kept frames"
+    with scenarios {
+  scene =
+    saturating_scene(skip_frames([(48, 52)]), frame => if frame / 10 == 4 { 2.0 } else { 1.0 })
+  with_bright_recording(scene, () => {
+    expect run_command("analyze fish out") == CommandResult {
+      stdout: fitted("100 frames (5 skipped), 3 regions, 0 rises", "1.000"),
+      stderr: saturation_warning(1, 8, 95),
+    }
+  })
+}
+
 test "each failure has its exit code, and leaves no results" with scenarios {
   with_recording(small_scene(), () => {
     expect run_command("analyze fish").exit_code == 2
