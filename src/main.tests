@@ -1373,6 +1373,34 @@ test "a response that saturation hides comes with a warning, which counts kept f
   })
 }
 
+test "a region is warned of just when its ratios differ in how many pixels saturated" (
+  seed: u32,
+  frames: FrameCount,
+  skips_first: Bool,
+) with scenarios {
+  (scene, truths) = fixtures.flickering(seed, frames)
+  skipped = if skips_first { frames / 2 } else { 0 }
+  skips = if skipped > 0 { skip_frames([(0, skipped - 1)]) } else { "" }
+  with_recording(Scene { ..scene, more_settings: no_fading + skips }, () => {
+    run = run_command("analyze fish out")
+    (kept, labels) = (truths[skipped..], Set.of(scene.labels).keys().sorted())
+    left_out = fixtures.left_out(kept, scene.labels)
+    warnings = labels.filter(label => label != 0).filter_map(label => {
+      own = List.filled_by(scene.labels.size, at => at).filter(at => scene.labels[at] == label)
+      with_ratio =
+        kept.filter(frame => own.any(at => frame[at] is :usable(_, _) and not left_out[at]))
+      counts = with_ratio.map(frame => own.count(at => frame[at] is :saturated))
+      if Set.of(counts).size < 2 { return none }
+      saturated = kept.count(frame => own.any(at => frame[at] is :saturated))
+      some(saturation_warning(label, saturated, kept.size))
+    })
+
+    expect run.exit_code == 0
+    expect run.stderr.lines().filter(line => line.contains("saturated")).map(line => "{line}\n")
+      == warnings
+  })
+}
+
 test "each failure has its exit code, and leaves no results" with scenarios {
   with_recording(small_scene(), () => {
     expect run_command("analyze fish").exit_code == 2

@@ -183,6 +183,12 @@ fn drift_warning(label: u16) -> Text {
   "region {label} has no pixel that stays bright enough, so its ratio may drift"
 }
 
+fn saturation_warning(trace: Trace) -> Text {
+  count = trace.points.spans.sum(span => if span.counts.saturated > 0 { span.end - span.start } else { 0 })
+  frames = "{count} of {trace.points.kept_count()} frames"
+  "region {trace.region.label} has saturated pixels in {frames}, so its rises and responses may be wrong"
+}
+
 // What's kept of some traces, once their rows have been written.
 pub data Findings {
   regions: Int = 0,
@@ -195,6 +201,15 @@ pub fn Findings.add(edit self, trace: Trace, times: Times) {
   // No point comes from a region that kept its faded pixels, without a warning.
   claim if trace.keeps_faded and trace.points.spans.any(span => span.counts.used > 0) {
     @warnings.has(drift_warning(trace.region.label))
+  }
+
+  // Nor do two ratios differ in how many pixels saturated, without a warning.
+  claim every one in trace.points.spans {
+    every other in trace.points.spans {
+      if one.counts.used > 0 and other.counts.used > 0 and one.counts.saturated != other.counts.saturated {
+        @warnings.has(saturation_warning(trace))
+      }
+    }
   }
 
   claim (old @warnings).is_prefix_of(@warnings)
