@@ -1,7 +1,7 @@
 # Notes
 
 ## Open question
-- Should a trial that has a skipped frame still be used in part? For now it's left out whole, of the averages, the map and the summary's count of trials, with a warning. Using its other frames would break rule 13, and a map that had the trial would break rule 14 or 16.
+- Should a region be warned of if its `pixels_saturated` is steady but not 0, and its `pixels_used` changes? For now it isn't, since that's nearly always one hot pixel beside a dim rim. But it leaves a gap in rule 19: a used pixel could saturate in just the frames in which a faded, dim or uncalibrated one stops saturating. The counts can't always tell those two apart.
 
 ## Rules that must always hold
 1. A pixel that's saturated in either color, or whose reference is too dim, never contributes to a trace.
@@ -22,8 +22,9 @@
 16. What a skipped frame holds changes nothing but its own picture.
 17. Skipping a frame moves no other frame's number or time.
 18. Dark or skipped frames at the start affect fitted fading just as cutting them out would.
+19. If saturation changes how many pixels a region's ratios come from, I'm warned.
 
-Rules 4 and 8 to 10 hold within README.md's limits on fading, which include those that skipping frames adds. Rules 4, 5, 8 and 12 hold within its limits on pixels that fade out of use, except in a region that's warned of having no pixel that stays bright enough. Rule 10 is about responses that are clear in the pixels that are kept.
+Rules 4 and 8 to 10 hold within README.md's limits on fading, which include those that skipping frames adds. Rules 4, 5, 8 and 12 hold within its limits on pixels that fade out of use or saturate, except in a region that's warned of having no pixel that stays bright enough. Rule 10 is about responses that are clear in the pixels that are kept. Rule 19 goes by `pixels_saturated`, as the open question says.
 
 ## Other rules
 - Frames and seconds count from 0, and a rise's end is its last raised frame.

@@ -8,6 +8,7 @@ Turns paired microscope frames of a zebrafish into activity maps. It removes cam
 
 That prints:
 
+    twocolor: warning: region 5 has saturated pixels in 2 of 100 frames, so its rises and responses may be wrong
     100 frames, 7 regions, 8 rises
     fading was fitted: the last frame's ratios are scaled by 0.729
 
@@ -139,7 +140,12 @@ This has its limits:
 - Fewer pixels make a noisier trace, in which a small rise may not be clear. A dim region may be left with just a few, and how many depends on where the recording stops.
 - **A kept pixel that drops out can still shift a ratio,** whether it does so in the last five frames, or through noise, movement or saturation. Near `min_reference`, noise also picks the pixels that look brighter, which lowers the ratio.
 
-The command warns of each rise that a change in `pixels_used` could explain, and still lists it. Such a shift can also hide a small rise, so check `pixels_used`, and mark regions whose reference stays well above `min_reference`.
+The command warns of a rise whose peak change is under twice the relative change in `pixels_used`, from rest to that peak, and still lists it. A few pixels that are far brighter than the others can shift a ratio by more, and a shift can also hide a rise. Unless saturation is the cause, neither gets a warning. So check `pixels_used`, and mark regions whose reference stays well above `min_reference`.
+
+## Pixels that saturate
+A saturated pixel's true count is unknown, so its region's ratio comes from the others. **If a region saturates in part, a response of any size can be split in two, hidden or reversed, and a silent region can show a rise.** Traces, rises and verdicts are left as they are, so film it with less light.
+
+The command warns once of each region whose `pixels_saturated` differs between any two frames in which it has a ratio. The warning counts the kept frames in which it has any saturated pixel, and all the kept frames. It isn't given if the same number saturate in every frame with a ratio, even if they're different pixels. A frame in which all of a region's usable pixels saturate has no ratio, and is warned of as having no usable pixels.
 
 ## Tolerance and speed
 The SIMD kernel works in single precision. Given the same calibration, **each pixel's ratio is within one part in a million of a plain double-precision version's,** and its uncertainty within ten. A region's ratio is as close, unless its pixels' ratios have both signs and nearly cancel. The two can disagree on whether a pixel is too dim only within one part in a million of `min_reference`.
@@ -178,6 +184,10 @@ The proofs are about the code that the command runs, one step at a time. These g
 - A pixel is found to have faded exactly when it's counted as too dim in over half of the last ten kept frames, or of all of those if there are fewer.
 - A region keeps its faded pixels exactly when none of its others is usable in any of those frames. Otherwise just its faded pixels are left out.
 - If a region keeps them and has any ratio, its warning is added to the list.
+
+**Saturation** (`Findings.add`)
+- If two of a region's points have ratios, and differ in how many pixels saturated, its warning is added to the list.
+- Only tested: the warning's numbers, and that it's given once and to no other region.
 
 **A picture** (`Recording.scan`, `Recording.read_lanes`, `RawBand`, `Scale.paint`, `Easel.add`)
 - Each pixel is drawn from its own counts and calibration.

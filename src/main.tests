@@ -42,6 +42,7 @@ test "a small recording, worked by hand" with scenarios {
     expect run_command("analyze fish out") == CommandResult {
       stdout: "8 frames, 2 regions, 1 rise\n",
       stderr: "twocolor: warning: region 4 has no usable pixels in 1 of 8 frames\n"
+        + saturation_warning(4, 2, 8)
         + "twocolor: warning: region 9 has no usable pixels at rest, so it wasn't searched for rises\n"
         + "twocolor: warning: fading wasn't allowed for: there's too little rest to fit it, so set its rates\n",
     }
@@ -723,7 +724,8 @@ test "the larva's true ratios and firing times come back through every fault" wi
   set_time_limit(120s)
   scenarios.run(main, autostart: false, () => {
     expect run_command("sample fish --width 64") == CommandResult {}
-    expect run_command("analyze fish out").exit_code == 0
+    run = run_command("analyze fish out")
+    expect run.exit_code == 0 and run.stderr.contains("region 5 has saturated pixels in ")
 
     points = csv.decode<TraceRow>(read_file("out/traces.csv") else panic("it was saved"), ',')
     expect points.size == larva.cells.size * larva.frame_count

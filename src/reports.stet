@@ -7,7 +7,7 @@ import ./responses { Verdict }
 import ./skipping { KeptFrames }
 import ./stimuli { Trials }
 import ./tally { Counts }
-import ./traces
+import ./traces { Span }
 
 pub const traces_header = "region,frame,seconds,ratio,uncertainty,change,pixels_used,pixels_saturated,pixels_too_dim,pixels_uncalibrated,pixels_faded\n"
 pub const rises_header = "region,first_frame,last_frame,start_seconds,peak_seconds,end_seconds,rest_ratio,peak_ratio,peak_change,unmeasured_frames\n"
@@ -183,8 +183,19 @@ fn drift_warning(label: u16) -> Text {
   "region {label} has no pixel that stays bright enough, so its ratio may drift"
 }
 
+// A saturated pixel's true count is unknown, so there's no telling how far this moves the ratio.
+fn saturation_varies(spans: [Span]) -> Bool {
+  first = spans.first_where(span => span.counts.used > 0) else return false
+  spans.any(span => span.counts.used > 0 and span.counts.saturated != first.counts.saturated)
+}
+
 fn saturation_warning(trace: Trace) -> Text {
-  count = trace.points.spans.sum(span => if span.counts.saturated > 0 { span.end - span.start } else { 0 })
+  count = trace.points.spans.sum(span => if span.counts.saturated > 0 {
+    span.end - span.start
+  } else {
+    0
+  })
+
   frames = "{count} of {trace.points.kept_count()} frames"
   "region {trace.region.label} has saturated pixels in {frames}, so its rises and responses may be wrong"
 }
@@ -206,7 +217,9 @@ pub fn Findings.add(edit self, trace: Trace, times: Times) {
   // Nor do two ratios differ in how many pixels saturated, without a warning.
   claim every one in trace.points.spans {
     every other in trace.points.spans {
-      if one.counts.used > 0 and other.counts.used > 0 and one.counts.saturated != other.counts.saturated {
+      if one.counts.used > 0
+          and other.counts.used > 0
+          and one.counts.saturated != other.counts.saturated {
         @warnings.has(saturation_warning(trace))
       }
     }
@@ -222,6 +235,7 @@ pub fn Findings.add(edit self, trace: Trace, times: Times) {
     @warnings.push(drift_warning(trace.region.label))
   }
 
+  if saturation_varies(trace.points.spans) { @warnings.push(saturation_warning(trace)) }
   for rise in trace.doubtful {
     name = "region {trace.region.label}'s rise in frames {rise.first.frame} to {rise.last.frame}"
     @warnings.push("{name} may only be a change in which pixels are usable")
