@@ -42,6 +42,18 @@ pub fn described(take file: List<u8>, description: Str) -> List<u8> {
   file
 }
 
+// ImageJ's layout for a large stack, in which the other pages directly follow the only one that's
+// described.
+pub fn large_stack(width: Int, pages: [List<u16>]) -> List<u8> {
+  var file = stack(width, [pages[0]])
+  directory = Int(file.load_le32(4))
+  entries = List.filled_by(Int(file.load_le16(directory)), at => directory + 2 + 12 * at)
+  strip_offsets = entries.first_where(entry => file.load_le16(entry) == 273) else panic("it has one")
+  file.store_le32(strip_offsets + 8, u32(file.size))
+  for count in pages.flatten() { file.put_le16(count) }
+  file
+}
+
 pub fn ome_description(colors: Int, planes: Int, times: Int) -> Text {
   `<?xml version="1.0" encoding="UTF-8"?>`
     + `<OME xmlns="http://www.openmicroscopy.org/Schemas/OME/2016-06"><Image ID="Image:0">`

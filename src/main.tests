@@ -1470,6 +1470,41 @@ test "an OME-TIFF whose other color is in another file is read" with scenarios {
   }
 }
 
+// Saves both colors in ImageJ's large layout.
+fn analyze_imagej(scene: Scene, descriptions: [Str]) -> CommandResult {
+  var run = CommandResult {}
+  with_bright_recording(scene, () => {
+    for (color, pages) in [("signal", scene.signal), ("reference", scene.reference)] {
+      var file = fixtures.large_stack(scene.width, pages)
+      for description in descriptions { file = fixtures.described(file, description) }
+      write_file("fish/{color}.tif", file)
+    }
+
+    run = run_command("analyze fish out")
+  })
+
+  run
+}
+
+test "an ImageJ hyperstack whose description has no last newline is refused" with scenarios {
+  scene =
+    lit_scene([1, 1], 60, "", (_, page) => (if page % 10 < 7 { 10_000 } else { 15_000 }, 20_000))
+  description = "ImageJ=\nhyperstack=true\nimages=60\nchannels=1\nslices=10\nframes=6"
+  expect analyze_imagej(scene, [description]) == CommandResult {
+    exit_code: 1,
+    stderr: "twocolor: fish/signal.tif: it's a hyperstack, and has to be split into single colors and planes\n",
+  }
+}
+
+test "a large ImageJ stack with a second description has all of its frames" with scenarios {
+  scene = lit_scene([1, 2, 3], 60, "", (at, frame) => {
+    (10_000 + 3000 * Int(at == 1 and follows([20], frame)), 20_000)
+  })
+
+  expect analyze_imagej(scene, ["ImageJ=1.54f\nimages=60", `{"shape": [60, 1, 3]}`])
+    == CommandResult { stdout: fitted("60 frames, 3 regions, 1 rise", "1.000") }
+}
+
 test "a rate that would overflow is refused, even with a single frame" with scenarios {
   with_recording(Scene { width: 1, labels: [1], signal: [[600]], reference: [[1100]] }, () => {
     settings =
