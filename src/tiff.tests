@@ -231,6 +231,56 @@ test "a description that isn't OME's, or whose sizes can't be read, changes noth
   for size in 0..pixels_end { expect verdict_on(24, [ome[..size]]) == "accepted" }
 }
 
+// Ways to end an ImageJ description, before TIFF's closing NUL.
+table Ending | text: Str {
+  bare       | ""
+  newline    | "\n"
+  windows    | "\r\n"
+  spaces     | "  "
+  nuls       | "\u{0}\u{0}"
+}
+
+// What other programs may add beside it. ImageJ's keys mean nothing in their descriptions.
+table Neighbor | text: Str {
+  shape        | `{"shape": [1, 1]}`
+  lookalike    | "Note=1\nimages=3\nchannels=2\n"
+  no_counts    | "ImageJ=1.54\n"
+  empty        | ""
+}
+
+test "ImageJ's counts hold however its description ends, and whatever is beside it" (
+  colors: Small,
+  planes: Small,
+  times: Small,
+  last_line: Small,
+  ending: Ending,
+  before: List<Neighbor>,
+  after: List<Neighbor>,
+) {
+  images = colors * planes * times
+  var lines = ["images={images}", "channels={colors}", "slices={planes}", "frames={times}"]
+  lines.swap(last_line - 1, 3)
+  pages = List.filled_by(images, page => List.filled(1, u16(page)))
+  var file = each(fixtures.stack(1, pages), fixtures.large_stack(1, pages))
+  for neighbor in before { file = fixtures.described(file, neighbor.text) }
+  file = fixtures.described(file, "ImageJ=1.54\n{lines.join("\n")}{ending.text}")
+  for neighbor in after { file = fixtures.described(file, neighbor.text) }
+
+  if images == times or images == planes {
+    stack = opened(file)
+    expect List.filled_by(stack.page_count(), page => stack.read_counts(page, 0, 1)) == pages
+  } else {
+    expect refusal(file) == hyperstack
+  }
+}
+
+test "a damaged description is refused, unless another follows it" {
+  var file = fixtures.described(fixtures.stack(1, [[0]]), "ImageJ=1.54\n")
+  file.store_le32(file.size - 8, 0xffff)
+  expect refusal(file) == "it's cut short"
+  expect refusal(fixtures.described(file, "ImageJ=1.54\n")) == "accepted"
+}
+
 test "a file that shrinks once it's open fails, and gives no made-up pixels" {
   stack = opened(Layout {}.file())
   io.open_to_write("stack.tif").resize(12)
