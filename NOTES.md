@@ -28,6 +28,7 @@ Rules 4 and 8 to 10 hold within README.md's limits on fading, which include thos
 
 ## Other rules
 - Frames and seconds count from 0, and a rise's end is its last raised frame.
+- An ImageJ description starts with `ImageJ=`, and counts wherever it is among the first page's descriptions, with or without a last newline. If there are several, any can make it a hyperstack, and the largest `images` counts.
 - An OME description is XML whose outermost element is `OME`, in any of the first page's description tags. A missing `SizeC` or `SizeZ` counts as 1. Its sizes can't be read if it has no `SizeT`, or if any of the three isn't a positive whole number.
 - A pixel with several faults is counted once: as saturated, or else uncalibrated, or else too dim, or else faded.
 - A pixel is uncalibrated if it saturates in any dark or raw flat frame, or gets under 5% of either flat's average light. In an 8-bit file, 255 is saturated.

@@ -48,7 +48,8 @@ pub fn large_stack(width: Int, pages: [List<u16>]) -> List<u8> {
   var file = stack(width, [pages[0]])
   directory = Int(file.load_le32(4))
   entries = List.filled_by(Int(file.load_le16(directory)), at => directory + 2 + 12 * at)
-  strip_offsets = entries.first_where(entry => file.load_le16(entry) == 273) else panic("it has one")
+  strip_offsets =
+    entries.first_where(entry => file.load_le16(entry) == 273) else panic("it has one")
   file.store_le32(strip_offsets + 8, u32(file.size))
   for count in pages.flatten() { file.put_le16(count) }
   file

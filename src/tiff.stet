@@ -49,33 +49,27 @@ pub fn open(path: Path) -> Stack {
 
 fn read_pages(tags: TagReader) -> List<Page> {
   var pages = List<Page>(), seen = Set<Int>(), offset = tags.first_offset()
-  var description = List<u8>(), ome_sizes: Sizes? = none
+  var imagej = List<ImageJCounts>(), ome_sizes: Sizes? = none
   while offset != 0 {
     if seen.has(offset) { fail tags.problem("its images form a loop") }
     seen.add(offset)
     directory = tags.directory_at(offset)
     if pages.is_empty() {
-      description = tags.bytes(directory, :description)
-      ome_sizes = tags.first_parsed(directory, :description, ome.sizes_in)
+      imagej = tags.parse_texts(directory, :description, imagej_counts)
+      ome_sizes = tags.parse_texts(directory, :description, ome.sizes_in).first()
     }
 
     pages.push(read_page(tags, directory))
     offset = directory.next_offset
   }
 
-  imagej_sizes = Sizes {
-    colors: imagej_count(description, "channels="),
-    planes: imagej_count(description, "slices="),
-    times: imagej_count(description, "frames="),
-  }
-
   // With no more pages than times, an OME stack's other colors or planes may be in other files.
-  if is_hyperstack(imagej_sizes)
+  if imagej.any(counts => is_hyperstack(counts.sizes))
       or (ome_sizes is some(sizes) and is_hyperstack(sizes) and pages.size > sizes.times) {
     fail tags.problem("it's a hyperstack, and has to be split into single colors and planes")
   }
 
-  images = imagej_count(description, "images=")
+  images = imagej.map(counts => counts.images).max() else 1
   if pages.size == 1 and images > 1 { consecutive_pages(tags, pages[0], images) } else { pages }
 }
 
@@ -83,11 +77,25 @@ fn is_hyperstack(sizes: Sizes) -> Bool {
   sizes.colors > 1 or (sizes.planes > 1 and sizes.times > 1)
 }
 
+data ImageJCounts { images: Int, sizes: Sizes }
+
+// Returns none if the description isn't ImageJ's.
+fn imagej_counts(description: [u8]) -> ImageJCounts? {
+  if not description.starts_with("ImageJ=") { return none }
+  ImageJCounts {
+    images: imagej_count(description, "images="),
+    sizes: Sizes {
+      colors: imagej_count(description, "channels="),
+      planes: imagej_count(description, "slices="),
+      times: imagej_count(description, "frames="),
+    },
+  }
+}
+
 // ImageJ leaves a count of 1 out of its description.
 fn imagej_count(description: [u8], key: Str) -> Int {
-  if not description.starts_with("ImageJ=") { return 1 }
   for line in description.split('\n') {
-    if line.strip_prefix(key)?.to_int() is some(count) { return count }
+    if line.trim_end().strip_prefix(key)?.to_int() is some(count) { return count }
   }
 
   1

@@ -274,6 +274,10 @@ test "ImageJ's counts hold however its description ends, and whatever is beside 
   }
 }
 
+test "one tag may hold several descriptions" {
+  expect verdict_on(2, ["\{}\u{0}ImageJ=1.54\nchannels=2\u{0}\{}"]) == hyperstack
+}
+
 test "a damaged description is refused, unless another follows it" {
   var file = fixtures.described(fixtures.stack(1, [[0]]), "ImageJ=1.54\n")
   file.store_le32(file.size - 8, 0xffff)

@@ -117,26 +117,27 @@ fn TagReader.field_at(self, directory: Directory, tag: Tag, at: Size) -> (FieldT
   }
 }
 
-// Returns no bytes if the tag is missing.
-pub fn TagReader.bytes(self, directory: Directory, tag: Tag) -> List<u8> {
-  if directory.has(tag) { @field(directory, tag).1 } else { [] }
-}
-
-// Tries each of a tag's entries that isn't damaged. Micro-Manager, for one, writes two
-// descriptions.
-pub fn TagReader.first_parsed<T: Owned>(
+// Returns what `parse` makes of each of a tag's texts, without their closing NULs. Micro-Manager,
+// for one, writes two descriptions. A damaged entry is passed over only if another follows it.
+pub fn TagReader.parse_texts<T: Owned>(
   self,
   directory: Directory,
   tag: Tag,
   parse: fn([u8]) -> T?,
-) -> T? {
+) -> List<T> {
+  var found = List<T>()
+  last = directory.codes.find_last(tag.code)
   for at, code in directory.codes {
     if code != tag.code { continue }
-    (_, bytes) = @field_at(directory, tag, at) catch Problem(_) { continue }
-    if take parse(bytes) is some(parsed) { return parsed }
+    (_, bytes) = @field_at(directory, tag, at) catch Problem(damage) {
+      if at == last { fail damage }
+      continue
+    }
+
+    found.append(bytes.split(0).filter_map(parse))
   }
 
-  none
+  found
 }
 
 pub fn TagReader.numbers(self, directory: Directory, tag: Tag) -> List<Size> {
