@@ -1403,6 +1403,47 @@ test "a region is warned of just when its ratios differ in how many pixels satur
   })
 }
 
+// Two silent regions' signals in each frame, at about ten counts, as a camera's noise left them.
+const dim_signals = [
+  [
+    9, 5, 14, 19, 11, 14, 14, 12, 12, 13, 9, 6, 5, 12, 11, 10, 3, 9, 10, 7, 8, 16, 14, 12, 11, 9, 9,
+    12, 8, 9, 15, 6, 8, 15, 11, 11, 8, 6, 13, 3, 11, 8, 10, 4, 13, 12, 11, 11, 6, 11, 11, 10, 1, 10,
+    10, 7, 10, 14, 10, 14, 8, 8, 11, 7, 5, 11, 10, 12, 7, 9, 11, 9, 9, 11, 8, 11, 6, 11, 18, 12, 9,
+    5, 7, 9, 8, 11, 10, 12, 9, 12, 14, 7, 10, 10, 10, 13, 9, 7, 6, 6,
+  ],
+  [
+    15, 9, 9, 14, 12, 7, 9, 11, 9, 6, 10, 11, 14, 13, 12, 8, 7, 7, 12, 13, 5, 12, 13, 14, 12, 13,
+    11, 9, 10, 10, 7, 10, 13, 9, 14, 8, 11, 8, 13, 12, 13, 12, 12, 13, 11, 3, 10, 12, 4, 13, 10, 13,
+    9, 11, 8, 9, 6, 11, 9, 8, 8, 7, 10, 10, 9, 14, 7, 9, 6, 9, 10, 5, 11, 4, 9, 9, 6, 14, 11, 6, 11,
+    11, 8, 8, 13, 16, 11, 16, 5, 5, 10, 8, 11, 15, 7, 11, 10, 6, 9, 7,
+  ],
+]
+
+test "dim regions neither hide a bright one's rise nor change its correction" with scenarios {
+  (labels, counts) =
+    each<(List<u16>, Text)>(([1, 1, 2, 2, 3, 3], "3 regions"), ([1, 1, 0, 0, 0, 0], "1 region"))
+  scene = lit_scene(labels, 100, "", (at, frame) => {
+    reference = (if at < 2 { 30_000.0 } else { 500.0 }) * (-0.004 * F64(frame)).exp()
+    signal = if at < 2 {
+      20_000 + 4000 * Int(follows([40], frame))
+    } else {
+      (dim_signals[at / 2 - 1][frame] + at % 2) / 2
+    }
+
+    (signal, reference.round().to_int_clamped())
+  })
+
+  camera = `{"saturation": 32000, "electrons_per_count": 2, "read_noise": 1}`
+  with_recording(scene, () => {
+    write_file(
+      "fish/settings.json",
+      "\{\"frame_seconds\": 1, \"min_reference\": 60, \"signal\": {camera}, \"reference\": {camera}}",
+    )
+    expect run_command("analyze fish out").stdout == fitted("100 frames, {counts}, 1 rise", "0.673")
+    expect saved_rises() == [(1, 40, 43)]
+  })
+}
+
 test "each failure has its exit code, and leaves no results" with scenarios {
   with_recording(small_scene(), () => {
     expect run_command("analyze fish").exit_code == 2
