@@ -23,8 +23,9 @@
 17. Skipping a frame moves no other frame's number or time.
 18. Dark or skipped frames at the start affect fitted fading just as cutting them out would.
 19. If saturation changes how many pixels a region's ratios come from, I'm warned.
+20. Silent dim regions never cost a bright one a clear rise.
 
-Rules 4 and 8 to 10 hold within README.md's limits on fading, which include those that skipping frames adds. Rules 4, 5, 8 and 12 hold within its limits on pixels that fade out of use or saturate, except in a region that's warned of having no pixel that stays bright enough. Rule 10 is about responses that are clear in the pixels that are kept. Rule 19 goes by `pixels_saturated`, as the open question says.
+Rules 4, 8 to 10 and 20 hold within README.md's limits on fading, which include those that skipping frames adds. Rules 4, 5, 8 and 12 hold within its limits on pixels that fade out of use or saturate, except in a region that's warned of having no pixel that stays bright enough. Rule 10 is about responses that are clear in the pixels that are kept. Rule 19 goes by `pixels_saturated`, as the open question says.
 
 ## Other rules
 - Frames and seconds count from 0, and a rise's end is its last raised frame.
@@ -42,6 +43,7 @@ Rules 4 and 8 to 10 hold within README.md's limits on fading, which include thos
 - The fitted stretch begins where fitted fading starts. One ratio is enough to start it, even in a faint region, so a hot pixel that's usable in the dark can start it early.
 - Fading is fitted from every kept frame of the fitted stretch, through the medians of 100 equal bins of those frames, or of single frames if there are fewer. The search for a quick part divides the first bins further.
 - A region is faint if, in most points of any tenth of its fitted trace, its ratio is under twice its uncertainty, or the mean reference of the pixels that it uses is within three standard deviations of `min_reference`. A short trace has fewer parts, of at least ten points. With under ten points in all, a region counts as faint.
+- For telling which regions are dim, a region's noise is that of the noisiest tenth of its fitted trace. Regions are good enough together if the noisiest one's noise, divided by the root of all their points, is at most 0.2%. At most 2,500 points count. The warning of a fit to few regions counts dim ones as faint.
 - If no region is measured in ten of the equal bins, spread widely enough to predict every frame from where fading starts, skipped or not, fading isn't corrected and the command warns.
 - Responses are repeated if a quarter of the regions have three or more, each of which is four standard deviations from rest, either way, or leaves a gap among the kept frames. Fading is then fitted to just the resting frames, unless that would leave under a quarter of some twentieth's points at rest, or give most regions a dip in the first tenth that doesn't repeat.
 - If most regions jump up just after the start and then decay, that's reported as a rise, and isn't quick fading after a dip. If they're active for all of a quick part, the likeliest curve is taken.

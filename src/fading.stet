@@ -1,6 +1,7 @@
 // The correction for fading, which is given or fitted, and which all regions share.
 import math
 import parallel
+import ./dimness { Quality }
 import ./experiment { Settings }
 import ./fading_curve { Curve }
 import ./problem { Problem }
@@ -14,6 +15,9 @@ import ./trend { Reading, Row }
 
 // With fewer samples, one rise could pass for a trend.
 const min_samples = 10
+
+// A quick part may be over after the first of this many equal parts of the fitted stretch.
+const opening_parts = 20
 
 // No camera could follow a larger drift, and correcting for one could overflow the kernel.
 const max_drift = 1e6
@@ -98,37 +102,67 @@ fn fit_best_regions(
   trace_of: pure fn(Size) -> Series,
 ) -> Fading {
   clear = List.filled_by(are_faint.size, at => Size(at)).filter(region => not are_faint[region])
-  if fit(bins, frame_count, clear.size, at => trace_of(clear[at])) is some(curve) {
-    doubt = if 2 * clear.size < are_faint.size { some(Doubt.few_regions(clear.size)) } else { none }
+  if fit(bins, frame_count, clear.size, at => trace_of(clear[at])) is some((curve, dim_count)) {
+    used = clear.size - dim_count
+    doubt = if 2 * used < are_faint.size { some(Doubt.few_regions(used)) } else { none }
     return Fading { source: :fitted, curve, doubt }
   }
 
-  if fit(bins, frame_count, are_faint.size, trace_of) is some(curve) {
+  if fit(bins, frame_count, are_faint.size, trace_of) is some((curve, _)) {
     return Fading { source: :fitted, curve, doubt: :faint_regions }
   }
 
   Fading { source: :unknown, curve: Curve {} }
 }
 
+// What a first pass finds in a region that has enough samples.
+data Candidate { region: Size, is_spread: Bool, quality: Quality, row: Row? }
+
+fn Candidate.new(region: Size, trace: Series, bins: Bins, frame_count: Size) -> Candidate? {
+  if trace.size() < min_samples { return none }
+  condensed = bins.condense(trace)
+  is_spread = can_fit(evenly_spaced(condensed, bins), frame_count)
+  is_early = trace.frames[0] * opening_parts < bins.frames.size
+  quality = Quality.new(trace, is_spread and is_early)
+  Candidate { region, is_spread, quality, row: row_of(condensed, bins) }
+}
+
+// Also returns how many of the regions were left out as dim.
 fn fit(
   bins: Bins,
   frame_count: Size,
   region_count: Size,
   trace_of: pure fn(Size) -> Series,
-) -> Curve? {
-  var regions = List<Size>(), rows = List<Row>(), has_drift = false
-  for region, found in take parallel.filled_by(region_count, region => {
-    trace = trace_of(region)
-    condensed = bins.condense(trace)
-    (trace.size(), can_fit(evenly_spaced(condensed, bins), frame_count), row_of(condensed, bins))
+) -> (Curve, Size)? {
+  var candidates = List<Candidate>()
+  for found in take parallel.filled_by(region_count, region => {
+    Candidate.new(region, trace_of(region), bins, frame_count)
   }) {
-    (size, is_spread, row) = take found
-    if size >= min_samples { regions.push(region) }
-    if take row is some(placed) { rows.push(placed) }
-    has_drift = has_drift or is_spread
+    if take found is some(candidate) { candidates.push(candidate) }
   }
 
-  if not has_drift { return none }
+  if not candidates.any(candidate => candidate.is_spread) { return none }
+  limit = dimness.noise_limit(candidates.map(candidate => candidate.quality))
+  var regions = List<Size>(), rows = List<Row>(), dim_count: Size = 0
+  for candidate in take candidates {
+    if candidate.quality.noise > limit {
+      dim_count += 1
+    } else {
+      regions.push(candidate.region)
+      if take candidate.row is some(placed) { rows.push(placed) }
+    }
+  }
+
+  (try fit_curve(bins, frame_count, regions, rows, trace_of), dim_count)
+}
+
+fn fit_curve(
+  bins: Bins,
+  frame_count: Size,
+  regions: [Size],
+  take rows: List<Row>,
+  trace_of: pure fn(Size) -> Series,
+) -> Curve? {
   readings = trend.shared_by(rows, bins.middles)
 
   // Without repeated responses, a fit to the resting frames could mistake a long rise for them.

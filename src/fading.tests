@@ -261,6 +261,45 @@ test "faint regions are left out of a fit, unless it needs them" {
   expect fading.curve.drift.is_near(drift, 1e-9) and fading.doubt == doubt
 }
 
+// Its stated uncertainty is this fraction of its ratio.
+fn as_noisy_as(noise: F64, trace: [Sample]) -> List<Sample> {
+  trace.map(sample => Sample { ..sample, uncertainty: noise * sample.ratio })
+}
+
+test "a bright region's slow climb is only taken for fading if the others are too noisy to tell" {
+  (count, noise, can_tell) = each(
+    (2, 0.034, true),
+    (2, 0.035, false),
+    (24, 0.099, true),
+    (20, 0.099, false),
+    (200, 0.101, false),
+  )
+
+  others = List.filled(count, as_noisy_as(noise, drifting(100, -0.001)))
+  fading = fading_of(settings(), 100, others + [as_noisy_as(0.002, drifting(100, 0.004))])
+  expect fading.curve.drift.is_near(if can_tell { -0.001 } else { 0.004 }, 1e-9)
+  expect fading.doubt == if can_tell { none } else { some(Doubt.few_regions(1)) }
+}
+
+// The uncertainty stays the same, so the one that climbs ends up far less noisy than the others.
+test "a slow climb in one of three equally dim regions isn't taken for fading" {
+  traces = [0.03, -0.001, -0.001].map(drift => {
+    drifting(100, drift).map(sample => Sample { ..sample, uncertainty: 0.1 })
+  })
+
+  fading = fading_of(settings(), 100, traces)
+  expect fading.curve.drift.is_near(-0.001, 1e-9) and fading.doubt is none
+}
+
+test "dim regions stay in a fit, if the bright one misses the opening or can't be fitted to" {
+  (start, end, is_enough) = each((4, 100, true), (5, 100, false), (0, 45, true), (0, 40, false))
+  dim = as_noisy_as(0.2, drifting(100, -0.001))
+  bright = as_noisy_as(0.002, drifting(100, 0.0)[start..end])
+  fading = fading_of(settings(), 100, [dim, dim, bright])
+  expect fading.source is :fitted
+  expect fading.curve.drift.is_near(if is_enough { 0.0 } else { -0.001 }, 1e-9)
+}
+
 test "nothing is fitted to too little" {
   unknown = Fading { source: :unknown, curve: Curve {} }
   expect fading_of(settings(), 9, [drifting(9, 0.01)]) == unknown
