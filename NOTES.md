@@ -33,7 +33,7 @@ Rules 4, 8 to 10 and 20 hold within README.md's limits on fading, which include 
 - An OME description is XML whose outermost element is `OME`, in any of the first page's description tags. A missing `SizeC` or `SizeZ` counts as 1. Its sizes can't be read if it has no `SizeT`, or if any of the three isn't a positive whole number.
 - A pixel with several faults is counted once: as saturated, or else uncalibrated, or else too dim, or else faded.
 - A pixel is uncalibrated if it saturates in any dark or raw flat frame, or gets under 5% of either flat's average light. In an 8-bit file, 255 is saturated.
-- Each flat is scaled to an average of 1 over the pixels that saturate in neither color, so a slide's color doesn't change the ratios. Leakage is removed before lighting is corrected.
+- Each flat is scaled to an average of 1 over the pixels that saturate in neither color. So if each holds only its own color's light, how bright it is doesn't change the ratios. Leakage is removed from the frames before lighting is corrected, and never from the flats.
 - Dimness is judged before lighting and fading are corrected, so more pixels are hidden as the reference fades.
 - A signal below its offset gives a negative ratio, which is kept so that traces aren't biased upward.
 - The change from rest is left empty if rest isn't positive.

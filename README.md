@@ -23,9 +23,13 @@ Each file has to hold one color and one plane. An ImageJ or OME-TIFF hyperstack,
 |-|-|
 | signal.tif, reference.tif | The aligned frames of each color |
 | signal_dark.tif, reference_dark.tif | Frames taken with no light, which are averaged |
-| signal_flat.tif, reference_flat.tif | The lighting corrections: frames of an even slide, which are averaged |
+| signal_flat.tif, reference_flat.tif | The lighting corrections: frames of an even slide, which are averaged. Each has only its own color's light, as below |
 | regions.tif | One image, in which each pixel is its region's number, or 0 for none |
 | settings.json | The settings below. The sample has one to copy |
+
+**Each flat has to hold only its own color's light,** since leakage isn't removed from flats. Film signal_flat.tif with just the signal's lamp on, and reference_flat.tif with just the reference's. If either lamp also makes the slide glow in the other color, use a slide for each flat that glows only in that flat's color.
+
+Otherwise the other color leaks into a flat, and is taken for lighting. Where the two lamps light the field differently, the ratios are then wrong by a steady factor that depends on the place and on the slide's color. **Flats can't show how they were filmed, so there's no warning.** With the sample's lamps and leakages, one slide under both lamps, with 3,000 counts of signal and 300 of reference, makes a true ratio of 1 run from 1.29 to 0.81 across the field.
 
 | Setting | Default | Meaning |
 |-|-|-|
@@ -228,6 +232,7 @@ Checked on every run: the groups of frames that make up a trace follow one anoth
 Also only tested:
 - The tolerance in the vector loops, on generated pixels. The built program's every ratio, count and color is also compared with a second plain version in Python, on frames of six bands that all differ, with fading given, fitted, and fitted at rest.
 - Calibration, the fading fit and the uncertainties, which together recover the simulated larva's true ratios and firing times.
+- That with leakage, a slide's color doesn't change the ratios if each flat has only its own light.
 - That fading of the shapes above isn't a rise and doesn't hide a brief one, on drawn recordings with and without camera noise.
 - That faint regions don't spoil a bright one's correction, on drawn recordings.
 - That silent dim regions cost a bright one no clear rise, and give it no false one, on drawn recordings with camera noise.

@@ -61,7 +61,35 @@ def check_clipped_bytes():
     assert [(row["ratio"], row["pixels_uncalibrated"]) for row in traces] == [("0.5", "0"), ("", "1")], traces
 
 
+def ratios_with_leakage(slide, both_lamps):
+    """Films a row with a true ratio of 1, by the sample's lamps and leakages. `slide` has its counts in each color."""
+    leakages = {"signal": 0.0625, "reference": 0.125}
+    lamps = {color: [1 - (at / 20 - beam) ** 2 for at in range(21)] for color, beam in zip(COLORS, [0.35, 0.65])}
+
+    def film(color, glow, leaks):
+        (other,) = set(COLORS) - {color}
+        leaked = leakages[color] * glow[other] * leaks
+        return [round(OFFSET + glow[color] * own + leaked * stray) for own, stray in zip(lamps[color], lamps[other])]
+
+    traces, _ = analyze(
+        range(1, 22),
+        {color: [film(color, dict.fromkeys(COLORS, 2000), leaks=True)] for color in COLORS},
+        SETTINGS | {color: CAMERA | {"leakage": leakages[color]} for color in COLORS},
+        {color: ("H", film(color, dict(zip(COLORS, slide)), both_lamps)) for color in COLORS},
+    )
+    return [float(row["ratio"]) for row in traces]
+
+
+def check_leakage():
+    """A slide's color doesn't matter if each flat has only its own light. README.md gives the error otherwise."""
+    for slide in [(3000, 300), (2000, 2000), (300, 3000)]:
+        assert all(abs(ratio - 1) < 0.005 for ratio in ratios_with_leakage(slide, both_lamps=False)), slide
+    mixed = ratios_with_leakage((3000, 300), both_lamps=True)
+    assert (round(mixed[0], 2), round(mixed[-1], 2)) == (1.29, 0.81), mixed
+
+
 if __name__ == "__main__":
     check_clipped_bytes()
+    check_leakage()
     for seed in range(int(sys.argv[1]) if len(sys.argv) > 1 else 150):
         check(seed)
