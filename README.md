@@ -56,7 +56,7 @@ The fit follows two shapes:
 - Each color fades exponentially, at its own rate.
 - Either color, or both, may also lose a quick part: up to a third of its brightness, with a time constant from a fiftieth to a fifth of the fitted stretch. It's allowed for only if it stands clearly above the noise.
 
-Noise aside, a silent region then stays within 1% of rest. Brief activity isn't taken for fading, and nor is a slow change in a minority of regions. Nor are responses to a repeated stimulus, whatever their spacing and the recording's length.
+Noise aside, a silent region then stays within 1% of rest. Brief activity isn't taken for fading, and nor is a slow change in a minority of equally bright regions. Nor are responses to a repeated stimulus, whatever their spacing and the recording's length.
 
 Regions that are too faint to show fading are left out of the fit, and so are dim ones beside brighter ones. "Most regions" in this section means most of the others. The command warns if that leaves under half of them, or if it has to fit to faint ones after all.
 
@@ -68,6 +68,7 @@ A region's *noise* here is its uncertainty as a fraction of its ratio. It's *dim
 - **Dim regions have no say, so a slow change in most of the brighter ones is taken as fading,** even if that's just one cell. If it may change slowly, mark more bright regions or set `fading`.
 - No region is dim beside one that has no ratio in the first twentieth of the fitted stretch, or too few to fit to. If every bright region is like that, noisy ones can spoil the fit, and hide a bright one's rise.
 - A quick part has to be seen. If most regions are active for nearly all the time that it takes, those frames can be corrected wrongly, and their rise can be mistimed or, with noise, missed. If most regions dip at the start, the fading after that can look like a rise.
+- Regions that fade at different rates, as they can under uneven light, still share one correction. They can then gain false rises or lose real ones.
 - An error due to noise grows after the `rest_frames`, so make them a good part of the recording.
 - Skipping frames adds the limits in "Skipping frames" below.
 
@@ -195,7 +196,7 @@ The proofs are about the code that the command runs, one step at a time. These g
 
 **Saturation** (`Findings.add`)
 - If two of a region's points have ratios, and differ in how many pixels saturated, its warning is added to the list.
-- Only tested: the warning's numbers, and that it's given once and to no other region.
+- Only tested: the warning's words and numbers, and that it's given once and to no other region.
 
 **A picture** (`Recording.scan`, `Recording.read_lanes`, `RawBand`, `Scale.paint`, `Easel.add`)
 - Each pixel is drawn from its own counts and calibration.

@@ -1,4 +1,5 @@
 # Reviews
+Bugs 1 to 5 below have been fixed, 3 and 5 by a warning. For bug 6, README.md now says how to film the flats. The owner has decided that the other limits stand.
 
 ## 2027-01-08, at 37444c6
 I ran the built program on about 11,000 drawn recordings, with strong fading, quick parts, spontaneous activity, a changing minority, regions of mixed brightness, and up to 80% of the frames skipped. I also tried the edges of `skip_frames`, `stimuli`, `rise` and `colors`, odd TIFF descriptions, links, pipes, files cut short or replaced during a run, kills, and two runs with one results folder. The largest inputs were 200,000 frames, 65,535 regions, 300 stimuli and 2,350 overlapping trials, and none took over 9 s. Nothing panicked, and no results were partial or overwritten. I had no file from a real microscope.
