@@ -1,5 +1,5 @@
 import random
-import ./fixtures
+import ./fixtures { Microscope }
 import ./rises
 import ./skipping { Skip }
 
@@ -307,19 +307,19 @@ test "nothing is fitted to too little" {
   expect fading_of(settings(), 50, [trace_of(50, _ => -0.1), []]) == unknown
 }
 
-fn given_fading(signal: Str, reference: Str, frame_seconds: Str, frames: Size) -> Fading {
-  rates = "\"fading\": \{\"signal_per_second\": {signal}, \"reference_per_second\": {reference}},"
-  text = fixtures.settings_with(rates).replace(": 0.5,", ": {frame_seconds},")
+fn fading_at_rates(signal: F64, reference: F64, frame_seconds: F64, frames: Size) -> Fading {
+  microscope = Microscope { ..fixtures.twelve_bit, frame_seconds }
+  text = fixtures.settings_with(fixtures.given_fading(signal, reference), microscope)
   fading_of(experiment.parse(text), frames, [])
 }
 
 test "any given rates are refused, or get a correction that's 1 at first and finite" {
-  rates = ["0", "1e-300", "1", "1e6", "1e308"]
+  rates = [0.0, 1e-300, 1.0, 1e6, 1e308]
   frames = each(1, 2, 1000)
-  fading = given_fading(
+  fading = fading_at_rates(
     each(rates),
     each(rates),
-    each("1e-6", "1", "1e6"),
+    each(1e-6, 1.0, 1e6),
     frames,
   ) catch Problem(_) {
     return

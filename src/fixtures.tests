@@ -5,11 +5,46 @@ import ./tiff_writer
 
 pub const offset = 100
 
-// A 12-bit camera with no leakage, where a reference under 50 counts is too dim.
-pub fn settings_with(more: Str = "") -> Text {
-  channel = `{"saturation": 4095, "electrons_per_count": 1, "read_noise": 2}`
-  "\{{more} \"frame_seconds\": 0.5, \"min_reference\": 50, \"signal\": {channel}, \"reference\": {channel}}"
+pub data Camera { saturation: Int, electrons_per_count: F64, read_noise: F64 }
+
+fn Camera.json(self) -> Text {
+  "\{\"saturation\": {@saturation}, \"electrons_per_count\": {@electrons_per_count}, \"read_noise\": {@read_noise}}"
 }
+
+// The settings that every recording needs. There's no leakage.
+pub data Microscope { frame_seconds: F64, min_reference: Int, signal: Camera, reference: Camera }
+
+// Both colors have the same camera.
+pub fn Microscope.new(frame_seconds: F64, min_reference: Int, camera: Camera) -> Microscope {
+  Microscope { frame_seconds, min_reference, signal: camera, reference: camera }
+}
+
+pub const twelve_bit = Microscope(frame_seconds: 0.5, min_reference: 50, camera: Camera {
+  saturation: 4095,
+  electrons_per_count: 1.0,
+  read_noise: 2.0,
+})
+
+// For counts in the tens of thousands, whose noise is too small to matter.
+pub const bright = Microscope(frame_seconds: 1.0, min_reference: 4000, camera: Camera {
+  saturation: 32_000,
+  electrons_per_count: 10.0,
+  read_noise: 1.0,
+})
+
+// The text of settings.json. Each setting in `more` ends with a comma.
+pub fn settings_with(more: Str = "", microscope: Microscope = twelve_bit) -> Text {
+  Microscope { frame_seconds, min_reference, signal, reference } = microscope
+  cameras = "\"signal\": {signal.json()}, \"reference\": {reference.json()}"
+  "\{{more} \"frame_seconds\": {frame_seconds}, \"min_reference\": {min_reference}, {cameras}}"
+}
+
+// Fading at these rates a second.
+pub fn given_fading(signal: F64, reference: F64) -> Text {
+  "\"fading\": \{\"signal_per_second\": {signal}, \"reference_per_second\": {reference}},"
+}
+
+pub const no_fading = given_fading(0.0, 0.0)
 
 // Each span is a first and a last frame.
 pub fn skip_frames(spans: [(Int, Int)]) -> Text {
@@ -69,6 +104,7 @@ pub data Scene {
   labels: List<u16>,
   signal: List<List<u16>>,
   reference: List<List<u16>>,
+  microscope: Microscope = twelve_bit,
   more_settings: Text = "",
   dark: List<u16>? = none,
   signal_flat: List<u16>? = none,
@@ -79,7 +115,7 @@ pub fn Scene.files(self) -> List<(Text, List<u8>)> {
   dark = stack(@width, [@dark else List.filled(@labels.size, u16(offset))])
   even = List.filled(@labels.size, u16(2000))
   [
-    ("settings.json", settings_with(@more_settings).into_bytes()),
+    ("settings.json", settings_with(@more_settings, @microscope).into_bytes()),
     ("signal.tif", stack(@width, @signal)),
     ("reference.tif", stack(@width, @reference)),
     ("regions.tif", stack(@width, [@labels])),

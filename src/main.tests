@@ -5,7 +5,9 @@ import server/scenarios {
   CommandResult, check_all_or_nothing, check_concurrent, read_file, read_file_bytes, run_command,
   write_file,
 }
-import ./fixtures { Scene, Truth, skip_frames }
+import ./fixtures {
+  Camera, Microscope, Scene, Truth, bright, given_fading, no_fading, skip_frames, twelve_bit,
+}
 import ./larva
 import ./plain_png
 import ./reports
@@ -35,6 +37,10 @@ fn with_recording(scene: Scene, steps: fn()) {
     for (name, bytes) in scene.files() { write_file("fish/{name}", bytes) }
     steps()
   })
+}
+
+fn with_bright_recording(scene: Scene, steps: fn()) {
+  with_recording(Scene { ..scene, microscope: bright }, steps)
 }
 
 test "a small recording, worked by hand" with scenarios {
@@ -74,15 +80,15 @@ test "each color has its own camera's saturation and noise" with scenarios {
     signal: [[1100, 2999, 3000, 1100]],
     reference: [[600, 999, 999, 1000]],
     reference_flat: List.filled(4, u16(900)),
+    microscope: Microscope {
+      frame_seconds: 1.0,
+      min_reference: 50,
+      signal: Camera { saturation: 3000, electrons_per_count: 2.0, read_noise: 10.0 },
+      reference: Camera { saturation: 1000, electrons_per_count: 0.25, read_noise: 20.0 },
+    },
   }
 
-  signal = `{"saturation": 3000, "electrons_per_count": 2, "read_noise": 10}`
-  reference = `{"saturation": 1000, "electrons_per_count": 0.25, "read_noise": 20}`
   with_recording(scene, () => {
-    write_file(
-      "fish/settings.json",
-      "\{\"frame_seconds\": 1, \"min_reference\": 50, \"signal\": {signal}, \"reference\": {reference}}",
-    )
     expect run_command("analyze fish out").exit_code == 0
     table = read_file("out/traces.csv") else panic("it was saved")
     expect csv.decode<PointRow>(table, ',').map(point => point.pixels_saturated) == [0, 0, 1, 1]
@@ -187,8 +193,7 @@ fn expect_true_picture(entries: [u8], pixels: [Truth], unfading: F64) {
 // Without rates, frames are measured first and drawn later. These are too few to fit fading to.
 test "each band of an uneven recording has its own pixels and calibration" with scenarios {
   set_time_limit(120s)
-  (rates, gain_per_frame) =
-    each(("", 0.0), (`"fading": {"signal_per_second": 0.4, "reference_per_second": 0},`, 0.2))
+  (rates, gain_per_frame) = each(("", 0.0), (given_fading(0.4, 0.0), 0.2))
   (scene, truths) = fixtures.uneven(1, 211, 199, 5)
   with_recording(
     Scene { ..scene, more_settings: rates + `"colors": {"low": 0, "high": 4},` },
@@ -220,7 +225,7 @@ fn fading_scene(first_active: Int, last_active: Int, more_settings: Str) -> Scen
 }
 
 test "a fading reference isn't a rise, and doesn't hide one" with scenarios {
-  given = `"fading": {"signal_per_second": 0, "reference_per_second": 0.0231049},`
+  given = given_fading(0.0, 0.0231049)
   with_recording(fading_scene(10, 14, each("", given)), () => {
     printed = run_command("analyze fish out").stdout
     expect printed.contains(" 1 rise\n") and printed.contains("scaled by 0.500")
@@ -230,7 +235,7 @@ test "a fading reference isn't a rise, and doesn't hide one" with scenarios {
 }
 
 test "each frame is drawn with its own correction for fading" with scenarios {
-  given = `"fading": {"signal_per_second": 0, "reference_per_second": 0.0231049},`
+  given = given_fading(0.0, 0.0231049)
   with_recording(fading_scene(10, 14, each("", given) + `"colors": {"low": 0, "high": 1},`), () => {
     expect run_command("analyze fish out").exit_code == 0
     for frame in 0..61 {
@@ -242,7 +247,7 @@ test "each frame is drawn with its own correction for fading" with scenarios {
 }
 
 test "the automatic color scale covers the corrected ratios" with scenarios {
-  given = `"fading": {"signal_per_second": 0, "reference_per_second": 0.0231049},`
+  given = given_fading(0.0, 0.0231049)
   with_recording(fading_scene(40, 44, each("", given, `"rise": {"rest_frames": 32},`)), () => {
     expect run_command("analyze fish out").exit_code == 0
     expect read_file("out/legend.svg")?.contains(">0.666") == true
@@ -264,6 +269,12 @@ fn fades_fast(second: F64) -> F64 {
 
 fn fades_evenly(second: F64) -> F64 { (-second / 300.0).exp() }
 
+const sixteen_bit = Microscope(frame_seconds: 1.0, min_reference: 60, camera: Camera {
+  saturation: 65_535,
+  electrons_per_count: 10.0,
+  read_noise: 1.0,
+})
+
 // Analyzes three regions in frames a second apart. `signal` gets a region and a time. Returns what
 // was printed, and each rise's region, first frame and last frame.
 fn analyze_three_regions(
@@ -282,15 +293,12 @@ fn analyze_three_regions(
     reference: List.filled_by(frames, frame => {
       List.filled(labels.size, count_for(30_000.0 * reference(F64(frame))))
     }),
+    microscope: sixteen_bit,
+    more_settings,
   }
 
-  camera = `{"saturation": 65535, "electrons_per_count": 10, "read_noise": 1}`
   var printed = "", found = List<RiseRow>()
   with_recording(scene, () => {
-    write_file(
-      "fish/settings.json",
-      "\{{more_settings} \"frame_seconds\": 1, \"min_reference\": 60, \"signal\": {camera}, \"reference\": {camera}}",
-    )
     run = run_command("analyze fish out")
     expect run.exit_code == 0 and run.stderr == ""
     printed = run.stdout
@@ -353,7 +361,7 @@ test "given rates are kept to, even if the fading starts fast" with scenarios {
   (printed, found) = analyze_three_regions(
     (_, second) => fades_fast(second),
     fades_evenly,
-    `"fading": {"signal_per_second": 0.001, "reference_per_second": 0.0033},`,
+    given_fading(0.001, 0.0033),
   )
   expect found == [(1, 0, 36), (2, 0, 36), (3, 0, 36)]
   expect printed == summary_of("3 rises", "given", "0.633")
@@ -472,7 +480,7 @@ fn drift_warning(region: Int) -> Text {
   "twocolor: warning: region {region} has no pixel that stays bright enough, so its ratio may drift\n"
 }
 
-const halving = `"fading": {"signal_per_second": 0, "reference_per_second": 0.00700148667232268},`
+const halving = given_fading(0.0, 0.00700148667232268)
 
 // Films 100 frames with no noise, in which the reference halves. Each region's signal is up by a
 // fifth for five frames from its onset, if it has one.
@@ -705,7 +713,7 @@ test "repeated responses are found with given rates" with scenarios {
   (printed, found) = analyze_three_regions(
     (region, second) => every_twenty.activity(region, second),
     _ => 1.0,
-    `"fading": {"signal_per_second": 0, "reference_per_second": 0},`,
+    no_fading,
     2010,
   )
   expect printed == summary_of("200 rises", "given", "1.000", 2010)
@@ -825,7 +833,7 @@ test "a response has to be both reliable and large enough" with scenarios {
 // Regions 1 and 2 each answer one loom. Region 3 is busy, and is higher after those on the left.
 test "each stimulus has its own line, in the order listed, and fading is no response"
     with scenarios {
-  rates = `"fading": {"signal_per_second": 0, "reference_per_second": 0.012},`
+  rates = given_fading(0.0, 0.012)
   looms = listing([stimulus("right-loom", "110, 30, 70"), stimulus("left_loom", "10, 50, 90", 8)])
   scene = lit_scene([1, 2, 3, 4], 120, rates + looms, (at, frame) => {
     is_raised = follows(if at == 1 { [30, 70, 110] } else { [10, 50, 90] }, frame) and at < 3
@@ -930,11 +938,8 @@ test "a time on a frame starts there, and one just after it starts at the next" 
     (if [[3, 9, 18], [6, 13, 23]][at].has(frame) { 1200 } else { 1000 }, 2000)
   })
 
-  with_recording(scene, () => {
-    write_file(
-      "fish/settings.json",
-      fixtures.settings_with(scene.more_settings).replace("0.5", "0.3"),
-    )
+  microscope = Microscope { ..twelve_bit, frame_seconds: 0.3 }
+  with_recording(Scene { ..scene, microscope }, () => {
     expect run_command("analyze fish out").stdout
       == unfaded("30 frames, 2 regions, 0 rises")
         + "exact: 3 trials, 1 up, 0 down, 1 unchanged, 0 unjudged\n"
@@ -1052,7 +1057,7 @@ test "a map shows each pixel's change, or else its first fault in any frame of t
 }
 
 test "fading is no change in a map" with scenarios {
-  given = `"fading": {"signal_per_second": 0, "reference_per_second": 0.0231049},`
+  given = given_fading(0.0, 0.0231049)
   with_recording(
     fading_scene(0, 1, each("", given) + listing([stimulus("tap", "15", 20, 20)])),
     () => {
@@ -1319,10 +1324,7 @@ test "quick fading after a late shutter doesn't hide a rise" with scenarios {
 test "fitted fading starts after skipped frames, and given rates at frame 0" with scenarios {
   (rates, ending) = each(
     ("", "fitted: the last frame's ratios are scaled by 0.729\n"),
-    (
-      `"fading": {"signal_per_second": 0, "reference_per_second": 0.004},`,
-      "given: the last frame's ratios are scaled by 0.673\n",
-    ),
+    (given_fading(0.0, 0.004), "given: the last frame's ratios are scaled by 0.673\n"),
   )
 
   scene = lit_scene([1, 2, 3], 100, rates + skip_frames([(0, 19)]), (at, frame) => {
@@ -1433,12 +1435,9 @@ test "dim regions neither hide a bright one's rise nor change its correction" wi
     (signal, reference.round().to_int_clamped())
   })
 
-  camera = `{"saturation": 32000, "electrons_per_count": 2, "read_noise": 1}`
-  with_recording(scene, () => {
-    write_file(
-      "fish/settings.json",
-      "\{\"frame_seconds\": 1, \"min_reference\": 60, \"signal\": {camera}, \"reference\": {camera}}",
-    )
+  camera = Camera { saturation: 32_000, electrons_per_count: 2.0, read_noise: 1.0 }
+  microscope = Microscope(frame_seconds: 1.0, min_reference: 60, camera: camera)
+  with_recording(Scene { ..scene, microscope }, () => {
     expect run_command("analyze fish out").stdout == fitted("100 frames, {counts}, 1 rise", "0.673")
     expect saved_rises() == [(1, 40, 43)]
   })
@@ -1459,20 +1458,6 @@ test "each failure has its exit code, and leaves no results" with scenarios {
     }
 
     expect read_file("out/traces.csv") is none
-  })
-}
-
-const no_fading = `"fading": {"signal_per_second": 0, "reference_per_second": 0},`
-
-// Analyzes frames a second apart, from a quiet camera in which a reference under 4,000 is too dim.
-fn with_bright_recording(scene: Scene, steps: fn()) {
-  camera = `{"saturation": 32000, "electrons_per_count": 10, "read_noise": 1}`
-  with_recording(scene, () => {
-    write_file(
-      "fish/settings.json",
-      "\{{scene.more_settings} \"frame_seconds\": 1, \"min_reference\": 4000, \"signal\": {camera}, \"reference\": {camera}}",
-    )
-    steps()
   })
 }
 
@@ -1547,12 +1532,16 @@ test "a large ImageJ stack with a second description has all of its frames" with
 }
 
 test "a rate that would overflow is refused, even with a single frame" with scenarios {
-  with_recording(Scene { width: 1, labels: [1], signal: [[600]], reference: [[1100]] }, () => {
-    settings =
-      fixtures.settings_with(`"fading": {"signal_per_second": 1e308, "reference_per_second": 0},`)
-    write_file("fish/settings.json", settings.replace("0.5", "2"))
-    expect run_command("analyze fish out").exit_code == 1
-  })
+  scene = Scene {
+    width: 1,
+    labels: [1],
+    signal: [[600]],
+    reference: [[1100]],
+    microscope: Microscope { ..twelve_bit, frame_seconds: 2.0 },
+    more_settings: given_fading(1e308, 0.0),
+  }
+
+  with_recording(scene, () => { expect run_command("analyze fish out").exit_code == 1 })
 }
 
 test "a folder that exists is never touched" with scenarios {
