@@ -126,6 +126,37 @@ pub fn Scene.files(self) -> List<(Text, List<u8>)> {
   ]
 }
 
+// A pixel's signal and reference, in counts above the offset.
+pub type Light = (F64, F64)
+
+// Films a row of pixels. `light` gets a pixel's position and a frame. With `is_noisy`, each camera
+// adds the noise that its settings state.
+pub fn film_row(
+  labels: [u16],
+  frames: Size,
+  more_settings: Str = "",
+  microscope: Microscope = bright,
+  is_noisy: Bool = false,
+  light: fn(Int, Int) -> Light,
+) -> Scene {
+  var rng = random.new(1)
+  lights = List.filled_by(frames, frame => List.filled_by(labels.size, at => light(at, frame)))
+  signal = lights.map(row => row.map(pixel => microscope.signal.count(pixel.0, is_noisy, edit rng)))
+  reference =
+    lights.map(row => row.map(pixel => microscope.reference.count(pixel.1, is_noisy, edit rng)))
+  Scene { width: labels.size, labels, signal, reference, microscope, more_settings }
+}
+
+fn Camera.count(self, light: F64, is_noisy: Bool, edit rng: random.Rng) -> u16 {
+  noise = if is_noisy {
+    (light / @electrons_per_count + @read_noise * @read_noise).sqrt() * rng.normal()
+  } else {
+    0.0
+  }
+
+  u16(offset + (light + noise).round().to_int_clamped())
+}
+
 // What a pixel should be taken for, with a usable one's counts due to each marker.
 pub type Truth = usable(signal: F64, reference: F64) | saturated | too_dim | uncalibrated
 

@@ -6,7 +6,7 @@ import server/scenarios {
   write_file,
 }
 import ./fixtures {
-  Camera, Microscope, Scene, Truth, bright, given_fading, no_fading, skip_frames, twelve_bit,
+  Camera, Microscope, Scene, Truth, film_row, given_fading, no_fading, skip_frames, twelve_bit,
 }
 import ./larva
 import ./plain_png
@@ -37,10 +37,6 @@ fn with_recording(scene: Scene, steps: fn()) {
     for (name, bytes) in scene.files() { write_file("fish/{name}", bytes) }
     steps()
   })
-}
-
-fn with_bright_recording(scene: Scene, steps: fn()) {
-  with_recording(Scene { ..scene, microscope: bright }, steps)
 }
 
 test "a small recording, worked by hand" with scenarios {
@@ -100,14 +96,8 @@ test "each color has its own camera's saturation and noise" with scenarios {
 
 test "every frame gets its own picture and point, whichever worker has it" with scenarios {
   colors = `"colors": {"low": 0, "high": 0.494140625},`  // That's a step for every two counts.
-  scene = Scene {
-    width: 1,
-    labels: [1],
-    signal: List.filled_by(70, frame => [u16(fixtures.offset + 1 + 2 * frame)]),
-    reference: List.filled(70, [u16(fixtures.offset + 1024)]),
-    more_settings: colors + `"rise": {"rest_frames": 9},`,
-  }
-
+  settings = colors + `"rise": {"rest_frames": 9},`
+  scene = film_row([1], 70, settings, twelve_bit, (_, frame) => (F64(1 + 2 * frame), 1024.0))
   with_recording(scene, () => {
     expect run_command("analyze fish out").exit_code == 0
     points = csv.decode<TraceRow>(read_file("out/traces.csv") else panic("it was saved"), ',')
@@ -210,23 +200,16 @@ test "each band of an uneven recording has its own pixels and calibration" with 
 }
 
 // One pixel whose reference halves in 60 frames, and whose signal doubles in the active ones.
-fn fading_scene(first_active: Int, last_active: Int, more_settings: Str) -> Scene {
-  Scene {
-    width: 1,
-    labels: [1],
-    signal: List.filled_by(61, frame => [
-      if first_active <= frame <= last_active { 2100 } else { 1100 },
-    ]),
-    reference: List.filled_by(61, frame => [
-      u16(100 + (3000.0 * 0.5.pow(F64(frame) / 60.0)).round().to_int_clamped()),
-    ]),
-    more_settings,
-  }
+fn halving_pixel(first_active: Int, last_active: Int, more_settings: Str) -> Scene {
+  film_row([1], 61, more_settings, twelve_bit, (_, frame) => {
+    signal = if first_active <= frame <= last_active { 2000.0 } else { 1000.0 }
+    (signal, 3000.0 * 0.5.pow(F64(frame) / 60.0))
+  })
 }
 
 test "a fading reference isn't a rise, and doesn't hide one" with scenarios {
   given = given_fading(0.0, 0.0231049)
-  with_recording(fading_scene(10, 14, each("", given)), () => {
+  with_recording(halving_pixel(10, 14, each("", given)), () => {
     printed = run_command("analyze fish out").stdout
     expect printed.contains(" 1 rise\n") and printed.contains("scaled by 0.500")
     expect read_file("out/summary.txt") == printed
@@ -236,26 +219,29 @@ test "a fading reference isn't a rise, and doesn't hide one" with scenarios {
 
 test "each frame is drawn with its own correction for fading" with scenarios {
   given = given_fading(0.0, 0.0231049)
-  with_recording(fading_scene(10, 14, each("", given) + `"colors": {"low": 0, "high": 1},`), () => {
-    expect run_command("analyze fish out").exit_code == 0
-    for frame in 0..61 {
-      file = read_file_bytes("out/frames/{frame.zero_pad(6)}.png") else panic("it was saved")
-      thirds = if 10 <= frame <= 14 { 2 } else { 1 }
-      expect plain_png.decode(file).rows == [[u8(3 + thirds * 253 / 3)]]
-    }
-  })
+  with_recording(
+    halving_pixel(10, 14, each("", given) + `"colors": {"low": 0, "high": 1},`),
+    () => {
+      expect run_command("analyze fish out").exit_code == 0
+      for frame in 0..61 {
+        file = read_file_bytes("out/frames/{frame.zero_pad(6)}.png") else panic("it was saved")
+        thirds = if 10 <= frame <= 14 { 2 } else { 1 }
+        expect plain_png.decode(file).rows == [[u8(3 + thirds * 253 / 3)]]
+      }
+    },
+  )
 }
 
 test "the automatic color scale covers the corrected ratios" with scenarios {
   given = given_fading(0.0, 0.0231049)
-  with_recording(fading_scene(40, 44, each("", given, `"rise": {"rest_frames": 32},`)), () => {
+  with_recording(halving_pixel(40, 44, each("", given, `"rise": {"rest_frames": 32},`)), () => {
     expect run_command("analyze fish out").exit_code == 0
     expect read_file("out/legend.svg")?.contains(">0.666") == true
   })
 }
 
 test "a lasting response after a quiet start isn't taken for fading" with scenarios {
-  with_recording(fading_scene(32, 60, `"rise": {"rest_frames": 32},`), () => {
+  with_recording(halving_pixel(32, 60, `"rise": {"rest_frames": 32},`), () => {
     expect run_command("analyze fish out").stdout.contains("scaled by 0.500")
     expect read_file("out/rises.csv")?.contains("\n1,32,60,") == true
   })
@@ -284,18 +270,10 @@ fn analyze_three_regions(
   frames: Size = 200,
 ) -> (Text, List<(Int, Int, Int)>) {
   labels: List<u16> = [1, 1, 2, 2, 3, 3]
-  scene = Scene {
-    width: labels.size,
-    labels,
-    signal: List.filled_by(frames, frame => labels.map(region => {
-      count_for(F64(14_000 + 2000 * region) * signal(region, F64(frame)))
-    })),
-    reference: List.filled_by(frames, frame => {
-      List.filled(labels.size, count_for(30_000.0 * reference(F64(frame))))
-    }),
-    microscope: sixteen_bit,
-    more_settings,
-  }
+  scene = film_row(labels, frames, more_settings, sixteen_bit, (at, frame) => {
+    (region, second) = (labels[at], F64(frame))
+    (F64(14_000 + 2000 * region) * signal(region, second), 30_000.0 * reference(second))
+  })
 
   var printed = "", found = List<RiseRow>()
   with_recording(scene, () => {
@@ -307,8 +285,6 @@ fn analyze_three_regions(
 
   (printed, found.map(rise => (rise.region, rise.first_frame, rise.last_frame)))
 }
-
-fn count_for(light: F64) -> u16 { u16(fixtures.offset + light.round().to_int_clamped()) }
 
 fn summary_of(rises: Str, source: Str, factor: Str, frames: Int = 200) -> Text {
   "{frames.with_commas()} frames, 3 regions, {rises}\nfading was {source}: the last frame's ratios are scaled by {factor}\n"
@@ -369,15 +345,10 @@ test "given rates are kept to, even if the fading starts fast" with scenarios {
 
 test "a rise in a long recording's first few frames isn't taken for fading" with scenarios {
   var rng = random.new(1)
-  scene = Scene {
-    width: 1,
-    labels: [1],
-    signal: List.filled_by(600, frame => {
-      light = (2700.0 + 300.0 * (F64(-frame) / 12.0).exp()) * if frame < 4 { 1.25 } else { 1.0 }
-      [count_for(light + 60.0 * rng.normal())]
-    }),
-    reference: List.filled(600, [3100]),
-  }
+  scene = film_row([1], 600, "", twelve_bit, (_, frame) => {
+    light = (2700.0 + 300.0 * (F64(-frame) / 12.0).exp()) * if frame < 4 { 1.25 } else { 1.0 }
+    (light + 60.0 * rng.normal(), 3000.0)
+  })
 
   with_recording(scene, () => {
     expect run_command("analyze fish out").stdout.contains(" 1 rise\n")
@@ -388,23 +359,12 @@ test "a rise in a long recording's first few frames isn't taken for fading" with
 // The markers' counts in one pixel, before any fading.
 data Glow { label: u16, signal: F64, reference: F64 }
 
-fn with_camera_noise(edit rng: random.Rng, light: F64) -> u16 {
-  count_for(light + (light + 4.0).sqrt() * rng.normal())
-}
-
 // Films 100 frames. `signal` gets a region and a frame, and both return a share of the glow.
-fn noisy_scene(pixels: [Glow], signal: fn(Int, F64) -> F64, reference: fn(F64) -> F64) -> Scene {
-  var rng = random.new(1)
-  Scene {
-    width: pixels.size,
-    labels: pixels.map(pixel => pixel.label),
-    signal: List.filled_by(100, frame => pixels.map(pixel => {
-      with_camera_noise(edit rng, pixel.signal * signal(pixel.label, F64(frame)))
-    })),
-    reference: List.filled_by(100, frame => pixels.map(pixel => {
-      with_camera_noise(edit rng, pixel.reference * reference(F64(frame)))
-    })),
-  }
+fn noisy_cells(pixels: [Glow], signal: fn(Int, F64) -> F64, reference: fn(F64) -> F64) -> Scene {
+  film_row(pixels.map(pixel => pixel.label), 100, "", twelve_bit, is_noisy: true, (at, frame) => {
+    glow = pixels[at]
+    (glow.signal * signal(glow.label, F64(frame)), glow.reference * reference(F64(frame)))
+  })
 }
 
 fn saved_rises() -> List<(Int, Int, Int)> {
@@ -422,7 +382,7 @@ fn brief_rise_in_first(region: Int, frame: F64) -> F64 {
 
 test "regions with no signal don't hide a bright one's rise" with scenarios {
   unmarked = List.filled_by(200, at => Glow { label: u16(2 + at), signal: 1.0, reference: 3000.0 })
-  scene = noisy_scene(
+  scene = noisy_cells(
     bright_cell(1) + unmarked,
     (region, frame) => (-frame / 150.0).exp() * brief_rise_in_first(region, frame),
     _ => 1.0,
@@ -436,7 +396,7 @@ test "regions with no signal don't hide a bright one's rise" with scenarios {
 
 test "regions that fade through min_reference don't hide a bright one's rise" with scenarios {
   dim = List.filled_by(400, at => Glow { label: u16(2 + at % 2), signal: 500.0, reference: 62.0 })
-  scene = noisy_scene(bright_cell(1) + dim, brief_rise_in_first, frame => (-frame / 200.0).exp())
+  scene = noisy_cells(bright_cell(1) + dim, brief_rise_in_first, frame => (-frame / 200.0).exp())
   with_recording(scene, () => {
     run = run_command("analyze fish out")
     expect run.stderr.contains("fading was fitted to just 1 region, as most are faint or hidden\n")
@@ -448,7 +408,7 @@ test "a fit to regions that are all faint comes with a warning" with scenarios {
   (signal, reference, is_faint) =
     each((3.0, 3000.0, true), (20.0, 3000.0, false), (500.0, 65.0, true), (500.0, 85.0, false))
   with_recording(
-    noisy_scene([Glow { label: 1, signal, reference }], (_, _) => 1.0, _ => 1.0),
+    noisy_cells([Glow { label: 1, signal, reference }], (_, _) => 1.0, _ => 1.0),
     () => {
       run = run_command("analyze fish out")
       expect run.stdout.contains("fading was fitted")
@@ -468,7 +428,7 @@ test "a rise that's only pixels fading out comes with a warning" with scenarios 
   })
 
   pixels = each(dim, patchy) + bright_cell(2) + bright_cell(3)
-  with_recording(noisy_scene(pixels, (_, _) => 1.0, settles), () => {
+  with_recording(noisy_cells(pixels, (_, _) => 1.0, settles), () => {
     run = run_command("analyze fish out")
     [(1, 0, last)] = saved_rises() else panic("its ratio falls as it loses pixels")
     expect run.stderr
@@ -484,19 +444,12 @@ const halving = given_fading(0.0, 0.00700148667232268)
 
 // Films 100 frames with no noise, in which the reference halves. Each region's signal is up by a
 // fifth for five frames from its onset, if it has one.
-fn halving_scene(pixels: [Glow], onsets: [Int], more_settings: Str) -> Scene {
-  Scene {
-    width: pixels.size,
-    labels: pixels.map(pixel => pixel.label),
-    signal: List.filled_by(100, frame => pixels.map(pixel => {
-      is_active = onsets.get(pixel.label - 1) is some(onset) and onset <= frame < onset + 5
-      count_for(pixel.signal * if is_active { 1.2 } else { 1.0 })
-    })),
-    reference: List.filled_by(100, frame => pixels.map(pixel => {
-      count_for(pixel.reference * 0.5.pow(F64(frame) / 99.0))
-    })),
-    more_settings,
-  }
+fn halving_cells(pixels: [Glow], onsets: [Int], more_settings: Str) -> Scene {
+  film_row(pixels.map(pixel => pixel.label), 100, more_settings, (at, frame) => {
+    glow = pixels[at]
+    is_active = onsets.get(glow.label - 1) is some(onset) and onset <= frame < onset + 5
+    (glow.signal * if is_active { 1.2 } else { 1.0 }, glow.reference * 0.5.pow(F64(frame) / 99.0))
+  })
 }
 
 // Two bright pixels, and two of the rim that have a higher ratio and fade out of use.
@@ -512,7 +465,7 @@ fn halved(counts: Str, source: Str) -> CommandResult {
 }
 
 test "a rim that fades out doesn't invent a rise" with scenarios {
-  with_bright_recording(halving_scene(rimmed_cell(1, 4800.0), [], halving), () => {
+  with_recording(halving_cells(rimmed_cell(1, 4800.0), [], halving), () => {
     expect run_command("analyze fish out") == halved("1 region, 0 rises", "given")
     table = read_file("out/traces.csv") else panic("it was saved")
     rows = table.lines()
@@ -524,7 +477,7 @@ test "a rim that fades out doesn't invent a rise" with scenarios {
 }
 
 test "a rim that fades out doesn't hide a rise" with scenarios {
-  with_bright_recording(halving_scene(rimmed_cell(1, 6400.0), [80], halving), () => {
+  with_recording(halving_cells(rimmed_cell(1, 6400.0), [80], halving), () => {
     expect run_command("analyze fish out") == halved("1 region, 1 rise", "given")
     expect saved_rises() == [(1, 80, 84)]
   })
@@ -532,7 +485,7 @@ test "a rim that fades out doesn't hide a rise" with scenarios {
 
 test "a rim that fades out has no part in the automatic color scale" with scenarios {
   more_settings = each("", halving, `"rise": {"rest_frames": 50},`)
-  with_bright_recording(halving_scene(rimmed_cell(1, 6400.0), [], more_settings), () => {
+  with_recording(halving_cells(rimmed_cell(1, 6400.0), [], more_settings), () => {
     expect run_command("analyze fish out")
       == halved("1 region, 0 rises", if more_settings == halving { "given" } else { "fitted" })
 
@@ -543,7 +496,7 @@ test "a rim that fades out has no part in the automatic color scale" with scenar
 
 test "rims that fade out don't mislead the fit of fading" with scenarios {
   pixels = rimmed_cell(1, 4800.0) + rimmed_cell(2, 5600.0) + rimmed_cell(3, 6400.0)
-  with_bright_recording(halving_scene(pixels, [10, 70, 80], ""), () => {
+  with_recording(halving_cells(pixels, [10, 70, 80], ""), () => {
     expect run_command("analyze fish out") == halved("3 regions, 3 rises", "fitted")
     expect saved_rises() == [(1, 10, 14), (2, 70, 74), (3, 80, 84)]
   })
@@ -554,25 +507,19 @@ test "rims that fade out don't mislead the fit of fading" with scenarios {
 test "a pixel has faded only if it's too dim in over half of the last ten frames" with scenarios {
   onsets: List<List<Int>> = [[10], [10, 30], [10, 30, 50, 70]]
   endings = ["d.d.d.d.d.", "dddddd....", "ddddssssss"]
-  labels = List.filled_by(12, at => u16(1 + at / 4))
-  scene = Scene {
-    width: 12,
-    labels,
-    signal: List.filled_by(100, frame => List.filled_by(12, at => {
-      is_active = at % 4 >= 2 and onsets[at / 4].any(onset => onset <= frame < onset + 5)
-      count_for(if is_active { 10_000.0 } else { 5000.0 })
-    })),
-    reference: List.filled_by(100, frame => List.filled_by(12, at => {
-      count_for(match endings[at / 4].get(frame - 90) {
-        some('d') if at % 4 >= 2 => 1000.0
-        some('s') if at % 4 >= 2 => 32_600.0
-        else => 10_000.0
-      })
-    })),
-    more_settings: no_fading + each("", `"rise": {"rest_frames": 9},`),
-  }
+  settings = no_fading + each("", `"rise": {"rest_frames": 9},`)
+  scene = film_row(List.filled_by(12, at => u16(1 + at / 4)), 100, settings, (at, frame) => {
+    is_active = at % 4 >= 2 and onsets[at / 4].any(onset => onset <= frame < onset + 5)
+    reference = match endings[at / 4].get(frame - 90) {
+      some('d') if at % 4 >= 2 => 1000.0
+      some('s') if at % 4 >= 2 => 32_600.0
+      else => 10_000.0
+    }
 
-  with_bright_recording(scene, () => {
+    (if is_active { 10_000.0 } else { 5000.0 }, reference)
+  })
+
+  with_recording(scene, () => {
     expect run_command("analyze fish out").stdout.starts_with("100 frames, 3 regions, 5 rises\n")
     expect saved_rises() == [(1, 10, 14), (3, 10, 14), (3, 30, 34), (3, 50, 54), (3, 70, 74)]
   })
@@ -580,7 +527,7 @@ test "a pixel has faded only if it's too dim in over half of the last ten frames
 
 test "a region whose pixels all fade keeps them, with a warning" with scenarios {
   pixels = List.filled(2, Glow { label: 1, signal: 3000.0, reference: 6400.0 })
-  with_bright_recording(halving_scene(pixels, [20], halving), () => {
+  with_recording(halving_cells(pixels, [20], halving), () => {
     expect run_command("analyze fish out") == CommandResult {
       stdout: "100 frames, 1 region, 1 rise\nfading was given: the last frame's ratios are scaled by 0.500\n",
       stderr: "twocolor: warning: region 1 has no usable pixels in 32 of 100 frames\n"
@@ -756,26 +703,6 @@ test "the larva's true ratios and firing times come back through every fault" wi
   })
 }
 
-// A pixel's signal and reference, in counts above the offset.
-type Light = (Int, Int)
-
-// Films a row of pixels with no noise. `light` gets a pixel and a frame.
-fn lit_scene(
-  labels: [u16],
-  frames: Size,
-  more_settings: Str,
-  light: fn(Int, Int) -> Light,
-) -> Scene {
-  lights = List.filled_by(frames, frame => List.filled_by(labels.size, at => light(at, frame)))
-  Scene {
-    width: labels.size,
-    labels,
-    signal: lights.map(row => row.map(pixel => u16(fixtures.offset + pixel.0))),
-    reference: lights.map(row => row.map(pixel => u16(fixtures.offset + pixel.1))),
-    more_settings,
-  }
-}
-
 fn stimulus(name: Str, seconds: Str, before: Int = 4, after: Int = 4) -> Text {
   "\{\"name\": \"{name}\", \"seconds\": [{seconds}], \"before_frames\": {before}, \"after_frames\": {after}}"
 }
@@ -806,14 +733,20 @@ const five_flashes = no_fading + listing([stimulus("flash", "10, 30, 50, 70, 90"
 // Each flash raises region 1 by a fifth, lowers region 3 by as much, and raises region 4 by 4%.
 // Region 5 doubles just once.
 fn flashed_scene() -> Scene {
-  lit_scene([1, 2, 3, 4, 5], 100, five_flashes, (at, frame) => {
-    answers = [12_000, 10_000, 8000, 10_400, if frame / 10 == 5 { 20_000 } else { 10_000 }]
-    (if follows(flashes, frame) { answers[at] } else { 10_000 }, 20_000)
+  film_row([1, 2, 3, 4, 5], 100, five_flashes, (at, frame) => {
+    answers = [
+      12_000.0,
+      10_000.0,
+      8000.0,
+      10_400.0,
+      if frame / 10 == 5 { 20_000.0 } else { 10_000.0 },
+    ]
+    (if follows(flashes, frame) { answers[at] } else { 10_000.0 }, 20_000.0)
   })
 }
 
 test "a response has to be both reliable and large enough" with scenarios {
-  with_bright_recording(flashed_scene(), () => {
+  with_recording(flashed_scene(), () => {
     stdout = unfaded("100 frames, 5 regions, 6 rises")
       + "flash: 5 trials, 1 up, 1 down, 3 unchanged, 0 unjudged\n"
     expect run_command("analyze fish out") == CommandResult { stdout }
@@ -835,14 +768,13 @@ test "each stimulus has its own line, in the order listed, and fading is no resp
     with scenarios {
   rates = given_fading(0.0, 0.012)
   looms = listing([stimulus("right-loom", "110, 30, 70"), stimulus("left_loom", "10, 50, 90", 8)])
-  scene = lit_scene([1, 2, 3, 4], 120, rates + looms, (at, frame) => {
+  scene = film_row([1, 2, 3, 4], 120, rates + looms, (at, frame) => {
     is_raised = follows(if at == 1 { [30, 70, 110] } else { [10, 50, 90] }, frame) and at < 3
-    rest = if at == 2 { [10_000, 19_000, 13_000, 16_000][frame % 4] } else { 10_000 }
-    reference = (30_000.0 * (-0.012 * F64(frame)).exp()).round().to_int_clamped()
-    (rest + 3000 * Int(is_raised), reference)
+    rest = if at == 2 { [10_000.0, 19_000.0, 13_000.0, 16_000.0][frame % 4] } else { 10_000.0 }
+    (rest + if is_raised { 3000.0 } else { 0.0 }, 30_000.0 * (-0.012 * F64(frame)).exp())
   })
 
-  with_bright_recording(scene, () => {
+  with_recording(scene, () => {
     expect run_command("analyze fish out").stdout.lines() == [
       "120 frames, 4 regions, 6 rises",
       "fading was given: the last frame's ratios are scaled by 0.240",
@@ -854,8 +786,8 @@ test "each stimulus has its own line, in the order listed, and fading is no resp
 
 // One pixel, which is up by a fifth in frames 4 to 7, 30 to 33 and 56 to the last.
 fn thrice_raised(stimuli: [Text]) -> Scene {
-  lit_scene([1], 60, no_fading + listing(stimuli), (_, frame) => {
-    (if follows([4, 30, 56], frame) { 12_000 } else { 10_000 }, 20_000)
+  film_row([1], 60, no_fading + listing(stimuli), (_, frame) => {
+    (if follows([4, 30, 56], frame) { 12_000.0 } else { 10_000.0 }, 20_000.0)
   })
 }
 
@@ -867,7 +799,7 @@ test "trials that reach outside the recording are skipped, with a warning" with 
     stimulus("never", "60"),
     stimulus("once", "30"),
   ]
-  with_bright_recording(thrice_raised(stimuli), () => {
+  with_recording(thrice_raised(stimuli), () => {
     expect run_command("analyze fish out") == CommandResult {
       stdout: unfaded("60 frames, 1 region, 3 rises")
         + "fits: 3 trials, 1 up, 0 down, 0 unchanged, 0 unjudged\n"
@@ -894,28 +826,21 @@ test "trials that reach outside the recording are skipped, with a warning" with 
 // signal. Region 4's second pixel saturates after each flash, and region 5's answers them but
 // fades.
 fn gappy_scene() -> Scene {
-  lit_scene([1, 2, 3, 4, 4, 5, 5], 110, five_flashes, (at, frame) => {
-    answers = [
-      12_000,
-      if frame % 40 >= 30 { 5000 } else { 12_000 },
-      0,
-      10_000,
-      32_600,
-      10_000,
-      20_000,
-    ]
+  film_row([1, 2, 3, 4, 4, 5, 5], 110, five_flashes, (at, frame) => {
+    second = if frame % 40 >= 30 { 5000.0 } else { 12_000.0 }
+    answers = [12_000.0, second, 0.0, 10_000.0, 32_600.0, 10_000.0, 20_000.0]
     signal = match (at, frame) {
-      (0, 6 | 33 | 51) | (1, 26 | 73) => 32_600
-      (2, _) => 0
-      else => if follows(flashes, frame) { answers[at] } else { 10_000 }
+      (0, 6 | 33 | 51) | (1, 26 | 73) => 32_600.0
+      (2, _) => 0.0
+      else => if follows(flashes, frame) { answers[at] } else { 10_000.0 }
     }
 
-    (signal, if at == 6 and frame >= 100 { 1000 } else { 20_000 })
+    (signal, if at == 6 and frame >= 100 { 1000.0 } else { 20_000.0 })
   })
 }
 
 test "a trial only counts for a region that has a ratio all through it" with scenarios {
-  with_bright_recording(gappy_scene(), () => {
+  with_recording(gappy_scene(), () => {
     expect run_command("analyze fish out").stdout
       == unfaded("110 frames, 5 regions, 8 rises")
         + "flash: 5 trials, 1 up, 0 down, 2 unchanged, 2 unjudged\n"
@@ -934,12 +859,12 @@ test "a time on a frame starts there, and one just after it starts at the next" 
     stimulus("exact", "0.9, 2.7, 5.4", 1, 1),
     stimulus("between", "1.51, 3.7, 6.600002", 1, 1),
   ]
-  scene = lit_scene([1, 2], 30, no_fading + listing(stimuli), (at, frame) => {
-    (if [[3, 9, 18], [6, 13, 23]][at].has(frame) { 1200 } else { 1000 }, 2000)
+  microscope = Microscope { ..twelve_bit, frame_seconds: 0.3 }
+  scene = film_row([1, 2], 30, no_fading + listing(stimuli), microscope, (at, frame) => {
+    (if [[3, 9, 18], [6, 13, 23]][at].has(frame) { 1200.0 } else { 1000.0 }, 2000.0)
   })
 
-  microscope = Microscope { ..twelve_bit, frame_seconds: 0.3 }
-  with_recording(Scene { ..scene, microscope }, () => {
+  with_recording(scene, () => {
     expect run_command("analyze fish out").stdout
       == unfaded("30 frames, 2 regions, 0 rises")
         + "exact: 3 trials, 1 up, 0 down, 1 unchanged, 0 unjudged\n"
@@ -950,16 +875,16 @@ test "a time on a frame starts there, and one just after it starts at the next" 
 // Regions 1 and 2 have a p just either side of 0.01. Region 3 always gains as much, though its
 // baseline doubles from each tap to the next.
 fn tapped_scene() -> Scene {
-  lit_scene([1, 2, 3], 60, no_fading + listing([stimulus("tap", "10, 30, 50")]), (at, frame) => {
+  film_row([1, 2, 3], 60, no_fading + listing([stimulus("tap", "10, 30, 50")]), (at, frame) => {
     tap = frame / 20
     gain = [2500 + 500 * tap, 2450 + 550 * tap, 2000][at]
     rest = if at == 2 { 4000 << tap } else { 10_000 }
-    (rest + gain * Int(follows([10, 30, 50], frame)), 20_000)
+    (F64(rest + gain * Int(follows([10, 30, 50], frame))), 20_000.0)
   })
 }
 
 test "a few trials are judged by Student's t, against their mean baseline" with scenarios {
-  with_bright_recording(tapped_scene(), () => {
+  with_recording(tapped_scene(), () => {
     expect run_command("analyze fish out").stdout
       == unfaded("60 frames, 3 regions, 6 rises")
         + "tap: 3 trials, 2 up, 0 down, 1 unchanged, 0 unjudged\n"
@@ -974,11 +899,11 @@ test "a response of just the rise's fraction is large enough" with scenarios {
   (fraction, verdicts) =
     each((0.125, "1 up, 1 down, 1"), (0.1251, "0 up, 0 down, 3"), (0.0, "1 up, 1 down, 1"))
   rise = "\"rise\": \{\"fraction\": {fraction}},"
-  scene = lit_scene([1, 2, 3], 100, five_flashes + rise, (at, frame) => {
-    (if follows(flashes, frame) { [9216, 7168, 8192][at] } else { 8192 }, 16_384)
+  scene = film_row([1, 2, 3], 100, five_flashes + rise, (at, frame) => {
+    (if follows(flashes, frame) { [9216.0, 7168.0, 8192.0][at] } else { 8192.0 }, 16_384.0)
   })
 
-  with_bright_recording(scene, () => {
+  with_recording(scene, () => {
     expect run_command("analyze fish out").stdout.ends_with("{verdicts} unchanged, 0 unjudged\n")
   })
 }
@@ -986,8 +911,8 @@ test "a response of just the rise's fraction is large enough" with scenarios {
 // The ratio is the frame's number plus 1, so the baselines are 1.5 and 2.5. Region 9 is too dim.
 test "overlapping trials are each averaged whole, from their own baselines" with scenarios {
   stimuli = [stimulus("twice", "1.5, 1", 2, 2), stimulus("once", "2", 1, 1)]
-  scene = lit_scene([9, 4], 5, no_fading + listing(stimuli), (at, frame) => {
-    (256 * (frame + 1) + if frame == 4 { 512 } else { 0 }, [10, 256][at])
+  scene = film_row([9, 4], 5, no_fading + listing(stimuli), twelve_bit, (at, frame) => {
+    (F64(256 * (frame + 1) + if frame == 4 { 512 } else { 0 }), [10.0, 256.0][at])
   })
 
   with_recording(scene, () => {
@@ -1015,7 +940,7 @@ test "a trial that's longer than the recording has empty rows, if they're few en
     with scenarios {
   most = Int.max_value()
   (before, after, rows) = each((4, 100, 104), (1, 1_000_000, 0), (most, 1, 0), (most, most, 0))
-  with_bright_recording(thrice_raised([stimulus("long", "30", before, after)]), () => {
+  with_recording(thrice_raised([stimulus("long", "30", before, after)]), () => {
     expect run_command("analyze fish out").stdout.contains("long: 0 trials,")
     lines = rounded_lines("averages.csv")[1..]
     expect lines == List.filled_by(rows, at => "long,1,{at - before},{at - before},,")
@@ -1034,16 +959,16 @@ test "a map shows each pixel's change, or else its first fault in any frame of t
     with scenarios {
   stimuli = [stimulus("tap", "5, 10, 19.5"), stimulus("never", "0")]
   labels = List.filled_by(11, at => u16(Int(at < 2)))
-  scene = lit_scene(labels, 40, no_fading + listing(stimuli), (at, frame) => {
+  scene = film_row(labels, 40, no_fading + listing(stimuli), twelve_bit, (at, frame) => {
     is_after = follows([10, 20], frame)
     match (at, frame) {
-      (1, 30..=39) | (4, 23) | (5, 6) | (6, 6) => (1000, 10)
-      (3, 5 | 14 | 15 | 24 | 39) | (5, 12) | (7, 6) | (10, 20) => (4000, 1000)
-      (1, _) => (if is_after { 1500 } else { 1000 }, 1000)
-      (2, _) => (if is_after { 400 } else { 1000 }, 1000)
-      (8 | 10, _) => (if is_after { 1000 } else { 0 }, 1000)
-      (9, _) => (if is_after { -80 } else { -40 }, 1000)
-      else => (1000, 1000)
+      (1, 30..=39) | (4, 23) | (5, 6) | (6, 6) => (1000.0, 10.0)
+      (3, 5 | 14 | 15 | 24 | 39) | (5, 12) | (7, 6) | (10, 20) => (4000.0, 1000.0)
+      (1, _) => (if is_after { 1500.0 } else { 1000.0 }, 1000.0)
+      (2, _) => (if is_after { 400.0 } else { 1000.0 }, 1000.0)
+      (8 | 10, _) => (if is_after { 1000.0 } else { 0.0 }, 1000.0)
+      (9, _) => (if is_after { -80.0 } else { -40.0 }, 1000.0)
+      else => (1000.0, 1000.0)
     }
   })
 
@@ -1059,7 +984,7 @@ test "a map shows each pixel's change, or else its first fault in any frame of t
 test "fading is no change in a map" with scenarios {
   given = given_fading(0.0, 0.0231049)
   with_recording(
-    fading_scene(0, 1, each("", given) + listing([stimulus("tap", "15", 20, 20)])),
+    halving_pixel(0, 1, each("", given) + listing([stimulus("tap", "15", 20, 20)])),
     () => {
       expect run_command("analyze fish out").exit_code == 0
       expect colors_in("out/maps/tap.png") == [yellow]
@@ -1069,7 +994,7 @@ test "fading is no change in a map" with scenarios {
 
 test "each of many stimuli has its own map" with scenarios {
   stimuli = List.filled_by(35, at => stimulus("s{at}", "{at + 1}", 1, 1))
-  with_bright_recording(thrice_raised(stimuli), () => {
+  with_recording(thrice_raised(stimuli), () => {
     expect run_command("analyze fish out").exit_code == 0
     for onset in 1..=35 {
       file = read_file_bytes("out/maps/s{onset - 1}.png") else panic("it was saved")
@@ -1091,7 +1016,7 @@ test "a bad stimulus is a bad setting, and leaves no results" with scenarios {
     (stimulus("../flash", "10, 30, 50"), "stimuli[0].name"),
   )
 
-  with_bright_recording(thrice_raised([bad]), () => {
+  with_recording(thrice_raised([bad]), () => {
     run = run_command("analyze fish out")
     expect run.exit_code == 1 and run.stdout == "" and read_file("out/traces.csv") is none
     expect run.stderr.starts_with("twocolor: settings.json: ") and run.stderr.contains(message)
@@ -1104,17 +1029,12 @@ test "skipping a frame that isn't there, or every frame, is a bad setting" with 
     (skip_frames([(30, 59), (0, 29)]), "every frame is skipped"),
   )
 
-  with_bright_recording(
-    lit_scene([1, 1], 60, no_fading + skips, (_, _) => (10_000, 20_000)),
-    () => {
-      expect run_command("analyze fish out") == CommandResult {
-        exit_code: 1,
-        stderr: "twocolor: settings.json: skip_frames: {reason}\n",
-      }
+  with_recording(film_row([1, 1], 60, no_fading + skips, (_, _) => (10_000.0, 20_000.0)), () => {
+    expect run_command("analyze fish out")
+      == CommandResult { exit_code: 1, stderr: "twocolor: settings.json: skip_frames: {reason}\n" }
 
-      expect read_file("out/traces.csv") is none
-    },
-  )
+    expect read_file("out/traces.csv") is none
+  })
 }
 
 fn within(spans: [(Int, Int)], frame: Int) -> Bool {
@@ -1124,15 +1044,15 @@ fn within(spans: [(Int, Int)], frame: Int) -> Bool {
 // Region 2 is raised in the twitch too, and for three frames after it.
 test "a skipped twitch is no rise and has no rows, but keeps its pictures" with scenarios {
   settings = no_fading + skip_frames([(40, 43)]) + `"colors": {"low": 0.5, "high": 0.75},`
-  scene = lit_scene([1, 2, 3], 100, settings, (at, frame) => {
-    is_raised = at == 1 and 44 <= frame <= 46
-    (
-      if 40 <= frame <= 43 { [15_000, 15_000, 18_000][at] } else { 10_000 + 3000 * Int(is_raised) },
-      20_000,
-    )
+  scene = film_row([1, 2, 3], 100, settings, (at, frame) => {
+    match (at, frame) {
+      (_, 40..=43) => ([15_000.0, 15_000.0, 18_000.0][at], 20_000.0)
+      (1, 44..=46) => (13_000.0, 20_000.0)
+      else => (10_000.0, 20_000.0)
+    }
   })
 
-  with_bright_recording(scene, () => {
+  with_recording(scene, () => {
     expect run_command("analyze fish out")
       == CommandResult { stdout: unfaded("100 frames (4 skipped), 3 regions, 1 rise") }
     expect rounded_lines("rises.csv")[1..] == ["2,44,46,44,44,46,0.5,0.65,0.3,0"]
@@ -1147,15 +1067,15 @@ test "a skipped twitch is no rise and has no rows, but keeps its pictures" with 
 // Region 1 dips in the skipped frames. Region 2 is high for three frames, but one is skipped.
 test "a skipped frame neither starts nor ends a rise" with scenarios {
   settings = no_fading + skip_frames([(71, 71), (25, 27), (24, 26)])
-  scene = lit_scene([1, 2], 100, settings, (at, frame) => {
+  scene = film_row([1, 2], 100, settings, (at, frame) => {
     match (at, frame) {
-      (0, 24..=27) => (8000, 20_000)
-      (0, 20..=31) | (1, 70..=72) => (13_000, 20_000)
-      else => (10_000, 20_000)
+      (0, 24..=27) => (8000.0, 20_000.0)
+      (0, 20..=31) | (1, 70..=72) => (13_000.0, 20_000.0)
+      else => (10_000.0, 20_000.0)
     }
   })
 
-  with_bright_recording(scene, () => {
+  with_recording(scene, () => {
     expect run_command("analyze fish out")
       == CommandResult { stdout: unfaded("100 frames (5 skipped), 2 regions, 1 rise") }
     expect rounded_lines("rises.csv")[1..] == ["1,20,31,20,20,31,0.5,0.65,0.3,4"]
@@ -1164,13 +1084,13 @@ test "a skipped frame neither starts nor ends a rise" with scenarios {
 
 fn rest_skipped_until(last: Int) -> Scene {
   settings = no_fading + skip_frames([(0, last)]) + `"rise": {"rest_frames": 10},`
-  lit_scene([1, 1], 60, settings, (_, frame) => {
-    (if frame < 6 { 20_000 } else if frame < 10 { 10_000 } else { 13_000 }, 20_000)
+  film_row([1, 1], 60, settings, (_, frame) => {
+    (if frame < 6 { 20_000.0 } else if frame < 10 { 10_000.0 } else { 13_000.0 }, 20_000.0)
   })
 }
 
 test "rest_frames counts skipped frames, which have no part in rest" with scenarios {
-  with_bright_recording(rest_skipped_until(5), () => {
+  with_recording(rest_skipped_until(5), () => {
     expect run_command("analyze fish out")
       == CommandResult { stdout: unfaded("60 frames (6 skipped), 1 region, 1 rise") }
     expect rounded_lines("rises.csv")[1..] == ["1,10,59,10,10,59,0.5,0.65,0.3,0"]
@@ -1178,7 +1098,7 @@ test "rest_frames counts skipped frames, which have no part in rest" with scenar
 }
 
 test "skipping all of the rest_frames leaves no rest, with a warning" with scenarios {
-  with_bright_recording(rest_skipped_until(9), () => {
+  with_recording(rest_skipped_until(9), () => {
     expect run_command("analyze fish out") == CommandResult {
       stdout: unfaded("60 frames (10 skipped), 1 region, 0 rises"),
       stderr: "twocolor: warning: region 1 has no usable pixels at rest, so it wasn't searched for rises\n",
@@ -1188,11 +1108,11 @@ test "skipping all of the rest_frames leaves no rest, with a warning" with scena
 
 // Region 1 is only dim in skipped frames, and region 2 in two more.
 test "a warning of frames with no usable pixels counts just those that are kept" with scenarios {
-  scene = lit_scene([1, 2], 60, no_fading + skip_frames([(20, 24)]), (at, frame) => {
-    (10_000, if within([(21, 24 + 2 * at)], frame) { 1000 } else { 20_000 })
+  scene = film_row([1, 2], 60, no_fading + skip_frames([(20, 24)]), (at, frame) => {
+    (10_000.0, if within([(21, 24 + 2 * at)], frame) { 1000.0 } else { 20_000.0 })
   })
 
-  with_bright_recording(scene, () => {
+  with_recording(scene, () => {
     expect run_command("analyze fish out").stderr
       == "twocolor: warning: region 2 has no usable pixels in 2 of 55 frames\n"
     expect rounded_lines("traces.csv").filter(row => row.contains(",,"))
@@ -1202,15 +1122,15 @@ test "a warning of frames with no usable pixels counts just those that are kept"
 
 // Just the last two pixels respond, and they're too dim in the last eight frames.
 test "a pixel that's only dim in skipped frames hasn't faded" with scenarios {
-  scene = lit_scene([1, 1, 1, 1], 100, no_fading + skip_frames([(92, 99)]), (at, frame) => {
+  scene = film_row([1, 1, 1, 1], 100, no_fading + skip_frames([(92, 99)]), (at, frame) => {
     match (at, frame) {
-      (2 | 3, 30..=33) => (16_000, 20_000)
-      (2 | 3, 92..=99) => (10_000, 1000)
-      else => (10_000, 20_000)
+      (2 | 3, 30..=33) => (16_000.0, 20_000.0)
+      (2 | 3, 92..=99) => (10_000.0, 1000.0)
+      else => (10_000.0, 20_000.0)
     }
   })
 
-  with_bright_recording(scene, () => {
+  with_recording(scene, () => {
     expect run_command("analyze fish out")
       == CommandResult { stdout: unfaded("100 frames (8 skipped), 1 region, 1 rise") }
     expect saved_rises() == [(1, 30, 33)]
@@ -1221,11 +1141,11 @@ test "a pixel that's only dim in skipped frames hasn't faded" with scenarios {
 test "the automatic color scale is set by the frames that are kept" with scenarios {
   rates = each(no_fading, "", `"rise": {"rest_frames": 150},`)
   spans = [(0, 0), (3, 297)]
-  scene = lit_scene([1], 300, rates + skip_frames(spans), (_, frame) => {
-    (if within(spans, frame) { 30_000 } else { 5000 }, 20_000)
+  scene = film_row([1], 300, rates + skip_frames(spans), (_, frame) => {
+    (if within(spans, frame) { 30_000.0 } else { 5000.0 }, 20_000.0)
   })
 
-  with_bright_recording(scene, () => {
+  with_recording(scene, () => {
     expect run_command("analyze fish out").exit_code == 0
 
     // The scale ends at twice their ratio, so they're in the middle of it.
@@ -1236,14 +1156,14 @@ test "the automatic color scale is set by the frames that are kept" with scenari
 
 // Region 1 answers each flash. In the skipped frames, both are raised and a third pixel saturates.
 fn twitching_scene(twitch: (Int, Int)) -> Scene {
-  lit_scene([1, 2, 0], 100, five_flashes + skip_frames([twitch]), (at, frame) => {
-    if within([twitch], frame) { return ([15_000, 15_000, 32_600][at], 20_000) }
-    (if at == 0 and follows(flashes, frame) { 12_000 } else { 10_000 }, 20_000)
+  film_row([1, 2, 0], 100, five_flashes + skip_frames([twitch]), (at, frame) => {
+    if within([twitch], frame) { return ([15_000.0, 15_000.0, 32_600.0][at], 20_000.0) }
+    (if at == 0 and follows(flashes, frame) { 12_000.0 } else { 10_000.0 }, 20_000.0)
   })
 }
 
 test "frames that are skipped between trials cost none of them" with scenarios {
-  with_bright_recording(twitching_scene((16, 23)), () => {
+  with_recording(twitching_scene((16, 23)), () => {
     expect run_command("analyze fish out") == CommandResult {
       stdout: unfaded("100 frames (8 skipped), 2 regions, 5 rises")
         + "flash: 5 trials, 1 up, 0 down, 1 unchanged, 0 unjudged\n",
@@ -1252,7 +1172,7 @@ test "frames that are skipped between trials cost none of them" with scenarios {
 }
 
 test "a trial with a skipped frame is in no average or map, with a warning" with scenarios {
-  with_bright_recording(twitching_scene(each((26, 26), (33, 33))), () => {
+  with_recording(twitching_scene(each((26, 26), (33, 33))), () => {
     expect run_command("analyze fish out") == CommandResult {
       stdout: unfaded("100 frames (1 skipped), 2 regions, 5 rises")
         + "flash: 4 trials, 1 up, 0 down, 1 unchanged, 0 unjudged\n",
@@ -1268,16 +1188,13 @@ test "a trial with a skipped frame is in no average or map, with a warning" with
 
 // The fish drifts out of focus from frame 60.
 test "skipped frames have no part in fitted fading, which carries on through them" with scenarios {
-  scene = lit_scene([1, 2, 3], 100, skip_frames([(60, 99)]), (at, frame) => {
+  scene = film_row([1, 2, 3], 100, skip_frames([(60, 99)]), (at, frame) => {
     signal = 10_000.0 * (-0.01 * F64(max(frame - 59, 0))).exp()
-    reference = 30_000.0 * (-0.004 * F64(frame)).exp()
-    (
-      signal.round().to_int_clamped() + 3000 * Int(at == 1 and follows([30], frame)),
-      reference.round().to_int_clamped(),
-    )
+    response = if at == 1 and follows([30], frame) { 3000.0 } else { 0.0 }
+    (signal + response, 30_000.0 * (-0.004 * F64(frame)).exp())
   })
 
-  with_bright_recording(scene, () => {
+  with_recording(scene, () => {
     expect run_command("analyze fish out") == CommandResult {
       stdout: "100 frames (40 skipped), 3 regions, 1 rise\n"
         + "fading was fitted: the last frame's ratios are scaled by 0.673\n",
@@ -1292,29 +1209,29 @@ fn fitted(counts: Str, factor: Str) -> Text {
 }
 
 // What's left of 20,000 counts in a frame, if this share is quickly lost from frame 30 on.
-fn after_shutter(frame: Int, share: F64, time_constant: F64) -> Int {
-  left = 1.0 - share + share * (F64(30 - frame) / time_constant).exp()
-  if frame < 30 { 0 } else { (20_000.0 * left).round().to_int_clamped() }
+fn after_shutter(frame: Int, share: F64) -> F64 {
+  left = 1.0 - share + share * (F64(30 - frame) / 5.0).exp()
+  if frame < 30 { 0.0 } else { 20_000.0 * left }
 }
 
 test "quick fading after a late shutter isn't a rise" with scenarios {
-  scene = lit_scene([1, 2, 3], 200, skip_frames([(0, 29)]), (_, frame) => {
-    (after_shutter(frame, 0.2, 5.0), 20_000 * Int(frame >= 30))
+  scene = film_row([1, 2, 3], 200, skip_frames([(0, 29)]), (_, frame) => {
+    (after_shutter(frame, 0.2), after_shutter(frame, 0.0))
   })
 
-  with_bright_recording(scene, () => {
+  with_recording(scene, () => {
     expect run_command("analyze fish out")
       == CommandResult { stdout: fitted("200 frames (30 skipped), 3 regions, 0 rises", "1.250") }
   })
 }
 
 test "quick fading after a late shutter doesn't hide a rise" with scenarios {
-  scene = lit_scene([1, 2, 3], 200, "", (at, frame) => {
-    signal = 20_000 * Int(frame >= 30) + 4000 * Int(at == 0 and follows([32], frame))
-    (signal, after_shutter(frame, 0.25, 5.0))
+  scene = film_row([1, 2, 3], 200, "", (at, frame) => {
+    response = if at == 0 and follows([32], frame) { 4000.0 } else { 0.0 }
+    (after_shutter(frame, 0.0) + response, after_shutter(frame, 0.25))
   })
 
-  with_bright_recording(scene, () => {
+  with_recording(scene, () => {
     run = run_command("analyze fish out")
     expect run.stdout == fitted("200 frames, 3 regions, 1 rise", "0.750")
     expect run.stderr.contains("no usable pixels in 30 of 200") and saved_rises() == [(1, 32, 35)]
@@ -1327,12 +1244,12 @@ test "fitted fading starts after skipped frames, and given rates at frame 0" wit
     (given_fading(0.0, 0.004), "given: the last frame's ratios are scaled by 0.673\n"),
   )
 
-  scene = lit_scene([1, 2, 3], 100, rates + skip_frames([(0, 19)]), (at, frame) => {
-    reference = 30_000.0 * (-0.004 * F64(frame)).exp()
-    (10_000 + 3000 * Int(at == 1 and follows([50], frame)), reference.round().to_int_clamped())
+  scene = film_row([1, 2, 3], 100, rates + skip_frames([(0, 19)]), (at, frame) => {
+    signal = if at == 1 and follows([50], frame) { 13_000.0 } else { 10_000.0 }
+    (signal, 30_000.0 * (-0.004 * F64(frame)).exp())
   })
 
-  with_bright_recording(scene, () => {
+  with_recording(scene, () => {
     expect run_command("analyze fish out")
       == CommandResult { stdout: "100 frames (20 skipped), 3 regions, 1 rise\nfading was {ending}" }
     expect saved_rises() == [(2, 50, 53)]
@@ -1342,11 +1259,11 @@ test "fitted fading starts after skipped frames, and given rates at frame 0" wit
 // Region 1 is nine pixels of cell, which saturate if their signal doubles, and one of silent
 // tissue.
 fn saturating_scene(more_settings: Str, activity: fn(Int) -> F64) -> Scene {
-  lit_scene(List.filled(10, u16(1)) + [2, 3], 100, more_settings, (at, frame) => {
+  film_row(List.filled(10, u16(1)) + [2, 3], 100, more_settings, (at, frame) => {
     match at {
-      0..=8 => ((22_000.0 * activity(frame)).round().to_int_clamped(0, 32_500), 22_000)
-      9 => (8000, 8000)
-      else => (20_000, 20_000)
+      0..=8 => (min(22_000.0 * activity(frame), 32_500.0), 22_000.0)
+      9 => (8000.0, 8000.0)
+      else => (20_000.0, 20_000.0)
     }
   })
 }
@@ -1357,7 +1274,7 @@ fn saturation_warning(region: Int, frames: Int, kept: Int) -> Text {
 
 test "a response that saturation splits in two comes with a warning" with scenarios {
   scene = saturating_scene("", frame => 1.0 + (-(F64(frame - 45) / 6.0).powi(2)).exp())
-  with_bright_recording(scene, () => {
+  with_recording(scene, () => {
     expect run_command("analyze fish out") == CommandResult {
       stdout: fitted("100 frames, 3 regions, 2 rises", "1.000"),
       stderr: saturation_warning(1, 11, 100),
@@ -1369,7 +1286,7 @@ test "a response that saturation hides comes with a warning, which counts kept f
     with scenarios {
   scene =
     saturating_scene(skip_frames([(48, 52)]), frame => if frame / 10 == 4 { 2.0 } else { 1.0 })
-  with_bright_recording(scene, () => {
+  with_recording(scene, () => {
     expect run_command("analyze fish out") == CommandResult {
       stdout: fitted("100 frames (5 skipped), 3 regions, 0 rises", "1.000"),
       stderr: saturation_warning(1, 8, 95),
@@ -1424,20 +1341,18 @@ const dim_signals = [
 test "dim regions neither hide a bright one's rise nor change its correction" with scenarios {
   (labels, counts) =
     each<(List<u16>, Text)>(([1, 1, 2, 2, 3, 3], "3 regions"), ([1, 1, 0, 0, 0, 0], "1 region"))
-  scene = lit_scene(labels, 100, "", (at, frame) => {
-    reference = (if at < 2 { 30_000.0 } else { 500.0 }) * (-0.004 * F64(frame)).exp()
-    signal = if at < 2 {
-      20_000 + 4000 * Int(follows([40], frame))
-    } else {
-      (dim_signals[at / 2 - 1][frame] + at % 2) / 2
-    }
-
-    (signal, reference.round().to_int_clamped())
-  })
-
   camera = Camera { saturation: 32_000, electrons_per_count: 2.0, read_noise: 1.0 }
   microscope = Microscope(frame_seconds: 1.0, min_reference: 60, camera: camera)
-  with_recording(Scene { ..scene, microscope }, () => {
+  scene = film_row(labels, 100, "", microscope, (at, frame) => {
+    left = (-0.004 * F64(frame)).exp()
+    if at < 2 {
+      return (if follows([40], frame) { 24_000.0 } else { 20_000.0 }, 30_000.0 * left)
+    }
+
+    (F64((dim_signals[at / 2 - 1][frame] + at % 2) / 2), 500.0 * left)
+  })
+
+  with_recording(scene, () => {
     expect run_command("analyze fish out").stdout == fitted("100 frames, {counts}, 1 rise", "0.673")
     expect saved_rises() == [(1, 40, 43)]
   })
@@ -1463,18 +1378,18 @@ test "each failure has its exit code, and leaves no results" with scenarios {
 
 // Analyzes 20 time points, with a response in 8 to 12. Each has a page for each of the `levels`.
 fn analyze_ome(description: Str, levels: [F64]) -> CommandResult {
-  var signal = List<List<u16>>(), run = CommandResult {}
-  for time in 0..20 {
-    for level in levels {
-      signal.push(List.filled(2, count_for(level * if 8 <= time <= 12 { 1.2 } else { 1.0 })))
-    }
-  }
+  scene = film_row([1, 1], 20 * levels.size, no_fading, (_, page) => {
+    time = page / levels.size
+    (levels[page % levels.size] * if 8 <= time <= 12 { 1.2 } else { 1.0 }, 20_000.0)
+  })
 
-  reference = List.filled(signal.size, List.filled(2, count_for(20_000.0)))
-  scene = Scene { width: 2, labels: [1, 1], signal, reference, more_settings: no_fading }
-  with_bright_recording(scene, () => {
-    write_file("fish/signal.tif", fixtures.described(fixtures.stack(2, signal), description))
-    write_file("fish/reference.tif", fixtures.described(fixtures.stack(2, reference), description))
+  var run = CommandResult {}
+  with_recording(scene, () => {
+    write_file("fish/signal.tif", fixtures.described(fixtures.stack(2, scene.signal), description))
+    write_file(
+      "fish/reference.tif",
+      fixtures.described(fixtures.stack(2, scene.reference), description),
+    )
     run = run_command("analyze fish out")
   })
 
@@ -1499,7 +1414,7 @@ test "an OME-TIFF whose other color is in another file is read" with scenarios {
 // Saves both colors in ImageJ's large layout.
 fn analyze_imagej(scene: Scene, descriptions: [Str]) -> CommandResult {
   var run = CommandResult {}
-  with_bright_recording(scene, () => {
+  with_recording(scene, () => {
     for (color, pages) in [("signal", scene.signal), ("reference", scene.reference)] {
       var file = fixtures.large_stack(scene.width, pages)
       for description in descriptions { file = fixtures.described(file, description) }
@@ -1513,8 +1428,12 @@ fn analyze_imagej(scene: Scene, descriptions: [Str]) -> CommandResult {
 }
 
 test "an ImageJ hyperstack whose description has no last newline is refused" with scenarios {
-  scene =
-    lit_scene([1, 1], 60, "", (_, page) => (if page % 10 < 7 { 10_000 } else { 15_000 }, 20_000))
+  scene = film_row(
+    [1, 1],
+    60,
+    "",
+    (_, page) => (if page % 10 < 7 { 10_000.0 } else { 15_000.0 }, 20_000.0),
+  )
   description = "ImageJ=\nhyperstack=true\nimages=60\nchannels=1\nslices=10\nframes=6"
   expect analyze_imagej(scene, [description]) == CommandResult {
     exit_code: 1,
@@ -1523,8 +1442,8 @@ test "an ImageJ hyperstack whose description has no last newline is refused" wit
 }
 
 test "a large ImageJ stack with a second description has all of its frames" with scenarios {
-  scene = lit_scene([1, 2, 3], 60, "", (at, frame) => {
-    (10_000 + 3000 * Int(at == 1 and follows([20], frame)), 20_000)
+  scene = film_row([1, 2, 3], 60, "", (at, frame) => {
+    (if at == 1 and follows([20], frame) { 13_000.0 } else { 10_000.0 }, 20_000.0)
   })
 
   expect analyze_imagej(scene, ["ImageJ=1.54f\nimages=60", `{"shape": [60, 1, 3]}`])
