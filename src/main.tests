@@ -1,16 +1,17 @@
 // These tests run the real main on a simulated machine.
-import csv
 import random
 import server/scenarios {
-  CommandResult, check_all_or_nothing, check_concurrent, read_file, read_file_bytes, run_command,
-  write_file,
+  CommandResult, check_all_or_nothing, check_concurrent, read_file, run_command, write_file,
 }
 import ./fixtures {
   Camera, Microscope, Scene, Truth, film_row, given_fading, no_fading, skip_frames, twelve_bit,
 }
 import ./larva
-import ./plain_png
 import ./reports
+import ./scenarios/results {
+  PointRow, colors_in, entries_in, frame_name, rounded_lines, saturation_warning, saved_points,
+  saved_rises, saved_text, summary, warning,
+}
 
 // Three pixels in a row. The first two are a cell that doubles in frames 2 to 5, where first one
 // and then both of them saturate. The third is a region whose reference is always too dim.
@@ -43,13 +44,13 @@ test "a small recording, worked by hand" with scenarios {
   with_recording(small_scene(), () => {
     expect run_command("analyze fish out") == CommandResult {
       stdout: "8 frames, 2 regions, 1 rise\n",
-      stderr: "twocolor: warning: region 4 has no usable pixels in 1 of 8 frames\n"
+      stderr: warning("region 4 has no usable pixels in 1 of 8 frames")
         + saturation_warning(4, 2, 8)
-        + "twocolor: warning: region 9 has no usable pixels at rest, so it wasn't searched for rises\n"
-        + "twocolor: warning: fading wasn't allowed for: there's too little rest to fit it, so set its rates\n",
+        + warning("region 9 has no usable pixels at rest, so it wasn't searched for rises")
+        + warning("fading wasn't allowed for: there's too little rest to fit it, so set its rates"),
     }
 
-    table = read_file("out/traces.csv") else panic("it was saved")
+    table = saved_text("traces.csv")
     rows = table.lines()
     expect rows.size == 17
     expect rows[1] == "4,0,0,0.25,0.01243441,0,2,0,0,0,0"
@@ -64,8 +65,8 @@ test "a frame shows ratios in color, saturation in white and dimness in black" w
   scene = Scene { ..small_scene(), more_settings: `"colors": {"low": 0.25, "high": 0.5},` }
   with_recording(scene, () => {
     expect run_command("analyze fish out").exit_code == 0
-    expect colors_in("out/frames/000003.png") == [[253, 231, 37], [255, 255, 255], [0, 0, 0]]
-    expect colors_in("out/frames/000007.png") == [[68, 1, 84], [68, 1, 84], [0, 0, 0]]
+    expect colors_in(frame_name(3)) == [[253, 231, 37], [255, 255, 255], [0, 0, 0]]
+    expect colors_in(frame_name(7)) == [[68, 1, 84], [68, 1, 84], [0, 0, 0]]
   })
 }
 
@@ -86,11 +87,10 @@ test "each color has its own camera's saturation and noise" with scenarios {
 
   with_recording(scene, () => {
     expect run_command("analyze fish out").exit_code == 0
-    table = read_file("out/traces.csv") else panic("it was saved")
-    expect csv.decode<PointRow>(table, ',').map(point => point.pixels_saturated) == [0, 0, 1, 1]
+    expect saved_points().map(point => point.pixels_saturated) == [0, 0, 1, 1]
 
     // The variances are 600 and 2,400, so the uncertainty is sqrt(600 + 2 * 2 * 2400) / 500.
-    expect table.lines()[1].starts_with("1,0,0,2,0.20199")
+    expect saved_text("traces.csv").lines()[1].starts_with("1,0,0,2,0.20199")
   })
 }
 
@@ -100,33 +100,16 @@ test "every frame gets its own picture and point, whichever worker has it" with 
   scene = film_row([1], 70, settings, twelve_bit, (_, frame) => (F64(1 + 2 * frame), 1024.0))
   with_recording(scene, () => {
     expect run_command("analyze fish out").exit_code == 0
-    points = csv.decode<TraceRow>(read_file("out/traces.csv") else panic("it was saved"), ',')
+    points = saved_points()
     for frame in 0..70 {
-      file = read_file_bytes("out/frames/{frame.zero_pad(6)}.png") else panic("it was saved")
-      expect plain_png.decode(file).rows == [[u8(3 + frame)]]
-      expect points[frame].ratio.is_near(F64(1 + 2 * frame) / 1024.0, 1e-6)
+      expect entries_in(frame_name(frame)) == [[u8(3 + frame)]]
+      expect points[frame].ratio is some(ratio) and ratio.is_near(F64(1 + 2 * frame) / 1024.0, 1e-6)
     }
   })
 }
 
-fn colors_in(name: Str) -> List<List<u8>> {
-  picture = plain_png.decode(read_file_bytes(name) else panic("it was saved"))
-  picture.rows[0].map(index => copy picture.palette.chunk(index, 3))
-}
-
-data PointRow is csv.Csv {
-  region: Int,
-  frame: Int,
-  ratio: F64?,
-  pixels_used: Int,
-  pixels_saturated: Int,
-  pixels_too_dim: Int,
-  pixels_uncalibrated: Int,
-  pixels_faded: Int,
-}
-
 fn expect_true_traces(labels: [u16], truths: [List<Truth>], gain_per_frame: F64) {
-  points = csv.decode<PointRow>(read_file("out/traces.csv") else panic("it was saved"), ',')
+  points = saved_points()
   expect points.size == truths.size * Set.of(labels).count(label => label != 0)
   left_out = fixtures.left_out(truths, labels)
   for point in points {
@@ -191,8 +174,7 @@ test "each band of an uneven recording has its own pixels and calibration" with 
       expect run_command("analyze fish out").exit_code == 0
       expect_true_traces(scene.labels, truths, gain_per_frame)
       for frame, pixels in truths {
-        file = read_file_bytes("out/frames/{frame.zero_pad(6)}.png") else panic("it was saved")
-        entries = plain_png.decode(file).rows.flatten()
+        entries = entries_in(frame_name(frame)).flatten()
         expect_true_picture(entries, pixels, (gain_per_frame * F64(frame)).exp())
       }
     },
@@ -213,7 +195,7 @@ test "a fading reference isn't a rise, and doesn't hide one" with scenarios {
     printed = run_command("analyze fish out").stdout
     expect printed.contains(" 1 rise\n") and printed.contains("scaled by 0.500")
     expect read_file("out/summary.txt") == printed
-    expect read_file("out/rises.csv")?.contains("\n1,10,14,") == true
+    expect saved_text("rises.csv").contains("\n1,10,14,")
   })
 }
 
@@ -224,9 +206,8 @@ test "each frame is drawn with its own correction for fading" with scenarios {
     () => {
       expect run_command("analyze fish out").exit_code == 0
       for frame in 0..61 {
-        file = read_file_bytes("out/frames/{frame.zero_pad(6)}.png") else panic("it was saved")
         thirds = if 10 <= frame <= 14 { 2 } else { 1 }
-        expect plain_png.decode(file).rows == [[u8(3 + thirds * 253 / 3)]]
+        expect entries_in(frame_name(frame)) == [[u8(3 + thirds * 253 / 3)]]
       }
     },
   )
@@ -236,18 +217,16 @@ test "the automatic color scale covers the corrected ratios" with scenarios {
   given = given_fading(0.0, 0.0231049)
   with_recording(halving_pixel(40, 44, each("", given, `"rise": {"rest_frames": 32},`)), () => {
     expect run_command("analyze fish out").exit_code == 0
-    expect read_file("out/legend.svg")?.contains(">0.666") == true
+    expect saved_text("legend.svg").contains(">0.666")
   })
 }
 
 test "a lasting response after a quiet start isn't taken for fading" with scenarios {
   with_recording(halving_pixel(32, 60, `"rise": {"rest_frames": 32},`), () => {
     expect run_command("analyze fish out").stdout.contains("scaled by 0.500")
-    expect read_file("out/rises.csv")?.contains("\n1,32,60,") == true
+    expect saved_text("rises.csv").contains("\n1,32,60,")
   })
 }
-
-data RiseRow is csv.Csv { region: Int, first_frame: Int, last_frame: Int }
 
 fn fades_fast(second: F64) -> F64 {
   0.25 * (-second / 15.0).exp() + 0.75 * (-second / 1000.0).exp()
@@ -275,25 +254,21 @@ fn analyze_three_regions(
     (F64(14_000 + 2000 * region) * signal(region, second), 30_000.0 * reference(second))
   })
 
-  var printed = "", found = List<RiseRow>()
+  var printed = "", found = List<(Int, Int, Int)>()
   with_recording(scene, () => {
     run = run_command("analyze fish out")
     expect run.exit_code == 0 and run.stderr == ""
     printed = run.stdout
-    found = csv.decode<RiseRow>(read_file("out/rises.csv") else panic("it was saved"), ',')
+    found = saved_rises()
   })
 
-  (printed, found.map(rise => (rise.region, rise.first_frame, rise.last_frame)))
-}
-
-fn summary_of(rises: Str, source: Str, factor: Str, frames: Int = 200) -> Text {
-  "{frames.with_commas()} frames, 3 regions, {rises}\nfading was {source}: the last frame's ratios are scaled by {factor}\n"
+  (printed, found)
 }
 
 test "fading that starts fast isn't a rise" with scenarios {
   (printed, found) = analyze_three_regions((_, second) => fades_fast(second), fades_evenly)
   expect found == []
-  expect printed == summary_of("0 rises", "fitted", "0.838")
+  expect printed == summary("200 frames, 3 regions, 0 rises", "fitted", "0.838")
 }
 
 test "a reference whose fading starts fast doesn't hide an early rise" with scenarios {
@@ -302,7 +277,7 @@ test "a reference whose fading starts fast doesn't hide an early rise" with scen
   }, fades_fast)
 
   expect found == [(2, 8, 11)]
-  expect printed == summary_of("1 rise", "fitted", "1.193")
+  expect printed == summary("200 frames, 3 regions, 1 rise", "fitted", "1.193")
 }
 
 test "a brief rise in every region is told from fading that starts fast" with scenarios {
@@ -311,7 +286,7 @@ test "a brief rise in every region is told from fading that starts fast" with sc
     fades_evenly,
   )
   expect found == [(1, 60, 64), (2, 60, 64), (3, 60, 64)]
-  expect printed == summary_of("3 rises", "fitted", "0.838")
+  expect printed == summary("200 frames, 3 regions, 3 rises", "fitted", "0.838")
 }
 
 test "fading that starts fast is fitted at rest, and carries on after it" with scenarios {
@@ -321,7 +296,7 @@ test "fading that starts fast is fitted at rest, and carries on after it" with s
     `"rise": {"rest_frames": 150},`,
   )
   expect found == [(1, 150, 199), (2, 150, 199), (3, 150, 199)]
-  expect printed == summary_of("3 rises", "fitted", "0.838")
+  expect printed == summary("200 frames, 3 regions, 3 rises", "fitted", "0.838")
 }
 
 test "one region that starts high isn't fading that starts fast" with scenarios {
@@ -330,7 +305,7 @@ test "one region that starts high isn't fading that starts fast" with scenarios 
     fades_evenly,
   )
   expect found == [(1, 0, 29)]
-  expect printed == summary_of("1 rise", "fitted", "0.515")
+  expect printed == summary("200 frames, 3 regions, 1 rise", "fitted", "0.515")
 }
 
 test "given rates are kept to, even if the fading starts fast" with scenarios {
@@ -340,7 +315,7 @@ test "given rates are kept to, even if the fading starts fast" with scenarios {
     given_fading(0.001, 0.0033),
   )
   expect found == [(1, 0, 36), (2, 0, 36), (3, 0, 36)]
-  expect printed == summary_of("3 rises", "given", "0.633")
+  expect printed == summary("200 frames, 3 regions, 3 rises", "given", "0.633")
 }
 
 test "a rise in a long recording's first few frames isn't taken for fading" with scenarios {
@@ -352,7 +327,7 @@ test "a rise in a long recording's first few frames isn't taken for fading" with
 
   with_recording(scene, () => {
     expect run_command("analyze fish out").stdout.contains(" 1 rise\n")
-    expect read_file("out/rises.csv")?.contains("\n1,0,3,") == true
+    expect saved_text("rises.csv").contains("\n1,0,3,")
   })
 }
 
@@ -365,11 +340,6 @@ fn noisy_cells(pixels: [Glow], signal: fn(Int, F64) -> F64, reference: fn(F64) -
     glow = pixels[at]
     (glow.signal * signal(glow.label, F64(frame)), glow.reference * reference(F64(frame)))
   })
-}
-
-fn saved_rises() -> List<(Int, Int, Int)> {
-  csv.decode<RiseRow>(read_file("out/rises.csv") else panic("it was saved"), ',')
-    .map(rise => (rise.region, rise.first_frame, rise.last_frame))
 }
 
 fn bright_cell(label: u16) -> List<Glow> {
@@ -431,13 +401,14 @@ test "a rise that's only pixels fading out comes with a warning" with scenarios 
   with_recording(noisy_cells(pixels, (_, _) => 1.0, settles), () => {
     run = run_command("analyze fish out")
     [(1, 0, last)] = saved_rises() else panic("its ratio falls as it loses pixels")
-    expect run.stderr
-      == "twocolor: warning: region 1's rise in frames 0 to {last} may only be a change in which pixels are usable\n"
+    expect run.stderr == warning(
+      "region 1's rise in frames 0 to {last} may only be a change in which pixels are usable"
+    )
   })
 }
 
 fn drift_warning(region: Int) -> Text {
-  "twocolor: warning: region {region} has no pixel that stays bright enough, so its ratio may drift\n"
+  warning("region {region} has no pixel that stays bright enough, so its ratio may drift")
 }
 
 const halving = given_fading(0.0, 0.00700148667232268)
@@ -458,16 +429,11 @@ fn rimmed_cell(label: u16, rim_reference: F64) -> List<Glow> {
     + List.filled(2, Glow { label, signal: 8000.0, reference: rim_reference })
 }
 
-fn halved(counts: Str, source: Str) -> CommandResult {
-  CommandResult {
-    stdout: "100 frames, {counts}\nfading was {source}: the last frame's ratios are scaled by 0.500\n",
-  }
-}
-
 test "a rim that fades out doesn't invent a rise" with scenarios {
   with_recording(halving_cells(rimmed_cell(1, 4800.0), [], halving), () => {
-    expect run_command("analyze fish out") == halved("1 region, 0 rises", "given")
-    table = read_file("out/traces.csv") else panic("it was saved")
+    expect run_command("analyze fish out")
+      == CommandResult { stdout: summary("100 frames, 1 region, 0 rises", "given", "0.500") }
+    table = saved_text("traces.csv")
     rows = table.lines()
     expect rows[0].ends_with(
       ",pixels_used,pixels_saturated,pixels_too_dim,pixels_uncalibrated,pixels_faded"
@@ -478,7 +444,8 @@ test "a rim that fades out doesn't invent a rise" with scenarios {
 
 test "a rim that fades out doesn't hide a rise" with scenarios {
   with_recording(halving_cells(rimmed_cell(1, 6400.0), [80], halving), () => {
-    expect run_command("analyze fish out") == halved("1 region, 1 rise", "given")
+    expect run_command("analyze fish out")
+      == CommandResult { stdout: summary("100 frames, 1 region, 1 rise", "given", "0.500") }
     expect saved_rises() == [(1, 80, 84)]
   })
 }
@@ -486,18 +453,20 @@ test "a rim that fades out doesn't hide a rise" with scenarios {
 test "a rim that fades out has no part in the automatic color scale" with scenarios {
   more_settings = each("", halving, `"rise": {"rest_frames": 50},`)
   with_recording(halving_cells(rimmed_cell(1, 6400.0), [], more_settings), () => {
+    source = if more_settings == halving { "given" } else { "fitted" }
     expect run_command("analyze fish out")
-      == halved("1 region, 0 rises", if more_settings == halving { "given" } else { "fitted" })
+      == CommandResult { stdout: summary("100 frames, 1 region, 0 rises", source, "0.500") }
 
     // The scale ends at twice the bright pixels' ratio.
-    expect read_file("out/legend.svg")?.contains(">1</text>") == true
+    expect saved_text("legend.svg").contains(">1</text>")
   })
 }
 
 test "rims that fade out don't mislead the fit of fading" with scenarios {
   pixels = rimmed_cell(1, 4800.0) + rimmed_cell(2, 5600.0) + rimmed_cell(3, 6400.0)
   with_recording(halving_cells(pixels, [10, 70, 80], ""), () => {
-    expect run_command("analyze fish out") == halved("3 regions, 3 rises", "fitted")
+    expect run_command("analyze fish out")
+      == CommandResult { stdout: summary("100 frames, 3 regions, 3 rises", "fitted", "0.500") }
     expect saved_rises() == [(1, 10, 14), (2, 70, 74), (3, 80, 84)]
   })
 }
@@ -529,9 +498,8 @@ test "a region whose pixels all fade keeps them, with a warning" with scenarios 
   pixels = List.filled(2, Glow { label: 1, signal: 3000.0, reference: 6400.0 })
   with_recording(halving_cells(pixels, [20], halving), () => {
     expect run_command("analyze fish out") == CommandResult {
-      stdout: "100 frames, 1 region, 1 rise\nfading was given: the last frame's ratios are scaled by 0.500\n",
-      stderr: "twocolor: warning: region 1 has no usable pixels in 32 of 100 frames\n"
-        + drift_warning(1),
+      stdout: summary("100 frames, 1 region, 1 rise", "given", "0.500"),
+      stderr: warning("region 1 has no usable pixels in 32 of 100 frames") + drift_warning(1),
     }
 
     expect saved_rises() == [(1, 20, 24)]
@@ -554,10 +522,9 @@ test "a faded pixel is drawn, but is in no trace unless its region gets a warnin
       run = run_command("analyze fish out")
       expect run.exit_code == 0
       expect_true_traces(scene.labels, truths, 0.0)
-      file = read_file_bytes("out/frames/000000.png") else panic("it was saved")
-      expect_true_picture(plain_png.decode(file).rows[0], truths[0], 1.0)
+      expect_true_picture(entries_in(frame_name(0))[0], truths[0], 1.0)
 
-      points = csv.decode<PointRow>(read_file("out/traces.csv") else panic("it was saved"), ',')
+      points = saved_points()
       for label in Set.of(scene.labels) {
         has_ratio = points.any(point => point.region == label and point.ratio is not none)
         expect run.stderr.contains(drift_warning(label))
@@ -597,7 +564,8 @@ test "responses to a repeated stimulus aren't fading, wherever the recording sto
     _ => 1.0,
     frames: frames,
   )
-  expect printed == summary_of("200 rises", "fitted", "1.000", frames)
+  expect printed
+    == summary("{frames.with_commas()} frames, 3 regions, 200 rises", "fitted", "1.000")
   expect found == every_twenty.rises(frames)
 }
 
@@ -608,7 +576,7 @@ test "repeated responses are told from a fading reference" with scenarios {
     second => (-second / 6000.0).exp(),
     frames: 2020,
   )
-  expect printed == summary_of("200 rises", "fitted", "0.714", 2020)
+  expect printed == summary("2,020 frames, 3 regions, 200 rises", "fitted", "0.714")
   expect found == stimuli.rises(2020)
 }
 
@@ -625,7 +593,7 @@ test "repeated responses are told from a signal whose fading starts fast" with s
     fades_slowly,
     frames: 3000,
   )
-  expect printed == summary_of("200 rises", "fitted", "1.167", 3000)
+  expect printed == summary("3,000 frames, 3 regions, 200 rises", "fitted", "1.167")
   expect found == every_thirty.rises(3000)
 }
 
@@ -635,7 +603,7 @@ test "repeated responses are told from a reference whose fading starts fast" wit
     settles_fast,
     frames: 3000,
   )
-  expect printed == summary_of("200 rises", "fitted", "0.857", 3000)
+  expect printed == summary("3,000 frames, 3 regions, 200 rises", "fitted", "0.857")
   expect found == every_thirty.rises(3000)
 }
 
@@ -652,7 +620,7 @@ test "repeated responses in most regions don't hide another's small rise" with s
     frames: 2010,
   )
 
-  expect printed == summary_of("201 rises", "fitted", "1.000", 2010)
+  expect printed == summary("2,010 frames, 3 regions, 201 rises", "fitted", "1.000")
   expect found == every_twenty.rises(2010) + [(3, 1010, 1013)]
 }
 
@@ -663,16 +631,8 @@ test "repeated responses are found with given rates" with scenarios {
     no_fading,
     2010,
   )
-  expect printed == summary_of("200 rises", "given", "1.000", 2010)
+  expect printed == summary("2,010 frames, 3 regions, 200 rises", "given", "1.000")
   expect found == every_twenty.rises(2010)
-}
-
-data TraceRow is csv.Csv {
-  region: Int,
-  frame: Int,
-  ratio: F64,
-  uncertainty: F64,
-  pixels_saturated: Int,
 }
 
 test "the larva's true ratios and firing times come back through every fault" with scenarios {
@@ -682,12 +642,14 @@ test "the larva's true ratios and firing times come back through every fault" wi
     run = run_command("analyze fish out")
     expect run.exit_code == 0 and run.stderr.contains("region 5 has saturated pixels in ")
 
-    points = csv.decode<TraceRow>(read_file("out/traces.csv") else panic("it was saved"), ',')
+    points = saved_points()
     expect points.size == larva.cells.size * larva.frame_count
     expect points.any(point => point.pixels_saturated > 0)
     var squares = 0.0
     for point in points {
-      sigmas = (point.ratio - larva.cells[point.region - 1].ratio(point.frame)) / point.uncertainty
+      (some(ratio), some(uncertainty)) =
+        (point.ratio, point.uncertainty) else panic("every point has a ratio")
+      sigmas = (ratio - larva.cells[point.region - 1].ratio(point.frame)) / uncertainty
       expect sigmas.abs() < 5.0
       squares += sigmas * sigmas
     }
@@ -695,9 +657,9 @@ test "the larva's true ratios and firing times come back through every fault" wi
     // The errors are as large as the uncertainties say, and not much larger or smaller.
     expect (squares / F64(points.size)).sqrt().is_near(1.0, 0.2)
 
-    found = csv.decode<RiseRow>(read_file("out/rises.csv") else panic("it was saved"), ',')
+    found = saved_rises()
     for at, cell in larva.cells {
-      expect found.filter(rise => rise.region == at + 1).map(rise => rise.first_frame)
+      expect found.filter(((region, _, _)) => region == at + 1).map(((_, first, _)) => first)
         == cell.onsets
     }
   })
@@ -710,22 +672,6 @@ fn stimulus(name: Str, seconds: Str, before: Int = 4, after: Int = 4) -> Text {
 fn listing(stimuli: [Text]) -> Text { "\"stimuli\": [{stimuli.join(", ")}]," }
 
 fn follows(onsets: [Int], frame: Int) -> Bool { onsets.any(onset => onset <= frame < onset + 4) }
-
-fn unfaded(counts: Str) -> Text {
-  "{counts}\nfading was given: the last frame's ratios are scaled by 1.000\n"
-}
-
-// A table's lines, with its numbers rounded to hide the last digits of single precision.
-fn rounded_lines(name: Str) -> List<Text> {
-  table = read_file("out/{name}") else panic("it was saved")
-  table.lines().map(
-    line => line.split(',')
-      .map(cell => {
-        if cell.to_float() is some(number) { "{number.round_to(4)}" } else { copy cell }
-      })
-      .join(",")
-  )
-}
 
 const flashes = [10, 30, 50, 70, 90]
 const five_flashes = no_fading + listing([stimulus("flash", "10, 30, 50, 70, 90")])
@@ -747,11 +693,11 @@ fn flashed_scene() -> Scene {
 
 test "a response has to be both reliable and large enough" with scenarios {
   with_recording(flashed_scene(), () => {
-    stdout = unfaded("100 frames, 5 regions, 6 rises")
+    stdout = summary("100 frames, 5 regions, 6 rises", "given", "1.000")
       + "flash: 5 trials, 1 up, 1 down, 3 unchanged, 0 unjudged\n"
     expect run_command("analyze fish out") == CommandResult { stdout }
     expect read_file("out/summary.txt") == stdout
-    expect read_file("out/maps/flash.svg")?.contains(">-0.5<") == true
+    expect saved_text("maps/flash.svg").contains(">-0.5<")
     expect rounded_lines("responses.csv") == [
       "stimulus,region,trials,response,error,p,verdict,fewest_pixels,most_pixels",
       "flash,1,5,0.2,0,0,up,1,1",
@@ -775,12 +721,10 @@ test "each stimulus has its own line, in the order listed, and fading is no resp
   })
 
   with_recording(scene, () => {
-    expect run_command("analyze fish out").stdout.lines() == [
-      "120 frames, 4 regions, 6 rises",
-      "fading was given: the last frame's ratios are scaled by 0.240",
-      "right-loom: 3 trials, 1 up, 0 down, 3 unchanged, 0 unjudged",
-      "left_loom: 3 trials, 2 up, 0 down, 2 unchanged, 0 unjudged",
-    ]
+    expect run_command("analyze fish out").stdout
+      == summary("120 frames, 4 regions, 6 rises", "given", "0.240")
+        + "right-loom: 3 trials, 1 up, 0 down, 3 unchanged, 0 unjudged\n"
+        + "left_loom: 3 trials, 2 up, 0 down, 2 unchanged, 0 unjudged\n"
   })
 }
 
@@ -801,15 +745,15 @@ test "trials that reach outside the recording are skipped, with a warning" with 
   ]
   with_recording(thrice_raised(stimuli), () => {
     expect run_command("analyze fish out") == CommandResult {
-      stdout: unfaded("60 frames, 1 region, 3 rises")
+      stdout: summary("60 frames, 1 region, 3 rises", "given", "1.000")
         + "fits: 3 trials, 1 up, 0 down, 0 unchanged, 0 unjudged\n"
         + "early: 2 trials, 0 up, 0 down, 0 unchanged, 1 unjudged\n"
         + "late: 2 trials, 0 up, 0 down, 0 unchanged, 1 unjudged\n"
         + "never: 0 trials, 0 up, 0 down, 0 unchanged, 1 unjudged\n"
         + "once: 1 trial, 0 up, 0 down, 0 unchanged, 1 unjudged\n",
-      stderr: "twocolor: warning: early: skipped 1 of 3 trials, which reach outside the recording\n"
-        + "twocolor: warning: late: skipped 2 of 4 trials, which reach outside the recording\n"
-        + "twocolor: warning: never: skipped 1 of 1 trials, which reach outside the recording\n",
+      stderr: warning("early: skipped 1 of 3 trials, which reach outside the recording")
+        + warning("late: skipped 2 of 4 trials, which reach outside the recording")
+        + warning("never: skipped 1 of 1 trials, which reach outside the recording"),
     }
 
     expect rounded_lines("responses.csv")[1..] == [
@@ -842,7 +786,7 @@ fn gappy_scene() -> Scene {
 test "a trial only counts for a region that has a ratio all through it" with scenarios {
   with_recording(gappy_scene(), () => {
     expect run_command("analyze fish out").stdout
-      == unfaded("110 frames, 5 regions, 8 rises")
+      == summary("110 frames, 5 regions, 8 rises", "given", "1.000")
         + "flash: 5 trials, 1 up, 0 down, 2 unchanged, 2 unjudged\n"
     expect rounded_lines("responses.csv")[1..] == [
       "flash,1,2,0.2,0,,unjudged,1,1",
@@ -866,7 +810,7 @@ test "a time on a frame starts there, and one just after it starts at the next" 
 
   with_recording(scene, () => {
     expect run_command("analyze fish out").stdout
-      == unfaded("30 frames, 2 regions, 0 rises")
+      == summary("30 frames, 2 regions, 0 rises", "given", "1.000")
         + "exact: 3 trials, 1 up, 0 down, 1 unchanged, 0 unjudged\n"
         + "between: 3 trials, 1 up, 0 down, 1 unchanged, 0 unjudged\n"
   })
@@ -886,7 +830,7 @@ fn tapped_scene() -> Scene {
 test "a few trials are judged by Student's t, against their mean baseline" with scenarios {
   with_recording(tapped_scene(), () => {
     expect run_command("analyze fish out").stdout
-      == unfaded("60 frames, 3 regions, 6 rises")
+      == summary("60 frames, 3 regions, 6 rises", "given", "1.000")
         + "tap: 3 trials, 2 up, 0 down, 1 unchanged, 0 unjudged\n"
     expect rounded_lines("responses.csv")[1..3]
       == ["tap,1,3,0.3,0.0289,0.0091,up,1,1", "tap,2,3,0.3,0.0318,0.011,unchanged,1,1"]
@@ -975,9 +919,9 @@ test "a map shows each pixel's change, or else its first fault in any frame of t
   flat = List.filled_by(11, at => u16(if at is 6 | 7 { fixtures.offset } else { 2000 }))
   with_recording(Scene { ..scene, signal_flat: flat, reference_flat: flat }, () => {
     expect run_command("analyze fish out").exit_code == 0
-    expect colors_in("out/maps/tap.png")
+    expect colors_in("maps/tap.png")
       == [yellow, red, blue, yellow, black, white, gray, white, black, black, white]
-    expect colors_in("out/maps/never.png") == List.filled(11, black)
+    expect colors_in("maps/never.png") == List.filled(11, black)
   })
 }
 
@@ -987,7 +931,7 @@ test "fading is no change in a map" with scenarios {
     halving_pixel(0, 1, each("", given) + listing([stimulus("tap", "15", 20, 20)])),
     () => {
       expect run_command("analyze fish out").exit_code == 0
-      expect colors_in("out/maps/tap.png") == [yellow]
+      expect colors_in("maps/tap.png") == [yellow]
     },
   )
 }
@@ -997,15 +941,14 @@ test "each of many stimuli has its own map" with scenarios {
   with_recording(thrice_raised(stimuli), () => {
     expect run_command("analyze fish out").exit_code == 0
     for onset in 1..=35 {
-      file = read_file_bytes("out/maps/s{onset - 1}.png") else panic("it was saved")
       step = match onset {
         4 | 30 => 177
         8 | 34 => 84
         else => 126
       }
 
-      expect plain_png.decode(file).rows == [[u8(3 + step)]]
-      expect read_file("out/maps/s{onset - 1}.svg")?.contains(">s{onset - 1}: ") == true
+      expect entries_in("maps/s{onset - 1}.png") == [[u8(3 + step)]]
+      expect saved_text("maps/s{onset - 1}.svg").contains(">s{onset - 1}: ")
     }
   })
 }
@@ -1053,14 +996,16 @@ test "a skipped twitch is no rise and has no rows, but keeps its pictures" with 
   })
 
   with_recording(scene, () => {
-    expect run_command("analyze fish out")
-      == CommandResult { stdout: unfaded("100 frames (4 skipped), 3 regions, 1 rise") }
+    expect run_command("analyze fish out") == CommandResult {
+      stdout: summary("100 frames (4 skipped), 3 regions, 1 rise", "given", "1.000"),
+    }
+
     expect rounded_lines("rises.csv")[1..] == ["2,44,46,44,44,46,0.5,0.65,0.3,0"]
     rows = rounded_lines("traces.csv")[1..]
     expect rows.size == 3 * 96
       and rows[39].starts_with("1,39,39,")
       and rows[40].starts_with("1,44,44,")
-    expect colors_in("out/frames/000040.png") == List.filled(3, [253, 231, 37])
+    expect colors_in(frame_name(40)) == List.filled(3, [253, 231, 37])
   })
 }
 
@@ -1076,8 +1021,10 @@ test "a skipped frame neither starts nor ends a rise" with scenarios {
   })
 
   with_recording(scene, () => {
-    expect run_command("analyze fish out")
-      == CommandResult { stdout: unfaded("100 frames (5 skipped), 2 regions, 1 rise") }
+    expect run_command("analyze fish out") == CommandResult {
+      stdout: summary("100 frames (5 skipped), 2 regions, 1 rise", "given", "1.000"),
+    }
+
     expect rounded_lines("rises.csv")[1..] == ["1,20,31,20,20,31,0.5,0.65,0.3,4"]
   })
 }
@@ -1091,8 +1038,10 @@ fn rest_skipped_until(last: Int) -> Scene {
 
 test "rest_frames counts skipped frames, which have no part in rest" with scenarios {
   with_recording(rest_skipped_until(5), () => {
-    expect run_command("analyze fish out")
-      == CommandResult { stdout: unfaded("60 frames (6 skipped), 1 region, 1 rise") }
+    expect run_command("analyze fish out") == CommandResult {
+      stdout: summary("60 frames (6 skipped), 1 region, 1 rise", "given", "1.000"),
+    }
+
     expect rounded_lines("rises.csv")[1..] == ["1,10,59,10,10,59,0.5,0.65,0.3,0"]
   })
 }
@@ -1100,8 +1049,8 @@ test "rest_frames counts skipped frames, which have no part in rest" with scenar
 test "skipping all of the rest_frames leaves no rest, with a warning" with scenarios {
   with_recording(rest_skipped_until(9), () => {
     expect run_command("analyze fish out") == CommandResult {
-      stdout: unfaded("60 frames (10 skipped), 1 region, 0 rises"),
-      stderr: "twocolor: warning: region 1 has no usable pixels at rest, so it wasn't searched for rises\n",
+      stdout: summary("60 frames (10 skipped), 1 region, 0 rises", "given", "1.000"),
+      stderr: warning("region 1 has no usable pixels at rest, so it wasn't searched for rises"),
     }
   })
 }
@@ -1114,7 +1063,7 @@ test "a warning of frames with no usable pixels counts just those that are kept"
 
   with_recording(scene, () => {
     expect run_command("analyze fish out").stderr
-      == "twocolor: warning: region 2 has no usable pixels in 2 of 55 frames\n"
+      == warning("region 2 has no usable pixels in 2 of 55 frames")
     expect rounded_lines("traces.csv").filter(row => row.contains(",,"))
       == ["2,25,25,,,,0,0,1,0,0", "2,26,26,,,,0,0,1,0,0"]
   })
@@ -1131,8 +1080,10 @@ test "a pixel that's only dim in skipped frames hasn't faded" with scenarios {
   })
 
   with_recording(scene, () => {
-    expect run_command("analyze fish out")
-      == CommandResult { stdout: unfaded("100 frames (8 skipped), 1 region, 1 rise") }
+    expect run_command("analyze fish out") == CommandResult {
+      stdout: summary("100 frames (8 skipped), 1 region, 1 rise", "given", "1.000"),
+    }
+
     expect saved_rises() == [(1, 30, 33)]
   })
 }
@@ -1149,8 +1100,7 @@ test "the automatic color scale is set by the frames that are kept" with scenari
     expect run_command("analyze fish out").exit_code == 0
 
     // The scale ends at twice their ratio, so they're in the middle of it.
-    file = read_file_bytes("out/frames/000001.png") else panic("it was saved")
-    expect plain_png.decode(file).rows == [[u8(3 + 126)]]
+    expect entries_in(frame_name(1)) == [[u8(3 + 126)]]
   })
 }
 
@@ -1165,7 +1115,7 @@ fn twitching_scene(twitch: (Int, Int)) -> Scene {
 test "frames that are skipped between trials cost none of them" with scenarios {
   with_recording(twitching_scene((16, 23)), () => {
     expect run_command("analyze fish out") == CommandResult {
-      stdout: unfaded("100 frames (8 skipped), 2 regions, 5 rises")
+      stdout: summary("100 frames (8 skipped), 2 regions, 5 rises", "given", "1.000")
         + "flash: 5 trials, 1 up, 0 down, 1 unchanged, 0 unjudged\n",
     }
   })
@@ -1174,15 +1124,14 @@ test "frames that are skipped between trials cost none of them" with scenarios {
 test "a trial with a skipped frame is in no average or map, with a warning" with scenarios {
   with_recording(twitching_scene(each((26, 26), (33, 33))), () => {
     expect run_command("analyze fish out") == CommandResult {
-      stdout: unfaded("100 frames (1 skipped), 2 regions, 5 rises")
+      stdout: summary("100 frames (1 skipped), 2 regions, 5 rises", "given", "1.000")
         + "flash: 4 trials, 1 up, 0 down, 1 unchanged, 0 unjudged\n",
-      stderr: "twocolor: warning: flash: skipped 1 of 5 trials, which have skipped frames\n",
+      stderr: warning("flash: skipped 1 of 5 trials, which have skipped frames"),
     }
 
     expect rounded_lines("responses.csv")[1..]
       == ["flash,1,4,0.2,0,0,up,1,1", "flash,2,4,0,0,1,unchanged,1,1"]
-    file = read_file_bytes("out/maps/flash.png") else panic("it was saved")
-    expect plain_png.decode(file).rows == [[u8(3 + 177), 3 + 126, 3 + 126]]
+    expect entries_in("maps/flash.png") == [[u8(3 + 177), 3 + 126, 3 + 126]]
   })
 }
 
@@ -1196,16 +1145,11 @@ test "skipped frames have no part in fitted fading, which carries on through the
 
   with_recording(scene, () => {
     expect run_command("analyze fish out") == CommandResult {
-      stdout: "100 frames (40 skipped), 3 regions, 1 rise\n"
-        + "fading was fitted: the last frame's ratios are scaled by 0.673\n",
+      stdout: summary("100 frames (40 skipped), 3 regions, 1 rise", "fitted", "0.673"),
     }
 
     expect saved_rises() == [(2, 30, 33)]
   })
-}
-
-fn fitted(counts: Str, factor: Str) -> Text {
-  "{counts}\nfading was fitted: the last frame's ratios are scaled by {factor}\n"
 }
 
 // What's left of 20,000 counts in a frame, if this share is quickly lost from frame 30 on.
@@ -1220,8 +1164,9 @@ test "quick fading after a late shutter isn't a rise" with scenarios {
   })
 
   with_recording(scene, () => {
-    expect run_command("analyze fish out")
-      == CommandResult { stdout: fitted("200 frames (30 skipped), 3 regions, 0 rises", "1.250") }
+    expect run_command("analyze fish out") == CommandResult {
+      stdout: summary("200 frames (30 skipped), 3 regions, 0 rises", "fitted", "1.250"),
+    }
   })
 }
 
@@ -1233,25 +1178,24 @@ test "quick fading after a late shutter doesn't hide a rise" with scenarios {
 
   with_recording(scene, () => {
     run = run_command("analyze fish out")
-    expect run.stdout == fitted("200 frames, 3 regions, 1 rise", "0.750")
+    expect run.stdout == summary("200 frames, 3 regions, 1 rise", "fitted", "0.750")
     expect run.stderr.contains("no usable pixels in 30 of 200") and saved_rises() == [(1, 32, 35)]
   })
 }
 
 test "fitted fading starts after skipped frames, and given rates at frame 0" with scenarios {
-  (rates, ending) = each(
-    ("", "fitted: the last frame's ratios are scaled by 0.729\n"),
-    (given_fading(0.0, 0.004), "given: the last frame's ratios are scaled by 0.673\n"),
-  )
-
+  (rates, source, factor) =
+    each(("", "fitted", "0.729"), (given_fading(0.0, 0.004), "given", "0.673"))
   scene = film_row([1, 2, 3], 100, rates + skip_frames([(0, 19)]), (at, frame) => {
     signal = if at == 1 and follows([50], frame) { 13_000.0 } else { 10_000.0 }
     (signal, 30_000.0 * (-0.004 * F64(frame)).exp())
   })
 
   with_recording(scene, () => {
-    expect run_command("analyze fish out")
-      == CommandResult { stdout: "100 frames (20 skipped), 3 regions, 1 rise\nfading was {ending}" }
+    expect run_command("analyze fish out") == CommandResult {
+      stdout: summary("100 frames (20 skipped), 3 regions, 1 rise", source, factor),
+    }
+
     expect saved_rises() == [(2, 50, 53)]
   })
 }
@@ -1268,15 +1212,11 @@ fn saturating_scene(more_settings: Str, activity: fn(Int) -> F64) -> Scene {
   })
 }
 
-fn saturation_warning(region: Int, frames: Int, kept: Int) -> Text {
-  "twocolor: warning: region {region} has saturated pixels in {frames} of {kept} frames, so its rises and responses may be wrong\n"
-}
-
 test "a response that saturation splits in two comes with a warning" with scenarios {
   scene = saturating_scene("", frame => 1.0 + (-(F64(frame - 45) / 6.0).powi(2)).exp())
   with_recording(scene, () => {
     expect run_command("analyze fish out") == CommandResult {
-      stdout: fitted("100 frames, 3 regions, 2 rises", "1.000"),
+      stdout: summary("100 frames, 3 regions, 2 rises", "fitted", "1.000"),
       stderr: saturation_warning(1, 11, 100),
     }
   })
@@ -1288,7 +1228,7 @@ test "a response that saturation hides comes with a warning, which counts kept f
     saturating_scene(skip_frames([(48, 52)]), frame => if frame / 10 == 4 { 2.0 } else { 1.0 })
   with_recording(scene, () => {
     expect run_command("analyze fish out") == CommandResult {
-      stdout: fitted("100 frames (5 skipped), 3 regions, 0 rises", "1.000"),
+      stdout: summary("100 frames (5 skipped), 3 regions, 0 rises", "fitted", "1.000"),
       stderr: saturation_warning(1, 8, 95),
     }
   })
@@ -1353,7 +1293,8 @@ test "dim regions neither hide a bright one's rise nor change its correction" wi
   })
 
   with_recording(scene, () => {
-    expect run_command("analyze fish out").stdout == fitted("100 frames, {counts}, 1 rise", "0.673")
+    expect run_command("analyze fish out").stdout
+      == summary("100 frames, {counts}, 1 rise", "fitted", "0.673")
     expect saved_rises() == [(1, 40, 43)]
   })
 }
@@ -1406,9 +1347,8 @@ test "an OME-TIFF with two planes or two colors is refused" with scenarios {
 }
 
 test "an OME-TIFF whose other color is in another file is read" with scenarios {
-  expect analyze_ome(fixtures.ome_description(2, 1, 20), [10_000.0]) == CommandResult {
-    stdout: "20 frames, 1 region, 1 rise\nfading was given: the last frame's ratios are scaled by 1.000\n",
-  }
+  expect analyze_ome(fixtures.ome_description(2, 1, 20), [10_000.0])
+    == CommandResult { stdout: summary("20 frames, 1 region, 1 rise", "given", "1.000") }
 }
 
 // Saves both colors in ImageJ's large layout.
@@ -1447,7 +1387,7 @@ test "a large ImageJ stack with a second description has all of its frames" with
   })
 
   expect analyze_imagej(scene, ["ImageJ=1.54f\nimages=60", `{"shape": [60, 1, 3]}`])
-    == CommandResult { stdout: fitted("60 frames, 3 regions, 1 rise", "1.000") }
+    == CommandResult { stdout: summary("60 frames, 3 regions, 1 rise", "fitted", "1.000") }
 }
 
 test "a rate that would overflow is refused, even with a single frame" with scenarios {
