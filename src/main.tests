@@ -1,5 +1,4 @@
 // These tests run the real main on a simulated machine.
-import random
 import server/scenarios {
   CommandResult, check_all_or_nothing, check_concurrent, read_file, run_command, write_file,
 }
@@ -11,6 +10,9 @@ import ./reports
 import ./scenarios/results {
   PointRow, colors_in, entries_in, frame_name, rounded_lines, saturation_warning, saved_points,
   saved_rises, saved_text, summary, warning,
+}
+import ./scenarios/scenes {
+  Glow, bright_cell, follows, halving_pixel, halving_pixel_fading, noisy_cells,
 }
 
 // Three pixels in a row. The first two are a cell that doubles in frames 2 to 5, where first one
@@ -33,7 +35,8 @@ fn small_scene() -> Scene {
   }
 }
 
-fn with_recording(scene: Scene, steps: fn()) {
+// Runs `steps` on a machine that has the scene in the folder fish/.
+pub fn with_recording(scene: Scene, steps: fn()) {
   scenarios.run(main, autostart: false, () => {
     for (name, bytes) in scene.files() { write_file("fish/{name}", bytes) }
     steps()
@@ -181,28 +184,9 @@ test "each band of an uneven recording has its own pixels and calibration" with 
   )
 }
 
-// One pixel whose reference halves in 60 frames, and whose signal doubles in the active ones.
-fn halving_pixel(first_active: Int, last_active: Int, more_settings: Str) -> Scene {
-  film_row([1], 61, more_settings, twelve_bit, (_, frame) => {
-    signal = if first_active <= frame <= last_active { 2000.0 } else { 1000.0 }
-    (signal, 3000.0 * 0.5.pow(F64(frame) / 60.0))
-  })
-}
-
-test "a fading reference isn't a rise, and doesn't hide one" with scenarios {
-  given = given_fading(0.0, 0.0231049)
-  with_recording(halving_pixel(10, 14, each("", given)), () => {
-    printed = run_command("analyze fish out").stdout
-    expect printed.contains(" 1 rise\n") and printed.contains("scaled by 0.500")
-    expect read_file("out/summary.txt") == printed
-    expect saved_text("rises.csv").contains("\n1,10,14,")
-  })
-}
-
 test "each frame is drawn with its own correction for fading" with scenarios {
-  given = given_fading(0.0, 0.0231049)
   with_recording(
-    halving_pixel(10, 14, each("", given) + `"colors": {"low": 0, "high": 1},`),
+    halving_pixel(10, 14, each("", halving_pixel_fading) + `"colors": {"low": 0, "high": 1},`),
     () => {
       expect run_command("analyze fish out").exit_code == 0
       for frame in 0..61 {
@@ -214,175 +198,11 @@ test "each frame is drawn with its own correction for fading" with scenarios {
 }
 
 test "the automatic color scale covers the corrected ratios" with scenarios {
-  given = given_fading(0.0, 0.0231049)
-  with_recording(halving_pixel(40, 44, each("", given, `"rise": {"rest_frames": 32},`)), () => {
-    expect run_command("analyze fish out").exit_code == 0
-    expect saved_text("legend.svg").contains(">0.666")
-  })
-}
-
-test "a lasting response after a quiet start isn't taken for fading" with scenarios {
-  with_recording(halving_pixel(32, 60, `"rise": {"rest_frames": 32},`), () => {
-    expect run_command("analyze fish out").stdout.contains("scaled by 0.500")
-    expect saved_text("rises.csv").contains("\n1,32,60,")
-  })
-}
-
-fn fades_fast(second: F64) -> F64 {
-  0.25 * (-second / 15.0).exp() + 0.75 * (-second / 1000.0).exp()
-}
-
-fn fades_evenly(second: F64) -> F64 { (-second / 300.0).exp() }
-
-const sixteen_bit = Microscope(frame_seconds: 1.0, min_reference: 60, camera: Camera {
-  saturation: 65_535,
-  electrons_per_count: 10.0,
-  read_noise: 1.0,
-})
-
-// Analyzes three regions in frames a second apart. `signal` gets a region and a time. Returns what
-// was printed, and each rise's region, first frame and last frame.
-fn analyze_three_regions(
-  signal: fn(Int, F64) -> F64,
-  reference: fn(F64) -> F64,
-  more_settings: Str = "",
-  frames: Size = 200,
-) -> (Text, List<(Int, Int, Int)>) {
-  labels: List<u16> = [1, 1, 2, 2, 3, 3]
-  scene = film_row(labels, frames, more_settings, sixteen_bit, (at, frame) => {
-    (region, second) = (labels[at], F64(frame))
-    (F64(14_000 + 2000 * region) * signal(region, second), 30_000.0 * reference(second))
-  })
-
-  var printed = "", found = List<(Int, Int, Int)>()
-  with_recording(scene, () => {
-    run = run_command("analyze fish out")
-    expect run.exit_code == 0 and run.stderr == ""
-    printed = run.stdout
-    found = saved_rises()
-  })
-
-  (printed, found)
-}
-
-test "fading that starts fast isn't a rise" with scenarios {
-  (printed, found) = analyze_three_regions((_, second) => fades_fast(second), fades_evenly)
-  expect found == []
-  expect printed == summary("200 frames, 3 regions, 0 rises", "fitted", "0.838")
-}
-
-test "a reference whose fading starts fast doesn't hide an early rise" with scenarios {
-  (printed, found) = analyze_three_regions((region, second) => {
-    fades_evenly(second) * if region == 2 and 8.0 <= second <= 11.0 { 1.15 } else { 1.0 }
-  }, fades_fast)
-
-  expect found == [(2, 8, 11)]
-  expect printed == summary("200 frames, 3 regions, 1 rise", "fitted", "1.193")
-}
-
-test "a brief rise in every region is told from fading that starts fast" with scenarios {
-  (printed, found) = analyze_three_regions(
-    (_, second) => fades_fast(second) * if 60.0 <= second <= 64.0 { 1.5 } else { 1.0 },
-    fades_evenly,
-  )
-  expect found == [(1, 60, 64), (2, 60, 64), (3, 60, 64)]
-  expect printed == summary("200 frames, 3 regions, 3 rises", "fitted", "0.838")
-}
-
-test "fading that starts fast is fitted at rest, and carries on after it" with scenarios {
-  (printed, found) = analyze_three_regions(
-    (_, second) => fades_fast(second) * if second >= 150.0 { 1.4 } else { 1.0 },
-    fades_evenly,
-    `"rise": {"rest_frames": 150},`,
-  )
-  expect found == [(1, 150, 199), (2, 150, 199), (3, 150, 199)]
-  expect printed == summary("200 frames, 3 regions, 3 rises", "fitted", "0.838")
-}
-
-test "one region that starts high isn't fading that starts fast" with scenarios {
-  (printed, found) = analyze_three_regions(
-    (region, second) => if region == 1 { 1.0 + 0.5 * (-second / 10.0).exp() } else { 1.0 },
-    fades_evenly,
-  )
-  expect found == [(1, 0, 29)]
-  expect printed == summary("200 frames, 3 regions, 1 rise", "fitted", "0.515")
-}
-
-test "given rates are kept to, even if the fading starts fast" with scenarios {
-  (printed, found) = analyze_three_regions(
-    (_, second) => fades_fast(second),
-    fades_evenly,
-    given_fading(0.001, 0.0033),
-  )
-  expect found == [(1, 0, 36), (2, 0, 36), (3, 0, 36)]
-  expect printed == summary("200 frames, 3 regions, 3 rises", "given", "0.633")
-}
-
-test "a rise in a long recording's first few frames isn't taken for fading" with scenarios {
-  var rng = random.new(1)
-  scene = film_row([1], 600, "", twelve_bit, (_, frame) => {
-    light = (2700.0 + 300.0 * (F64(-frame) / 12.0).exp()) * if frame < 4 { 1.25 } else { 1.0 }
-    (light + 60.0 * rng.normal(), 3000.0)
-  })
-
-  with_recording(scene, () => {
-    expect run_command("analyze fish out").stdout.contains(" 1 rise\n")
-    expect saved_text("rises.csv").contains("\n1,0,3,")
-  })
-}
-
-// The markers' counts in one pixel, before any fading.
-data Glow { label: u16, signal: F64, reference: F64 }
-
-// Films 100 frames. `signal` gets a region and a frame, and both return a share of the glow.
-fn noisy_cells(pixels: [Glow], signal: fn(Int, F64) -> F64, reference: fn(F64) -> F64) -> Scene {
-  film_row(pixels.map(pixel => pixel.label), 100, "", twelve_bit, is_noisy: true, (at, frame) => {
-    glow = pixels[at]
-    (glow.signal * signal(glow.label, F64(frame)), glow.reference * reference(F64(frame)))
-  })
-}
-
-fn bright_cell(label: u16) -> List<Glow> {
-  List.filled(8, Glow { label, signal: 3000.0, reference: 3000.0 })
-}
-
-fn brief_rise_in_first(region: Int, frame: F64) -> F64 {
-  if region == 1 and 50.0 <= frame <= 53.0 { 1.15 } else { 1.0 }
-}
-
-test "regions with no signal don't hide a bright one's rise" with scenarios {
-  unmarked = List.filled_by(200, at => Glow { label: u16(2 + at), signal: 1.0, reference: 3000.0 })
-  scene = noisy_cells(
-    bright_cell(1) + unmarked,
-    (region, frame) => (-frame / 150.0).exp() * brief_rise_in_first(region, frame),
-    _ => 1.0,
-  )
-
-  with_recording(scene, () => {
-    expect run_command("analyze fish out").exit_code == 0
-    expect saved_rises() == [(1, 50, 53)]
-  })
-}
-
-test "regions that fade through min_reference don't hide a bright one's rise" with scenarios {
-  dim = List.filled_by(400, at => Glow { label: u16(2 + at % 2), signal: 500.0, reference: 62.0 })
-  scene = noisy_cells(bright_cell(1) + dim, brief_rise_in_first, frame => (-frame / 200.0).exp())
-  with_recording(scene, () => {
-    run = run_command("analyze fish out")
-    expect run.stderr.contains("fading was fitted to just 1 region, as most are faint or hidden\n")
-    expect run.exit_code == 0 and saved_rises() == [(1, 50, 53)]
-  })
-}
-
-test "a fit to regions that are all faint comes with a warning" with scenarios {
-  (signal, reference, is_faint) =
-    each((3.0, 3000.0, true), (20.0, 3000.0, false), (500.0, 65.0, true), (500.0, 85.0, false))
   with_recording(
-    noisy_cells([Glow { label: 1, signal, reference }], (_, _) => 1.0, _ => 1.0),
+    halving_pixel(40, 44, each("", halving_pixel_fading, `"rise": {"rest_frames": 32},`)),
     () => {
-      run = run_command("analyze fish out")
-      expect run.stdout.contains("fading was fitted")
-      expect run.stderr.contains("fading was fitted to faint regions") == is_faint
+      expect run_command("analyze fish out").exit_code == 0
+      expect saved_text("legend.svg").contains(">0.666")
     },
   )
 }
@@ -534,107 +354,6 @@ test "a faded pixel is drawn, but is in no trace unless its region gets a warnin
   )
 }
 
-// Regions 1 and 2 respond to each stimulus: up 40%, then falling evenly to rest.
-data Stimuli { first: Size, period: Size, response_frames: Size }
-
-const every_twenty = Stimuli { first: 20, period: 20, response_frames: 5 }
-const every_thirty = Stimuli { first: 25, period: 30, response_frames: 10 }
-
-fn Stimuli.activity(self, region: Int, second: F64) -> F64 {
-  since = second.to_int_clamped() - @first
-  if region == 3 or since < 0 { return 1.0 }
-  1.0 + 0.4 * max(1.0 - F64(since % @period) / F64(@response_frames), 0.0)
-}
-
-fn Stimuli.rises(self, frames: Size) -> List<(Int, Int, Int)> {
-  var all = List<(Int, Int, Int)>()
-  for region in 1..=2 {
-    for onset in @first..frames by @period {
-      all.push((region, onset, min(onset + @response_frames, frames) - 1))
-    }
-  }
-
-  all
-}
-
-test "responses to a repeated stimulus aren't fading, wherever the recording stops" with scenarios {
-  frames = each(2010, 2005)
-  (printed, found) = analyze_three_regions(
-    (region, second) => every_twenty.activity(region, second),
-    _ => 1.0,
-    frames: frames,
-  )
-  expect printed
-    == summary("{frames.with_commas()} frames, 3 regions, 200 rises", "fitted", "1.000")
-  expect found == every_twenty.rises(frames)
-}
-
-test "repeated responses are told from a fading reference" with scenarios {
-  stimuli = Stimuli { ..every_twenty, response_frames: 7 }
-  (printed, found) = analyze_three_regions(
-    (region, second) => stimuli.activity(region, second),
-    second => (-second / 6000.0).exp(),
-    frames: 2020,
-  )
-  expect printed == summary("2,020 frames, 3 regions, 200 rises", "fitted", "0.714")
-  expect found == stimuli.rises(2020)
-}
-
-fn settles_fast(second: F64) -> F64 {
-  0.25 * (-second / 75.0).exp() + 0.75 * (-second / 15_000.0).exp()
-}
-
-fn fades_slowly(second: F64) -> F64 { (-second / 9000.0).exp() }
-
-test "repeated responses are told from a signal whose fading starts fast" with scenarios {
-  brightness = each(0.75, 1.0)
-  (printed, found) = analyze_three_regions(
-    (region, second) => brightness * settles_fast(second) * every_thirty.activity(region, second),
-    fades_slowly,
-    frames: 3000,
-  )
-  expect printed == summary("3,000 frames, 3 regions, 200 rises", "fitted", "1.167")
-  expect found == every_thirty.rises(3000)
-}
-
-test "repeated responses are told from a reference whose fading starts fast" with scenarios {
-  (printed, found) = analyze_three_regions(
-    (region, second) => fades_slowly(second) * every_thirty.activity(region, second),
-    settles_fast,
-    frames: 3000,
-  )
-  expect printed == summary("3,000 frames, 3 regions, 200 rises", "fitted", "0.857")
-  expect found == every_thirty.rises(3000)
-}
-
-test "repeated responses in most regions don't hide another's small rise" with scenarios {
-  (printed, found) = analyze_three_regions(
-    (region, second) => {
-      if region == 3 and 1010.0 <= second <= 1013.0 {
-        1.1
-      } else {
-        every_twenty.activity(region, second)
-      }
-    },
-    _ => 1.0,
-    frames: 2010,
-  )
-
-  expect printed == summary("2,010 frames, 3 regions, 201 rises", "fitted", "1.000")
-  expect found == every_twenty.rises(2010) + [(3, 1010, 1013)]
-}
-
-test "repeated responses are found with given rates" with scenarios {
-  (printed, found) = analyze_three_regions(
-    (region, second) => every_twenty.activity(region, second),
-    _ => 1.0,
-    no_fading,
-    2010,
-  )
-  expect printed == summary("2,010 frames, 3 regions, 200 rises", "given", "1.000")
-  expect found == every_twenty.rises(2010)
-}
-
 test "the larva's true ratios and firing times come back through every fault" with scenarios {
   set_time_limit(120s)
   scenarios.run(main, autostart: false, () => {
@@ -670,8 +389,6 @@ fn stimulus(name: Str, seconds: Str, before: Int = 4, after: Int = 4) -> Text {
 }
 
 fn listing(stimuli: [Text]) -> Text { "\"stimuli\": [{stimuli.join(", ")}]," }
-
-fn follows(onsets: [Int], frame: Int) -> Bool { onsets.any(onset => onset <= frame < onset + 4) }
 
 const flashes = [10, 30, 50, 70, 90]
 const five_flashes = no_fading + listing([stimulus("flash", "10, 30, 50, 70, 90")])
@@ -926,9 +643,8 @@ test "a map shows each pixel's change, or else its first fault in any frame of t
 }
 
 test "fading is no change in a map" with scenarios {
-  given = given_fading(0.0, 0.0231049)
   with_recording(
-    halving_pixel(0, 1, each("", given) + listing([stimulus("tap", "15", 20, 20)])),
+    halving_pixel(0, 1, each("", halving_pixel_fading) + listing([stimulus("tap", "15", 20, 20)])),
     () => {
       expect run_command("analyze fish out").exit_code == 0
       expect colors_in("maps/tap.png") == [yellow]
@@ -1152,54 +868,6 @@ test "skipped frames have no part in fitted fading, which carries on through the
   })
 }
 
-// What's left of 20,000 counts in a frame, if this share is quickly lost from frame 30 on.
-fn after_shutter(frame: Int, share: F64) -> F64 {
-  left = 1.0 - share + share * (F64(30 - frame) / 5.0).exp()
-  if frame < 30 { 0.0 } else { 20_000.0 * left }
-}
-
-test "quick fading after a late shutter isn't a rise" with scenarios {
-  scene = film_row([1, 2, 3], 200, skip_frames([(0, 29)]), (_, frame) => {
-    (after_shutter(frame, 0.2), after_shutter(frame, 0.0))
-  })
-
-  with_recording(scene, () => {
-    expect run_command("analyze fish out") == CommandResult {
-      stdout: summary("200 frames (30 skipped), 3 regions, 0 rises", "fitted", "1.250"),
-    }
-  })
-}
-
-test "quick fading after a late shutter doesn't hide a rise" with scenarios {
-  scene = film_row([1, 2, 3], 200, "", (at, frame) => {
-    response = if at == 0 and follows([32], frame) { 4000.0 } else { 0.0 }
-    (after_shutter(frame, 0.0) + response, after_shutter(frame, 0.25))
-  })
-
-  with_recording(scene, () => {
-    run = run_command("analyze fish out")
-    expect run.stdout == summary("200 frames, 3 regions, 1 rise", "fitted", "0.750")
-    expect run.stderr.contains("no usable pixels in 30 of 200") and saved_rises() == [(1, 32, 35)]
-  })
-}
-
-test "fitted fading starts after skipped frames, and given rates at frame 0" with scenarios {
-  (rates, source, factor) =
-    each(("", "fitted", "0.729"), (given_fading(0.0, 0.004), "given", "0.673"))
-  scene = film_row([1, 2, 3], 100, rates + skip_frames([(0, 19)]), (at, frame) => {
-    signal = if at == 1 and follows([50], frame) { 13_000.0 } else { 10_000.0 }
-    (signal, 30_000.0 * (-0.004 * F64(frame)).exp())
-  })
-
-  with_recording(scene, () => {
-    expect run_command("analyze fish out") == CommandResult {
-      stdout: summary("100 frames (20 skipped), 3 regions, 1 rise", source, factor),
-    }
-
-    expect saved_rises() == [(2, 50, 53)]
-  })
-}
-
 // Region 1 is nine pixels of cell, which saturate if their signal doubles, and one of silent
 // tissue.
 fn saturating_scene(more_settings: Str, activity: fn(Int) -> F64) -> Scene {
@@ -1259,43 +927,6 @@ test "a region is warned of just when its ratios differ in how many pixels satur
     expect run.exit_code == 0
     expect run.stderr.lines().filter(line => line.contains("saturated")).map(line => "{line}\n")
       == warnings
-  })
-}
-
-// Two silent regions' signals in each frame, at about ten counts, as a camera's noise left them.
-const dim_signals = [
-  [
-    9, 5, 14, 19, 11, 14, 14, 12, 12, 13, 9, 6, 5, 12, 11, 10, 3, 9, 10, 7, 8, 16, 14, 12, 11, 9, 9,
-    12, 8, 9, 15, 6, 8, 15, 11, 11, 8, 6, 13, 3, 11, 8, 10, 4, 13, 12, 11, 11, 6, 11, 11, 10, 1, 10,
-    10, 7, 10, 14, 10, 14, 8, 8, 11, 7, 5, 11, 10, 12, 7, 9, 11, 9, 9, 11, 8, 11, 6, 11, 18, 12, 9,
-    5, 7, 9, 8, 11, 10, 12, 9, 12, 14, 7, 10, 10, 10, 13, 9, 7, 6, 6,
-  ],
-  [
-    15, 9, 9, 14, 12, 7, 9, 11, 9, 6, 10, 11, 14, 13, 12, 8, 7, 7, 12, 13, 5, 12, 13, 14, 12, 13,
-    11, 9, 10, 10, 7, 10, 13, 9, 14, 8, 11, 8, 13, 12, 13, 12, 12, 13, 11, 3, 10, 12, 4, 13, 10, 13,
-    9, 11, 8, 9, 6, 11, 9, 8, 8, 7, 10, 10, 9, 14, 7, 9, 6, 9, 10, 5, 11, 4, 9, 9, 6, 14, 11, 6, 11,
-    11, 8, 8, 13, 16, 11, 16, 5, 5, 10, 8, 11, 15, 7, 11, 10, 6, 9, 7,
-  ],
-]
-
-test "dim regions neither hide a bright one's rise nor change its correction" with scenarios {
-  (labels, counts) =
-    each<(List<u16>, Text)>(([1, 1, 2, 2, 3, 3], "3 regions"), ([1, 1, 0, 0, 0, 0], "1 region"))
-  camera = Camera { saturation: 32_000, electrons_per_count: 2.0, read_noise: 1.0 }
-  microscope = Microscope(frame_seconds: 1.0, min_reference: 60, camera: camera)
-  scene = film_row(labels, 100, "", microscope, (at, frame) => {
-    left = (-0.004 * F64(frame)).exp()
-    if at < 2 {
-      return (if follows([40], frame) { 24_000.0 } else { 20_000.0 }, 30_000.0 * left)
-    }
-
-    (F64((dim_signals[at / 2 - 1][frame] + at % 2) / 2), 500.0 * left)
-  })
-
-  with_recording(scene, () => {
-    expect run_command("analyze fish out").stdout
-      == summary("100 frames, {counts}, 1 rise", "fitted", "0.673")
-    expect saved_rises() == [(1, 40, 43)]
   })
 }
 
@@ -1388,19 +1019,6 @@ test "a large ImageJ stack with a second description has all of its frames" with
 
   expect analyze_imagej(scene, ["ImageJ=1.54f\nimages=60", `{"shape": [60, 1, 3]}`])
     == CommandResult { stdout: summary("60 frames, 3 regions, 1 rise", "fitted", "1.000") }
-}
-
-test "a rate that would overflow is refused, even with a single frame" with scenarios {
-  scene = Scene {
-    width: 1,
-    labels: [1],
-    signal: [[600]],
-    reference: [[1100]],
-    microscope: Microscope { ..twelve_bit, frame_seconds: 2.0 },
-    more_settings: given_fading(1e308, 0.0),
-  }
-
-  with_recording(scene, () => { expect run_command("analyze fish out").exit_code == 1 })
 }
 
 test "a folder that exists is never touched" with scenarios {
