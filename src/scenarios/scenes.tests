@@ -1,5 +1,5 @@
 // Scenes and settings that the tests of several subjects share.
-import /src/fixtures { Scene, film_row, given_fading, twelve_bit }
+import /src/fixtures { Scene, film_row, given_fading, no_fading, twelve_bit }
 
 // Whether a frame is one of the four that start at any onset.
 pub fn follows(onsets: [Int], frame: Int) -> Bool {
@@ -35,3 +35,13 @@ pub fn noisy_cells(
     (glow.signal * signal(glow.label, F64(frame)), glow.reference * reference(F64(frame)))
   })
 }
+
+// One stimulus, for `listing`.
+pub fn stimulus(name: Str, seconds: Str, before: Int = 4, after: Int = 4) -> Text {
+  "\{\"name\": \"{name}\", \"seconds\": [{seconds}], \"before_frames\": {before}, \"after_frames\": {after}}"
+}
+
+pub fn listing(stimuli: [Text]) -> Text { "\"stimuli\": [{stimuli.join(", ")}]," }
+
+pub const flashes = [10, 30, 50, 70, 90]
+pub const five_flashes = no_fading + listing([stimulus("flash", "10, 30, 50, 70, 90")])
