@@ -45,3 +45,26 @@ pub fn listing(stimuli: [Text]) -> Text { "\"stimuli\": [{stimuli.join(", ")}],"
 
 pub const flashes = [10, 30, 50, 70, 90]
 pub const five_flashes = no_fading + listing([stimulus("flash", "10, 30, 50, 70, 90")])
+
+// Three pixels in a row. The first two are a cell that doubles in frames 2 to 5, where first one
+// and then both of them saturate. The third is a region whose reference is always too dim.
+pub fn small_scene() -> Scene {
+  Scene {
+    width: 3,
+    labels: [4, 4, 9],
+    signal: [
+      [356, 356, 356],
+      [356, 356, 356],
+      [612, 612, 999],
+      [612, 4095, 999],
+      [4095, 4095, 999],
+      [612, 612, 999],
+      [356, 356, 356],
+      [356, 356, 356],
+    ],
+    reference: List.filled(8, [1124, 1124, 149]),
+  }
+}
+
+// The length of a generated recording.
+pub type FrameCount = Int where 1 <= it <= 20
