@@ -1,17 +1,19 @@
 // Small recordings for tests.
+import json { Json }
 import random
 import ./tiff { Shape }
 import ./tiff_writer
 
 pub const offset = 100
 
-pub data Camera { saturation: Int, electrons_per_count: F64, read_noise: F64 }
-
-fn Camera.json(self) -> Text {
-  "\{\"saturation\": {@saturation}, \"electrons_per_count\": {@electrons_per_count}, \"read_noise\": {@read_noise}}"
+pub data Camera is Json {
+  saturation: Int,
+  electrons_per_count: F64,
+  read_noise: F64,
+  leakage: F64 = 0.0,
 }
 
-// The settings that every recording needs. There's no leakage.
+// The settings that every recording needs.
 pub data Microscope { frame_seconds: F64, min_reference: Int, signal: Camera, reference: Camera }
 
 // Both colors have the same camera.
@@ -35,7 +37,7 @@ pub const bright = Microscope(frame_seconds: 1.0, min_reference: 4000, camera: C
 // The text of settings.json. Each setting in `more` ends with a comma.
 pub fn settings_with(more: Str = "", microscope: Microscope = twelve_bit) -> Text {
   Microscope { frame_seconds, min_reference, signal, reference } = microscope
-  cameras = "\"signal\": {signal.json()}, \"reference\": {reference.json()}"
+  cameras = "\"signal\": {json.encode(signal)}, \"reference\": {json.encode(reference)}"
   "\{{more} \"frame_seconds\": {frame_seconds}, \"min_reference\": {min_reference}, {cameras}}"
 }
 
@@ -98,7 +100,7 @@ pub fn ome_description(colors: Int, planes: Int, times: Int) -> Text {
     + `Type="uint16"><TiffData/></Pixels></Image></OME>`
 }
 
-// Unless it's given a dark frame and flats, a recording is evenly lit.
+// Unless it's given dark frames and flats, a recording is evenly lit.
 pub data Scene {
   width: Int,
   labels: List<u16>,
@@ -106,21 +108,22 @@ pub data Scene {
   reference: List<List<u16>>,
   microscope: Microscope = twelve_bit,
   more_settings: Text = "",
-  dark: List<u16>? = none,
+  signal_dark: List<u16>? = none,
+  reference_dark: List<u16>? = none,
   signal_flat: List<u16>? = none,
   reference_flat: List<u16>? = none,
 }
 
 pub fn Scene.files(self) -> List<(Text, List<u8>)> {
-  dark = stack(@width, [@dark else List.filled(@labels.size, u16(offset))])
+  dark = List.filled(@labels.size, u16(offset))
   even = List.filled(@labels.size, u16(2000))
   [
     ("settings.json", settings_with(@more_settings, @microscope).into_bytes()),
     ("signal.tif", stack(@width, @signal)),
     ("reference.tif", stack(@width, @reference)),
     ("regions.tif", stack(@width, [@labels])),
-    ("signal_dark.tif", dark),
-    ("reference_dark.tif", dark),
+    ("signal_dark.tif", stack(@width, [@signal_dark else dark])),
+    ("reference_dark.tif", stack(@width, [@reference_dark else dark])),
     ("signal_flat.tif", stack(@width, [@signal_flat else even])),
     ("reference_flat.tif", stack(@width, [@reference_flat else even])),
   ]
@@ -243,7 +246,8 @@ pub fn uneven(seed: Int, width: Size, height: Size, frames: Size) -> (Scene, Lis
     })),
     signal: List.filled(frames, []),
     reference: List.filled(frames, []),
-    dark,
+    signal_dark: dark,
+    reference_dark: dark,
     signal_flat: List.filled_by(area, at => dark[at] + u16(light[at])),
     reference_flat: dark.map(count => count + 2000),
   }

@@ -2,12 +2,15 @@
 // recordings from end to end, its failures and its saving. scenarios/ has a file for each other
 // subject.
 import server/scenarios {
-  CommandResult, check_all_or_nothing, check_concurrent, read_file, run_command, write_file,
+  CommandResult, check_all_or_nothing, check_concurrent, read_file, read_file_bytes, run_command,
+  write_file,
 }
-import ./fixtures { Scene }
+import ./fixtures { Scene, film_row }
 import ./larva
 import ./reports
-import ./scenarios/results { saturation_warning, saved_points, saved_rises, saved_text, warning }
+import ./scenarios/results {
+  frame_name, saturation_warning, saved_points, saved_rises, saved_text, warning,
+}
 import ./scenarios/scenes { listing, small_scene, stimulus }
 
 // Runs `steps` on a machine that has the scene in the folder fish/.
@@ -93,6 +96,28 @@ test "a folder that exists is never touched" with scenarios {
     expect run_command("analyze fish out").exit_code == 3
     expect read_file("out/traces.csv") == "last week's"
     expect run_command("analyze fish fish").exit_code == 3
+  })
+}
+
+test "nine frames are too few to fit fading to, and a second run leaves their results alone"
+    with scenarios {
+  scene = film_row([1, 1, 2, 2, 3, 3], 9, (at, frame) => {
+    (if at < 2 and 3 <= frame <= 5 { 13_000.0 } else { 10_000.0 }, 20_000.0)
+  })
+
+  names = ["traces.csv", "rises.csv", "legend.svg", "summary.txt"].map(name => copy name)
+    + List.filled_by(9, frame => frame_name(frame))
+  with_recording(scene, () => {
+    first = run_command("analyze fish out")
+    expect first.exit_code == 0 and first.stdout == "9 frames, 3 regions, 1 rise\n"
+    expect first.stderr.contains("fading wasn't allowed for")
+    saved = names.map(name => read_file_bytes("out/{name}"))
+
+    second = run_command("analyze fish out")
+    expect second.exit_code == 3
+      and second.stdout == ""
+      and second.stderr.contains("already exists")
+    expect names.map(name => read_file_bytes("out/{name}")) == saved
   })
 }
 

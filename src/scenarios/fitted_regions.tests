@@ -1,8 +1,8 @@
 // Which regions fading is fitted to, when some are faint or noisy.
-import server/scenarios { run_command }
+import server/scenarios { CommandResult, run_command }
 import /src/fixtures { Camera, Microscope, film_row }
 import /src/main { with_recording }
-import ./results { saved_rises, summary }
+import ./results { saved_rises, summary, warning }
 import ./scenes { Glow, bright_cell, follows, noisy_cells }
 
 fn brief_rise_in_first(region: Int, frame: F64) -> F64 {
@@ -80,5 +80,22 @@ test "dim regions neither hide a bright one's rise nor change its correction" wi
     expect run_command("analyze fish out").stdout
       == summary("100 frames, {counts}, 1 rise", "fitted", "0.673")
     expect saved_rises() == [(1, 40, 43)]
+  })
+}
+
+test "regions with about three and a half times the best one's noise are left out, with a warning"
+    with scenarios {
+  scene = film_row([1, 1, 2, 2, 3, 3], 100, (at, frame) => {
+    signal = if at >= 2 { 30.0 } else if follows([50], frame) { 468.0 } else { 360.0 }
+    (signal, 30_000.0 * (-0.004 * F64(frame)).exp())
+  })
+
+  with_recording(scene, () => {
+    expect run_command("analyze fish out") == CommandResult {
+      stdout: summary("100 frames, 3 regions, 1 rise", "fitted", "0.673"),
+      stderr: warning("fading was fitted to just 1 region, as most are faint or hidden"),
+    }
+
+    expect saved_rises() == [(1, 50, 53)]
   })
 }

@@ -191,3 +191,18 @@ test "skipped frames have no part in fitted fading, which carries on through the
     expect saved_rises() == [(2, 30, 33)]
   })
 }
+
+// The time constant is a fifth of the stretch, but three times the number of frames that are kept.
+test "a quick part is measured against the whole stretch, however few frames are kept"
+    with scenarios {
+  skips = skip_frames(List.filled_by(25, at => (16 * at + 1, 16 * at + 15)))
+  scene = film_row([1, 1, 2, 2, 3, 3], 401, skips, (_, frame) => {
+    (15_000.0 + 5000.0 * (F64(-frame) / 80.0).exp(), 20_000.0)
+  })
+
+  with_recording(scene, () => {
+    expect run_command("analyze fish out") == CommandResult {
+      stdout: summary("401 frames (375 skipped), 3 regions, 0 rises", "fitted", "1.330"),
+    }
+  })
+}
