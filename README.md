@@ -58,15 +58,15 @@ The fit follows two shapes:
 
 Noise aside, a silent region then stays within 1% of rest. Brief activity isn't taken for fading, and nor is a slow change in a minority of equally bright regions. Nor are responses to a repeated stimulus, whatever their spacing and the recording's length.
 
-Regions that are too faint to show fading are left out of the fit, and so are dim ones beside brighter ones. "Most regions" in this section means most of the others. The command warns if that leaves under half of them, or if it has to fit to faint ones after all.
+Regions that are too faint to show fading are left out of the fit, and so are noisy ones beside brighter ones. "Most regions" in this section means most of the others. The command warns if that leaves under half of them, or if it has to fit to faint ones after all.
 
-A region's *noise* here is its uncertainty as a fraction of its ratio. It's *dim* if that's over three times the least noisy region's, unless there are enough like it to show the fading well. In 100 frames, that takes 3 regions with up to 3.4% of noise, or 25 with up to 10%, counting the less noisy ones too. A longer recording takes fewer, but over 10% is always too much.
+A region's *noise* here is its uncertainty as a fraction of its ratio. It's *noisy* if that's over three times the least noisy region's, unless there are enough like it to show the fading well. In 100 frames, that takes 3 regions with up to 3.4% of noise, or 25 with up to 10%, counting the less noisy ones too. A longer recording takes fewer, but over 10% is always too much.
 
 **A fit needs most regions to be at rest for over half of every twentieth of the fitted stretch,** which in 2,000 frames is 51 of each 100. They needn't rest at the same times. With less rest the fit may be wrong, and there's no warning, so set `fading` or `rest_frames`. A fit also has these limits:
 - **Activity in most regions that dies away from the first frame can't be told from fading, and is taken as fading.** With noise, so may be a weak or slow decay that starts a frame or two later. So leave some rest before the first stimulus.
 - Nor can a slow or lasting change in most regions, such as a drug's, be told from it. For those experiments, set `fading` from a control, and set `rest_frames`.
-- **Dim regions have no say, so a slow change in most of the brighter ones is taken as fading,** even if that's just one cell. If it may change slowly, mark more bright regions or set `fading`.
-- No region is dim beside one that has no ratio in the first twentieth of the fitted stretch, or too few to fit to. If every bright region is like that, noisy ones can spoil the fit, and hide a bright one's rise.
+- **Noisy regions have no say, so a slow change in most of the brighter ones is taken as fading,** even if that's just one cell. If it may change slowly, mark more bright regions or set `fading`.
+- No region counts as noisy beside one that has no ratio in the first twentieth of the fitted stretch, or too few to fit to. If every bright region is like that, noisy ones can spoil the fit, and hide a bright one's rise.
 - A quick part has to be seen. If most regions are active for nearly all the time that it takes, those frames can be corrected wrongly, and their rise can be mistimed or, with noise, missed. If most regions dip at the start, the fading after that can look like a rise.
 - Regions that fade at different rates, as they can under uneven light, still share one correction. They can then gain false rises or lose real ones.
 - An error due to noise grows after the `rest_frames`, so make them a good part of the recording.
@@ -236,7 +236,7 @@ Also only tested:
 - That with leakage, a slide's color doesn't change the ratios if each flat has only its own light.
 - That fading of the shapes above isn't a rise and doesn't hide a brief one, on drawn recordings with and without camera noise.
 - That faint regions don't spoil a bright one's correction, on drawn recordings.
-- That silent dim regions cost a bright one no clear rise, and give it no false one, on drawn recordings with camera noise.
+- That silent noisy regions cost a bright one no clear rise, and give it no false one, on drawn recordings with camera noise.
 - That a cell's fading rim neither invents a rise nor hides a response of 20%, on drawn recordings with camera noise.
 - That a rise that's only kept pixels dropping out gets a warning, on drawn recordings.
 - That repeated responses aren't taken for fading, wherever the recording stops, on drawn recordings with barely enough rest.

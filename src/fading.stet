@@ -1,7 +1,7 @@
 // The correction for fading, which is given or fitted, and which all regions share.
 import math
 import parallel
-import ./dimness { Quality }
+import ./noisiness { Quality }
 import ./experiment { Settings }
 import ./fading_curve { Curve }
 import ./problem { Problem }
@@ -75,7 +75,8 @@ pub fn Fading.new(
   fading
 }
 
-// What to multiply a frame's ratios by, to compare them with frame 0's.
+// What to multiply a frame's ratios by, to compare them with those of the frame in which fading
+// starts. It's 1 up to that frame.
 pub fn Fading.correction(self, frame: Int) -> F32 {
   F32((-@curve.change_by(max(frame - @start, 0))).exp())
 }
@@ -102,8 +103,8 @@ fn fit_best_regions(
   trace_of: pure fn(Size) -> Series,
 ) -> Fading {
   clear = List.filled_by(are_faint.size, at => Size(at)).filter(region => not are_faint[region])
-  if fit(bins, frame_count, clear.size, at => trace_of(clear[at])) is some((curve, dim_count)) {
-    used = clear.size - dim_count
+  if fit(bins, frame_count, clear.size, at => trace_of(clear[at])) is some((curve, noisy_count)) {
+    used = clear.size - noisy_count
     doubt = if 2 * used < are_faint.size { some(Doubt.few_regions(used)) } else { none }
     return Fading { source: :fitted, curve, doubt }
   }
@@ -127,7 +128,7 @@ fn Candidate.new(region: Size, trace: Series, bins: Bins, frame_count: Size) -> 
   Candidate { region, is_spread, quality, row: row_of(condensed, bins) }
 }
 
-// Also returns how many of the regions were left out as dim.
+// Also returns how many of the regions were left out as noisy.
 fn fit(
   bins: Bins,
   frame_count: Size,
@@ -142,18 +143,18 @@ fn fit(
   }
 
   if not candidates.any(candidate => candidate.is_spread) { return none }
-  limit = dimness.noise_limit(candidates.map(candidate => candidate.quality))
-  var regions = List<Size>(), rows = List<Row>(), dim_count: Size = 0
+  limit = noisiness.noise_limit(candidates.map(candidate => candidate.quality))
+  var regions = List<Size>(), rows = List<Row>(), noisy_count: Size = 0
   for candidate in take candidates {
     if candidate.quality.noise > limit {
-      dim_count += 1
+      noisy_count += 1
     } else {
       regions.push(candidate.region)
       if take candidate.row is some(placed) { rows.push(placed) }
     }
   }
 
-  (try fit_curve(bins, frame_count, regions, rows, trace_of), dim_count)
+  (try fit_curve(bins, frame_count, regions, rows, trace_of), noisy_count)
 }
 
 fn fit_curve(

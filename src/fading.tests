@@ -282,7 +282,7 @@ test "a bright region's slow climb is only taken for fading if the others are to
 }
 
 // The uncertainty stays the same, so the one that climbs ends up far less noisy than the others.
-test "a slow climb in one of three equally dim regions isn't taken for fading" {
+test "a slow climb in one of three equally noisy regions isn't taken for fading" {
   traces = [0.03, -0.001, -0.001].map(drift => {
     drifting(100, drift).map(sample => Sample { ..sample, uncertainty: 0.1 })
   })
@@ -291,11 +291,11 @@ test "a slow climb in one of three equally dim regions isn't taken for fading" {
   expect fading.curve.drift.is_near(-0.001, 1e-9) and fading.doubt is none
 }
 
-test "dim regions stay in a fit, if the bright one misses the opening or can't be fitted to" {
+test "noisy regions stay in a fit, if the bright one misses the opening or can't be fitted to" {
   (start, end, is_enough) = each((4, 100, true), (5, 100, false), (0, 45, true), (0, 40, false))
-  dim = as_noisy_as(0.2, drifting(100, -0.001))
+  noisy = as_noisy_as(0.2, drifting(100, -0.001))
   bright = as_noisy_as(0.002, drifting(100, 0.0)[start..end])
-  fading = fading_of(settings(), 100, [dim, dim, bright])
+  fading = fading_of(settings(), 100, [noisy, noisy, bright])
   expect fading.source is :fitted
   expect fading.curve.drift.is_near(if is_enough { 0.0 } else { -0.001 }, 1e-9)
 }

@@ -10,6 +10,7 @@ import parallel
 import ./fading_curve { Curve }
 import ./series { Series }
 import ./statistics
+import ./trend { min_noise }
 
 // Most regions have to rest for over half of each of this many equal parts of the fitted stretch.
 const part_count = 20
@@ -18,9 +19,6 @@ const part_count = 20
 // further.
 const resting_sigmas = 3.0
 const response_sigmas = 4.0
-
-// Even a trace with no noise is only as exact as whole counts are.
-const min_noise = 1e-4
 
 // A fit may leave a silent region this far from rest.
 const tolerance = 0.01

@@ -71,7 +71,7 @@ pub fn Bins.condense(self, trace: Series) -> List<Sample> {
     count = (end - start - 1) | 1
     Sample { ratio, uncertainty, .. } = median_sample(trace, end - count, count)
 
-    // Noise would shrink by the square root, but the faint tails of responses don't average out.
+    // Noise would shrink by the square root, but the low tails of responses don't average out.
     condensed.push(Sample {
       frame: @frames[bin.middle()],
       ratio,

@@ -12,8 +12,8 @@ const apart_sigmas = 3.0
 // counts as no better than this fraction of one region's noise.
 const min_averaged_noise = 0.3
 
-// Even a trace with no noise is only as exact as whole counts are.
-const min_noise = 1e-4
+// Even a trace with no noise is only as exact as whole counts are. This is a fraction of a ratio.
+pub const min_noise = 1e-4
 
 // A region's distance from the others is measured over this many frames at a time. Noise alone
 // keeps it under `steady_sigmas` on average.
@@ -77,7 +77,7 @@ pub fn Row.new(trace: [Sample], frames: [Size]) -> Row {
   stated = trace.map(Reading.of)
 
   // A short trace can be smooth by chance, so its uncertainty stands unless it's far smoother. A
-  // twentieth always stands, for the rounding of a dim region's counts.
+  // twentieth always stands, for the rounding of a region's few counts.
   seen = roughness(stated)
   scale = max(seen, (4.0 * seen).clamp(0.05, 1.0))
   var places = List.filled(frames.size, Place {}), at = 0

@@ -48,7 +48,7 @@ test "averaging lowers the noise, and the trend says how much is left" {
   expect trend[50].noise.is_near(noise / 3.0, noise / 10.0)
 }
 
-test "dim regions don't drown a bright one" {
+test "noisy regions don't drown a bright one" {
   var rng = random.new(1)
   traces = [noisy(edit rng, 0.1), noisy(edit rng, 0.01), noisy(edit rng, 0.1)]
   expect error_of(trend_of(traces)) < 0.015

@@ -24,8 +24,8 @@ test "regions with no signal don't hide a bright one's rise" with scenarios {
 }
 
 test "regions that fade through min_reference don't hide a bright one's rise" with scenarios {
-  dim = List.filled_by(400, at => Glow { label: u16(2 + at % 2), signal: 500.0, reference: 62.0 })
-  scene = noisy_cells(bright_cell(1) + dim, brief_rise_in_first, frame => (-frame / 200.0).exp())
+  faint = List.filled_by(400, at => Glow { label: u16(2 + at % 2), signal: 500.0, reference: 62.0 })
+  scene = noisy_cells(bright_cell(1) + faint, brief_rise_in_first, frame => (-frame / 200.0).exp())
   with_recording(scene, () => {
     run = run_command("analyze fish out")
     expect run.stderr.contains("fading was fitted to just 1 region, as most are faint or hidden\n")
@@ -47,7 +47,7 @@ test "a fit to regions that are all faint comes with a warning" with scenarios {
 }
 
 // Two silent regions' signals in each frame, at about ten counts, as a camera's noise left them.
-const dim_signals = [
+const noisy_signals = [
   [
     9, 5, 14, 19, 11, 14, 14, 12, 12, 13, 9, 6, 5, 12, 11, 10, 3, 9, 10, 7, 8, 16, 14, 12, 11, 9, 9,
     12, 8, 9, 15, 6, 8, 15, 11, 11, 8, 6, 13, 3, 11, 8, 10, 4, 13, 12, 11, 11, 6, 11, 11, 10, 1, 10,
@@ -62,7 +62,7 @@ const dim_signals = [
   ],
 ]
 
-test "dim regions neither hide a bright one's rise nor change its correction" with scenarios {
+test "noisy regions neither hide a bright one's rise nor change its correction" with scenarios {
   (labels, counts) =
     each<(List<u16>, Text)>(([1, 1, 2, 2, 3, 3], "3 regions"), ([1, 1, 0, 0, 0, 0], "1 region"))
   camera = Camera { saturation: 32_000, electrons_per_count: 2.0, read_noise: 1.0 }
@@ -73,7 +73,7 @@ test "dim regions neither hide a bright one's rise nor change its correction" wi
       return (if follows([40], frame) { 24_000.0 } else { 20_000.0 }, 30_000.0 * left)
     }
 
-    (F64((dim_signals[at / 2 - 1][frame] + at % 2) / 2), 500.0 * left)
+    (F64((noisy_signals[at / 2 - 1][frame] + at % 2) / 2), 500.0 * left)
   })
 
   with_recording(scene, () => {

@@ -1,15 +1,15 @@
-// Finds the regions that would only add noise to a fit of fading, beside brighter ones.
+// Finds the noisy regions, which would only add noise to a fit of fading beside better ones.
 //
 // A fit goes by what most regions do, so noisy ones could outvote a bright one. But it takes the
 // others to tell a bright one's slow change from fading, so they're kept if they're good enough.
 import math
 import ./series { Series }
 
-// A region is never dim unless it's over this many times as noisy as the best.
+// A region is only noisy if it has over this many times the best one's noise.
 const max_noise_ratio = 3.0
 
-// Noisier regions are good enough if averaging all of their points leaves this much noise. No more
-// than `max_points` count, since the bias of a few whole counts doesn't average out.
+// Such regions are still good enough if averaging all of their points leaves this much noise. No
+// more than `max_points` count, since the bias of a few whole counts doesn't average out.
 const max_averaged_noise = 0.002
 const max_points = 2500
 
@@ -33,7 +33,7 @@ pub fn Quality.new(trace: Series, can_lead: Bool) -> Quality {
   Quality { noise: noises.max() else panic("a trace has samples"), points, can_lead }
 }
 
-// A region that's noisier than this is dim.
+// A region with more noise than this is noisy.
 pub fn noise_limit(regions: [Quality]) -> F64 {
   ranked = regions.sorted_by(region => region.noise)
   best = ranked.first_where(region => region.can_lead) else return F64.infinity()
