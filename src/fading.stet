@@ -7,10 +7,11 @@ import ./fading_curve { Curve }
 import ./problem { Problem }
 import ./quick_fading
 import ./resting
-import ./series { Sample, Series }
+import ./series { Series }
 import ./skipping { KeptFrames }
 import ./statistics
-import ./survey { Bins }
+import ./stretch { PlacedTrace, Stretch }
+import ./survey { Bins, Condensed }
 import ./trend { Reading, Row }
 
 // With fewer samples, one rise could pass for a trend.
@@ -31,7 +32,7 @@ pub type Source = given | fitted | unknown
 // Why a fit may be wrong.
 pub type Doubt = few_regions(fitted: Size) | faint_regions
 
-// The curve counts its frames from `start`, and nothing fades before that.
+// The curve is of the frames elapsed since frame `start`, and nothing fades before that.
 pub type Fading {
   pub readonly source: Source,
   start: Size = 0,
@@ -55,12 +56,11 @@ pub fn Fading.new(
     drift = (rates.reference_per_second - rates.signal_per_second) * settings.frame_seconds
     Fading { source: :given, curve: Curve { drift } }
   } else {
-    lit = kept.counted_from(start)
+    stretch = Stretch.new(start, settings.fitted_stretch(frame_count), kept)
     fitted = fit_best_regions(
-      Bins.new(settings.fitted_stretch(frame_count) - start, lit),
-      lit.frame_count(),
+      Bins.new(stretch),
       are_faint,
-      region => positive(lit.close_gaps(trace_of(region).counted_from(start))),
+      region => stretch.place(positive(trace_of(region))),
     )
     Fading { ..fitted, start }
   }
@@ -81,8 +81,8 @@ pub fn Fading.correction(self, frame: Int) -> F32 {
   F32((-@curve.change_by(max(frame - @start, 0))).exp())
 }
 
-fn is_too_steep(curve: Curve, frame_count: Size) -> Bool {
-  curve.change_by(frame_count - 1).abs() > max_drift.ln()
+fn is_too_steep(curve: Curve, length: Size) -> Bool {
+  curve.change_by(length - 1).abs() > max_drift.ln()
 }
 
 fn positive(take trace: Series) -> Series {
@@ -98,18 +98,17 @@ simd fn count_positive(ratios: [F64]) -> Int { ratios.count(ratio => ratio > 0.0
 // Faint regions are only fitted to if the others can't be.
 fn fit_best_regions(
   bins: Bins,
-  frame_count: Size,
   are_faint: [Bool],
-  trace_of: pure fn(Size) -> Series,
+  trace_of: pure fn(Size) -> PlacedTrace,
 ) -> Fading {
   clear = List.filled_by(are_faint.size, at => Size(at)).filter(region => not are_faint[region])
-  if fit(bins, frame_count, clear.size, at => trace_of(clear[at])) is some((curve, noisy_count)) {
+  if fit(bins, clear.size, at => trace_of(clear[at])) is some((curve, noisy_count)) {
     used = clear.size - noisy_count
     doubt = if 2 * used < are_faint.size { some(Doubt.few_regions(used)) } else { none }
     return Fading { source: :fitted, curve, doubt }
   }
 
-  if fit(bins, frame_count, are_faint.size, trace_of) is some((curve, _)) {
+  if fit(bins, are_faint.size, trace_of) is some((curve, _)) {
     return Fading { source: :fitted, curve, doubt: :faint_regions }
   }
 
@@ -119,25 +118,20 @@ fn fit_best_regions(
 // What a first pass finds in a region that has enough samples.
 data Candidate { region: Size, is_spread: Bool, quality: Quality, row: Row? }
 
-fn Candidate.new(region: Size, trace: Series, bins: Bins, frame_count: Size) -> Candidate? {
+fn Candidate.new(region: Size, trace: PlacedTrace, bins: Bins) -> Candidate? {
   if trace.size() < min_samples { return none }
   condensed = bins.condense(trace)
-  is_spread = can_fit(evenly_spaced(condensed, bins), frame_count)
-  is_early = trace.frames[0] * opening_parts < bins.frames.size
+  is_spread = can_fit(evenly_spaced(condensed, bins), bins.stretch.horizon)
+  is_early = trace.places[0] * opening_parts < bins.stretch.place_count()
   quality = Quality.new(trace, is_spread and is_early)
   Candidate { region, is_spread, quality, row: row_of(condensed, bins) }
 }
 
 // Also returns how many of the regions were left out as noisy.
-fn fit(
-  bins: Bins,
-  frame_count: Size,
-  region_count: Size,
-  trace_of: pure fn(Size) -> Series,
-) -> (Curve, Size)? {
+fn fit(bins: Bins, region_count: Size, trace_of: pure fn(Size) -> PlacedTrace) -> (Curve, Size)? {
   var candidates = List<Candidate>()
   for found in take parallel.filled_by(region_count, region => {
-    Candidate.new(region, trace_of(region), bins, frame_count)
+    Candidate.new(region, trace_of(region), bins)
   }) {
     if take found is some(candidate) { candidates.push(candidate) }
   }
@@ -154,22 +148,21 @@ fn fit(
     }
   }
 
-  (try fit_curve(bins, frame_count, regions, rows, trace_of), noisy_count)
+  (try fit_curve(bins, regions, rows, trace_of), noisy_count)
 }
 
 fn fit_curve(
   bins: Bins,
-  frame_count: Size,
   regions: [Size],
   take rows: List<Row>,
-  trace_of: pure fn(Size) -> Series,
+  trace_of: pure fn(Size) -> PlacedTrace,
 ) -> Curve? {
   readings = trend.shared_by(rows, bins.middles)
 
   // Without repeated responses, a fit to the resting frames could mistake a long rise for them.
   if fit_to_rest(readings, bins, regions.size, at => trace_of(regions[at])) is some(curve)
       and resting.shows_repeated_responses(
-        bins.frames,
+        bins.stretch,
         curve,
         regions.size,
         at => trace_of(regions[at]),
@@ -179,18 +172,18 @@ fn fit_curve(
 
   quick_fading.fit(readings, bins.stretch, :occasional) else Curve {
     drift: try fit_drift(
-      frame_count,
+      bins.stretch.horizon,
       regions.size,
       at => evenly_spaced(bins.condense(trace_of(regions[at])), bins),
     ),
   }
 }
 
-fn evenly_spaced(condensed: [Sample], bins: Bins) -> List<Sample> {
-  condensed.filter(sample => bins.is_evenly_spaced(sample.frame))
+fn evenly_spaced(condensed: [Condensed], bins: Bins) -> List<Condensed> {
+  condensed.filter(sample => bins.is_evenly_spaced(sample.elapsed))
 }
 
-fn row_of(condensed: [Sample], bins: Bins) -> Row? {
+fn row_of(condensed: [Condensed], bins: Bins) -> Row? {
   if condensed.size >= min_samples { Row.new(condensed, bins.middles) } else { none }
 }
 
@@ -200,12 +193,12 @@ fn fit_to_rest(
   first_trend: [Reading],
   bins: Bins,
   count: Size,
-  trace_of: pure fn(Size) -> Series,
+  trace_of: pure fn(Size) -> PlacedTrace,
 ) -> Curve? {
   var curve = try fit_between_responses(first_trend, bins)
   for _ in 0..max_refits {
     guess = curve
-    rest = resting.Finder.new(bins.frames, guess, count, trace_of)
+    rest = resting.Finder.new(bins.stretch, guess, count, trace_of)
     var rows = List<Row>()
     for row in take parallel.filled_by(
       count,
@@ -216,9 +209,10 @@ fn fit_to_rest(
 
     if rows.is_empty() { return none }
     var readings = trend.shared_by(rows, bins.middles)
-    for edit reading in readings { reading.level += guess.change_by(reading.frame) }
+    for edit reading in readings { reading.level += guess.change_by(reading.elapsed) }
     curve = try fit_between_responses(readings, bins)
-    moves = readings.map(reading => curve.change_by(reading.frame) - guess.change_by(reading.frame))
+    moves =
+      readings.map(reading => curve.change_by(reading.elapsed) - guess.change_by(reading.elapsed))
     if moves.all(move => move.abs() < settled_change) { break }
   }
 
@@ -226,16 +220,16 @@ fn fit_to_rest(
 }
 
 fn fit_between_responses(readings: [Reading], bins: Bins) -> Curve? {
-  drift = try median_slope(readings.filter(reading => bins.is_evenly_spaced(reading.frame)))
+  drift = try median_slope(readings.filter(reading => bins.is_evenly_spaced(reading.elapsed)))
   curve = quick_fading.fit(readings, bins.stretch, :repeated) else Curve { drift }
-  if is_too_steep(curve, bins.stretch) { none } else { curve }
+  if is_too_steep(curve, bins.stretch.length) { none } else { curve }
 }
 
 // All regions share one drift, so that a slow change in a few of them isn't taken for fading.
-fn fit_drift(frame_count: Size, count: Size, condensed: pure fn(Size) -> List<Sample>) -> F64? {
+fn fit_drift(horizon: Size, count: Size, condensed: pure fn(Size) -> List<Condensed>) -> F64? {
   slopes = parallel.filled_by(count, at => {
     trace = condensed(at)
-    if can_fit(trace, frame_count) { median_slope(trace.map(Reading.of)) } else { none }
+    if can_fit(trace, horizon) { median_slope(trace.map(Reading.of)) } else { none }
   })
 
   statistics.median(slopes.filter_map(slope => slope))
@@ -243,11 +237,11 @@ fn fit_drift(frame_count: Size, count: Size, condensed: pure fn(Size) -> List<Sa
 
 // A line through a short stretch is far off at the other end of a recording, which would look like
 // a rise. So its standard error, at both ends, has to be no more than that of one sample.
-fn can_fit(samples: [Sample], frame_count: Size) -> Bool {
+fn can_fit(samples: [Condensed], horizon: Size) -> Bool {
   if samples.size < min_samples { return false }
-  center = math.sum_of(samples, sample => F64(sample.frame)) / F64(samples.size)
-  spread = math.sum_of(samples, sample => (F64(sample.frame) - center).powi(2))
-  max(center, F64(frame_count - 1) - center) <= spread.sqrt()
+  center = math.sum_of(samples, sample => F64(sample.elapsed)) / F64(samples.size)
+  spread = math.sum_of(samples, sample => (F64(sample.elapsed) - center).powi(2))
+  max(center, F64(horizon - 1) - center) <= spread.sqrt()
 }
 
 // The Theil-Sen slope, which brief activity barely moves.
@@ -255,7 +249,7 @@ fn median_slope(readings: [Reading]) -> F64? {
   var slopes = List<F64>()
   for at, later in readings {
     for earlier in readings[..at] {
-      slopes.push((later.level - earlier.level) / F64(later.frame - earlier.frame))
+      slopes.push((later.level - earlier.level) / F64(later.elapsed - earlier.elapsed))
     }
   }
 

@@ -1,6 +1,7 @@
 import random
 import ./fixtures { Microscope }
 import ./rises
+import ./series { Sample }
 import ./skipping { Skip }
 
 fn settings(more: Str = "") -> Settings { experiment.parse(fixtures.settings_with(more)) }
@@ -21,6 +22,13 @@ fn trace_of(frames: Size, ratio_at: fn(F64) -> F64) -> List<Sample> {
 
 fn drifting(frames: Size, drift: F64) -> List<Sample> {
   trace_of(frames, frame => 0.4 * (drift * frame).exp())
+}
+
+// The drift of traces that start at frame 0, with a bin for each frame.
+fn even_drift(frames: Size, traces: [List<Sample>]) -> F64 {
+  fit_drift(frames, traces.size, at => traces[at].map(sample => {
+    Condensed { elapsed: sample.frame, ratio: sample.ratio, uncertainty: sample.uncertainty }
+  })) else panic("there's enough to fit")
 }
 
 test "given rates are used in place of a fit" {
@@ -55,7 +63,7 @@ test "noise alone leaves the fit an even drift" {
     trace_of(frames, frame => (0.002 * frame).exp() + 0.01 * rng.normal())
   })
 
-  drift = fit_drift(frames, traces.size, at => traces[at]) else panic("there's enough to fit")
+  drift = even_drift(frames, traces)
   expect fading_of(settings(), frames, traces).curve == Curve { drift }
 }
 
@@ -102,7 +110,7 @@ test "a lasting step isn't a quick part" {
   var rng = random.new(each(0..3))
   onset = each(20.0, 35.0, 70.0)
   trace = trace_of(100, frame => 0.01 * rng.normal() + if frame < onset { 1.0 } else { 1.3 })
-  drift = fit_drift(100, 1, _ => trace) else panic("there's enough to fit")
+  drift = even_drift(100, [trace])
   expect fading_of(settings(), 100, [trace]).curve == Curve { drift }
 }
 
@@ -226,7 +234,7 @@ test "the gaps that twitches leave aren't repeated responses" {
   spans = [(20, 22), (50, 50), (71, 74)]
   trace = trace_of(100, frame => (0.002 * frame).exp() + 0.005 * rng.normal())
   kept = trace.filter(sample => not spans.any(((first, last)) => first <= sample.frame <= last))
-  drift = fit_drift(100, 1, _ => kept) else panic("there's enough to fit")
+  drift = even_drift(100, [kept])
   expect fading_skipping(spans, trace).curve == Curve { drift }
 }
 

@@ -8,13 +8,13 @@ pub data QuickPart { share: F64 = 0.0, rate: F64 = 0.0 }
 
 // The logarithm of what's left of the marker, apart from its slow fading, and the derivatives of
 // that by the share and the rate.
-fn QuickPart.left_at(self, frame: F64) -> (F64, F64, F64) {
-  decay = (-@rate * frame).exp()
+fn QuickPart.left_at(self, elapsed: F64) -> (F64, F64, F64) {
+  decay = (-@rate * elapsed).exp()
   left = 1.0 - @share * (1.0 - decay)
-  (left.ln(), (decay - 1.0) / left, -frame * @share * decay / left)
+  (left.ln(), (decay - 1.0) / left, -elapsed * @share * decay / left)
 }
 
-// The logarithm of a resting ratio, which is `level` in frame 0.
+// The logarithm of a resting ratio, which is `level` when no frames have elapsed.
 pub data Curve {
   level: F64 = 0.0,
   drift: F64 = 0.0,
@@ -22,14 +22,14 @@ pub data Curve {
   reference: QuickPart = QuickPart {},
 }
 
-pub fn Curve.change_by(self, frame: Int) -> F64 {
-  time = F64(frame)
+pub fn Curve.change_by(self, elapsed: Int) -> F64 {
+  time = F64(elapsed)
   @drift * time + @signal.left_at(time).0 - @reference.left_at(time).0
 }
 
 // In standard deviations.
 pub fn Curve.height_of(self, reading: Reading) -> F64 {
-  (reading.level - @level - @change_by(reading.frame)) / reading.noise
+  (reading.level - @level - @change_by(reading.elapsed)) / reading.noise
 }
 
 // The quick parts that a fit may choose from.
@@ -63,7 +63,7 @@ fn curve_of(parameters: [F64; 6]) -> Curve {
 }
 
 fn Curve.misfit(self, reading: Reading) -> Misfit<6> {
-  time = F64(reading.frame)
+  time = F64(reading.elapsed)
   (signal, by_signal_share, by_signal_rate) = @signal.left_at(time)
   (reference, by_reference_share, by_reference_rate) = @reference.left_at(time)
   var gradient = [

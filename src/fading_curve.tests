@@ -6,9 +6,9 @@ fn true_ratio(time: F64) -> F64 {
 }
 
 test "a curve can follow a quick part in both colors, and carries on after its readings" {
-  readings = List.filled_by(200, frame => Reading {
-    frame,
-    level: (0.4 * true_ratio(F64(frame))).ln(),
+  readings = List.filled_by(200, elapsed => Reading {
+    elapsed,
+    level: (0.4 * true_ratio(F64(elapsed))).ln(),
     noise: 0.01,
   })
 

@@ -3,7 +3,7 @@
 // A fit goes by what most regions do, so noisy ones could outvote a bright one. But it takes the
 // others to tell a bright one's slow change from fading, so they're kept if they're good enough.
 import math
-import ./series { Series }
+import ./stretch { PlacedTrace }
 
 // A region is only noisy if it has over this many times the best one's noise.
 const max_noise_ratio = 3.0
@@ -22,7 +22,7 @@ pub data Quality { noise: F64, points: Size, can_lead: Bool }
 
 // The noisiest part counts, so that a slow climb can't make one region brighter than its equals.
 // The trace isn't empty, and its ratios are positive.
-pub fn Quality.new(trace: Series, can_lead: Bool) -> Quality {
+pub fn Quality.new(trace: PlacedTrace, can_lead: Bool) -> Quality {
   points = trace.size()
   parts = min(points, part_count)
   noises = List.filled_by(parts, part => {

@@ -9,6 +9,7 @@ import random
 import ./fading_curve { Curve, Limits, QuickPart }
 import ./least_squares { Bounds }
 import ./statistics
+import ./stretch { Stretch }
 import ./trend { Reading }
 
 // How often spells are expected. If each of many spells had a cost, a curve that missed the rest
@@ -49,7 +50,7 @@ table Shape       | signal: F64 | reference: F64 | rates: (F64, F64) | dips_from
 }
 
 // Returns none unless a quick part stands clearly above the noise.
-pub fn fit(measured: [Reading], stretch: Size, activity: Activity) -> Curve? {
+pub fn fit(measured: [Reading], stretch: Stretch, activity: Activity) -> Curve? {
   // A trend can wander by more than its noise from frame to frame. Every reading would then be in
   // a spell, on the right curve and on a wrong one alike.
   draws = parallel.map(Shape.all, shape => Search { trend: measured, stretch, shape }.draws())
@@ -87,14 +88,14 @@ fn Fit.is_clearly_bent(self) -> Bool {
   gain > clear_sigmas.powi(2)
 }
 
-data Search { trend: [Reading], stretch: Size, shape: Shape }
+data Search { trend: [Reading], stretch: read Stretch, shape: Shape }
 
 fn Search.limits(self) -> Limits {
   (slowest, fastest) = @shape.rates
   Limits {
     signal_share: @shape.signal,
     reference_share: @shape.reference,
-    rate: Bounds { low: slowest / F64(@stretch), high: fastest / F64(@stretch) },
+    rate: Bounds { low: slowest / F64(@stretch.length), high: fastest / F64(@stretch.length) },
   }
 }
 
@@ -211,9 +212,9 @@ fn Search.explain(self, curve: Curve, activity: Activity) -> Fit {
 // repeated responses may be dips, anywhere after the first reading.
 fn Search.dip_cost(self, reading: Reading, activity: Activity) -> F64 {
   if @shape is :even { return 0.0 }
-  elapsed = F64(reading.frame - @trend[0].frame) / F64(@stretch)
-  if activity is :repeated and elapsed > 0.0 { return 0.0 }
-  if elapsed < @shape.dips_from { F64.infinity() } else { extra_cost_per_dipping_reading }
+  fraction = F64(reading.elapsed - @trend[0].elapsed) / F64(@stretch.length)
+  if activity is :repeated and fraction > 0.0 { return 0.0 }
+  if fraction < @shape.dips_from { F64.infinity() } else { extra_cost_per_dipping_reading }
 }
 
 // A quick part that's gone in a few frames would make a cheap spell. So a spell costs more if it's

@@ -3,13 +3,10 @@
 // A trace here is a region's uncorrected samples from the fitted stretch, in order. It isn't empty,
 // and its ratios are positive. Each pass over the traces asks for them again, and keeps only a
 // summary of each.
-//
-// Skipped frames are no part of the stretch, so that they aren't taken for gaps or for activity.
-// `frames` has the others, and a trace numbers them by their places in it.
 import parallel
 import ./fading_curve { Curve }
-import ./series { Series }
 import ./statistics
+import ./stretch { PlacedTrace, Stretch }
 import ./trend { min_noise }
 
 // Most regions have to rest for over half of each of this many equal parts of the fitted stretch.
@@ -39,12 +36,13 @@ data Level { rest: F64, scatter: F64 }
 
 // One region's samples, corrected by the curve and divided by its rest. `edges` has the positions
 // at which they're divided into the parts of the stretch.
-data Corrected { trace: Series, edges: List<Size>, level: Level }
+data Corrected { trace: PlacedTrace, edges: List<Size>, level: Level }
 
 inline fn height_of(ratio: F64) -> F64 { ratio - 1.0 }
 
-fn corrections_for(curve: Curve, frames: [Size]) -> List<F64> {
-  frames.map(frame => (-curve.change_by(frame)).exp())
+// One for each place.
+fn corrections_for(curve: Curve, stretch: Stretch) -> List<F64> {
+  stretch.elapsed_at.map(elapsed => (-curve.change_by(elapsed)).exp())
 }
 
 simd fn Level.of(uncorrected: [F64], factors: [F64]) -> Level {
@@ -61,23 +59,27 @@ simd fn Level.of(uncorrected: [F64], factors: [F64]) -> Level {
 }
 
 // `known` saves finding the level again.
-simd fn Corrected.new(take trace: Series, corrections: [F64], known: Level? = none) -> Corrected {
-  Series { frames, ratios, uncertainties } = take trace
-  factors = if frames.size == corrections.size {
+simd fn Corrected.new(
+  take trace: PlacedTrace,
+  corrections: [F64],
+  known: Level? = none,
+) -> Corrected {
+  PlacedTrace { places, ratios, uncertainties } = take trace
+  factors = if places.size == corrections.size {
     copy corrections
   } else {
-    frames.map(frame => corrections[frame])
+    places.map(place => corrections[place])
   }
 
   level = known else Level.of(ratios, factors)
   scales = factors.map(factor => factor / level.rest)
   edges: List<Size> = List.filled_by(part_count + 1, part => {
-    frames.partition_point(frame => frame * part_count < part * corrections.size)
+    places.partition_point(place => place * part_count < part * corrections.size)
   })
 
   Corrected {
-    trace: Series {
-      frames,
+    trace: PlacedTrace {
+      places,
       ratios: times(ratios, scales),
       uncertainties: times(uncertainties, scales),
     },
@@ -105,16 +107,16 @@ inline fn Corrected.noise_at(self, at: Size) -> F64 {
 pub type Finder { corrections: List<F64>, levels: List<Level>, bands: List<Band?> }
 
 pub fn Finder.new(
-  frames: [Size],
+  stretch: Stretch,
   guess: Curve,
   count: Size,
-  trace_of: pure fn(Size) -> Series,
+  trace_of: pure fn(Size) -> PlacedTrace,
 ) -> Finder {
-  corrections = corrections_for(guess, frames)
+  corrections = corrections_for(guess, stretch)
   poll = parallel.fold(
     count,
     vote_groups,
-    Poll { by_frame: List.filled(frames.size, 0) },
+    Poll { by_place: List.filled(stretch.place_count(), 0) },
     (edit so_far, at) => so_far.add(Corrected.new(trace_of(at), corrections)),
     (edit so_far, take later) => so_far.append(later),
   )
@@ -128,12 +130,12 @@ pub fn Finder.new(
 }
 
 // The resting samples of trace number `at`, corrected by the guess and on a scale of their own.
-pub fn Finder.without_activity(self, at: Size, take trace: Series) -> Series {
+pub fn Finder.without_activity(self, at: Size, take trace: PlacedTrace) -> PlacedTrace {
   Corrected.new(trace, @corrections, @levels[at]).within(@bands)
 }
 
-// The regions' levels, and how many more of them are at rest than not in each frame.
-data Poll { levels: List<Level> = [], by_frame: List<Int> }
+// The regions' levels, and how many more of them are at rest than not in each place.
+data Poll { levels: List<Level> = [], by_place: List<Int> }
 
 simd fn Poll.add(edit self, region: Corrected) {
   @levels.push(region.level)
@@ -145,20 +147,20 @@ simd fn Poll.add(edit self, region: Corrected) {
     }
   })
 
-  for at, frame in region.trace.frames { @by_frame[frame] += votes[at] }
+  for at, place in region.trace.places { @by_place[place] += votes[at] }
 }
 
 fn Poll.append(edit self, take later: Poll) {
   @levels += later.levels
-  for frame, votes in later.by_frame { @by_frame[frame] += votes }
+  for place, votes in later.by_place { @by_place[place] += votes }
 }
 
 // Whether most regions are at rest in most frames of each part. If they take turns, that can be so
 // though each of them is active for most of it.
 fn Poll.quiet_parts(self) -> List<Bool> {
   var by_part = List.filled(part_count, 0)
-  for frame, votes in @by_frame {
-    by_part[frame * part_count / @by_frame.size] += if votes > 0 { 1 } else { -1 }
+  for place, votes in @by_place {
+    by_part[place * part_count / @by_place.size] += if votes > 0 { 1 } else { -1 }
   }
 
   by_part.map(votes => votes > 0)
@@ -202,7 +204,7 @@ fn usual(
 }
 
 // The samples that are kept move up over the others.
-simd fn Corrected.within(take self, bands: [Band?]) -> Series {
+simd fn Corrected.within(take self, bands: [Band?]) -> PlacedTrace {
   var kept: Size = 0
   for part in 0..part_count {
     band = bands[part] else continue
@@ -234,12 +236,12 @@ data Signs {
 
 // Whether correcting by `curve` shows repeated responses, with enough rest between them.
 pub fn shows_repeated_responses(
-  frames: [Size],
+  stretch: Stretch,
   curve: Curve,
   count: Size,
-  trace_of: pure fn(Size) -> Series,
+  trace_of: pure fn(Size) -> PlacedTrace,
 ) -> Bool {
-  corrections = corrections_for(curve, frames)
+  corrections = corrections_for(curve, stretch)
   all = parallel.filled_by(count, at => Corrected.new(trace_of(at), corrections).signs())
 
   // If half of the regions rest for half of a part, that's a quarter of its samples.
@@ -266,10 +268,10 @@ simd fn Corrected.signs(self) -> Signs {
 
 // A response that saturates may leave only a gap.
 fn Corrected.responds_repeatedly(self) -> Bool {
-  frames = @trace.frames
+  places = @trace.places
   var gaps = 0
-  if frames[frames.size - 1] - frames[0] >= frames.size {
-    for at in 1..frames.size { gaps += Int(frames[at] > frames[at - 1] + 1) }
+  if places[places.size - 1] - places[0] >= places.size {
+    for at in 1..places.size { gaps += Int(places[at] > places[at - 1] + 1) }
   }
 
   @has_spells(min_responses - gaps, height => height.abs())
@@ -293,7 +295,7 @@ fn Corrected.has_spells(self, wanted: Int, depth: fn(F64) -> F64) -> Bool {
 fn Corrected.has_lone_early_dip(self) -> Bool {
   for at in 0..@edges[part_count / 10] {
     // That rest may be just the first frame, so it needs less to count.
-    sigmas = if @trace.frames[at] == 0 { resting_sigmas } else { response_sigmas }
+    sigmas = if @trace.places[at] == 0 { resting_sigmas } else { response_sigmas }
     if height_of(@trace.ratios[at]) < -max(tolerance, sigmas * @noise_at(at)) {
       return not @has_spells(min_responses, height => -height)
     }

@@ -33,13 +33,6 @@ pub fn Series.filter(self, keep: fn(Sample) -> Bool) -> Series {
   Series.of(@samples().filter(keep))
 }
 
-// Numbers the frames from `start`, which none of them is before.
-pub fn Series.counted_from(take self, start: Size) -> Series {
-  if start == 0 { return self }
-  Series { frames, ratios, uncertainties } = take self
-  Series { frames: frames.map(frame => Size(frame - start)), ratios, uncertainties }
-}
-
 // Appends samples start..end of `other`.
 pub fn Series.extend(edit self, other: Series, start: Size, end: Size) {
   Series { frames, ratios, uncertainties } = replace(edit self, Series {})
@@ -52,35 +45,5 @@ pub fn Series.extend(edit self, other: Series, start: Size, end: Size) {
 
 fn joined<T: Copy>(take items: List<T>, more: [T]) -> List<T> {
   items.extend(more)
-  items
-}
-
-// Moves the samples from `start` on that have a 1 in `flags`, so that they follow the first `kept`.
-// Returns how many that makes. Every sample is stored, since a branch would be hard to predict.
-pub fn Series.move_up(edit self, kept: Size, start: Size, flags: [Int]) -> Size {
-  require kept <= start, start + flags.size <= @frames.size
-
-  var to = kept
-  for at, flag in flags {
-    @frames[to] = @frames[start + at]
-    @ratios[to] = @ratios[start + at]
-    @uncertainties[to] = @uncertainties[start + at]
-    to += flag
-  }
-
-  to
-}
-
-pub fn Series.first_samples(take self, count: Size) -> Series {
-  Series { frames, ratios, uncertainties } = take self
-  Series {
-    frames: cut(frames, count),
-    ratios: cut(ratios, count),
-    uncertainties: cut(uncertainties, count),
-  }
-}
-
-fn cut<T>(take items: List<T>, count: Size) -> List<T> {
-  items.truncate(count)
   items
 }

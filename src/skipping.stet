@@ -1,6 +1,5 @@
 // The frames that the settings skip, and those that are kept. Each keeps its number.
 import json { Json }
-import ./series { Series }
 
 type Frame = Int where it >= 0, "can't be negative"
 
@@ -39,9 +38,6 @@ fn KeptFrames.of(take flags: List<Bool>) -> KeptFrames {
   KeptFrames { all, flags }
 }
 
-// As if the frames before `start` had been cut out of the recording.
-pub fn KeptFrames.counted_from(self, start: Size) -> KeptFrames { KeptFrames.of(@flags[start..]) }
-
 // This includes the skipped frames.
 pub fn KeptFrames.frame_count(self) -> Size { @flags.size }
 
@@ -57,20 +53,7 @@ pub fn KeptFrames.has_all(self, start: Size, end: Size) -> Bool {
   not @flags[start..end].has(false)
 }
 
-// The kept frames that come before this one.
-pub fn KeptFrames.before(self, end: Size) -> [Size] {
-  @all[..@all.partition_point(frame => frame < end)]
-}
-
-// Numbers a trace's frames by their places in `all`, so that skipped ones leave no gaps in it.
-pub fn KeptFrames.close_gaps(self, take trace: Series) -> Series {
-  if @skipped_count() == 0 { return trace }
-  Series { frames, ratios, uncertainties } = take trace
-  var place: Size = 0
-  places = frames.map(frame => {
-    while @all[place] != frame { place += 1 }
-    place
-  })
-
-  Series { frames: places, ratios, uncertainties }
+// The kept frames among start..end.
+pub fn KeptFrames.between(self, start: Size, end: Size) -> [Size] {
+  @all[@all.partition_point(frame => frame < start)..@all.partition_point(frame => frame < end)]
 }

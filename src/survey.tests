@@ -1,13 +1,13 @@
 import random
+import ./series { Sample, Series }
+import ./skipping { KeptFrames, Skip }
 
-fn bins_of(stretch: Size) -> Bins { Bins.new(stretch, KeptFrames.new(stretch)) }
+// With no frames skipped, a frame's number is also its place and the frames elapsed.
+fn bins_of(frames: Size) -> Bins { Bins.new(Stretch.new(0, frames, KeptFrames.new(frames))) }
 
-fn trace_of(frames: Size, ratio_at: fn(Size) -> F64) -> Series {
-  Series.of(List.filled_by(frames, frame => Sample {
-    frame,
-    ratio: ratio_at(frame),
-    uncertainty: 0.01,
-  }))
+fn trace_of(place_count: Size, ratio_at: fn(Size) -> F64) -> PlacedTrace {
+  places = List.filled_by(place_count, place => Size(place))
+  PlacedTrace { places, ratios: places.map(ratio_at), uncertainties: places.map(_ => 0.01) }
 }
 
 test "every frame of a stretch is in exactly one bin" (stretch: u16) {
@@ -25,18 +25,18 @@ test "every frame of a stretch is in exactly one bin" (stretch: u16) {
 test "a sloping trace condenses to samples that lie on it" {
   frames = each(7, 100, 150, 200, 2010)
   for sample in bins_of(frames).condense(trace_of(frames, frame => F64(frame))) {
-    expect sample.ratio == F64(sample.frame)
+    expect sample.ratio == F64(sample.elapsed)
   }
 }
 
 test "with frames skipped, a sloping trace still condenses to samples that lie on it" {
   (first, last) = each((0, 333), (15, 44), (1003, 1016), (1500, 2009))
-  kept = KeptFrames.new(2010, [skipping.Skip { first, last }])
-  bins = Bins.new(each(1600, 2010), kept)
-  condensed = bins.condense(trace_of(bins.frames.size, place => F64(kept.all[place])))
-  expect condensed.count(sample => bins.is_evenly_spaced(sample.frame)) == 100
+  kept = KeptFrames.new(2010, [Skip { first, last }])
+  bins = Bins.new(Stretch.new(0, each(1600, 2010), kept))
+  condensed = bins.condense(trace_of(bins.stretch.place_count(), place => F64(kept.all[place])))
+  expect condensed.count(sample => bins.is_evenly_spaced(sample.elapsed)) == 100
   for sample in condensed {
-    expect sample.ratio == F64(sample.frame) and sample.frame < bins.stretch
+    expect sample.ratio == F64(sample.elapsed) and sample.elapsed < bins.stretch.length
   }
 }
 
@@ -46,13 +46,13 @@ test "responses in step with the bins don't show in them" {
   expect bins_of(2000).condense(trace).all(sample => sample.ratio == 1.0)
 }
 
-fn Bin.plain_median(self, trace: [Sample]) -> Sample? {
+fn Bin.plain_median(self, trace: [Sample]) -> Condensed? {
   var samples = trace.filter(sample => @start <= sample.frame < @end)
   if samples.is_empty() { return none }
   if samples.size % 2 == 0 { samples.remove(0) }
   sorted.select_nth(edit samples, samples.size / 2, (a, b) => a.ratio < b.ratio)
   Sample { ratio, uncertainty, .. } = samples[samples.size / 2]
-  Sample { frame: @middle(), ratio, uncertainty: uncertainty / F64(samples.size).pow(0.25) }
+  Condensed { elapsed: @middle(), ratio, uncertainty: uncertainty / F64(samples.size).pow(0.25) }
 }
 
 test "a trace with gaps and ties condenses as it does in the plain version" (seed: u32) {
@@ -60,12 +60,13 @@ test "a trace with gaps and ties condenses as it does in the plain version" (see
   bins = bins_of(rng.below(2 << rng.below(13)))
   (levels, share) = (2 << rng.below(20), rng.float().sqrt())
   trace = List
-    .filled_by(bins.stretch, frame => {
+    .filled_by(bins.stretch.length, frame => {
       Sample { frame, ratio: F64(rng.below(levels)), uncertainty: rng.float() }
     })
     .filter(_ => rng.chance(share))
 
-  expect bins.condense(Series.of(trace)) == bins.all.filter_map(bin => bin.plain_median(trace))
+  expect bins.condense(bins.stretch.place(Series.of(trace)))
+    == bins.all.filter_map(bin => bin.plain_median(trace))
 }
 
-expect bins_of(500).condense(Series {}).is_empty()
+expect bins_of(500).condense(trace_of(0, _ => 1.0)).is_empty()

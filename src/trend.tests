@@ -3,25 +3,25 @@ import random { Rng }
 fn faded(frame: Int) -> F64 { 0.7 + 0.3 * (F64(-frame) / 10.0).exp() }
 
 // A fading trace over first..end, whose stated uncertainty is 1%.
-fn trace_of(first: Size, end: Size, activity: fn(F64) -> F64) -> List<Sample> {
+fn trace_of(first: Size, end: Size, activity: fn(F64) -> F64) -> List<Condensed> {
   List.filled_by(end - first, at => {
     ratio = faded(first + at) * activity(F64(first + at))
-    Sample { frame: first + at, ratio, uncertainty: 0.01 * ratio }
+    Condensed { elapsed: first + at, ratio, uncertainty: 0.01 * ratio }
   })
 }
 
-fn noisy(edit rng: Rng, noise: F64) -> List<Sample> {
+fn noisy(edit rng: Rng, noise: F64) -> List<Condensed> {
   trace_of(0, 100, _ => 1.0 + noise * rng.normal())
 }
 
-fn trend_of(traces: [List<Sample>]) -> List<Reading> {
-  frames = List.filled_by(110, frame => Size(frame))
-  shared_by(traces.map(trace => Row.new(trace, frames)), frames)
+fn trend_of(traces: [List<Condensed>]) -> List<Reading> {
+  middles = List.filled_by(110, elapsed => Size(elapsed))
+  shared_by(traces.map(trace => Row.new(trace, middles)), middles)
 }
 
 // The root mean square distance from the true fading, apart from a constant.
 fn error_of(trend: [Reading]) -> F64 {
-  gaps = trend.map(reading => reading.level - faded(reading.frame).ln())
+  gaps = trend.map(reading => reading.level - faded(reading.elapsed).ln())
   mean = math.sum(gaps) / F64(gaps.size)
   (math.sum_of(gaps, gap => (gap - mean).powi(2)) / F64(gaps.size)).sqrt()
 }
