@@ -6,7 +6,6 @@ import queue { Queue }
 import ./change_scale
 import ./color_scale { Scale }
 import ./fading { Fading }
-import ./faintness
 import ./indexed_png { Encoder }
 import ./maps
 import ./output { Flusher }
@@ -18,7 +17,7 @@ import ./responses { Verdict }
 import ./survey
 import ./tally { lanes }
 import ./workers { Job, Study }
-import ./traces { Block, Frames, Points }
+import ./traces { Block, Frames }
 
 // About this many rows of traces.csv are made at a time.
 const rows_per_piece = 4096
@@ -37,25 +36,8 @@ locked port Saver = Handover { take_blocks, swap_summary }
 pub fn run(folder: Path, out: Path, flush_bytes: Size) -> Summary {
   fish = recording.open(folder)
   frame_count = fish.frame_count()
-  fitted_count = if fish.settings.fading is none {
-    fish.settings.fitted_stretch(frame_count)
-  } else {
-    0
-  }
-
-  var blocks = fish.measure(List.filled_by(fitted_count, frame => Size(frame)))
-  are_faint = parallel.filled_by(fish.regions.all.size, region => {
-    references = traces.references_of(blocks, region)
-    faintness.is_faint(Points.of(blocks, region, fish.kept), references, fish.calibration.optics)
-  })
-
-  fading = Fading.new(
-    fish.settings,
-    fish.kept,
-    traces.first_measured(blocks, fish.kept) else 0,
-    are_faint,
-    region => Points.of(blocks, region, fish.kept).into_series(),
-  )
+  var blocks = fish.measure(List.filled_by(Fading.frames_to_fit(fish), frame => Size(frame)))
+  fading = Fading.of(fish, blocks)
   scale = fish.settings.colors else automatic_scale(fish, fading, blocks)
   for edit block in blocks { block.scale(frame => F64(fading.correction(frame))) }
 

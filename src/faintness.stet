@@ -1,9 +1,12 @@
-// Finds the regions whose ratios camera noise has biased, so that they'd mislead a fit of fading.
+// Finds the faint regions, whose ratios camera noise has biased. They would mislead a fit of
+// fading.
 //
 // A fit only takes positive ratios, which overstate a signal that's lost in the noise. And near
 // `min_reference`, the pixels that are kept are those that noise has brightened.
+import parallel
 import ./ratios { Optics }
-import ./traces { Points }
+import ./recording { Recording }
+import ./traces { Block, Points }
 
 // Either bias is small this many standard deviations from its limit.
 const signal_sigmas = 2.0
@@ -13,9 +16,17 @@ const reference_sigmas = 3.0
 const max_parts = 10
 const min_part_points = 10
 
+// Whether each region is faint. `blocks` has the uncorrected sums of the frames that are fitted to.
+pub fn of_regions(fish: Recording, blocks: [Block]) -> List<Bool> {
+  parallel.filled_by(fish.regions.all.size, region => {
+    references = traces.references_of(blocks, region)
+    is_faint(Points.of(blocks, region, fish.kept), references, fish.calibration.optics)
+  })
+}
+
 // Whether a region is seldom measured, or is faint in most of any part of its trace. `references`
 // has its total reference in each frame.
-pub fn is_faint(points: Points, references: [F64], optics: Optics) -> Bool {
+fn is_faint(points: Points, references: [F64], optics: Optics) -> Bool {
   size = points.series.size()
   parts = min(size / min_part_points, max_parts)
   if parts == 0 { return true }

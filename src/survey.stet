@@ -3,6 +3,7 @@
 //
 // A bin is a range of places, so it has kept frames only.
 import masks
+import math
 import sorted
 import ./ranks
 import ./stretch { PlacedTrace, Stretch }
@@ -12,6 +13,9 @@ const even_bins = 100
 
 // This many of the first frames each have a bin to themselves.
 const opening_frames = 12
+
+// With fewer samples, one rise could pass for a trend.
+pub const min_samples = 10
 
 // Frames spread evenly over 0..end.
 pub fn spread_over(end: Size) -> List<Size> {
@@ -84,6 +88,22 @@ pub fn Bins.condense(self, trace: PlacedTrace) -> List<Condensed> {
 
 // Whether a bin's middle is one of the evenly spaced ones, and not an extra one of the opening.
 pub fn Bins.is_evenly_spaced(self, elapsed: Size) -> Bool { @is_even_middle[elapsed] }
+
+pub fn Bins.evenly_spaced(self, condensed: [Condensed]) -> List<Condensed> {
+  condensed.filter(sample => @is_evenly_spaced(sample.elapsed))
+}
+
+// Whether the samples are spread widely enough to predict the `horizon` frames from the start of
+// the stretch.
+//
+// A line through a short stretch is far off at the other end of a recording, which would look like
+// a rise. So its standard error, at both ends, has to be no more than that of one sample.
+pub fn can_predict(samples: [Condensed], horizon: Size) -> Bool {
+  if samples.size < min_samples { return false }
+  center = math.sum_of(samples, sample => F64(sample.elapsed)) / F64(samples.size)
+  spread = math.sum_of(samples, sample => (F64(sample.elapsed) - center).powi(2))
+  max(center, F64(horizon - 1) - center) <= spread.sqrt()
+}
 
 data Measurement { ratio: F64, uncertainty: F64 }
 

@@ -3,7 +3,7 @@ import math
 import parallel
 import ./ranks
 import ./statistics
-import ./survey { Condensed }
+import ./survey { Bins, Condensed }
 
 // Two levels this many standard deviations apart aren't the same.
 const apart_sigmas = 3.0
@@ -72,9 +72,14 @@ pub fn shared_by(take rows: List<Row>, all_elapsed: [Size]) -> List<Reading> {
   trend.map(reading => Reading { ..reading, noise: reading.noise * scale })
 }
 
+// Returns none if the trace is in too few bins to show a trend.
+pub fn Row.of(trace: [Condensed], bins: Bins) -> Row? {
+  if trace.size >= survey.min_samples { Row.new(trace, bins.middles) } else { none }
+}
+
 // A trace needs three samples or more, in order, with positive ratios. `elapsed` has each bin's
 // middle, and each sample is at one of those.
-pub fn Row.new(trace: [Condensed], elapsed: [Size]) -> Row {
+fn Row.new(trace: [Condensed], elapsed: [Size]) -> Row {
   stated = trace.map(Reading.of)
 
   // A short trace can be smooth by chance, so its uncertainty stands unless it's far smoother. A
