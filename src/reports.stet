@@ -4,10 +4,12 @@ import ./decimals
 import ./experiment { Settings }
 import ./fading { Fading }
 import ./responses { Verdict }
+import ./rises { Rule }
 import ./skipping { KeptFrames }
 import ./stimuli { Trials }
 import ./tally { Counts }
-import ./traces { Span }
+import ./traces
+import ./warnings { Warning }
 
 pub const traces_header = "region,frame,seconds,ratio,uncertainty,change,pixels_used,pixels_saturated,pixels_too_dim,pixels_uncalibrated,pixels_faded\n"
 pub const rises_header = "region,first_frame,last_frame,start_seconds,peak_seconds,end_seconds,rest_ratio,peak_ratio,peak_change,unmeasured_frames\n"
@@ -165,41 +167,6 @@ fn add_rise_rows(edit out: List<u8>, trace: Trace, times: Times) {
   }
 }
 
-// What someone should know before they trust a trace, or the lack of a rise in it.
-fn warning(trace: Trace) -> Text? {
-  name = "region {trace.region.label}"
-  kept_count = trace.points.kept_count()
-  empty = kept_count - trace.points.series.size()
-  if trace.rest is none {
-    "{name} has no usable pixels at rest, so it wasn't searched for rises"
-  } else if empty > 0 {
-    "{name} has no usable pixels in {empty} of {kept_count} frames"
-  } else {
-    none
-  }
-}
-
-fn drift_warning(label: u16) -> Text {
-  "region {label} has no pixel that stays bright enough, so its ratio may drift"
-}
-
-// A saturated pixel's true count is unknown, so there's no telling how far this moves the ratio.
-fn saturation_varies(spans: [Span]) -> Bool {
-  first = spans.first_where(span => span.counts.used > 0) else return false
-  spans.any(span => span.counts.used > 0 and span.counts.saturated != first.counts.saturated)
-}
-
-fn saturation_warning(trace: Trace) -> Text {
-  count = trace.points.spans.sum(span => if span.counts.saturated > 0 {
-    span.end - span.start
-  } else {
-    0
-  })
-
-  frames = "{count} of {trace.points.kept_count()} frames"
-  "region {trace.region.label} has saturated pixels in {frames}, so its rises and responses may be wrong"
-}
-
 // What's kept of some traces, once their rows have been written.
 pub data Findings {
   regions: Int = 0,
@@ -208,10 +175,10 @@ pub data Findings {
   warnings: List<Text> = [],
 }
 
-pub fn Findings.add(edit self, trace: Trace, times: Times) {
+pub fn Findings.add(edit self, trace: Trace, rule: Rule, times: Times) {
   // No point comes from a region that kept its faded pixels, without a warning.
   claim if trace.keeps_faded and trace.points.spans.any(span => span.counts.used > 0) {
-    @warnings.has(drift_warning(trace.region.label))
+    @warnings.has(Warning.kept_faded_pixels.text(trace))
   }
 
   // Nor do two ratios differ in how many pixels saturated, without a warning.
@@ -220,7 +187,7 @@ pub fn Findings.add(edit self, trace: Trace, times: Times) {
       if one.counts.used > 0
           and other.counts.used > 0
           and one.counts.saturated != other.counts.saturated {
-        @warnings.has(saturation_warning(trace))
+        @warnings.has(Warning.varying_saturation.text(trace))
       }
     }
   }
@@ -230,16 +197,7 @@ pub fn Findings.add(edit self, trace: Trace, times: Times) {
   @regions += 1
   @rises += trace.rises.size
   add_rise_rows(edit @rise_rows, trace, times)
-  if warning(trace) is some(text) { @warnings.push(text) }
-  if trace.keeps_faded and trace.points.series.size() > 0 {
-    @warnings.push(drift_warning(trace.region.label))
-  }
-
-  if saturation_varies(trace.points.spans) { @warnings.push(saturation_warning(trace)) }
-  for rise in trace.doubtful {
-    name = "region {trace.region.label}'s rise in frames {rise.first.frame} to {rise.last.frame}"
-    @warnings.push("{name} may only be a change in which pixels are usable")
-  }
+  @warnings += warnings.of_trace(trace, rule).map(warning => warning.text(trace))
 }
 
 pub fn Findings.append(edit self, take later: Findings) {

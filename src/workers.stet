@@ -64,7 +64,7 @@ fn Study.make(self, job: Job, take spare: List<List<u8>>) -> Product {
       for region in regions {
         trace = @trace_of(region, blocks.value)
         size = reports.write_trace_rows(edit rows, size, trace, @times)
-        findings.add(trace, @times)
+        findings.add(trace, @fish.settings.rise, @times)
       }
 
       rows.truncate(size)
