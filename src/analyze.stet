@@ -6,18 +6,20 @@ import queue { Queue }
 import ./change_scale
 import ./color_scale { Scale }
 import ./fading { Fading }
+import ./findings { Findings }
 import ./indexed_png { Encoder }
 import ./maps
 import ./output { Flusher }
 import ./pictures
 import ./recording { Recording }
-import ./reports { Findings, Summary }
 import ./response_tables { Answers, TrialTimes }
 import ./responses { Verdict }
+import ./summary { Summary }
 import ./survey
 import ./tally { lanes }
-import ./workers { Job, Study }
+import ./trace_tables
 import ./traces { Block, Frames }
+import ./workers { Job, Study }
 
 // About this many rows of traces.csv are made at a time.
 const rows_per_piece = 4096
@@ -41,7 +43,7 @@ pub fn run(folder: Path, out: Path, flush_bytes: Size) -> Summary {
   scale = fish.settings.colors else automatic_scale(fish, fading, blocks)
   for edit block in blocks { block.scale(frame => F64(fading.correction(frame))) }
 
-  times = reports.Times.new(fish.settings, frame_count)
+  times = trace_tables.Times.new(fish.settings, frame_count)
   trials = fish.settings.trials(fish.kept)
   trial_times = trials.map(listed => {
     TrialTimes.new(listed.stimulus, fish.settings, frame_count, fish.regions.all.size)
@@ -122,10 +124,10 @@ fn add_results(
     add_maps(edit tree, edit flusher, study, first)
   }
 
-  var summary = reports.summarize(findings, study.fish.kept, study.fading)
+  var summary = Summary.new(findings, study.fish.kept, study.fading)
   for at, trials in study.trials { summary.add_stimulus(trials, verdicts[at]) }
   tree.add_file("rises.csv", add => {
-    add(reports.rises_header)
+    add(trace_tables.rises_header)
     add(findings.rise_rows)
   })
 
@@ -174,7 +176,7 @@ fn add_tables(
 fn add_traces(edit tree: TreeWriter, edit flusher: Flusher, jobs: [Job]) -> Findings {
   var findings = Findings {}
   tree.add_file("traces.csv", add => {
-    add(reports.traces_header)
+    add(trace_tables.traces_header)
     workers.run(jobs, 4 * cores.count(), (_, edit made) => {
       add(made.outputs[0])
       flusher.wrote(made.outputs[0].size)

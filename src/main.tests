@@ -7,11 +7,11 @@ import server/scenarios {
 }
 import ./fixtures { Scene, film_row }
 import ./larva
-import ./reports
 import ./scenarios/results {
   frame_name, saturation_warning, saved_points, saved_rises, saved_text, warning,
 }
 import ./scenarios/scenes { listing, small_scene, stimulus }
+import ./trace_tables
 
 // Runs `steps` on a machine that has the scene in the folder fish/.
 pub fn with_recording(scene: Scene, steps: fn()) {
@@ -38,7 +38,7 @@ test "a small recording, worked by hand" with scenarios {
     expect rows[4] == "4,3,1.5,0.5,0.02715125,1,1,1,0,0,0"
     expect rows[5] == "4,4,2,,,,0,2,0,0,0"
     expect rows[16] == "9,7,3.5,,,,0,0,1,0,0"
-    expect read_file("out/rises.csv") == reports.rises_header + "4,2,5,1,1,2.5,0.25,0.5,1,1\n"
+    expect read_file("out/rises.csv") == trace_tables.rises_header + "4,2,5,1,1,2.5,0.25,0.5,1,1\n"
   })
 }
 

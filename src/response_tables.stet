@@ -1,10 +1,10 @@
 // The tables of responses to stimuli. A name is plain, so no cell needs quoting.
 import ./decimals
 import ./experiment { Settings }
-import ./reports
 import ./responses { Response, Verdict }
 import ./stimuli { Stimulus, Trials }
 import ./t_test { Estimate }
+import ./trace_tables
 
 pub const responses_header =
   "stimulus,region,trials,response,error,p,verdict,fewest_pixels,most_pixels\n"
@@ -30,7 +30,7 @@ pub fn TrialTimes.new(
   }
 
   TrialTimes {
-    cells: List.filled_by(before + after, at => reports.time_cells(settings, at - before)),
+    cells: List.filled_by(before + after, at => trace_tables.time_cells(settings, at - before)),
   }
 }
 

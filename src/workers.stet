@@ -5,13 +5,14 @@ import queue { Queue }
 import ./activity { Trace }
 import ./color_scale { Scale }
 import ./fading { Fading }
+import ./findings { Findings }
 import ./maps
 import ./pictures { Easel }
 import ./recording { Piece, Recording }
-import ./reports { Findings, Times }
 import ./response_tables { Answers, TrialTimes }
 import ./responses { Response }
 import ./stimuli { Trials }
+import ./trace_tables { Times }
 import ./traces { Block, Frames, Points }
 
 pub type Job =
@@ -63,7 +64,7 @@ fn Study.make(self, job: Job, take spare: List<List<u8>>) -> Product {
       var rows = spare.pop() else [], size: Size = 0, findings = Findings {}
       for region in regions {
         trace = @trace_of(region, blocks.value)
-        size = reports.write_trace_rows(edit rows, size, trace, @times)
+        size = trace_tables.write_trace_rows(edit rows, size, trace, @times)
         findings.add(trace, @fish.settings.rise, @times)
       }
 

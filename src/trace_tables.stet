@@ -1,15 +1,9 @@
-// The tables of results, and their summary. Every cell is a number or empty, so none needs quoting.
+// The rows of traces.csv and rises.csv. Every cell is a number or empty, so none needs quoting.
 import ./activity { Trace }
 import ./decimals
 import ./experiment { Settings }
-import ./fading { Fading }
-import ./responses { Verdict }
-import ./rises { Rule }
-import ./skipping { KeptFrames }
-import ./stimuli { Trials }
 import ./tally { Counts }
 import ./traces
-import ./warnings { Warning }
 
 pub const traces_header = "region,frame,seconds,ratio,uncertainty,change,pixels_used,pixels_saturated,pixels_too_dim,pixels_uncalibrated,pixels_faded\n"
 pub const rises_header = "region,first_frame,last_frame,start_seconds,peak_seconds,end_seconds,rest_ratio,peak_ratio,peak_change,unmeasured_frames\n"
@@ -147,7 +141,7 @@ inline fn end_cell(edit row: [u8], at: Size) -> Size {
   at + 1
 }
 
-fn add_rise_rows(edit out: List<u8>, trace: Trace, times: Times) {
+pub fn add_rise_rows(edit out: List<u8>, trace: Trace, times: Times) {
   rest = trace.rest else return
   for rise in trace.rises {
     (first, peak, last) = (rise.first.frame, rise.peak.frame, rise.last.frame)
@@ -165,100 +159,4 @@ fn add_rise_rows(edit out: List<u8>, trace: Trace, times: Times) {
     out.push(',')
     add_whole(edit out, last - first + 1 - rise.measured_frames, '\n')
   }
-}
-
-// What's kept of some traces, once their rows have been written.
-pub data Findings {
-  regions: Int = 0,
-  rises: Int = 0,
-  rise_rows: List<u8> = [],
-  warnings: List<Text> = [],
-}
-
-pub fn Findings.add(edit self, trace: Trace, rule: Rule, times: Times) {
-  // No point comes from a region that kept its faded pixels, without a warning.
-  claim if trace.keeps_faded and trace.points.spans.any(span => span.counts.used > 0) {
-    @warnings.has(Warning.kept_faded_pixels.text(trace))
-  }
-
-  // Nor do two ratios differ in how many pixels saturated, without a warning.
-  claim every one in trace.points.spans {
-    every other in trace.points.spans {
-      if one.counts.used > 0
-          and other.counts.used > 0
-          and one.counts.saturated != other.counts.saturated {
-        @warnings.has(Warning.varying_saturation.text(trace))
-      }
-    }
-  }
-
-  claim (old @warnings).is_prefix_of(@warnings)
-
-  @regions += 1
-  @rises += trace.rises.size
-  add_rise_rows(edit @rise_rows, trace, times)
-  @warnings += warnings.of_trace(trace, rule).map(warning => warning.text(trace))
-}
-
-pub fn Findings.append(edit self, take later: Findings) {
-  @regions += later.regions
-  @rises += later.rises
-  @rise_rows += later.rise_rows
-  @warnings += later.warnings
-}
-
-pub data Summary { lines: List<Text> = [], warnings: List<Text> = [] }
-
-pub fn summarize(found: Findings, kept: KeptFrames, fading: Fading) -> Summary {
-  (frame_count, skipped) = (kept.frame_count(), kept.skipped_count())
-  aside = if skipped > 0 { " ({skipped.with_commas()} skipped)" } else { "" }
-  counts = [
-    frame_count.with_noun("frame", "frames") + aside,
-    found.regions.with_noun("region", "regions"),
-    found.rises.with_noun("rise", "rises"),
-  ]
-  var summary = Summary { lines: [counts.join(", ")], warnings: found.warnings }
-  if fading.source is :unknown {
-    summary.warnings.push(
-      "fading wasn't allowed for: there's too little rest to fit it, so set its rates"
-    )
-  } else {
-    factor = fading.correction(frame_count - 1).to_fixed(3)
-    summary.lines.push(
-      "fading was {fading.source.name}: the last frame's ratios are scaled by {factor}"
-    )
-  }
-
-  if fading.doubt is some(doubt) {
-    summary.warnings.push(match doubt {
-      :few_regions(fitted) => "fading was fitted to just {fitted.with_noun("region", "regions")}, as most are faint or hidden"
-      :faint_regions => "fading was fitted to faint regions, and may be wrong, so set its rates"
-    })
-  }
-
-  summary
-}
-
-// `verdicts` has one for each region.
-pub fn Summary.add_stimulus(edit self, trials: Trials, verdicts: [Verdict]) {
-  name = trials.stimulus.name
-  counts = Verdict.all.map(verdict => {
-    "{verdicts.count(found => found == verdict).with_commas()} {verdict.name}"
-  })
-
-  @lines.push("{name}: {trials.onsets.size.with_noun("trial", "trials")}, {counts.join(", ")}")
-  listed = "{trials.stimulus.seconds.size} trials"
-  if trials.outside() > 0 {
-    @warnings.push(
-      "{name}: skipped {trials.outside()} of {listed}, which reach outside the recording"
-    )
-  }
-
-  if trials.interrupted > 0 {
-    @warnings.push("{name}: skipped {trials.interrupted} of {listed}, which have skipped frames")
-  }
-}
-
-pub fn Summary.file_text(self) -> Text {
-  (@lines + @warnings.map(text => "warning: {text}")).join("\n") + "\n"
 }
