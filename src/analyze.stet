@@ -1,71 +1,21 @@
 // The `analyze` command, which measures every frame of a recording and saves the results.
-import cores
-import file_trees { TreeWriter }
 import parallel
-import queue { Queue }
-import ./change_scale
 import ./color_scale { Scale }
 import ./fading { Fading }
-import ./findings { Findings }
-import ./indexed_png { Encoder }
-import ./maps
-import ./output { Flusher }
-import ./pictures
 import ./recording { Recording }
-import ./response_tables { Answers, TrialTimes }
-import ./responses { Verdict }
+import ./saving
 import ./summary { Summary }
 import ./survey
-import ./tally { lanes }
-import ./trace_tables
-import ./traces { Block, Frames }
-import ./workers { Job, Study }
-
-// About this many rows of traces.csv are made at a time.
-const rows_per_piece = 4096
-
-// What passes to the thread that saves, and back. It takes the sums, so that it can drop them.
-type Handover { blocks: Frozen<List<Block>>, summary: Summary = Summary {} }
-
-fn Handover.take_blocks(edit self) -> Frozen<List<Block>> { replace(edit @blocks, Frozen.of([])) }
-
-fn Handover.swap_summary(edit self, take summary: Summary) -> Summary {
-  replace(edit @summary, summary)
-}
-
-locked port Saver = Handover { take_blocks, swap_summary }
+import ./traces { Block }
+import ./workers { Study }
 
 pub fn run(folder: Path, out: Path, flush_bytes: Size) -> Summary {
   fish = recording.open(folder)
-  frame_count = fish.frame_count()
   var blocks = fish.measure(List.filled_by(Fading.frames_to_fit(fish), frame => Size(frame)))
   fading = Fading.of(fish, blocks)
   scale = fish.settings.colors else automatic_scale(fish, fading, blocks)
   for edit block in blocks { block.scale(frame => F64(fading.correction(frame))) }
-
-  times = trace_tables.Times.new(fish.settings, frame_count)
-  trials = fish.settings.trials(fish.kept)
-  trial_times = trials.map(listed => {
-    TrialTimes.new(listed.stimulus, fish.settings, frame_count, fish.regions.all.size)
-  })
-
-  study = Study { fish, fading, scale, times, trials, trial_times }
-  with Saver = Handover { blocks: Frozen.of(blocks) },
-      workers.Jobs = Queue.new(Size.largest()),
-      workers.Products = Queue.new(Size.largest()) {
-    cores.each(1 + min(cores.count(), cores.most_threads), thread => {
-      if thread > 0 { return workers.work(study) }
-      output.save_large_folder(out, flush_bytes, (edit tree, edit flusher) => {
-        _ = Saver.swap_summary(
-          add_results(edit tree, edit flusher, study, Saver.take_blocks().into_owned())
-        )
-      })
-
-      workers.dismiss()
-    })
-
-    Saver.swap_summary(Summary {})
-  }
+  saving.save_results(out, flush_bytes, Study.new(fish, fading, scale), blocks)
 }
 
 // `known` has the uncorrected sums of some of the first frames.
@@ -92,126 +42,4 @@ fn automatic_scale(fish: Recording, fading: Fading, known: [Block]) -> Scale {
   }
 
   Scale.covering(ratios)
-}
-
-// `blocks` has the sums of some of the first frames.
-fn add_results(
-  edit tree: TreeWriter,
-  edit flusher: Flusher,
-  study: Study,
-  take blocks: List<Block>,
-) -> Summary {
-  (measured, frame_count) = (blocks.last()?.frames.end else 0, study.fish.frame_count())
-  unmeasured = pictures.groups(measured, frame_count, lanes)
-  workers.run(
-    unmeasured.map(frames => Job.draw_and_measure(frames)),
-    cores.count() + 1,
-    (at, edit made) => {
-      add_pictures(edit tree, edit flusher, unmeasured[at], made.outputs)
-      blocks += made.blocks.take()
-    },
-  )
-
-  // The sums are dropped before the other frames are drawn, so that they never take memory
-  // together.
-  (findings, verdicts) = add_tables(edit tree, edit flusher, study, Frozen.of(blocks))
-  undrawn = pictures.groups(0, measured, pictures.frames_together)
-  workers.run(undrawn.map(frames => Job.draw(frames)), 2 * cores.count(), (at, edit made) => {
-    add_pictures(edit tree, edit flusher, undrawn[at], made.outputs)
-  })
-
-  for first in 0..study.trials.size by maps.maps_together {
-    add_maps(edit tree, edit flusher, study, first)
-  }
-
-  var summary = Summary.new(findings, study.fish.kept, study.fading)
-  for at, trials in study.trials { summary.add_stimulus(trials, verdicts[at]) }
-  tree.add_file("rises.csv", add => {
-    add(trace_tables.rises_header)
-    add(findings.rise_rows)
-  })
-
-  tree.add_file("legend.svg", add => add(study.scale.legend()))
-  tree.add_file("summary.txt", add => add(summary.file_text()))
-  summary
-}
-
-fn add_pictures(edit tree: TreeWriter, edit flusher: Flusher, frames: Frames, files: [List<u8>]) {
-  for at, file in files {
-    tree.add_file("frames/{(frames.start + at).zero_pad(6)}.png", add => add(file))
-    flusher.wrote(file.size)
-  }
-}
-
-fn add_maps(edit tree: TreeWriter, edit flusher: Flusher, study: Study, first: Size) {
-  (mapped, shape) = (study.mapped_from(first), study.fish.shape())
-  var encoders = mapped.map(_ => Encoder.new(shape.width, shape.height, change_scale.palette))
-  jobs = study.fish.pieces().map(piece => Job.map(first, piece))
-  workers.run(jobs, 2 * cores.count(), (_, edit made) => {
-    for at, pixels in made.outputs { encoders[at].add(pixels) }
-  })
-
-  for at, encoder in take encoders {
-    (stimulus, file) = (mapped[at].stimulus, encoder.finish())
-    tree.add_file("maps/{stimulus.name}.png", add => add(file))
-    flusher.wrote(file.size)
-    tree.add_file("maps/{stimulus.name}.svg", add => add(change_scale.legend(stimulus)))
-  }
-}
-
-// Also returns each stimulus's verdict on each region.
-fn add_tables(
-  edit tree: TreeWriter,
-  edit flusher: Flusher,
-  study: Study,
-  take blocks: Frozen<List<Block>>,
-) -> (Findings, List<List<Verdict>>) {
-  regions = List.filled_by(study.fish.regions.all.size, region => Size(region))
-  pieces =
-    regions.chunks(rows_per_piece.ceil_div(study.fish.frame_count())).map(piece => copy piece)
-  findings = add_traces(edit tree, edit flusher, pieces.map(piece => Job.tabulate(piece, blocks)))
-  (findings, add_responses(edit tree, edit flusher, study, pieces, blocks))
-}
-
-fn add_traces(edit tree: TreeWriter, edit flusher: Flusher, jobs: [Job]) -> Findings {
-  var findings = Findings {}
-  tree.add_file("traces.csv", add => {
-    add(trace_tables.traces_header)
-    workers.run(jobs, 4 * cores.count(), (_, edit made) => {
-      add(made.outputs[0])
-      flusher.wrote(made.outputs[0].size)
-      findings.append(made.findings)
-    })
-  })
-
-  findings
-}
-
-fn add_responses(
-  edit tree: TreeWriter,
-  edit flusher: Flusher,
-  study: Study,
-  pieces: [List<Size>],
-  blocks: Frozen<List<Block>>,
-) -> List<List<Verdict>> {
-  if study.trials.is_empty() { return [] }
-  var answers = List.filled(study.trials.size, Answers {})
-  tree.add_file("averages.csv", add => {
-    add(response_tables.averages_header)
-    for stimulus in 0..study.trials.size {
-      jobs = pieces.map(piece => Job.average(stimulus, piece, blocks))
-      workers.run(jobs, 4 * cores.count(), (_, edit made) => {
-        add(made.outputs[0])
-        flusher.wrote(made.outputs[0].size)
-        answers[stimulus].append(made.answers)
-      })
-    }
-  })
-
-  tree.add_file("responses.csv", add => {
-    add(response_tables.responses_header)
-    for found in answers { add(found.response_rows) }
-  })
-
-  answers.map(found => found.verdicts)
 }

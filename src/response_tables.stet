@@ -2,7 +2,7 @@
 import ./decimals
 import ./experiment { Settings }
 import ./responses { Response, Verdict }
-import ./stimuli { Stimulus, Trials }
+import ./stimuli { Trials }
 import ./t_test { Estimate }
 import ./trace_tables
 
@@ -15,34 +15,27 @@ pub const averages_header = "stimulus,region,frame,seconds,change,error\n"
 // that a mistyped count can't fill the disk.
 const max_empty_rows = 1_000_000
 
-// The cells of each frame's number and time in a trial, whose onset is at 0.
-pub type TrialTimes { cells: List<Text> }
+// A stimulus's trials, and the cells of each frame's number and time in one. The onset is at 0.
+pub type TimedTrials { pub readonly trials: Trials, time_cells: List<Text> }
 
-pub fn TrialTimes.new(
-  stimulus: Stimulus,
+pub fn TimedTrials.new(
+  trials: Trials,
   settings: Settings,
   frame_count: Size,
   region_count: Size,
-) -> TrialTimes {
-  (before, after) = (stimulus.before_frames, stimulus.after_frames)
+) -> TimedTrials {
+  (before, after) = (trials.stimulus.before_frames, trials.stimulus.after_frames)
   if before > max(frame_count, max_empty_rows / region_count) - after {
-    return TrialTimes { cells: [] }
+    return TimedTrials { trials, time_cells: [] }
   }
 
-  TrialTimes {
-    cells: List.filled_by(before + after, at => trace_tables.time_cells(settings, at - before)),
-  }
+  time_cells = List.filled_by(before + after, at => trace_tables.time_cells(settings, at - before))
+  TimedTrials { trials, time_cells }
 }
 
-pub fn add_average_rows(
-  edit out: List<u8>,
-  trials: Trials,
-  label: u16,
-  response: Response,
-  times: TrialTimes,
-) {
-  names = "{trials.stimulus.name},{label},"
-  for at, cells in times.cells {
+pub fn add_average_rows(edit out: List<u8>, timed: TimedTrials, label: u16, response: Response) {
+  names = "{timed.trials.stimulus.name},{label},"
+  for at, cells in timed.time_cells {
     out.extend(names)
     out.extend(cells)
     add_estimate(edit out, response.changes.get(at))

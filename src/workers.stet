@@ -9,7 +9,7 @@ import ./findings { Findings }
 import ./maps
 import ./pictures { Easel }
 import ./recording { Piece, Recording }
-import ./response_tables { Answers, TrialTimes }
+import ./response_tables { Answers, TimedTrials }
 import ./responses { Response }
 import ./stimuli { Trials }
 import ./trace_tables { Times }
@@ -36,8 +36,16 @@ pub data Study {
   fading: Fading,
   scale: Scale,
   times: Times,
-  trials: List<Trials>,
-  trial_times: List<TrialTimes>,
+  stimuli: List<TimedTrials>,
+}
+
+pub fn Study.new(fish: Recording, fading: Fading, scale: Scale) -> Study {
+  (settings, frame_count) = (fish.settings, fish.frame_count())
+  stimuli = settings.trials(fish.kept).map(trials => {
+    TimedTrials.new(trials, settings, frame_count, fish.regions.all.size)
+  })
+
+  Study { fish, fading, scale, times: Times.new(settings, frame_count), stimuli }
 }
 
 fn Study.trace_of(self, at: Size, blocks: [Block]) -> Trace {
@@ -47,8 +55,8 @@ fn Study.trace_of(self, at: Size, blocks: [Block]) -> Trace {
 }
 
 // The stimuli whose maps are drawn together, starting with this one.
-pub fn Study.mapped_from(self, first: Size) -> [Trials] {
-  @trials[first..].first_items(maps.maps_together)
+pub fn Study.mapped_from(self, first: Size) -> List<Trials> {
+  @stimuli[first..].first_items(maps.maps_together).map(timed => timed.trials)
 }
 
 fn Study.make(self, job: Job, take spare: List<List<u8>>) -> Product {
@@ -72,14 +80,14 @@ fn Study.make(self, job: Job, take spare: List<List<u8>>) -> Product {
       Product { outputs: [rows], findings }
     }
     :average(stimulus, regions, blocks) => {
-      trials = @trials[stimulus]
+      trials = @stimuli[stimulus].trials
       var rows = spare.pop() else [], answers = Answers {}
       rows.clear()
       for region in regions {
         label = @fish.regions.all[region].label
         response = Response.of(Points.of(blocks.value, region, @fish.kept), trials)
         answers.add(trials, label, response, @fish.settings.rise.fraction)
-        response_tables.add_average_rows(edit rows, trials, label, response, @trial_times[stimulus])
+        response_tables.add_average_rows(edit rows, @stimuli[stimulus], label, response)
       }
 
       Product { outputs: [rows], answers }
