@@ -1,5 +1,5 @@
 // Adds each file of the results to their folder, as the workers make its parts.
-import cores
+import error
 import file_trees { TreeWriter }
 import ./change_scale
 import ./findings { Findings }
@@ -13,7 +13,7 @@ import ./summary { Summary }
 import ./tally { lanes }
 import ./trace_tables
 import ./traces { Block, Frames }
-import ./workers { Job, Study }
+import ./workers { Job, Product, Study }
 
 // About this many rows of traces.csv are made at a time.
 const rows_per_piece = 4096
@@ -27,21 +27,17 @@ pub fn add_all(
 ) -> Summary {
   (measured, frame_count) = (blocks.last()?.frames.end else 0, study.fish.frame_count())
   unmeasured = pictures.groups(measured, frame_count, lanes)
-  workers.run(
-    unmeasured.map(frames => Job.draw_and_measure(frames)),
-    cores.count() + 1,
-    (at, edit made) => {
-      add_pictures(edit tree, edit flusher, unmeasured[at], made.outputs)
-      blocks += made.blocks.take()
-    },
-  )
+  workers.run(unmeasured.map(frames => Job.draw_and_measure(frames)), (at, edit made) => {
+    add_pictures(edit tree, edit flusher, unmeasured[at], made.pictures)
+    blocks += made.blocks.take()
+  })
 
   // The sums are dropped before the other frames are drawn, so that they never take memory
   // together.
   (findings, verdicts) = add_tables(edit tree, edit flusher, study, Frozen.of(blocks))
   undrawn = pictures.groups(0, measured, pictures.frames_together)
-  workers.run(undrawn.map(frames => Job.draw(frames)), 2 * cores.count(), (at, edit made) => {
-    add_pictures(edit tree, edit flusher, undrawn[at], made.outputs)
+  workers.run(undrawn.map(frames => Job.draw(frames)), (at, edit made) => {
+    add_pictures(edit tree, edit flusher, undrawn[at], made.pictures)
   })
 
   for first in 0..study.stimuli.size by maps.maps_together {
@@ -71,8 +67,8 @@ fn add_maps(edit tree: TreeWriter, edit flusher: Flusher, study: Study, first: S
   (mapped, shape) = (study.mapped_from(first), study.fish.shape())
   var encoders = mapped.map(_ => Encoder.new(shape.width, shape.height, change_scale.palette))
   jobs = study.fish.pieces().map(piece => Job.map(first, piece))
-  workers.run(jobs, 2 * cores.count(), (_, edit made) => {
-    for at, pixels in made.outputs { encoders[at].add(pixels) }
+  workers.run(jobs, (_, edit made) => {
+    for at, pixels in made.map_pieces { encoders[at].add(pixels) }
   })
 
   for at, encoder in take encoders {
@@ -101,11 +97,7 @@ fn add_traces(edit tree: TreeWriter, edit flusher: Flusher, jobs: [Job]) -> Find
   var findings = Findings {}
   tree.add_file("traces.csv", add => {
     add(trace_tables.traces_header)
-    workers.run(jobs, 4 * cores.count(), (_, edit made) => {
-      add(made.outputs[0])
-      flusher.wrote(made.outputs[0].size)
-      findings.append(made.findings)
-    })
+    add_rows(add, edit flusher, jobs, made => findings.append(made.findings))
   })
 
   findings
@@ -124,11 +116,7 @@ fn add_responses(
     add(response_tables.averages_header)
     for stimulus in 0..study.stimuli.size {
       jobs = pieces.map(piece => Job.average(stimulus, piece, blocks))
-      workers.run(jobs, 4 * cores.count(), (_, edit made) => {
-        add(made.outputs[0])
-        flusher.wrote(made.outputs[0].size)
-        answers[stimulus].append(made.answers)
-      })
+      add_rows(add, edit flusher, jobs, made => answers[stimulus].append(made.answers))
     }
   })
 
@@ -138,4 +126,18 @@ fn add_responses(
   })
 
   answers.map(found => found.verdicts)
+}
+
+// Adds each job's rows to a table, and passes `keep` its product for what else it found.
+fn add_rows(
+  add: fn([u8]) fails error.Error,
+  edit flusher: Flusher,
+  jobs: [Job],
+  keep: fn(Product),
+) {
+  workers.run(jobs, (_, edit made) => {
+    add(made.rows)
+    flusher.wrote(made.rows.size)
+    keep(made)
+  })
 }

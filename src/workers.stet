@@ -1,5 +1,6 @@
 // Makes the results on every core, while one more thread deals out the jobs and saves what comes
 // back. With `cores.map`, the cores would wait while a batch was saved.
+import cores
 import error
 import queue { Queue }
 import ./activity { Trace }
@@ -22,13 +23,31 @@ pub type Job =
   | average(stimulus: Size, regions: List<Size>, blocks: Frozen<List<Block>>)
   | map(first_stimulus: Size, Piece)
 
-// What a job made.
-pub data Product {
-  outputs: List<List<u8>>,  // Each frame's picture, each map's piece, or some rows of a table.
-  blocks: List<Block> = [],
-  findings: Findings = Findings {},
-  answers: Answers = Answers {},
+// How many jobs like this one may be dealt out and not yet saved. Products are saved in order, so a
+// wider window keeps the workers busy behind a slow job or a slow write, but takes more memory.
+fn Job.window(self) -> Size {
+  match self {
+    // Each holds up to 16 pictures, so there's just one for each worker, and one being saved.
+    :draw_and_measure(_) => cores.count() + 1
+    // Each holds half as many pictures, or only pieces, so every worker can have another waiting.
+    :draw(_) | :map(_, _) => 2 * cores.count()
+    // Each holds only some rows, and is soon done.
+    :tabulate(_, _) | :average(_, _, _) => 4 * cores.count()
+  }
 }
+
+// What a job made. It leaves the other fields empty.
+pub data Product {
+  pictures: List<List<u8>> = [],     // From `draw` or `draw_and_measure`: a file for each frame.
+  blocks: List<Block> = [],          // From `draw_and_measure`.
+  map_pieces: List<List<u8>> = [],   // From `map`: one for each stimulus.
+  rows: List<u8> = [],               // From `tabulate` or `average`.
+  findings: Findings = Findings {},  // From `tabulate`.
+  answers: Answers = Answers {},     // From `average`.
+}
+
+// An earlier job's memory, to write over, since fresh memory costs as much to clear as to fill.
+data Spare { pictures: List<List<u8>> = [], rows: List<u8> = [] }
 
 // What every job needs.
 pub data Study {
@@ -59,17 +78,18 @@ pub fn Study.mapped_from(self, first: Size) -> List<Trials> {
   @stimuli[first..].first_items(maps.maps_together).map(timed => timed.trials)
 }
 
-fn Study.make(self, job: Job, take spare: List<List<u8>>) -> Product {
+fn Study.make(self, job: Job, take spare: Spare) -> Product {
   match job {
     :draw(frames) => Product {
-      outputs: Easel.new(@fish, frames, @fading, @scale, spare).draw(@fish),
+      pictures: Easel.new(@fish, frames, @fading, @scale, take spare.pictures).draw(@fish),
     }
     :draw_and_measure(frames) => {
-      (outputs, block) = Easel.new(@fish, frames, @fading, @scale, spare).draw_and_measure(@fish)
-      Product { outputs, blocks: [block] }
+      (files, block) =
+        Easel.new(@fish, frames, @fading, @scale, take spare.pictures).draw_and_measure(@fish)
+      Product { pictures: files, blocks: [block] }
     }
     :tabulate(regions, blocks) => {
-      var rows = spare.pop() else [], size: Size = 0, findings = Findings {}
+      var rows = take spare.rows, size: Size = 0, findings = Findings {}
       for region in regions {
         trace = @trace_of(region, blocks.value)
         size = trace_tables.write_trace_rows(edit rows, size, trace, @times)
@@ -77,11 +97,11 @@ fn Study.make(self, job: Job, take spare: List<List<u8>>) -> Product {
       }
 
       rows.truncate(size)
-      Product { outputs: [rows], findings }
+      Product { rows, findings }
     }
     :average(stimulus, regions, blocks) => {
       trials = @stimuli[stimulus].trials
-      var rows = spare.pop() else [], answers = Answers {}
+      var rows = take spare.rows, answers = Answers {}
       rows.clear()
       for region in regions {
         label = @fish.regions.all[region].label
@@ -90,14 +110,15 @@ fn Study.make(self, job: Job, take spare: List<List<u8>>) -> Product {
         response_tables.add_average_rows(edit rows, @stimuli[stimulus], label, response)
       }
 
-      Product { outputs: [rows], answers }
+      Product { rows, answers }
     }
-    :map(first, piece) => Product { outputs: maps.draw(@fish, @fading, @mapped_from(first), piece) }
+    :map(first, piece) => Product {
+      map_pieces: maps.draw(@fish, @fading, @mapped_from(first), piece),
+    }
   }
 }
 
-// `spare` has an earlier job's outputs, since fresh memory costs as much to clear as to fill.
-pub type Order { number: Size, job: Job, spare: List<List<u8>> }
+pub type Order { number: Size, job: Job, spare: Spare }
 
 pub locked port Jobs = Queue<Order> { handle }
 pub locked port Products = Queue<(Size, Product)> { handle }
@@ -120,9 +141,10 @@ pub fn work(study: Study) {
 
 pub fn dismiss() { queue.close(jobs) }
 
-// Passes `save` each job's number and product, in order. At most `window` are unsaved at a time.
-pub fn run<E>(all: [Job], window: Size, save: fn(Size, edit Product) fails E | error.Error) {
-  for number, job in all.first_items(window) { deal(Order { number, job, spare: [] }) }
+// Passes `save` each job's number and product, in order. The jobs are all of one kind.
+pub fn run<E>(all: [Job], save: fn(Size, edit Product) fails E | error.Error) {
+  window = all.first()?.window() else return
+  for number, job in all.first_items(window) { deal(Order { number, job, spare: Spare {} }) }
   var early = Map<Size, Product>()
   for number in 0..all.size {
     while not early.has(number) {
@@ -133,7 +155,8 @@ pub fn run<E>(all: [Job], window: Size, save: fn(Size, edit Product) fails E | e
     var product = early.swap_remove(number) else panic("it has come")
     save(number, edit product)
     if all.get(number + window) is some(job) {
-      deal(Order { number: number + window, job, spare: take product.outputs })
+      spare = Spare { pictures: take product.pictures, rows: take product.rows }
+      deal(Order { number: number + window, job, spare })
     }
   }
 }
