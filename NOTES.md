@@ -23,6 +23,7 @@ These are the ones that neither SPEC.md nor README.md gives.
 ### Files and settings
 - An ImageJ description starts with `ImageJ=`, and counts wherever it is among the first page's descriptions, with or without a last newline. If there are several, any can make it a hyperstack, and the largest `images` counts.
 - An OME description is XML whose outermost element is `OME`, in any of the first page's description tags. A missing `SizeC` or `SizeZ` counts as 1. Its sizes can't be read if it has no `SizeT`, or if any of the three isn't a positive whole number.
+- A file whose last description tag is damaged is refused. A damaged one before that is passed over.
 - Fading that would change the ratio over a millionfold is refused, and so are two leakages whose product is over 0.9.
 - A run that's killed or interrupted leaves a folder named .partial-tree-of-NAME beside the results. The next run with that name removes it.
 - The tables have seven significant digits, and times are rounded to a microsecond.

@@ -1,10 +1,8 @@
-// Reads a stack's sizes from an OME-TIFF's description, which is XML.
-
-// `SizeC`, `SizeZ` and `SizeT`.
-pub data Sizes { colors: Int, planes: Int, times: Int }
+// Reads a stack's dimensions from an OME-TIFF's description, which is XML.
+import ./dimensions { Dimensions }
 
 // Returns the sizes in the first `Pixels` element, or none if it isn't OME's or they can't be read.
-pub fn sizes_in(description: [u8]) -> Sizes? {
+pub fn dimensions_in(description: [u8]) -> Dimensions? {
   text = (description.strip_prefix("\u{feff}") else description).trim_start()
   if not text.starts_with("<") { return none }
   var element = try first_element(text)
@@ -20,7 +18,7 @@ pub fn sizes_in(description: [u8]) -> Sizes? {
     rest = attribute.rest.trim_start()
   }
 
-  Sizes { colors, planes, times: try times }
+  Dimensions { colors, planes, times: try times }
 }
 
 fn parse_size(value: [u8]) -> Int? {

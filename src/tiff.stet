@@ -1,7 +1,7 @@
 // Reads uncompressed grayscale TIFF stacks: classic or BigTIFF, in either byte order, and the
 // stacks of over 4 GB that ImageJ writes. Pixels stay on the disk until they're asked for.
 import io
-import ./ome { Sizes }
+import ./descriptions { Descriptions }
 import ./problem { Problem }
 import ./tiff_tags { Directory, TagReader }
 
@@ -48,57 +48,30 @@ pub fn open(path: Path) -> Stack {
 }
 
 fn read_pages(tags: TagReader) -> List<Page> {
-  var pages = List<Page>(), seen = Set<Int>(), offset = tags.first_offset()
-  var imagej = List<ImageJCounts>(), ome_sizes: Sizes? = none
+  first_offset = tags.first_offset()
+  if first_offset == 0 { return [] }
+  described = Descriptions.read(tags, tags.directory_at(first_offset))
+  pages = chained_pages(tags, first_offset)
+  if described.is_hyperstack(pages.size) {
+    fail tags.problem("it's a hyperstack, and has to be split into single colors and planes")
+  }
+
+  images = described.image_count()
+  if pages.size == 1 and images > 1 { consecutive_pages(tags, pages[0], images) } else { pages }
+}
+
+// Each page's directory has the offset of the next one's, or else 0.
+fn chained_pages(tags: TagReader, first_offset: Size) -> List<Page> {
+  var pages = List<Page>(), seen = Set<Int>(), offset = first_offset
   while offset != 0 {
     if seen.has(offset) { fail tags.problem("its images form a loop") }
     seen.add(offset)
     directory = tags.directory_at(offset)
-    if pages.is_empty() {
-      imagej = tags.parse_texts(directory, :description, imagej_counts)
-      ome_sizes = tags.parse_texts(directory, :description, ome.sizes_in).first()
-    }
-
     pages.push(read_page(tags, directory))
     offset = directory.next_offset
   }
 
-  // With no more pages than times, an OME stack's other colors or planes may be in other files.
-  if imagej.any(counts => is_hyperstack(counts.sizes))
-      or (ome_sizes is some(sizes) and is_hyperstack(sizes) and pages.size > sizes.times) {
-    fail tags.problem("it's a hyperstack, and has to be split into single colors and planes")
-  }
-
-  images = imagej.map(counts => counts.images).max() else 1
-  if pages.size == 1 and images > 1 { consecutive_pages(tags, pages[0], images) } else { pages }
-}
-
-fn is_hyperstack(sizes: Sizes) -> Bool {
-  sizes.colors > 1 or (sizes.planes > 1 and sizes.times > 1)
-}
-
-data ImageJCounts { images: Int, sizes: Sizes }
-
-// Returns none if the description isn't ImageJ's.
-fn imagej_counts(description: [u8]) -> ImageJCounts? {
-  if not description.starts_with("ImageJ=") { return none }
-  ImageJCounts {
-    images: imagej_count(description, "images="),
-    sizes: Sizes {
-      colors: imagej_count(description, "channels="),
-      planes: imagej_count(description, "slices="),
-      times: imagej_count(description, "frames="),
-    },
-  }
-}
-
-// ImageJ leaves a count of 1 out of its description.
-fn imagej_count(description: [u8], key: Str) -> Int {
-  for line in description.split('\n') {
-    if line.trim_end().strip_prefix(key)?.to_int() is some(count) { return count }
-  }
-
-  1
+  pages
 }
 
 // Past 4 GB, ImageJ describes just the first image, and the others follow it directly.

@@ -118,7 +118,11 @@ fn TagReader.field_at(self, directory: Directory, tag: Tag, at: Size) -> (FieldT
 }
 
 // Returns what `parse` makes of each of a tag's texts, without their closing NULs. Micro-Manager,
-// for one, writes two descriptions. A damaged entry is passed over only if another follows it.
+// for one, writes two descriptions.
+//
+// When a tag is repeated, its last entry is the one that counts, as in `field`. So damage there
+// fails, as it would in any other tag. An earlier entry is only an extra, which is used if it can
+// be read, but is no reason to refuse the file.
 pub fn TagReader.parse_texts<T: Owned>(
   self,
   directory: Directory,
