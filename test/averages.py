@@ -16,6 +16,7 @@ import shutil
 import statistics
 import subprocess
 
+from camera import Camera
 from formats import read_indexed_png, write_tiff
 
 SATURATION, MIN_REFERENCE, FRAMES, REGIONS = 30000, 100, 30, 12
@@ -157,9 +158,8 @@ def check(seed, skipped_count):
     interval, fraction = random.choice([300_000, 33_333, 1_000_000]), random.choice([0.05, 0.2])
     stimuli = [draw_stimulus(name, interval) for name in ["tap", "flash", "loom"]]
     truth = film(*[(331, 223), (256, 256), (7, 9)][min(seed, 2)], {frame for _, after in stimuli[0][1] for frame in after})
-    camera = {"saturation": SATURATION, "electrons_per_count": 1, "read_noise": 1}
-    settings = {"frame_seconds": interval / 1e6, "min_reference": MIN_REFERENCE, "signal": camera, "reference": camera}
-    settings |= {"flats_are_raw": False, "rise": {"fraction": fraction}}
+    settings = Camera(SATURATION).settings(MIN_REFERENCE)
+    settings |= {"frame_seconds": interval / 1e6, "flats_are_raw": False, "rise": {"fraction": fraction}}
 
     skipped = random.sample(range(FRAMES), skipped_count)
     kept = [frame for frame in range(FRAMES) if frame not in skipped]

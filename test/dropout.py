@@ -8,9 +8,11 @@ import random
 import re
 import sys
 
-from faint import BRIGHT, GAIN, READ_NOISE, count
+from camera import Camera
 from filming import analyze
 
+CAMERA = Camera(gain=2, read_noise=2)
+BRIGHT = 20000
 SILENT, FIRING, STEADY = range(1, 5), 5, range(6, 13)
 
 
@@ -48,12 +50,10 @@ def check(seed):
     counts = {"signal": [], "reference": []}
     for frame in range(frames):
         firing = 2 if first <= frame < first + 4 else 1
-        counts["signal"].append([count(signal * (firing if label == FIRING else 1)) for label, signal, _ in pixels])
-        counts["reference"].append([count(reference * left(frame)) for _, _, reference in pixels])
+        counts["signal"].append([CAMERA.count(signal * (firing if label == FIRING else 1)) for label, signal, _ in pixels])
+        counts["reference"].append([CAMERA.count(reference * left(frame)) for _, _, reference in pixels])
 
-    camera = {"saturation": 65535, "electrons_per_count": GAIN, "read_noise": READ_NOISE}
-    settings = {"min_reference": min_reference, "signal": camera, "reference": camera}
-    _, rises = analyze([label for label, _, _ in pixels], counts, settings)
+    _, rises = analyze([label for label, _, _ in pixels], counts, CAMERA.settings(min_reference))
     found = {(row["region"], row["first_frame"], row["last_frame"]) for row in rises}
     with open("out/summary.txt") as file:
         doubted = set(re.findall(r"region (\d+)'s rise in frames (\d+) to (\d+) may only be", file.read()))

@@ -14,6 +14,7 @@ import random
 import statistics
 import subprocess
 
+from camera import COLORS, Camera
 from formats import read_indexed_png, write_tiff
 
 WIDTH, HEIGHT, FRAMES = 107, 387, 18  # The width leaves a part of a vector at the end of each row.
@@ -22,7 +23,6 @@ TOLERANCE = 1e-6
 INTO_SIGNAL, INTO_REFERENCE = 77 / 256, 45 / 256
 SATURATION, MIN_REFERENCE, GAIN, READ_NOISE = 60000, 20, 0.5, 3
 HIDDEN = {"too_dim": (0, 0, 0), "saturated": (255, 255, 255), "uncalibrated": (96, 96, 96)}
-COLORS = ["signal", "reference"]
 RATES = {"signal": 0.04, "reference": 0.01}
 LOW, HIGH = -0.5, 3.5
 
@@ -81,15 +81,8 @@ def plain(frame, at):
 
 
 def write_settings(more_settings):
-    camera = {"saturation": SATURATION, "electrons_per_count": GAIN, "read_noise": READ_NOISE}
-    settings = {
-        "frame_seconds": 1,
-        "min_reference": MIN_REFERENCE,
-        "signal": camera | {"leakage": INTO_SIGNAL},
-        "reference": camera | {"leakage": INTO_REFERENCE},
-        "flats_are_raw": False,
-        "colors": {"low": LOW, "high": HIGH},
-    }
+    settings = Camera(SATURATION, GAIN, READ_NOISE).settings(MIN_REFERENCE, signal=INTO_SIGNAL, reference=INTO_REFERENCE)
+    settings |= {"frame_seconds": 1, "flats_are_raw": False, "colors": {"low": LOW, "high": HIGH}}
     with open("fish/settings.json", "w") as file:
         json.dump(settings | more_settings, file)
 
@@ -158,7 +151,7 @@ for out, more_settings in {
 
 # Frames in which saturation couldn't be seen are refused, in either color and by even one count.
 for color, saturation in itertools.product(COLORS, [SATURATION, 256]):
-    write_settings({color: {"saturation": saturation, "electrons_per_count": GAIN}})
+    write_settings({color: Camera(saturation, GAIN, read_noise=None).color_settings()})
     os.rename(f"fish/{color}.tif", "kept.tif")
     for code, message in [("B", "its counts stop at 255"), ("f", "its pixels have to be 8-bit or 16-bit")]:
         write_tiff(f"fish/{color}.tif", WIDTH, [[255] * AREA], code, repeats=FRAMES)

@@ -8,13 +8,11 @@ import math
 import random
 import sys
 
-from filming import OFFSET, analyze
+from camera import Camera
+from filming import analyze
 
-GAIN, READ_NOISE, MIN_REFERENCE, BRIGHT = 2, 2, 60, 20000
-
-
-def count(light):
-    return round(OFFSET + random.gauss(light, math.sqrt(max(light, 0) / GAIN + READ_NOISE**2)))
+CAMERA = Camera(gain=2, read_noise=2)
+MIN_REFERENCE, BRIGHT = 60, 20000
 
 
 def draw_faint(kind, last_reference):
@@ -49,11 +47,10 @@ def check(seed):
             for label, pixels in enumerate(regions, 1)
             for signal, reference in pixels
         ]
-        counts["signal"].append([count(signal) for signal, _ in lights])
-        counts["reference"].append([count(reference + leakage * signal) for signal, reference in lights])
+        counts["signal"].append([CAMERA.count(signal) for signal, _ in lights])
+        counts["reference"].append([CAMERA.count(reference + leakage * signal) for signal, reference in lights])
 
-    camera = {"saturation": 65535, "electrons_per_count": GAIN, "read_noise": READ_NOISE}
-    settings = {"min_reference": MIN_REFERENCE, "signal": camera, "reference": camera | {"leakage": leakage}}
+    settings = CAMERA.settings(MIN_REFERENCE, reference=leakage)
     traces, rises = ([row for row in rows if int(row["region"]) <= bright] for rows in analyze(labels, counts, settings))
 
     found = [(int(row["region"]), int(row["first_frame"])) for row in rises]

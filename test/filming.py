@@ -7,9 +7,10 @@ import random
 import shutil
 import subprocess
 
+from camera import OFFSET, Camera
 from formats import write_tiff
 
-OFFSET, BRIGHTNESS = 100, 15000
+BRIGHTNESS = 15000
 
 
 def fading(stretch, has_quick_part):
@@ -40,11 +41,11 @@ class Film:
     def __init__(self, activity, stretch, noise):
         quick_parts = random.choice([(True, False), (False, True), (True, True), (False, False)])
         self.signal, self.reference = (fading(stretch, has_quick_part) for has_quick_part in quick_parts)
-        self.gain = 2 / (BRIGHTNESS * noise**2) if noise else 10
+        camera = Camera(gain=2 / (BRIGHTNESS * noise**2) if noise else 10)
+        self.settings = camera.settings(min_reference=60)
 
         def count(level):
-            light = BRIGHTNESS * level
-            return round(OFFSET + random.gauss(light, math.sqrt(light / self.gain + 1) if noise else 0))
+            return camera.count(BRIGHTNESS * level, is_noisy=noise > 0)
 
         frames = range(len(activity[0]))
         self.counts = {
@@ -59,10 +60,9 @@ class Film:
 
     def analyze(self, frames, stretch, skipped=()):
         """Runs the program on the first frames."""
-        camera = {"saturation": 65535, "electrons_per_count": self.gain, "read_noise": 1}
-        settings = {"min_reference": 60, "signal": camera, "reference": camera}
+        settings = self.settings
         if skipped:
-            settings["skip_frames"] = [{"first": frame, "last": frame} for frame in skipped]
+            settings = settings | {"skip_frames": [{"first": frame, "last": frame} for frame in skipped]}
         return analyze(
             range(1, len(self.counts["signal"][0]) + 1),
             {color: pages[:frames] for color, pages in self.counts.items()},

@@ -8,8 +8,10 @@ import csv
 import math
 import random
 
-from filming import OFFSET, analyze
+from camera import Camera
+from filming import analyze
 
+CAMERA = Camera()
 FRAMES, ONSETS = 320, range(10, 310, 30)
 KINDS = ["dim"] * 40 + ["busy"] * 40 + ["unmoved"] * 2000 + ["silent"] * 100
 
@@ -23,22 +25,14 @@ def activity(kind):
         yield max(1 + level + drift, 0)
 
 
-def count(light):
-    return round(OFFSET + random.gauss(light, math.sqrt(light + 1)))
-
-
 random.seed(1)
 glows = [60 if kind == "dim" else 3000 for kind in KINDS]
 levels = zip(*(activity(kind) for kind in KINDS))
 counts = {
-    "signal": [[count(glow * level) for glow, level in zip(glows, frame)] for frame in levels],
-    "reference": [[count(2 * glow * math.exp(-frame / 1000)) for glow in glows] for frame in range(FRAMES)],
+    "signal": [[CAMERA.count(glow * level) for glow, level in zip(glows, frame)] for frame in levels],
+    "reference": [[CAMERA.count(2 * glow * math.exp(-frame / 1000)) for glow in glows] for frame in range(FRAMES)],
 }
-camera = {"saturation": 65535, "electrons_per_count": 1, "read_noise": 1}
-settings = {
-    "min_reference": 20,
-    "signal": camera,
-    "reference": camera,
+settings = CAMERA.settings(min_reference=20) | {
     "stimuli": [{"name": "flash", "seconds": list(ONSETS), "before_frames": 5, "after_frames": 10}],
 }
 _, rises = analyze(range(1, len(KINDS) + 1), counts, settings)

@@ -7,11 +7,12 @@ of recordings.
 import random
 import sys
 
-from filming import OFFSET, analyze
+from camera import COLORS, OFFSET, Camera
+from filming import analyze
 
-COLORS, SATURATION, RATIO = ["signal", "reference"], 4095, 0.5
-CAMERA = {"saturation": SATURATION, "electrons_per_count": 1, "read_noise": 1}
-SETTINGS = {"min_reference": 60, "signal": CAMERA, "reference": CAMERA}
+SATURATION, MIN_REFERENCE, RATIO = 4095, 60, 0.5
+CAMERA = Camera(SATURATION)
+SETTINGS = CAMERA.settings(MIN_REFERENCE)
 
 
 def draw_flat(lighting):
@@ -74,7 +75,7 @@ def ratios_with_leakage(slide, both_lamps):
     traces, _ = analyze(
         range(1, 22),
         {color: [film(color, dict.fromkeys(COLORS, 2000), leaks=True)] for color in COLORS},
-        SETTINGS | {color: CAMERA | {"leakage": leakages[color]} for color in COLORS},
+        CAMERA.settings(MIN_REFERENCE, **leakages),
         {color: ("H", film(color, dict(zip(COLORS, slide)), both_lamps)) for color in COLORS},
     )
     return [float(row["ratio"]) for row in traces]

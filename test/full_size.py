@@ -13,6 +13,7 @@ import subprocess
 import sys
 import time
 
+from camera import Camera
 from formats import read_png, write_tiff
 
 SIDE, TILE = 2048, 64
@@ -32,10 +33,9 @@ for color, level in [("signal", 600), ("reference", 1100)]:
     write_tiff(f"fish/{color}_dark.tif", SIDE, [[100] * SIDE**2], repeats=2)
     write_tiff(f"fish/{color}_flat.tif", SIDE, [[3000] * SIDE**2])
 
-camera = {"saturation": 65535, "electrons_per_count": 1}
 stimuli = [{"name": name, "seconds": list(range(1, FRAMES, 2)), "before_frames": 1, "after_frames": 1} for name in "abcdefgh"]
 with open("fish/settings.json", "w") as file:
-    json.dump({"frame_seconds": 1, "min_reference": 50, "signal": camera, "reference": camera, "stimuli": stimuli}, file)
+    json.dump(Camera(read_noise=None).settings(min_reference=50) | {"frame_seconds": 1, "stimuli": stimuli}, file)
 
 start = time.monotonic()
 subprocess.run([os.environ["PROGRAM"], "analyze", "fish", "out"], check=True)

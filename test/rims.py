@@ -9,9 +9,10 @@ import random
 import statistics
 import sys
 
-from faint import GAIN, MIN_REFERENCE, READ_NOISE, count
+from camera import Camera
 from filming import analyze
 
+CAMERA = Camera(gain=2, read_noise=2)
 CELLS, RESPONSE, RESPONSE_FRAMES = 12, 1.2, 5
 
 
@@ -43,11 +44,10 @@ def check(seed):
     for frame in range(frames):
         left = {color: math.exp(-rate * frame) for color, rate in rates.items()}
         levels = {label: left["signal"] * (RESPONSE if is_active(label, frame) else 1) for label in cells}
-        counts["signal"].append([count(signal * levels[label]) for label, signal, _ in pixels])
-        counts["reference"].append([count(reference * left["reference"]) for _, _, reference in pixels])
+        counts["signal"].append([CAMERA.count(signal * levels[label]) for label, signal, _ in pixels])
+        counts["reference"].append([CAMERA.count(reference * left["reference"]) for _, _, reference in pixels])
 
-    camera = {"saturation": 65535, "electrons_per_count": GAIN, "read_noise": READ_NOISE}
-    settings = {"min_reference": MIN_REFERENCE, "signal": camera, "reference": camera}
+    settings = CAMERA.settings(min_reference=60)
     given = {"fading": {f"{color}_per_second": rate for color, rate in rates.items()}}
     for fading in [given, {}]:
         traces, rises = analyze([label for label, _, _ in pixels], counts, settings | fading)

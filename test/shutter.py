@@ -8,7 +8,8 @@ import pathlib
 import random
 import sys
 
-from filming import BRIGHTNESS, OFFSET, Film, analyze, draw_skipped
+from camera import OFFSET
+from filming import BRIGHTNESS, Film, analyze, draw_skipped
 
 NO_FADING = {"signal_per_second": 0, "reference_per_second": 0}
 seen = collections.Counter()
@@ -25,8 +26,7 @@ def draw_recording():
         for page in film.counts["reference"][: random.randint(1, stretch // 4)]:
             page[region] = OFFSET
 
-    camera = {"saturation": 65535, "electrons_per_count": film.gain, "read_noise": 1}
-    settings = {"min_reference": 60, "signal": camera, "reference": camera, "colors": {"low": 0, "high": 2}}
+    settings = film.settings | {"colors": {"low": 0, "high": 2}}
     skipped = draw_skipped(frames, stretch) - {0} if stretch >= 10 and random.random() < 0.5 else set()
     return film.counts, settings, skipped, stretch
 

@@ -9,11 +9,12 @@ import math
 import pathlib
 import random
 
-from filming import OFFSET, analyze, draw_skipped
+from camera import Camera
+from filming import analyze, draw_skipped
 
 SATURATION, MIN_REFERENCE, INTERVAL = 30000, 500, 0.25
 LABELS = [region for region in range(9) for _ in range(3)]
-CAMERA = {"saturation": SATURATION, "electrons_per_count": 1, "read_noise": 1}
+CAMERA = Camera(SATURATION)
 NO_FADING = {"signal_per_second": 0, "reference_per_second": 0}
 seen = collections.Counter()
 
@@ -23,7 +24,7 @@ def film(frames):
     pixels = [(label, random.choice([8000, 8000, 8000, 700, 600]), random.choice([0, 0, 0.2])) for label in LABELS]
 
     def count(light, risk):
-        return SATURATION if random.random() < risk else round(OFFSET + random.gauss(light, math.sqrt(light)))
+        return SATURATION if random.random() < risk else CAMERA.count(light)
 
     def level(label, frame):
         return 1.5 if any(onset <= frame < onset + 6 for onset in onsets[label]) else 1
@@ -36,7 +37,7 @@ def film(frames):
 
 def run(counts, settings):
     """Returns the rows of the traces and the rises, and every file's bytes."""
-    common = {"frame_seconds": INTERVAL, "min_reference": MIN_REFERENCE, "signal": CAMERA, "reference": CAMERA}
+    common = CAMERA.settings(MIN_REFERENCE) | {"frame_seconds": INTERVAL}
     tables = analyze(LABELS, counts, common | settings)
     return *tables, {str(path): path.read_bytes() for path in pathlib.Path("out").rglob("*.*")}
 
