@@ -3,12 +3,12 @@
 
 An argument sets the number of recordings.
 """
-import math
 import random
 import sys
 
+from activity import draw_responses, draw_slow_change, rests_enough
+from clear_rises import check_region
 from filming import BRIGHTNESS, Film
-from repeated import check_region, draw_responses, rests_enough
 
 
 def draw_bright(frames, stretch):
@@ -38,10 +38,8 @@ def check(seed):
     bright, noise = draw_bright(frames, stretch), random.choice([0.005, 0.01])
     others = draw_dim(frames)
 
-    # One more bright region may change slowly all the while. It's only there to mislead the fit.
     if len(bright) > 1 and random.random() < 0.3:
-        change, lasting = random.uniform(-0.3, 0.5), stretch / 30 ** random.random()
-        others.append([1 + change * math.exp(-frame / lasting) for frame in range(frames)])
+        others.append(draw_slow_change(frames, stretch))
 
     film = Film(bright + others, stretch, noise)
     tables = film.analyze(frames, stretch)

@@ -1,13 +1,14 @@
 #!/usr/bin/env python3
 """Draws recordings with every shape of fading that's followed, and expects their true activity back.
 
+Each is tried with and without camera noise, and with and without skipped frames.
 An argument sets the number of recordings of each kind.
 """
-import math
 import random
 import sys
 
-from filming import Film, draw_skipped
+from activity import draw_skipped, draw_slow_change
+from filming import Film
 
 
 def analyze(frames, stretch, noise, activity, skipped=()):
@@ -24,7 +25,7 @@ def analyze(frames, stretch, noise, activity, skipped=()):
     return tables
 
 
-def check(seed, is_noisy, skips=False):
+def check(seed, is_noisy, skips):
     """Has none, one or all of the regions rise briefly, often while the quick part is being lost."""
     random.seed(seed)
     stretch = random.choice([50, 120, 200, 700])
@@ -40,10 +41,8 @@ def check(seed, is_noisy, skips=False):
         for region in regions
     ]
 
-    # One more region may change slowly all the while. It's only there to mislead the fit.
     if len(regions) > 2 and random.random() < 0.5:
-        change, lasting = random.uniform(-0.3, 0.5), stretch / random.uniform(1, 30)
-        activity.append([1 + change * math.exp(-frame / lasting) for frame in range(frames)])
+        activity.append(draw_slow_change(frames, stretch, favor_quick=True))
 
     # The rise's own frames are kept, so that it's still a clear one.
     skipped = draw_skipped(frames, stretch).difference(brief) if skips else ()
@@ -58,5 +57,6 @@ def check(seed, is_noisy, skips=False):
 
 if __name__ == "__main__":
     for seed in range(int(sys.argv[1]) if len(sys.argv) > 1 else 60):
-        check(seed, is_noisy=False)
-        check(seed, is_noisy=True)
+        for skips in [False, True]:
+            check(seed, is_noisy=False, skips=skips)
+            check(seed, is_noisy=True, skips=skips)

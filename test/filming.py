@@ -21,20 +21,6 @@ def fading(stretch, has_quick_part):
     return lambda frame: share * math.exp(-frame / quick) + (1 - share) * math.exp(-frame / slow)
 
 
-def draw_skipped(frames, stretch):
-    """Draws some twitches, a regular beat, or up to a third of the fitted stretch at its start, its end or between."""
-    kind = random.choice(["twitches", "beat", "long"])
-    if kind == "twitches":
-        firsts = random.sample(range(frames), random.randint(3, max(3, frames // 25)))
-        return {frame for first in firsts for frame in range(first, min(first + random.randint(1, 4), frames))}
-    if kind == "beat":
-        period = random.randint(2, 20)
-        return set(range(random.randrange(period), frames, period))
-    length = random.randint(stretch // 20, stretch // 3)
-    first = random.choice([0, stretch - length, random.randrange(stretch // 10), random.randrange(stretch - length)])
-    return set(range(first, first + length))
-
-
 class Film:
     """A pixel for each region's activity. `noise` is that of a ratio before any fading, as a fraction of it."""
 

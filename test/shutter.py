@@ -8,8 +8,9 @@ import pathlib
 import random
 import sys
 
+from activity import draw_skipped
 from camera import OFFSET
-from filming import BRIGHTNESS, Film, analyze, draw_skipped
+from filming import BRIGHTNESS, Film, analyze
 
 NO_FADING = {"signal_per_second": 0, "reference_per_second": 0}
 seen = collections.Counter()

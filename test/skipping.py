@@ -9,8 +9,9 @@ import math
 import pathlib
 import random
 
+from activity import draw_skipped
 from camera import Camera
-from filming import analyze, draw_skipped
+from filming import analyze
 
 SATURATION, MIN_REFERENCE, INTERVAL = 30000, 500, 0.25
 LABELS = [region for region in range(9) for _ in range(3)]
