@@ -1,7 +1,8 @@
 #!/usr/bin/env python3
 """Draws bright regions among silent ones of any lesser brightness, and expects every clear rise back, and no more.
 
-An argument sets the number of recordings.
+The others have too much signal to be faint, but may be noisy enough to mislead the fit by their
+number. An argument sets the number of recordings.
 """
 import random
 import sys
@@ -24,7 +25,7 @@ def draw_bright(frames, stretch):
             return activity
 
 
-def draw_dim(frames):
+def draw_noisy(frames):
     """Returns the signal of each, as a share of a bright one's. Often it's a few counts, and barely not faint."""
     counts = random.choice([random.uniform(5, 15), 5 * 1000 ** random.random()])
     spread = random.choice([1, 1, 3])
@@ -36,7 +37,7 @@ def check(seed):
     stretch = random.choice([40, 100, 100, 400])
     frames = random.choice([stretch, stretch, stretch * 5 // 4])
     bright, noise = draw_bright(frames, stretch), random.choice([0.005, 0.01])
-    others = draw_dim(frames)
+    others = draw_noisy(frames)
 
     if len(bright) > 1 and random.random() < 0.3:
         others.append(draw_slow_change(frames, stretch))
