@@ -13,20 +13,20 @@ from filming import analyze
 
 CAMERA = Camera()
 FRAMES, ONSETS = 320, range(10, 310, 30)
-KINDS = ["dim"] * 40 + ["busy"] * 40 + ["unmoved"] * 2000 + ["silent"] * 100
+KINDS = ["noisy"] * 40 + ["busy"] * 40 + ["unmoved"] * 2000 + ["silent"] * 100
 
 
 def activity(kind):
-    """Dim and busy cells answer each flash. Unmoved ones are just as busy, but ignore it."""
+    """Noisy and busy cells answer each flash. Unmoved ones are just as busy, but ignore it."""
     level, drift = 0, 0
     for frame in range(FRAMES):
-        level = level * math.exp(-1 / 8) + 0.5 * (frame in ONSETS and kind in ["dim", "busy"])
+        level = level * math.exp(-1 / 8) + 0.5 * (frame in ONSETS and kind in ["noisy", "busy"])
         drift = 0.5 * drift + random.gauss(0, 0.17 * (kind in ["busy", "unmoved"]))
         yield max(1 + level + drift, 0)
 
 
 random.seed(1)
-glows = [60 if kind == "dim" else 3000 for kind in KINDS]
+glows = [60 if kind == "noisy" else 3000 for kind in KINDS]
 levels = zip(*(activity(kind) for kind in KINDS))
 counts = {
     "signal": [[CAMERA.count(glow * level) for glow, level in zip(glows, frame)] for frame in levels],
@@ -40,6 +40,6 @@ with open("out/responses.csv") as file:
     found = collections.Counter((kind, row["verdict"]) for kind, row in zip(KINDS, csv.DictReader(file), strict=True))
 
 assert max(collections.Counter(rise["region"] for rise in rises).values(), default=0) < len(ONSETS) / 2
-assert found["dim", "up"] + found["busy", "up"] >= 76, found
+assert found["noisy", "up"] + found["busy", "up"] >= 76, found
 assert 10 <= found["unmoved", "up"] + found["unmoved", "down"] <= 32, found
 assert found["silent", "unchanged"] == 100, found
