@@ -279,7 +279,7 @@ These are also only tested. A *drawn* recording is a simulated one, made up at r
 - Fading is still followed with twitches, a regular beat or up to a third of the fitted stretch skipped, on drawn recordings.
 - Dark, saturated or skipped frames at the start affect fitted fading just as cutting them out does, on drawn recordings.
 - Listing stimuli changes no trace, rise or frame picture, on drawn recordings. The built program's averages, verdicts and maps are compared there with a plain version in Python.
-- Averaging ten flashes finds noisy and busy cells that rises miss, and that about one busy region in a hundred passes by chance, on a drawn recording with camera noise.
+- Averaging ten flashes finds noisy and busy cells that rises miss, and about one busy region in a hundred passes by chance, on a drawn recording with camera noise.
 - TIFFs are read, hyperstacks are refused, and PNGs and tables are written correctly.
 - The fast medians and the tables' digits are the same as plain versions'.
 

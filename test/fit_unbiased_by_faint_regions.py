@@ -29,7 +29,7 @@ def check(seed):
     signal_rate, reference_rate = (random.uniform(0, 0.8) / frames for _ in range(2))
     leakage = random.choice([0, 0.125])
     bright = random.randint(1, 3)
-    kinds = random.choice([["no signal"], ["dim"], ["no signal", "dim"]])
+    kinds = random.choice([["no signal"], ["near the limit"], ["no signal", "near the limit"]])
     regions = [[(BRIGHT, BRIGHT)]] * bright + [
         draw_faint(random.choice(kinds), math.exp(-reference_rate * frames)) for _ in range(random.choice([4, 20, 60]))
     ]
